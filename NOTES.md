@@ -1,0 +1,14 @@
+# Notes
+
+## Open questions
+- **How is a matrix of measured, irrational or floating-point entries meant to get in?** The spec asks for an exact factoring, so entries are exact fractions and there is no tolerance: a rotation written to six places has a determinant such as 1.00000031, and is refused. The refusal gives the determinant, and the caller can divide a row by it on purpose.
+- **Which samples are "permitted"?** The caller names one range for all bands when it asks for a plan. Samples are stored as i32, before and after.
+- **Do products and sums count as "intermediate values"?** They do here, so a plan's width is often far more than its bands need. It states the bands' own width too.
+
+## Rules that must always hold
+1. I get my original samples back, bit for bit.
+2. No value along the way needs more bits than the plan says.
+3. Each transformed sample is within the plan's error bound of the true matrix product.
+4. The steps, before rounding, multiply out to exactly my matrix.
+5. A matrix is refused if its determinant isn't exactly 1 or -1, and is never rescaled for me.
+6. A call that refuses my samples leaves all of them as they were.

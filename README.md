@@ -1,0 +1,2 @@
+# lifting
+Mixes the bands of integer samples by a matrix, in a way that can be undone bit for bit.
