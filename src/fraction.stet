@@ -1,0 +1,107 @@
+// Exact fractions of any size. Factoring a matrix multiplies its entries' denominators together, so
+// even a 4 by 4 matrix of six-place decimals outgrows an i128.
+import big { Integer }
+
+// A fraction is always in lowest terms, so two are `==` exactly when their values are equal.
+pub type Fraction { pub readonly numerator: Integer, pub readonly denominator: Integer }
+  where denominator.sign() > 0
+
+pub Fraction is Equal
+
+pub fn Fraction.new(numerator: Int, denominator: Int = 1) -> Fraction {
+  require denominator != 0
+
+  reduced(Integer.from_int(numerator), Integer.from_int(denominator))
+}
+
+// Returns the float's exact value, so 0.1 isn't 1/10. Returns none for an infinity or a NaN.
+pub fn Fraction.of_float(x: F64) -> Fraction? {
+  (mantissa, exponent) = x.frexp()
+  Fraction.new(try mantissa.ldexp(53).to_int()).times_power(2, exponent - 53)
+}
+
+// Reads a number such as "3", "-0.299", "1.5e-3" or "2/3".
+pub fn Fraction.parse(text: Str) -> Fraction? {
+  (above, below) = text.cut('/')
+  (try parse_decimal(above)).div(try parse_decimal(below else "1"))
+}
+
+fn parse_decimal(text: Str) -> Fraction? {
+  lower = text.lower_ascii()
+  (mantissa, exponent_text) = lower.cut('e')
+  exponent = try (exponent_text else "0").to_int()
+
+  // An exponent is held to big's limit on digits, or a dozen bytes could ask for gigabytes.
+  if not (-big.max_decimal_digits <= exponent <= big.max_decimal_digits) { return none }
+
+  (whole, after_point) = mantissa.cut('.')
+  places = after_point else ""
+  if not places.bytes.all(byte => byte.is_digit()) { return none }
+  digits = try Integer.parse_decimal("{whole}{places}")
+  reduced(digits, Integer.from_int(1)).times_power(10, exponent - places.size)
+}
+
+pub Fraction is Shown, FromText {
+  fn text(self) -> Text {
+    if @denominator == Integer.from_int(1) { "{@numerator}" } else { "{@numerator}/{@denominator}" }
+  }
+
+  fn read(text: Str) -> Fraction? { Fraction.parse(text) }
+}
+
+pub fn Fraction.is_zero(self) -> Bool { @numerator.is_zero() }
+
+pub fn Fraction.is_below(self, other: Fraction) -> Bool {
+  @numerator.mul(other.denominator).compare(other.numerator.mul(@denominator)) < 0
+}
+
+pub fn Fraction.neg(self) -> Fraction { Fraction { ..self, numerator: @numerator.neg() } }
+
+pub fn Fraction.abs(self) -> Fraction { Fraction { ..self, numerator: @numerator.abs() } }
+
+pub fn Fraction.add(self, other: Fraction) -> Fraction {
+  reduced(
+    @numerator.mul(other.denominator).add(other.numerator.mul(@denominator)),
+    @denominator.mul(other.denominator),
+  )
+}
+
+pub fn Fraction.sub(self, other: Fraction) -> Fraction { @add(other.neg()) }
+
+pub fn Fraction.mul(self, other: Fraction) -> Fraction {
+  reduced(@numerator.mul(other.numerator), @denominator.mul(other.denominator))
+}
+
+// Returns none if the divisor is zero.
+pub fn Fraction.div(self, divisor: Fraction) -> Fraction? {
+  if divisor.is_zero() { return none }
+  reduced(@numerator.mul(divisor.denominator), @denominator.mul(divisor.numerator))
+}
+
+// Rounds down. Returns none if the result doesn't fit in an Int.
+pub fn Fraction.floor(self) -> Int? { quotient(@numerator, @denominator).to_int() }
+
+// Returns the nearest float, which is an infinity if the fraction is too large for any other.
+pub fn Fraction.to_float(self) -> F64 {
+  @numerator.divide_to_float(@denominator) else (F64(@numerator.sign()) * F64.infinity())
+}
+
+fn Fraction.times_power(self, base: Int, exponent: Int) -> Fraction {
+  power = Integer.from_int(base).pow(exponent.abs())
+  if exponent < 0 {
+    reduced(@numerator, @denominator.mul(power))
+  } else {
+    reduced(@numerator.mul(power), @denominator)
+  }
+}
+
+fn reduced(numerator: Integer, denominator: Integer) -> Fraction {
+  common = numerator.magnitude.gcd(denominator.magnitude)
+  divisor = Integer.from_sign_and_magnitude(denominator.negative, common)
+  Fraction { numerator: quotient(numerator, divisor), denominator: quotient(denominator, divisor) }
+}
+
+fn quotient(dividend: Integer, divisor: Integer) -> Integer {
+  division = dividend.div_rem_floor(divisor) else panic("a denominator is never zero")
+  division.quotient
+}
