@@ -1,0 +1,79 @@
+// A lifting step: a shear whose coefficients have been rounded to fixed point.
+import ./range { Range, Width, fits, width_of }
+
+// The kernel shifts 32-bit lanes by this, so it can't be more.
+pub const max_shift = 31
+
+pub type Shift = Int where 0 <= it <= max_shift
+
+// Adds (half + weights[0] * band 0 + weights[1] * band 1 + ...) >> shift to the target band. The
+// target has no weight, so the same amount can be worked out afterward, and subtracted.
+pub data Step { target: Size, weights: List<i32>, shift: Shift }
+  where target < weights.size and weights[target] == 0
+
+// Starting the sum at this makes the shift round to the nearest integer, with ties going up.
+pub fn Step.half(self) -> Int { (1 << @shift) / 2 }
+
+// Returns the bits that the step's arithmetic needs while each band is in its range, or none if
+// that's more than 64.
+pub fn Step.width(self, ranges: [Range]) -> Width? {
+  require ranges.size == @weights.size
+  claim if result is some(width) {
+    fits(@least_sum(ranges, ranges.size), width)
+      and fits(@most_sum(ranges, ranges.size), width)
+      and every weight in @weights { fits(weight, width) }
+  }
+
+  var least = 0, most = @half(), lightest = 0, heaviest = 0
+  for band, weight in @weights {
+    invariant least == @least_sum(ranges, band) and most == @most_sum(ranges, band)
+    invariant every earlier in @weights[..band] { lightest <= earlier <= heaviest }
+
+    (at_low, at_high) = (Int(weight) * ranges[band].low, Int(weight) * ranges[band].high)
+    least = try least.checked_add(min(min(at_low, at_high), 0))
+    most = try most.checked_add(max(max(at_low, at_high), 0))
+    lightest = min(lightest, weight)
+    heaviest = max(heaviest, weight)
+  }
+
+  width_of(min(least, lightest), max(most, heaviest))
+}
+
+// What a step means, in numbers that can't overflow. The laws in proved.stet are about these.
+
+// The step's running sum, once it has taken in the first `count` bands.
+pub spec fn Step.sum(self, bands: [Int], count: Int) -> Int {
+  require 0 <= count <= bands.size, bands.size == @weights.size
+
+  if count == 0 {
+    @half()
+  } else {
+    @sum(bands, count - 1) + @weights[count - 1] * bands[count - 1]
+  }
+}
+
+pub spec fn Step.lift(self, bands: [Int]) -> Int {
+  require bands.size == @weights.size
+
+  @sum(bands, bands.size).floor_div(1 << @shift)
+}
+
+// The sum of the first `count` products if each is as negative as it can be, leaving out any that
+// can't be negative.
+pub spec fn Step.least_sum(self, ranges: [Range], count: Int) -> Int {
+  require 0 <= count <= ranges.size, ranges.size == @weights.size
+  claim result <= 0
+
+  if count == 0 { return 0 }
+  (weight, range) = (@weights[count - 1], ranges[count - 1])
+  @least_sum(ranges, count - 1) + min(min(weight * range.low, weight * range.high), 0)
+}
+
+pub spec fn Step.most_sum(self, ranges: [Range], count: Int) -> Int {
+  require 0 <= count <= ranges.size, ranges.size == @weights.size
+  claim result >= 0
+
+  if count == 0 { return @half() }
+  (weight, range) = (@weights[count - 1], ranges[count - 1])
+  @most_sum(ranges, count - 1) + max(max(weight * range.low, weight * range.high), 0)
+}
