@@ -50,3 +50,53 @@ proof fn bounds_only_widen(step: Step, ranges: [Range], count: Int) {
 
   if count < ranges.size { bounds_only_widen(step, ranges, count + 1) }
 }
+
+// Subtracting the steps in reverse order restores any pixel, whatever the weights and shifts are.
+pub proof fn inverse_restores(steps: [Step], bands: [Int]) {
+  require every step in steps { step.weights.size == bands.size }
+  claim undone(steps, done(steps, bands)) == bands
+
+  if steps.last() is some(step) {
+    earlier = steps[..steps.size - 1]
+    step_is_undone(step, done(earlier, bands))
+    inverse_restores(earlier, bands)
+  }
+}
+
+spec fn done(steps: [Step], bands: [Int]) -> [Int] {
+  require every step in steps { step.weights.size == bands.size }
+  claim result.size == bands.size
+
+  step = steps.last() else return bands
+  before = done(steps[..steps.size - 1], bands)
+  added_to(before, step.target, step.lift(before))
+}
+
+spec fn undone(steps: [Step], bands: [Int]) -> [Int] {
+  require every step in steps { step.weights.size == bands.size }
+
+  step = steps.last() else return bands
+  undone(steps[..steps.size - 1], added_to(bands, step.target, -step.lift(bands)))
+}
+
+spec fn added_to(bands: [Int], target: Int, amount: Int) -> [Int] {
+  require 0 <= target < bands.size
+
+  bands[..target] + [bands[target] + amount] + bands[target + 1..]
+}
+
+proof fn step_is_undone(step: Step, bands: [Int]) {
+  require step.weights.size == bands.size
+
+  spec after = added_to(bands, step.target, step.lift(bands))
+  claim added_to(after, step.target, -step.lift(after)) == bands
+
+  target_is_ignored(step, bands, step.lift(bands), bands.size)
+}
+
+proof fn target_is_ignored(step: Step, bands: [Int], amount: Int, count: Int) {
+  require step.weights.size == bands.size, 0 <= count <= bands.size
+  claim step.sum(added_to(bands, step.target, amount), count) == step.sum(bands, count)
+
+  if count > 0 { target_is_ignored(step, bands, amount, count - 1) }
+}

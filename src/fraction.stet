@@ -56,7 +56,7 @@ pub fn Fraction.is_below(self, other: Fraction) -> Bool {
 }
 
 pub fn Fraction.neg(self) -> Fraction {
-  Fraction { numerator: @numerator.neg(), denominator: @denominator }
+  Fraction { numerator: @numerator.neg(), denominator: copy @denominator }
 }
 
 pub fn Fraction.abs(self) -> Fraction {
