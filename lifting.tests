@@ -1,0 +1,65 @@
+import sim
+import ./src/model
+import ./src/samples { Bands, any_matrix }
+
+fn refusal_of(text: Str) -> Text {
+  _ = Plan.new(Matrix.parse(text), Range.unsigned(8)) catch e { return "{e}" }
+  "accepted"
+}
+
+test refusal_of {
+  "1 1; 1 -1"                     => "the determinant is -2, and must be 1 or -1"
+  "1 2; 2 4"                      => "the determinant is 0, and must be 1 or -1"
+  "1/2"                           => "the determinant is 1/2, and must be 1 or -1"
+  "1 0; 0 1.00000000000000000001" => "the determinant is 100000000000000000001/100000000000000000000, and must be 1 or -1"
+  "-1"                            => "accepted"
+  "0 1; 1 0"                      => "accepted"
+  "1 1e400; 0 1"                  => "no plan was found whose bands fit in an i32, and whose values all fit in max_width (64) bits"
+}
+
+test "a refused matrix is accepted once the caller has rescaled a row" {
+  haar = Matrix.parse("1 1; 1 -1")
+  expect Plan.new(haar, Range.unsigned(8)) fails :unsuitable_determinant(_)
+  plan = Plan.new(haar.with_row_divided(0, Fraction.new(2)), Range.unsigned(8))
+  expect "{plan.matrix}" == "1/2 1/2; 1 -1"
+}
+
+test "a permutation needs no steps, and takes any i32" {
+  plan = Plan.new(Matrix.parse("0 0 1; 1 0 0; 0 1 0"), Range.signed(32))
+  expect plan.steps.is_empty() and plan.error_bound == 0.0 and plan.width == 32
+}
+
+expect rounded_up(Fraction.new(1, 3)) > 1.0 / 3.0
+expect rounded_up(Fraction.new(1, 2)) == 0.5
+
+// Checks all that a plan promises about one pixel, and returns the transformed pixel.
+fn expect_promises(plan: Plan, pixel: [Int]) -> List<Int> {
+  there = model.forward(plan.steps, plan.outputs, pixel)
+  back = model.inverse(plan.steps, plan.outputs, there.pixel)
+  expect back.pixel == pixel
+  for trace in [there, back] {
+    expect trace.band_values.all(value => model.is_held(value, plan.band_width))
+    expect trace.step_values.flatten().all(value => model.is_held(value, plan.width))
+  }
+
+  bound = Fraction.of_float(plan.error_bound) else panic("a bound is finite")
+  for row, found in there.pixel {
+    expect plan.output_ranges[row].has(found)
+    expect not bound.is_below(model.distance(plan.matrix.rows[row], pixel, found))
+  }
+
+  there.pixel
+}
+
+type SampleBits = Int where 1 <= it <= 20
+
+// The corners of the input range are where the sums are largest, and the weights' errors too.
+test "a plan keeps its promises" (bands: Bands, seed: u64, bits: SampleBits, is_signed: Bool) {
+  input = if is_signed { Range.signed(bits) } else { Range.unsigned(bits) }
+  plan = Plan.new(any_matrix(bands, seed), input)
+  expect plan.band_width <= min(plan.width, 32)
+  for pixel in model.all_pixels(bands, [input.low, input.high]) { _ = expect_promises(plan, pixel) }
+  for _ in 0..20 {
+    _ = expect_promises(plan, List.filled_by(bands, _ => Sim.below(1 << bits) + input.low))
+  }
+}
