@@ -1,0 +1,55 @@
+import arrays
+import random
+import ./factor { Output }
+import ./model
+
+type Bits = Int where 1 <= it <= 32
+
+fn any_in(edit rng: random.Rng, range: Range) -> i32 {
+  match rng.below(4) {
+    0 => range.low
+    1 => range.high
+    else => i32(rng.below(Int(range.high) - range.low + 1) + range.low)
+  }
+}
+
+test "a step adds what the plain version does, modulo 2^32, and takes it away again" (
+  seed: u64,
+  count: Count,
+  shift: Shift,
+  sample_bits: Bits,
+  weight_bits: Bits,
+) {
+  var rng = random.new(seed)
+  range = Range.signed(sample_bits)
+  weights = List.filled_by(3, band => if band == 1 {
+    i32(0)
+  } else {
+    any_in(edit rng, Range.signed(weight_bits))
+  })
+
+  step = Step { target: 1, weights, shift }
+  lift = Lift.new(step, step.width([range; 3]) else return)
+  before = List.filled_by(3, _ => arrays.map([0; block_pixels], _ => any_in(edit rng, range)))
+
+  var rows = copy before
+  lift.run(edit rows, count, :forward)
+  for pixel in 0..count {
+    outputs = List.filled_by(3, band => Output { band, is_negated: false })
+    plain = model.forward([step], outputs, before.map(row => Int(row[pixel])))
+    expect rows.map(row => row[pixel]) == plain.pixel.map(sample => i32.wrap(sample))
+  }
+
+  lift.run(edit rows, count, :inverse)
+  expect rows == before
+}
+
+test "only the pixels that are in use are checked" {
+  var rows = [[i32(5); block_pixels]; 2]
+  rows[0][200] = 8
+  rows[1][100] = -1
+  expect first_outside(rows, 100, Range.unsigned(3)) is none
+  expect first_outside(rows, 101, Range.unsigned(3)) == 100
+  expect first_outside(rows, 256, Range.unsigned(3)) == 100
+  expect first_outside(rows, 256, Range.signed(4)) == 200
+}
