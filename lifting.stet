@@ -5,6 +5,8 @@ pub module
 import ./src/draft { Draft, draft }
 import ./src/factor
 import ./src/fraction
+import ./src/kernel { Kernel }
+import ./src/layout as layouts
 import ./src/matrix
 import ./src/range
 import ./src/step
@@ -17,6 +19,7 @@ pub type Width = range.Width
 pub type Shift = step.Shift
 pub type Step = step.Step
 pub type Output = factor.Output
+pub type Layout = layouts.Layout
 
 pub data Options {
   // The most bits that any value may need. A lower limit leaves fewer fraction bits, and so can
@@ -58,7 +61,7 @@ pub type Plan {
 
   // The bits, with a sign, that hold every band at every step.
   pub readonly band_width: Width,
-  step_widths: List<Width>,
+  kernel: Kernel,
 }
   claim is_unit(@matrix.determinant())
 
@@ -104,7 +107,7 @@ fn plan_of(matrix: Matrix, input_range: Range, found: Draft<Fraction>) -> Plan {
     error_bound: rounded_up(found.bounds.error()),
     width: found.bounds.width(),
     band_width: found.bounds.band_width,
-    step_widths: found.bounds.step_widths,
+    kernel: Kernel.new(input_range, found.steps, found.bounds.step_widths, found.factors.outputs),
   }
 }
 
@@ -116,3 +119,29 @@ fn rounded_up(bound: Fraction) -> F64 {
 }
 
 pub fn Plan.band_count(self) -> Size { @matrix.size() }
+
+// Pixels are counted from 0, and the one that's named is the first that was refused.
+pub type BadSamples = partial_pixel | out_of_range(pixel: Size) | not_an_output(pixel: Size)
+
+BadSamples is Shown {
+  fn text(self) -> Text {
+    match self {
+      :partial_pixel => "the number of samples isn't a multiple of the number of bands"
+      :out_of_range(pixel) => "pixel {pixel} has a sample outside the plan's input range"
+      :not_an_output(pixel) => "pixel {pixel} isn't what the plan makes of any permitted pixel"
+    }
+  }
+}
+
+// Multiplies each pixel by the matrix, to within the error bound. If it fails, no sample has
+// changed.
+pub fn Plan.forward(self, edit samples: [i32], layout: Layout = :interleaved) fails BadSamples {
+  if samples.size % @band_count() != 0 { fail :partial_pixel }
+  if @kernel.run(edit samples, layout, :forward) is some(pixel) { fail :out_of_range(pixel) }
+}
+
+// Restores exactly the samples that `forward` was given. If it fails, no sample has changed.
+pub fn Plan.inverse(self, edit samples: [i32], layout: Layout = :interleaved) fails BadSamples {
+  if samples.size % @band_count() != 0 { fail :partial_pixel }
+  if @kernel.run(edit samples, layout, :inverse) is some(pixel) { fail :not_an_output(pixel) }
+}

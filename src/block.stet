@@ -19,6 +19,8 @@ pub type Direction = forward | inverse
 // A step, without its zero weights.
 pub type Lift { target: Size, terms: List<Term>, half: i32, shift: Shift, is_narrow: Bool }
 
+pub Lift is Equal
+
 data Term { band: Size, weight: i32 }
 
 pub fn Lift.new(step: Step, width: Width) -> Lift {

@@ -1,0 +1,80 @@
+// Transforms samples in place, a block at a time, in a single pass over memory.
+import ./block { Count, Direction, Lift, Row, block_pixels, first_outside, negate }
+import ./factor { Output }
+import ./layout { Layout, load, store }
+import ./range { Range, Width }
+import ./step { Step }
+
+pub type Kernel {
+  input: Range,
+  lifts: List<Lift>,
+
+  // The row of a block that holds each input band, and each output band.
+  input_slots: List<Size>,
+  output_slots: List<Size>,
+  negated_slots: List<Size>,
+}
+
+pub Kernel is Equal
+
+pub fn Kernel.new(input: Range, steps: [Step], widths: [Width], outputs: [Output]) -> Kernel {
+  require steps.size == widths.size
+
+  Kernel {
+    input,
+    lifts: List.filled_by(steps.size, at => Lift.new(steps[at], widths[at])),
+    input_slots: List<Size>.filled_by(outputs.size, band => band),
+    output_slots: outputs.map(output => output.band),
+    negated_slots: outputs.filter(output => output.is_negated).map(output => output.band),
+  }
+}
+
+// Transforms every pixel and returns none, or changes nothing and returns the first pixel that
+// isn't permitted.
+pub fn Kernel.run(self, edit samples: [i32], layout: Layout, direction: Direction) -> Size? {
+  refused = try @run_first(edit samples, samples.size / @input_slots.size, layout, direction)
+
+  // Checking all the samples first would take a second pass. Instead, the blocks that are done are
+  // put back.
+  @undo_first(edit samples, refused - refused % block_pixels, layout, direction)
+  refused
+}
+
+fn Kernel.undo_first(self, edit samples: [i32], pixels: Size, layout: Layout, done: Direction) {
+  opposite: Direction = if done is :forward { :inverse } else { :forward }
+  if @run_first(edit samples, pixels, layout, opposite) is not none {
+    panic("each direction accepts what the other makes")
+  }
+}
+
+// Stops at the first pixel that's refused, and returns it. Nothing in that pixel's block is stored.
+fn Kernel.run_first(
+  self,
+  edit samples: [i32],
+  pixels: Size,
+  layout: Layout,
+  direction: Direction,
+) -> Size? {
+  var rows = List<Row>.filled(@input_slots.size, [i32(0); block_pixels])
+  for first in 0..pixels by block_pixels {
+    count: Count = min(pixels - first, block_pixels)
+    match direction {
+      :forward => {
+        load(layout, samples, first, count, @input_slots, edit rows)
+        if first_outside(rows, count, @input) is some(pixel) { return first + pixel }
+        for lift in @lifts { lift.run(edit rows, count, :forward) }
+        for slot in @negated_slots { negate(edit rows[slot]) }
+        store(layout, edit samples, first, count, @output_slots, rows)
+      }
+      :inverse => {
+        load(layout, samples, first, count, @output_slots, edit rows)
+        for slot in @negated_slots { negate(edit rows[slot]) }
+        for lift in reverse @lifts { lift.run(edit rows, count, :inverse) }
+        if first_outside(rows, count, @input) is some(pixel) { return first + pixel }
+        store(layout, edit samples, first, count, @input_slots, rows)
+      }
+    }
+  }
+
+  none
+}

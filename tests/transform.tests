@@ -1,0 +1,115 @@
+// Compares transforms in place with the plain version.
+import lifting { Layout, Matrix, Options, Plan, Range }
+import random
+import ../src/model
+import ../src/samples { Bands, any_matrix }
+
+fn any_pixels(plan: Plan, count: Size, seed: u64) -> List<List<Int>> {
+  var rng = random.new(seed)
+  (low, high) = (Int(plan.input_range.low), Int(plan.input_range.high))
+  List.filled_by(count, _ => List.filled_by(plan.band_count(), _ => match rng.below(4) {
+    0 => low
+    1 => high
+    else => low + rng.below(high - low + 1)
+  }))
+}
+
+fn laid_out(pixels: [List<Int>], layout: Layout) -> List<i32> {
+  first = pixels.first() else return []
+  ordered = match layout {
+    :interleaved => pixels.flatten()
+    :planar => List.filled_by(first.size, band => pixels.map(pixel => pixel[band])).flatten()
+  }
+
+  ordered.map(sample => i32(sample))
+}
+
+fn plain_forward(plan: Plan, pixels: [List<Int>]) -> List<List<Int>> {
+  pixels.map(pixel => model.forward(plan.steps, plan.outputs, pixel).pixel)
+}
+
+fn expect_round_trip(plan: Plan, pixels: [List<Int>], layout: Layout) {
+  original = laid_out(pixels, layout)
+  var data = copy original
+  plan.forward(edit data, layout)
+  expect data == laid_out(plain_forward(plan, pixels), layout)
+  plan.inverse(edit data, layout)
+  expect data == original
+}
+
+type SampleBits = Int where 1 <= it <= 20
+type Pixels = Int where 0 <= it <= 600
+
+test "both directions agree with the plain version" (
+  bands: Bands,
+  seed: u64,
+  bits: SampleBits,
+  count: Pixels,
+  layout: Layout,
+) {
+  plan = Plan.new(any_matrix(bands, seed), Range.signed(bits))
+  expect_round_trip(plan, any_pixels(plan, count, seed), layout)
+}
+
+test "any number of bands works, at the edges of blocks" {
+  plan = Plan.new(any_matrix(each(1..=9), 7), Range.unsigned(12))
+  for count in [0, 1, 255, 256, 257, 512] {
+    for layout in Layout.all { expect_round_trip(plan, any_pixels(plan, count, 1), layout) }
+  }
+}
+
+test "samples can fill an i32, and sums either kind of lane" {
+  plan =
+    Plan.new(Matrix.parse(samples.rotation), Range.signed(31), Options { max_width: each(64, 40) })
+  expect plan.band_width == 32
+  expect_round_trip(plan, any_pixels(plan, 300, 2), :interleaved)
+
+  narrow = Plan.new(Matrix.parse(samples.rotation), Range.signed(16), Options { max_width: 32 })
+  expect narrow.width == 32
+  expect_round_trip(narrow, any_pixels(narrow, 300, 2), :interleaved)
+}
+
+test "a partial pixel is refused" {
+  plan = Plan.new(Matrix.parse(samples.color), Range.unsigned(8))
+  var data: List<i32> = [1, 2, 3, 4]
+  expect plan.forward(edit data) fails :partial_pixel
+  expect plan.inverse(edit data) fails :partial_pixel
+  expect data == [1, 2, 3, 4]
+}
+
+test "a sample out of range is refused, and nothing changes" (
+  bands: Bands,
+  seed: u64,
+  at: Pixels,
+  layout: Layout,
+  stray: i32,
+) {
+  plan = Plan.new(any_matrix(bands, seed), Range.unsigned(10))
+  var pixels = any_pixels(plan, 700, seed)
+  pixels[at][at % bands] = if 0 <= stray < 1024 { 1024 } else { stray }
+  pixels[699][0] = -1
+  var data = laid_out(pixels, layout)
+  expect plan.forward(edit data, layout) fails :out_of_range(at)
+  expect data == laid_out(pixels, layout)
+}
+
+test "the inverse takes a damaged pixel only if it could have been an output" (
+  bands: Bands,
+  seed: u64,
+  at: Pixels,
+  layout: Layout,
+  stray: i32,
+) {
+  plan = Plan.new(any_matrix(bands, seed), Range.unsigned(10))
+  var pixels = plain_forward(plan, any_pixels(plan, 700, seed))
+  pixels[at][at % bands] = stray
+  restored = pixels.map(pixel => model.inverse(plan.steps, plan.outputs, pixel).pixel)
+  var data = laid_out(pixels, layout)
+  if restored[at].all(sample => 0 <= sample < 1024) {
+    plan.inverse(edit data, layout)
+    expect data == laid_out(restored, layout)
+  } else {
+    expect plan.inverse(edit data, layout) fails :not_an_output(at)
+    expect data == laid_out(pixels, layout)
+  }
+}
