@@ -2,13 +2,14 @@
 
 pub module
 
-import ./src/draft { Draft, draft }
+import ./src/draft { Draft }
 import ./src/factor
 import ./src/fraction
 import ./src/kernel { Kernel }
 import ./src/layout as layouts
 import ./src/matrix
 import ./src/range
+import ./src/search
 import ./src/step
 
 pub type Fraction = fraction.Fraction
@@ -19,12 +20,16 @@ pub type Width = range.Width
 pub type Shift = step.Shift
 pub type Step = step.Step
 pub type Output = factor.Output
+pub type Goal = search.Goal
 pub type Layout = layouts.Layout
 
 pub data Options {
   // The most bits that any value may need. A lower limit leaves fewer fraction bits, and so can
   // raise the error bound.
   max_width: Width = 64,
+
+  // The most pivot orders to estimate. The default covers all 14,400 orders of 5 bands.
+  max_orders: Size = 15_000,
 }
 
 pub type Refusal = unsuitable_determinant(Fraction) | too_wide(max_width: Width)
@@ -67,25 +72,49 @@ pub type Plan {
 
 pub Plan is Equal
 
-// Makes a plan for samples that are all in `input_range`.
-pub fn Plan.new(matrix: Matrix, input_range: Range, options: Options = Options {}) -> Plan
-    fails Refusal {
+// Returns the plans that are worth choosing among, for samples that are all in `input_range`. They
+// go from the narrowest to the most accurate.
+pub fn compare_plans(
+  matrix: Matrix,
+  input_range: Range,
+  options: Options = Options {},
+) -> List<Plan> fails Refusal {
   claim (fails :unsuitable_determinant(_)) == not is_unit(matrix.determinant())
   claim if succeeds {
-    result.matrix == matrix and result.input_range == input_range
+    result.size > 0 and every plan in result { plan.is_for(matrix, input_range, options) }
   }
-
-  claim if succeeds { result.width <= options.max_width }
 
   determinant = matrix.determinant()
   if not is_unit(determinant) { fail :unsuitable_determinant(determinant) }
 
-  order =
-    factor.greedy_order(matrix.rows, matrix.size() - 1) else panic("the matrix isn't singular")
-  found =
-    draft(matrix.rows, order, input_range, options.max_width) else fail :too_wide(options.max_width)
-  if found.factors.product() != matrix.rows { panic("the factors multiply out to the matrix") }
-  plan_of(matrix, input_range, found)
+  drafts = search.best_drafts(matrix, input_range, options.max_width, options.max_orders)
+  if drafts.is_empty() { fail :too_wide(options.max_width) }
+  if drafts.any(found => found.factors.product() != matrix.rows) {
+    panic("the factors multiply out to the matrix")
+  }
+
+  drafts.map(found => plan_of(matrix, input_range, found))
+}
+
+// Returns whichever of `compare_plans` best meets the goal.
+pub fn Plan.new(
+  matrix: Matrix,
+  input_range: Range,
+  goal: Goal = :least_error,
+  options: Options = Options {},
+) -> Plan fails Refusal {
+  claim (fails :unsuitable_determinant(_)) == not is_unit(matrix.determinant())
+  claim if succeeds { result.is_for(matrix, input_range, options) }
+
+  plans = compare_plans(matrix, input_range, options)
+  match goal {
+    :least_width => plans[0]
+    :least_error => plans[plans.size - 1]
+  }
+}
+
+spec fn Plan.is_for(self, matrix: Matrix, input_range: Range, options: Options) -> Bool {
+  @matrix == matrix and @input_range == input_range and @width <= options.max_width
 }
 
 fn is_unit(x: Fraction) -> Bool {

@@ -29,6 +29,13 @@ test "a permutation needs no steps, and takes any i32" {
   expect plan.steps.is_empty() and plan.error_bound == 0.0 and plan.width == 32
 }
 
+test "the goal chooses between the narrowest plan and the most accurate" {
+  matrix = Matrix.parse("2/3 -1/3 2/3; 2/3 2/3 -1/3; -1/3 2/3 2/3")
+  narrowest = Plan.new(matrix, Range.unsigned(12), :least_width)
+  closest = Plan.new(matrix, Range.unsigned(12), :least_error)
+  expect narrowest.width < closest.width and closest.error_bound < narrowest.error_bound
+}
+
 expect rounded_up(Fraction.new(1, 3)) > 1.0 / 3.0
 expect rounded_up(Fraction.new(1, 2)) == 0.5
 
@@ -54,9 +61,15 @@ fn expect_promises(plan: Plan, pixel: [Int]) -> List<Int> {
 type SampleBits = Int where 1 <= it <= 20
 
 // The corners of the input range are where the sums are largest, and the weights' errors too.
-test "a plan keeps its promises" (bands: Bands, seed: u64, bits: SampleBits, is_signed: Bool) {
+test "a plan keeps its promises" (
+  bands: Bands,
+  seed: u64,
+  bits: SampleBits,
+  is_signed: Bool,
+  goal: Goal,
+) {
   input = if is_signed { Range.signed(bits) } else { Range.unsigned(bits) }
-  plan = Plan.new(any_matrix(bands, seed), input)
+  plan = Plan.new(any_matrix(bands, seed), input, goal)
   expect plan.band_width <= min(plan.width, 32)
   for pixel in model.all_pixels(bands, [input.low, input.high]) { _ = expect_promises(plan, pixel) }
   for _ in 0..20 {

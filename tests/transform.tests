@@ -59,12 +59,15 @@ test "any number of bands works, at the edges of blocks" {
 }
 
 test "samples can fill an i32, and sums either kind of lane" {
-  plan =
-    Plan.new(Matrix.parse(samples.rotation), Range.signed(31), Options { max_width: each(64, 40) })
+  plan = Plan.new(Matrix.parse(samples.rotation), Range.signed(31), options: Options {
+    max_width: each(64, 40),
+  })
+
   expect plan.band_width == 32
   expect_round_trip(plan, any_pixels(plan, 300, 2), :interleaved)
 
-  narrow = Plan.new(Matrix.parse(samples.rotation), Range.signed(16), Options { max_width: 32 })
+  narrow =
+    Plan.new(Matrix.parse(samples.rotation), Range.signed(16), options: Options { max_width: 32 })
   expect narrow.width == 32
   expect_round_trip(narrow, any_pixels(narrow, 300, 2), :interleaved)
 }

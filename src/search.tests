@@ -1,0 +1,51 @@
+import ./samples { any_matrix }
+
+const plenty = 15_000
+
+fn scores(drafts: [Draft<Fraction>]) -> List<(Int, F64)> {
+  drafts.map(found => (Int(found.bounds.width()), found.bounds.error().to_float()))
+}
+
+test "every permutation is listed once" {
+  all = permutations(4)
+  expect Set.of(all).size == 24 and all.all(order => order.sorted() == [0, 1, 2, 3])
+  expect order_count(4) == 24 * 24 and order_count(20) is none
+}
+
+test "the search finds the color transform of JPEG 2000" {
+  drafts = best_drafts(Matrix.parse(samples.color), Range.unsigned(8), 64, plenty)
+  expect scores(drafts) == [(11, 0.5)] and drafts[0].steps.size == 3
+}
+
+type FewBands = Int where 2 <= it <= 3
+
+test "no order is both as narrow as the search's, and more accurate" (bands: FewBands, seed: u64) {
+  matrix = any_matrix(bands, seed)
+  found = scores(best_drafts(matrix, Range.unsigned(12), 64, plenty))
+  expect every at in 1..found.size {
+    found[at - 1].0 < found[at].0 and found[at - 1].1 >= found[at].1
+  }
+
+  for rows in permutations(bands) {
+    for columns in permutations(bands) {
+      order = List.filled_by(bands, at => Pivot { row: rows[at], column: columns[at] })
+      rival = draft(matrix.rows, order, Range.unsigned(12), 64) else continue
+      (width, error) = scores([rival])[0]
+      expect found.any(score => score.0 <= width and score.1 <= error + 1e-6)
+    }
+  }
+}
+
+test "with too many orders to try them all, swaps improve on the greedy ones" {
+  matrix = any_matrix(6, 1)
+  greedy = scores(best_drafts(matrix, Range.unsigned(12), 64, 0))
+  searched = scores(best_drafts(matrix, Range.unsigned(12), 64, plenty))
+  expect searched[searched.size - 1].1 < greedy[greedy.size - 1].1
+  expect searched[0].0 <= greedy[0].0
+}
+
+test "a matrix that floats mistake for the identity still factors" {
+  matrix = Matrix.parse("1.000000000000000001 0; 0 1/1.000000000000000001")
+  drafts = best_drafts(matrix, Range.unsigned(8), 64, plenty)
+  expect not drafts.is_empty() and drafts.all(found => found.factors.product() == matrix.rows)
+}
