@@ -1,0 +1,88 @@
+// Plans and transforms scans of 48 million samples with optimized code, checks the results, and
+// prints how long each part took.
+import lifting { Fraction, Layout, Matrix, Plan, Range }
+import math { pi }
+
+const sample_count = 48_000_000
+
+// A cosine transform, to six places. The first row takes up what that does to the determinant.
+fn cosine_matrix(bands: Size) -> Matrix {
+  matrix = Matrix.new(List.filled_by(bands, row => List.filled_by(bands, column => {
+    scale = (F64(min(row + 1, 2)) / F64(bands)).sqrt()
+    entry = scale * (pi * F64(row * (2 * column + 1)) / F64(2 * bands)).cos()
+    Fraction.new((entry * 1e6).round().to_int() else panic("it's at most a million"), 1_000_000)
+  })))
+
+  matrix.with_row_divided(0, matrix.determinant().abs())
+}
+
+fn noise(at: Int, bits: Int) -> i32 { i32((u64(at) *% 0x9e37_79b9_7f4a_7c15) >> (64 - bits)) }
+
+fn position(layout: Layout, bands: Size, pixel: Size, band: Size) -> Int {
+  match layout {
+    :interleaved => pixel * bands + band
+    :planar => band * (sample_count / bands) + pixel
+  }
+}
+
+fn worst_error(plan: Plan, mixed: [i32], layout: Layout, bits: Int) -> F64 {
+  bands = plan.band_count()
+  rows = plan.matrix.rows.map(row => row.map(entry => entry.to_float()))
+  var worst = 0.0
+  for pixel in 0..sample_count / bands {
+    for output, row in rows {
+      var exact = 0.0
+      for band, entry in row {
+        exact += entry * F64(noise(position(layout, bands, pixel, band), bits))
+      }
+
+      worst = max(worst, (F64(mixed[position(layout, bands, pixel, output)]) - exact).abs())
+    }
+  }
+
+  worst
+}
+
+fn ms_since(start: MonotonicTime) -> Text {
+  "{(F64((Clock.monotonic() - start).micros()) / 1000.0).to_fixed(1)} ms"
+}
+
+fn try_scan(bands: Size, bits: Int) -> Bool {
+  matrix = cosine_matrix(bands)
+  planning = Clock.monotonic()
+  plan = Plan.new(matrix, Range.unsigned(bits))
+  Console.print(
+    "{bands} bands of {bits} bits: planned in {ms_since(planning)}, width {plan.width}, error bound {plan.error_bound.to_fixed(3)}"
+  )
+
+  var samples = List.filled_by(sample_count, at => noise(at, bits))
+  for layout in Layout.all {
+    mixing = Clock.monotonic()
+    plan.forward(edit samples, layout)
+    forward_time = ms_since(mixing)
+    error = worst_error(plan, samples, layout, bits)
+
+    restoring = Clock.monotonic()
+    plan.inverse(edit samples, layout)
+    Console.print(
+      "  {layout.name}: forward {forward_time}, inverse {ms_since(restoring)}, worst error {error.to_fixed(3)}"
+    )
+    if error > plan.error_bound { return false }
+    for at, sample in samples {
+      if sample != noise(at, bits) { return false }
+    }
+  }
+
+  true
+}
+
+fn main() -> u8 {
+  for (bands, bits) in [(2, 16), (3, 8), (3, 16), (4, 16), (5, 16), (6, 16), (8, 16), (16, 24)] {
+    if not try_scan(bands, bits) {
+      Log.line("a sample wasn't restored, or was outside the error bound")
+      return 1
+    }
+  }
+
+  0
+}
