@@ -1,6 +1,7 @@
 // Moves pixels between the caller's samples and a block's rows. In each function, band b of the
 // samples goes with rows[slots[b]], so reordering the bands costs nothing.
 import ./block { Count, Row }
+import ./shuffle { gather, scatter }
 
 // Interleaved samples have each pixel's bands together, as in RGBRGB. Planar ones have all of one
 // band before the next, as in RRGGBB.
@@ -16,7 +17,7 @@ pub fn load(
 ) {
   bands = slots.size
   match layout {
-    :interleaved => gather(samples[first * bands..(first + count) * bands], count, slots, edit rows)
+    :interleaved => gather(samples[first * bands..], count, slots, edit rows)
     :planar => for band, slot in slots {
       start = band * (samples.size / bands) + first
       rows[slot][..count].copy_from(samples[start..start + count])
@@ -40,18 +41,5 @@ pub fn store(
       start = band * (samples.size / bands) + first
       samples[start..start + count].copy_from(rows[slot][..count])
     }
-  }
-}
-
-simd fn gather(samples: [i32], count: Count, slots: [Size], edit rows: [Row]) {
-  for band, slot in slots {
-    edit row = rows[slot]
-    for pixel in 0..count { row[pixel] = samples[pixel * slots.size + band] }
-  }
-}
-
-simd fn scatter(edit samples: [i32], count: Count, slots: [Size], rows: [Row]) {
-  for band, slot in slots {
-    for pixel, sample in rows[slot][..count] { samples[pixel * slots.size + band] = sample }
   }
 }
