@@ -1,4 +1,5 @@
 // Transforms samples in place, a block at a time, in a single pass over memory.
+import parallel
 import ./block { Count, Direction, Lift, Row, block_pixels, first_outside, negate }
 import ./factor { Output }
 import ./layout { Layout, load, store }
@@ -32,6 +33,46 @@ pub fn Kernel.new(input: Range, steps: [Step], widths: [Width], outputs: [Output
 // Transforms every pixel and returns none, or changes nothing and returns the first pixel that
 // isn't permitted.
 pub fn Kernel.run(self, edit samples: [i32], layout: Layout, direction: Direction) -> Size? {
+  // A thread can only be given one stretch of the samples, and a planar pixel is in several.
+  if layout is :interleaved and samples.size > thread_pixels * @input_slots.size {
+    @run_in_parts(edit samples, direction, thread_pixels)
+  } else {
+    @run_in_order(edit samples, layout, direction)
+  }
+}
+
+// The pixels that a thread takes at a time, which are about a tenth of a millisecond's work.
+const thread_pixels = 1 << 16
+
+fn Kernel.run_in_parts(
+  self,
+  edit samples: [i32],
+  direction: Direction,
+  part_pixels: Size,
+) -> Size? {
+  require part_pixels > 0
+
+  part_size = part_pixels * @input_slots.size
+  bounds =
+    List.filled_by(samples.size.ceil_div(part_size) + 1, at => min(at * part_size, samples.size))
+  refusals = parallel.map_parts(
+    edit samples,
+    bounds,
+    (_, edit part) => @run_in_order(edit part, :interleaved, direction),
+  )
+  first = try refusals.find_where(refusal => refusal is not none)
+
+  // A part that was refused has already been put back.
+  parallel.parts(edit samples, bounds, (at, edit part) => {
+    if refusals[at] is none {
+      @undo_first(edit part, part.size / @input_slots.size, :interleaved, direction)
+    }
+  })
+
+  refusals[first].map(pixel => first * part_pixels + pixel)
+}
+
+fn Kernel.run_in_order(self, edit samples: [i32], layout: Layout, direction: Direction) -> Size? {
   refused = try @run_first(edit samples, samples.size / @input_slots.size, layout, direction)
 
   // Checking all the samples first would take a second pass. Instead, the blocks that are done are

@@ -43,6 +43,19 @@ fn worst_error(plan: Plan, mixed: [i32], layout: Layout, bits: Int) -> F64 {
   worst
 }
 
+// The stray sample is far in, so a great deal has to be put back.
+fn refuses_a_stray(plan: Plan, edit samples: [i32], layout: Layout) -> Bool {
+  stray_pixel = sample_count / plan.band_count() * 3 / 4
+  at = position(layout, plan.band_count(), stray_pixel, 1)
+  original = replace(edit samples[at], -1)
+  plan.forward(edit samples, layout) catch e {
+    samples[at] = original
+    return e == :out_of_range(stray_pixel)
+  }
+
+  false
+}
+
 fn ms_since(start: MonotonicTime) -> Text {
   "{(F64((Clock.monotonic() - start).micros()) / 1000.0).to_fixed(1)} ms"
 }
@@ -67,7 +80,7 @@ fn try_scan(bands: Size, bits: Int) -> Bool {
     Console.print(
       "  {layout.name}: forward {forward_time}, inverse {ms_since(restoring)}, worst error {error.to_fixed(3)}"
     )
-    if error > plan.error_bound { return false }
+    if error > plan.error_bound or not refuses_a_stray(plan, edit samples, layout) { return false }
     for at, sample in samples {
       if sample != noise(at, bits) { return false }
     }
@@ -79,7 +92,7 @@ fn try_scan(bands: Size, bits: Int) -> Bool {
 fn main() -> u8 {
   for (bands, bits) in [(2, 16), (3, 8), (3, 16), (4, 16), (5, 16), (6, 16), (8, 16), (16, 24)] {
     if not try_scan(bands, bits) {
-      Log.line("a sample wasn't restored, or was outside the error bound")
+      Log.line("a sample wasn't restored, wasn't refused, or was outside the error bound")
       return 1
     }
   }
