@@ -1,5 +1,5 @@
-// Plans and transforms scans of 48 million samples with optimized code, checks the results, and
-// prints how long each part took.
+// Plans and transforms scans of 48 million samples, checks the results, and prints
+// how long each part took.
 import lifting { Fraction, Layout, Matrix, Plan, Range }
 import math { pi }
 
