@@ -2,6 +2,7 @@
 
 pub module
 
+import json
 import ./src/draft { Draft }
 import ./src/factor
 import ./src/fraction
@@ -9,6 +10,7 @@ import ./src/kernel { Kernel }
 import ./src/layout as layouts
 import ./src/matrix
 import ./src/range
+import ./src/saved { SavedPlan }
 import ./src/search
 import ./src/step
 
@@ -173,4 +175,35 @@ pub fn Plan.forward(self, edit samples: [i32], layout: Layout = :interleaved) fa
 pub fn Plan.inverse(self, edit samples: [i32], layout: Layout = :interleaved) fails BadSamples {
   if samples.size % @band_count() != 0 { fail :partial_pixel }
   if @kernel.run(edit samples, layout, :inverse) is some(pixel) { fail :not_an_output(pixel) }
+}
+
+// Keep this with the transformed samples. Only the same steps can restore them, and a later version
+// of this package may choose other steps for the same matrix.
+pub fn Plan.to_json(self) -> Text {
+  json.encode(SavedPlan {
+    matrix: @matrix.rows,
+    input_range: @input_range,
+    steps: @steps,
+    coefficients: @coefficients,
+    outputs: @outputs,
+    checksum: saved.checksum_of(@steps),
+  })
+}
+
+pub type DamagedPlan = unreadable(reason: Text) | inconsistent
+
+DamagedPlan is Shown {
+  fn text(self) -> Text {
+    match self {
+      :unreadable(reason) => "the saved plan can't be read: {reason}"
+      :inconsistent => "the saved plan's steps don't agree with its checksum, matrix or input range"
+    }
+  }
+}
+
+pub fn Plan.from_json(text: [u8]) -> Plan fails DamagedPlan {
+  stored = json.decode<SavedPlan>(text) catch e { fail :unreadable("{e}") }
+  (matrix, found) = stored.checked() else fail :inconsistent
+  if not is_unit(matrix.determinant()) { fail :inconsistent }
+  plan_of(matrix, stored.input_range, found)
 }

@@ -31,13 +31,14 @@ fn parse_decimal(text: Str) -> Fraction? {
   (mantissa, exponent_text) = lower.cut('e')
   exponent = try (exponent_text else "0").to_int()
 
-  // An exponent is held to big's limit on digits, or a dozen bytes could ask for gigabytes.
+  // An exponent needs a limit, or a dozen bytes could ask for gigabytes. Digits mustn't have one,
+  // since whatever a plan saves has to be read back.
   if not (-big.max_decimal_digits <= exponent <= big.max_decimal_digits) { return none }
 
   (whole, after_point) = mantissa.cut('.')
   places = after_point else ""
   if not places.bytes.all(byte => byte.is_digit()) { return none }
-  digits = try Integer.parse_decimal("{whole}{places}")
+  digits = try Integer.parse_decimal("{whole}{places}", max_digits: text.size)
   reduced(digits, Integer.from_int(1)).times_power(10, exponent - places.size)
 }
 

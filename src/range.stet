@@ -1,5 +1,7 @@
 // Ranges of samples, and the bits that they need. A width always counts a sign bit.
 
+import json { Json }
+
 // Both ends are included.
 pub data Range { low: i32, high: i32 } where low <= high
 
@@ -31,6 +33,8 @@ pub fn Range.width(self) -> Width {
 
   width_of(@low, @high)
 }
+
+pub Range is Json
 
 pub Range is Shown {
   fn text(self) -> Text { "{@low} to {@high}" }

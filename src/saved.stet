@@ -1,0 +1,62 @@
+// A plan as JSON. It has the steps themselves, so it doesn't depend on how the search or the choice
+// of fraction bits may change. Bounds aren't saved, but worked out again.
+import crc
+import json { Json }
+import ./bounds { Tracker }
+import ./draft { Draft, rounded }
+import ./factor { Factors, Output, Shear }
+import ./fraction { Fraction }
+import ./matrix { Matrix }
+import ./range { Range }
+import ./step { Step }
+
+pub data SavedPlan {
+  matrix: List<List<Fraction>>,
+  input_range: Range,
+  steps: List<Step>,
+  coefficients: List<List<Fraction>>,
+  outputs: List<Output>,
+  checksum: u32,
+}
+
+pub SavedPlan is Json { is_saved = true }
+
+// Checking the steps against the matrix isn't enough to catch damage. A coefficient of 1/2 has the
+// weight 1 with a shift of either 0 or 1, and those steps restore different samples.
+pub fn checksum_of(steps: [Step]) -> u32 {
+  var bytes = List<u8>()
+  for step in steps {
+    bytes.put_le64(u64(step.target))
+    bytes.push(u8(step.shift))
+    for weight in step.weights { bytes.put_le32(u32.wrap(weight)) }
+  }
+
+  crc.crc32(0, bytes)
+}
+
+// Returns none unless the checksum matches, and the coefficients multiply out to the matrix and
+// round to the weights.
+pub fn SavedPlan.checked(self) -> (Matrix, Draft<Fraction>)? {
+  if @checksum != checksum_of(@steps) { return none }
+  matrix = Matrix.new(@matrix) catch _ { return none }
+  size = matrix.size()
+  if @outputs.size != size or @outputs.any(output => output.band >= size) { return none }
+  if @coefficients.size != @steps.size { return none }
+
+  var shears = List<Shear<Fraction>>(), tracker = Tracker<Fraction>.new(size, @input_range)
+  for at, step in @steps {
+    shear = Shear { target: step.target, coefficients: @coefficients[at] }
+    if shear.coefficients.size != size or step.weights.size != size { return none }
+    if not shear.coefficients[step.target].is_zero() or rounded(shear, step.shift) != step {
+      return none
+    }
+
+    tracker = try tracker.after(step)
+    shears.push(shear)
+  }
+
+  factors = Factors { shears, outputs: @outputs }
+  if factors.product() != matrix.rows { return none }
+  bounds = try tracker.finish(matrix.rows, @outputs)
+  (matrix, Draft { factors, steps: @steps, bounds })
+}

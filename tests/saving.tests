@@ -1,0 +1,62 @@
+import lifting { Goal, Matrix, Plan, Range }
+import ../src/samples { Bands, any_matrix }
+
+// Scans may be kept for decades, so this text has to go on meaning what it does now.
+const saved_rotation = `{"matrix":[["3/5","-4/5"],["4/5","3/5"]],"input_range":{"low":0,"high":255},"steps":[{"target":1,"weights":[1,0],"shift":1},{"target":0,"weights":[0,-13107],"shift":14},{"target":1,"weights":[1,0],"shift":1}],"coefficients":[["1/2","0"],["0","-4/5"],["1/2","0"]],"outputs":[{"band":0,"is_negated":false},{"band":1,"is_negated":false}],"checksum":3775283550}`
+
+test "a plan that was saved earlier restores its samples" {
+  plan = Plan.from_json(saved_rotation)
+  var data: List<i32> = [-51, 358, 153, 205]
+  plan.inverse(edit data)
+  expect data == [255, 255, 255, 0]
+  expect plan.to_json() == saved_rotation
+}
+
+test "a plan reads back the same, bounds and all" (bands: Bands, seed: u64, goal: Goal) {
+  plan = Plan.new(any_matrix(bands, seed), Range.signed(14), goal)
+  expect Plan.from_json(plan.to_json()) == plan
+}
+
+test "an entry with thousands of digits reads back" {
+  plan = Plan.new(Matrix.parse("1 0.1e-5000; 0 1"), Range.unsigned(8))
+  expect Plan.from_json(plan.to_json()) == plan
+}
+
+test "a damaged digit is refused, unless it only changes the input range" {
+  original = Plan.from_json(saved_rotation)
+  for at, byte in saved_rotation.bytes {
+    if not byte.is_digit() { continue }
+    for digit in "0123456789".bytes {
+      var damaged = copy saved_rotation.bytes
+      damaged[at] = digit
+      plan = Plan.from_json(damaged) catch _ { continue }
+      expect plan.matrix == original.matrix and plan.steps == original.steps
+      expect plan.outputs == original.outputs
+    }
+  }
+}
+
+test "other damage is refused" {
+  expect Plan.from_json(saved_rotation[..100]) fails :unreadable(_)
+  (before, after) = each(
+    ("false", "true"),
+    (`"weights":[0,-13107]`, `"weights":[0,-13107,0]`),
+    (`["0","-4/5"],`, ""),
+    (`["0","-4/5"]`, `["0"]`),
+    (`,["4/5","3/5"]`, ""),
+    (`"high":255`, `"high":2147483647`),
+  )
+
+  expect Plan.from_json(saved_rotation.replace(before, after)) fails :inconsistent
+}
+
+test "a saved plan can't bring in a singular matrix" {
+  text = `{"matrix":[["1","0"],["1","0"]],"input_range":{"low":0,"high":1},"steps":[],"coefficients":[],"outputs":[{"band":0,"is_negated":false},{"band":0,"is_negated":false}],"checksum":0}`
+  expect Plan.from_json(text) fails :inconsistent
+}
+
+test "wrong weights are refused even with the right checksum" {
+  (weights, checksum) = each(("[0,-13106]", "2585314237"), ("[0,-13107,0]", "2131229944"))
+  text = saved_rotation.replace("[0,-13107]", weights).replace("3775283550", checksum)
+  expect Plan.from_json(text) fails :inconsistent
+}
