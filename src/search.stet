@@ -15,6 +15,8 @@ pub fn best_drafts(
   max_width: Width,
   max_orders: Size,
 ) -> List<Draft<Fraction>> {
+  claim every found in result { found.bounds.width() <= max_width }
+
   rows = matrix.rows.map(row => row.map(entry => entry.to_float()))
   var search = Search { rows, input, max_width, orders_left: max_orders }
   if order_count(matrix.size()) is some(count) and count <= max_orders {
@@ -47,6 +49,8 @@ fn unbeaten<T: Owned + Copy>(
   width: fn(T) -> Int,
   has_less_error: fn(T, T) -> Bool,
 ) -> List<T> {
+  claim every item in result { any given in items { identical(item, given) } }
+
   var kept = List<T>()
   for item in items.sorted_by(width) {
     if kept.last() is some(previous) {
