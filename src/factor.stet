@@ -49,7 +49,7 @@ pub fn greedy_order<N: Scalar>(rows: [List<N>], spare: Size) -> List<Pivot>? {
   var elimination = Elimination.new(rows, spare), order = List<Pivot>()
   var columns = List<Size>.filled_by(rows.size, column => column)
   columns.remove(spare)
-  while not columns.is_empty() {
+  for _ in 1..rows.size {
     pivot = try elimination.cheapest_pivot(columns)
     _ = elimination.eliminate(pivot)
     columns.retain(column => column != pivot.column)

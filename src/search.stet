@@ -49,7 +49,9 @@ fn unbeaten<T: Owned + Copy>(
   width: fn(T) -> Int,
   has_less_error: fn(T, T) -> Bool,
 ) -> List<T> {
-  claim every item in result { any given in items { identical(item, given) } }
+  claim every item in result {
+    any given in items { identical(item, given) }
+  }
 
   var kept = List<T>()
   for item in items.sorted_by(width) {
@@ -156,9 +158,11 @@ fn Search.try_some(edit self) {
 
 // Swaps two pivots, or just their rows or their columns, for as long as some swap helps.
 fn Search.climb(edit self, take start: Trial, goal: Goal) {
-  var best = start, has_improved = true
-  while has_improved {
-    has_improved = false
+  var best = start
+
+  // Each round tries at least one order, so there can't be more rounds than this.
+  for _ in 0..@orders_left {
+    var has_improved = false
     for later in 1..best.order.size {
       for earlier in 0..later {
         for order in swaps(best.order, earlier, later) {
@@ -170,6 +174,8 @@ fn Search.climb(edit self, take start: Trial, goal: Goal) {
         }
       }
     }
+
+    if not has_improved { return }
   }
 }
 
