@@ -64,17 +64,27 @@ pub fn Fraction.abs(self) -> Fraction {
   Fraction { numerator: @numerator.abs(), denominator: @denominator }
 }
 
+// Planning spends most of its time on greatest common divisors. So `add` and `mul` take them of the
+// operands' parts, which are shorter than the result's (Knuth, volume 2, section 4.5.1).
 pub fn Fraction.add(self, other: Fraction) -> Fraction {
-  reduced(
-    @numerator.mul(other.denominator).add(other.numerator.mul(@denominator)),
-    @denominator.mul(other.denominator),
-  )
+  shared_part = gcd(@denominator, other.denominator)
+  (mine, theirs) = (quotient(@denominator, shared_part), quotient(other.denominator, shared_part))
+  sum = @numerator.mul(theirs).add(other.numerator.mul(mine))
+  common = gcd(sum, shared_part)
+  Fraction {
+    numerator: quotient(sum, common),
+    denominator: mine.mul(quotient(other.denominator, common)),
+  }
 }
 
 pub fn Fraction.sub(self, other: Fraction) -> Fraction { @add(other.neg()) }
 
 pub fn Fraction.mul(self, other: Fraction) -> Fraction {
-  reduced(@numerator.mul(other.numerator), @denominator.mul(other.denominator))
+  (down, up) = (gcd(@numerator, other.denominator), gcd(other.numerator, @denominator))
+  Fraction {
+    numerator: quotient(@numerator, down).mul(quotient(other.numerator, up)),
+    denominator: quotient(@denominator, up).mul(quotient(other.denominator, down)),
+  }
 }
 
 // Returns none if the divisor is zero.
@@ -105,6 +115,8 @@ fn reduced(numerator: Integer, denominator: Integer) -> Fraction {
   divisor = Integer.from_sign_and_magnitude(denominator.negative, common)
   Fraction { numerator: quotient(numerator, divisor), denominator: quotient(denominator, divisor) }
 }
+
+fn gcd(a: Integer, b: Integer) -> Integer { a.magnitude.gcd(b.magnitude).to_integer() }
 
 fn quotient(dividend: Integer, divisor: Integer) -> Integer {
   division = dividend.div_rem_floor(divisor) else panic("a denominator is never zero")
