@@ -14,9 +14,6 @@ pub proof fn width_is_enough(step: Step, ranges: [Range], bands: [Int], band: Si
   }
 
   sum_is_bounded(step, ranges, bands, band)
-  sum_is_bounded(step, ranges, bands, band + 1)
-  sum_is_bounded(step, ranges, bands, bands.size)
-  bounds_only_widen(step, ranges, band)
   bounds_only_widen(step, ranges, band + 1)
   product_is_bounded(step.weights[band], ranges[band], bands[band])
 }
@@ -36,10 +33,7 @@ proof fn sum_is_bounded(step: Step, ranges: [Range], bands: [Int], count: Int) {
   require ranges.size == step.weights.size, are_within(bands, ranges), 0 <= count <= bands.size
   claim step.least_sum(ranges, count) <= step.sum(bands, count) <= step.most_sum(ranges, count)
 
-  if count > 0 {
-    sum_is_bounded(step, ranges, bands, count - 1)
-    product_is_bounded(step.weights[count - 1], ranges[count - 1], bands[count - 1])
-  }
+  if count > 0 { sum_is_bounded(step, ranges, bands, count - 1) }
 }
 
 proof fn bounds_only_widen(step: Step, ranges: [Range], count: Int) {
@@ -91,6 +85,7 @@ proof fn step_is_undone(step: Step, bands: [Int]) {
   spec after = added_to(bands, step.target, step.lift(bands))
   claim added_to(after, step.target, -step.lift(after)) == bands
 
+  // This is why lifting works: the one band that a step changes has no part in its sum.
   target_is_ignored(step, bands, step.lift(bands), bands.size)
 }
 

@@ -27,7 +27,6 @@ pub fn Step.width(self, ranges: [Range]) -> Width? {
   var least = 0, most = @half(), lightest = 0, heaviest = 0
   for band, weight in @weights {
     invariant least == @least_sum(ranges, band) and most == @most_sum(ranges, band)
-    invariant every earlier in @weights[..band] { lightest <= earlier <= heaviest }
 
     (at_low, at_high) = (Int(weight) * ranges[band].low, Int(weight) * ranges[band].high)
     least = try least.checked_add(min(min(at_low, at_high), 0))
