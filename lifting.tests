@@ -76,3 +76,39 @@ test "a plan keeps its promises" (
     _ = expect_promises(plan, List.filled_by(bands, _ => Sim.below(1 << bits) + input.low))
   }
 }
+
+type FewBands = Int where 2 <= it <= 3
+type TightWidth = Int where 4 <= it <= 16
+
+test "a plan that's short of bits keeps its promises for every pixel" (
+  bands: FewBands,
+  seed: u64,
+  max_width: TightWidth,
+) {
+  plans = compare_plans(
+    any_matrix(bands, seed),
+    Range { low: -2, high: 4 },
+    Options { max_width },
+  ) catch :too_wide(_) {
+    return
+  }
+
+  for plan in plans {
+    expect plan.width <= max_width
+    for pixel in model.all_pixels(bands, [-2, -1, 0, 1, 2, 3, 4]) {
+      _ = expect_promises(plan, pixel)
+    }
+  }
+}
+
+test "the width limit covers the bands too" {
+  identity = Matrix.parse("1 0; 0 1")
+  expect Plan.new(identity, Range.unsigned(8), options: Options { max_width: 9 }).width == 9
+  expect Plan.new(identity, Range.unsigned(8), options: Options { max_width: 8 }) fails :too_wide(8)
+}
+
+test "failures say where the trouble is" {
+  expect "{BadMatrix.bad_entry(1, 0)}" == "the entry in row 1, column 0 isn't a number"
+  expect "{BadSamples.out_of_range(7)}" == "pixel 7 has a sample outside the plan's input range"
+  expect "{DamagedPlan.unreadable("cut short")}" == "the saved plan can't be read: cut short"
+}

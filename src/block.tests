@@ -1,4 +1,3 @@
-import arrays
 import random
 import ./factor { Output }
 import ./model
@@ -30,7 +29,10 @@ test "a step adds what the plain version does, modulo 2^32, and takes it away ag
 
   step = Step { target: 1, weights, shift }
   lift = Lift.new(step, step.width([range; 3]) else return)
-  before = List.filled_by(3, _ => arrays.map([0; block_pixels], _ => any_in(edit rng, range)))
+  var before = List<Row>.filled(3, [i32(0); block_pixels])
+  for edit row in before {
+    for edit sample in row { sample = any_in(edit rng, range) }
+  }
 
   var rows = copy before
   lift.run(edit rows, count, :forward)
