@@ -1,2 +1,90 @@
 # lifting
-Mixes the bands of integer samples by a matrix, in a way that can be undone bit for bit.
+A Stet package that mixes the bands of integer samples by a matrix, in a way that can be undone bit for bit.
+
+Give it a small matrix whose determinant is 1 or -1. It factors that exactly into at most n + 1 *lifting steps*, each of which adds a rounded, fixed-point combination of the other bands to one band, followed by a reordering and changes of sign. It compares pivot orders for error and width, and returns a plan that transforms `i32` samples in place, in either direction.
+
+Add it to your project with `stet add PATH_TO_THIS_FOLDER local/lifting`.
+
+```stet
+import local/lifting { Matrix, Plan, Range }
+
+fn main() {
+  matrix = Matrix.parse("0.6 -0.8; 0.8 0.6")
+  plan = Plan.new(matrix, Range.unsigned(12))
+  Console.print("{plan.width} bits, error at most {plan.error_bound.to_fixed(2)}")  // 32 bits, error at most 1.05
+
+  var samples: List<i32> = [1000, 2000, 4095, 7]  // Two pixels of two bands
+  plan.forward(edit samples)
+  Console.print("{samples}")  // [-1000, 2000, 2451, 3281]
+
+  saved = plan.to_json()  // Keep this with the samples.
+  Plan.from_json(saved).inverse(edit samples)
+  Console.print("{samples}")  // [1000, 2000, 4095, 7]
+}
+```
+
+**Keep the plan, and not just the matrix.** Only the same steps restore the samples, and other options or a later version may choose other steps.
+
+For a longer example, build the demo: `stet build demo/main.stet -o tmp/demo && tmp/demo`.
+
+## Calls
+| Call | What it does |
+|-|-|
+| `Matrix.parse(text)`, `Matrix.new(rows)` | Makes a matrix of exact fractions, such as `-0.299`, `2/3` or `1.5e-3`. Row i gives output band i. |
+| `Range.unsigned(bits)`, `Range.signed(bits)`, `Range { low, high }` | Says which samples are permitted. |
+| `Plan.new(matrix, range, goal, options)` | Makes a plan. The goal is `:least_error`, which is the default, or `:least_width`. |
+| `compare_plans(matrix, range, options)` | Lists the plans that are worth choosing among, from the narrowest to the most accurate. |
+| `plan.forward(edit samples, layout)`, `plan.inverse(…)` | Transforms in place. The layout is `:interleaved` (RGBRGB), which is the default, or `:planar` (RRGGBB). If a pixel is refused, the failure names it and no sample has changed. |
+| `plan.to_json()`, `Plan.from_json(text)` | Saves a plan, and reads it back. |
+
+| A plan's field | What it promises |
+|-|-|
+| `error_bound` | No output is further than this from the exact matrix product. Look at it, since a badly scaled matrix or a low `max_width` can make it large. |
+| `width` | The bits, with a sign, that hold every band, weight, product and sum, in both directions. |
+| `band_width`, `output_ranges` | The bits that hold every band at every step, and the range of each output. |
+| `steps`, `coefficients`, `outputs` | The fixed-point steps, their exact coefficients, and the final reordering. |
+
+`Options { max_width: 32 }` limits the width, which is otherwise up to 64, by using fewer fraction bits. `Options { max_orders: n }` limits the search. By default it estimates every pivot order for up to 5 bands. For more, it starts from greedy orders and swaps pivots while that helps.
+
+## If your matrix is refused
+The determinant has to be exactly 1 or -1, so a matrix whose entries were measured or rounded is usually refused. The refusal gives the determinant. If you accept a change in the scale of one output band, ask for it:
+
+```stet
+import local/lifting { Matrix, Plan, Range }
+
+fn main() {
+  rounded = Matrix.parse("0.707107 -0.707107; 0.707107 0.707107")
+  matrix = rounded.with_row_divided(0, rounded.determinant())
+  Console.print(Plan.new(matrix, Range.unsigned(16)).error_bound.to_fixed(2))  // 1.07
+}
+```
+
+## Speed
+These are for 48 million samples, in either direction, on four cores with AVX-512. A large interleaved scan uses all the cores, and a planar one uses one. To time your machine, run `stet build bench/main.stet -o tmp/bench && tmp/bench`.
+
+| Bands | Bits | Planning | Interleaved | Planar |
+|-:|-:|-:|-:|-:|
+| 3 | 16 | 0.4 ms | 4 ms | 13 ms |
+| 5 | 16 | 52 ms | 7 ms | 22 ms |
+| 8 | 16 | 12 ms | 7 ms | 27 ms |
+| 16 | 24 | 104 ms | 10 ms | 40 ms |
+
+Those matrices have six-place entries. Planning is exact, so it slows with long entries and many bands: 16 bands of full-precision floats take about 1 s, and 24 take about 6 s.
+
+## What's proved, and what isn't
+**Proved**
+- A matrix is refused for its determinant exactly when that isn't 1 or -1, and no plan has such a matrix, even one that's read from JSON. Working out the determinant is only tested.
+- A new plan records the matrix and range that it was given, unchanged, and its stated width is within `max_width`.
+- In unbounded integers, subtracting any steps in reverse order restores any pixel. That the vector code does those steps, and the reordering, is only tested.
+- While the bands are in given ranges, the width that's worked out for a step holds each of its weights, products and running sums. Finding those ranges is only tested.
+
+**Checked on every call**
+- When a plan is made or read, its exact coefficients multiply out to its matrix.
+- `forward` takes only permitted samples, and `inverse` returns only permitted samples.
+
+**Only tested**
+- The round trip, the widths, the output ranges and the error bound, against a plain version that keeps every intermediate value. The tests use generated matrices, the corners of the input range, and every pixel of small ranges.
+- The vector and threaded code against that plain version, and that a refused call changes nothing.
+- The round trip and the error bound on 48 million samples, with optimized code.
+- That the search finds the best orders, against all the orders of 2 and 3 bands.
+- Fraction arithmetic, and that a saved plan reads back the same, or is refused if it's damaged.
