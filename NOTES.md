@@ -17,7 +17,7 @@ Rules 1 to 3 are about permitted samples, and what a plan makes of them. Anythin
 
 ## Other rules
 - A step rounds to the nearest integer, and a tie goes up.
-- A step uses the fewest fraction bits, up to 31, that keep its rounded weights from moving its sum by more than 1/64. It uses fewer if the width limit or an i32 weight can't hold that many.
+- A step uses the fewest fraction bits, up to 31, that keep its rounded weights from moving its sum by more than about 1/64. It uses fewer if the width limit or an i32 weight can't hold that many.
 - A matrix with a good determinant is refused as too wide if no order that was tried keeps its bands in an i32 and its sums within `max_width`.
 - The inverse refuses a pixel that no permitted pixel transforms to. It can't notice damage that turns one possible output into another.
 - A matrix of integers isn't always transformed without error, since its n + 1 steps may need fractions. `7 5; 11 8` has an error bound of 4.

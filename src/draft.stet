@@ -5,9 +5,10 @@ import ./range { Range, Width }
 import ./scalar { Scalar, whole }
 import ./step { Shift, Step, max_shift }
 
-// A step has enough fraction bits once its rounded weights can't move its sum by more than 1/64.
-// That's little beside the 1/2 that rounding the sum costs anyway.
-const drift_denominator = 64
+// A step has enough fraction bits once its rounded weights can't move its sum by more than about
+// 1/64. That's little beside the 1/2 that rounding the sum costs anyway. Simple coefficients can
+// drift by exactly 1/64, where floats and fractions would disagree, so the limit is just above it.
+fn drift_limit<N: Scalar>() -> N { N.ratio(15_626, 1_000_003) }
 
 // Each step is the shear at the same position, rounded.
 pub data Draft<N: Scalar> { factors: Factors<N>, steps: List<Step>, bounds: Bounds<N> }
@@ -43,7 +44,7 @@ fn best_step<N: Scalar>(shear: Shear<N>, ranges: [Range], max_width: Width) -> S
     if width > max_width { break }
 
     drift = drift_of(step, shear, ranges)
-    if not N.ratio(1, drift_denominator).is_less(drift) { return step }
+    if not drift_limit<N>().is_less(drift) { return step }
     if best is none or drift.is_less(least_drift) {
       best = step
       least_drift = drift

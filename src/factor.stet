@@ -130,7 +130,8 @@ fn Elimination.eliminate(edit self, pivot: Pivot) -> Bool {
   true
 }
 
-fn is_negative<N: Scalar>(x: N) -> Bool { x.is_less(whole(0)) }
+// A float that should be zero mustn't get a sign from its noise.
+fn is_negative<N: Scalar>(x: N) -> Bool { x.is_less(whole(0)) and not x.vanishes() }
 
 // Multiplies the factors out, to give the rows of the matrix that they stand for.
 pub fn Factors.product(self) -> List<List<N>> {

@@ -20,7 +20,15 @@ test "the search finds the color transform of JPEG 2000" {
 type FewBands = Int where 2 <= it <= 3
 
 test "no order is both as narrow as the search's, and more accurate" (bands: FewBands, seed: u64) {
-  matrix = any_matrix(bands, seed)
+  expect_unbeaten(any_matrix(bands, seed))
+}
+
+test "an order whose step drifts by exactly 1/64 isn't missed" {
+  expect_unbeaten(Matrix.parse("3/2 -3/2 0; 0 0 1/3; 1 1 3/2"))
+}
+
+fn expect_unbeaten(matrix: Matrix) {
+  bands = matrix.size()
   found = scores(best_drafts(matrix, Range.unsigned(12), 64, plenty))
   expect every at in 1..found.size {
     found[at - 1].0 < found[at].0 and found[at - 1].1 >= found[at].1
