@@ -8,7 +8,7 @@ import ./step { Shift, Step, max_shift }
 // A step has enough fraction bits once its rounded weights can't move its sum by more than about
 // 1/64. That's little beside the 1/2 that rounding the sum costs anyway. Simple coefficients can
 // drift by exactly 1/64, where floats and fractions would disagree, so the limit is just above it.
-fn drift_limit<N: Scalar>() -> N { N.ratio(15_626, 1_000_003) }
+pub fn drift_limit<N: Scalar>() -> N { N.ratio(15_626, 1_000_003) }
 
 // Each step is the shear at the same position, rounded.
 pub data Draft<N: Scalar> { factors: Factors<N>, steps: List<Step>, bounds: Bounds<N> }

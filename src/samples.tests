@@ -1,7 +1,9 @@
 // Matrices for the other tests.
 import random
+import ./factor { Pivot }
 import ./fraction { Fraction }
 import ./matrix { Matrix }
+import ./range { Range, Width }
 
 pub type Bands = Int where 1 <= it <= 5
 
@@ -25,4 +27,55 @@ pub fn any_matrix(bands: Size, seed: u64) -> Matrix {
       return matrix.with_row_divided(rng.below(bands), determinant.abs())
     }
   }
+}
+
+// Returns a matrix with no zeros, whose entries have this many places until one row is divided.
+pub fn dense_matrix(bands: Size, places: Size, seed: u64) -> Matrix {
+  var rng = random.new(seed)
+  unit = Int(10).pow(places)
+  loop {
+    matrix = Matrix.new(List.filled_by(bands, row => List.filled_by(bands, column => {
+      magnitude = unit * Int(row == column) + rng.below(unit / 2) + 1
+      Fraction.new(if rng.below(2) == 0 { magnitude } else { -magnitude }, unit)
+    })))
+
+    determinant = matrix.determinant()
+    if not determinant.is_zero() {
+      return matrix.with_row_divided(rng.below(bands), determinant)
+    }
+  }
+}
+
+pub type Kind = sparse | short_entries | long_entries
+
+pub fn matrix_of(kind: Kind, bands: Size, seed: u64) -> Matrix {
+  match kind {
+    :sparse => any_matrix(bands, seed)
+    :short_entries => dense_matrix(bands, 1, seed)
+    :long_entries => dense_matrix(bands, 17, seed)
+  }
+}
+
+pub fn any_order(bands: Size, edit rng: random.Rng) -> List<Pivot> {
+  var rows = List.filled_by(bands, i => i), columns = List.filled_by(bands, i => i)
+  rng.shuffle(edit rows)
+  rng.shuffle(edit columns)
+  List.filled_by(bands, at => Pivot { row: rows[at], column: columns[at] })
+}
+
+// Returns a range of any width, which often has zero in it or at one end.
+pub fn any_range(edit rng: random.Rng) -> Range {
+  bits = rng.below(32)
+  match rng.below(3) {
+    0 => Range.unsigned(bits)
+    1 => Range.signed(bits + 1)
+    else => {
+      (a, b) = (rng.below(2 << bits) - (1 << bits), rng.below(2 << bits) - (1 << bits))
+      Range { low: i32(min(a, b)), high: i32(max(a, b)) }
+    }
+  }
+}
+
+pub fn any_width(edit rng: random.Rng) -> Width {
+  if rng.below(2) == 0 { 64 } else { rng.below(64) + 1 }
 }

@@ -36,7 +36,7 @@ pub Fraction is Scalar {
 
 // A float this small is taken for a zero that rounding has missed. A wrong guess can cost the
 // search a good order, but can't make a plan wrong.
-const float_noise = 1e-13
+pub const float_noise = 1e-13
 
 pub F64 is Scalar {
   fn ratio(numerator: Int, denominator: Int) -> F64 { F64(numerator) / F64(denominator) }

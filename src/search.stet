@@ -1,6 +1,8 @@
 // Compares pivot orders for error and width. Floats rank the orders, and only the few that no other
 // beats on both counts are drafted exactly, so a float's rounding never gets into a plan.
+import parallel
 import ./draft { Draft, draft }
+import ./estimate { Estimate, Estimator, lanes }
 import ./factor { Pivot, greedy_order }
 import ./fraction { Fraction }
 import ./matrix { Matrix }
@@ -18,14 +20,11 @@ pub fn best_drafts(
   claim every found in result { found.bounds.width() <= max_width }
 
   rows = matrix.rows.map(row => row.map(entry => entry.to_float()))
-  var search = Search { rows, input, max_width, orders_left: max_orders }
-  if order_count(matrix.size()) is some(count) and count <= max_orders {
-    search.try_all()
-  } else {
-    search.try_some()
-  }
-
-  proposed = unbeaten(search.leaders.values(), trial => trial.width, (a, b) => a.error < b.error)
+  proposed = unbeaten(
+    leading_trials(rows, input, max_width, max_orders),
+    trial => trial.score.width,
+    (a, b) => a.score.error < b.score.error,
+  )
   var drafts = proposed.filter_map(trial => draft(matrix.rows, trial.order, input, max_width))
 
   // Floats can't tell a very small entry from zero, so none of their orders may work.
@@ -73,58 +72,97 @@ fn order_count(size: Size) -> Int? {
   count
 }
 
-data Trial { order: List<Pivot>, error: F64, width: Width, band_width: Width, step_count: Size }
+data Trial { order: List<Pivot>, score: Estimate }
 
 pub type Goal = least_error | least_width
 
-fn Trial.beats(self, other: Trial, goal: Goal) -> Bool {
+fn beats(a: Estimate, b: Estimate, goal: Goal) -> Bool {
   match goal {
-    :least_error => (@error, @width, @tie_break()) < (other.error, other.width, other.tie_break())
-    :least_width => (@width, @error, @tie_break()) < (other.width, other.error, other.tie_break())
+    :least_error => (a.error, a.width, tie_break(a)) < (b.error, b.width, tie_break(b))
+    :least_width => (a.width, a.error, tie_break(a)) < (b.width, b.error, tie_break(b))
   }
 }
 
-fn Trial.tie_break(self) -> (Int, Int) { (@band_width, @step_count) }
+fn tie_break(score: Estimate) -> (Int, Int) { (score.band_width, score.step_count) }
 
-type Search {
-  rows: List<List<F64>>,
+// Returns the best order of each width.
+fn leading_trials(
+  rows: [List<F64>],
   input: Range,
   max_width: Width,
-  orders_left: Size,
+  max_orders: Size,
+) -> List<Trial> {
+  var search = Search {
+    size: rows.size,
+    estimator: Estimator.new(rows, input, max_width),
+    orders_left: max_orders,
+  }
 
-  // The best order so far of each width.
-  leaders: Map<Int, Trial> = Map(),
+  if order_count(rows.size) is some(count) and count <= max_orders {
+    search.try_all()
+  } else {
+    search.try_some(rows)
+  }
+
+  search.leaders
 }
 
-// Returns none if the order can't be used, or if no more may be tried.
-fn Search.try_order(edit self, order: [Pivot]) -> Trial? {
+type Search {
+  size: Size,
+  estimator: Estimator,
+  orders_left: Size,
+
+  // The orders to estimate together, end to end.
+  batch: List<Pivot> = [],
+
+  // The best order so far of each width.
+  leaders: List<Trial> = [],
+}
+
+// Spare lanes repeat the first order.
+fn Search.estimate_batch(edit self) -> [Estimate?; lanes] {
+  while @batch.size < lanes * @size { @batch.push(@batch[@batch.size % @size]) }
+  @estimator.run(@batch)
+}
+
+// Counts one order of the batch as tried, and returns its score. Returns none if the order can't be
+// used, or if no more may be tried.
+fn Search.record(edit self, lane: Size, estimate: Estimate?) -> Estimate? {
   if @orders_left == 0 { return none }
   @orders_left -= 1
 
-  found = try draft(@rows, order, @input, @max_width)
-  trial = Trial {
-    order: copy order,
+  // Without this rounding, the floats' noise would settle what are really ties.
+  found = try estimate
+  score = Estimate { ..found, error: found.error.round_to(7) }
+  if not score.error.is_finite() { return none }
 
-    // Without this, the floats' noise would settle what are really ties.
-    error: found.bounds.error().round_to(7),
-    width: found.bounds.width(),
-    band_width: found.bounds.band_width,
-    step_count: found.steps.size,
+  order = @batch.chunk(lane, @size)
+  if edit @leaders.first_where(trial => trial.score.width == score.width) is some(leader) {
+    if beats(score, leader.score, :least_error) { leader = Trial { order, score } }
+  } else {
+    @leaders.push(Trial { order, score })
   }
 
-  if not trial.error.is_finite() { return none }
-  edit leader = @leaders.get_or_insert(trial.width, trial)
-  if trial.beats(leader, :least_error) { leader = trial }
-  trial
+  score
+}
+
+// Tries `count` orders, each of which `add_order` puts at the end of the batch.
+fn Search.try_each(edit self, count: Size, add_order: fn(Int, edit List<Pivot>)) {
+  for first in 0..count by lanes {
+    used = min(count - first, lanes)
+    @batch.clear()
+    for lane in 0..used { add_order(first + lane, edit @batch) }
+    estimates = @estimate_batch()
+    for lane in 0..used { _ = @record(lane, estimates[lane]) }
+  }
 }
 
 fn Search.try_all(edit self) {
-  orders = permutations(@rows.size)
-  for rows in orders {
-    for columns in orders {
-      _ = @try_order(List.filled_by(rows.size, at => Pivot { row: rows[at], column: columns[at] }))
-    }
-  }
+  orders = permutations(@size)
+  @try_each(orders.size * orders.size, (index, edit batch) => {
+    (rows, columns) = (orders[index / orders.size], orders[index % orders.size])
+    for at, row in rows { batch.push(Pivot { row, column: columns[at] }) }
+  })
 }
 
 fn permutations(size: Size) -> List<List<Size>> {
@@ -141,15 +179,14 @@ fn permutations(size: Size) -> List<List<Size>> {
 }
 
 // Tries the greedy order for each spare band, and then improves the best of those for each goal.
-fn Search.try_some(edit self) {
-  for spare in 0..@rows.size {
-    if greedy_order(@rows, spare) is some(order) { _ = @try_order(order) }
-  }
+fn Search.try_some(edit self, rows: [List<F64>]) {
+  greedy = parallel.filled_by(@size, spare => greedy_order(rows, spare)).filter_map(order => order)
+  @try_each(greedy.size, (index, edit batch) => batch.extend(greedy[index]))
 
   for goal in Goal.all {
     var start: Trial? = none
-    for _, trial in @leaders {
-      if start is not some(best) or trial.beats(best, goal) { start = trial }
+    for trial in @leaders {
+      if start is not some(best) or beats(trial.score, best.score, goal) { start = trial }
     }
 
     if start is some(trial) { @climb(trial, goal) }
@@ -157,35 +194,72 @@ fn Search.try_some(edit self) {
 }
 
 // Swaps two pivots, or just their rows or their columns, for as long as some swap helps.
+//
+// All three swaps of a pair start from the order that was best when the pair came up. A batch looks
+// ahead as if none will help, and its later pairs are dropped if one does.
 fn Search.climb(edit self, take start: Trial, goal: Goal) {
-  var best = start
+  swaps = all_swaps(@size)
+  var best = start, base = copy best.order, next: Size = 0, end = swaps.size
 
-  // Each round tries at least one order, so there can't be more rounds than this.
+  // Each batch tries at least one order, so there can't be more batches than this.
   for _ in 0..@orders_left {
-    var has_improved = false
-    for later in 1..best.order.size {
-      for earlier in 0..later {
-        for order in swaps(best.order, earlier, later) {
-          trial = @try_order(order) else continue
-          if trial.beats(best, goal) {
-            best = trial
-            has_improved = true
-          }
-        }
-      }
+    if next == end or @orders_left == 0 { break }
+    used = min(end - next, lanes)
+    @batch.clear()
+    for at in next..next + used {
+      is_begun = at - at % swaps_per_pair < next
+      @batch.extend(if is_begun { base } else { best.order })
+      swaps[at % swaps.size].apply(edit @batch.last_items(@size))
     }
 
-    if not has_improved { return }
+    estimates = @estimate_batch()
+    var is_stale = false
+    for lane in 0..used {
+      if next % swaps_per_pair == 0 {
+        if is_stale { break }
+        base.copy_from(best.order)
+      }
+
+      next += 1
+      if @record(lane, estimates[lane]) is some(score) and beats(score, best.score, goal) {
+        best = Trial { order: @batch.chunk(lane, @size), score }
+        is_stale = true
+        end = next.round_up(swaps_per_pair) + swaps.size
+      }
+    }
+  }
+
+  // The rest of this round would only repeat what's been tried, but it counts as tried again.
+  if swaps.size > 0 {
+    @orders_left = max(@orders_left - (end.round_up(swaps.size) - end), 0)
   }
 }
 
-fn swaps(order: [Pivot], i: Size, j: Size) -> List<List<Pivot>> {
-  (a, b) = (order[i], order[j])
-  (across, back) = (Pivot { row: a.row, column: b.column }, Pivot { row: b.row, column: a.column })
-  [(b, a), (across, back), (back, across)].map(((at_i, at_j)) => {
-    var swapped = copy order
-    swapped[i] = at_i
-    swapped[j] = at_j
-    swapped
-  })
+table Exchange | moves_rows: Bool | moves_columns: Bool {
+  pivots       | true             | true
+  columns      | false            | true
+  rows         | true             | false
+}
+
+const swaps_per_pair = Exchange.all.size
+
+data Swap { earlier: Size, later: Size, exchange: Exchange }
+
+fn all_swaps(size: Size) -> List<Swap> {
+  var swaps = List<Swap>()
+  for later in 1..size {
+    for earlier in 0..later {
+      for exchange in Exchange.all { swaps.push(Swap { earlier, later, exchange }) }
+    }
+  }
+
+  swaps
+}
+
+fn Swap.apply(self, edit order: [Pivot]) {
+  (a, b) = (order[@earlier], order[@later])
+  if @exchange.moves_rows { (order[@earlier].row, order[@later].row) = (b.row, a.row) }
+  if @exchange.moves_columns {
+    (order[@earlier].column, order[@later].column) = (b.column, a.column)
+  }
 }

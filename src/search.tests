@@ -1,4 +1,6 @@
-import ./samples { any_matrix }
+import random
+import ./plain_search
+import ./samples { Kind, any_matrix, any_range, any_width, matrix_of }
 
 const plenty = 15_000
 
@@ -56,4 +58,21 @@ test "a matrix that floats mistake for the identity still factors" {
   matrix = Matrix.parse("1.000000000000000001 0; 0 1/1.000000000000000001")
   drafts = best_drafts(matrix, Range.unsigned(8), 64, plenty)
   expect not drafts.is_empty() and drafts.all(found => found.factors.product() == matrix.rows)
+}
+
+type SearchBands = Int where 1 <= it <= 7
+type Budget = Int where 0 <= it <= 400
+
+test "the search ends with the plain one's orders, wherever its budget runs out" (
+  kind: Kind,
+  bands: SearchBands,
+  max_orders: Budget,
+  seed: u64,
+) {
+  var rng = random.new(seed)
+  rows = matrix_of(kind, bands, seed).rows.map(row => row.map(entry => entry.to_float()))
+  (input, max_width) = (any_range(edit rng), any_width(edit rng))
+  found = leading_trials(rows, input, max_width, max_orders)
+  plain = plain_search.leading_trials(rows, input, max_width, max_orders)
+  expect found.map(trial => trial.order) == plain.map(trial => trial.order)
 }
