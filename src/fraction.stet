@@ -11,13 +11,24 @@ pub Fraction is Equal
 pub fn Fraction.new(numerator: Int, denominator: Int = 1) -> Fraction {
   require denominator != 0
 
-  reduced(Integer.from_int(numerator), Integer.from_int(denominator))
+  Fraction.whole(Integer.from_int(numerator)).over_whole(Integer.from_int(denominator))
+}
+
+internal fn Fraction.whole(take numerator: Integer) -> Fraction {
+  Fraction { numerator, denominator: Integer.from_int(1) }
 }
 
 // Returns the float's exact value, so 0.1 isn't 1/10. Returns none for an infinity or a NaN.
 pub fn Fraction.of_float(x: F64) -> Fraction? {
   (mantissa, exponent) = x.frexp()
-  Fraction.new(try mantissa.ldexp(53).to_int()).times_power(2, exponent - 53)
+  digits = try mantissa.ldexp(53).to_int()
+  if digits == 0 { return Fraction.new(0) }
+  twos = digits.trailing_zeros()
+  (odd, power) = (Integer.from_int(digits >> twos), exponent - 53 + twos)
+  Fraction {
+    numerator: odd.shl(max(power, 0)),
+    denominator: Integer.from_int(1).shl(max(-power, 0)),
+  }
 }
 
 // Reads a number such as "3", "-0.299", "1.5e-3" or "2/3".
@@ -39,7 +50,7 @@ fn parse_decimal(text: Str) -> Fraction? {
   places = after_point else ""
   if not places.bytes.all(byte => byte.is_digit()) { return none }
   digits = try Integer.parse_decimal("{whole}{places}", max_digits: text.size)
-  reduced(digits, Integer.from_int(1)).times_power(10, exponent - places.size)
+  Fraction.whole(digits).times_ten_to(exponent - places.size)
 }
 
 pub Fraction is Shown, FromText {
@@ -90,7 +101,35 @@ pub fn Fraction.mul(self, other: Fraction) -> Fraction {
 // Returns none if the divisor is zero.
 pub fn Fraction.div(self, divisor: Fraction) -> Fraction? {
   if divisor.is_zero() { return none }
-  reduced(@numerator.mul(divisor.denominator), @denominator.mul(divisor.numerator))
+  @mul(Fraction {
+    numerator: divisor.denominator.mul_int(divisor.numerator.sign()),
+    denominator: divisor.numerator.abs(),
+  })
+}
+
+// With a whole number, a product or a quotient takes one greatest common divisor, and a sum none.
+internal fn Fraction.plus_whole(take self, other: Integer) -> Fraction {
+  numerator = @numerator.add(other.mul(@denominator))
+  Fraction { numerator, denominator: @denominator }
+}
+
+internal fn Fraction.times_whole(self, other: Integer) -> Fraction {
+  common = gcd(@denominator, other)
+  Fraction {
+    numerator: @numerator.mul(quotient(other, common)),
+    denominator: quotient(@denominator, common),
+  }
+}
+
+internal fn Fraction.over_whole(self, divisor: Integer) -> Fraction {
+  require not divisor.is_zero()
+
+  common =
+    Integer.from_sign_and_magnitude(divisor.negative, @numerator.magnitude.gcd(divisor.magnitude))
+  Fraction {
+    numerator: quotient(@numerator, common),
+    denominator: @denominator.mul(quotient(divisor, common)),
+  }
 }
 
 // Rounds down. Returns none if the result doesn't fit in an Int.
@@ -101,24 +140,20 @@ pub fn Fraction.to_float(self) -> F64 {
   @numerator.divide_to_float(@denominator) else (F64(@numerator.sign()) * F64.infinity())
 }
 
-fn Fraction.times_power(self, base: Int, exponent: Int) -> Fraction {
-  power = Integer.from_int(base).pow(exponent.abs())
-  if exponent < 0 {
-    reduced(@numerator, @denominator.mul(power))
-  } else {
-    reduced(@numerator.mul(power), @denominator)
-  }
+fn Fraction.times_ten_to(take self, exponent: Int) -> Fraction {
+  if exponent == 0 { return self }
+  power = Integer.from_int(10).pow(exponent.abs())
+  if exponent < 0 { @over_whole(power) } else { @times_whole(power) }
 }
 
-fn reduced(numerator: Integer, denominator: Integer) -> Fraction {
-  common = numerator.magnitude.gcd(denominator.magnitude)
-  divisor = Integer.from_sign_and_magnitude(denominator.negative, common)
-  Fraction { numerator: quotient(numerator, divisor), denominator: quotient(denominator, divisor) }
+pub fn gcd(a: Integer, b: Integer) -> Integer {
+  if a.to_int() == 1 or b.to_int() == 1 { return Integer.from_int(1) }
+  a.magnitude.gcd(b.magnitude).to_integer()
 }
 
-fn gcd(a: Integer, b: Integer) -> Integer { a.magnitude.gcd(b.magnitude).to_integer() }
-
-fn quotient(dividend: Integer, divisor: Integer) -> Integer {
+// Rounds down.
+pub fn quotient(dividend: Integer, divisor: Integer) -> Integer {
+  if divisor.to_int() == 1 { return dividend }
   division = dividend.div_rem_floor(divisor) else panic("a denominator is never zero")
   division.quotient
 }

@@ -1,6 +1,7 @@
 // A square matrix of exact fractions. Row i says how much of each input band goes into output band
 // i.
 import ./fraction { Fraction }
+import ./whole { WholeRow }
 
 pub type Matrix { pub readonly rows: List<List<Fraction>> }
   where rows.size > 0 and every row in rows { row.size == rows.size }
@@ -50,25 +51,7 @@ const row_ends = ascii_set("\n;")
 
 pub fn Matrix.size(self) -> Size { @rows.size }
 
-pub fn Matrix.determinant(self) -> Fraction {
-  var rows = copy @rows, product = Fraction.new(1)
-  for column in 0..rows.size {
-    below = rows[column..].find_where(row => not row[column].is_zero()) else return Fraction.new(0)
-    if below > 0 {
-      rows.swap(column, column + below)
-      product = product.neg()
-    }
-
-    pivot = rows[column]
-    product = product.mul(pivot[column])
-    for edit row in rows[column + 1..] {
-      multiple = row[column].div(pivot[column]) else panic("the pivot isn't zero")
-      for at in column + 1..row.size { row[at] = row[at].sub(multiple.mul(pivot[at])) }
-    }
-  }
-
-  product
-}
+pub fn Matrix.determinant(self) -> Fraction { whole.determinant_of(@rows.map(WholeRow.of)) }
 
 // Dividing any one row by the determinant makes the determinant 1. That changes the scale of the
 // row's output band, so it's left for the caller to ask for.

@@ -1,3 +1,5 @@
+import ./samples { Kind, matrix_of }
+
 fn determinant_of(text: Str) -> Text { "{Matrix.parse(text).determinant()}" }
 
 test determinant_of {
@@ -47,4 +49,35 @@ test "the determinant agrees with cofactor expansion" (entries: [Entry; 25], ban
 test "dividing a row by the determinant changes only that row" {
   matrix = Matrix.parse("1 1; 1 -1")
   expect "{matrix.with_row_divided(0, matrix.determinant())}" == "-1/2 -1/2; 1 -1"
+}
+
+fn plain_determinant(matrix: Matrix) -> Fraction {
+  var rows = copy matrix.rows, product = Fraction.new(1)
+  for column in 0..rows.size {
+    below = rows[column..].find_where(row => not row[column].is_zero()) else return Fraction.new(0)
+    if below > 0 {
+      rows.swap(column, column + below)
+      product = product.neg()
+    }
+
+    pivot = rows[column]
+    product = product.mul(pivot[column])
+    for edit row in rows[column + 1..] {
+      multiple = row[column].div(pivot[column]) else panic("the pivot isn't zero")
+      for at in column + 1..row.size { row[at] = row[at].sub(multiple.mul(pivot[at])) }
+    }
+  }
+
+  product
+}
+
+test "the determinant agrees with elimination in fractions" (
+  kind: Kind,
+  bands: Bands,
+  seed: u64,
+  other_seed: u64,
+) {
+  other = matrix_of(kind, bands, other_seed)
+  matrix = Matrix.new([other.rows[0]] + matrix_of(kind, bands, seed).rows[1..])
+  expect matrix.determinant() == plain_determinant(matrix)
 }

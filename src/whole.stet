@@ -1,0 +1,76 @@
+// Rows of fractions as whole numbers, whose arithmetic needs no greatest common divisors.
+import big { Integer }
+import ./fraction { Fraction, gcd, quotient }
+import ./sum { Divisor, Sum }
+
+// Each fraction is the scale times an entry.
+pub data WholeRow { scale: Fraction, entries: List<Integer> }
+
+// Makes the entries as small as they can be, so a row that was divided by a long determinant has
+// the same ones as before. The scale is positive.
+pub fn WholeRow.of(row: [Fraction]) -> WholeRow {
+  var common = Integer.from_int(0)
+  for fraction in row { common = gcd(common, fraction.numerator) }
+  if common.is_zero() { common = Integer.from_int(1) }
+
+  denominator = common_denominator(row)
+  WholeRow {
+    scale: Fraction.whole(common).over_whole(denominator),
+    entries: row.map(x => quotient(x.numerator, common).mul(quotient(denominator, x.denominator))),
+  }
+}
+
+// Returns the least one.
+pub fn common_denominator(fractions: [Fraction]) -> Integer {
+  longest = fractions.max_by(x => x.denominator.magnitude.bit_length())
+  var multiple = longest?.denominator else Integer.from_int(1)
+  for fraction in fractions {
+    missing = quotient(fraction.denominator, gcd(multiple, fraction.denominator))
+    if missing.to_int() != 1 { multiple = multiple.mul(missing) }
+  }
+
+  multiple
+}
+
+// A step of Bareiss's elimination, which keeps each entry a whole number by making it a minor of
+// the matrix. The multiple is what the row had in the pivot's column.
+pub fn eliminate(
+  edit row: [Integer],
+  multiple: Integer,
+  pivot_row: [Integer],
+  pivot: Integer,
+  previous_pivot: Divisor,
+  edit sum: Sum,
+) {
+  require row.size == pivot_row.size
+
+  for at, edit entry in row {
+    sum.add_product(entry, pivot)
+    sum.subtract_product(multiple, pivot_row[at])
+    entry = sum.take_quotient(previous_pivot)
+  }
+}
+
+pub fn determinant_of(square: [WholeRow]) -> Fraction {
+  var rows = square.map(row => row.entries), pivot = Integer.from_int(1), sum = Sum.new()
+  var is_negated = false
+  for column in 0..rows.size {
+    below = rows[column..].find_where(row => not row[column].is_zero()) else return Fraction.new(0)
+    if below > 0 {
+      rows.swap(column, column + below)
+      is_negated = not is_negated
+    }
+
+    previous_pivot = Divisor.new(pivot)
+    pivot_row = replace(edit rows[column], [])
+    pivot = pivot_row[column]
+    next = column + 1
+    for edit row in rows[next..] {
+      eliminate(edit row[next..], row[next - 1], pivot_row[next..], pivot, previous_pivot, edit sum)
+    }
+  }
+
+  var scale = Fraction.new(if is_negated { -1 } else { 1 })
+  for row in square { scale = scale.mul(row.scale) }
+  scale.times_whole(pivot)
+}
