@@ -125,7 +125,7 @@ fn is_unit(x: Fraction) -> Bool {
   x.numerator.abs().compare(x.denominator) == 0
 }
 
-fn plan_of(matrix: Matrix, input_range: Range, found: Draft<Fraction>) -> Plan {
+fn plan_of(matrix: Matrix, input_range: Range, found: Draft) -> Plan {
   proved require is_unit(matrix.determinant())
 
   Plan {

@@ -1,12 +1,11 @@
-import ./fraction { Fraction }
 import ./matrix { Matrix }
 import ./model
 import ./samples
 
-fn bounds_of(matrix: Matrix, input: Range, steps: [Step], outputs: [Output]) -> Bounds<Fraction>? {
-  var tracker = Tracker<Fraction>.new(matrix.size(), input)
+fn bounds_of(matrix: Matrix, input: Range, steps: [Step], outputs: [Output]) -> Bounds? {
+  var tracker = Tracker.new(matrix.size(), input)
   for step in steps { tracker = try tracker.after(step) }
-  tracker.finish(matrix.rows, outputs)
+  tracker.finish(matrix.whole_rows(), outputs)
 }
 
 fn kept(bands: [Int]) -> List<Output> { bands.map(band => Output { band, is_negated: false }) }

@@ -1,9 +1,11 @@
 // Turns a pivot order into fixed-point steps, with their bounds.
 import ./bounds { Bounds, Tracker }
 import ./factor { Factors, Pivot, Shear, factor }
+import ./fraction { Fraction, quotient }
 import ./range { Range, Width }
-import ./scalar { Scalar, whole }
+import ./scalar { Scalar }
 import ./step { Shift, Step, max_shift }
+import ./whole { WholeRow }
 
 // A step has enough fraction bits once its rounded weights can't move its sum by more than about
 // 1/64. That's little beside the 1/2 that rounding the sum costs anyway. Simple coefficients can
@@ -11,19 +13,14 @@ import ./step { Shift, Step, max_shift }
 pub fn drift_limit<N: Scalar>() -> N { N.ratio(15_626, 1_000_003) }
 
 // Each step is the shear at the same position, rounded.
-pub data Draft<N: Scalar> { factors: Factors<N>, steps: List<Step>, bounds: Bounds<N> }
+pub data Draft { factors: Factors<Fraction>, steps: List<Step>, bounds: Bounds }
 
 // Returns none if the order can't be used, or needs more than `max_width` bits.
-pub fn draft<N: Scalar>(
-  rows: [List<N>],
-  order: [Pivot],
-  input: Range,
-  max_width: Width,
-) -> Draft<N>? {
+pub fn draft(rows: [WholeRow], order: [Pivot], input: Range, max_width: Width) -> Draft? {
   claim if result is some(found) { found.bounds.width() <= max_width }
 
-  factors = try factor(rows, order)
-  var tracker = Tracker<N>.new(rows.size, input), steps = List<Step>()
+  factors = try factor(rows.map(row => row.fractions()), order)
+  var tracker = Tracker.new(rows.size, input), steps = List<Step>()
   for shear in factors.shears {
     step = try best_step(shear, tracker.ranges, max_width)
     tracker = try tracker.after(step)
@@ -36,42 +33,102 @@ pub fn draft<N: Scalar>(
 }
 
 // Uses the fewest fraction bits that are enough, or as many as help and fit.
-fn best_step<N: Scalar>(shear: Shear<N>, ranges: [Range], max_width: Width) -> Step? {
-  var best: Step? = none, least_drift = whole<N>(0)
+fn best_step(shear: Shear<Fraction>, ranges: [Range], max_width: Width) -> Step? {
+  short = try shortened(shear)
+  var best: Step? = none, least = Drift { low: 0, high: 0 }
   for shift in 0..=max_shift {
-    step = rounded(shear, shift) else break
+    step = short.rounded(shift) else break
     width = step.width(ranges) else break
     if width > max_width { break }
 
-    drift = drift_of(step, shear, ranges)
-    if not drift_limit<N>().is_less(drift) { return step }
-    if best is none or drift.is_less(least_drift) {
-      best = step
-      least_drift = drift
-    }
+    drift = short.drift_of(step, ranges)
+    is_enough = drift.high <= short_limit
+      or (drift.low <= short_limit
+        and not drift_limit<Fraction>().is_below(exact_drift(step, shear, ranges)))
+    if is_enough { return step }
+
+    is_better = best is not some(rival)
+      or drift.high < least.low
+      or (not is_same_sum(step, rival)
+        and exact_drift(step, shear, ranges).is_below(exact_drift(rival, shear, ranges)))
+    if is_better { (best, least) = (step, drift) }
   }
 
   best
 }
 
 // Rounds each coefficient to the nearest weight. Returns none if one doesn't fit in an i32.
-pub fn rounded<N: Scalar>(shear: Shear<N>, shift: Shift) -> Step? {
-  var weights = List.filled(shear.coefficients.size, i32(0))
-  for band, coefficient in shear.coefficients {
-    scaled = coefficient.times(whole(1 << shift))
-    weights[band] = try i32.of(try scaled.plus(N.ratio(1, 2)).rounded_down())
-  }
-
-  Step { target: shear.target, weights, shift }
+pub fn rounded(shear: Shear<Fraction>, shift: Shift) -> Step? {
+  (try shortened(shear)).rounded(shift)
 }
 
-// Returns the most by which a step's sum can differ from its shear's, before it's rounded.
-fn drift_of<N: Scalar>(step: Step, shear: Shear<N>, ranges: [Range]) -> N {
-  var drift = whole<N>(0)
+// A coefficient can have thousands of bits. Its first few give its weight for every shift, and
+// settle nearly every question about drift.
+const short_bits = 64
+
+// Each coefficient is rounded down to `short_bits` fraction bits.
+data ShortShear { target: Size, coefficients: List<i128> }
+
+// Returns none if a coefficient is far too large for any weight.
+fn shortened(shear: Shear<Fraction>) -> ShortShear? {
+  var coefficients = List<i128>()
+  for coefficient in shear.coefficients {
+    short = try in_short_units(coefficient)
+    if not (-max_short <= short <= max_short) { return none }
+    coefficients.push(short)
+  }
+
+  ShortShear { target: shear.target, coefficients }
+}
+
+const max_short = i128(1) << (short_bits + 32)
+
+fn in_short_units(x: Fraction) -> i128? {
+  quotient(x.numerator.shl(short_bits), x.denominator).to_i128()
+}
+
+const short_limit = in_short_units(drift_limit<Fraction>()) else panic("it's less than 1")
+
+fn ShortShear.rounded(self, shift: Shift) -> Step? {
+  var weights = List.filled(@coefficients.size, i32(0))
+  for band, coefficient in @coefficients {
+    weights[band] = try i32.of(((coefficient >> (short_bits - 1 - shift)) + 1) >> 1)
+  }
+
+  Step { target: @target, weights, shift }
+}
+
+// A step's drift is the most by which its sum can differ from its shear's, before it's rounded.
+// These bounds on it have `short_bits` fraction bits.
+data Drift { low: i128, high: i128 }
+
+fn ShortShear.drift_of(self, step: Step, ranges: [Range]) -> Drift {
+  var drift = i128(0), doubt = i128(0)
+  for band, coefficient in @coefficients {
+    miss = coefficient - (i128(step.weights[band]) << (short_bits - step.shift))
+    drift += miss.abs() * ranges[band].peak()
+    doubt += ranges[band].peak()
+  }
+
+  Drift { low: drift - doubt, high: drift + doubt }
+}
+
+fn exact_drift(step: Step, shear: Shear<Fraction>, ranges: [Range]) -> Fraction {
+  var drift = Fraction.new(0)
   for band, coefficient in shear.coefficients {
-    miss = coefficient.minus(N.ratio(step.weights[band], 1 << step.shift)).magnitude()
-    drift = drift.plus(miss.times(whole(ranges[band].peak())))
+    miss = coefficient.sub(Fraction.new(step.weights[band], 1 << step.shift)).abs()
+    drift = drift.add(miss.mul(Fraction.new(ranges[band].peak())))
   }
 
   drift
+}
+
+// Whether the extra fraction bits of `finer` are all zeros, as often happens.
+fn is_same_sum(finer: Step, coarser: Step) -> Bool {
+  scale = 1 << (finer.shift - coarser.shift)
+  for band, weight in finer.weights {
+    if weight != coarser.weights[band] * scale { return false }
+  }
+
+  true
 }

@@ -1,11 +1,12 @@
-import ./fraction { Fraction }
+import random
 import ./matrix { Matrix }
-import ./samples
+import ./plain_draft
+import ./samples { Kind, any_order, any_range, any_width, matrix_of }
 
 const diagonal = [Pivot { row: 0, column: 0 }, Pivot { row: 1, column: 1 }]
 
-fn rotation_within(max_width: Width) -> Draft<Fraction>? {
-  draft(Matrix.parse(samples.rotation).rows, diagonal, Range.unsigned(8), max_width)
+fn rotation_within(max_width: Width) -> Draft? {
+  draft(Matrix.parse(samples.rotation).whole_rows(), diagonal, Range.unsigned(8), max_width)
 }
 
 // Band 1 reaches 383, so with 13 bits the middle step could drift by 0.4 / 8192 * 383, or 1/53.
@@ -27,14 +28,52 @@ test "a narrower limit costs accuracy, until nothing fits" {
 }
 
 test "a coefficient that's too large for a weight can't be used" {
-  rows = Matrix.parse("1 2147483648; 0 1").rows
+  rows = Matrix.parse("1 2147483648; 0 1").whole_rows()
   expect draft(rows, diagonal, Range.unsigned(0), 64) is none
 }
 
 test "floats predict the exact draft" {
   exact = rotation_within(64) else panic("it fits")
-  estimate =
-    draft<F64>([[0.6, -0.8], [0.8, 0.6]], diagonal, Range.unsigned(8), 64) else panic("it fits")
+  estimate = plain_draft.draft<F64>([[0.6, -0.8], [0.8, 0.6]], diagonal, Range.unsigned(8), 64)
+    else panic("it fits")
   expect estimate.steps == exact.steps
   expect estimate.bounds.error().is_near(exact.bounds.error().to_float(), 1e-9)
+}
+
+fn expect_plain_draft(matrix: Matrix, order: [Pivot], input: Range, max_width: Width) {
+  found = draft(matrix.whole_rows(), order, input, max_width)
+  plain = plain_draft.draft(matrix.rows, order, input, max_width) else {
+    expect found is none
+    return
+  }
+
+  expect found == Draft {
+    factors: plain.factors,
+    steps: plain.steps,
+    bounds: Bounds {
+      output_ranges: plain.bounds.output_ranges,
+      errors: plain.bounds.errors,
+      step_widths: plain.bounds.step_widths,
+      band_width: plain.bounds.band_width,
+    },
+  }
+}
+
+type Bands = Int where 1 <= it <= 6
+
+test "a draft is the same as the plain one" (kind: Kind, bands: Bands, seed: u64) {
+  var rng = random.new(seed)
+  order = any_order(bands, edit rng)
+  expect_plain_draft(matrix_of(kind, bands, seed), order, any_range(edit rng), any_width(edit rng))
+}
+
+// With samples of 0 or 1, a coefficient that rounds to 0 drifts by its own size. One that's halfway
+// between two weights drifts just as far with one fraction bit fewer.
+test "so is one whose drifts are too close for short coefficients to tell" {
+  nudge = Fraction.parse(each("0", "1e-40", "-1e-40")) else panic("it's a number")
+  close = each(drift_limit<Fraction>(), Fraction.new(1, 4), Fraction.new(-3, 8), Fraction.new(1, 3))
+  matrix = Matrix.parse("1 {close.add(nudge)}; 0 1")
+  for max_width in 1..=8 {
+    expect_plain_draft(matrix, diagonal, Range.unsigned(1), max_width)
+  }
 }

@@ -1,5 +1,5 @@
 import random
-import ./draft { draft }
+import ./plain_draft { draft }
 import ./matrix { Matrix }
 import ./samples { Kind, any_order, any_range, any_width, matrix_of }
 

@@ -51,7 +51,9 @@ const row_ends = ascii_set("\n;")
 
 pub fn Matrix.size(self) -> Size { @rows.size }
 
-pub fn Matrix.determinant(self) -> Fraction { whole.determinant_of(@rows.map(WholeRow.of)) }
+pub fn Matrix.determinant(self) -> Fraction { whole.determinant_of(@whole_rows()) }
+
+internal fn Matrix.whole_rows(self) -> List<WholeRow> { @rows.map(WholeRow.of) }
 
 // Dividing any one row by the determinant makes the determinant 1. That changes the scale of the
 // row's output band, so it's left for the caller to ask for.

@@ -1,6 +1,6 @@
 // The plain version of the search, which drafts one order at a time.
-import ./draft { draft }
 import ./factor { Pivot, greedy_order }
+import ./plain_draft { draft }
 import ./range { Range, Width }
 import ./search { Goal }
 

@@ -25,6 +25,8 @@ pub fn Range.between(low: Int, high: Int) -> Range? {
 
 pub fn Range.has(self, sample: Int) -> Bool { @low <= sample <= @high }
 
+internal fn Range.negated(self) -> Range? { Range.between(-Int(@high), -Int(@low)) }
+
 // Returns the largest absolute value in the range.
 pub fn Range.peak(self) -> Int { max(-Int(@low), Int(@high)) }
 

@@ -36,14 +36,14 @@ pub fn checksum_of(steps: [Step]) -> u32 {
 
 // Returns none unless the checksum matches, and the coefficients multiply out to the matrix and
 // round to the weights.
-pub fn SavedPlan.checked(self) -> (Matrix, Draft<Fraction>)? {
+pub fn SavedPlan.checked(self) -> (Matrix, Draft)? {
   if @checksum != checksum_of(@steps) { return none }
   matrix = Matrix.new(@matrix) catch _ { return none }
   size = matrix.size()
   if @outputs.size != size or @outputs.any(output => output.band >= size) { return none }
   if @coefficients.size != @steps.size { return none }
 
-  var shears = List<Shear<Fraction>>(), tracker = Tracker<Fraction>.new(size, @input_range)
+  var shears = List<Shear<Fraction>>(), tracker = Tracker.new(size, @input_range)
   for at, step in @steps {
     shear = Shear { target: step.target, coefficients: @coefficients[at] }
     if shear.coefficients.size != size or step.weights.size != size { return none }
@@ -57,6 +57,6 @@ pub fn SavedPlan.checked(self) -> (Matrix, Draft<Fraction>)? {
 
   factors = Factors { shears, outputs: @outputs }
   if factors.product() != matrix.rows { return none }
-  bounds = try tracker.finish(matrix.rows, @outputs)
+  bounds = try tracker.finish(matrix.whole_rows(), @outputs)
   (matrix, Draft { factors, steps: @steps, bounds })
 }

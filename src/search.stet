@@ -4,10 +4,8 @@ import parallel
 import ./draft { Draft, draft }
 import ./estimate { Estimate, Estimator, lanes }
 import ./factor { Pivot, greedy_order }
-import ./fraction { Fraction }
 import ./matrix { Matrix }
 import ./range { Range, Width }
-import ./scalar { Scalar }
 
 // Returns drafts from the narrowest to the most accurate, each wider than the one before and with
 // less error. The list is empty if nothing that was tried fits. The determinant must be 1 or -1.
@@ -16,7 +14,7 @@ pub fn best_drafts(
   input: Range,
   max_width: Width,
   max_orders: Size,
-) -> List<Draft<Fraction>> {
+) -> List<Draft> {
   claim every found in result { found.bounds.width() <= max_width }
 
   rows = matrix.rows.map(row => row.map(entry => entry.to_float()))
@@ -25,20 +23,21 @@ pub fn best_drafts(
     trial => trial.score.width,
     (a, b) => a.score.error < b.score.error,
   )
-  var drafts = proposed.filter_map(trial => draft(matrix.rows, trial.order, input, max_width))
+  whole_rows = matrix.whole_rows()
+  var drafts = proposed.filter_map(trial => draft(whole_rows, trial.order, input, max_width))
 
   // Floats can't tell a very small entry from zero, so none of their orders may work.
   if drafts.is_empty() {
     for spare in 0..matrix.size() {
       order = greedy_order(matrix.rows, spare) else panic("the matrix isn't singular")
-      if draft(matrix.rows, order, input, max_width) is some(found) { drafts.push(found) }
+      if draft(whole_rows, order, input, max_width) is some(found) { drafts.push(found) }
     }
   }
 
   unbeaten(
     drafts,
     found => found.bounds.width(),
-    (a, b) => a.bounds.error().is_less(b.bounds.error()),
+    (a, b) => a.bounds.error().is_below(b.bounds.error()),
   )
 }
 

@@ -4,7 +4,7 @@ import ./samples { Kind, any_matrix, any_range, any_width, matrix_of }
 
 const plenty = 15_000
 
-fn scores(drafts: [Draft<Fraction>]) -> List<(Int, F64)> {
+fn scores(drafts: [Draft]) -> List<(Int, F64)> {
   drafts.map(found => (Int(found.bounds.width()), found.bounds.error().to_float()))
 }
 
@@ -39,7 +39,7 @@ fn expect_unbeaten(matrix: Matrix) {
   for rows in permutations(bands) {
     for columns in permutations(bands) {
       order = List.filled_by(bands, at => Pivot { row: rows[at], column: columns[at] })
-      rival = draft(matrix.rows, order, Range.unsigned(12), 64) else continue
+      rival = draft(matrix.whole_rows(), order, Range.unsigned(12), 64) else continue
       (width, error) = scores([rival])[0]
       expect found.any(score => score.0 <= width and score.1 <= error + 1e-6)
     }

@@ -18,8 +18,14 @@ pub fn Sum.subtract_product(edit self, a: Integer, b: Integer) {
   @accumulate(a.magnitude.limbs, b.magnitude.limbs, a.negative == b.negative)
 }
 
-pub fn Sum.add_multiple(edit self, a: Integer, times: i32) {
-  @accumulate(a.magnitude.limbs, [u64(Int(times).abs())], a.negative != (times < 0))
+// Adds a * times * 2^shift.
+pub fn Sum.add_multiple(edit self, a: Integer, times: i32, shift: Size = 0) {
+  if a.is_zero() { return }
+  factor = mul_wide(u64(Int(times).abs()), u64(1) << (shift % 64))
+  is_subtracted = a.negative != (times < 0)
+  @make_room(a.magnitude.limbs.size + shift / 64 + 2)
+  @accumulate_row(a.magnitude.limbs, factor.low, shift / 64, is_subtracted)
+  @accumulate_row(a.magnitude.limbs, factor.high, shift / 64 + 1, is_subtracted)
 }
 
 // Returns the sum, and starts again from zero.
@@ -77,16 +83,22 @@ fn Sum.make_positive(edit self) -> Bool {
 
 fn Sum.accumulate(edit self, a: [u64], b: [u64], is_subtracted: Bool) {
   if a.is_empty() or b.is_empty() { return }
-  extension = if @is_negative() { u64.max_value() } else { 0 }
-  while @limbs.size <= a.size + b.size { @limbs.push(extension) }
-
+  @make_room(a.size + b.size)
   (long, short) = if a.size < b.size { (b, a) } else { (a, b) }
-  for at, limb in short {
-    if is_subtracted {
-      subtract_row(edit @limbs[at..], long, limb)
-    } else {
-      add_row(edit @limbs[at..], long, limb)
-    }
+  for at, limb in short { @accumulate_row(long, limb, at, is_subtracted) }
+}
+
+inline fn Sum.make_room(edit self, product_size: Size) {
+  if @limbs.size > product_size { return }
+  @limbs.grow_to(product_size + 1, if @is_negative() { u64.max_value() } else { 0 })
+}
+
+inline fn Sum.accumulate_row(edit self, row: [u64], times: u64, at: Size, is_subtracted: Bool) {
+  if times == 0 { return }
+  if is_subtracted {
+    subtract_row(edit @limbs[at..], row, times)
+  } else {
+    add_row(edit @limbs[at..], row, times)
   }
 }
 

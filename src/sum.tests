@@ -15,6 +15,7 @@ fn any_integer(edit rng: random.Rng) -> Integer {
 test "a sum agrees with the library's arithmetic, each time that it's used" (
   seed: u64,
   small: i32,
+  shift: u8,
 ) {
   var rng = random.new(seed), sum = Sum.new()
   for _ in 0..4 {
@@ -23,8 +24,8 @@ test "a sum agrees with the library's arithmetic, each time that it's used" (
       (a, b, c) = (any_integer(edit rng), any_integer(edit rng), any_integer(edit rng))
       sum.add_product(a, b)
       sum.subtract_product(b, c)
-      sum.add_multiple(c, small)
-      expected = expected.add(a.mul(b)).sub(b.mul(c)).add(c.mul_int(small))
+      sum.add_multiple(c, small, shift)
+      expected = expected.add(a.mul(b)).sub(b.mul(c)).add(c.mul_int(small).shl(shift))
     }
 
     expect sum.take_total() == expected

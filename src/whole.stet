@@ -20,6 +20,10 @@ pub fn WholeRow.of(row: [Fraction]) -> WholeRow {
   }
 }
 
+pub fn WholeRow.fractions(self) -> List<Fraction> {
+  @entries.map(entry => @scale.times_whole(entry))
+}
+
 // Returns the least one.
 pub fn common_denominator(fractions: [Fraction]) -> Integer {
   longest = fractions.max_by(x => x.denominator.magnitude.bit_length())
