@@ -1,7 +1,8 @@
 // Turns a pivot order into fixed-point steps, with their bounds.
 import ./bounds { Bounds, Tracker }
-import ./factor { Factors, Pivot, Shear, factor }
+import ./factor { Factors, Pivot, Shear }
 import ./fraction { Fraction, quotient }
+import ./minors { exact_factors }
 import ./range { Range, Width }
 import ./scalar { Scalar }
 import ./step { Shift, Step, max_shift }
@@ -19,7 +20,7 @@ pub data Draft { factors: Factors<Fraction>, steps: List<Step>, bounds: Bounds }
 pub fn draft(rows: [WholeRow], order: [Pivot], input: Range, max_width: Width) -> Draft? {
   claim if result is some(found) { found.bounds.width() <= max_width }
 
-  factors = try factor(rows.map(row => row.fractions()), order)
+  factors = try exact_factors(rows, order)
   var tracker = Tracker.new(rows.size, input), steps = List<Step>()
   for shear in factors.shears {
     step = try best_step(shear, tracker.ranges, max_width)

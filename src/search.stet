@@ -24,7 +24,8 @@ pub fn best_drafts(
     (a, b) => a.score.error < b.score.error,
   )
   whole_rows = matrix.whole_rows()
-  var drafts = proposed.filter_map(trial => draft(whole_rows, trial.order, input, max_width))
+  attempts = parallel.map(proposed, trial => draft(whole_rows, trial.order, input, max_width))
+  var drafts = attempts.filter_map(attempt => attempt)
 
   // Floats can't tell a very small entry from zero, so none of their orders may work.
   if drafts.is_empty() {
