@@ -86,16 +86,7 @@ pub fn compare_plans(
     result.size > 0 and every plan in result { plan.is_for(matrix, input_range, options) }
   }
 
-  determinant = matrix.determinant()
-  if not is_unit(determinant) { fail :unsuitable_determinant(determinant) }
-
-  drafts = search.best_drafts(matrix, input_range, options.max_width, options.max_orders)
-  if drafts.is_empty() { fail :too_wide(options.max_width) }
-  if drafts.any(found => found.factors.product() != matrix.rows) {
-    panic("the factors multiply out to the matrix")
-  }
-
-  drafts.map(found => plan_of(matrix, input_range, found))
+  drafts_for(matrix, input_range, options).map(found => checked_plan(matrix, input_range, found))
 }
 
 // Returns whichever of `compare_plans` best meets the goal.
@@ -108,11 +99,34 @@ pub fn Plan.new(
   claim (fails :unsuitable_determinant(_)) == not is_unit(matrix.determinant())
   claim if succeeds { result.is_for(matrix, input_range, options) }
 
-  plans = compare_plans(matrix, input_range, options)
-  match goal {
-    :least_width => plans[0]
-    :least_error => plans[plans.size - 1]
+  var drafts = drafts_for(matrix, input_range, options)
+  chosen = match goal {
+    :least_width => 0
+    :least_error => drafts.size - 1
   }
+
+  checked_plan(matrix, input_range, drafts.swap_remove(chosen))
+}
+
+fn drafts_for(matrix: Matrix, input_range: Range, options: Options) -> List<Draft> fails Refusal {
+  claim (fails :unsuitable_determinant(_)) == not is_unit(matrix.determinant())
+  claim if succeeds {
+    result.size > 0 and every found in result { found.bounds.width() <= options.max_width }
+  }
+
+  determinant = matrix.determinant()
+  if not is_unit(determinant) { fail :unsuitable_determinant(determinant) }
+
+  drafts = search.best_drafts(matrix, input_range, options.max_width, options.max_orders)
+  if drafts.is_empty() { fail :too_wide(options.max_width) }
+  drafts
+}
+
+fn checked_plan(matrix: Matrix, input_range: Range, take found: Draft) -> Plan {
+  proved require is_unit(matrix.determinant())
+
+  if not found.multiplies_out_to(matrix) { panic("the factors multiply out to the matrix") }
+  plan_of(matrix, input_range, found)
 }
 
 spec fn Plan.is_for(self, matrix: Matrix, input_range: Range, options: Options) -> Bool {

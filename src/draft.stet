@@ -2,7 +2,9 @@
 import ./bounds { Bounds, Tracker }
 import ./factor { Factors, Pivot, Shear }
 import ./fraction { Fraction, quotient }
+import ./matrix { Matrix }
 import ./minors { exact_factors }
+import ./product { multiplies_out }
 import ./range { Range, Width }
 import ./scalar { Scalar }
 import ./step { Shift, Step, max_shift }
@@ -31,6 +33,10 @@ pub fn draft(rows: [WholeRow], order: [Pivot], input: Range, max_width: Width) -
   bounds = try tracker.finish(rows, factors.outputs)
   if bounds.width() > max_width { return none }
   Draft { factors, steps, bounds }
+}
+
+pub fn Draft.multiplies_out_to(self, matrix: Matrix) -> Bool {
+  multiplies_out(@factors, matrix.whole_rows())
 }
 
 // Uses the fewest fraction bits that are enough, or as many as help and fit.

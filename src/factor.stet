@@ -132,31 +132,3 @@ fn Elimination.eliminate(edit self, pivot: Pivot) -> Bool {
 
 // A float that should be zero mustn't get a sign from its noise.
 fn is_negative<N: Scalar>(x: N) -> Bool { x.is_less(whole(0)) and not x.vanishes() }
-
-// Multiplies the factors out, to give the rows of the matrix that they stand for.
-pub fn Factors.product(self) -> List<List<N>> {
-  size = @outputs.size
-  var bands = List.filled_by(size, i => List.filled_by(size, j => whole<N>(Int(i == j))))
-  for shear in @shears {
-    bands[shear.target] = sheared(bands, shear.target, shear.coefficients)
-  }
-
-  @outputs.map(output => bands[output.band].map(x => if output.is_negated {
-    x.negated()
-  } else {
-    x
-  }))
-}
-
-// Each band is a list of multiples of some unknowns. Returns what a shear makes of the target's.
-pub fn sheared<N: Scalar>(bands: [List<N>], target: Size, coefficients: [N]) -> List<N> {
-  var sum = copy bands[target]
-  for band, coefficient in coefficients {
-    if coefficient.vanishes() { continue }
-    for at, multiple in bands[band] {
-      if not multiple.vanishes() { sum[at] = sum[at].plus(coefficient.times(multiple)) }
-    }
-  }
-
-  sum
-}

@@ -1,6 +1,7 @@
 import random
 import ./fraction { Fraction }
 import ./matrix { Matrix }
+import ./plain_draft { product_of }
 import ./samples { Bands, any_matrix }
 
 fn pivots(pairs: [(Int, Int)]) -> List<Pivot> {
@@ -26,10 +27,10 @@ test "the color transform needs no opening shear" {
 test "a scaling can't pivot on its diagonal" {
   rows = Matrix.parse("2 0; 0 1/2").rows
   expect factor(rows, pivots([(0, 0), (1, 1)])) is none
-  expect factor(rows, pivots([(1, 0), (0, 1)]))?.product() == rows
+  expect factor(rows, pivots([(1, 0), (0, 1)])).map(found => product_of(found)) == rows
 }
 
-// Runs the shears on one vector, to check them without the help of `product`.
+// Runs the shears on one vector, to check them without the help of `product_of`.
 fn applied(factors: Factors<Fraction>, vector: [Fraction]) -> List<Fraction> {
   var bands = copy vector
   for shear in factors.shears {
@@ -59,7 +60,7 @@ test "any order that factors gives the matrix exactly" (bands: Bands, seed: u64,
     factor(rows, pivots(List.filled_by(bands, i => (row_order[i], column_order[i])))) else return
   input = vector[..bands].map(x => Fraction.new(x))
   expect applied(factors, input) == rows.map(row => dot(row, input))
-  expect factors.product() == rows
+  expect product_of(factors) == rows
   expect factors.shears.size <= bands + 1
 }
 
@@ -67,7 +68,7 @@ test "the greedy order factors, whichever band is spare" (bands: Bands, seed: u6
   rows = any_matrix(bands, seed).rows
   for spare in 0..bands {
     order = greedy_order(rows, spare) else panic("there is always an order")
-    expect factor(rows, order)?.product() == rows
+    expect factor(rows, order).map(found => product_of(found)) == rows
   }
 }
 

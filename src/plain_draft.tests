@@ -1,7 +1,7 @@
 // The plain version of a draft and its bounds, in either floats or fractions. It tries each shift
 // in turn, and does all of its arithmetic in those numbers.
 import ./draft { drift_limit }
-import ./factor { Factors, Output, Pivot, Shear, factor, sheared }
+import ./factor { Factors, Output, Pivot, Shear, factor }
 import ./range { Range, Width }
 import ./scalar { Scalar, whole }
 import ./step { Shift, Step, max_shift }
@@ -172,4 +172,32 @@ fn Tracker.range_of(self, multiples: [N]) -> Range? {
 
 fn larger<N: Scalar>(a: N, b: N) -> N {
   if a.is_less(b) { b } else { a }
+}
+
+// Multiplies the factors out, to give the rows of the matrix that they stand for.
+pub fn product_of<N: Scalar>(factors: Factors<N>) -> List<List<N>> {
+  size = factors.outputs.size
+  var bands = List.filled_by(size, i => List.filled_by(size, j => whole<N>(Int(i == j))))
+  for shear in factors.shears {
+    bands[shear.target] = sheared(bands, shear.target, shear.coefficients)
+  }
+
+  factors.outputs.map(output => bands[output.band].map(x => if output.is_negated {
+    x.negated()
+  } else {
+    x
+  }))
+}
+
+// Each band is a list of multiples of some unknowns. Returns what a shear makes of the target's.
+fn sheared<N: Scalar>(bands: [List<N>], target: Size, coefficients: [N]) -> List<N> {
+  var sum = copy bands[target]
+  for band, coefficient in coefficients {
+    if coefficient.vanishes() { continue }
+    for at, multiple in bands[band] {
+      if not multiple.vanishes() { sum[at] = sum[at].plus(coefficient.times(multiple)) }
+    }
+  }
+
+  sum
 }

@@ -7,6 +7,7 @@ import ./draft { Draft, rounded }
 import ./factor { Factors, Output, Shear }
 import ./fraction { Fraction }
 import ./matrix { Matrix }
+import ./product { multiplies_out }
 import ./range { Range }
 import ./step { Step }
 
@@ -56,7 +57,8 @@ pub fn SavedPlan.checked(self) -> (Matrix, Draft)? {
   }
 
   factors = Factors { shears, outputs: @outputs }
-  if factors.product() != matrix.rows { return none }
-  bounds = try tracker.finish(matrix.whole_rows(), @outputs)
+  rows = matrix.whole_rows()
+  if not multiplies_out(factors, rows) { return none }
+  bounds = try tracker.finish(rows, @outputs)
   (matrix, Draft { factors, steps: @steps, bounds })
 }

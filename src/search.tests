@@ -1,4 +1,5 @@
 import random
+import ./plain_draft { product_of }
 import ./plain_search
 import ./samples { Kind, any_matrix, any_range, any_width, matrix_of }
 
@@ -57,7 +58,7 @@ test "with too many orders to try them all, swaps improve on the greedy ones" {
 test "a matrix that floats mistake for the identity still factors" {
   matrix = Matrix.parse("1.000000000000000001 0; 0 1/1.000000000000000001")
   drafts = best_drafts(matrix, Range.unsigned(8), 64, plenty)
-  expect not drafts.is_empty() and drafts.all(found => found.factors.product() == matrix.rows)
+  expect not drafts.is_empty() and drafts.all(found => product_of(found.factors) == matrix.rows)
 }
 
 type SearchBands = Int where 1 <= it <= 7
