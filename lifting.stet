@@ -2,7 +2,6 @@
 
 pub module
 
-import json
 import ./src/draft { Draft }
 import ./src/factor
 import ./src/fraction
@@ -10,7 +9,7 @@ import ./src/kernel { Kernel }
 import ./src/layout as layouts
 import ./src/matrix
 import ./src/range
-import ./src/saved { SavedPlan }
+import ./src/saved
 import ./src/search
 import ./src/step
 
@@ -194,14 +193,7 @@ pub fn Plan.inverse(self, edit samples: [i32], layout: Layout = :interleaved) fa
 // Keep this with the transformed samples. Only the same steps can restore them, and a later version
 // of this package may choose other steps for the same matrix.
 pub fn Plan.to_json(self) -> Text {
-  json.encode(SavedPlan {
-    matrix: @matrix.rows,
-    input_range: @input_range,
-    steps: @steps,
-    coefficients: @coefficients,
-    outputs: @outputs,
-    checksum: saved.checksum_of(@steps),
-  })
+  saved.encode(@matrix, @input_range, @steps, @coefficients, @outputs)
 }
 
 pub type DamagedPlan = unreadable(reason: Text) | inconsistent
@@ -216,7 +208,7 @@ DamagedPlan is Shown {
 }
 
 pub fn Plan.from_json(text: [u8]) -> Plan fails DamagedPlan {
-  stored = json.decode<SavedPlan>(text) catch e { fail :unreadable("{e}") }
+  stored = saved.decode(text) catch e { fail :unreadable("{e}") }
   (matrix, found) = stored.checked() else fail :inconsistent
   if not is_unit(matrix.determinant()) { fail :inconsistent }
   plan_of(matrix, stored.input_range, found)

@@ -2,6 +2,7 @@
 // of fraction bits may change. Bounds aren't saved, but worked out again.
 import crc
 import json { Json }
+import parallel
 import ./bounds { Tracker }
 import ./draft { Draft, rounded }
 import ./factor { Factors, Output, Shear }
@@ -22,9 +23,70 @@ pub data SavedPlan {
 
 pub SavedPlan is Json { is_saved = true }
 
+// The same JSON, with each fraction as its text. Most of the time goes in turning long fractions
+// into text and back, and this lets that be done on all the cores.
+data Written {
+  matrix: List<List<Text>>,
+  input_range: Range,
+  steps: List<Step>,
+  coefficients: List<List<Text>>,
+  outputs: List<Output>,
+  checksum: u32,
+}
+
+Written is Json
+
+pub fn encode(
+  matrix: Matrix,
+  input_range: Range,
+  steps: [Step],
+  coefficients: [List<Fraction>],
+  outputs: [Output],
+) -> Text {
+  json.encode(Written {
+    matrix: texts_of(matrix.rows),
+    input_range,
+    steps,
+    coefficients: texts_of(coefficients),
+    outputs,
+    checksum: checksum_of(steps),
+  })
+}
+
+fn texts_of(rows: [List<Fraction>]) -> List<List<Text>> {
+  parallel.map(rows, row => row.map(fraction => "{fraction}"))
+}
+
+// Text that the quick way can't read goes to the plain decoder, whose failure says where it's
+// wrong.
+pub fn decode(text: [u8]) -> SavedPlan { decode_quickly(text) else json.decode<SavedPlan>(text) }
+
+fn decode_quickly(text: [u8]) -> SavedPlan? {
+  written = json.decode<Written>(text) catch _ { return none }
+  SavedPlan {
+    matrix: try fractions_of(written.matrix),
+    input_range: written.input_range,
+    steps: written.steps,
+    coefficients: try fractions_of(written.coefficients),
+    outputs: written.outputs,
+    checksum: written.checksum,
+  }
+}
+
+type NotAFraction {}
+
+fn fractions_of(rows: [List<Text>]) -> List<List<Fraction>>? {
+  parallel.map(
+    rows,
+    row => row.map(text => Fraction.parse(text) else fail NotAFraction {}),
+  ) catch _ {
+    none
+  }
+}
+
 // Checking the steps against the matrix isn't enough to catch damage. A coefficient of 1/2 has the
 // weight 1 with a shift of either 0 or 1, and those steps restore different samples.
-pub fn checksum_of(steps: [Step]) -> u32 {
+fn checksum_of(steps: [Step]) -> u32 {
   var bytes = List<u8>()
   for step in steps {
     bytes.put_le64(u64(step.target))

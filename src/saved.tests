@@ -1,0 +1,37 @@
+import ./samples { Bands, Kind, matrix_of }
+import ./search { best_drafts }
+
+fn saved_text(kind: Kind, bands: Size, seed: u64) -> Text? {
+  matrix = matrix_of(kind, bands, seed)
+  drafts = best_drafts(matrix, Range.unsigned(8), 64, 20)
+  found = try drafts.first()
+  coefficients = found.factors.shears.map(shear => shear.coefficients)
+  encode(matrix, Range.unsigned(8), found.steps, coefficients, found.factors.outputs)
+}
+
+test "a plan is written and read just as the plain coder would" (
+  kind: Kind,
+  bands: Bands,
+  seed: u64,
+) {
+  text = saved_text(kind, bands, seed) else return
+  plain = json.decode<SavedPlan>(text)
+  expect decode_quickly(text) == plain and json.encode(plain) == text
+}
+
+test "damaged text is read or refused just as the plain decoder would" (seed: u64, at: u16) {
+  var text = (saved_text(:short_entries, 2, seed) else return).into_bytes()
+  for byte in `07-/.e",] x`.bytes {
+    text[Int(at) % text.size] = byte
+    plain = json.decode<SavedPlan>(text) catch expected {
+      _ = decode(text) catch found {
+        expect "{found}" == "{expected}"
+        continue
+      }
+
+      panic("it should have been refused")
+    }
+
+    expect decode(text) == plain
+  }
+}
