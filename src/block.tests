@@ -1,6 +1,8 @@
 import random
 import ./factor { Output }
 import ./model
+import ./program { lift_of }
+import ./step { Step }
 
 type Bits = Int where 1 <= it <= 32
 
@@ -28,30 +30,35 @@ test "a step adds what the plain version does, modulo 2^32, and takes it away ag
   })
 
   step = Step { target: 1, weights, shift }
-  lift = Lift.new(step, step.width([range; 3]) else return)
+  width = step.width([range; 3]) else return
   var before = List<Row>.filled(3, [i32(0); block_pixels])
   for edit row in before {
     for edit sample in row { sample = any_in(edit rng, range) }
   }
 
   var rows = copy before
-  lift.run(edit rows, count, :forward)
+  expect run([lift_of(step, width, :forward)], edit rows, count) is none
   for pixel in 0..count {
     outputs = List.filled_by(3, band => Output { band, is_negated: false })
     plain = model.forward([step], outputs, before.map(row => Int(row[pixel])))
     expect rows.map(row => row[pixel]) == plain.pixel.map(sample => i32.wrap(sample))
   }
 
-  lift.run(edit rows, count, :inverse)
+  expect run([lift_of(step, width, :inverse)], edit rows, count) is none
   expect rows == before
 }
 
-test "only the pixels that are in use are checked" {
+fn first_refused(count: Count, range: Range) -> Size? {
   var rows = [[i32(5); block_pixels]; 2]
-  rows[0][200] = 8
-  rows[1][100] = -1
-  expect first_outside(rows, 100, Range.unsigned(3)) is none
-  expect first_outside(rows, 101, Range.unsigned(3)) == 100
-  expect first_outside(rows, 256, Range.unsigned(3)) == 100
-  expect first_outside(rows, 256, Range.signed(4)) == 200
+  rows[0][100] = 8
+  rows[1][50] = -1
+  run([:check(2, range)], edit rows, count)
+}
+
+test "only the pixels that are in use are checked" {
+  expect first_refused(50, Range.unsigned(3)) is none
+  expect first_refused(51, Range.unsigned(3)) == 50
+  expect first_refused(block_pixels, Range.unsigned(3)) == 50
+  expect first_refused(block_pixels, Range.signed(4)) == 100
+  expect first_refused(block_pixels, Range.signed(32)) is none
 }

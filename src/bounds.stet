@@ -18,6 +18,9 @@ pub data Bounds {
   // For each output, the most that it can differ from the matrix product.
   errors: List<Fraction>,
   step_widths: List<Width>,
+
+  // For each step, the range that it leaves its target in.
+  step_ranges: List<Range>,
   band_width: Width,
 }
 
@@ -43,6 +46,7 @@ pub type Tracker {
   bands: List<Combination>,
   pub readonly ranges: List<Range>,
   step_widths: List<Width>,
+  step_ranges: List<Range>,
   band_width: Width,
 }
 
@@ -58,6 +62,7 @@ pub fn Tracker.new(size: Size, input: Range) -> Tracker {
     }),
     ranges: List.filled(size, input),
     step_widths: [],
+    step_ranges: [],
     band_width: input.width(),
   }
 }
@@ -74,6 +79,7 @@ pub fn Tracker.after(take self, step: Step) -> Tracker? {
 
   range = try next.range_of(next.bands[step.target])
   next.ranges[step.target] = range
+  next.step_ranges.push(range)
   next.band_width = max(next.band_width, range.width())
   next
 }
@@ -118,7 +124,7 @@ pub fn Tracker.finish(self, rows: [WholeRow], outputs: [Output]) -> Bounds? {
     errors.push(@error_of(@bands[output.band], rows[index], output.is_negated))
   }
 
-  Bounds { output_ranges, errors, step_widths: @step_widths, band_width }
+  Bounds { output_ranges, errors, step_widths: @step_widths, step_ranges: @step_ranges, band_width }
 }
 
 fn Tracker.error_of(self, band: Combination, row: WholeRow, is_negated: Bool) -> Fraction {

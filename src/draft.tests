@@ -54,6 +54,7 @@ fn expect_plain_draft(matrix: Matrix, order: [Pivot], input: Range, max_width: W
       output_ranges: plain.bounds.output_ranges,
       errors: plain.bounds.errors,
       step_widths: plain.bounds.step_widths,
+      step_ranges: plain.bounds.step_ranges,
       band_width: plain.bounds.band_width,
     },
   }

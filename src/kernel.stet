@@ -1,32 +1,22 @@
 // Transforms samples in place, a block at a time, in a single pass over memory.
 import parallel
-import ./block { Count, Direction, Lift, Row, block_pixels, first_outside, negate }
+import ./block { Count, Direction, Row, block_pixels }
 import ./factor { Output }
 import ./layout { Layout, load, store }
-import ./range { Range, Width }
+import ./program { Program }
+import ./range { Range }
 import ./step { Step }
 
-pub type Kernel {
-  input: Range,
-  lifts: List<Lift>,
-
-  // The row of a block that holds each input band, and each output band.
-  input_slots: List<Size>,
-  output_slots: List<Size>,
-  negated_slots: List<Size>,
-}
+pub type Kernel { bands: Size, forward: Program, inverse: Program }
 
 pub Kernel is Equal
 
-pub fn Kernel.new(input: Range, steps: [Step], widths: [Width], outputs: [Output]) -> Kernel {
-  require steps.size == widths.size
-
+// `step_ranges` has the range that each step leaves its target in.
+pub fn Kernel.new(input: Range, steps: [Step], step_ranges: [Range], outputs: [Output]) -> Kernel {
   Kernel {
-    input,
-    lifts: List.filled_by(steps.size, at => Lift.new(steps[at], widths[at])),
-    input_slots: List<Size>.filled_by(outputs.size, band => band),
-    output_slots: outputs.map(output => output.band),
-    negated_slots: outputs.filter(output => output.is_negated).map(output => output.band),
+    bands: outputs.size,
+    forward: Program.new(input, steps, step_ranges, outputs, :forward),
+    inverse: Program.new(input, steps, step_ranges, outputs, :inverse),
   }
 }
 
@@ -34,7 +24,7 @@ pub fn Kernel.new(input: Range, steps: [Step], widths: [Width], outputs: [Output
 // isn't permitted.
 pub fn Kernel.run(self, edit samples: [i32], layout: Layout, direction: Direction) -> Size? {
   // A thread can only be given one stretch of the samples, and a planar pixel is in several.
-  if layout is :interleaved and samples.size > thread_pixels * @input_slots.size {
+  if layout is :interleaved and samples.size > thread_pixels * @bands {
     @run_in_parts(edit samples, direction, thread_pixels)
   } else {
     @run_in_order(edit samples, layout, direction)
@@ -52,7 +42,7 @@ fn Kernel.run_in_parts(
 ) -> Size? {
   require part_pixels > 0
 
-  part_size = part_pixels * @input_slots.size
+  part_size = part_pixels * @bands
   bounds =
     List.filled_by(samples.size.ceil_div(part_size) + 1, at => min(at * part_size, samples.size))
   refusals = parallel.map_parts(
@@ -65,7 +55,7 @@ fn Kernel.run_in_parts(
   // A part that was refused has already been put back.
   parallel.parts(edit samples, bounds, (at, edit part) => {
     if refusals[at] is none {
-      @undo_first(edit part, part.size / @input_slots.size, :interleaved, direction)
+      @undo_first(edit part, part.size / @bands, :interleaved, direction)
     }
   })
 
@@ -73,7 +63,7 @@ fn Kernel.run_in_parts(
 }
 
 fn Kernel.run_in_order(self, edit samples: [i32], layout: Layout, direction: Direction) -> Size? {
-  refused = try @run_first(edit samples, samples.size / @input_slots.size, layout, direction)
+  refused = try @run_first(edit samples, samples.size / @bands, layout, direction)
 
   // Checking all the samples first would take a second pass. Instead, the blocks that are done are
   // put back.
@@ -96,25 +86,13 @@ fn Kernel.run_first(
   layout: Layout,
   direction: Direction,
 ) -> Size? {
-  var rows = List<Row>.filled(@input_slots.size, [i32(0); block_pixels])
+  program = if direction is :forward { @forward } else { @inverse }
+  var rows = List<Row>.filled(program.row_count, [i32(0); block_pixels])
   for first in 0..pixels by block_pixels {
     count: Count = min(pixels - first, block_pixels)
-    match direction {
-      :forward => {
-        load(layout, samples, first, count, @input_slots, edit rows)
-        if first_outside(rows, count, @input) is some(pixel) { return first + pixel }
-        for lift in @lifts { lift.run(edit rows, count, :forward) }
-        for slot in @negated_slots { negate(edit rows[slot]) }
-        store(layout, edit samples, first, count, @output_slots, rows)
-      }
-      :inverse => {
-        load(layout, samples, first, count, @output_slots, edit rows)
-        for slot in @negated_slots { negate(edit rows[slot]) }
-        for lift in reverse @lifts { lift.run(edit rows, count, :inverse) }
-        if first_outside(rows, count, @input) is some(pixel) { return first + pixel }
-        store(layout, edit samples, first, count, @input_slots, rows)
-      }
-    }
+    load(layout, samples, first, count, program.load_slots, edit rows)
+    if block.run(program.operations, edit rows, count) is some(pixel) { return first + pixel }
+    store(layout, edit samples, first, count, program.store_slots, rows)
   }
 
   none

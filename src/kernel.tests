@@ -13,7 +13,8 @@ test "parts on threads do just what one loop does" (
   direction: Direction,
 ) {
   outputs = [Output { band: 1, is_negated: true }, Output { band: 0, is_negated: false }]
-  kernel = Kernel.new(Range.signed(9), rotation_steps, [32, 64, 32], outputs)
+  ranges = [Range.signed(10), Range.signed(20), Range.signed(32)]
+  kernel = Kernel.new(Range.signed(9), rotation_steps, ranges, outputs)
   var original = List.filled_by(2000, at => i32(at * 37 % 100))
   for at in strays.first_items(3) { original[at] = 1000 }
 

@@ -76,6 +76,7 @@ pub data Bounds<N: Scalar> {
   // For each output, the most that it can differ from the matrix product.
   errors: List<N>,
   step_widths: List<Width>,
+  step_ranges: List<Range>,
   band_width: Width,
 }
 
@@ -95,6 +96,7 @@ pub type Tracker<N: Scalar> {
   bands: List<List<N>>,
   pub readonly ranges: List<Range>,
   step_widths: List<Width>,
+  step_ranges: List<Range>,
   band_width: Width,
 }
 
@@ -106,6 +108,7 @@ pub fn Tracker.new(size: Size, input: Range) -> Tracker<N> {
     bands: List.filled_by(size, i => List.filled_by(size, j => whole<N>(Int(i == j)))),
     ranges: List.filled(size, input),
     step_widths: [],
+    step_ranges: [],
     band_width: input.width(),
   }
 }
@@ -126,6 +129,7 @@ pub fn Tracker.after(take self, step: Step) -> Tracker<N>? {
 
   range = try next.range_of(next.bands[step.target])
   next.ranges[step.target] = range
+  next.step_ranges.push(range)
   next.band_width = max(next.band_width, range.width())
   next
 }
@@ -146,7 +150,7 @@ pub fn Tracker.finish(self, rows: [List<N>], outputs: [Output]) -> Bounds<N>? {
     errors.push(larger(error.low.negated(), error.high))
   }
 
-  Bounds { output_ranges, errors, step_widths: @step_widths, band_width }
+  Bounds { output_ranges, errors, step_widths: @step_widths, step_ranges: @step_ranges, band_width }
 }
 
 fn Tracker.interval_of(self, multiples: [N]) -> Interval<N> {
