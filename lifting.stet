@@ -151,7 +151,7 @@ fn plan_of(matrix: Matrix, input_range: Range, found: Draft) -> Plan {
     error_bound: rounded_up(found.bounds.error()),
     width: found.bounds.width(),
     band_width: found.bounds.band_width,
-    kernel: Kernel.new(input_range, found.steps, found.bounds.step_ranges, found.factors.outputs),
+    kernel: Kernel.new(input_range, found.steps, found.bounds, found.factors.outputs),
   }
 }
 

@@ -1,8 +1,6 @@
 import random
 import ./factor { Output }
 import ./model
-import ./program { lift_of }
-import ./step { Step }
 
 type Bits = Int where 1 <= it <= 32
 
@@ -36,15 +34,16 @@ test "a step adds what the plain version does, modulo 2^32, and takes it away ag
     for edit sample in row { sample = any_in(edit rng, range) }
   }
 
+  nothing = Upcoming { samples: [], start: 0, stride: 0 }
   var rows = copy before
-  expect run([lift_of(step, width, :forward)], edit rows, count) is none
+  run([Lift.new(step, width, :forward)], edit rows, count, nothing)
   for pixel in 0..count {
     outputs = List.filled_by(3, band => Output { band, is_negated: false })
     plain = model.forward([step], outputs, before.map(row => Int(row[pixel])))
     expect rows.map(row => row[pixel]) == plain.pixel.map(sample => i32.wrap(sample))
   }
 
-  expect run([lift_of(step, width, :inverse)], edit rows, count) is none
+  run([Lift.new(step, width, :inverse)], edit rows, count, nothing)
   expect rows == before
 }
 
@@ -52,7 +51,7 @@ fn first_refused(count: Count, range: Range) -> Size? {
   var rows = [[i32(5); block_pixels]; 2]
   rows[0][100] = 8
   rows[1][50] = -1
-  run([:check(2, range)], edit rows, count)
+  first_outside(edit rows, count, range)
 }
 
 test "only the pixels that are in use are checked" {

@@ -1,8 +1,10 @@
 // Transforms samples in place, a block at a time, in a single pass over memory.
 import parallel
-import ./block { Count, Direction, Row, block_pixels }
+import ./block { Count, Direction, Upcoming, block_pixels }
+import ./bounds { Bounds }
 import ./factor { Output }
-import ./layout { Layout, load, store }
+import ./layout { Layout, load_planes, store_planes }
+import ./shuffle { gather, scatter }
 import ./program { Program }
 import ./range { Range }
 import ./step { Step }
@@ -11,12 +13,11 @@ pub type Kernel { bands: Size, forward: Program, inverse: Program }
 
 pub Kernel is Equal
 
-// `step_ranges` has the range that each step leaves its target in.
-pub fn Kernel.new(input: Range, steps: [Step], step_ranges: [Range], outputs: [Output]) -> Kernel {
+pub fn Kernel.new(input: Range, steps: [Step], bounds: Bounds, outputs: [Output]) -> Kernel {
   Kernel {
     bands: outputs.size,
-    forward: Program.new(input, steps, step_ranges, outputs, :forward),
-    inverse: Program.new(input, steps, step_ranges, outputs, :inverse),
+    forward: Program.new(input, steps, bounds, outputs, :forward),
+    inverse: Program.new(input, steps, bounds, outputs, :inverse),
   }
 }
 
@@ -87,13 +88,40 @@ fn Kernel.run_first(
   direction: Direction,
 ) -> Size? {
   program = if direction is :forward { @forward } else { @inverse }
-  var rows = List<Row>.filled(program.row_count, [i32(0); block_pixels])
+  var space = program.new_block()
+  plane_size = samples.size / @bands
+  lead = @lead()
   for first in 0..pixels by block_pixels {
     count: Count = min(pixels - first, block_pixels)
-    load(layout, samples, first, count, program.load_slots, edit rows)
-    if block.run(program.operations, edit rows, count) is some(pixel) { return first + pixel }
-    store(layout, edit samples, first, count, program.store_slots, rows)
+    match layout {
+      :interleaved => {
+        gather(samples[first * @bands..], count, program.load_slots, edit space.rows)
+        upcoming = Upcoming { samples, start: (first + lead) * @bands, stride: block_pixels }
+        if program.run(edit space, count, upcoming) is some(pixel) { return first + pixel }
+        scatter(
+          edit samples[first * @bands..(first + count) * @bands],
+          count,
+          program.store_slots,
+          space.rows,
+        )
+      }
+      :planar => {
+        load_planes(samples[first..], plane_size, count, program.load_slots, edit space.rows)
+        ahead = first + lead
+        upcoming = Upcoming {
+          samples,
+          start: if ahead < pixels { ahead } else { ahead - pixels + samples.size },
+          stride: plane_size,
+        }
+
+        if program.run(edit space, count, upcoming) is some(pixel) { return first + pixel }
+        store_planes(edit samples[first..], plane_size, count, program.store_slots, space.rows)
+      }
+    }
   }
 
   none
 }
+
+fn Kernel.lead(self) -> Size { (lead_samples / @bands).round_up(block_pixels) }
+const lead_samples = 768

@@ -1,3 +1,5 @@
+import ./cases { Case }
+
 const rotation_steps = [
   Step { target: 1, weights: [1, 0], shift: 1 },
   Step { target: 0, weights: [0, -13107], shift: 14 },
@@ -13,8 +15,8 @@ test "parts on threads do just what one loop does" (
   direction: Direction,
 ) {
   outputs = [Output { band: 1, is_negated: true }, Output { band: 0, is_negated: false }]
-  ranges = [Range.signed(10), Range.signed(20), Range.signed(32)]
-  kernel = Kernel.new(Range.signed(9), rotation_steps, ranges, outputs)
+  case = Case.of(Range.signed(9), rotation_steps, outputs) else panic("it fits")
+  kernel = Kernel.new(case.input, case.steps, case.bounds, case.outputs)
   var original = List.filled_by(2000, at => i32(at * 37 % 100))
   for at in strays.first_items(3) { original[at] = 1000 }
 

@@ -1,84 +1,81 @@
 import random
-import ./block { Row, block_pixels }
-import ./bounds { Tracker }
-import ./model
-import ./samples { any_order, any_range }
+import ./cases { Case, any_case }
+import ./chain { Form }
+import ./samples { any_range }
 
-data Case { input: Range, steps: List<Step>, step_ranges: List<Range>, outputs: List<Output> }
-
-// The weights have up to `weight_bits` bits. A step that would outgrow an i32 is left out.
-fn any_case(bands: Size, input: Range, weight_bits: Int, edit rng: random.Rng) -> Case {
-  var tracker = Tracker.new(bands, input), steps = List<Step>(), step_ranges = List<Range>()
-  for _ in 0..=bands {
-    target = rng.below(bands)
-    weights = List.filled_by(bands, band => if band == target or rng.below(8) == 0 {
-      i32(0)
-    } else {
-      i32(rng.below(1 << weight_bits) - (1 << (weight_bits - 1)))
-    })
-
-    step = Step { target, weights, shift: (weight_bits + 1 - rng.below(4)).clamp(0, 31) }
-    tracker = tracker.after(step) else continue
-    steps.push(step)
-    step_ranges.push(tracker.ranges[target])
-  }
-
-  outputs = any_order(bands, edit rng).map(pivot => Output {
-    band: pivot.column,
-    is_negated: pivot.row % 2 == 0 and tracker.ranges[pivot.column].negated() is not none,
-  })
-
-  Case { input, steps, step_ranges, outputs }
+fn program_of(case: Case, direction: Direction) -> Program {
+  Program.new(case.input, case.steps, case.bounds, case.outputs, direction)
 }
 
-fn Case.program(self, direction: Direction) -> Program {
-  Program.new(@input, @steps, @step_ranges, @outputs, direction)
-}
-
-fn transformed(program: Program, pixels: [List<Int>]) -> List<List<Int>> {
-  var rows = List<Row>.filled(program.row_count, [i32(0); block_pixels])
+// Returns none if a pixel is refused.
+fn transformed(program: Program, pixels: [List<Int>]) -> List<List<Int>>? {
+  var space = program.new_block()
   for at, pixel in pixels {
-    for band, slot in program.load_slots { rows[slot][at] = i32(pixel[band]) }
+    for band, slot in program.load_slots { space.rows[slot][at] = i32(pixel[band]) }
   }
 
-  expect block.run(program.operations, edit rows, pixels.size) is none
-  List.filled_by(pixels.size, at => program.store_slots.map(slot => Int(rows[slot][at])))
+  nothing = Upcoming { samples: [], start: 0, stride: 0 }
+  if program.run(edit space, pixels.size, nothing) is not none { return none }
+  List.filled_by(pixels.size, at => program.store_slots.map(slot => Int(space.rows[slot][at])))
 }
 
-// Most samples are at an end of their range, where a sum is likeliest to overflow.
 fn expect_plain_results(case: Case, edit rng: random.Rng) {
-  (low, high) = (Int(case.input.low), Int(case.input.high))
-  pixels = List.filled_by(64, _ => case.outputs.map(_ => match rng.below(9) {
-    0 => low + rng.below(high - low + 1)
-    1..=4 => low
-    else => high
-  }))
+  pixels = case.any_pixels(32, edit rng)
+  plain = case.plain_forward(pixels)
+  inverse = program_of(case, :inverse)
+  expect transformed(program_of(case, :forward), pixels) == plain
+  expect transformed(inverse, plain) == pixels
 
-  plain = pixels.map(pixel => model.forward(case.steps, case.outputs, pixel).pixel)
-  expect transformed(case.program(:forward), pixels) == plain
-  expect transformed(case.program(:inverse), plain) == pixels
+  // Limbs can't see a band's highest bits, and floats lose their lowest, but neither may be fooled.
+  for pixel in plain[..4] {
+    var damaged = copy pixel
+    edit sample = damaged[rng.below(damaged.size)]
+    sample = i32.wrap(sample + (1 << rng.below(32)))
+    if transformed(inverse, [damaged]) is some(restored) {
+      expect restored[0].all(value => case.input.has(value))
+      expect case.plain_forward(restored) == [damaged]
+    }
+  }
 }
 
-type Bands = Int where 1 <= it <= 9
+type Bands = Int where 1 <= it <= 8
 
-test "a program does what its steps do, in both directions" (bands: Bands, seed: u64) {
+test "a program does what its steps do, in both directions" (
+  bands: Bands,
+  is_chained: Bool,
+  seed: u64,
+) {
   var rng = random.new(seed)
-  expect_plain_results(any_case(bands, any_range(edit rng), rng.below(32) + 1, edit rng), edit rng)
-}
-
-test "so does one whose lower sums have to carry" {
-  var rng = random.new(u64(each(0..8)))
-  case = any_case(16, each(Range.unsigned(16), Range.signed(17)), 27, edit rng)
-  expect case.program(each(Direction.all)).operations.any(
-    operation => operation is :paired_lift(lift) and lift.terms.any(term => term.carries_first)
-  )
-
+  case = any_case(bands, any_range(edit rng), rng.below(32) + 1, is_chained, edit rng) else return
   expect_plain_results(case, edit rng)
 }
 
-test "bands that fit in 16 bits share a row" {
-  step = Step { target: 0, weights: [0, 70_001, -70_003], shift: 18 }
-  outputs = List.filled_by(3, band => Output { band, is_negated: false })
-  program = Program.new(Range.unsigned(16), [step], [Range.signed(18)], outputs, :forward)
-  expect program.operations is [:check(_, _), :pack(_), :paired_lift(lift)] and lift.terms.size == 1
+fn form_of(program: Program) -> Form? {
+  if program.arithmetic is :in_limbs(chain) { chain.form } else { none }
+}
+
+test "each number of bands has a chain of each form" {
+  bands = each(2..=16)
+  var rng = random.new(u64(bands))
+  (input, forward, inverse) = each(
+    (Range.unsigned(12), Form.short, Form.short),
+    (Range.unsigned(16), Form.widening, Form.narrowing),
+    (Range.signed(16), Form.widening, Form.narrowing),
+  )
+
+  case = any_case(bands, input, 20, true, edit rng) else panic("it fits")
+  expect form_of(program_of(case, :forward)) == forward
+    and form_of(program_of(case, :inverse)) == inverse
+  expect_plain_results(case, edit rng)
+}
+
+test "longer samples go in floats, and the longest in integers" {
+  var rng = random.new(1)
+  (long, longest) = (
+    any_case(5, Range.signed(20), 28, true, edit rng),
+    any_case(5, Range.signed(26), 28, true, edit rng),
+  )
+  expect long is some(case) and program_of(case, :forward).arithmetic is :in_floats(_)
+  expect longest is some(case) and program_of(case, :forward).arithmetic is :in_integers(_)
+  for case in [long, longest] { expect_plain_results(case else panic("it fits"), edit rng) }
 }

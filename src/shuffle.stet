@@ -1,22 +1,23 @@
 // Separates interleaved pixels into a block's rows, and interleaves them again, by vector shuffles.
 // Band b of the samples goes with rows[slots[b]].
-import ./block { Count, Row, block_pixels }
+import ./block { Count, Row }
 
-const lanes = 8
+const lanes = 16
+const tile = 8
 
-type Vector = [i32; lanes]
-
-// Reads the first `count` pixels. It also starts to fetch the next block's, since the processor's
-// own prefetcher stops while a block is being worked on. That about halves the time for 2 or 3
-// bands.
+// Reads the first `count` pixels.
 pub fn gather(samples: [i32], count: Count, slots: [Size], edit rows: [Row]) {
   bands = slots.size
   shuffled = shuffled_pixels(bands, count)
   match bands {
     1 => rows[slots[0]][..shuffled].copy_from(samples[..shuffled])
-    2 => gather_few<2>(samples, shuffled, slots, edit rows)
-    3 => gather_few<3>(samples, shuffled, slots, edit rows)
-    4 => gather_few<4>(samples, shuffled, slots, edit rows)
+    2 => gather_even<2>(samples, shuffled, slots, edit rows)
+    3 => gather_even<3>(samples, shuffled, slots, edit rows)
+    4 => gather_even<4>(samples, shuffled, slots, edit rows)
+    6 => gather_even<6>(samples, shuffled, slots, edit rows)
+    8 => gather_even<8>(samples, shuffled, slots, edit rows)
+    12 => gather_even<12>(samples, shuffled, slots, edit rows)
+    16 => gather_even<16>(samples, shuffled, slots, edit rows)
     else => gather_many(samples, shuffled, slots, edit rows)
   }
 
@@ -30,9 +31,13 @@ pub fn scatter(edit samples: [i32], count: Count, slots: [Size], rows: [Row]) {
   shuffled = shuffled_pixels(bands, count)
   match bands {
     1 => samples[..shuffled].copy_from(rows[slots[0]][..shuffled])
-    2 => scatter_few<2>(edit samples, shuffled, slots, rows)
-    3 => scatter_few<3>(edit samples, shuffled, slots, rows)
-    4 => scatter_few<4>(edit samples, shuffled, slots, rows)
+    2 => scatter_even<2>(edit samples, shuffled, slots, rows)
+    3 => scatter_even<3>(edit samples, shuffled, slots, rows)
+    4 => scatter_even<4>(edit samples, shuffled, slots, rows)
+    6 => scatter_even<6>(edit samples, shuffled, slots, rows)
+    8 => scatter_even<8>(edit samples, shuffled, slots, rows)
+    12 => scatter_even<12>(edit samples, shuffled, slots, rows)
+    16 => scatter_even<16>(edit samples, shuffled, slots, rows)
     else => scatter_many(edit samples, shuffled, slots, rows)
   }
 
@@ -41,55 +46,53 @@ pub fn scatter(edit samples: [i32], count: Count, slots: [Size], rows: [Row]) {
   }
 }
 
-// Shuffles take 8 pixels at a time. With 5 to 7 bands, a pixel's vector spills into the next pixel,
-// so the last one is always left to be moved by itself.
+// Shuffles take up to 16 pixels at a time. With 5 or 7 bands, a pixel's vector spills into the next
+// pixel, so the last one is always left to be moved by itself.
 fn shuffled_pixels(bands: Size, count: Count) -> Count {
-  usable = if 4 < bands < lanes and count > 0 { count - 1 } else { count }
-  usable - usable % lanes
+  if bands is not (5 | 7) { return count - count % lanes }
+  usable = max(count - 1, 0)
+  usable - usable % tile
 }
 
-// With up to 4 bands, 8 pixels fill as many vectors as there are bands.
-simd fn gather_few<bands>(samples: [i32], count: Count, slots: [Size], edit rows: [Row]) {
+// Sixteen pixels fill as many vectors as there are bands.
+simd fn gather_even<bands>(samples: [i32], count: Count, slots: [Size], edit rows: [Row]) {
   require slots.size == bands
 
   for at in 0..count by lanes {
-    samples.prefetch((at + block_pixels) * bands)
-    samples.prefetch((at + block_pixels + lanes / 2) * bands)
     pixels = samples[at * bands..(at + lanes) * bands]
-    var mixed = [[i32(0); lanes]; bands]
-    for v in 0..bands { mixed[v] = read_vector(pixels, v * lanes) }
-    apart = separated(mixed)
+    var vectors = [[i32(0); lanes]; bands]
+    for v in 0..bands { vectors[v] = read_vector<lanes>(pixels, v * lanes) }
+    apart = if bands % 3 == 0 { separated_by_threes(vectors) } else { separated(vectors) }
     for band in 0..bands { write_vector(edit rows[slots[band]], at, apart[band]) }
   }
 }
 
-simd fn scatter_few<bands>(edit samples: [i32], count: Count, slots: [Size], rows: [Row]) {
+simd fn scatter_even<bands>(edit samples: [i32], count: Count, slots: [Size], rows: [Row]) {
   require slots.size == bands
 
   for at in 0..count by lanes {
     var apart = [[i32(0); lanes]; bands]
-    for band in 0..bands { apart[band] = read_vector(rows[slots[band]], at) }
-    mixed = interleaved(apart)
+    for band in 0..bands { apart[band] = read_vector<lanes>(rows[slots[band]], at) }
+    mixed = if bands % 3 == 0 { interleaved_by_threes(apart) } else { interleaved(apart) }
     edit pixels = samples[at * bands..(at + lanes) * bands]
     for v in 0..bands { write_vector(edit pixels, v * lanes, mixed[v]) }
   }
 }
 
-// With more bands, each pixel gets a vector, and 8 bands are transposed at a time. The last 8 may
-// overlap the ones before.
+// With any other number of bands, each pixel gets a vector, and 8 bands are transposed at a time.
+// The last 8 may overlap the ones before.
 simd fn gather_many(samples: [i32], count: Count, slots: [Size], edit rows: [Row]) {
   bands = slots.size
-  for at in 0..count by lanes {
-    for group in 0..bands by lanes {
-      first = min(group, max(bands - lanes, 0))
-      var mixed = [[i32(0); lanes]; lanes]
-      for k in 0..lanes {
-        samples.prefetch((at + k + block_pixels) * bands + first)
-        mixed[k] = read_vector(samples, (at + k) * bands + first)
+  for at in 0..count by tile {
+    for group in 0..bands by tile {
+      first = min(group, max(bands - tile, 0))
+      var mixed = [[i32(0); tile]; tile]
+      for k in 0..tile {
+        mixed[k] = read_vector<tile>(samples, (at + k) * bands + first)
       }
 
       apart = separated(mixed)
-      for band in 0..lanes {
+      for band in 0..tile {
         if band < bands {
           write_vector(edit rows[slots[first + band]], at, apart[band])
         }
@@ -101,52 +104,90 @@ simd fn gather_many(samples: [i32], count: Count, slots: [Size], edit rows: [Row
 // Pixels are written in order, so whatever spills from one is overwritten by the next.
 simd fn scatter_many(edit samples: [i32], count: Count, slots: [Size], rows: [Row]) {
   bands = slots.size
-  for at in 0..count by lanes {
-    for group in 0..bands by lanes {
-      first = min(group, max(bands - lanes, 0))
-      var apart = [[i32(0); lanes]; lanes]
-      for band in 0..lanes {
-        apart[band] = read_vector(rows[slots[min(first + band, bands - 1)]], at)
+  for at in 0..count by tile {
+    for group in 0..bands by tile {
+      first = min(group, max(bands - tile, 0))
+      var apart = [[i32(0); tile]; tile]
+      for band in 0..tile {
+        apart[band] = read_vector<tile>(rows[slots[min(first + band, bands - 1)]], at)
       }
 
       mixed = interleaved(apart)
-      for k in 0..lanes {
+      for k in 0..tile {
         write_vector(edit samples, (at + k) * bands + first, mixed[k])
       }
     }
   }
 }
 
-inline fn separated<n>(mixed: [Vector; n]) -> [Vector; n] {
-  var apart = [[i32(0); lanes]; n]
+inline fn separated<width, n>(mixed: [[i32; width]; n]) -> [[i32; width]; n] {
+  var apart = [[i32(0); width]; n]
   for band in 0..n {
-    for k in 0..lanes {
-      apart[band][k] = mixed[(k * n + band) / lanes][(k * n + band) % lanes]
+    for k in 0..width {
+      apart[band][k] = mixed[(k * n + band) / width][(k * n + band) % width]
     }
   }
 
   apart
 }
 
-inline fn interleaved<n>(apart: [Vector; n]) -> [Vector; n] {
-  var mixed = [[i32(0); lanes]; n]
+inline fn interleaved<width, n>(apart: [[i32; width]; n]) -> [[i32; width]; n] {
+  var mixed = [[i32(0); width]; n]
   for v in 0..n {
-    for k in 0..lanes {
-      mixed[v][k] = apart[(v * lanes + k) % n][(v * lanes + k) / n]
+    for k in 0..width {
+      mixed[v][k] = apart[(v * width + k) % n][(v * width + k) / n]
     }
   }
 
   mixed
 }
 
-inline fn read_vector(samples: [i32], at: Int) -> Vector {
-  part = samples[at..at + lanes]
-  var vector = [i32(0); lanes]
-  for k in 0..lanes { vector[k] = part[k] }
+inline fn separated_by_threes<n>(mixed: [[i32; lanes]; n]) -> [[i32; lanes]; n] {
+  var thirds = [[i32(0); lanes]; n], apart = [[i32(0); lanes]; n]
+  for v in 0..n {
+    for k in 0..lanes {
+      from = (v - v % 3) * lanes + k * 3 + v % 3
+      thirds[v][k] = mixed[from / lanes][from % lanes]
+    }
+  }
+
+  for band in 0..n {
+    for k in 0..lanes {
+      from = k * (n / 3) + band / 3
+      apart[band][k] = thirds[from / lanes * 3 + band % 3][from % lanes]
+    }
+  }
+
+  apart
+}
+
+inline fn interleaved_by_threes<n>(apart: [[i32; lanes]; n]) -> [[i32; lanes]; n] {
+  var thirds = [[i32(0); lanes]; n], mixed = [[i32(0); lanes]; n]
+  for v in 0..n {
+    for k in 0..lanes {
+      to = v / 3 * lanes + k
+      thirds[v][k] = apart[to % max(n / 3, 1) * 3 + v % 3][to / max(n / 3, 1)]
+    }
+  }
+
+  for v in 0..n {
+    for k in 0..lanes {
+      to = v % 3 * lanes + k
+      mixed[v][k] = thirds[v - v % 3 + to % 3][to / 3]
+    }
+  }
+
+  mixed
+}
+
+inline fn read_vector<width>(samples: [i32], at: Int) -> [i32; width] {
+  part = samples[at..at + width]
+  var vector = [i32(0); width]
+  for k in 0..width { vector[k] = part[k] }
   vector
 }
 
-inline fn write_vector(edit samples: [i32], at: Int, vector: Vector) {
-  edit part = samples[at..at + lanes]
-  for k in 0..lanes { part[k] = vector[k] }
+inline fn write_vector<width>(edit samples: [i32], at: Int, vector: [i32; width]) {
+  edit part = samples[at..at + width]
+  for k in 0..width { part[k] = vector[k] }
 }
