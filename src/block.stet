@@ -137,11 +137,20 @@ simd fn are_inside(edit rows: [Row], count: Count, range: Range) -> Bool {
     for edit row in rows { row[count..].fill(range.low) }
   }
 
+  // An unsigned range only needs the samples' bits gathered, which is quicker than comparing them.
   var highest = [u32(0); lanes]
-  for row in rows {
-    for at in 0..block_pixels by lanes {
-      for k in 0..lanes {
-        highest[k] = max(highest[k], u32.wrap(row[at + k] -% range.low))
+  if range.low == 0 and (Int(range.high) + 1).is_power_of_two() {
+    for row in rows {
+      for at in 0..block_pixels by lanes {
+        for k in 0..lanes { highest[k] |= u32.wrap(row[at + k]) }
+      }
+    }
+  } else {
+    for row in rows {
+      for at in 0..block_pixels by lanes {
+        for k in 0..lanes {
+          highest[k] = max(highest[k], u32.wrap(row[at + k] -% range.low))
+        }
       }
     }
   }

@@ -4,6 +4,7 @@ import random
 import ./bounds { Bounds, Tracker }
 import ./factor { Output }
 import ./fraction { Fraction }
+import ./layout { Layout }
 import ./model
 import ./range { Range }
 import ./samples { any_order }
@@ -61,4 +62,14 @@ pub fn Case.any_pixels(self, count: Size, edit rng: random.Rng) -> List<List<Int
 
 pub fn Case.plain_forward(self, pixels: [List<Int>]) -> List<List<Int>> {
   pixels.map(pixel => model.forward(@steps, @outputs, pixel).pixel)
+}
+
+pub fn laid_out(pixels: [List<Int>], layout: Layout) -> List<i32> {
+  first = pixels.first() else return []
+  ordered = match layout {
+    :interleaved => pixels.flatten()
+    :planar => List.filled_by(first.size, band => pixels.map(pixel => pixel[band])).flatten()
+  }
+
+  ordered.map(sample => i32(sample))
 }

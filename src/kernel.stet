@@ -1,10 +1,10 @@
-// Transforms samples in place, a block at a time, in a single pass over memory.
+// Transforms samples in place, in a single pass over memory, sharing the pixels between cores.
 import parallel
-import ./block { Count, Direction, Upcoming, block_pixels }
+import ./block { Direction, block_pixels }
 import ./bounds { Bounds }
 import ./factor { Output }
-import ./layout { Layout, load_planes, store_planes }
-import ./shuffle { gather, scatter }
+import ./layout { Layout, run_interleaved, run_planar }
+import ./planes { most_planes, run_planes_in_parts }
 import ./program { Program }
 import ./range { Range }
 import ./step { Step }
@@ -24,104 +24,107 @@ pub fn Kernel.new(input: Range, steps: [Step], bounds: Bounds, outputs: [Output]
 // Transforms every pixel and returns none, or changes nothing and returns the first pixel that
 // isn't permitted.
 pub fn Kernel.run(self, edit samples: [i32], layout: Layout, direction: Direction) -> Size? {
-  // A thread can only be given one stretch of the samples, and a planar pixel is in several.
-  if layout is :interleaved and samples.size > thread_pixels * @bands {
-    @run_in_parts(edit samples, direction, thread_pixels)
-  } else {
-    @run_in_order(edit samples, layout, direction)
+  is_shared = match layout {
+    :interleaved => samples.size >= least_shared_samples
+    :planar => samples.size >= 2 * least_shared_samples and @bands <= most_planes
   }
+
+  if not is_shared { return @run_in_order(edit samples, layout, direction) }
+  part_pixels = min(max(samples.size / @bands / least_parts, 1), most_part_pixels)
+  @run_in_parts(edit samples, layout, direction, part_pixels)
 }
 
-// The pixels that a thread takes at a time, which are about a tenth of a millisecond's work.
-const thread_pixels = 1 << 16
+// Fewer samples than this are done before another core could join in. Planar ones need more to gain
+// anything, since each core's prefetcher runs on into the next core's stretch of every plane.
+const least_shared_samples = 7000
+const least_parts = 4
+
+// A part this long is about a tenth of a millisecond's work.
+const most_part_pixels = 1 << 15
+
+fn Kernel.programs(self, direction: Direction) -> (read Program, read Program) {
+  if direction is :forward { (@forward, @inverse) } else { (@inverse, @forward) }
+}
+
+// Checking all the samples first would take a second pass. Instead, when a pixel is refused, the
+// blocks that are done are put back.
+fn Kernel.run_in_order(self, edit samples: [i32], layout: Layout, direction: Direction) -> Size? {
+  (program, opposite) = @programs(direction)
+  refused = try run_pixels(program, edit samples, layout, 0, samples.size / @bands)
+  if run_pixels(opposite, edit samples, layout, 0, refused.round_down(block_pixels)) is not none {
+    panic("each direction accepts what the other makes")
+  }
+
+  refused
+}
 
 fn Kernel.run_in_parts(
   self,
   edit samples: [i32],
+  layout: Layout,
   direction: Direction,
   part_pixels: Size,
 ) -> Size? {
   require part_pixels > 0
 
-  part_size = part_pixels * @bands
-  bounds =
-    List.filled_by(samples.size.ceil_div(part_size) + 1, at => min(at * part_size, samples.size))
-  refusals = parallel.map_parts(
-    edit samples,
-    bounds,
-    (_, edit part) => @run_in_order(edit part, :interleaved, direction),
-  )
+  (program, opposite) = @programs(direction)
+  pixels = samples.size / @bands
+  var counts = List<Size>.filled(pixels / part_pixels, part_pixels)
+  counts.push(pixels % part_pixels)
+  refusals = run_parts(program, edit samples, layout, part_pixels, counts)
   first = try refusals.find_where(refusal => refusal is not none)
 
-  // A part that was refused has already been put back.
-  parallel.parts(edit samples, bounds, (at, edit part) => {
-    if refusals[at] is none {
-      @undo_first(edit part, part.size / @bands, :interleaved, direction)
-    }
-  })
+  for part, refusal in refusals {
+    if refusal is some(pixel) { counts[part] = pixel.round_down(block_pixels) }
+  }
+
+  if run_parts(opposite, edit samples, layout, part_pixels, counts)
+      .any(refusal => refusal is not none) {
+    panic("each direction accepts what the other makes")
+  }
 
   refusals[first].map(pixel => first * part_pixels + pixel)
 }
 
-fn Kernel.run_in_order(self, edit samples: [i32], layout: Layout, direction: Direction) -> Size? {
-  refused = try @run_first(edit samples, samples.size / @bands, layout, direction)
-
-  // Checking all the samples first would take a second pass. Instead, the blocks that are done are
-  // put back.
-  @undo_first(edit samples, refused - refused % block_pixels, layout, direction)
-  refused
-}
-
-fn Kernel.undo_first(self, edit samples: [i32], pixels: Size, layout: Layout, done: Direction) {
-  opposite: Direction = if done is :forward { :inverse } else { :forward }
-  if @run_first(edit samples, pixels, layout, opposite) is not none {
-    panic("each direction accepts what the other makes")
-  }
-}
-
-// Stops at the first pixel that's refused, and returns it. Nothing in that pixel's block is stored.
-fn Kernel.run_first(
-  self,
+// Transforms the first few pixels of each part, as `counts` says, and returns the first that each
+// part refused. The last part is the short one that's left over.
+fn run_parts(
+  program: Program,
   edit samples: [i32],
-  pixels: Size,
   layout: Layout,
-  direction: Direction,
-) -> Size? {
-  program = if direction is :forward { @forward } else { @inverse }
-  var space = program.new_block()
-  plane_size = samples.size / @bands
-  lead = @lead()
-  for first in 0..pixels by block_pixels {
-    count: Count = min(pixels - first, block_pixels)
-    match layout {
-      :interleaved => {
-        gather(samples[first * @bands..], count, program.load_slots, edit space.rows)
-        upcoming = Upcoming { samples, start: (first + lead) * @bands, stride: block_pixels }
-        if program.run(edit space, count, upcoming) is some(pixel) { return first + pixel }
-        scatter(
-          edit samples[first * @bands..(first + count) * @bands],
-          count,
-          program.store_slots,
-          space.rows,
-        )
-      }
-      :planar => {
-        load_planes(samples[first..], plane_size, count, program.load_slots, edit space.rows)
-        ahead = first + lead
-        upcoming = Upcoming {
-          samples,
-          start: if ahead < pixels { ahead } else { ahead - pixels + samples.size },
-          stride: plane_size,
-        }
-
-        if program.run(edit space, count, upcoming) is some(pixel) { return first + pixel }
-        store_planes(edit samples[first..], plane_size, count, program.store_slots, space.rows)
-      }
+  part_pixels: Size,
+  counts: [Size],
+) -> List<Size?> {
+  var refusals = List<Size?>.filled(counts.size, none)
+  last = counts.size - 1
+  match layout {
+    :interleaved => {
+      (part_size, call_size) = (part_pixels * program.bands(), samples.size)
+      parallel.each_index(last, part => {
+        refusals[part] =
+          run_interleaved(program, edit samples.chunk(part, part_size), counts[part], call_size)
+      })
     }
+    :planar =>
+      run_planes_in_parts(program, edit samples, part_pixels, counts, edit refusals[..last])
   }
 
-  none
+  refusals[last] = run_pixels(program, edit samples, layout, last * part_pixels, counts[last])
+  refusals
 }
 
-fn Kernel.lead(self) -> Size { (lead_samples / @bands).round_up(block_pixels) }
-const lead_samples = 768
+fn run_pixels(
+  program: Program,
+  edit samples: [i32],
+  layout: Layout,
+  first: Size,
+  count: Size,
+) -> Size? {
+  if count == 0 { return none }
+  call_size = samples.size
+  match layout {
+    :interleaved =>
+      run_interleaved(program, edit samples[first * program.bands()..], count, call_size)
+    :planar => run_planar(program, edit samples[first..], count, call_size)
+  }
+}

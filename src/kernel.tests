@@ -1,10 +1,15 @@
-import ./cases { Case }
+import random
+import ./cases { Case, any_case, laid_out }
 
 const rotation_steps = [
   Step { target: 1, weights: [1, 0], shift: 1 },
   Step { target: 0, weights: [0, -13107], shift: 14 },
   Step { target: 1, weights: [1, 0], shift: 1 },
 ]
+
+fn kernel_of(case: Case) -> Kernel {
+  Kernel.new(case.input, case.steps, case.bounds, case.outputs)
+}
 
 type PartPixels = Int where 1 <= it <= 700
 type Position = Int where 0 <= it < 2000
@@ -13,16 +18,33 @@ test "parts on threads do just what one loop does" (
   part_pixels: PartPixels,
   strays: List<Position>,
   direction: Direction,
+  layout: Layout,
 ) {
   outputs = [Output { band: 1, is_negated: true }, Output { band: 0, is_negated: false }]
-  case = Case.of(Range.signed(9), rotation_steps, outputs) else panic("it fits")
-  kernel = Kernel.new(case.input, case.steps, case.bounds, case.outputs)
+  kernel = kernel_of(Case.of(Range.signed(9), rotation_steps, outputs) else panic("it fits"))
   var original = List.filled_by(2000, at => i32(at * 37 % 100))
   for at in strays.first_items(3) { original[at] = 1000 }
 
   var in_order = copy original, in_parts = copy original
-  refused = kernel.run_in_order(edit in_order, :interleaved, direction)
-  expect refused == strays.first_items(3).min().map(at => at / 2)
-  expect kernel.run_in_parts(edit in_parts, direction, part_pixels) == refused
+  refused = kernel.run_in_order(edit in_order, layout, direction)
+  expect refused
+    == strays.first_items(3).map(at => if layout is :planar { at % 1000 } else { at / 2 }).min()
+  expect kernel.run_in_parts(edit in_parts, layout, direction, part_pixels) == refused
   expect in_parts == in_order and (in_parts == original) == (refused is not none)
+}
+
+test "any number of bands is shared out, and the pixels that are left over aren't missed" {
+  (bands, layout) = (each(1..=17), each(Layout.all))
+  var rng = random.new(1)
+  case = any_case(bands, Range.unsigned(12), 20, true, edit rng) else panic("it fits")
+  few = case.any_pixels(7, edit rng)
+  mixed = case.plain_forward(few)
+  count = (2 * least_shared_samples / bands).round_up(least_parts) + 3
+  original = laid_out(List.filled_by(count, at => few[at % 7]), layout)
+
+  var samples = copy original
+  expect kernel_of(case).run(edit samples, layout, :forward) is none
+  expect samples == laid_out(List.filled_by(count, at => mixed[at % 7]), layout)
+  expect kernel_of(case).run(edit samples, layout, :inverse) is none
+  expect samples == original
 }

@@ -63,11 +63,13 @@ fn lifts_of(steps: [Step], bounds: Bounds, direction: Direction) -> Arithmetic {
   :in_integers(order.map(at => Lift.new(steps[at], bounds.step_widths[at], direction)))
 }
 
+pub fn Program.bands(self) -> Size { @load_slots.size }
+
 // The space that a program works in.
 pub data Block { rows: List<Row>, floats: List<FloatRow> }
 
 pub fn Program.new_block(self) -> Block {
-  bands = @load_slots.size
+  bands = @bands()
   Block {
     rows: List<Row>.filled(bands, [i32(0); block_pixels]),
     floats: List<FloatRow>.filled(

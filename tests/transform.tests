@@ -1,6 +1,7 @@
 // Compares transforms in place with the plain version.
 import lifting { Layout, Matrix, Options, Plan, Range }
 import random
+import ../src/cases { laid_out }
 import ../src/model
 import ../src/samples { Bands, any_matrix }
 
@@ -12,16 +13,6 @@ fn any_pixels(plan: Plan, count: Size, seed: u64) -> List<List<Int>> {
     1 => high
     else => low + rng.below(high - low + 1)
   }))
-}
-
-fn laid_out(pixels: [List<Int>], layout: Layout) -> List<i32> {
-  first = pixels.first() else return []
-  ordered = match layout {
-    :interleaved => pixels.flatten()
-    :planar => List.filled_by(first.size, band => pixels.map(pixel => pixel[band])).flatten()
-  }
-
-  ordered.map(sample => i32(sample))
 }
 
 fn plain_forward(plan: Plan, pixels: [List<Int>]) -> List<List<Int>> {
@@ -53,7 +44,7 @@ test "both directions agree with the plain version" (
 
 test "any number of bands works, at the edges of blocks" {
   plan = Plan.new(any_matrix(each(1..=9), 7), Range.unsigned(12))
-  for count in [0, 1, 255, 256, 257, 512] {
+  for count in [0, 1, 15, 127, 129, 255, 256, 257, 512] {
     for layout in Layout.all { expect_round_trip(plan, any_pixels(plan, count, 1), layout) }
   }
 }

@@ -1,0 +1,142 @@
+// Shares a planar scan between cores.
+//
+// A pass of a parallel loop may edit only one stretch of each slice that it names, and a planar
+// pixel has a sample in every plane. So each plane is given a name of its own, from `a` to `p`, and
+// those that the scan doesn't have are empty.
+import parallel
+import ./block { Count, Upcoming, block_pixels }
+import ./layout { Lookahead, copy_pixels }
+import ./program { Program }
+
+pub const most_planes = 16
+
+// Transforms the first few pixels of each part, as `counts` says, and notes the first that each
+// part refused.
+pub fn run_planes_in_parts(
+  program: Program,
+  edit samples: [i32],
+  part_pixels: Size,
+  counts: [Size],
+  edit refusals: [Size?],
+) {
+  require program.bands() <= most_planes
+
+  (call_size, plane_size) = (samples.size, samples.size / program.bands())
+  sizes = List.filled_by(most_planes, band => if band < program.bands() { part_pixels } else { 0 })
+  [in_a, in_b, in_c, in_d, in_e, in_f, in_g, in_h, in_i, in_j, in_k, in_l, in_m, in_n, in_o, in_p] =
+    sizes else panic("there are sixteen")
+  quarters(edit samples, 4 * plane_size, (edit a_to_d, edit e_to_h, edit i_to_l, edit m_to_p) => {
+    quarters(edit a_to_d, plane_size, (edit a, edit b, edit c, edit d) => {
+      quarters(edit e_to_h, plane_size, (edit e, edit f, edit g, edit h) => {
+        quarters(edit i_to_l, plane_size, (edit i, edit j, edit k, edit l) => {
+          quarters(edit m_to_p, plane_size, (edit m, edit n, edit o, edit p) => {
+            parallel.each_index(refusals.size, part => {
+              refusals[part] = run_planes(
+                program,
+                counts[part],
+                call_size,
+                edit a.chunk(part, in_a),
+                edit b.chunk(part, in_b),
+                edit c.chunk(part, in_c),
+                edit d.chunk(part, in_d),
+                edit e.chunk(part, in_e),
+                edit f.chunk(part, in_f),
+                edit g.chunk(part, in_g),
+                edit h.chunk(part, in_h),
+                edit i.chunk(part, in_i),
+                edit j.chunk(part, in_j),
+                edit k.chunk(part, in_k),
+                edit l.chunk(part, in_l),
+                edit m.chunk(part, in_m),
+                edit n.chunk(part, in_n),
+                edit o.chunk(part, in_o),
+                edit p.chunk(part, in_p),
+              )
+            })
+          })
+        })
+      })
+    })
+  })
+}
+
+// Any quarter that the samples don't reach is empty.
+inline fn quarters(
+  edit samples: [i32],
+  size: Size,
+  use: fn(edit [i32], edit [i32], edit [i32], edit [i32]),
+) {
+  (one, two, three) =
+    (min(size, samples.size), min(2 * size, samples.size), min(3 * size, samples.size))
+  use(edit samples[..one], edit samples[one..two], edit samples[two..three], edit samples[three..])
+}
+
+// This is `run_planar` of src/layout.stet, for planes that are apart.
+simd fn run_planes(
+  program: Program,
+  pixels: Size,
+  call_size: Size,
+  edit a: [i32],
+  edit b: [i32],
+  edit c: [i32],
+  edit d: [i32],
+  edit e: [i32],
+  edit f: [i32],
+  edit g: [i32],
+  edit h: [i32],
+  edit i: [i32],
+  edit j: [i32],
+  edit k: [i32],
+  edit l: [i32],
+  edit m: [i32],
+  edit n: [i32],
+  edit o: [i32],
+  edit p: [i32],
+) -> Size? {
+  bands = program.bands()
+  var space = program.new_block()
+  lookahead = Lookahead.new(bands, pixels, call_size, 1)
+  for first in 0..pixels by block_pixels {
+    count: Count = min(pixels - first, block_pixels)
+    for is_done in [false, true] {
+      if is_done {
+        upcoming = Upcoming {
+          samples: a,
+          start: first + lookahead.from(first),
+          stride: call_size / bands,
+        }
+
+        if program.run(edit space, count, upcoming) is some(pixel) { return first + pixel }
+      }
+
+      for band in 0..bands {
+        edit plane = match band {
+          0 => a
+          1 => b
+          2 => c
+          3 => d
+          4 => e
+          5 => f
+          6 => g
+          7 => h
+          8 => i
+          9 => j
+          10 => k
+          11 => l
+          12 => m
+          13 => n
+          14 => o
+          else => p
+        }
+
+        if is_done {
+          copy_pixels(space.rows[program.store_slots[band]], count, edit plane[first..])
+        } else {
+          copy_pixels(plane[first..], count, edit space.rows[program.load_slots[band]][..])
+        }
+      }
+    }
+  }
+
+  none
+}
