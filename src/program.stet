@@ -3,7 +3,7 @@ import ./block { Count, Direction, Lift, Row, Upcoming, block_pixels, first_outs
 import ./bounds { Bounds }
 import ./chain { Chain }
 import ./factor { Output }
-import ./floats { FloatLift, FloatRow }
+import ./floats { FloatRow, FloatSteps, blank_row }
 import ./limbs { chain_of, chain_order }
 import ./range { Range }
 import ./step { Step }
@@ -21,7 +21,7 @@ pub data Program {
   negated_slots: List<Size>,
 }
 
-pub type Arithmetic = in_limbs(Chain) | in_floats(List<FloatLift>) | in_integers(List<Lift>)
+pub type Arithmetic = in_limbs(Chain) | in_floats(FloatSteps) | in_integers(List<Lift>)
 
 pub fn Program.new(
   input: Range,
@@ -54,13 +54,12 @@ pub fn Program.new(
 
 // Floats don't pay for converting to them if every sum fits in 32 bits.
 fn lifts_of(steps: [Step], bounds: Bounds, direction: Direction) -> Arithmetic {
-  var order = List.filled_by(steps.size, at => at)
-  if direction is :inverse { order.reverse() }
-  in_floats = order.filter_map(
-    at => FloatLift.new(steps[at], bounds.step_widths[at], bounds.band_width, direction)
-  )
-  if bounds.width() > 32 and in_floats.size == steps.size { return :in_floats(in_floats) }
-  :in_integers(order.map(at => Lift.new(steps[at], bounds.step_widths[at], direction)))
+  if bounds.width() > 32 and FloatSteps.new(steps, bounds, direction) is some(found) {
+    return :in_floats(found)
+  }
+
+  lifts = List.filled_by(steps.size, at => Lift.new(steps[at], bounds.step_widths[at], direction))
+  :in_integers(if direction is :forward { lifts } else { lifts.reversed() })
 }
 
 pub fn Program.bands(self) -> Size { @load_slots.size }
@@ -73,8 +72,8 @@ pub fn Program.new_block(self) -> Block {
   Block {
     rows: List<Row>.filled(bands, [i32(0); block_pixels]),
     floats: List<FloatRow>.filled(
-      if @arithmetic is :in_floats(_) { bands } else { 0 },
-      [0.0; block_pixels],
+      if @arithmetic is :in_floats(steps) { steps.row_count } else { 0 },
+      blank_row,
     ),
   }
 }
@@ -89,7 +88,7 @@ pub fn Program.run(self, edit space: Block, count: Count, upcoming: Upcoming) ->
 
   match @arithmetic {
     :in_limbs(chain) => chain.run(edit space.rows, count, upcoming)
-    :in_floats(lifts) => floats.run(lifts, edit space.rows, edit space.floats, count, upcoming)
+    :in_floats(steps) => steps.run(edit space.rows, edit space.floats, count, upcoming)
     :in_integers(lifts) => block.run(lifts, edit space.rows, count, upcoming)
   }
 
