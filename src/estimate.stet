@@ -242,20 +242,17 @@ simd fn Estimator.round_shear(edit self, at: Size, edit tally: Tally) -> Floats 
   enough = [drift_limit<F64>(); lanes]
   var scale = least_scale_within(shear, @peaks, enough)
   var reach = round_weights(shear, scale, @ranges, edit @weights)
-  if reach.any(x => x > u64(@max_reach)) {
+
+  // If no shift that fits is enough, the best is the first that does as well as the last.
+  if reach.any(x => x > u64(@max_reach)) or scale.has(F64(1 << max_shift)) {
     finest = bisect(tried => {
       doubled = round_weights(shear, floats(k => 2.0 * tried[k]), @ranges, edit @weights)
       floats(k => if doubled[k] > u64(@max_reach) { 0.0 } else { 1.0 })
     })
 
-    scale = floats(k => lesser(scale[k], finest[k]))
-  }
-
-  // If no shift was enough, the best is the first that does as well as the last.
-  drift = drift_of(shear, scale, @peaks)
-  if drift.any(x => x > enough[0]) or reach.any(x => x > u64(@max_reach)) {
-    least = least_scale_within(shear, @peaks, floats(k => greater(drift[k], enough[k])))
-    scale = floats(k => lesser(scale[k], least[k]))
+    drift = scaled_drift(shear, finest, @peaks)
+    least = least_scale_within(shear, @peaks, floats(k => greater(drift[k] / finest[k], enough[k])))
+    scale = floats(k => lesser(finest[k], least[k]))
     reach = round_weights(shear, scale, @ranges, edit @weights)
   }
 
@@ -288,15 +285,16 @@ expect strides.sum(stride => stride.log2()) == F64(max_shift)
 
 inline fn least_scale_within(shear: [Floats], peaks: [Floats], limit: Floats) -> Floats {
   bisect(scale => {
-    drift = drift_of(shear, scale, peaks)
-    floats(k => if drift[k] > limit[k] { 1.0 } else { 0.0 })
+    drift = scaled_drift(shear, scale, peaks)
+    floats(k => if drift[k] > limit[k] * scale[k] { 1.0 } else { 0.0 })
   })
 }
 
 // Scaling by a power of two is exact, so fusing it with an addition changes nothing.
 inline fn weight_of(coefficient: F64, scale: F64) -> F64 { coefficient.mul_add(scale, 0.5).floor() }
 
-inline fn drift_of(shear: [Floats], scale: Floats, peaks: [Floats]) -> Floats {
+// Returns the drift times the scale.
+inline fn scaled_drift(shear: [Floats], scale: Floats, peaks: [Floats]) -> Floats {
   require peaks.size == shear.size
 
   var drift = [0.0; lanes]
@@ -305,7 +303,7 @@ inline fn drift_of(shear: [Floats], scale: Floats, peaks: [Floats]) -> Floats {
     drift = floats(k => drift[k] + miss[k] * peaks[band][k])
   }
 
-  floats(k => drift[k] / scale[k])
+  drift
 }
 
 // Fills in the weights, and returns how far the step's values reach, as `Step.width` works it out.
@@ -329,14 +327,19 @@ simd fn round_weights(
     heaviest = floats(k => greater(heaviest[k], greater(weight[k], -1.0 - weight[k])))
   }
 
-  var reach = [u64.max_value(); lanes]
+  in_floats = floats(k => greater(greater(-1.0 - least[k], most[k]), heaviest[k]))
+  var reach = [u64(0); lanes], is_exact = true
   for k in 0..lanes {
-    if not (heaviest[k] <= F64(i32.max_value()) and most[k].is_finite()) { continue }
-    in_floats = greater(greater(-1.0 - least[k], most[k]), heaviest[k])
-    reach[k] = if in_floats.to_int(0, max_exact_sum) is some(exact) {
-      u64(exact)
-    } else {
-      exact_reach(weights, scale[k], ranges, k) else u64.max_value()
+    reach[k] = u64(in_floats[k].to_int_clamped(0, max_exact_sum))
+    is_exact &= (heaviest[k] <= F64(i32.max_value())) & (in_floats[k] <= F64(max_exact_sum))
+  }
+
+  if is_exact { return reach }
+  for k in 0..lanes {
+    if not (heaviest[k] <= F64(i32.max_value())) {
+      reach[k] = u64.max_value()
+    } else if not (in_floats[k] <= F64(max_exact_sum)) {
+      reach[k] = exact_reach(weights, scale[k], ranges, k) else u64.max_value()
     }
   }
 

@@ -94,7 +94,7 @@ fn leading_trials(
 ) -> List<Trial> {
   var search = Search {
     size: rows.size,
-    estimator: Estimator.new(rows, input, max_width),
+    estimators: List.filled(estimator_count, Estimator.new(rows, input, max_width)),
     orders_left: max_orders,
   }
 
@@ -107,9 +107,18 @@ fn leading_trials(
   search.leaders
 }
 
+// Each of these can keep a core busy.
+const estimator_count = 4
+
+// How many orders are estimated together, when none of them depends on another's result.
+const most_batch_orders = 1024
+
+// With fewer bands, estimates are too quick to be worth handing to other cores a few at a time.
+const least_shared_size = 8
+
 type Search {
   size: Size,
-  estimator: Estimator,
+  estimators: List<Estimator>,
   orders_left: Size,
 
   // The orders to estimate together, end to end.
@@ -119,15 +128,29 @@ type Search {
   leaders: List<Trial> = [],
 }
 
-// Spare lanes repeat the first order.
-fn Search.estimate_batch(edit self) -> [Estimate?; lanes] {
-  while @batch.size < lanes * @size { @batch.push(@batch[@batch.size % @size]) }
-  @estimator.run(@batch)
+// Returns an estimate for each order of the batch, and perhaps some more after those.
+fn Search.estimate_batch(edit self) -> List<Estimate?> {
+  run_size = lanes * @size
+  while @batch.size % run_size != 0 { @batch.push(@batch[@batch.size % @size]) }
+
+  var estimates = List<Estimate?>.filled(@batch.size / @size, none)
+  share = (@batch.size / run_size).ceil_div(@estimators.size) * lanes
+  (size, batch) = (@size, @batch[..])
+  edit estimators = @estimators[..]
+  parallel.each_index(estimates.size.ceil_div(share), core => {
+    edit mine = estimates.chunk_up_to(core, share)
+    for first in 0..mine.size by lanes {
+      orders = batch[(core * share + first) * size..][..run_size]
+      mine[first..first + lanes].copy_from(estimators[core].run(orders))
+    }
+  })
+
+  estimates
 }
 
 // Counts one order of the batch as tried, and returns its score. Returns none if the order can't be
 // used, or if no more may be tried.
-fn Search.record(edit self, lane: Size, estimate: Estimate?) -> Estimate? {
+fn Search.record(edit self, index: Size, estimate: Estimate?) -> Estimate? {
   if @orders_left == 0 { return none }
   @orders_left -= 1
 
@@ -136,7 +159,7 @@ fn Search.record(edit self, lane: Size, estimate: Estimate?) -> Estimate? {
   score = Estimate { ..found, error: found.error.round_to(7) }
   if not score.error.is_finite() { return none }
 
-  order = @batch.chunk(lane, @size)
+  order = @batch.chunk(index, @size)
   if edit @leaders.first_where(trial => trial.score.width == score.width) is some(leader) {
     if beats(score, leader.score, :least_error) { leader = Trial { order, score } }
   } else {
@@ -148,12 +171,12 @@ fn Search.record(edit self, lane: Size, estimate: Estimate?) -> Estimate? {
 
 // Tries `count` orders, each of which `add_order` puts at the end of the batch.
 fn Search.try_each(edit self, count: Size, add_order: fn(Int, edit List<Pivot>)) {
-  for first in 0..count by lanes {
-    used = min(count - first, lanes)
+  for first in 0..count by most_batch_orders {
+    used = min(count - first, most_batch_orders)
     @batch.clear()
-    for lane in 0..used { add_order(first + lane, edit @batch) }
+    for index in 0..used { add_order(first + index, edit @batch) }
     estimates = @estimate_batch()
-    for lane in 0..used { _ = @record(lane, estimates[lane]) }
+    for index in 0..used { _ = @record(index, estimates[index]) }
   }
 }
 
@@ -199,12 +222,13 @@ fn Search.try_some(edit self, rows: [List<F64>]) {
 // ahead as if none will help, and its later pairs are dropped if one does.
 fn Search.climb(edit self, take start: Trial, goal: Goal) {
   swaps = all_swaps(@size)
+  lookahead = if @size < least_shared_size { lanes } else { lanes * estimator_count }
   var best = start, base = copy best.order, next: Size = 0, end = swaps.size
 
   // Each batch tries at least one order, so there can't be more batches than this.
   for _ in 0..@orders_left {
     if next == end or @orders_left == 0 { break }
-    used = min(end - next, lanes)
+    used = min(end - next, lookahead)
     @batch.clear()
     for at in next..next + used {
       is_begun = at - at % swaps_per_pair < next
@@ -214,15 +238,15 @@ fn Search.climb(edit self, take start: Trial, goal: Goal) {
 
     estimates = @estimate_batch()
     var is_stale = false
-    for lane in 0..used {
+    for index in 0..used {
       if next % swaps_per_pair == 0 {
         if is_stale { break }
         base.copy_from(best.order)
       }
 
       next += 1
-      if @record(lane, estimates[lane]) is some(score) and beats(score, best.score, goal) {
-        best = Trial { order: @batch.chunk(lane, @size), score }
+      if @record(index, estimates[index]) is some(score) and beats(score, best.score, goal) {
+        best = Trial { order: @batch.chunk(index, @size), score }
         is_stale = true
         end = next.round_up(swaps_per_pair) + swaps.size
       }

@@ -61,7 +61,7 @@ test "a matrix that floats mistake for the identity still factors" {
   expect not drafts.is_empty() and drafts.all(found => product_of(found.factors) == matrix.rows)
 }
 
-type SearchBands = Int where 1 <= it <= 7
+type SearchBands = Int where 1 <= it <= 8
 type Budget = Int where 0 <= it <= 400
 
 test "the search ends with the plain one's orders, wherever its budget runs out" (
