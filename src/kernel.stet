@@ -26,7 +26,7 @@ pub fn Kernel.new(input: Range, steps: [Step], bounds: Bounds, outputs: [Output]
 pub fn Kernel.run(self, edit samples: [i32], layout: Layout, direction: Direction) -> Size? {
   is_shared = match layout {
     :interleaved => samples.size >= least_shared_samples
-    :planar => samples.size >= 2 * least_shared_samples and @bands <= most_planes
+    :planar => samples.size >= least_shared_planar_samples and @bands <= most_planes
   }
 
   if not is_shared { return @run_in_order(edit samples, layout, direction) }
@@ -36,7 +36,8 @@ pub fn Kernel.run(self, edit samples: [i32], layout: Layout, direction: Directio
 
 // Fewer samples than this are done before another core could join in. Planar ones need more to gain
 // anything, since each core's prefetcher runs on into the next core's stretch of every plane.
-const least_shared_samples = 7000
+const least_shared_samples = 10_000
+const least_shared_planar_samples = 14_000
 const least_parts = 4
 
 // A part this long is about a tenth of a millisecond's work.

@@ -39,7 +39,7 @@ test "any number of bands is shared out, and the pixels that are left over aren'
   case = any_case(bands, Range.unsigned(12), 20, true, edit rng) else panic("it fits")
   few = case.any_pixels(7, edit rng)
   mixed = case.plain_forward(few)
-  count = (2 * least_shared_samples / bands).round_up(least_parts) + 3
+  count = (least_shared_planar_samples / bands).round_up(least_parts) + 3
   original = laid_out(List.filled_by(count, at => few[at % 7]), layout)
 
   var samples = copy original
