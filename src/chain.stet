@@ -4,10 +4,15 @@
 // Such a plan changes the last row, then each of the others in order, and then the last again. With
 // its other rows reversed, so does its inverse. So one function, unrolled for the number of bands,
 // runs either. src/limbs.stet works out its numbers, and sees that nothing that matters wraps.
-import ./block { Count, Row, Upcoming }
+import ./block { Count, Row, Upcoming, lanes }
 import ./step { Shift }
 
 pub const most_bands = 16
+
+// The pixels that are worked on together.
+const group = 4 * lanes
+
+type Group = [i32; group]
 
 // How many limbs each band but the last needs, before its step and after it. Two bands of one limb
 // share a pair, and the last band always has a pair to itself.
@@ -59,35 +64,34 @@ pub inline fn is_read(
 // This works on whole vectors, so it may also change pixels past `count`.
 pub fn Chain.run(self, edit rows: [Row], count: Count, upcoming: Upcoming) {
   match rows.size {
-    2 => run_form<2, 64>(self, edit rows, count, upcoming)
-    3 => run_form<3, 64>(self, edit rows, count, upcoming)
-    4 => run_form<4, 64>(self, edit rows, count, upcoming)
-    5 => run_form<5, 64>(self, edit rows, count, upcoming)
-    6 => run_form<6, 64>(self, edit rows, count, upcoming)
-    7 => run_form<7, 64>(self, edit rows, count, upcoming)
-    8 => run_form<8, 32>(self, edit rows, count, upcoming)
-    9 => run_form<9, 32>(self, edit rows, count, upcoming)
-    10 => run_form<10, 32>(self, edit rows, count, upcoming)
-    11 => run_form<11, 32>(self, edit rows, count, upcoming)
-    12 => run_form<12, 32>(self, edit rows, count, upcoming)
-    13 => run_form<13, 32>(self, edit rows, count, upcoming)
-    14 => run_form<14, 32>(self, edit rows, count, upcoming)
-    15 => run_form<15, 32>(self, edit rows, count, upcoming)
-    16 => run_form<16, 32>(self, edit rows, count, upcoming)
+    2 => run_form<2>(self, edit rows, count, upcoming)
+    3 => run_form<3>(self, edit rows, count, upcoming)
+    4 => run_form<4>(self, edit rows, count, upcoming)
+    5 => run_form<5>(self, edit rows, count, upcoming)
+    6 => run_form<6>(self, edit rows, count, upcoming)
+    7 => run_form<7>(self, edit rows, count, upcoming)
+    8 => run_form<8>(self, edit rows, count, upcoming)
+    9 => run_form<9>(self, edit rows, count, upcoming)
+    10 => run_form<10>(self, edit rows, count, upcoming)
+    11 => run_form<11>(self, edit rows, count, upcoming)
+    12 => run_form<12>(self, edit rows, count, upcoming)
+    13 => run_form<13>(self, edit rows, count, upcoming)
+    14 => run_form<14>(self, edit rows, count, upcoming)
+    15 => run_form<15>(self, edit rows, count, upcoming)
+    16 => run_form<16>(self, edit rows, count, upcoming)
     else => panic("a chain has 2 to 16 bands")
   }
 }
 
-inline fn run_form<bands, group>(chain: Chain, edit rows: [Row], count: Count, upcoming: Upcoming) {
+inline fn run_form<bands>(chain: Chain, edit rows: [Row], count: Count, upcoming: Upcoming) {
   match chain.form {
-    :short => run_links<bands, group, 1, 1>(chain, edit rows, count, upcoming)
-    :widening => run_links<bands, group, 1, 2>(chain, edit rows, count, upcoming)
-    :narrowing => run_links<bands, group, 2, 1>(chain, edit rows, count, upcoming)
+    :short => run_links<bands, 1, 1>(chain, edit rows, count, upcoming)
+    :widening => run_links<bands, 1, 2>(chain, edit rows, count, upcoming)
+    :narrowing => run_links<bands, 2, 1>(chain, edit rows, count, upcoming)
   }
 }
 
-// `group` is how many pixels are worked on at once.
-simd fn run_links<bands, group, limbs_before, limbs_after>(
+simd fn run_links<bands, limbs_before, limbs_after>(
   chain: Chain,
   edit rows: [Row],
   count: Count,
@@ -100,11 +104,11 @@ simd fn run_links<bands, group, limbs_before, limbs_after>(
   for at in 0..count by group {
     var pairs = [[i32(0); group]; bands]
     for row in 0..bands - 1 {
-      samples = read_group<group>(rows[row], at)
+      samples = read_group(rows[row], at)
       if limbs_before == 2 {
         pairs[row] = split(samples, chain.splits[row])
       } else if row % 2 == 1 {
-        pairs[row] = flipped(paired(read_group<group>(rows[row - 1], at), samples), flips)
+        pairs[row] = flipped(paired(read_group(rows[row - 1], at), samples), flips)
       } else if row == bands - 2 {
         pairs[row] = flipped(samples, flips)
       }
@@ -113,7 +117,9 @@ simd fn run_links<bands, group, limbs_before, limbs_after>(
     for step in 0..bands + 1 {
       target = (step + bands - 1) % bands
       link = chain.links[step]
-      if step < bands { upcoming.fetch<group>(step, at) }
+
+      // Asking for several lines at once would stall the arithmetic, so they're spread through it.
+      if step < bands { upcoming.fetch<lanes>(step, at) }
 
       // The newest pairs are read last, so that the rest needn't wait for them.
       var upper = [link.upper_start; group], lower = [link.lower_start; group]
@@ -128,11 +134,13 @@ simd fn run_links<bands, group, limbs_before, limbs_after>(
         }
       }
 
-      var samples = read_group<group>(rows[target], at)
+      if step < bands { upcoming.fetch<lanes>(step, at + lanes) }
+      var samples = read_group(rows[target], at)
       for k in 0..group {
         upper[k] = (upper[k] +% (lower[k] >> link.cut)) >> link.shift
       }
 
+      if step < bands { upcoming.fetch<lanes>(step, at + 2 * lanes) }
       if link.is_negated {
         for k in 0..group { samples[k] = upper[k] -% samples[k] }
       } else {
@@ -141,6 +149,7 @@ simd fn run_links<bands, group, limbs_before, limbs_after>(
 
       edit stored = rows[target][at..at + group]
       for k in 0..group { stored[k] = samples[k] }
+      if step < bands { upcoming.fetch<lanes>(step, at + 3 * lanes) }
       if step == 0 or limbs_after == 2 {
         pairs[target] = split(samples, chain.splits[target])
       } else if target % 2 == 1 {
@@ -157,14 +166,14 @@ inline fn dot(a: i32, b: i32) -> i32 {
   i32(i16.wrap(a)) * i32(i16.wrap(b)) +% (a >> 16) * (b >> 16)
 }
 
-inline fn read_group<group>(row: Row, at: Size) -> [i32; group] {
+inline fn read_group(row: Row, at: Size) -> Group {
   part = row[at..at + group]
   var samples = [i32(0); group]
   for k in 0..group { samples[k] = part[k] }
   samples
 }
 
-inline fn split<group>(samples: [i32; group], how: Split) -> [i32; group] {
+inline fn split(samples: Group, how: Split) -> Group {
   var pairs = [i32(0); group]
   for k in 0..group {
     pairs[k] = (samples[k] & how.mask) | ((samples[k] <<% how.shift) & -65_536)
@@ -173,13 +182,13 @@ inline fn split<group>(samples: [i32; group], how: Split) -> [i32; group] {
   pairs
 }
 
-inline fn paired<group>(low: [i32; group], high: [i32; group]) -> [i32; group] {
+inline fn paired(low: Group, high: Group) -> Group {
   var pairs = [i32(0); group]
   for k in 0..group { pairs[k] = (low[k] & 0xffff) | (high[k] <<% 16) }
   pairs
 }
 
-inline fn flipped<group>(pairs: [i32; group], flips: i32) -> [i32; group] {
+inline fn flipped(pairs: Group, flips: i32) -> Group {
   var result = [i32(0); group]
   for k in 0..group { result[k] = pairs[k] ^ flips }
   result
