@@ -26,7 +26,7 @@ pub data Chain {
   form: Form,
   links: List<Link>,
 
-  // For each link, and each row of pairs.
+  // For each link, and each row of pairs, starting from the one after its target.
   weights: List<Weight>,
 
   // For each band, how it's split while it has two limbs.
@@ -40,8 +40,22 @@ pub data Chain {
 // becomes (upper + (lower >> cut)) >> shift, plus or minus what it was.
 pub data Link { upper_start: i32, lower_start: i32, cut: Shift, shift: Shift, is_negated: Bool }
 
-// Each part is a pair, like the row that it multiplies.
-pub data Weight { upper: i32, lower: i32 }
+// Each part is a pair, like the row that it multiplies. The last two fields are for long chains.
+pub data Weight {
+  upper: i32,
+  lower: i32,
+
+  // What the upper part has beyond 16 bits.
+  top: i32,
+
+  // The lower sum is about to overflow, so its bits above the cut first move to the upper one.
+  carries: Bool,
+}
+
+// With this many bands of two limbs, weights often need their `top` and sums often have to carry.
+pub inline fn is_long(bands: Size, limbs_before: Int, limbs_after: Int) -> Bool {
+  bands >= 10 and limbs_before + limbs_after > 2
+}
 
 // The low limb is the band's masked bits, and the high one is what the shift brings to the top
 // half.
@@ -123,10 +137,19 @@ simd fn run_links<bands, limbs_before, limbs_after>(
 
       // The newest pairs are read last, so that the rest needn't wait for them.
       var upper = [link.upper_start; group], lower = [link.lower_start; group]
-      for later in 1..bands {
-        row = (target + later) % bands
+      for later in 0..bands {
+        row = (step + later) % bands
         if is_read(bands, limbs_before, limbs_after, step, row) {
-          weight = chain.weights[step * bands + row]
+          weight = chain.weights[step * bands + later]
+          if is_long(bands, limbs_before, limbs_after) {
+            if weight.carries { carry(edit upper, edit lower, link.cut) }
+            if weight.top != 0 {
+              for k in 0..group {
+                upper[k] = upper[k] +% (dot(pairs[row][k], weight.top) <<% 16)
+              }
+            }
+          }
+
           for k in 0..group {
             upper[k] = upper[k] +% dot(pairs[row][k], weight.upper)
             lower[k] = lower[k] +% dot(pairs[row][k], weight.lower)
@@ -164,6 +187,12 @@ simd fn run_links<bands, limbs_before, limbs_after>(
 // In a vector loop, this is one instruction.
 inline fn dot(a: i32, b: i32) -> i32 {
   i32(i16.wrap(a)) * i32(i16.wrap(b)) +% (a >> 16) * (b >> 16)
+}
+
+inline fn carry(edit upper: Group, edit lower: Group, cut: Shift) {
+  mask = i32((1 << cut) - 1)
+  for k in 0..group { upper[k] = upper[k] +% (lower[k] >> cut) }
+  for k in 0..group { lower[k] &= mask }
 }
 
 inline fn read_group(row: Row, at: Size) -> Group {

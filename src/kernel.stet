@@ -37,7 +37,7 @@ pub fn Kernel.run(self, edit samples: [i32], layout: Layout, direction: Directio
 // Fewer samples than this are done before another core could join in. Planar ones need more to gain
 // anything, since each core's prefetcher runs on into the next core's stretch of every plane.
 const least_shared_samples = 10_000
-const least_shared_planar_samples = 14_000
+const least_shared_planar_samples = 20_000
 const least_parts = 4
 
 // A part this long is about a tenth of a millisecond's work.

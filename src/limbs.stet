@@ -1,6 +1,6 @@
 // Works out the numbers with which src/chain.stet runs a plan's steps exactly, if there are any.
 import ./block { Direction }
-import ./chain { Chain, Form, Link, Split, Weight, is_read, most_bands }
+import ./chain { Chain, Form, Link, Split, Weight, is_long, is_read, most_bands }
 import ./factor { Output }
 import ./range { Range, width_of }
 import ./step { Shift, Step }
@@ -67,9 +67,11 @@ pub fn chain_of(
     chain.splits.push(Split { mask: i32((1 << place) - 1), shift: 16 - place })
   }
 
+  may_have_extras = is_long(bands, form.limbs_before, form.limbs_after)
   for at, turn in turns {
-    limbs = List.filled_by(bands, row => rows.limbs_in(form, offset, at, row))
-    (link, weights) = try link_of(turn, limbs, rows.most_change(at, turn.is_negated))
+    limbs = List.filled_by(bands, later => rows.limbs_in(form, offset, at, (at + later) % bands))
+    (link, weights) =
+      try link_of(turn, limbs, rows.most_change(at, turn.is_negated), may_have_extras)
     chain.links.push(link)
     chain.weights.extend(weights)
   }
@@ -175,47 +177,67 @@ fn Rows.limbs_in(self, form: Form, offset: Int, link: Size, row: Size) -> List<L
   })
 }
 
-fn link_of(turn: Turn, limbs: [List<Limb>], most_change: Int) -> (Link, List<Weight>)? {
-  var start = i128(turn.start)
-  for limb in limbs.flatten() { start += i128(turn.weights[limb.row]) * limb.offset }
-
+// `limbs` has those of each row of pairs, in the order that the link reads them. So do the weights.
+fn link_of(
+  turn: Turn,
+  limbs: [List<Limb>],
+  most_change: Int,
+  may_have_extras: Bool,
+) -> (Link, List<Weight>)? {
   // The upper sum may wrap on the way, but has to end up holding all of the sum above the cut.
   least_cut = max(width_of(-most_change, most_change) + turn.shift - 32, 0)
+  var best: (Int, List<Weight>)? = none, fewest = if may_have_extras { Int.max_value() } else { 1 }
   for cut in least_cut..=min(turn.shift, 16) {
     weights = cut_weights(turn, limbs, cut) else continue
-    link = Link {
-      upper_start: i32.wrap(start >> cut),
-      lower_start: i32(start & ((1 << cut) - 1)),
-      cut,
-      shift: turn.shift - cut,
-      is_negated: turn.is_negated,
-    }
-
-    return (link, weights)
+    extras = weights.sum(weight => Int(weight.top != 0) + Int(weight.carries))
+    if extras < fewest { (best, fewest) = ((cut, weights), extras) }
+    if extras == 0 { break }
   }
 
-  none
+  (cut, weights) = try best
+  var start = i128(turn.start)
+  for limb in limbs.flatten() { start += i128(turn.weights[limb.row]) * limb.offset }
+  link = Link {
+    upper_start: i32.wrap(start >> cut),
+    lower_start: i32(start & ((1 << cut) - 1)),
+    cut,
+    shift: turn.shift - cut,
+    is_negated: turn.is_negated,
+  }
+
+  (link, weights)
 }
 
-// Returns none if an upper part doesn't fit in an i16, or the lower sum in an i32.
+// Returns none if one pair alone could overflow the lower sum.
 fn cut_weights(turn: Turn, limbs: [List<Limb>], cut: Int) -> List<Weight>? {
   require 0 <= cut <= 16
 
-  var weights = List<Weight>(), least = 0, most = (1 << cut) - 1
+  // The lower sum's range starts as this, and goes back to it at each carry.
+  carried = Range { low: 0, high: i32((1 << cut) - 1) }
+  var weights = List<Weight>(), sum = carried
   for pair in limbs {
-    var upper = [0; 2], lower = [0; 2]
+    var top = [0; 2], upper = [0; 2], lower = [0; 2], least = 0, most = 0
     for limb in pair {
       (half, weight) = (Int(limb.is_high), turn.weights[limb.row] * (1 << limb.place))
-      upper[half] = try i16.of((weight + (1 << cut) / 2) >> cut)
-      lower[half] = weight - upper[half] * (1 << cut)
+      above = (weight + (1 << cut) / 2) >> cut
+      upper[half] = i16.wrap(above)
+      top[half] = (above - upper[half]) >> 16
+      lower[half] = weight - above * (1 << cut)
       least += min(lower[half] * limb.low, lower[half] * limb.high)
       most += max(lower[half] * limb.low, lower[half] * limb.high)
     }
 
-    weights.push(Weight { upper: pair_of(upper[0], upper[1]), lower: pair_of(lower[0], lower[1]) })
+    uncarried = Range.between(sum.low + least, sum.high + most)
+    sum = uncarried else try Range.between(carried.low + least, carried.high + most)
+    weights.push(Weight {
+      upper: pair_of(upper[0], upper[1]),
+      lower: pair_of(lower[0], lower[1]),
+      top: pair_of(top[0], top[1]),
+      carries: uncarried is none,
+    })
   }
 
-  if Range.between(least, most) is none { none } else { weights }
+  weights
 }
 
 fn pair_of(low: Int, high: Int) -> i32 { i32.wrap(high * 65_536 + (low & 0xffff)) }

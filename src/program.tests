@@ -1,7 +1,8 @@
 import random
 import ./cases { Case, any_case }
 import ./chain { Form }
-import ./samples { any_range }
+import ./samples { any_range, dense_matrix }
+import ./search { best_drafts }
 
 fn program_of(case: Case, direction: Direction) -> Program {
   Program.new(case.input, case.steps, case.bounds, case.outputs, direction)
@@ -78,4 +79,29 @@ test "longer samples go in floats, and the longest in integers" {
   expect long is some(case) and program_of(case, :forward).arithmetic is :in_floats(_)
   expect longest is some(case) and program_of(case, :forward).arithmetic is :in_integers(_)
   for case in [long, longest] { expect_plain_results(case else panic("it fits"), edit rng) }
+}
+
+// Random steps stay too small for a long chain's extras, so these are a plan's.
+fn planned_case(bands: Size, input: Range, seed: u64) -> Case? {
+  drafts = best_drafts(dense_matrix(bands, 2, seed), input, 64, 100)
+  found = try drafts.last()
+  Case { input, steps: found.steps, outputs: found.factors.outputs, bounds: found.bounds }
+}
+
+test "a long chain carries, and takes weights that are too long for two parts" {
+  var rng = random.new(1)
+  case = planned_case(16, Range.unsigned(16), 1) else panic("it fits")
+  :in_limbs(chain) = program_of(case, each(Direction.all)).arithmetic else panic("it's a chain")
+  expect chain.weights.any(weight => weight.carries)
+    and chain.weights.any(weight => weight.top != 0)
+  expect_plain_results(case, edit rng)
+}
+
+type LongBands = Int where 10 <= it <= 16
+
+test "any long chain does what its steps do" (bands: LongBands, is_signed: Bool, seed: u64) {
+  set_time_limit(120s)
+  var rng = random.new(seed)
+  input = if is_signed { Range.signed(16) } else { Range.unsigned(16) }
+  expect_plain_results(planned_case(bands, input, seed) else return, edit rng)
 }
