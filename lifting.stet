@@ -138,14 +138,16 @@ fn is_unit(x: Fraction) -> Bool {
   x.numerator.abs().compare(x.denominator) == 0
 }
 
-fn plan_of(matrix: Matrix, input_range: Range, found: Draft) -> Plan {
+fn plan_of(matrix: Matrix, input_range: Range, take found: Draft) -> Plan {
   proved require is_unit(matrix.determinant())
 
+  var coefficients = List<List<Fraction>>()
+  for shear in take found.factors.shears { coefficients.push(shear.coefficients) }
   Plan {
     matrix,
     input_range,
     steps: found.steps,
-    coefficients: found.factors.shears.map(shear => shear.coefficients),
+    coefficients,
     outputs: found.factors.outputs,
     output_ranges: found.bounds.output_ranges,
     error_bound: rounded_up(found.bounds.error()),
@@ -209,7 +211,8 @@ DamagedPlan is Shown {
 
 pub fn Plan.from_json(text: [u8]) -> Plan fails DamagedPlan {
   stored = saved.decode(text) catch e { fail :unreadable("{e}") }
+  input_range = stored.input_range
   (matrix, found) = stored.checked() else fail :inconsistent
   if not is_unit(matrix.determinant()) { fail :inconsistent }
-  plan_of(matrix, stored.input_range, found)
+  plan_of(matrix, input_range, found)
 }

@@ -3,7 +3,7 @@
 import crc
 import json { Json }
 import parallel
-import ./bounds { Tracker }
+import ./bounds { Bounds, Tracker }
 import ./draft { Draft, rounded }
 import ./factor { Factors, Output, Shear }
 import ./fraction { Fraction }
@@ -11,6 +11,7 @@ import ./matrix { Matrix }
 import ./product { multiplies_out }
 import ./range { Range }
 import ./step { Step }
+import ./whole { WholeRow }
 
 pub data SavedPlan {
   matrix: List<List<Fraction>>,
@@ -99,28 +100,45 @@ fn checksum_of(steps: [Step]) -> u32 {
 
 // Returns none unless the checksum matches, and the coefficients multiply out to the matrix and
 // round to the weights.
-pub fn SavedPlan.checked(self) -> (Matrix, Draft)? {
+pub fn SavedPlan.checked(take self) -> (Matrix, Draft)? {
   if @checksum != checksum_of(@steps) { return none }
   matrix = Matrix.new(@matrix) catch _ { return none }
   size = matrix.size()
   if @outputs.size != size or @outputs.any(output => output.band >= size) { return none }
   if @coefficients.size != @steps.size { return none }
 
-  var shears = List<Shear<Fraction>>(), tracker = Tracker.new(size, @input_range)
-  for at, step in @steps {
-    shear = Shear { target: step.target, coefficients: @coefficients[at] }
+  var shears = List<Shear<Fraction>>()
+  for at, coefficients in take @coefficients {
+    step = @steps[at]
+    shear = Shear { target: step.target, coefficients }
     if shear.coefficients.size != size or step.weights.size != size { return none }
-    if not shear.coefficients[step.target].is_zero() or rounded(shear, step.shift) != step {
-      return none
-    }
-
-    tracker = try tracker.after(step)
+    if not shear.coefficients[step.target].is_zero() { return none }
     shears.push(shear)
   }
 
   factors = Factors { shears, outputs: @outputs }
   rows = matrix.whole_rows()
-  if not multiplies_out(factors, rows) { return none }
-  bounds = try tracker.finish(rows, @outputs)
-  (matrix, Draft { factors, steps: @steps, bounds })
+  (is_product, bounds) = parallel.both_complete(
+    () => multiplies_out(factors, rows),
+    () => checked_bounds(factors, @steps, rows, @input_range),
+  )
+
+  if not is_product { return none }
+  (matrix, Draft { factors, steps: @steps, bounds: try bounds })
+}
+
+// Returns none unless each step is its shear, rounded, and they fit.
+fn checked_bounds(
+  factors: Factors<Fraction>,
+  steps: [Step],
+  rows: [WholeRow],
+  input: Range,
+) -> Bounds? {
+  var tracker = Tracker.new(rows.size, input)
+  for at, step in steps {
+    if rounded(factors.shears[at], step.shift) != step { return none }
+    tracker = try tracker.after(step)
+  }
+
+  tracker.finish(rows, factors.outputs)
 }

@@ -25,7 +25,10 @@ pub fn best_drafts(
   )
   whole_rows = matrix.whole_rows()
   attempts = parallel.map(proposed, trial => draft(whole_rows, trial.order, input, max_width))
-  var drafts = attempts.filter_map(attempt => attempt)
+  var drafts = List<Draft>()
+  for attempt in take attempts {
+    if take attempt is some(found) { drafts.push(found) }
+  }
 
   // Floats can't tell a very small entry from zero, so none of their orders may work.
   if drafts.is_empty() {
@@ -44,16 +47,17 @@ pub fn best_drafts(
 
 // Keeps the items that have less error than all that are narrower, and the best of each width.
 fn unbeaten<T: Owned + Copy>(
-  items: [T],
+  take items: List<T>,
   width: fn(T) -> Int,
   has_less_error: fn(T, T) -> Bool,
 ) -> List<T> {
   claim every item in result {
-    any given in items { identical(item, given) }
+    any given in old items { identical(item, given) }
   }
 
-  var kept = List<T>()
-  for item in items.sorted_by(width) {
+  var sorted = items, kept = List<T>()
+  sorted.sort_by(width)
+  for item in take sorted {
     if kept.last() is some(previous) {
       if not has_less_error(item, previous) { continue }
       if width(item) == width(previous) { _ = kept.pop() }
