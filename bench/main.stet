@@ -5,6 +5,8 @@ import math { pi }
 
 const sample_count = 48_000_000
 
+const scans = [(2, 16), (3, 8), (3, 16), (4, 16), (5, 16), (6, 16), (8, 16), (16, 16), (16, 24)]
+
 // A cosine transform, to six places. The first row takes up what that does to the determinant.
 fn cosine_matrix(bands: Size) -> Matrix {
   matrix = Matrix.new(List.filled_by(bands, row => List.filled_by(bands, column => {
@@ -90,7 +92,7 @@ fn try_scan(bands: Size, bits: Int) -> Bool {
 }
 
 fn main() -> u8 {
-  for (bands, bits) in [(2, 16), (3, 8), (3, 16), (4, 16), (5, 16), (6, 16), (8, 16), (16, 24)] {
+  for (bands, bits) in scans {
     if not try_scan(bands, bits) {
       Log.line("a sample wasn't restored, wasn't refused, or was outside the error bound")
       return 1

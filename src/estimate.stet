@@ -1,8 +1,8 @@
 // Drafts eight pivot orders at once, in floats, one in each vector lane.
 //
-// Each lane does the operations of the plain draft in src/plain.tests, in the same order, so the
-// two rank orders alike. That's why bands stay where they are, and aren't sorted into each lane's
-// pivot order. A lane whose order can't be used carries on, and is ignored.
+// Each lane does the operations of the plain draft in src/plain_draft.tests, in the same order, so
+// the two rank orders alike. That's why bands stay where they are, and aren't sorted into each
+// lane's pivot order. A lane whose order can't be used carries on, and is ignored.
 import ./draft { drift_limit }
 import ./factor { Pivot }
 import ./range { Range, Width }
@@ -362,7 +362,7 @@ fn exact_reach(weights: [Floats], scale: F64, ranges: [Interval], lane: Size) ->
   u64(max(-1 - least, most))
 }
 
-// Follows the step whose weights were just filled in, as src/bounds.stet does.
+// Follows the step whose weights were just filled in, as the plain draft's tracker does.
 simd fn Estimator.track_step(
   edit self,
   at: Size,

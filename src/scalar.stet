@@ -1,5 +1,5 @@
-// The arithmetic that planning needs. Planning is written once, and runs in floats to compare many
-// pivot orders quickly, and then in fractions to build a plan whose promises are exact.
+// Arithmetic in either floats or fractions. Elimination is written once for both, and so is the
+// plain draft that the tests compare the quick estimates and the quick exact drafts with.
 import ./fraction { Fraction }
 
 pub trait Scalar: Owned + Copy {

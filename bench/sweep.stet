@@ -1,0 +1,82 @@
+// Compares the built vector code with a plain version, for each number of bands and each kind of
+// arithmetic. The scans are long enough to be shared between cores.
+import lifting { Fraction, Layout, Matrix, Plan, Range }
+import random
+
+const pixel_count = 20_011
+
+fn dense_matrix(bands: Size, edit rng: random.Rng) -> Matrix {
+  matrix = Matrix.new(List.filled_by(bands, row => List.filled_by(bands, column => {
+    Fraction.new(rng.below(401) - 200 + 1000 * Int(row == column), 1000)
+  })))
+
+  matrix.with_row_divided(0, matrix.determinant())
+}
+
+fn position(layout: Layout, bands: Size, pixel: Size, band: Size) -> Int {
+  match layout {
+    :interleaved => pixel * bands + band
+    :planar => band * pixel_count + pixel
+  }
+}
+
+fn plain_forward(plan: Plan, samples: [i32], layout: Layout) -> List<i32> {
+  bands = plan.band_count()
+  var mixed = copy samples
+  for pixel in 0..pixel_count {
+    var values = List.filled_by(bands, band => Int(samples[position(layout, bands, pixel, band)]))
+    for step in plan.steps {
+      var sum = step.half()
+      for band, weight in step.weights { sum += weight * values[band] }
+      values[step.target] += sum >> step.shift
+    }
+
+    for band, output in plan.outputs {
+      value = values[output.band]
+      mixed[position(layout, bands, pixel, band)] =
+        i32(if output.is_negated { -value } else { value })
+    }
+  }
+
+  mixed
+}
+
+fn agrees(plan: Plan, layout: Layout, edit rng: random.Rng) -> Bool {
+  range = plan.input_range
+  original = List.filled_by(pixel_count * plan.band_count(), _ => match rng.below(3) {
+    0 => range.low
+    1 => range.high
+    else => i32(range.low + rng.below(Int(range.high) - range.low + 1))
+  })
+
+  var samples = copy original
+  plan.forward(edit samples, layout)
+  if samples != plain_forward(plan, original, layout) { return false }
+  plan.inverse(edit samples, layout)
+  samples == original
+}
+
+fn main() -> u8 {
+  var rng = random.new(1)
+  ranges = [
+    Range.unsigned(4),
+    Range.unsigned(12),
+    Range.unsigned(16),
+    Range.signed(16),
+    Range.signed(19),
+    Range.signed(26),
+  ]
+  for bands in 1..=18 {
+    matrix = dense_matrix(bands, edit rng)
+    for range in ranges {
+      plan = Plan.new(matrix, range)
+      for layout in Layout.all {
+        if agrees(plan, layout, edit rng) { continue }
+        Log.line("{bands} {layout.name} bands of {range} don't agree with the plain version")
+        return 1
+      }
+    }
+  }
+
+  0
+}
