@@ -135,7 +135,7 @@ type Search {
 // Returns an estimate for each order of the batch, and perhaps some more after those.
 fn Search.estimate_batch(edit self) -> List<Estimate?> {
   run_size = lanes * @size
-  while @batch.size % run_size != 0 { @batch.push(@batch[@batch.size % @size]) }
+  for i in @batch.size..@batch.size.ceil_div(run_size) * run_size { @batch.push(@batch[i % @size]) }
 
   var estimates = List<Estimate?>.filled(@batch.size / @size, none)
   share = (@batch.size / run_size).ceil_div(@estimators.size) * lanes
