@@ -60,16 +60,19 @@ fn main() {
 ```
 
 ## Speed
-These are for 48 million samples, in either direction, on four cores with AVX-512. A large interleaved scan uses all the cores, and a planar one uses one. To time your machine, run `stet build bench/main.stet -o tmp/bench && tmp/bench`.
+These are for 48 million samples, in either direction, on four cores with AVX-512. Other processors give the same answers, more slowly. To time your machine, run `stet build bench/main.stet -o tmp/bench && tmp/bench`. `load/main.stet` times a whole batch of scans in the same way.
 
 | Bands | Bits | Planning | Interleaved | Planar |
 |-:|-:|-:|-:|-:|
-| 3 | 16 | 0.4 ms | 4 ms | 13 ms |
-| 5 | 16 | 52 ms | 7 ms | 22 ms |
-| 8 | 16 | 12 ms | 7 ms | 27 ms |
-| 16 | 24 | 104 ms | 10 ms | 40 ms |
+| 3 | 16 | 0.2 ms | 6 ms | 5 ms |
+| 5 | 16 | 4 ms | 13 ms | 5 ms |
+| 8 | 16 | 1 ms | 7 ms | 6 ms |
+| 16 | 16 | 4 ms | 15 ms | 15 ms |
+| 16 | 24 | 8 ms | 23 ms | 22 ms |
 
-Those matrices have six-place entries. Planning is exact, so it slows with long entries and many bands: 16 bands of full-precision floats take about 1 s, and 24 take about 6 s.
+Those matrices have six-place entries. Planning is exact, so it slows with long entries and many bands: 16 bands of full-precision floats take about 10 ms, and 24 take about 80 ms.
+
+A call uses all the cores if it has at least 10,000 interleaved samples, or 20,000 planar ones in up to 16 bands. One call for a whole scan is two to four times as fast as one for each line of 2,000 pixels.
 
 ## What's proved, and what isn't
 **Proved**
@@ -84,7 +87,9 @@ Those matrices have six-place entries. Planning is exact, so it slows with long 
 
 **Only tested**
 - The round trip, the widths, the output ranges and the error bound, against a plain version that keeps every intermediate value. The tests use generated matrices, the corners of the input range, and every pixel of small ranges.
-- The vector and threaded code against that plain version, and that a refused call changes nothing.
+- The vector and threaded code against that plain version, and that a refused call changes nothing. That code works in 16-bit pieces, in floats or in integers, as a plan allows. That its pieces never overflow and its floats never round is only tested, also as built for 1 to 18 bands, with and without AVX-512.
 - The round trip and the error bound on 48 million samples, with optimized code.
 - That the search finds the best orders, against all the orders of 2 and 3 bands.
-- Fraction arithmetic, and that a saved plan reads back the same, or is refused if it's damaged.
+- That the search, the factors, the bounds and the determinant are those of plain versions, which take one order at a time and work in fractions.
+- The check that a plan's coefficients multiply out to its matrix, against plain multiplication.
+- Fraction arithmetic, and that a saved plan reads back the same, or is refused if it's damaged, as the plain JSON coder would have it.
