@@ -20,6 +20,9 @@ pub data SavedPlan {
   coefficients: List<List<Fraction>>,
   outputs: List<Output>,
   checksum: u32,
+
+  // Plans that were saved before this was added don't have it, and still have to open.
+  range_checksum: u32? = none,
 }
 
 pub SavedPlan is Json { is_saved = true }
@@ -33,6 +36,7 @@ data Written {
   coefficients: List<List<Text>>,
   outputs: List<Output>,
   checksum: u32,
+  range_checksum: u32? = none,
 }
 
 Written is Json
@@ -51,6 +55,7 @@ pub fn encode(
     coefficients: texts_of(coefficients),
     outputs,
     checksum: checksum_of(steps),
+    range_checksum: range_checksum_of(input_range),
   })
 }
 
@@ -71,6 +76,7 @@ fn decode_quickly(text: [u8]) -> SavedPlan? {
     coefficients: try fractions_of(written.coefficients),
     outputs: written.outputs,
     checksum: written.checksum,
+    range_checksum: written.range_checksum,
   }
 }
 
@@ -98,10 +104,20 @@ fn checksum_of(steps: [Step]) -> u32 {
   crc.crc32(0, bytes)
 }
 
-// Returns none unless the checksum matches, and the coefficients multiply out to the matrix and
+// Nothing else in a plan says what its input range was. This is apart from the steps' checksum so
+// that earlier versions can still read new plans.
+fn range_checksum_of(range: Range) -> u32 {
+  var bytes = List<u8>()
+  bytes.put_le32(u32.wrap(range.low))
+  bytes.put_le32(u32.wrap(range.high))
+  crc.crc32(0, bytes)
+}
+
+// Returns none unless the checksums match, and the coefficients multiply out to the matrix and
 // round to the weights.
 pub fn SavedPlan.checked(take self) -> (Matrix, Draft)? {
   if @checksum != checksum_of(@steps) { return none }
+  if @range_checksum is some(saved) and saved != range_checksum_of(@input_range) { return none }
   matrix = Matrix.new(@matrix) catch _ { return none }
   size = matrix.size()
   if @outputs.size != size or @outputs.any(output => output.band >= size) { return none }

@@ -4,12 +4,15 @@ import ../src/samples { Bands, any_matrix }
 // Scans may be kept for decades, so this text has to go on meaning what it does now.
 const saved_rotation = `{"matrix":[["3/5","-4/5"],["4/5","3/5"]],"input_range":{"low":0,"high":255},"steps":[{"target":1,"weights":[1,0],"shift":1},{"target":0,"weights":[0,-13107],"shift":14},{"target":1,"weights":[1,0],"shift":1}],"coefficients":[["1/2","0"],["0","-4/5"],["1/2","0"]],"outputs":[{"band":0,"is_negated":false},{"band":1,"is_negated":false}],"checksum":3775283550}`
 
+// The same plan as it's saved today, with a checksum of its input range.
+const resaved_rotation = saved_rotation.trim_suffix("}") + `,"range_checksum":3139951000}`
+
 test "a plan that was saved earlier restores its samples" {
-  plan = Plan.from_json(saved_rotation)
+  plan = Plan.from_json(each(saved_rotation[..], resaved_rotation[..]))
   var data: List<i32> = [-51, 358, 153, 205]
   plan.inverse(edit data)
   expect data == [255, 255, 255, 0]
-  expect plan.to_json() == saved_rotation
+  expect plan.to_json() == resaved_rotation
 }
 
 test "a plan reads back the same, bounds and all" (bands: Bands, seed: u64, goal: Goal) {
@@ -22,7 +25,35 @@ test "an entry with thousands of digits reads back" {
   expect Plan.from_json(plan.to_json()) == plan
 }
 
-test "a damaged digit is refused, unless it only changes the input range" {
+test "a changed input range is refused" {
+  saved = Plan.new(Matrix.parse(samples.rotation), Range.unsigned(12)).to_json()
+  expect Plan.from_json(saved.replace("4095", "1095")) fails :inconsistent
+  expect Plan.from_json(saved.replace(`"low":0`, `"low":-1`)) fails :inconsistent
+}
+
+test "any changed digit is refused" {
+  for at, byte in resaved_rotation.bytes {
+    if not byte.is_digit() { continue }
+    for digit in "0123456789".bytes {
+      var damaged = copy resaved_rotation.bytes
+      damaged[at] = digit
+      expect (Plan.from_json(damaged) succeeds) == (digit == byte)
+    }
+  }
+}
+
+test "a changed or lost byte never gives another plan" (bands: Bands, seed: u64, at: u16) {
+  plan = Plan.new(any_matrix(bands, seed), Range.signed(12))
+  saved = plan.to_json().into_bytes()
+  for from in Int(at) % 16..saved.size by 16 {
+    for patch in ["", "1", "-", "x"] {
+      damaged = concat([saved[..from], patch, saved[from + 1..]])
+      expect (Plan.from_json(damaged) catch _ { continue }) == plan
+    }
+  }
+}
+
+test "in a plan with no range checksum, a damaged digit is refused unless it's in the range" {
   original = Plan.from_json(saved_rotation)
   for at, byte in saved_rotation.bytes {
     if not byte.is_digit() { continue }
@@ -48,6 +79,7 @@ test "other damage is refused" {
   )
 
   expect Plan.from_json(saved_rotation.replace(before, after)) fails :inconsistent
+  expect Plan.from_json(resaved_rotation.replace(before, after)) fails :inconsistent
 }
 
 test "a saved plan can't bring in a singular matrix" {
