@@ -1,6 +1,7 @@
 // Laws about lifting steps. This file is only here for its proofs, and users can't import it.
 import ./src/range { Range, fits }
-import ./src/step { Step }
+import ./src/scheme
+import ./src/step { Step, step_is_undone }
 
 // While the bands are in their ranges, the width that a step reports holds each product, each
 // running sum, and the amount that it adds.
@@ -62,36 +63,12 @@ spec fn done(steps: [Step], bands: [Int]) -> [Int] {
   claim result.size == bands.size
 
   step = steps.last() else return bands
-  before = done(steps[..steps.size - 1], bands)
-  added_to(before, step.target, step.lift(before))
+  step.done(done(steps[..steps.size - 1], bands))
 }
 
 spec fn undone(steps: [Step], bands: [Int]) -> [Int] {
   require every step in steps { step.weights.size == bands.size }
 
   step = steps.last() else return bands
-  undone(steps[..steps.size - 1], added_to(bands, step.target, -step.lift(bands)))
-}
-
-spec fn added_to(bands: [Int], target: Int, amount: Int) -> [Int] {
-  require 0 <= target < bands.size
-
-  bands[..target] + [bands[target] + amount] + bands[target + 1..]
-}
-
-proof fn step_is_undone(step: Step, bands: [Int]) {
-  require step.weights.size == bands.size
-
-  spec after = added_to(bands, step.target, step.lift(bands))
-  claim added_to(after, step.target, -step.lift(after)) == bands
-
-  // This is why lifting works: the one band that a step changes has no part in its sum.
-  target_is_ignored(step, bands, step.lift(bands), bands.size)
-}
-
-proof fn target_is_ignored(step: Step, bands: [Int], amount: Int, count: Int) {
-  require step.weights.size == bands.size, 0 <= count <= bands.size
-  claim step.sum(added_to(bands, step.target, amount), count) == step.sum(bands, count)
-
-  if count > 0 { target_is_ignored(step, bands, amount, count - 1) }
+  undone(steps[..steps.size - 1], step.undone(bands))
 }

@@ -38,7 +38,7 @@ pub fn Step.width(self, ranges: [Range]) -> Width? {
   width_of(min(least, lightest), max(most, heaviest))
 }
 
-// What a step means, in numbers that can't overflow. The laws in proved.stet are about these.
+// What a step means, in numbers that can't overflow.
 
 // The step's running sum, once it has taken in the first `count` bands.
 pub spec fn Step.sum(self, bands: [Int], count: Int) -> Int {
@@ -55,6 +55,35 @@ pub spec fn Step.lift(self, bands: [Int]) -> Int {
   require bands.size == @weights.size
 
   @sum(bands, bands.size).floor_div(1 << @shift)
+}
+
+pub spec fn Step.done(self, bands: [Int]) -> [Int] {
+  require bands.size == @weights.size
+
+  bands.with_item_at(@target, bands[@target] + @lift(bands))
+}
+
+pub spec fn Step.undone(self, bands: [Int]) -> [Int] {
+  require bands.size == @weights.size
+
+  bands.with_item_at(@target, bands[@target] - @lift(bands))
+}
+
+pub proof fn step_is_undone(step: Step, bands: [Int]) {
+  require step.weights.size == bands.size
+  claim step.lift(step.done(bands)) == step.lift(bands)
+  claim step.undone(step.done(bands)) == bands
+
+  target_is_ignored(step, step.done(bands), bands, bands.size)
+}
+
+// This is why lifting works: the one band that a step changes has no part in its sum.
+pub proof fn target_is_ignored(step: Step, a: [Int], b: [Int], count: Int) {
+  require step.weights.size == a.size, a.size == b.size, 0 <= count <= a.size
+  require every band in 0..a.size { band == step.target or a[band] == b[band] }
+  claim step.sum(a, count) == step.sum(b, count)
+
+  if count > 0 { target_is_ignored(step, a, b, count - 1) }
 }
 
 // The sum of the first `count` products if each is as negative as it can be, leaving out any that

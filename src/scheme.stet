@@ -1,0 +1,85 @@
+// What a plan does to a pixel, in numbers that can't overflow. Every claim about a plan's bounds,
+// and about the code that runs it, is in these terms.
+import ./factor { Output }
+import ./range { Range }
+import ./step { Step, step_is_undone }
+
+// The steps are run on a permitted pixel, and then its bands are reordered and some are negated.
+pub data Scheme { input: Range, steps: List<Step>, outputs: List<Output> }
+  where is_well_formed(steps, outputs)
+
+pub fn Scheme.new(input: Range, steps: [Step], outputs: [Output]) -> Scheme? {
+  if is_well_formed(steps, outputs) { Scheme { input, steps, outputs } } else { none }
+}
+
+// Each band has one weight in each step, and goes to one output.
+fn is_well_formed(steps: [Step], outputs: [Output]) -> Bool {
+  steps.all(step => step.weights.size == outputs.size)
+    and outputs.all(output => output.band < outputs.size)
+    and (every band in 0..outputs.size { outputs.any(output => output.band == band) })
+    and every row, output in outputs { outputs[..row].all(other => other.band != output.band) }
+}
+
+pub fn Scheme.bands(self) -> Size { @outputs.size }
+
+// A claim about every Pixel covers any number of bands, of any size.
+pub spec data Pixel { bands: List<Int> }
+
+pub spec fn Scheme.permits(self, pixel: Pixel) -> Bool {
+  pixel.bands.size == @outputs.size
+    and every sample in pixel.bands { @input.low <= sample <= @input.high }
+}
+
+// The bands after the first `count` steps.
+pub spec fn Scheme.stage(self, pixel: Pixel, count: Int) -> [Int] {
+  require pixel.bands.size == @outputs.size, 0 <= count <= @steps.size
+  claim result.size == @outputs.size
+
+  if count == 0 { pixel.bands } else { @steps[count - 1].done(@stage(pixel, count - 1)) }
+}
+
+// The transformed pixel.
+pub spec fn Scheme.mixed(self, pixel: Pixel) -> [Int] {
+  require pixel.bands.size == @outputs.size
+
+  @outputs.map(output => signed(@stage(pixel, @steps.size)[output.band], output.is_negated))
+}
+
+pub spec fn signed(value: Int, is_negated: Bool) -> Int {
+  if is_negated { -value } else { value }
+}
+
+// No two pixels are transformed to the same one, whatever the weights, the shifts, the order of the
+// outputs and their signs are. So there's only one pixel that the inverse can give back.
+pub proof fn nothing_is_lost(scheme: Scheme, a: Pixel, b: Pixel) {
+  require a.bands.size == scheme.outputs.size, b.bands.size == scheme.outputs.size
+  require scheme.mixed(a) == scheme.mixed(b)
+  claim a == b
+
+  outputs_show_every_band(scheme, a, b)
+  steps_lose_nothing(scheme, a, b, scheme.steps.size)
+}
+
+proof fn outputs_show_every_band(scheme: Scheme, a: Pixel, b: Pixel) {
+  require a.bands.size == scheme.outputs.size, b.bands.size == scheme.outputs.size
+  require scheme.mixed(a) == scheme.mixed(b)
+  claim scheme.stage(a, scheme.steps.size) == scheme.stage(b, scheme.steps.size)
+
+  prove every row, output in scheme.outputs {
+    scheme.mixed(a)[row] == scheme.mixed(b)[row]
+      and scheme.stage(a, scheme.steps.size)[output.band]
+        == scheme.stage(b, scheme.steps.size)[output.band]
+  }
+}
+
+proof fn steps_lose_nothing(scheme: Scheme, a: Pixel, b: Pixel, count: Int) {
+  require a.bands.size == scheme.outputs.size, b.bands.size == scheme.outputs.size
+  require 0 <= count <= scheme.steps.size, scheme.stage(a, count) == scheme.stage(b, count)
+  claim a == b
+
+  if count > 0 {
+    step_is_undone(scheme.steps[count - 1], scheme.stage(a, count - 1))
+    step_is_undone(scheme.steps[count - 1], scheme.stage(b, count - 1))
+    steps_lose_nothing(scheme, a, b, count - 1)
+  }
+}
