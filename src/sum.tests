@@ -41,3 +41,9 @@ test "dividing a product by one factor leaves the other" (seed: u64) {
     expect sum.take_quotient(Divisor.new(b)) == a
   }
 }
+
+test "a sum makes more room once it has carried into its last limb" {
+  var sum = Sum { limbs: [u64.max_value(), u64.max_value(), (u64(1) << 63) - 1] }
+  sum.add_product(Integer.from_int(1), Integer.from_int(1))
+  expect sum.take_total() == Integer.from_int(1).shl(191)
+}
