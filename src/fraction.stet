@@ -8,8 +8,14 @@ pub type Fraction { pub readonly numerator: Integer, pub readonly denominator: I
 
 pub Fraction is Equal
 
+// Whether the fraction's value is above / below, which needn't be in lowest terms.
+pub spec fn Fraction.is_ratio(self, above: Int, below: Int) -> Bool {
+  @numerator.value() * below == above * @denominator.value()
+}
+
 pub fn Fraction.new(numerator: Int, denominator: Int = 1) -> Fraction {
   require denominator != 0
+  claim result.is_ratio(numerator, denominator)
 
   Fraction.whole(Integer.from_int(numerator)).over_whole(Integer.from_int(denominator))
 }
@@ -64,6 +70,10 @@ pub Fraction is Shown, FromText {
 pub fn Fraction.is_zero(self) -> Bool { @numerator.is_zero() }
 
 pub fn Fraction.is_below(self, other: Fraction) -> Bool {
+  claim result
+    == (@numerator.value() * other.denominator.value()
+      < other.numerator.value() * @denominator.value())
+
   @numerator.mul(other.denominator).compare(other.numerator.mul(@denominator)) < 0
 }
 
@@ -78,28 +88,47 @@ pub fn Fraction.abs(self) -> Fraction {
 // Planning spends most of its time on greatest common divisors. So `add` and `mul` take them of the
 // operands' parts, which are shorter than the result's (Knuth, volume 2, section 4.5.1).
 pub fn Fraction.add(self, other: Fraction) -> Fraction {
+  claim result.is_ratio(
+    @numerator.value() * other.denominator.value() + other.numerator.value() * @denominator.value(),
+    @denominator.value() * other.denominator.value(),
+  )
+
   shared_part = gcd(@denominator, other.denominator)
-  (mine, theirs) = (quotient(@denominator, shared_part), quotient(other.denominator, shared_part))
+  (mine, theirs) =
+    (without_factor(@denominator, shared_part), without_factor(other.denominator, shared_part))
   sum = @numerator.mul(theirs).add(other.numerator.mul(mine))
   common = gcd(sum, shared_part)
   Fraction {
-    numerator: quotient(sum, common),
-    denominator: mine.mul(quotient(other.denominator, common)),
+    numerator: without_factor(sum, common),
+    denominator: mine.mul(without_factor(other.denominator, common)),
   }
 }
 
 pub fn Fraction.sub(self, other: Fraction) -> Fraction { @add(other.neg()) }
 
 pub fn Fraction.mul(self, other: Fraction) -> Fraction {
+  claim result.is_ratio(
+    @numerator.value() * other.numerator.value(),
+    @denominator.value() * other.denominator.value(),
+  )
+
   (down, up) = (gcd(@numerator, other.denominator), gcd(other.numerator, @denominator))
   Fraction {
-    numerator: quotient(@numerator, down).mul(quotient(other.numerator, up)),
-    denominator: quotient(@denominator, up).mul(quotient(other.denominator, down)),
+    numerator: without_factor(@numerator, down).mul(without_factor(other.numerator, up)),
+    denominator: without_factor(@denominator, up).mul(without_factor(other.denominator, down)),
   }
 }
 
 // Returns none if the divisor is zero.
 pub fn Fraction.div(self, divisor: Fraction) -> Fraction? {
+  claim (result is none) == (divisor.numerator.value() == 0)
+  claim if result is some(found) {
+    found.is_ratio(
+      @numerator.value() * divisor.denominator.value(),
+      @denominator.value() * divisor.numerator.value(),
+    )
+  }
+
   if divisor.is_zero() { return none }
   @mul(Fraction {
     numerator: divisor.denominator.mul_int(divisor.numerator.sign()),
@@ -114,21 +143,24 @@ internal fn Fraction.plus_whole(take self, other: Integer) -> Fraction {
 }
 
 internal fn Fraction.times_whole(self, other: Integer) -> Fraction {
+  claim result.is_ratio(@numerator.value() * other.value(), @denominator.value())
+
   common = gcd(@denominator, other)
   Fraction {
-    numerator: @numerator.mul(quotient(other, common)),
-    denominator: quotient(@denominator, common),
+    numerator: @numerator.mul(without_factor(other, common)),
+    denominator: without_factor(@denominator, common),
   }
 }
 
 internal fn Fraction.over_whole(self, divisor: Integer) -> Fraction {
   require not divisor.is_zero()
+  claim result.is_ratio(@numerator.value(), @denominator.value() * divisor.value())
 
   common =
     Integer.from_sign_and_magnitude(divisor.negative, @numerator.magnitude.gcd(divisor.magnitude))
   Fraction {
-    numerator: quotient(@numerator, common),
-    denominator: @denominator.mul(quotient(divisor, common)),
+    numerator: without_factor(@numerator, common),
+    denominator: @denominator.mul(without_factor(divisor, common)),
   }
 }
 
@@ -155,5 +187,15 @@ pub fn gcd(a: Integer, b: Integer) -> Integer {
 pub fn quotient(dividend: Integer, divisor: Integer) -> Integer {
   if divisor.to_int() == 1 { return dividend }
   division = dividend.div_rem_floor(divisor) else panic("a denominator is never zero")
+  division.quotient
+}
+
+// The library doesn't prove its greatest common divisors, so this sees that there's no remainder.
+pub fn without_factor(product: Integer, factor: Integer) -> Integer {
+  claim result.value() * factor.value() == product.value() and factor.value() != 0
+
+  if factor.to_int() == 1 { return product }
+  division = product.div_rem_floor(factor) else panic("a factor is never zero")
+  if not division.remainder.is_zero() { panic("a factor leaves no remainder") }
   division.quotient
 }

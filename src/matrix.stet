@@ -53,7 +53,11 @@ pub fn Matrix.size(self) -> Size { @rows.size }
 
 pub fn Matrix.determinant(self) -> Fraction { whole.determinant_of(@whole_rows()) }
 
-internal fn Matrix.whole_rows(self) -> List<WholeRow> { @rows.map(WholeRow.of) }
+internal fn Matrix.whole_rows(self) -> List<WholeRow> {
+  claim result.size == @rows.size and every at, row in result { row.stands_for(@rows[at]) }
+
+  @rows.map(WholeRow.of)
+}
 
 // Dividing any one row by the determinant makes the determinant 1. That changes the scale of the
 // row's output band, so it's left for the caller to ask for.

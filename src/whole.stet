@@ -1,23 +1,40 @@
 // Rows of fractions as whole numbers, whose arithmetic needs no greatest common divisors.
 import big { Integer }
-import ./fraction { Fraction, gcd, quotient }
+import ./fraction { Fraction, gcd, quotient, without_factor }
 import ./sum { Divisor, Sum }
 
 // Each fraction is the scale times an entry.
 pub data WholeRow { scale: Fraction, entries: List<Integer> }
 
+pub spec fn WholeRow.stands_for(self, row: [Fraction]) -> Bool {
+  @entries.size == row.size and every at, fraction in row {
+    fraction.is_ratio(@scale.numerator.value() * @entries[at].value(), @scale.denominator.value())
+  }
+}
+
 // Makes the entries as small as they can be, so a row that was divided by a long determinant has
 // the same ones as before. The scale is positive.
 pub fn WholeRow.of(row: [Fraction]) -> WholeRow {
+  claim result.stands_for(row)
+
   var common = Integer.from_int(0)
   for fraction in row { common = gcd(common, fraction.numerator) }
   if common.is_zero() { common = Integer.from_int(1) }
 
   denominator = common_denominator(row)
-  WholeRow {
-    scale: Fraction.whole(common).over_whole(denominator),
-    entries: row.map(x => quotient(x.numerator, common).mul(quotient(denominator, x.denominator))),
+  scale = Fraction.whole(common).over_whole(denominator)
+  var entries = List<Integer>()
+  entries.reserve(row.size)
+  for at, x in row {
+    invariant WholeRow { scale, entries }.stands_for(row[..at])
+
+    entry = without_factor(x.numerator, common).mul(without_factor(denominator, x.denominator))
+    prove x.is_ratio(common.value() * entry.value(), denominator.value())
+    prove x.is_ratio(scale.numerator.value() * entry.value(), scale.denominator.value())
+    entries.push(entry)
   }
+
+  WholeRow { scale, entries }
 }
 
 pub fn WholeRow.fractions(self) -> List<Fraction> {
