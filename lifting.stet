@@ -146,14 +146,14 @@ fn plan_of(matrix: Matrix, input_range: Range, take found: Draft) -> Plan {
   Plan {
     matrix,
     input_range,
-    steps: found.steps,
+    steps: found.bounds.scheme.steps,
     coefficients,
-    outputs: found.factors.outputs,
+    outputs: found.bounds.scheme.outputs,
     output_ranges: found.bounds.output_ranges,
     error_bound: rounded_up(found.bounds.error()),
     width: found.bounds.width(),
     band_width: found.bounds.band_width,
-    kernel: Kernel.new(input_range, found.steps, found.bounds, found.factors.outputs),
+    kernel: Kernel.new(found.bounds),
   }
 }
 

@@ -1,7 +1,7 @@
 // Laws about lifting steps. This file is only here for its proofs, and users can't import it.
-import ./src/range { Range, fits }
+import ./src/range { Range, are_within, fits }
 import ./src/scheme
-import ./src/step { Step, step_is_undone }
+import ./src/step { Step, all_done, step_is_undone }
 
 // While the bands are in their ranges, the width that a step reports holds each product, each
 // running sum, and the amount that it adds.
@@ -17,11 +17,6 @@ pub proof fn width_is_enough(step: Step, ranges: [Range], bands: [Int], band: Si
   sum_is_bounded(step, ranges, bands, band)
   bounds_only_widen(step, ranges, band + 1)
   product_is_bounded(step.weights[band], ranges[band], bands[band])
-}
-
-spec fn are_within(bands: [Int], ranges: [Range]) -> Bool {
-  bands.size == ranges.size
-    and every band, range in ranges { range.low <= bands[band] <= range.high }
 }
 
 proof fn product_is_bounded(weight: i32, range: Range, sample: Int) {
@@ -49,21 +44,13 @@ proof fn bounds_only_widen(step: Step, ranges: [Range], count: Int) {
 // Subtracting the steps in reverse order restores any pixel, whatever the weights and shifts are.
 pub proof fn inverse_restores(steps: [Step], bands: [Int]) {
   require every step in steps { step.weights.size == bands.size }
-  claim undone(steps, done(steps, bands)) == bands
+  claim undone(steps, all_done(steps, bands)) == bands
 
   if steps.last() is some(step) {
     earlier = steps[..steps.size - 1]
-    step_is_undone(step, done(earlier, bands))
+    step_is_undone(step, all_done(earlier, bands))
     inverse_restores(earlier, bands)
   }
-}
-
-spec fn done(steps: [Step], bands: [Int]) -> [Int] {
-  require every step in steps { step.weights.size == bands.size }
-  claim result.size == bands.size
-
-  step = steps.last() else return bands
-  step.done(done(steps[..steps.size - 1], bands))
 }
 
 spec fn undone(steps: [Step], bands: [Int]) -> [Int] {

@@ -4,24 +4,68 @@
 // Each band is followed as a linear combination of unknowns, which are the input samples and the
 // steps' rounding errors. Intervals alone would be far looser, as they can't see that a later shear
 // cancels an earlier one.
-import big { Integer }
+part proofs/bounds
+
+import big { Integer, power }
 import ./factor { Output }
 import ./fraction { Fraction }
-import ./range { Range, Width }
-import ./step { Step }
+import ./range { Range, Width, are_within }
+import ./scheme { Pixel, Scheme, signed }
+import ./step { Step, all_done }
 import ./sum { Sum }
 import ./whole { WholeRow }
 
-pub data Bounds {
-  output_ranges: List<Range>,
+pub type Bounds {
+  pub readonly scheme: Scheme,
+
+  // The range of each band before each step, and then after the last.
+  pub readonly stage_ranges: List<List<Range>>,
+  pub readonly output_ranges: List<Range>,
 
   // For each output, the most that it can differ from the matrix product.
-  errors: List<Fraction>,
-  step_widths: List<Width>,
+  pub readonly errors: List<Fraction>,
+  pub readonly step_widths: List<Width>,
+  pub readonly band_width: Width,
+}
+  claim @output_ranges.size == @scheme.outputs.size
+  claim widths_hold(@scheme.steps, @scheme.outputs.size, @stage_ranges, @step_widths, @band_width)
+  claim every range in @output_ranges { range.fits_in(@band_width) }
+  claim ranges_hold(@scheme, @stage_ranges, @output_ranges)
 
-  // For each step, the range that it leaves its target in.
-  step_ranges: List<Range>,
+pub spec fn widths_hold(
+  steps: [Step],
+  bands: Int,
+  stage_ranges: [List<Range>],
+  step_widths: [Width],
   band_width: Width,
+) -> Bool {
+  step_widths.size == steps.size
+    and stage_ranges.size == steps.size + 1
+    and (every at, step in steps { step.fits_in(step_widths[at], stage_ranges[at]) })
+    and every ranges in stage_ranges {
+      ranges.size == bands and every range in ranges { range.fits_in(band_width) }
+    }
+}
+
+// Whether every permitted pixel stays in the ranges.
+pub spec fn ranges_hold(
+  scheme: Scheme,
+  stage_ranges: [List<Range>],
+  output_ranges: [Range],
+) -> Bool {
+  opaque
+
+  stage_ranges.size == scheme.steps.size + 1 and every pixel: Pixel {
+    if scheme.permits(pixel) {
+      are_within(scheme.mixed(pixel), output_ranges)
+        and every count, ranges in stage_ranges { are_within(scheme.stage(pixel, count), ranges) }
+    }
+  }
+}
+
+// Returns the range that a step leaves its target in.
+pub fn Bounds.step_range(self, at: Size) -> Range {
+  @stage_ranges[at + 1][@scheme.steps[at].target]
 }
 
 // Returns the bits that hold every band, product and sum.
@@ -41,93 +85,163 @@ pub fn Bounds.error(self) -> Fraction {
 }
 
 pub type Tracker {
+  input: Range,
+  steps: List<Step>,
+
   // A step's rounding error is counted in units of its last fraction bit, so it's a whole number.
   unknowns: List<Range>,
   bands: List<Combination>,
-  pub readonly ranges: List<Range>,
+  stage_ranges: List<List<Range>>,
   step_widths: List<Width>,
-  step_ranges: List<Range>,
   band_width: Width,
 }
+  claim widths_hold(@steps, @bands.size, @stage_ranges, @step_widths, @band_width)
+  claim @unknowns.size == @bands.size + @steps.size
+  claim follows_every_pixel(@input, @steps, @unknowns, @bands, @stage_ranges)
 
 // A band's multiple of each unknown, in fixed point. Any that are left off the end are zero.
 data Combination { multiples: List<Integer>, fraction_bits: Size }
 
 pub fn Tracker.new(size: Size, input: Range) -> Tracker {
+  claim result.input_range() == input
+
+  unknowns = List.filled(size, input)
+  bands = List.filled_by(size, band => Combination.of_unknown(band))
+  stage_ranges: List<List<Range>> = [unknowns]
+  proof start_is_followed(input, unknowns, bands, stage_ranges)
   Tracker {
-    unknowns: List.filled(size, input),
-    bands: List.filled_by(size, i => Combination {
-      multiples: List.filled_by(i + 1, j => Integer.from_int(Int(i == j))),
-      fraction_bits: 0,
-    }),
-    ranges: List.filled(size, input),
+    input,
+    steps: [],
+    unknowns,
+    bands,
+    stage_ranges,
     step_widths: [],
-    step_ranges: [],
     band_width: input.width(),
   }
 }
 
+fn Combination.of_unknown(at: Size) -> Combination {
+  claim result.is_just(at)
+
+  var multiples = List.filled(at, Integer.from_int(0))
+  multiples.push(Integer.from_int(1))
+  Combination { multiples, fraction_bits: 0 }
+}
+
+pub spec fn Tracker.input_range(self) -> Range { @input }
+
+// Returns the range that each band is in now.
+pub fn Tracker.ranges(self) -> [Range] { @stage_ranges[@steps.size] }
+
 // Follows one more step. Returns none if its sums could outgrow 64 bits, or its band an i32.
 pub fn Tracker.after(take self, step: Step) -> Tracker? {
-  var next = self
-  next.step_widths.push(try step.width(next.ranges))
-  next.bands[step.target] = next.lifted(step)
+  claim if result is some(next) { next.input_range() == @input_range() }
 
-  // The step adds a half, and then its shift drops between 0 and 2^shift - 1.
+  width = try step.width(@ranges())
+  band = lifted(@bands, @unknowns.size, step)
+  spec before = self
+  var unknowns = take @unknowns, bands = take @bands, steps = take @steps
+  var stage_ranges = take @stage_ranges, step_widths = take @step_widths
+  unknowns.push(rounding_error(step))
+
+  range = try range_of(band, unknowns)
+  var ranges = copy stage_ranges[steps.size]
+  ranges[step.target] = range
+  proof step_is_followed(before, step, band, unknowns[unknowns.size - 1], range)
+
+  bands[step.target] = band
+  steps.push(step)
+  stage_ranges.push(ranges)
+  step_widths.push(width)
+  band_width = max(@band_width, range.width())
+  Tracker { input: @input, steps, unknowns, bands, stage_ranges, step_widths, band_width }
+}
+
+// The step adds a half, and then its shift drops between 0 and 2^shift - 1.
+fn rounding_error(step: Step) -> Range {
   half = step.half()
-  next.unknowns.push(Range { low: i32(half - ((1 << step.shift) - 1)), high: i32(half) })
-
-  range = try next.range_of(next.bands[step.target])
-  next.ranges[step.target] = range
-  next.step_ranges.push(range)
-  next.band_width = max(next.band_width, range.width())
-  next
+  Range { low: i32(half - ((1 << step.shift) - 1)), high: i32(half) }
 }
 
 // Returns what a step makes of its target, with its rounding error as one more unknown.
-fn Tracker.lifted(self, step: Step) -> Combination {
-  target = @bands[step.target]
-  var bits: Size = max(target.fraction_bits, step.shift), sum = Sum.new()
+fn lifted(bands: [Combination], unknowns: Size, step: Step) -> Combination {
+  require step.weights.size == bands.size
+  claim result.is_lifted(bands, unknowns, step)
+
+  var bits: Size = max(bands[step.target].fraction_bits, step.shift)
   for band, weight in step.weights {
-    if weight != 0 { bits = max(bits, @bands[band].fraction_bits + step.shift) }
+    invariant has_enough_bits(bands, step, bits, band)
+
+    if weight != 0 { bits = max(bits, bands[band].fraction_bits + step.shift) }
   }
 
-  var multiples = List.filled_by(@unknowns.size, at => {
-    if target.multiples.get(at) is some(own) {
-      sum.add_multiple(own, 1, bits - target.fraction_bits)
+  var multiples = List<Integer>(), sum = Sum.new()
+  multiples.reserve(unknowns + 1)
+  for at in 0..unknowns {
+    invariant sum.value() == 0, multiples.size == at
+    invariant every done, multiple in multiples {
+      multiple.value() == lifted_multiple(bands, step, bits, done, bands.size)
     }
 
-    for band, weight in step.weights {
-      source = @bands[band]
-      if weight != 0 and source.multiples.get(at) is some(multiple) {
-        sum.add_multiple(multiple, weight, bits - step.shift - source.fraction_bits)
-      }
-    }
-
-    sum.take_total()
-  })
+    add_lifted_multiple(edit sum, bands, step, bits, at)
+    multiples.push(sum.take_total())
+  }
 
   multiples.push(Integer.from_int(1).shl(bits - step.shift))
   Combination { multiples, fraction_bits: bits }
 }
 
-// Compares the outputs with the matrix's rows. Returns none if negating one could outgrow an i32.
-pub fn Tracker.finish(self, rows: [WholeRow], outputs: [Output]) -> Bounds? {
-  require rows.size == outputs.size
+fn add_lifted_multiple(edit sum: Sum, bands: [Combination], step: Step, bits: Size, at: Size) {
+  require step.weights.size == bands.size
+  claim sum.value() == (old sum).value() + lifted_multiple(bands, step, bits, at, bands.size)
 
+  target = bands[step.target]
+  if target.multiples.get(at) is some(own) { sum.add_multiple(own, 1, bits - target.fraction_bits) }
+
+  for band, weight in step.weights {
+    invariant sum.value() == (old sum).value() + lifted_multiple(bands, step, bits, at, band)
+
+    source = bands[band]
+    if weight != 0 and source.multiples.get(at) is some(multiple) {
+      sum.add_multiple(multiple, weight, bits - step.shift - source.fraction_bits)
+    }
+  }
+}
+
+// Compares the outputs with the matrix's rows. Returns none unless each band has one output, or if
+// negating one could outgrow an i32.
+pub fn Tracker.finish(self, rows: [WholeRow], outputs: [Output]) -> Bounds? {
+  require rows.size == outputs.size, outputs.size == @bands.size
+  claim if result is some(bounds) { bounds.scheme.input == @input_range() }
+
+  scheme = try Scheme.new(@input, @steps, outputs)
   var output_ranges = List<Range>(), errors = List<Fraction>(), band_width = @band_width
   for index, output in outputs {
-    held = @ranges[output.band]
+    invariant output_ranges.size == index, band_width >= @band_width
+    invariant every done, range in output_ranges {
+      range.fits_in(band_width)
+        and is_signed_range(range, @stage_ranges[@steps.size][outputs[done].band], outputs[done])
+    }
+
+    held = @ranges()[output.band]
     range = if output.is_negated { try held.negated() } else { held }
     output_ranges.push(range)
     band_width = max(band_width, range.width())
-    errors.push(@error_of(@bands[output.band], rows[index], output.is_negated))
+    errors.push(error_of(@bands[output.band], @unknowns, rows[index], output.is_negated))
   }
 
-  Bounds { output_ranges, errors, step_widths: @step_widths, step_ranges: @step_ranges, band_width }
+  proof outputs_are_in_range(self, scheme, output_ranges)
+  Bounds {
+    scheme,
+    stage_ranges: @stage_ranges,
+    output_ranges,
+    errors,
+    step_widths: @step_widths,
+    band_width,
+  }
 }
 
-fn Tracker.error_of(self, band: Combination, row: WholeRow, is_negated: Bool) -> Fraction {
+fn error_of(band: Combination, unknowns: [Range], row: WholeRow, is_negated: Bool) -> Fraction {
   // These put the band's multiples and the row's entries over one denominator.
   band_factor = row.scale.denominator.mul_int(if is_negated { -1 } else { 1 })
   row_factor = row.scale.numerator.shl(band.fraction_bits)
@@ -139,16 +253,23 @@ fn Tracker.error_of(self, band: Combination, row: WholeRow, is_negated: Bool) ->
     sum.take_total()
   })
 
-  (below, above) = @reach_of(misses)
+  (below, above) = reach_of(misses, unknowns)
   Fraction.whole(if below.compare(above) < 0 { above } else { below })
     .over_whole(row.scale.denominator.shl(band.fraction_bits))
 }
 
 // Returns minus the least that the multiples can add up to, and the most.
-fn Tracker.reach_of(self, multiples: [Integer]) -> (Integer, Integer) {
+fn reach_of(multiples: [Integer], unknowns: [Range]) -> (Integer, Integer) {
+  require multiples.size <= unknowns.size
+  claim result.0.value() == -least_total(multiples, unknowns, multiples.size)
+  claim result.1.value() == most_total(multiples, unknowns, multiples.size)
+
   var least = Sum.new(), most = Sum.new()
   for at, multiple in multiples {
-    unknown = @unknowns[at]
+    invariant least.value() == least_total(multiples, unknowns, at)
+    invariant most.value() == most_total(multiples, unknowns, at)
+
+    unknown = unknowns[at]
     least.add_multiple(multiple, if multiple.negative { unknown.high } else { unknown.low })
     most.add_multiple(multiple, if multiple.negative { unknown.low } else { unknown.high })
   }
@@ -157,8 +278,11 @@ fn Tracker.reach_of(self, multiples: [Integer]) -> (Integer, Integer) {
 }
 
 // A band only holds integers, so its interval can be rounded inward.
-fn Tracker.range_of(self, band: Combination) -> Range? {
-  (below, above) = @reach_of(band.multiples)
+fn range_of(band: Combination, unknowns: [Range]) -> Range? {
+  require band.multiples.size <= unknowns.size
+  claim if result is some(range) { band.stays_in(range, unknowns) }
+
+  (below, above) = reach_of(band.multiples, unknowns)
   low = try below.shr(band.fraction_bits).neg().to_int()
   Range.between(low, try above.shr(band.fraction_bits).to_int())
 }

@@ -15,24 +15,25 @@ import ./whole { WholeRow }
 // drift by exactly 1/64, where floats and fractions would disagree, so the limit is just above it.
 pub fn drift_limit<N: Scalar>() -> N { N.ratio(15_626, 1_000_003) }
 
+pub data Draft { factors: Factors<Fraction>, bounds: Bounds }
+
 // Each step is the shear at the same position, rounded.
-pub data Draft { factors: Factors<Fraction>, steps: List<Step>, bounds: Bounds }
+pub fn Draft.steps(self) -> [Step] { @bounds.scheme.steps }
 
 // Returns none if the order can't be used, or needs more than `max_width` bits.
 pub fn draft(rows: [WholeRow], order: [Pivot], input: Range, max_width: Width) -> Draft? {
   claim if result is some(found) { found.bounds.width() <= max_width }
 
   factors = try exact_factors(rows, order)
-  var tracker = Tracker.new(rows.size, input), steps = List<Step>()
+  var tracker = Tracker.new(rows.size, input)
   for shear in factors.shears {
-    step = try best_step(shear, tracker.ranges, max_width)
+    step = try best_step(shear, tracker.ranges(), max_width)
     tracker = try tracker.after(step)
-    steps.push(step)
   }
 
   bounds = try tracker.finish(rows, factors.outputs)
   if bounds.width() > max_width { return none }
-  Draft { factors, steps, bounds }
+  Draft { factors, bounds }
 }
 
 pub fn Draft.multiplies_out_to(self, matrix: Matrix) -> Bool {

@@ -2,6 +2,7 @@ import random
 import ./matrix { Matrix }
 import ./plain_draft
 import ./samples { Kind, any_order, any_range, any_width, matrix_of }
+import ./scheme { Scheme }
 
 const diagonal = [Pivot { row: 0, column: 0 }, Pivot { row: 1, column: 1 }]
 
@@ -12,7 +13,7 @@ fn rotation_within(max_width: Width) -> Draft? {
 // Band 1 reaches 383, so with 13 bits the middle step could drift by 0.4 / 8192 * 383, or 1/53.
 test "a step takes only the fraction bits that it needs" {
   found = rotation_within(64) else panic("it fits")
-  expect found.steps == [
+  expect found.steps() == [
     Step { target: 1, weights: [1, 0], shift: 1 },
     Step { target: 0, weights: [0, -13107], shift: 14 },
     Step { target: 1, weights: [1, 0], shift: 1 },
@@ -36,7 +37,7 @@ test "floats predict the exact draft" {
   exact = rotation_within(64) else panic("it fits")
   estimate = plain_draft.draft<F64>([[0.6, -0.8], [0.8, 0.6]], diagonal, Range.unsigned(8), 64)
     else panic("it fits")
-  expect estimate.steps == exact.steps
+  expect estimate.steps == exact.steps()
   expect estimate.bounds.error().is_near(exact.bounds.error().to_float(), 1e-9)
 }
 
@@ -47,16 +48,16 @@ fn expect_plain_draft(matrix: Matrix, order: [Pivot], input: Range, max_width: W
     return
   }
 
-  expect found == Draft {
-    factors: plain.factors,
-    steps: plain.steps,
-    bounds: Bounds {
-      output_ranges: plain.bounds.output_ranges,
-      errors: plain.bounds.errors,
-      step_widths: plain.bounds.step_widths,
-      step_ranges: plain.bounds.step_ranges,
-      band_width: plain.bounds.band_width,
-    },
+  exact = found else panic("the plain draft fits")
+  bounds = exact.bounds
+  expect exact.factors == plain.factors
+  expect bounds.scheme == Scheme { input, steps: plain.steps, outputs: plain.factors.outputs }
+  expect plain.bounds == plain_draft.Bounds {
+    output_ranges: bounds.output_ranges,
+    errors: bounds.errors,
+    step_widths: bounds.step_widths,
+    step_ranges: List.filled_by(plain.steps.size, at => bounds.step_range(at)),
+    band_width: bounds.band_width,
   }
 }
 

@@ -2,22 +2,19 @@
 import parallel
 import ./block { Direction, block_pixels }
 import ./bounds { Bounds }
-import ./factor { Output }
 import ./layout { Layout, run_interleaved, run_planar }
 import ./planes { most_planes, run_planes_in_parts }
 import ./program { Program }
-import ./range { Range }
-import ./step { Step }
 
 pub type Kernel { bands: Size, forward: Program, inverse: Program }
 
 pub Kernel is Equal
 
-pub fn Kernel.new(input: Range, steps: [Step], bounds: Bounds, outputs: [Output]) -> Kernel {
+pub fn Kernel.new(bounds: Bounds) -> Kernel {
   Kernel {
-    bands: outputs.size,
-    forward: Program.new(input, steps, bounds, outputs, :forward),
-    inverse: Program.new(input, steps, bounds, outputs, :inverse),
+    bands: bounds.scheme.bands(),
+    forward: Program.new(bounds, :forward),
+    inverse: Program.new(bounds, :inverse),
   }
 }
 

@@ -1,5 +1,8 @@
 import random
 import ./cases { Case, any_case, laid_out }
+import ./factor { Output }
+import ./range { Range }
+import ./step { Step }
 
 const rotation_steps = [
   Step { target: 1, weights: [1, 0], shift: 1 },
@@ -7,9 +10,7 @@ const rotation_steps = [
   Step { target: 1, weights: [1, 0], shift: 1 },
 ]
 
-fn kernel_of(case: Case) -> Kernel {
-  Kernel.new(case.input, case.steps, case.bounds, case.outputs)
-}
+fn kernel_of(case: Case) -> Kernel { Kernel.new(case.bounds) }
 
 type PartPixels = Int where 1 <= it <= 700
 type Position = Int where 0 <= it < 2000

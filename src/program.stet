@@ -2,7 +2,6 @@
 import ./block { Count, Direction, Lift, Row, Upcoming, block_pixels, first_outside, negate }
 import ./bounds { Bounds }
 import ./chain { Chain }
-import ./factor { Output }
 import ./floats { FloatRow, FloatSteps, blank_row }
 import ./limbs { chain_of, chain_order }
 import ./range { Range }
@@ -23,18 +22,13 @@ pub data Program {
 
 pub type Arithmetic = in_limbs(Chain) | in_floats(FloatSteps) | in_integers(List<Lift>)
 
-pub fn Program.new(
-  input: Range,
-  steps: [Step],
-  bounds: Bounds,
-  outputs: [Output],
-  direction: Direction,
-) -> Program {
-  require steps.size == bounds.step_widths.size
-
+pub fn Program.new(bounds: Bounds, direction: Direction) -> Program {
+  (input, steps, outputs) =
+    (bounds.scheme.input, bounds.scheme.steps[..], bounds.scheme.outputs[..])
+  step_ranges = List.filled_by(steps.size, at => bounds.step_range(at))
   var input_slots = List<Size>.filled_by(outputs.size, band => band), negated_slots = List<Size>()
   arithmetic: Arithmetic = if chain_order(steps, outputs.size, direction) is some(order)
-      and chain_of(input, steps, bounds.step_ranges, outputs, order, direction) is some(chain) {
+      and chain_of(input, steps, step_ranges, outputs, order, direction) is some(chain) {
     for row, band in order { input_slots[band] = row }
     :in_limbs(chain)
   } else {

@@ -4,9 +4,7 @@ import ./chain { Form }
 import ./samples { any_range, dense_matrix }
 import ./search { best_drafts }
 
-fn program_of(case: Case, direction: Direction) -> Program {
-  Program.new(case.input, case.steps, case.bounds, case.outputs, direction)
-}
+fn program_of(case: Case, direction: Direction) -> Program { Program.new(case.bounds, direction) }
 
 // Returns none if a pixel is refused.
 fn transformed(program: Program, pixels: [List<Int>]) -> List<List<Int>>? {
@@ -85,7 +83,7 @@ test "longer samples go in floats, and the longest in integers" {
 fn planned_case(bands: Size, input: Range, seed: u64) -> Case? {
   drafts = best_drafts(dense_matrix(bands, 2, seed), input, 64, 100)
   found = try drafts.last()
-  Case { input, steps: found.steps, outputs: found.factors.outputs, bounds: found.bounds }
+  Case { input, steps: found.steps(), outputs: found.factors.outputs, bounds: found.bounds }
 }
 
 test "a long chain carries, and takes weights that are too long for two parts" {

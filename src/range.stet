@@ -57,3 +57,10 @@ pub fn width_of(low: Int, high: Int) -> Width {
 pub spec fn fits(value: Int, width: Width) -> Bool {
   -(1 << (width - 1)) <= value < 1 << (width - 1)
 }
+
+pub spec fn Range.fits_in(self, width: Width) -> Bool { fits(@low, width) and fits(@high, width) }
+
+pub spec fn are_within(bands: [Int], ranges: [Range]) -> Bool {
+  bands.size == ranges.size
+    and every band, range in ranges { range.low <= bands[band] <= range.high }
+}

@@ -140,7 +140,7 @@ pub fn SavedPlan.checked(take self) -> (Matrix, Draft)? {
   )
 
   if not is_product { return none }
-  (matrix, Draft { factors, steps: @steps, bounds: try bounds })
+  (matrix, Draft { factors, bounds: try bounds })
 }
 
 // Returns none unless each step is its shear, rounded, and they fit.

@@ -6,7 +6,7 @@ fn saved_text(kind: Kind, bands: Size, seed: u64) -> Text? {
   drafts = best_drafts(matrix, Range.unsigned(8), 64, 20)
   found = try drafts.first()
   coefficients = found.factors.shears.map(shear => shear.coefficients)
-  encode(matrix, Range.unsigned(8), found.steps, coefficients, found.factors.outputs)
+  encode(matrix, Range.unsigned(8), found.steps(), coefficients, found.factors.outputs)
 }
 
 test "a plan is written and read just as the plain coder would" (

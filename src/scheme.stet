@@ -9,6 +9,10 @@ pub data Scheme { input: Range, steps: List<Step>, outputs: List<Output> }
   where is_well_formed(steps, outputs)
 
 pub fn Scheme.new(input: Range, steps: [Step], outputs: [Output]) -> Scheme? {
+  claim if result is some(made) {
+    made.input == input and made.steps == steps and made.outputs == outputs
+  }
+
   if is_well_formed(steps, outputs) { Scheme { input, steps, outputs } } else { none }
 }
 

@@ -17,7 +17,7 @@ test "every permutation is listed once" {
 
 test "the search finds the color transform of JPEG 2000" {
   drafts = best_drafts(Matrix.parse(samples.color), Range.unsigned(8), 64, plenty)
-  expect scores(drafts) == [(11, 0.5)] and drafts[0].steps.size == 3
+  expect scores(drafts) == [(11, 0.5)] and drafts[0].steps().size == 3
 }
 
 type FewBands = Int where 2 <= it <= 3

@@ -18,11 +18,7 @@ pub fn Step.half(self) -> Int { (1 << @shift) / 2 }
 // that's more than 64.
 pub fn Step.width(self, ranges: [Range]) -> Width? {
   require ranges.size == @weights.size
-  claim if result is some(width) {
-    fits(@least_sum(ranges, ranges.size), width)
-      and fits(@most_sum(ranges, ranges.size), width)
-      and every weight in @weights { fits(weight, width) }
-  }
+  claim if result is some(width) { @fits_in(width, ranges) }
 
   var least = 0, most = @half(), lightest = 0, heaviest = 0
   for band, weight in @weights {
@@ -69,6 +65,14 @@ pub spec fn Step.undone(self, bands: [Int]) -> [Int] {
   bands.with_item_at(@target, bands[@target] - @lift(bands))
 }
 
+pub spec fn all_done(steps: [Step], bands: [Int]) -> [Int] {
+  require every step in steps { step.weights.size == bands.size }
+  claim result.size == bands.size
+
+  step = steps.last() else return bands
+  step.done(all_done(steps[..steps.size - 1], bands))
+}
+
 pub proof fn step_is_undone(step: Step, bands: [Int]) {
   require step.weights.size == bands.size
   claim step.lift(step.done(bands)) == step.lift(bands)
@@ -84,6 +88,14 @@ pub proof fn target_is_ignored(step: Step, a: [Int], b: [Int], count: Int) {
   claim step.sum(a, count) == step.sum(b, count)
 
   if count > 0 { target_is_ignored(step, a, b, count - 1) }
+}
+
+// Whether the width holds each weight, and any sum of products, while the bands are in the ranges.
+pub spec fn Step.fits_in(self, width: Width, ranges: [Range]) -> Bool {
+  ranges.size == @weights.size
+    and fits(@least_sum(ranges, ranges.size), width)
+    and fits(@most_sum(ranges, ranges.size), width)
+    and every weight in @weights { fits(weight, width) }
 }
 
 // The sum of the first `count` products if each is as negative as it can be, leaving out any that
