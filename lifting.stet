@@ -2,6 +2,7 @@
 
 pub module
 
+import ./src/bounds { Bounds }
 import ./src/draft { Draft }
 import ./src/factor
 import ./src/fraction
@@ -67,9 +68,17 @@ pub type Plan {
 
   // The bits, with a sign, that hold every band at every step.
   pub readonly band_width: Width,
+  bounds: Bounds,
   kernel: Kernel,
 }
   claim is_unit(@matrix.determinant())
+  claim @bounds.are_for(@input_range, @matrix)
+  claim @steps == @bounds.scheme.steps and @outputs == @bounds.scheme.outputs
+  claim @output_ranges == @bounds.output_ranges and @band_width == @bounds.band_width
+  claim @width == @bounds.width() and identical(@error_bound, rounded_up(@bounds.error()))
+
+// The bounds that a plan's promises come from. proved.stet spells those promises out.
+internal spec fn Plan.proved_bounds(self) -> Bounds { @bounds }
 
 pub Plan is Equal
 
@@ -110,7 +119,9 @@ pub fn Plan.new(
 fn drafts_for(matrix: Matrix, input_range: Range, options: Options) -> List<Draft> fails Refusal {
   claim (fails :unsuitable_determinant(_)) == not is_unit(matrix.determinant())
   claim if succeeds {
-    result.size > 0 and every found in result { found.bounds.width() <= options.max_width }
+    result.size > 0 and every found in result {
+      found.bounds.width() <= options.max_width and found.bounds.are_for(input_range, matrix)
+    }
   }
 
   determinant = matrix.determinant()
@@ -123,6 +134,7 @@ fn drafts_for(matrix: Matrix, input_range: Range, options: Options) -> List<Draf
 
 fn checked_plan(matrix: Matrix, input_range: Range, take found: Draft) -> Plan {
   proved require is_unit(matrix.determinant())
+  proved require found.bounds.are_for(input_range, matrix)
 
   if not found.multiplies_out_to(matrix) { panic("the factors multiply out to the matrix") }
   plan_of(matrix, input_range, found)
@@ -140,6 +152,7 @@ fn is_unit(x: Fraction) -> Bool {
 
 fn plan_of(matrix: Matrix, input_range: Range, take found: Draft) -> Plan {
   proved require is_unit(matrix.determinant())
+  proved require found.bounds.are_for(input_range, matrix)
 
   var coefficients = List<List<Fraction>>()
   for shear in take found.factors.shears { coefficients.push(shear.coefficients) }
@@ -153,6 +166,7 @@ fn plan_of(matrix: Matrix, input_range: Range, take found: Draft) -> Plan {
     error_bound: rounded_up(found.bounds.error()),
     width: found.bounds.width(),
     band_width: found.bounds.band_width,
+    bounds: found.bounds,
     kernel: Kernel.new(found.bounds),
   }
 }

@@ -39,6 +39,19 @@ test "the goal chooses between the narrowest plan and the most accurate" {
 expect rounded_up(Fraction.new(1, 3)) > 1.0 / 3.0
 expect rounded_up(Fraction.new(1, 2)) == 0.5
 
+// The proof of the error bound stops at the fraction.
+test "an error bound is the least float that isn't under its fraction" (
+  above: u32,
+  below: u32,
+  scale: i8,
+) {
+  power = Fraction.of_float(F64(2).powi(scale)) else panic("it's finite")
+  error = Fraction.new(above, Int(below) + 1).mul(power)
+  bound = rounded_up(error)
+  expect Fraction.of_float(bound) is some(exact) and not exact.is_below(error)
+  expect Fraction.of_float(bound.nextafter(-1.0)) is some(lower) and lower.is_below(error)
+}
+
 // Checks all that a plan promises about one pixel, and returns the transformed pixel.
 fn expect_promises(plan: Plan, pixel: [Int]) -> List<Int> {
   there = model.forward(plan.steps, plan.outputs, pixel)

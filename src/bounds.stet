@@ -9,11 +9,12 @@ part proofs/bounds
 import big { Integer, power }
 import ./factor { Output }
 import ./fraction { Fraction }
+import ./matrix { Matrix }
 import ./range { Range, Width, are_within }
 import ./scheme { Pixel, Scheme, signed }
 import ./step { Step, all_done }
 import ./sum { Sum }
-import ./whole { WholeRow }
+import ./whole { WholeRow, multiple_at, total }
 
 pub type Bounds {
   pub readonly scheme: Scheme,
@@ -22,8 +23,9 @@ pub type Bounds {
   pub readonly stage_ranges: List<List<Range>>,
   pub readonly output_ranges: List<Range>,
 
-  // For each output, the most that it can differ from the matrix product.
+  // For each output, the most that it can differ from its row of the matrix times the pixel.
   pub readonly errors: List<Fraction>,
+  pub readonly rows: List<WholeRow>,
   pub readonly step_widths: List<Width>,
   pub readonly band_width: Width,
 }
@@ -31,6 +33,8 @@ pub type Bounds {
   claim widths_hold(@scheme.steps, @scheme.outputs.size, @stage_ranges, @step_widths, @band_width)
   claim every range in @output_ranges { range.fits_in(@band_width) }
   claim ranges_hold(@scheme, @stage_ranges, @output_ranges)
+  claim @errors.size == @scheme.outputs.size, @rows.size == @errors.size
+  claim errors_hold(@scheme, @rows, @errors)
 
 pub spec fn widths_hold(
   steps: [Step],
@@ -63,6 +67,34 @@ pub spec fn ranges_hold(
   }
 }
 
+// Whether these are bounds for that input range, whose errors are distances from that matrix.
+pub spec fn Bounds.are_for(self, input: Range, matrix: Matrix) -> Bool {
+  @scheme.input == input
+    and @rows.size == matrix.rows.size
+    and every at, row in @rows { row.stands_for(matrix.rows[at]) }
+}
+
+pub proof fn pixel_is_in_range(bounds: Bounds, pixel: Pixel, count: Int) {
+  require bounds.scheme.permits(pixel), 0 <= count <= bounds.scheme.steps.size
+  claim are_within(bounds.scheme.stage(pixel, count), bounds.stage_ranges[count])
+  claim are_within(bounds.scheme.mixed(pixel), bounds.output_ranges)
+
+  unfold ranges_hold(bounds.scheme, bounds.stage_ranges, bounds.output_ranges)
+}
+
+// Whether each output of every permitted pixel is within its error of the row times the pixel.
+pub spec fn errors_hold(scheme: Scheme, rows: [WholeRow], errors: [Fraction]) -> Bool {
+  opaque
+
+  rows.size == scheme.outputs.size and errors.size == rows.size and every pixel: Pixel {
+    if scheme.permits(pixel) {
+      every at, row in rows {
+        row.is_near(scheme.mixed(pixel)[at], pixel.bands, errors[at])
+      }
+    }
+  }
+}
+
 // Returns the range that a step leaves its target in.
 pub fn Bounds.step_range(self, at: Size) -> Range {
   @stage_ranges[at + 1][@scheme.steps[at].target]
@@ -76,9 +108,19 @@ pub fn Bounds.width(self) -> Width {
 }
 
 pub fn Bounds.error(self) -> Fraction {
+  claim every error in @errors { error.is_at_most(result) }
+
   var worst = Fraction.new(0)
-  for error in @errors {
-    if worst.is_below(error) { worst = error }
+  for at, error in @errors {
+    invariant every earlier in @errors[..at] { earlier.is_at_most(worst) }
+
+    if worst.is_below(error) {
+      prove every earlier in @errors[..at] { earlier.is_at_most(error) } by {
+        fraction.order_is_transitive(earlier, worst, error)
+      }
+
+      worst = error
+    }
   }
 
   worst
@@ -212,15 +254,22 @@ fn add_lifted_multiple(edit sum: Sum, bands: [Combination], step: Step, bits: Si
 // negating one could outgrow an i32.
 pub fn Tracker.finish(self, rows: [WholeRow], outputs: [Output]) -> Bounds? {
   require rows.size == outputs.size, outputs.size == @bands.size
-  claim if result is some(bounds) { bounds.scheme.input == @input_range() }
+  require rows.all(row => row.entries.size == rows.size)
+  claim if result is some(bounds) {
+    bounds.scheme.input == @input_range() and bounds.rows == rows
+  }
 
   scheme = try Scheme.new(@input, @steps, outputs)
   var output_ranges = List<Range>(), errors = List<Fraction>(), band_width = @band_width
   for index, output in outputs {
-    invariant output_ranges.size == index, band_width >= @band_width
+    invariant output_ranges.size == index, errors.size == index, band_width >= @band_width
     invariant every done, range in output_ranges {
       range.fits_in(band_width)
         and is_signed_range(range, @stage_ranges[@steps.size][outputs[done].band], outputs[done])
+    }
+
+    invariant every done, error in errors {
+      @bands[outputs[done].band].stays_near(rows[done], outputs[done].is_negated, @unknowns, error)
     }
 
     held = @ranges()[output.band]
@@ -231,31 +280,40 @@ pub fn Tracker.finish(self, rows: [WholeRow], outputs: [Output]) -> Bounds? {
   }
 
   proof outputs_are_in_range(self, scheme, output_ranges)
+  proof outputs_are_near(self, scheme, rows, errors)
   Bounds {
     scheme,
     stage_ranges: @stage_ranges,
     output_ranges,
     errors,
+    rows,
     step_widths: @step_widths,
     band_width,
   }
 }
 
 fn error_of(band: Combination, unknowns: [Range], row: WholeRow, is_negated: Bool) -> Fraction {
+  claim band.stays_near(row, is_negated, unknowns, result)
+
   // These put the band's multiples and the row's entries over one denominator.
   band_factor = row.scale.denominator.mul_int(if is_negated { -1 } else { 1 })
   row_factor = row.scale.numerator.shl(band.fraction_bits)
 
-  var sum = Sum.new()
-  misses = List.filled_by(max(band.multiples.size, row.entries.size), at => {
+  var misses = List<Integer>(), sum = Sum.new()
+  misses.reserve(unknowns.size)
+  for at in 0..max(band.multiples.size, row.entries.size) {
+    invariant sum.value() == 0, misses.size == at, are_misses(misses, band, row, is_negated)
+
     if band.multiples.get(at) is some(multiple) { sum.add_product(multiple, band_factor) }
     if row.entries.get(at) is some(entry) { sum.subtract_product(entry, row_factor) }
-    sum.take_total()
-  })
+    misses.push(sum.take_total())
+  }
 
   (below, above) = reach_of(misses, unknowns)
-  Fraction.whole(if below.compare(above) < 0 { above } else { below })
-    .over_whole(row.scale.denominator.shl(band.fraction_bits))
+  reach = if below.compare(above) < 0 { above } else { below }
+  error = Fraction.whole(reach).over_whole(row.scale.denominator.shl(band.fraction_bits))
+  proof misses_bound_the_error(misses, band, row, is_negated, unknowns, reach.value(), error)
+  error
 }
 
 // Returns minus the least that the multiples can add up to, and the most.

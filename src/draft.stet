@@ -22,11 +22,17 @@ pub fn Draft.steps(self) -> [Step] { @bounds.scheme.steps }
 
 // Returns none if the order can't be used, or needs more than `max_width` bits.
 pub fn draft(rows: [WholeRow], order: [Pivot], input: Range, max_width: Width) -> Draft? {
-  claim if result is some(found) { found.bounds.width() <= max_width }
+  claim if result is some(found) {
+    found.bounds.width() <= max_width
+      and found.bounds.scheme.input == input
+      and found.bounds.rows == rows
+  }
 
   factors = try exact_factors(rows, order)
   var tracker = Tracker.new(rows.size, input)
   for shear in factors.shears {
+    invariant tracker.input_range() == input
+
     step = try best_step(shear, tracker.ranges(), max_width)
     tracker = try tracker.after(step)
   }

@@ -13,6 +13,15 @@ pub spec fn Fraction.is_ratio(self, above: Int, below: Int) -> Bool {
   @numerator.value() * below == above * @denominator.value()
 }
 
+pub spec fn Fraction.is_at_most(self, other: Fraction) -> Bool {
+  @numerator.value() * other.denominator.value() <= other.numerator.value() * @denominator.value()
+}
+
+pub proof fn order_is_transitive(a: Fraction, b: Fraction, c: Fraction) {
+  require a.is_at_most(b), b.is_at_most(c)
+  claim a.is_at_most(c)
+}
+
 pub fn Fraction.new(numerator: Int, denominator: Int = 1) -> Fraction {
   require denominator != 0
   claim result.is_ratio(numerator, denominator)
@@ -70,9 +79,7 @@ pub Fraction is Shown, FromText {
 pub fn Fraction.is_zero(self) -> Bool { @numerator.is_zero() }
 
 pub fn Fraction.is_below(self, other: Fraction) -> Bool {
-  claim result
-    == (@numerator.value() * other.denominator.value()
-      < other.numerator.value() * @denominator.value())
+  claim result == not other.is_at_most(self)
 
   @numerator.mul(other.denominator).compare(other.numerator.mul(@denominator)) < 0
 }

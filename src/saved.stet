@@ -116,6 +116,8 @@ fn range_checksum_of(range: Range) -> u32 {
 // Returns none unless the checksums match, and the coefficients multiply out to the matrix and
 // round to the weights.
 pub fn SavedPlan.checked(take self) -> (Matrix, Draft)? {
+  claim if result is some((matrix, found)) { found.bounds.are_for(@input_range, matrix) }
+
   if @checksum != checksum_of(@steps) { return none }
   if @range_checksum is some(saved) and saved != range_checksum_of(@input_range) { return none }
   matrix = Matrix.new(@matrix) catch _ { return none }
@@ -150,8 +152,12 @@ fn checked_bounds(
   rows: [WholeRow],
   input: Range,
 ) -> Bounds? {
+  claim if result is some(bounds) { bounds.scheme.input == input and bounds.rows == rows }
+
   var tracker = Tracker.new(rows.size, input)
   for at, step in steps {
+    invariant tracker.input_range() == input
+
     if rounded(factors.shears[at], step.shift) != step { return none }
     tracker = try tracker.after(step)
   }

@@ -15,7 +15,9 @@ pub fn best_drafts(
   max_width: Width,
   max_orders: Size,
 ) -> List<Draft> {
-  claim every found in result { found.bounds.width() <= max_width }
+  claim every found in result {
+    found.bounds.width() <= max_width and found.bounds.are_for(input, matrix)
+  }
 
   rows = matrix.rows.map(row => row.map(entry => entry.to_float()))
   proposed = unbeaten(

@@ -1,5 +1,5 @@
 // A lifting step: a shear whose coefficients have been rounded to fixed point.
-import ./range { Range, Width, fits, width_of }
+import ./range { Range, Width, are_within, fits, width_of }
 
 // The kernel shifts 32-bit lanes by this, so it can't be more.
 pub const max_shift = 31
@@ -98,6 +98,18 @@ pub spec fn Step.fits_in(self, width: Width, ranges: [Range]) -> Bool {
     and every weight in @weights { fits(weight, width) }
 }
 
+// Whether the width holds this band's weight and product, the running sum before and after it, and
+// the amount that the step adds.
+pub spec fn Step.is_held_by(self, width: Width, bands: [Int], band: Int) -> Bool {
+  require bands.size == @weights.size, 0 <= band < bands.size
+
+  fits(@weights[band], width)
+    and fits(@weights[band] * bands[band], width)
+    and fits(@sum(bands, band), width)
+    and fits(@sum(bands, band + 1), width)
+    and fits(@lift(bands), width)
+}
+
 // The sum of the first `count` products if each is as negative as it can be, leaving out any that
 // can't be negative.
 pub spec fn Step.least_sum(self, ranges: [Range], count: Int) -> Int {
@@ -116,4 +128,35 @@ pub spec fn Step.most_sum(self, ranges: [Range], count: Int) -> Int {
   if count == 0 { return @half() }
   (weight, range) = (@weights[count - 1], ranges[count - 1])
   @most_sum(ranges, count - 1) + max(max(weight * range.low, weight * range.high), 0)
+}
+
+pub proof fn width_is_enough(step: Step, width: Width, ranges: [Range], bands: [Int], band: Int) {
+  require step.fits_in(width, ranges), are_within(bands, ranges), 0 <= band < bands.size
+  claim step.is_held_by(width, bands, band)
+
+  sum_is_bounded(step, ranges, bands, band)
+  bounds_only_widen(step, ranges, band + 1)
+  product_is_bounded(step.weights[band], ranges[band], bands[band])
+}
+
+proof fn product_is_bounded(weight: i32, range: Range, sample: Int) {
+  require range.low <= sample <= range.high
+  claim min(weight * range.low, weight * range.high) <= weight * sample
+  claim weight * sample <= max(weight * range.low, weight * range.high)
+}
+
+proof fn sum_is_bounded(step: Step, ranges: [Range], bands: [Int], count: Int) {
+  require ranges.size == step.weights.size, are_within(bands, ranges), 0 <= count <= bands.size
+  claim step.least_sum(ranges, count) <= step.sum(bands, count) <= step.most_sum(ranges, count)
+
+  if count > 0 { sum_is_bounded(step, ranges, bands, count - 1) }
+}
+
+proof fn bounds_only_widen(step: Step, ranges: [Range], count: Int) {
+  require ranges.size == step.weights.size, 0 <= count <= ranges.size
+  claim step.least_sum(ranges, ranges.size) <= step.least_sum(ranges, count)
+  claim step.most_sum(ranges, count) <= step.most_sum(ranges, ranges.size)
+  decreases ranges.size - count
+
+  if count < ranges.size { bounds_only_widen(step, ranges, count + 1) }
 }

@@ -12,6 +12,26 @@ pub spec fn WholeRow.stands_for(self, row: [Fraction]) -> Bool {
   }
 }
 
+// Whether the value is no further than `error` from the row times the samples. Both sides have been
+// multiplied by the denominators.
+pub spec fn WholeRow.is_near(self, value: Int, samples: [Int], error: Fraction) -> Bool {
+  exact = @scale.numerator.value() * total(@entries, samples, samples.size)
+  (value * @scale.denominator.value() - exact).abs() * error.denominator.value()
+    <= error.numerator.value() * @scale.denominator.value()
+}
+
+// The sum of the first `count` values, each times its multiple.
+pub spec fn total(multiples: [Integer], values: [Int], count: Int) -> Int {
+  require 0 <= count <= values.size
+
+  if count == 0 { return 0 }
+  total(multiples, values, count - 1) + multiple_at(multiples, count - 1) * values[count - 1]
+}
+
+pub spec fn multiple_at(multiples: [Integer], at: Int) -> Int {
+  if 0 <= at < multiples.size { multiples[at].value() } else { 0 }
+}
+
 // Makes the entries as small as they can be, so a row that was divided by a long determinant has
 // the same ones as before. The scale is positive.
 pub fn WholeRow.of(row: [Fraction]) -> WholeRow {

@@ -2,18 +2,6 @@ part of bounds
 
 // What a combination stands for
 
-spec fn multiple_at(multiples: [Integer], at: Int) -> Int {
-  if 0 <= at < multiples.size { multiples[at].value() } else { 0 }
-}
-
-// The sum of the first `count` values, each times its multiple.
-spec fn total(multiples: [Integer], values: [Int], count: Int) -> Int {
-  require 0 <= count <= values.size
-
-  if count == 0 { return 0 }
-  total(multiples, values, count - 1) + multiple_at(multiples, count - 1) * values[count - 1]
-}
-
 spec fn Combination.gives(self, value: Int, values: [Int]) -> Bool {
   @multiples.size <= values.size
     and value * power(2, @fraction_bits) == total(@multiples, values, values.size)
@@ -443,4 +431,169 @@ proof fn outputs_are_in_range(tracker: Tracker, scheme: Scheme, output_ranges: [
   }
 
   unfold ranges_hold(scheme, tracker.stage_ranges, output_ranges)
+}
+
+// The errors
+
+// The misses are the band's multiples less the row's entries, over one denominator.
+spec fn are_misses(misses: [Integer], band: Combination, row: WholeRow, is_negated: Bool) -> Bool {
+  every at, miss in misses {
+    miss.value()
+      == multiple_at(band.multiples, at) * signed(row.scale.denominator.value(), is_negated)
+        - multiple_at(row.entries, at) * row.scale.numerator.value() * power(2, band.fraction_bits)
+  }
+}
+
+proof fn total_of_misses(
+  misses: [Integer],
+  band: Combination,
+  row: WholeRow,
+  is_negated: Bool,
+  values: [Int],
+  count: Int,
+) {
+  require are_misses(misses, band, row, is_negated), 0 <= count <= values.size
+  require misses.size == max(band.multiples.size, row.entries.size)
+  claim total(misses, values, count)
+    == total(band.multiples, values, count) * signed(row.scale.denominator.value(), is_negated)
+      - total(row.entries, values, count) * row.scale.numerator.value()
+        * power(2, band.fraction_bits)
+
+  if count > 0 {
+    total_of_misses(misses, band, row, is_negated, values, count - 1)
+  }
+}
+
+// Values for the unknowns, and what they make of a band.
+spec data Outcome { samples: List<Int>, values: List<Int>, held: Int }
+
+spec fn Outcome.is_possible(self, band: Combination, unknowns: [Range], row: WholeRow) -> Bool {
+  @samples.size == row.entries.size
+    and @samples.is_prefix_of(@values)
+    and are_within(@values, unknowns)
+    and band.gives(@held, @values)
+}
+
+spec fn Combination.stays_near(
+  self,
+  row: WholeRow,
+  is_negated: Bool,
+  unknowns: [Range],
+  error: Fraction,
+) -> Bool {
+  opaque
+
+  every outcome: Outcome {
+    if outcome.is_possible(self, unknowns, row) {
+      row.is_near(signed(outcome.held, is_negated), outcome.samples, error)
+    }
+  }
+}
+
+proof fn misses_bound_the_error(
+  misses: [Integer],
+  band: Combination,
+  row: WholeRow,
+  is_negated: Bool,
+  unknowns: [Range],
+  reach: Int,
+  error: Fraction,
+) {
+  require are_misses(misses, band, row, is_negated)
+  require max(band.multiples.size, row.entries.size) == misses.size <= unknowns.size
+  require -least_total(misses, unknowns, misses.size) <= reach
+  require most_total(misses, unknowns, misses.size) <= reach
+  require error.is_ratio(reach, row.scale.denominator.value() * power(2, band.fraction_bits))
+  claim band.stays_near(row, is_negated, unknowns, error)
+
+  prove every outcome: Outcome {
+    if outcome.is_possible(band, unknowns, row) {
+      row.is_near(signed(outcome.held, is_negated), outcome.samples, error)
+    }
+  } by {
+    values = outcome.values
+    total_of_misses(misses, band, row, is_negated, values, values.size)
+    total_is_bounded(misses, unknowns, values, values.size)
+    later_values_are_ignored(row.entries, outcome.samples, values, values.size)
+    unit = power(2, band.fraction_bits)
+    miss = signed(outcome.held, is_negated) * row.scale.denominator.value()
+      - row.scale.numerator.value() * total(row.entries, outcome.samples, outcome.samples.size)
+    prove total(misses, values, values.size) == miss * unit
+    scales_cancel(miss, unit, reach, row.scale.denominator.value(), error)
+  }
+
+  unfold band.stays_near(row, is_negated, unknowns, error)
+}
+
+proof fn scales_cancel(miss: Int, unit: Int, reach: Int, below: Int, error: Fraction) {
+  require unit > 0, -reach <= miss * unit <= reach, error.is_ratio(reach, below * unit)
+  claim miss.abs() * error.denominator.value() <= error.numerator.value() * below
+
+  prove miss.abs() * unit * error.denominator.value() <= reach * error.denominator.value()
+}
+
+proof fn outputs_are_near(tracker: Tracker, scheme: Scheme, rows: [WholeRow], errors: [Fraction]) {
+  require tracker.has_followed(scheme), rows.size == scheme.outputs.size, errors.size == rows.size
+  require every at, output in scheme.outputs {
+    rows[at].entries.size == rows.size
+      and tracker.bands[output.band].stays_near(
+        rows[at],
+        output.is_negated,
+        tracker.unknowns,
+        errors[at],
+      )
+  }
+
+  claim errors_hold(scheme, rows, errors)
+
+  prove every pixel: Pixel {
+    if scheme.permits(pixel) {
+      every at, row in rows {
+        row.is_near(scheme.mixed(pixel)[at], pixel.bands, errors[at])
+      }
+    }
+  } by {
+    pixel_is_followed(tracker, pixel)
+    unfold follows(
+      tracker.steps, tracker.unknowns, tracker.bands, tracker.stage_ranges, pixel.bands,
+    )
+    stage_is_all_done(scheme, pixel, scheme.steps.size)
+    prove scheme.steps[..scheme.steps.size] == tracker.steps
+    prove every at, row in rows {
+      row.is_near(scheme.mixed(pixel)[at], pixel.bands, errors[at])
+    } by {
+      output = scheme.outputs[at]
+      outcome = Outcome {
+        samples: pixel.bands,
+        values: unknowns_of(tracker.steps, pixel.bands),
+        held: all_done(tracker.steps, pixel.bands)[output.band],
+      }
+
+      outcome_is_near(
+        outcome,
+        tracker.bands[output.band],
+        row,
+        output.is_negated,
+        tracker.unknowns,
+        errors[at],
+      )
+    }
+  }
+
+  unfold errors_hold(scheme, rows, errors)
+}
+
+proof fn outcome_is_near(
+  outcome: Outcome,
+  band: Combination,
+  row: WholeRow,
+  is_negated: Bool,
+  unknowns: [Range],
+  error: Fraction,
+) {
+  require outcome.is_possible(band, unknowns, row),
+    band.stays_near(row, is_negated, unknowns, error)
+  claim row.is_near(signed(outcome.held, is_negated), outcome.samples, error)
+
+  unfold band.stays_near(row, is_negated, unknowns, error)
 }
