@@ -3,8 +3,12 @@
 // That wraps on purpose. For permitted samples, a plan's widths show that no sum wraps. For any
 // others, wrapping keeps each step reversible, which is what lets the inverse check only its final
 // result.
-import ./range { Range, Width }
-import ./step { Shift, Step }
+part proofs/block
+
+import ./course { Course, one_move }
+import ./range { Range, Width, fits }
+import ./scheme { Pixel, signed }
+import ./step { Shift, Step, target_is_ignored }
 
 pub const block_pixels = 128
 
@@ -13,6 +17,13 @@ pub type Count = Int where 0 <= it <= block_pixels
 
 // One band of a block.
 pub type Row = [i32; block_pixels]
+
+// What the rows hold for one pixel.
+pub spec fn column(rows: [Row], pixel: Int) -> [Int] {
+  require 0 <= pixel < block_pixels
+
+  rows.map(row => Int(row[pixel]))
+}
 
 pub type Direction = forward | inverse
 
@@ -42,8 +53,12 @@ pub data Lift {
 pub data Term { row: Size, weight: i32 }
 
 pub fn Lift.new(step: Step, width: Width, direction: Direction) -> Lift {
+  claim result.is_for(step, width, direction)
+
   var terms = List<Term>()
   for row, weight in step.weights {
+    invariant terms == terms_of(step, row)
+
     if weight != 0 { terms.push(Term { row, weight }) }
   }
 
@@ -57,9 +72,96 @@ pub fn Lift.new(step: Step, width: Width, direction: Direction) -> Lift {
   }
 }
 
+spec fn terms_of(step: Step, count: Int) -> [Term] {
+  require 0 <= count <= step.weights.size
+
+  if count == 0 { return [] }
+  weight = step.weights[count - 1]
+  terms_of(step, count - 1) + if weight == 0 { [] } else { [Term { row: count - 1, weight }] }
+}
+
+pub spec fn Lift.is_for(self, step: Step, width: Width, direction: Direction) -> Bool {
+  @target == step.target
+    and @terms == terms_of(step, step.weights.size)
+    and @half == step.half()
+    and @shift == step.shift
+    and @direction == direction
+    and (width <= 32 or not @is_narrow)
+}
+
+pub spec fn Lift.makes(self, course: Course, move: Size) -> Bool {
+  require move < course.moves()
+
+  at = course.step_of(move)
+  @is_for(course.bounds.scheme.steps[at], course.bounds.step_widths[at], course.direction)
+}
+
+// What the vector code does to one pixel, wrapping and all.
+
+spec fn Lift.sum(self, bands: [Int], count: Int) -> Int {
+  require 0 <= count <= @terms.size
+
+  if count == 0 { return @half }
+  term = @terms[count - 1]
+  @sum(bands, count - 1) + (bands.get(term.row) else 0) * term.weight
+}
+
+spec fn Lift.amount(self, bands: [Int]) -> i32 {
+  sum = @sum(bands, @terms.size)
+  if @is_narrow { i32.wrap(sum) >> @shift } else { i32.wrap(u64.wrap(sum) >> @shift) }
+}
+
+spec fn Lift.moved(self, bands: [Int]) -> i32 {
+  require @target < bands.size
+
+  i32.wrap(bands[@target] + signed(@amount(bands), @direction is :inverse))
+}
+
+spec fn Lift.done(self, bands: [Int]) -> [Int] {
+  if @target < bands.size { bands.with_item_at(@target, Int(@moved(bands))) } else { bands }
+}
+
+pub spec fn after_lifts(lifts: [Lift], bands: [Int], count: Int) -> [Int] {
+  require 0 <= count <= lifts.size
+  claim result.size == bands.size
+
+  if count == 0 { bands } else { lifts[count - 1].done(after_lifts(lifts, bands, count - 1)) }
+}
+
+// The lifts take a permitted pixel from one end of its course to the other, and take nothing else
+// there, however its sums wrap.
+pub proof fn lifts_are_exact(
+  lifts: [Lift],
+  course: Course,
+  pixel: Pixel,
+  bands: [Int],
+  count: Size,
+) {
+  require count <= lifts.size == course.moves(),
+    every move, lift in lifts { lift.makes(course, move) }
+  require course.bounds.scheme.permits(pixel)
+  require bands.size == course.bands(), every band in bands { fits(band, 32) }
+  claim (bands == course.held(pixel, 0))
+    == (after_lifts(lifts, bands, count) == course.held(pixel, count))
+  claim every band in after_lifts(lifts, bands, count) { fits(band, 32) }
+
+  if count > 0 {
+    lifts_are_exact(lifts, course, pixel, bands, count - 1)
+    move_is_exact(lifts[count - 1], course, count - 1, pixel, after_lifts(lifts, bands, count - 1))
+  }
+}
+
 // This works on whole vectors, so it may also change pixels past `count`.
 pub simd fn run(lifts: [Lift], edit rows: [Row], count: Count, upcoming: Upcoming) {
+  claim every pixel in 0..count {
+    column(rows, pixel) == after_lifts(lifts, column(old rows, pixel), lifts.size)
+  }
+
   for at in 0..max(lifts.size, rows.size) {
+    invariant every pixel in 0..count {
+      column(rows, pixel) == after_lifts(lifts, column(old rows, pixel), min(at, lifts.size))
+    }
+
     if at < rows.size { upcoming.fetch<block_pixels>(at, 0) }
     lift = lifts.get(at) else continue
     if lift.is_narrow {
@@ -74,10 +176,33 @@ pub simd fn run(lifts: [Lift], edit rows: [Row], count: Count, upcoming: Upcomin
 const narrow_lanes = 64
 const wide_lanes = 32
 
+// Whether the lift has been done to the pixels before `end`, and to no others.
+spec fn Lift.has_reached(self, end: Int, before: [Row], rows: [Row]) -> Bool {
+  rows.size == before.size and every at, row in rows {
+    every pixel in 0..block_pixels {
+      row[pixel]
+        == if at == @target and pixel < end {
+          @moved(column(before, pixel))
+        } else {
+          before[at][pixel]
+        }
+    }
+  }
+}
+
 inline fn lift_narrow(lift: Lift, edit rows: [Row], count: Count) {
+  proved require lift.is_narrow
+  claim every pixel in 0..count { column(rows, pixel) == lift.done(column(old rows, pixel)) }
+
   for at in 0..count by narrow_lanes {
+    invariant lift.has_reached(min(at, block_pixels), old rows, rows)
+
     var sums = [lift.half; narrow_lanes]
-    for term in lift.terms {
+    for index, term in lift.terms {
+      invariant every k in 0..narrow_lanes {
+        sums[k] == i32.wrap(lift.sum(column(old rows, at + k), index))
+      }
+
       samples = rows[term.row][at..at + narrow_lanes]
       for k in 0..narrow_lanes { sums[k] = sums[k] +% samples[k] *% term.weight }
     }
@@ -88,9 +213,18 @@ inline fn lift_narrow(lift: Lift, edit rows: [Row], count: Count) {
 }
 
 inline fn lift_wide(lift: Lift, edit rows: [Row], count: Count) {
+  proved require not lift.is_narrow
+  claim every pixel in 0..count { column(rows, pixel) == lift.done(column(old rows, pixel)) }
+
   for at in 0..count by wide_lanes {
+    invariant lift.has_reached(min(at, block_pixels), old rows, rows)
+
     var sums = [Int(lift.half); wide_lanes]
-    for term in lift.terms {
+    for index, term in lift.terms {
+      invariant every k in 0..wide_lanes {
+        sums[k] == Int.wrap(lift.sum(column(old rows, at + k), index))
+      }
+
       samples = rows[term.row][at..at + wide_lanes]
       for k in 0..wide_lanes { sums[k] = sums[k] +% Int(samples[k]) * Int(term.weight) }
     }
@@ -105,6 +239,9 @@ inline fn lift_wide(lift: Lift, edit rows: [Row], count: Count) {
 
 inline fn add_amounts<n>(edit samples: [i32], amounts: [i32; n], direction: Direction) {
   require samples.size == n
+  claim every k in 0..n {
+    samples[k] == i32.wrap((old samples)[k] + signed(amounts[k], direction is :inverse))
+  }
 
   match direction {
     :forward => for k in 0..n { samples[k] = samples[k] +% amounts[k] }
