@@ -3,7 +3,8 @@
 //
 // Such a plan changes the last row, then each of the others in order, and then the last again. With
 // its other rows reversed, so does its inverse. So one function, unrolled for the number of bands,
-// runs either. src/limbs.stet works out its numbers, and sees that nothing that matters wraps.
+// runs either. src/limbs.stet works out its numbers, and src/audit.stet checks that nothing that
+// matters wraps.
 part lane, proofs/chain
 
 import ./block { Count, Row, Upcoming, block_pixels, column, lanes }
@@ -37,6 +38,15 @@ pub data Chain {
 
   // Flipping a limb's top bit takes 32,768 from it. Those of the :short form are never flipped.
   flips: i32,
+}
+
+pub fn Chain.is_sized_for(self, bands: Size) -> Bool {
+  claim result == @has_room_for(bands)
+
+  2 <= bands <= most_bands
+    and @splits.size == bands
+    and @links.size == bands + 1
+    and @weights.size == (bands + 1) * bands
 }
 
 // A step. Each weight is cut in two at bit `cut`, and the parts are summed separately. The target

@@ -2,7 +2,7 @@
 import ./block { Direction }
 import ./bounds { Bounds, pixel_is_in_range }
 import ./range { Range, are_within, fits }
-import ./scheme { Pixel, signed }
+import ./scheme { Pixel, Scheme, signed }
 import ./step { Step, step_is_undone, target_is_ignored, width_is_enough }
 
 pub data Course { bounds: read Bounds, direction: Direction }
@@ -57,4 +57,27 @@ pub proof fn one_move(course: Course, pixel: Pixel, move: Size) {
     before,
     before.size - 1,
   )
+}
+
+// A permitted pixel, and anything that a block's rows could hold.
+pub spec data Start { pixel: Pixel, rows: List<Int> }
+
+pub spec fn Start.is_possible(self, scheme: Scheme) -> Bool {
+  scheme.permits(@pixel)
+    and @rows.size == scheme.outputs.size
+    and every row in @rows { fits(row, 32) }
+}
+
+// What a block's rows hold if row r has band order[r], and some bands are held negated.
+pub spec fn seated(bands: [Int], order: [Size], negated: [Bool]) -> [Int] {
+  require negated.size == bands.size, every band in order { band < bands.size }
+
+  order.map(band => signed(bands[band], negated[band]))
+}
+
+// Whether the list has each of its own positions once.
+pub fn is_an_order(order: [Size]) -> Bool {
+  order.all(band => band < order.size)
+    and (every band in 0..order.size { order.has(band) })
+    and every row, band in order { not order[..row].has(band) }
 }

@@ -1,4 +1,5 @@
 // Works out the numbers with which src/chain.stet runs a plan's steps exactly, if there are any.
+// Nothing here is proved, so src/audit.stet checks them before they're used.
 import ./block { Direction }
 import ./chain { Chain, Form, Link, Split, Weight, is_long, is_read, most_bands }
 import ./factor { Output }

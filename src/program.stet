@@ -1,10 +1,13 @@
 // Chooses the quickest arithmetic that runs a plan's steps exactly, in one direction.
+import ./audit
 import ./block { Count, Direction, Lift, Row, Upcoming, block_pixels, first_outside, negate }
 import ./bounds { Bounds }
 import ./chain { Chain }
+import ./course { Course }
 import ./floats { FloatRow, FloatSteps, blank_row }
 import ./limbs { chain_of, chain_order }
 import ./range { Range }
+import ./scheme { Scheme }
 import ./step { Step }
 
 pub data Program {
@@ -23,17 +26,14 @@ pub data Program {
 pub type Arithmetic = in_limbs(Chain) | in_floats(FloatSteps) | in_integers(List<Lift>)
 
 pub fn Program.new(bounds: Bounds, direction: Direction) -> Program {
-  (input, steps, outputs) =
-    (bounds.scheme.input, bounds.scheme.steps[..], bounds.scheme.outputs[..])
-  step_ranges = List.filled_by(steps.size, at => bounds.step_range(at))
+  (course, outputs) = (Course { bounds, direction }, bounds.scheme.outputs[..])
   var input_slots = List<Size>.filled_by(outputs.size, band => band), negated_slots = List<Size>()
-  arithmetic: Arithmetic = if chain_order(steps, outputs.size, direction) is some(order)
-      and chain_of(input, steps, step_ranges, outputs, order, direction) is some(chain) {
+  arithmetic: Arithmetic = if audited_chain(course) is some((chain, order)) {
     for row, band in order { input_slots[band] = row }
     :in_limbs(chain)
   } else {
     negated_slots = outputs.filter(output => output.is_negated).map(output => output.band)
-    lifts_of(steps, bounds, direction)
+    lifts_of(bounds.scheme.steps, bounds, direction)
   }
 
   output_slots = outputs.map(output => input_slots[output.band])
@@ -43,7 +43,44 @@ pub fn Program.new(bounds: Bounds, direction: Direction) -> Program {
     (output_slots, input_slots)
   }
 
-  Program { input, direction, arithmetic, load_slots, store_slots, negated_slots }
+  Program {
+    input: bounds.scheme.input,
+    direction,
+    arithmetic,
+    load_slots,
+    store_slots,
+    negated_slots,
+  }
+}
+
+// Returns a chain, and the band that each of its rows holds.
+fn audited_chain(course: Course) -> (Chain, List<Size>)? {
+  (chain, order) = try proposed_chain(course)
+  (upright, negated) = (List.filled(course.bands(), false), negated_bands(course.bounds.scheme))
+  (first, last) = if course.direction is :forward {
+    (upright[..], negated[..])
+  } else {
+    (negated[..], upright[..])
+  }
+
+  if audit.is_exact(chain, course, order, first, last) { (chain, order) } else { none }
+}
+
+fn proposed_chain(course: Course) -> (Chain, List<Size>)? {
+  scheme = course.bounds.scheme
+  order = try chain_order(scheme.steps, scheme.bands(), course.direction)
+  step_ranges = List.filled_by(course.moves(), at => course.bounds.step_range(at))
+  (
+    try chain_of(scheme.input, scheme.steps, step_ranges, scheme.outputs, order, course.direction),
+    order,
+  )
+}
+
+// Returns whether each band's output is negated.
+fn negated_bands(scheme: Scheme) -> List<Bool> {
+  var negated = List.filled(scheme.bands(), false)
+  for output in scheme.outputs { negated[output.band] = output.is_negated }
+  negated
 }
 
 // Floats don't pay for converting to them if every sum fits in 32 bits.

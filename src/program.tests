@@ -19,6 +19,12 @@ fn transformed(program: Program, pixels: [List<Int>]) -> List<List<Int>>? {
 }
 
 fn expect_plain_results(case: Case, edit rng: random.Rng) {
+  // A chain that failed its audit would only be slow, so nothing else would notice.
+  for direction in Direction.all {
+    course = Course { bounds: case.bounds, direction }
+    expect audited_chain(course) == proposed_chain(course)
+  }
+
   pixels = case.any_pixels(32, edit rng)
   plain = case.plain_forward(pixels)
   inverse = program_of(case, :inverse)
@@ -102,4 +108,33 @@ test "any long chain does what its steps do" (bands: LongBands, is_signed: Bool,
   var rng = random.new(seed)
   input = if is_signed { Range.signed(16) } else { Range.unsigned(16) }
   expect_plain_results(planned_case(bands, input, seed) else return, edit rng)
+}
+
+type Slip = upper | lower | top | carry | start | cut | sign | mask | flips
+
+// Returns whether the audit passes a plan's long chain, once one of its numbers has been changed.
+fn passes_audit(slip: Slip?) -> Bool {
+  case = planned_case(16, Range.unsigned(16), 1) else panic("it fits")
+  course = Course { bounds: case.bounds, direction: :forward }
+  (proposed, order) = proposed_chain(course) else panic("it's a chain")
+  var chain = proposed
+  match slip {
+    some(:upper) => chain.weights[1].upper += 1
+    some(:lower) => chain.weights[1].lower += 1
+    some(:top) => chain.weights[1].top += 1
+    some(:carry) => for edit weight in chain.weights { weight.carries = false }
+    some(:start) => chain.links[3].lower_start += 1
+    some(:cut) => chain.links[3].cut -= 1
+    some(:sign) => chain.links[3].is_negated = not chain.links[3].is_negated
+    some(:mask) => chain.splits[0].mask += 1
+    some(:flips) => chain.flips = 0
+    none => {}
+  }
+
+  audit.is_exact(chain, course, order, List.filled(16, false), negated_bands(case.bounds.scheme))
+}
+
+test "the audit passes a chain, but not with any slip in it" {
+  expect passes_audit(none)
+  for slip in Slip.all { expect not passes_audit(slip) }
 }
