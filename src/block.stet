@@ -25,6 +25,9 @@ pub spec fn column(rows: [Row], pixel: Int) -> [Int] {
   rows.map(row => Int(row[pixel]))
 }
 
+// The pixel whose band b is in rows[slots[b]].
+pub spec fn picked(rows: [Int], slots: [Size]) -> [Int] { slots.map(slot => rows.get(slot) else 0) }
+
 pub type Direction = forward | inverse
 
 // The samples in a vector, and in a line of the cache.
@@ -250,18 +253,81 @@ inline fn add_amounts<n>(edit samples: [i32], amounts: [i32; n], direction: Dire
 }
 
 pub simd fn negate(edit rows: [Row], slots: [Size]) {
-  for slot in slots {
-    edit row = rows[slot]
-    for at in 0..block_pixels by lanes {
-      for k in 0..lanes { row[at + k] = 0 -% row[at + k] }
+  claim every pixel in 0..block_pixels {
+    column(rows, pixel) == after_negating(column(old rows, pixel), slots, slots.size)
+  }
+
+  for done, slot in slots {
+    invariant every pixel in 0..block_pixels {
+      column(rows, pixel) == after_negating(column(old rows, pixel), slots, done)
     }
+
+    spec before = rows
+    negate_row(edit rows[slot])
+    prove every pixel in 0..block_pixels {
+      column(rows, pixel) == with_negated(column(before, pixel), slot)
+    }
+  }
+}
+
+inline fn negate_row(edit row: Row) {
+  claim every pixel in 0..block_pixels { row[pixel] == 0 -% (old row)[pixel] }
+
+  for at in 0..block_pixels by lanes {
+    invariant every pixel in 0..block_pixels {
+      row[pixel] == if pixel < at { 0 -% (old row)[pixel] } else { (old row)[pixel] }
+    }
+
+    for k in 0..lanes { row[at + k] = 0 -% row[at + k] }
+  }
+}
+
+spec fn with_negated(rows: [Int], slot: Size) -> [Int] {
+  if slot < rows.size { rows.with_item_at(slot, Int(i32.wrap(-rows[slot]))) } else { rows }
+}
+
+pub spec fn after_negating(rows: [Int], slots: [Size], count: Int) -> [Int] {
+  require 0 <= count <= slots.size
+  claim result.size == rows.size
+
+  if count == 0 {
+    rows
+  } else {
+    with_negated(after_negating(rows, slots, count - 1), slots[count - 1])
+  }
+}
+
+pub proof fn negating_changes_each_slot_once(rows: [Int], slots: [Size], count: Int) {
+  require 0 <= count <= slots.size, every at, slot in slots { not slots[..at].has(slot) }
+  claim every at, row in rows {
+    after_negating(rows, slots, count)[at]
+      == if slots[..count].has(at) { Int(i32.wrap(-row)) } else { row }
+  }
+
+  if count > 0 { negating_changes_each_slot_once(rows, slots, count - 1) }
+}
+
+pub spec fn is_inside(rows: [Row], pixel: Int, range: Range) -> Bool {
+  0 <= pixel < block_pixels and every row in rows { range.low <= row[pixel] <= range.high }
+}
+
+// Whether the first `count` pixels are as they were.
+pub spec fn are_kept(before: [Row], rows: [Row], count: Count) -> Bool {
+  rows.size == before.size and every at, row in rows {
+    every pixel in 0..count { row[pixel] == before[at][pixel] }
   }
 }
 
 // Returns the first pixel that has a sample outside the range. It may change pixels past `count`.
 pub fn first_outside(edit rows: [Row], count: Count, range: Range) -> Size? {
+  claim are_kept(old rows, rows, count)
+  claim if result is some(pixel) { pixel < count and not is_inside(rows, pixel, range) }
+  claim every pixel in 0..(result else count) { is_inside(rows, pixel, range) }
+
   if are_inside(edit rows, count, range) { return none }
   for pixel in 0..count {
+    invariant every earlier in 0..pixel { is_inside(rows, earlier, range) }
+
     if rows.any(row => not range.has(row[pixel])) { return pixel }
   }
 
@@ -270,29 +336,80 @@ pub fn first_outside(edit rows: [Row], count: Count, range: Range) -> Size? {
 
 // The pixels that aren't in use are first set to a value that passes.
 simd fn are_inside(edit rows: [Row], count: Count, range: Range) -> Bool {
+  claim are_kept(old rows, rows, count)
+  claim result == every pixel in 0..count { is_inside(rows, pixel, range) }
+
   if count < block_pixels {
     for edit row in rows { row[count..].fill(range.low) }
   }
 
+  prove every row in rows {
+    every pixel in count..block_pixels { row[pixel] == range.low }
+  }
+
   // An unsigned range only needs the samples' bits gathered, which is quicker than comparing them.
+  span = u32.wrap(range.high -% range.low)
   var highest = [u32(0); lanes]
   if range.low == 0 and (Int(range.high) + 1).is_power_of_two() {
-    for row in rows {
-      for at in 0..block_pixels by lanes {
-        for k in 0..lanes { highest[k] |= u32.wrap(row[at + k]) }
-      }
+    proof high_is_a_mask(range)
+    for done, row in rows {
+      invariant are_at_most(highest, span)
+        == every earlier in rows[..done] { is_row_inside(earlier, block_pixels, range) }
+
+      gather_bits(edit highest, row, proof_only(range))
     }
   } else {
-    for row in rows {
-      for at in 0..block_pixels by lanes {
-        for k in 0..lanes {
-          highest[k] = max(highest[k], u32.wrap(row[at + k] -% range.low))
-        }
-      }
+    for done, row in rows {
+      invariant are_at_most(highest, span)
+        == every earlier in rows[..done] { is_row_inside(earlier, block_pixels, range) }
+
+      gather_highest(edit highest, row, range)
     }
   }
 
   var is_outside = false
-  for k in 0..lanes { is_outside |= highest[k] > u32.wrap(range.high -% range.low) }
+  for k in 0..lanes { is_outside |= highest[k] > span }
   not is_outside
+}
+
+inline fn gather_bits(edit highest: [u32; lanes], row: Row, range: ProofOnly<Range>) {
+  spec span = u32.wrap(range.high)
+
+  proved require range.low == 0, span & (span + 1) == 0
+  claim are_at_most(highest, span)
+    == (are_at_most(old highest, span) and is_row_inside(row, block_pixels, range))
+
+  for at in 0..block_pixels by lanes {
+    invariant are_at_most(highest, span)
+      == (are_at_most(old highest, span) and is_row_inside(row, at, range))
+
+    spec before = highest
+    for k in 0..lanes { highest[k] |= u32.wrap(row[at + k]) }
+    prove every k in 0..lanes {
+      (highest[k] <= span) == (before[k] <= span and range.has(row[at + k]))
+    } by {
+      bits_fit_a_mask(before[k], u32.wrap(row[at + k]), span)
+    }
+
+    proof vector_is_checked(before, highest, row, at, range)
+  }
+}
+
+inline fn gather_highest(edit highest: [u32; lanes], row: Row, range: Range) {
+  spec span = u32.wrap(range.high -% range.low)
+
+  claim are_at_most(highest, span)
+    == (are_at_most(old highest, span) and is_row_inside(row, block_pixels, range))
+
+  for at in 0..block_pixels by lanes {
+    invariant are_at_most(highest, span)
+      == (are_at_most(old highest, span) and is_row_inside(row, at, range))
+
+    spec before = highest
+    for k in 0..lanes {
+      highest[k] = max(highest[k], u32.wrap(row[at + k] -% range.low))
+    }
+
+    proof vector_is_checked(before, highest, row, at, range)
+  }
 }

@@ -1,17 +1,23 @@
 // Chooses the quickest arithmetic that runs a plan's steps exactly, in one direction.
-import ./audit
-import ./block { Count, Direction, Lift, Row, Upcoming, block_pixels, first_outside, negate }
-import ./bounds { Bounds }
+part proofs/program
+
+import ./audit { follows }
+import ./block {
+  Count, Direction, Lift, Row, Upcoming, after_lifts, after_negating, are_kept, block_pixels,
+  column, first_outside, is_inside, negate, picked,
+}
+import ./bounds { Bounds, pixel_is_in_range }
 import ./chain { Chain }
-import ./course { Course }
+import ./course { Course, Start, is_an_order, seated }
 import ./floats { FloatRow, FloatSteps, blank_row }
 import ./limbs { chain_of, chain_order }
-import ./range { Range }
-import ./scheme { Scheme }
-import ./step { Step }
+import ./range { fits }
+import ./scheme {
+  Pixel, Scheme, forward_accepts_what_is_permitted, nothing_is_lost, signed, turned_is_accepted,
+}
 
 pub data Program {
-  input: Range,
+  scheme: Scheme,
   direction: Direction,
   arithmetic: Arithmetic,
 
@@ -25,38 +31,81 @@ pub data Program {
 
 pub type Arithmetic = in_limbs(Chain) | in_floats(FloatSteps) | in_integers(List<Lift>)
 
+// Whether the program takes each permitted pixel to its output, or back, and takes nothing else
+// there.
+pub spec fn Program.is_exact(self) -> Bool {
+  is_an_order(@load_slots)
+    and @load_slots.size == @scheme.bands()
+    and is_an_order(@store_slots)
+    and @store_slots.size == @scheme.bands()
+    and @joins_every_pixel()
+}
+
 pub fn Program.new(bounds: Bounds, direction: Direction) -> Program {
-  (course, outputs) = (Course { bounds, direction }, bounds.scheme.outputs[..])
-  var input_slots = List<Size>.filled_by(outputs.size, band => band), negated_slots = List<Size>()
-  arithmetic: Arithmetic = if audited_chain(course) is some((chain, order)) {
-    for row, band in order { input_slots[band] = row }
-    :in_limbs(chain)
-  } else {
-    negated_slots = outputs.filter(output => output.is_negated).map(output => output.band)
-    lifts_of(bounds.scheme.steps, bounds, direction)
+  claim result.scheme == bounds.scheme and result.direction == direction
+  claim result.arithmetic is :in_floats(_) or result.is_exact()
+
+  course = Course { bounds, direction }
+  if audited_chain(course) is some((chain, order)) {
+    program = Program.of(course, :in_limbs(chain), order, [])
+    proof chain_joins_every_pixel(program, course, order)
+    return program
   }
 
-  output_slots = outputs.map(output => input_slots[output.band])
+  order = List<Size>.filled_by(course.bands(), band => band)
+  prove is_an_order(order) by {
+    prove every band in 0..order.size { order[band] == band }
+  }
+
+  program = Program.of(course, lifts_of(course), order, negated_rows(bounds.scheme))
+  proof if program.arithmetic is :in_integers(lifts) {
+    lifts_join_every_pixel(program, course, lifts, order)
+  }
+
+  program
+}
+
+// Row r of a block holds band order[r].
+fn Program.of(
+  course: Course,
+  take arithmetic: Arithmetic,
+  order: [Size],
+  take negated_slots: List<Size>,
+) -> Program {
+  proved require is_an_order(order), order.size == course.bands()
+  claim result.is_on(course, order),
+    identical(result.arithmetic, arithmetic),
+    result.negated_slots == negated_slots
+
+  (scheme, direction) = (course.bounds.scheme, course.direction)
+  var input_slots = List<Size>.filled(order.size, 0)
+  for row, band in order {
+    invariant input_slots.size == order.size,
+      every earlier in 0..row { input_slots[order[earlier]] == earlier }
+
+    input_slots[band] = row
+  }
+
+  output_slots = scheme.outputs.map(output => input_slots[output.band])
+  proof slots_are_orders(scheme, order, input_slots, output_slots)
   (load_slots, store_slots) = if direction is :forward {
     (input_slots, output_slots)
   } else {
     (output_slots, input_slots)
   }
 
-  Program {
-    input: bounds.scheme.input,
-    direction,
-    arithmetic,
-    load_slots,
-    store_slots,
-    negated_slots,
-  }
+  Program { scheme, direction, arithmetic, load_slots, store_slots, negated_slots }
 }
 
 // Returns a chain, and the band that each of its rows holds.
 fn audited_chain(course: Course) -> (Chain, List<Size>)? {
+  claim if result is some((chain, order)) {
+    is_an_order(order) and order.size == course.bands() and is_audited(chain, course, order)
+  }
+
   (chain, order) = try proposed_chain(course)
   (upright, negated) = (List.filled(course.bands(), false), negated_bands(course.bounds.scheme))
+  prove upright == upright_bands(course.bounds.scheme)
   (first, last) = if course.direction is :forward {
     (upright[..], negated[..])
   } else {
@@ -78,19 +127,44 @@ fn proposed_chain(course: Course) -> (Chain, List<Size>)? {
 
 // Returns whether each band's output is negated.
 fn negated_bands(scheme: Scheme) -> List<Bool> {
-  var negated = List.filled(scheme.bands(), false)
-  for output in scheme.outputs { negated[output.band] = output.is_negated }
-  negated
+  claim result == negated_of(scheme)
+
+  List.filled_by(scheme.bands(), band => is_negated(scheme, band))
+}
+
+fn negated_rows(scheme: Scheme) -> List<Size> {
+  claim are_negated_rows(result, scheme, scheme.bands())
+
+  var rows = List<Size>()
+  for band in 0..scheme.bands() {
+    invariant are_negated_rows(rows, scheme, band)
+
+    if is_negated(scheme, band) { rows.push(band) }
+  }
+
+  rows
+}
+
+fn is_negated(scheme: Scheme, band: Size) -> Bool {
+  scheme.outputs.any(output => output.band == band and output.is_negated)
 }
 
 // Floats don't pay for converting to them if every sum fits in 32 bits.
-fn lifts_of(steps: [Step], bounds: Bounds, direction: Direction) -> Arithmetic {
-  if bounds.width() > 32 and FloatSteps.new(steps, bounds, direction) is some(found) {
+fn lifts_of(course: Course) -> Arithmetic {
+  claim result is not :in_limbs(_)
+  claim if result is :in_integers(lifts) {
+    lifts.size == course.moves() and every move, lift in lifts { lift.makes(course, move) }
+  }
+
+  (bounds, steps) = (course.bounds, course.bounds.scheme.steps[..])
+  if bounds.width() > 32 and FloatSteps.new(steps, bounds, course.direction) is some(found) {
     return :in_floats(found)
   }
 
-  lifts = List.filled_by(steps.size, at => Lift.new(steps[at], bounds.step_widths[at], direction))
-  :in_integers(if direction is :forward { lifts } else { lifts.reversed() })
+  :in_integers(List.filled_by(steps.size, move => {
+    at = course.step_of(move)
+    Lift.new(steps[at], bounds.step_widths[at], course.direction)
+  }))
 }
 
 pub fn Program.bands(self) -> Size { @load_slots.size }
@@ -99,6 +173,8 @@ pub fn Program.bands(self) -> Size { @load_slots.size }
 pub data Block { rows: List<Row>, floats: List<FloatRow> }
 
 pub fn Program.new_block(self) -> Block {
+  claim result.rows.size == @bands()
+
   bands = @bands()
   Block {
     rows: List<Row>.filled(bands, [i32(0); block_pixels]),
@@ -111,19 +187,77 @@ pub fn Program.new_block(self) -> Block {
 
 // Transforms the first `count` pixels of the block, or returns the first of them that's refused.
 pub fn Program.run(self, edit space: Block, count: Count, upcoming: Upcoming) -> Size? {
+  claim space.rows.size == (old space.rows).size
+  claim if result is some(pixel) { pixel < count }
+  claim if @is_exact() and space.rows.size == @bands() {
+    @has_run(old space.rows, space.rows, count, result)
+  }
+
+  spec before = space.rows
   if @direction is :forward {
-    if first_outside(edit space.rows, count, @input) is some(pixel) { return pixel }
-  } else if not @negated_slots.is_empty() {
+    if first_outside(edit space.rows, count, @scheme.input) is some(pixel) {
+      proof forward_refuses(self, before, space.rows, count, pixel)
+      return pixel
+    }
+
+    spec checked = space.rows
+    @compute(edit space, count, upcoming)
+    proof forward_is_right(self, before, checked, space.rows, count)
+    return none
+  }
+
+  @compute(edit space, count, upcoming)
+  spec computed = space.rows
+  refused = first_outside(edit space.rows, count, @scheme.input)
+  proof inverse_is_right(self, before, computed, space.rows, count, refused)
+  refused
+}
+
+// Whether each pixel before the refused one has a right result, that one has none, and if none was
+// refused, the rows hold those results.
+pub spec fn Program.has_run(
+  self,
+  before: [Row],
+  rows: [Row],
+  count: Count,
+  refused: Size?,
+) -> Bool {
+  if refused is some(first) {
+    first < count
+      and not @scheme.accepts(@direction, picked(column(before, first), @load_slots))
+      and every pixel in 0..first {
+        @scheme.accepts(@direction, picked(column(before, pixel), @load_slots))
+      }
+  } else {
+    every pixel in 0..count {
+      @scheme.turns(
+        @direction,
+        picked(column(before, pixel), @load_slots),
+        picked(column(rows, pixel), @store_slots),
+      )
+    }
+  }
+}
+
+inline fn Program.compute(self, edit space: Block, count: Count, upcoming: Upcoming) {
+  claim space.rows.size == (old space.rows).size
+  claim @has_computed(old space.rows, space.rows, count)
+
+  if @direction is :inverse and not @negated_slots.is_empty() {
     negate(edit space.rows, @negated_slots)
   }
 
   match @arithmetic {
-    :in_limbs(chain) => chain.run(edit space.rows, count, upcoming)
+    :in_limbs(chain) => {
+      spec before = space.rows
+      chain.run(edit space.rows, count, upcoming)
+      proof unfold chain.has_run(count, before, space.rows)
+    }
     :in_floats(steps) => steps.run(edit space.rows, edit space.floats, count, upcoming)
     :in_integers(lifts) => block.run(lifts, edit space.rows, count, upcoming)
   }
 
-  if @direction is :inverse { return first_outside(edit space.rows, count, @input) }
-  if not @negated_slots.is_empty() { negate(edit space.rows, @negated_slots) }
-  none
+  if @direction is :forward and not @negated_slots.is_empty() {
+    negate(edit space.rows, @negated_slots)
+  }
 }

@@ -1,6 +1,7 @@
 import random
 import ./cases { Case, any_case }
 import ./chain { Form }
+import ./range { Range }
 import ./samples { any_range, dense_matrix }
 import ./search { best_drafts }
 

@@ -1,5 +1,6 @@
 // What a plan does to a pixel, in numbers that can't overflow. Every claim about a plan's bounds,
 // and about the code that runs it, is in these terms.
+import ./block { Direction }
 import ./factor { Output }
 import ./range { Range }
 import ./step { Step, step_is_undone }
@@ -49,6 +50,22 @@ pub spec fn Scheme.mixed(self, pixel: Pixel) -> [Int] {
   @outputs.map(output => signed(@stage(pixel, @steps.size)[output.band], output.is_negated))
 }
 
+// Whether `to` is the right result for `from`. Either way, one is a permitted pixel and the other
+// is what the scheme makes of it.
+pub spec fn Scheme.turns(self, direction: Direction, from: [Int], to: [Int]) -> Bool {
+  opaque
+
+  (original, mixed) = if direction is :forward { (from, to) } else { (to, from) }
+  @permits(Pixel { bands: original }) and @mixed(Pixel { bands: original }) == mixed
+}
+
+// Whether there's a right result. If not, the pixel has to be refused.
+pub spec fn Scheme.accepts(self, direction: Direction, from: [Int]) -> Bool {
+  opaque
+
+  any to: Pixel { @turns(direction, from, to.bands) }
+}
+
 pub spec fn signed(value: Int, is_negated: Bool) -> Int {
   if is_negated { -value } else { value }
 }
@@ -85,5 +102,29 @@ proof fn steps_lose_nothing(scheme: Scheme, a: Pixel, b: Pixel, count: Int) {
     step_is_undone(scheme.steps[count - 1], scheme.stage(a, count - 1))
     step_is_undone(scheme.steps[count - 1], scheme.stage(b, count - 1))
     steps_lose_nothing(scheme, a, b, count - 1)
+  }
+}
+
+pub proof fn turned_is_accepted(scheme: Scheme, direction: Direction, from: [Int], to: [Int]) {
+  require scheme.turns(direction, from, to)
+  claim scheme.accepts(direction, from)
+
+  prove scheme.turns(direction, from, Pixel { bands: to }.bands)
+
+  unfold scheme.accepts(direction, from)
+}
+
+pub proof fn forward_accepts_what_is_permitted(scheme: Scheme, from: [Int]) {
+  claim scheme.accepts(:forward, from) == scheme.permits(Pixel { bands: from })
+
+  if scheme.permits(Pixel { bands: from }) {
+    unfold scheme.turns(:forward, from, scheme.mixed(Pixel { bands: from }))
+    turned_is_accepted(scheme, :forward, from, scheme.mixed(Pixel { bands: from }))
+  } else {
+    prove every to: Pixel { not scheme.turns(:forward, from, to.bands) } by {
+      unfold scheme.turns(:forward, from, to.bands)
+    }
+
+    unfold scheme.accepts(:forward, from)
   }
 }

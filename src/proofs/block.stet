@@ -55,3 +55,44 @@ proof fn move_is_exact(lift: Lift, course: Course, move: Size, pixel: Pixel, ban
       == (lift.done(bands)[step.target] == to[step.target])
   }
 }
+
+spec fn are_at_most(highest: [u32; lanes], span: u32) -> Bool {
+  every value in highest { value <= span }
+}
+
+spec fn is_row_inside(row: Row, count: Int, range: Range) -> Bool {
+  every pixel in 0..min(count, block_pixels) { range.low <= row[pixel] <= range.high }
+}
+
+proof fn high_is_a_mask(range: Range) {
+  require range.low == 0, (Int(range.high) + 1).is_power_of_two()
+  claim u32.wrap(range.high) & (u32.wrap(range.high) + 1) == 0
+}
+
+proof fn bits_fit_a_mask(a: u32, b: u32, mask: u32) {
+  require mask < 1 << 31, mask & (mask + 1) == 0
+  claim (a | b <= mask) == (a <= mask and b <= mask)
+}
+
+proof fn vector_is_checked(
+  before: [u32; lanes],
+  after: [u32; lanes],
+  row: Row,
+  at: Int,
+  range: Range,
+) {
+  spec span = u32.wrap(range.high -% range.low)
+
+  require 0 <= at <= block_pixels - lanes
+  require every k in 0..lanes {
+    (after[k] <= span) == (before[k] <= span and range.has(row[at + k]))
+  }
+
+  claim (are_at_most(after, span) and is_row_inside(row, at, range))
+    == (are_at_most(before, span) and is_row_inside(row, at + lanes, range))
+  claim if are_at_most(after, span) { are_at_most(before, span) }
+
+  prove every pixel in at..at + lanes {
+    (after[pixel - at] <= span) == (before[pixel - at] <= span and range.has(row[pixel]))
+  }
+}
