@@ -21,6 +21,8 @@ pub fn run_interleaved(
   var space = program.new_block()
   lookahead = Lookahead.new(bands, pixels, call_size, bands)
   for first in 0..pixels by block_pixels {
+    invariant space.rows.size == bands
+
     count: Count = min(pixels - first, block_pixels)
     edit part = samples[first * bands..(first + count) * bands]
     gather(part, count, program.load_slots, edit space.rows)

@@ -28,18 +28,16 @@ pub data Program {
   // The rows of any negated outputs that the arithmetic doesn't see to.
   negated_slots: List<Size>,
 }
+  where is_an_order(load_slots)
+    and load_slots.size == scheme.outputs.size
+    and is_an_order(store_slots)
+    and store_slots.size == scheme.outputs.size
 
 pub type Arithmetic = in_limbs(Chain) | in_floats(FloatSteps) | in_integers(List<Lift>)
 
 // Whether the program takes each permitted pixel to its output, or back, and takes nothing else
 // there.
-pub spec fn Program.is_exact(self) -> Bool {
-  is_an_order(@load_slots)
-    and @load_slots.size == @scheme.bands()
-    and is_an_order(@store_slots)
-    and @store_slots.size == @scheme.bands()
-    and @joins_every_pixel()
-}
+pub spec fn Program.is_exact(self) -> Bool { @joins_every_pixel() }
 
 pub fn Program.new(bounds: Bounds, direction: Direction) -> Program {
   claim result.scheme == bounds.scheme and result.direction == direction
