@@ -123,6 +123,6 @@ fn run_pixels(
   match layout {
     :interleaved =>
       run_interleaved(program, edit samples[first * program.bands()..], count, call_size)
-    :planar => run_planar(program, edit samples[first..], count, call_size)
+    :planar => run_planar(program, edit samples, first, count)
   }
 }

@@ -3,13 +3,38 @@
 //
 // Each run stops at the first pixel that's refused, and returns it. Nothing in that pixel's block
 // is stored. `call_size` is how many samples the caller gave, of which these may be a part.
-import ./block { Count, Row, Upcoming, block_pixels, lanes }
+part proofs/layout
+
+import ./block { Count, Row, Upcoming, block_pixels, column, lanes, picked }
+import ./course { is_an_order }
+import ./pass { block_is_refused, block_is_stored, differ_only_in, has_passed, holds, pass_starts }
 import ./program { Program }
-import ./shuffle { gather, scatter }
+import ./shuffle { agree, agree_on, gather, scatter }
 
 // Interleaved samples have each pixel's bands together, as in RGBRGB. Planar ones have all of one
 // band before the next, as in RRGGBB.
 pub type Layout = interleaved | planar
+
+// The pixels that some samples stand for.
+pub spec fn pixels_of(samples: [i32], layout: Layout, bands: Int) -> [List<Int>] {
+  opaque
+
+  require bands > 0
+  claim result.size == samples.size / bands and every pixel in result { pixel.size == bands }
+
+  range_list(0, samples.size / bands).map(pixel => range_list(0, bands).map(band => {
+    Int(samples.get(position(layout, samples.size, bands, pixel, band)) else 0)
+  }))
+}
+
+pub spec fn position(layout: Layout, size: Int, bands: Int, pixel: Int, band: Int) -> Int {
+  require bands > 0
+
+  match layout {
+    :interleaved => pixel * bands + band
+    :planar => band * (size / bands) + pixel
+  }
+}
 
 pub fn run_interleaved(
   program: Program,
@@ -17,34 +42,117 @@ pub fn run_interleaved(
   pixels: Size,
   call_size: Size,
 ) -> Size? {
+  spec start = pixels_of(old samples, :interleaved, program.bands())
+
+  require pixels <= samples.size / program.bands()
+  claim if program.is_exact() {
+    has_passed(program, start, pixels_of(samples, :interleaved, program.bands()), pixels, result)
+  }
+
   bands = program.bands()
   var space = program.new_block()
   lookahead = Lookahead.new(bands, pixels, call_size, bands)
+  proof pass_starts(program, start)
   for first in 0..pixels by block_pixels {
     invariant space.rows.size == bands
+    invariant if program.is_exact() {
+      has_passed(program, start, pixels_of(samples, :interleaved, bands), min(first, pixels), none)
+    }
 
+    spec before = samples
     count: Count = min(pixels - first, block_pixels)
     edit part = samples[first * bands..(first + count) * bands]
     gather(part, count, program.load_slots, edit space.rows)
+    spec loaded = space.rows
+    spec was = pixels_of(before, :interleaved, bands)
+    proof interleaved_block_is_held(before, first, count, program.load_slots, loaded)
+
     upcoming = Upcoming { samples: part, start: lookahead.from(first), stride: block_pixels }
-    if program.run(edit space, count, upcoming) is some(pixel) { return first + pixel }
+    if program.run(edit space, count, upcoming) is some(pixel) {
+      proof if program.is_exact() {
+        block_is_refused(program, start, was, pixels, first, count, loaded, space.rows, pixel)
+      }
+
+      return first + pixel
+    }
+
     scatter(edit part, count, program.store_slots, space.rows)
+    proof if program.is_exact() {
+      interleaved_block_is_held(samples, first, count, program.store_slots, space.rows)
+      other_interleaved_pixels_are_kept(before, samples, bands, first, count)
+      block_is_stored(
+        program,
+        start,
+        was,
+        pixels_of(samples, :interleaved, bands),
+        first,
+        count,
+        loaded,
+        space.rows,
+      )
+    }
   }
 
   none
 }
 
-pub fn run_planar(program: Program, edit samples: [i32], pixels: Size, call_size: Size) -> Size? {
-  plane_size = call_size / program.bands()
+// The run begins at pixel `skipped`, and counts from there.
+pub fn run_planar(program: Program, edit samples: [i32], skipped: Size, pixels: Size) -> Size? {
+  spec start = pixels_of(old samples, :planar, program.bands())
+
+  require skipped + pixels <= samples.size / program.bands()
+  claim if program.is_exact() {
+    now = pixels_of(samples, :planar, program.bands())
+    now[..skipped] == start[..skipped]
+      and has_passed(program, start[skipped..], now[skipped..], pixels, result)
+  }
+
+  bands = program.bands()
+  plane_size = samples.size / bands
   var space = program.new_block()
-  lookahead = Lookahead.new(program.bands(), pixels, call_size, 1)
+  lookahead = Lookahead.new(bands, pixels, samples.size, 1)
+  proof pass_starts(program, start[skipped..])
   for first in 0..pixels by block_pixels {
-    count: Count = min(pixels - first, block_pixels)
-    edit part = samples[first..]
-    load_planes(part, plane_size, count, program.load_slots, edit space.rows)
-    upcoming = Upcoming { samples: part, start: lookahead.from(first), stride: plane_size }
-    if program.run(edit space, count, upcoming) is some(pixel) { return first + pixel }
-    store_planes(edit part, plane_size, count, program.store_slots, space.rows)
+    invariant space.rows.size == bands
+    invariant if program.is_exact() {
+      now = pixels_of(samples, :planar, bands)
+      now[..skipped] == start[..skipped]
+        and has_passed(program, start[skipped..], now[skipped..], min(first, pixels), none)
+    }
+
+    spec before = samples
+    (at, count) = (skipped + first, Count(min(pixels - first, block_pixels)))
+    load_planes(samples, plane_size, at, count, program.load_slots, edit space.rows)
+    spec loaded = space.rows
+    spec was = pixels_of(before, :planar, bands)[skipped..]
+    proof planar_block_is_held(before, skipped, first, count, program.load_slots, loaded)
+
+    upcoming = Upcoming { samples, start: at + lookahead.from(first), stride: plane_size }
+    if program.run(edit space, count, upcoming) is some(pixel) {
+      proof if program.is_exact() {
+        block_is_refused(
+          program,
+          start[skipped..],
+          was,
+          pixels,
+          first,
+          count,
+          loaded,
+          space.rows,
+          pixel,
+        )
+      }
+
+      return first + pixel
+    }
+
+    store_planes(edit samples, plane_size, at, count, program.store_slots, space.rows)
+    proof if program.is_exact() {
+      planar_block_is_held(samples, skipped, first, count, program.store_slots, space.rows)
+      other_planar_pixels_are_kept(before, samples, bands, skipped, first, count)
+      now = pixels_of(samples, :planar, bands)[skipped..]
+      block_is_stored(program, start[skipped..], was, now, first, count, loaded, space.rows)
+    }
   }
 
   none
@@ -76,45 +184,81 @@ pub fn Lookahead.from(self, pixel: Size) -> Int {
 simd fn load_planes(
   samples: [i32],
   plane_size: Size,
+  first: Size,
   count: Count,
   slots: [Size],
   edit rows: [Row],
 ) {
+  proved require is_an_order(slots)
+  claim planes_agree(samples, plane_size, first, count, slots.size, slots, rows)
+
   for band, slot in slots {
-    copy_pixels(samples[band * plane_size..], count, edit rows[slot][..])
+    invariant planes_agree(samples, plane_size, first, count, band, slots, rows)
+
+    copy_pixels(samples[band * plane_size + first..], count, edit rows[slot][..])
   }
 }
 
 simd fn store_planes(
   edit samples: [i32],
   plane_size: Size,
+  first: Size,
   count: Count,
   slots: [Size],
   rows: [Row],
 ) {
+  proved require first + count <= plane_size
+  claim planes_agree(samples, plane_size, first, count, slots.size, slots, rows)
+  claim planes_are_kept(old samples, samples, plane_size, first, count, slots.size)
+
   for band, slot in slots {
-    copy_pixels(rows[slot], count, edit samples[band * plane_size..])
+    invariant planes_agree(samples, plane_size, first, count, band, slots, rows)
+    invariant planes_are_kept(old samples, samples, plane_size, first, count, slots.size)
+
+    spec before = samples
+    copy_pixels(rows[slot], count, edit samples[band * plane_size + first..])
+    proof plane_is_stored(old samples, before, samples, plane_size, first, count, band, slots, rows)
   }
 }
 
 // A call to copy so little would take longer than the copying.
 pub inline fn copy_pixels(from: [i32], count: Count, edit to: [i32]) {
+  claim is_copied(from, count, old to, to)
+
   if count == block_pixels {
     copy_array<block_pixels>(from[..block_pixels], edit to[..block_pixels])
   } else if count >= lanes {
     for next in 0..count by lanes {
+      invariant is_copied(from, min(next, count), old to, to)
+
       at = min(next, count - lanes)
       copy_array<lanes>(from[at..at + lanes], edit to[at..at + lanes])
     }
   } else {
-    for at in 0..count { to[at] = from[at] }
+    for at in 0..count {
+      invariant is_copied(from, at, old to, to)
+
+      to[at] = from[at]
+    }
   }
+}
+
+pub spec fn is_copied(from: [i32], count: Int, before: [i32], after: [i32]) -> Bool {
+  count <= from.size
+    and count <= after.size
+    and after.size == before.size
+    and every at in 0..after.size {
+      after[at] == if at < count { from[at] } else { before[at] }
+    }
 }
 
 inline fn copy_array<n>(from: [i32], edit to: [i32]) {
   require from.size == n, to.size == n
+  claim to == from
 
   for at in 0..n by lanes {
+    invariant every done in 0..min(at, n) { to[done] == from[done] }
+
     var vector = [i32(0); lanes]
     for k in 0..lanes { vector[k] = from[at + k] }
     for k in 0..lanes { to[at + k] = vector[k] }

@@ -19,7 +19,8 @@ pub fn Scheme.new(input: Range, steps: [Step], outputs: [Output]) -> Scheme? {
 
 // Each band has one weight in each step, and goes to one output.
 fn is_well_formed(steps: [Step], outputs: [Output]) -> Bool {
-  steps.all(step => step.weights.size == outputs.size)
+  outputs.size > 0
+    and steps.all(step => step.weights.size == outputs.size)
     and outputs.all(output => output.band < outputs.size)
     and (every band in 0..outputs.size { outputs.any(output => output.band == band) })
     and every row, output in outputs { outputs[..row].all(other => other.band != output.band) }

@@ -1,0 +1,132 @@
+// What it means for a program to pass over some pixels, a block at a time, whatever their layout.
+import ./block { Count, Row, block_pixels, column, picked }
+import ./program { Program }
+import ./scheme { turned_is_accepted }
+
+// Whether the program has turned the first `count` pixels, and left the rest alone. If it refused
+// one, that's the first with no right result, and only the blocks before it have changed.
+pub spec fn has_passed(
+  program: Program,
+  before: [List<Int>],
+  after: [List<Int>],
+  count: Int,
+  refused: Size?,
+) -> Bool {
+  opaque
+
+  (scheme, direction) = (program.scheme, program.direction)
+  after.size == before.size
+    and 0 <= count <= before.size
+    and (refused is not some(first) or is_first_refused(program, before, count, first))
+    and every at, pixel in before {
+      if at < changed(count, refused) {
+        scheme.turns(direction, pixel, after[at])
+      } else {
+        after[at] == pixel
+      }
+    }
+}
+
+pub spec fn is_first_refused(
+  program: Program,
+  pixels: [List<Int>],
+  count: Int,
+  first: Int,
+) -> Bool {
+  0 <= first < count <= pixels.size
+    and not program.scheme.accepts(program.direction, pixels[first])
+    and every at in 0..first { program.scheme.accepts(program.direction, pixels[at]) }
+}
+
+// How many pixels a pass has changed.
+pub spec fn changed(count: Int, refused: Size?) -> Int {
+  if refused is some(first) { first - first % block_pixels } else { count }
+}
+
+// Whether the rows have these pixels, from `first` on.
+pub spec fn holds(
+  rows: [Row],
+  slots: [Size],
+  pixels: [List<Int>],
+  first: Int,
+  count: Count,
+) -> Bool {
+  0 <= first <= pixels.size - count
+    and every at in first..first + count { pixels[at] == picked(column(rows, at - first), slots) }
+}
+
+// Whether no pixel has changed, apart from `count` of them from `first` on.
+pub spec fn differ_only_in(
+  before: [List<Int>],
+  after: [List<Int>],
+  first: Int,
+  count: Int,
+) -> Bool {
+  after.size == before.size
+    and every at, pixel in before { first <= at < first + count or after[at] == pixel }
+}
+
+pub proof fn pass_starts(program: Program, pixels: [List<Int>]) {
+  claim has_passed(program, pixels, pixels, 0, none)
+
+  unfold has_passed(program, pixels, pixels, 0, none)
+}
+
+pub proof fn block_is_stored(
+  program: Program,
+  start: [List<Int>],
+  before: [List<Int>],
+  after: [List<Int>],
+  first: Int,
+  count: Count,
+  loaded: [Row],
+  rows: [Row],
+) {
+  require has_passed(program, start, before, first, none),
+    program.has_run(loaded, rows, count, none)
+  require holds(loaded, program.load_slots, before, first, count),
+    holds(rows, program.store_slots, after, first, count)
+  require differ_only_in(before, after, first, count)
+  claim has_passed(program, start, after, first + count, none)
+
+  unfold has_passed(program, start, before, first, none)
+  prove every at in first..first + count {
+    program.scheme.turns(program.direction, start[at], after[at])
+  } by {
+    prove start[at] == picked(column(loaded, at - first), program.load_slots)
+    prove after[at] == picked(column(rows, at - first), program.store_slots)
+  }
+
+  unfold has_passed(program, start, after, first + count, none)
+}
+
+pub proof fn block_is_refused(
+  program: Program,
+  start: [List<Int>],
+  now: [List<Int>],
+  total: Size,
+  first: Size,
+  count: Count,
+  loaded: [Row],
+  rows: [Row],
+  refused: Size,
+) {
+  require first % block_pixels == 0, refused < count, first + count <= total <= now.size
+  require has_passed(program, start, now, first, none),
+    program.has_run(loaded, rows, count, refused)
+  require holds(loaded, program.load_slots, now, first, count)
+  claim has_passed(program, start, now, total, first + refused)
+
+  unfold has_passed(program, start, now, first, none)
+  prove every at in 0..first + refused + 1 {
+    program.scheme.accepts(program.direction, start[at]) == (at < first + refused)
+  } by {
+    if at < first {
+      turned_is_accepted(program.scheme, program.direction, start[at], now[at])
+    } else {
+      prove start[at] == picked(column(loaded, at - first), program.load_slots)
+    }
+  }
+
+  unfold has_passed(program, start, now, total, first + refused)
+}
