@@ -43,6 +43,30 @@ pub spec fn changed(count: Int, refused: Size?) -> Int {
   if refused is some(first) { first - first % block_pixels } else { count }
 }
 
+// Whether the program has passed over the first few parts, and left the rest of the pixels alone.
+pub spec fn has_passed_parts(
+  program: Program,
+  before: [List<Int>],
+  after: [List<Int>],
+  part_pixels: Int,
+  counts: [Size],
+  refusals: [Size?],
+) -> Bool {
+  opaque
+
+  end = refusals.size * part_pixels
+  part_pixels > 0
+    and after.size == before.size
+    and refusals.size <= counts.size
+    and 0 <= end <= before.size
+    and after[end..] == before[end..]
+    and every part, refused in refusals {
+      (first, next) = (part * part_pixels, (part + 1) * part_pixels)
+      0 <= first <= next <= before.size
+        and has_passed(program, before[first..next], after[first..next], counts[part], refused)
+    }
+}
+
 // Whether the rows have these pixels, from `first` on.
 pub spec fn holds(
   rows: [Row],
@@ -129,4 +153,50 @@ pub proof fn block_is_refused(
   }
 
   unfold has_passed(program, start, now, total, first + refused)
+}
+
+pub proof fn parts_start(program: Program, pixels: [List<Int>], part_pixels: Size, counts: [Size]) {
+  require part_pixels > 0
+  claim has_passed_parts(program, pixels, pixels, part_pixels, counts, [])
+
+  unfold has_passed_parts(program, pixels, pixels, part_pixels, counts, [])
+}
+
+pub proof fn part_is_passed(
+  program: Program,
+  start: [List<Int>],
+  before: [List<Int>],
+  after: [List<Int>],
+  part_pixels: Size,
+  counts: [Size],
+  refusals: [Size?],
+) {
+  spec part = refusals.size - 1
+  spec first = part * part_pixels
+  spec next = first + part_pixels
+
+  require 0 <= part < counts.size,
+    0 <= first,
+    next <= before.size,
+    differ_only_in(before, after, first, part_pixels)
+  require has_passed_parts(program, start, before, part_pixels, counts, refusals[..part])
+  require has_passed(program, before[first..next], after[first..next], counts[part], refusals[part])
+
+  claim has_passed_parts(program, start, after, part_pixels, counts, refusals)
+
+  unfold has_passed_parts(program, start, before, part_pixels, counts, refusals[..part])
+  prove before[first..next] == start[first..next], after[next..] == start[next..]
+  prove every other, refused in refusals {
+    (from, to) = (other * part_pixels, (other + 1) * part_pixels)
+    0 <= from <= to <= start.size
+      and has_passed(program, start[from..to], after[from..to], counts[other], refused)
+  } by {
+    if other < part {
+      (from, to) = (other * part_pixels, (other + 1) * part_pixels)
+      prove 0 <= from <= to <= first, refusals[..part][other] == refused
+      prove after[from..to] == before[from..to]
+    }
+  }
+
+  unfold has_passed_parts(program, start, after, part_pixels, counts, refusals)
 }

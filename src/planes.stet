@@ -3,9 +3,16 @@
 // A pass of a parallel loop may edit only one stretch of each slice that it names, and a planar
 // pixel has a sample in every plane. So each plane is given a name of its own, from `a` to `p`, and
 // those that the scan doesn't have are empty.
+part proofs/planes
+
 import parallel
-import ./block { Count, Upcoming, block_pixels }
-import ./layout { Lookahead, copy_pixels }
+import ./block { Count, Row, Upcoming, block_pixels, column, picked }
+import ./course { is_an_order }
+import ./layout { Lookahead, copy_pixels, is_copied, pixels_of, sample_is_at }
+import ./pass {
+  block_is_refused, block_is_stored, differ_only_in, has_passed, has_passed_parts, holds,
+  part_is_passed, parts_start, pass_starts,
+}
 import ./program { Program }
 
 pub const most_planes = 16
@@ -20,17 +27,42 @@ pub fn run_planes_in_parts(
   edit refusals: [Size?],
 ) {
   require program.bands() <= most_planes
+  require part_pixels > 0, refusals.size <= counts.size
+  require samples.size % program.bands() == 0, every count in counts { count <= part_pixels }
+  require refusals.size * part_pixels <= samples.size / program.bands()
+  claim if program.is_exact() {
+    (before, after) = (
+      pixels_of(old samples, :planar, program.bands()),
+      pixels_of(samples, :planar, program.bands()),
+    )
+    has_passed_parts(program, before, after, part_pixels, counts, refusals)
+  }
 
   (call_size, plane_size) = (samples.size, samples.size / program.bands())
   sizes = List.filled_by(most_planes, band => if band < program.bands() { part_pixels } else { 0 })
   [in_a, in_b, in_c, in_d, in_e, in_f, in_g, in_h, in_i, in_j, in_k, in_l, in_m, in_n, in_o, in_p] =
     sizes else panic("there are sixteen")
+  spec var before: [[i32]] = []
+  spec var after: [[i32]] = []
   quarters(edit samples, 4 * plane_size, (edit a_to_d, edit e_to_h, edit i_to_l, edit m_to_p) => {
     quarters(edit a_to_d, plane_size, (edit a, edit b, edit c, edit d) => {
       quarters(edit e_to_h, plane_size, (edit e, edit f, edit g, edit h) => {
         quarters(edit i_to_l, plane_size, (edit i, edit j, edit k, edit l) => {
           quarters(edit m_to_p, plane_size, (edit m, edit n, edit o, edit p) => {
+            spec before = [a, b, c, d, e, f, g, h, i, j, k, l, m, n, o, p]
+            proof parts_start(program, across(before, program.bands()), part_pixels, counts)
             parallel.each_index(refusals.size, part => {
+              invariant has_passed_plane_parts(
+                program,
+                before,
+                [a, b, c, d, e, f, g, h, i, j, k, l, m, n, o, p],
+                plane_size,
+                part_pixels,
+                counts,
+                refusals[..part],
+              )
+
+              spec was = [a, b, c, d, e, f, g, h, i, j, k, l, m, n, o, p]
               refusals[part] = run_planes(
                 program,
                 counts[part],
@@ -52,12 +84,31 @@ pub fn run_planes_in_parts(
                 edit o.chunk(part, in_o),
                 edit p.chunk(part, in_p),
               )
+
+              proof plane_part_is_passed(
+                program,
+                before,
+                was,
+                [a, b, c, d, e, f, g, h, i, j, k, l, m, n, o, p],
+                sizes,
+                plane_size,
+                part_pixels,
+                counts,
+                refusals[..part + 1],
+              )
             })
+
+            spec after = [a, b, c, d, e, f, g, h, i, j, k, l, m, n, o, p]
           })
         })
       })
     })
   })
+
+  proof {
+    planes_have_the_pixels(before, old samples, program.bands())
+    planes_have_the_pixels(after, samples, program.bands())
+  }
 }
 
 // Any quarter that the samples don't reach is empty.
@@ -93,23 +144,110 @@ simd fn run_planes(
   edit o: [i32],
   edit p: [i32],
 ) -> Size? {
+  spec start = [
+    old a,
+    old b,
+    old c,
+    old d,
+    old e,
+    old f,
+    old g,
+    old h,
+    old i,
+    old j,
+    old k,
+    old l,
+    old m,
+    old n,
+    old o,
+    old p,
+  ]
+
+  proved require program.bands() <= most_planes,
+    are_planes(start, program.bands(), a.size),
+    pixels <= a.size
+  claim if program.is_exact() {
+    has_passed_planes(
+      program,
+      start,
+      [a, b, c, d, e, f, g, h, i, j, k, l, m, n, o, p],
+      pixels,
+      result,
+    )
+  }
+
   bands = program.bands()
   var space = program.new_block()
   lookahead = Lookahead.new(bands, pixels, call_size, 1)
+  proof pass_starts(program, across(start, bands))
   for first in 0..pixels by block_pixels {
+    invariant space.rows.size == bands
+    invariant if program.is_exact() {
+      has_passed_planes(
+        program,
+        start,
+        [a, b, c, d, e, f, g, h, i, j, k, l, m, n, o, p],
+        min(first, pixels),
+        none,
+      )
+    }
+
     count: Count = min(pixels - first, block_pixels)
-    for is_done in [false, true] {
+    spec was = [a, b, c, d, e, f, g, h, i, j, k, l, m, n, o, p]
+    spec var loaded = space.rows
+    for half, is_done in [false, true] {
+      invariant space.rows.size == bands
+      invariant half == 2 or [a, b, c, d, e, f, g, h, i, j, k, l, m, n, o, p] == was
+      invariant half != 1 or have_block(was, first, count, bands, program.load_slots, space.rows)
+      invariant half != 2
+        or is_stored(
+          program,
+          was,
+          [a, b, c, d, e, f, g, h, i, j, k, l, m, n, o, p],
+          first,
+          count,
+          loaded,
+          space.rows,
+        )
+
       if is_done {
+        spec loaded = space.rows
         upcoming = Upcoming {
           samples: a,
           start: first + lookahead.from(first),
           stride: call_size / bands,
         }
 
-        if program.run(edit space, count, upcoming) is some(pixel) { return first + pixel }
+        if program.run(edit space, count, upcoming) is some(pixel) {
+          proof if program.is_exact() {
+            planes_are_refused(program, start, was, pixels, first, count, loaded, space.rows, pixel)
+          }
+
+          return first + pixel
+        }
       }
 
+      spec computed = space.rows
+      spec slots = if is_done { program.store_slots } else { program.load_slots }
       for band in 0..bands {
+        invariant space.rows.size == bands,
+          have_block(
+            [a, b, c, d, e, f, g, h, i, j, k, l, m, n, o, p],
+            first,
+            count,
+            band,
+            slots,
+            space.rows,
+          )
+        invariant if is_done {
+          space.rows == computed
+            and are_kept(was, [a, b, c, d, e, f, g, h, i, j, k, l, m, n, o, p], first, count)
+        } else {
+          [a, b, c, d, e, f, g, h, i, j, k, l, m, n, o, p] == was
+        }
+
+        spec (planes_before, rows_before) =
+          ([a, b, c, d, e, f, g, h, i, j, k, l, m, n, o, p], space.rows)
         edit plane = match band {
           0 => a
           1 => b
@@ -134,7 +272,35 @@ simd fn run_planes(
         } else {
           copy_pixels(plane[first..], count, edit space.rows[program.load_slots[band]][..])
         }
+
+        proof if is_done {
+          plane_is_stored(
+            was,
+            planes_before,
+            [a, b, c, d, e, f, g, h, i, j, k, l, m, n, o, p],
+            first,
+            count,
+            band,
+            slots,
+            space.rows,
+          )
+        } else {
+          plane_is_loaded(was, first, count, band, slots, rows_before, space.rows)
+        }
       }
+    }
+
+    proof if program.is_exact() {
+      planes_are_stored(
+        program,
+        start,
+        was,
+        [a, b, c, d, e, f, g, h, i, j, k, l, m, n, o, p],
+        first,
+        count,
+        loaded,
+        space.rows,
+      )
     }
   }
 

@@ -1,0 +1,420 @@
+part of planes
+
+spec fn are_planes(planes: [[i32]], bands: Int, size: Int) -> Bool {
+  planes.size == most_planes
+    and 0 < bands <= most_planes
+    and every band in 0..bands { planes[band].size == size }
+}
+
+// The pixels that the first few planes stand for.
+spec fn across(planes: [[i32]], bands: Int) -> [List<Int>] {
+  opaque
+
+  require 0 < bands <= planes.size
+  claim result.size == planes[0].size and every pixel in result { pixel.size == bands }
+
+  range_list(0, planes[0].size)
+    .map(pixel => planes[..bands].map(plane => Int(plane.get(pixel) else 0)))
+}
+
+proof fn sample_is_in_its_plane(planes: [[i32]], bands: Int, pixel: Int, band: Int) {
+  require planes.size > 0,
+    are_planes(planes, bands, planes[0].size),
+    0 <= band < bands,
+    0 <= pixel < planes[0].size
+  claim across(planes, bands)[pixel][band] == planes[band][pixel]
+
+  unfold across(planes, bands)
+}
+
+// Whether two sets of planes have the same pixel, at `at` in one and at `other_at` in the other.
+proof fn pixels_are_equal(planes: [[i32]], at: Int, others: [[i32]], other_at: Int, bands: Int) {
+  require planes.size > 0, are_planes(planes, bands, planes[0].size), 0 <= at < planes[0].size
+  require others.size > 0, are_planes(others, bands, others[0].size), 0 <= other_at < others[0].size
+  require every band in 0..bands { planes[band][at] == others[band][other_at] }
+  claim across(planes, bands)[at] == across(others, bands)[other_at]
+
+  prove every band in 0..bands {
+    across(planes, bands)[at][band] == across(others, bands)[other_at][band]
+  } by {
+    sample_is_in_its_plane(planes, bands, at, band)
+    sample_is_in_its_plane(others, bands, other_at, band)
+  }
+}
+
+// One part
+
+spec fn has_passed_planes(
+  program: Program,
+  before: [[i32]],
+  after: [[i32]],
+  count: Int,
+  refused: Size?,
+) -> Bool {
+  bands = program.bands()
+  before.size == most_planes
+    and are_planes(before, bands, before[0].size)
+    and are_planes(after, bands, before[0].size)
+    and has_passed(program, across(before, bands), across(after, bands), count, refused)
+}
+
+// Whether the first few planes have the same block of pixels as their rows.
+spec fn have_block(
+  planes: [[i32]],
+  first: Int,
+  count: Count,
+  bands: Int,
+  slots: [Size],
+  rows: [Row],
+) -> Bool {
+  bands <= planes.size and bands <= slots.size and every band in 0..bands {
+    slots[band] < rows.size
+      and 0 <= first <= planes[band].size - count
+      and every at in first..first + count { planes[band][at] == rows[slots[band]][at - first] }
+  }
+}
+
+// Whether nothing outside that block has changed.
+spec fn are_kept(before: [[i32]], after: [[i32]], first: Int, count: Int) -> Bool {
+  after.size == before.size and every band, plane in before {
+    after[band].size == plane.size
+      and every at in 0..plane.size { first <= at < first + count or after[band][at] == plane[at] }
+  }
+}
+
+spec fn is_stored(
+  program: Program,
+  before: [[i32]],
+  after: [[i32]],
+  first: Int,
+  count: Count,
+  loaded: [Row],
+  rows: [Row],
+) -> Bool {
+  have_block(before, first, count, program.bands(), program.load_slots, loaded)
+    and have_block(after, first, count, program.bands(), program.store_slots, rows)
+    and are_kept(before, after, first, count)
+    and (not program.is_exact() or program.has_run(loaded, rows, count, none))
+}
+
+proof fn plane_is_loaded(
+  planes: [[i32]],
+  first: Int,
+  count: Count,
+  band: Int,
+  slots: [Size],
+  before: [Row],
+  rows: [Row],
+) {
+  require is_an_order(slots),
+    0 <= band < slots.size <= planes.size,
+    rows.size == slots.size,
+    before.size == rows.size
+  require have_block(planes, first, count, band, slots, before), 0 <= first <= planes[band].size
+  require every row in 0..rows.size { row == slots[band] or rows[row] == before[row] }
+  require is_copied(planes[band][first..], count, before[slots[band]], rows[slots[band]])
+  claim have_block(planes, first, count, band + 1, slots, rows)
+
+  prove every earlier in 0..band { slots[earlier] != slots[band] }
+}
+
+proof fn plane_is_stored(
+  start: [[i32]],
+  before: [[i32]],
+  after: [[i32]],
+  first: Int,
+  count: Count,
+  band: Int,
+  slots: [Size],
+  rows: [Row],
+) {
+  require 0 <= band < slots.size <= before.size, after.size == before.size, slots[band] < rows.size
+  require have_block(before, first, count, band, slots, rows), are_kept(start, before, first, count)
+  require every other in 0..after.size { other == band or after[other] == before[other] }
+  require 0 <= first <= before[band].size, after[band].size == before[band].size
+  require after[band][..first] == before[band][..first]
+  require is_copied(rows[slots[band]], count, before[band][first..], after[band][first..])
+  claim have_block(after, first, count, band + 1, slots, rows), are_kept(start, after, first, count)
+
+  prove every at in 0..after[band].size {
+    after[band][at]
+      == if first <= at < first + count { rows[slots[band]][at - first] } else { before[band][at] }
+  } by {
+    if at >= first { prove after[band][at] == after[band][first..][at - first] }
+  }
+}
+
+proof fn block_is_held(planes: [[i32]], first: Int, count: Count, slots: [Size], rows: [Row]) {
+  require planes.size > 0,
+    are_planes(planes, slots.size, planes[0].size),
+    have_block(planes, first, count, slots.size, slots, rows)
+  claim holds(rows, slots, across(planes, slots.size), first, count)
+
+  pixels = across(planes, slots.size)
+  prove every at in first..first + count {
+    pixels[at] == picked(column(rows, at - first), slots)
+  } by {
+    prove every band in 0..slots.size {
+      pixels[at][band] == picked(column(rows, at - first), slots)[band]
+    } by {
+      sample_is_in_its_plane(planes, slots.size, at, band)
+    }
+  }
+}
+
+proof fn other_pixels_are_kept(
+  before: [[i32]],
+  after: [[i32]],
+  bands: Int,
+  first: Int,
+  count: Int,
+) {
+  require before.size > 0,
+    are_planes(before, bands, before[0].size),
+    are_planes(after, bands, before[0].size)
+  require every band in 0..bands {
+    every at in 0..before[0].size {
+      first <= at < first + count or after[band][at] == before[band][at]
+    }
+  }
+
+  claim differ_only_in(across(before, bands), across(after, bands), first, count)
+
+  prove every at in 0..before[0].size {
+    if at < first or at >= first + count { across(after, bands)[at] == across(before, bands)[at] }
+  } by {
+    pixels_are_equal(after, at, before, at, bands)
+  }
+}
+
+proof fn planes_are_refused(
+  program: Program,
+  start: [[i32]],
+  now: [[i32]],
+  total: Size,
+  first: Size,
+  count: Count,
+  loaded: [Row],
+  rows: [Row],
+  refused: Size,
+) {
+  require has_passed_planes(program, start, now, first, none),
+    program.has_run(loaded, rows, count, refused)
+  require first % block_pixels == 0, refused < count, first + count <= total <= now[0].size
+  require have_block(now, first, count, program.bands(), program.load_slots, loaded)
+  claim has_passed_planes(program, start, now, total, first + refused)
+
+  block_is_held(now, first, count, program.load_slots, loaded)
+  block_is_refused(
+    program,
+    across(start, program.bands()),
+    across(now, program.bands()),
+    total,
+    first,
+    count,
+    loaded,
+    rows,
+    refused,
+  )
+}
+
+proof fn planes_are_stored(
+  program: Program,
+  start: [[i32]],
+  before: [[i32]],
+  after: [[i32]],
+  first: Size,
+  count: Count,
+  loaded: [Row],
+  rows: [Row],
+) {
+  require program.is_exact(), has_passed_planes(program, start, before, first, none)
+  require is_stored(program, before, after, first, count, loaded, rows)
+  claim has_passed_planes(program, start, after, first + count, none)
+
+  bands = program.bands()
+  block_is_held(before, first, count, program.load_slots, loaded)
+  block_is_held(after, first, count, program.store_slots, rows)
+  other_pixels_are_kept(before, after, bands, first, count)
+  block_is_stored(
+    program,
+    across(start, bands),
+    across(before, bands),
+    across(after, bands),
+    first,
+    count,
+    loaded,
+    rows,
+  )
+}
+
+// All the parts
+
+spec fn has_passed_plane_parts(
+  program: Program,
+  before: [[i32]],
+  after: [[i32]],
+  plane_size: Int,
+  part_pixels: Int,
+  counts: [Size],
+  refusals: [Size?],
+) -> Bool {
+  bands = program.bands()
+  are_planes(before, bands, plane_size)
+    and are_planes(after, bands, plane_size)
+    and (not program.is_exact()
+      or has_passed_parts(
+        program,
+        across(before, bands),
+        across(after, bands),
+        part_pixels,
+        counts,
+        refusals,
+      ))
+}
+
+spec fn chunk_of(planes: [[i32]], band: Int, part: Int, sizes: [Int]) -> [i32] {
+  require planes.size == most_planes, sizes.size == most_planes, 0 <= band < most_planes
+
+  (first, end) = (part * sizes[band], part * sizes[band] + sizes[band])
+  if 0 <= first <= end <= planes[band].size { planes[band][first..end] } else { [] }
+}
+
+// These are spelled out, as the call that's given them is.
+spec fn chunks_of(planes: [[i32]], part: Int, sizes: [Int]) -> [[i32]] {
+  require planes.size == most_planes, sizes.size == most_planes
+
+  [
+    chunk_of(planes, 0, part, sizes),
+    chunk_of(planes, 1, part, sizes),
+    chunk_of(planes, 2, part, sizes),
+    chunk_of(planes, 3, part, sizes),
+    chunk_of(planes, 4, part, sizes),
+    chunk_of(planes, 5, part, sizes),
+    chunk_of(planes, 6, part, sizes),
+    chunk_of(planes, 7, part, sizes),
+    chunk_of(planes, 8, part, sizes),
+    chunk_of(planes, 9, part, sizes),
+    chunk_of(planes, 10, part, sizes),
+    chunk_of(planes, 11, part, sizes),
+    chunk_of(planes, 12, part, sizes),
+    chunk_of(planes, 13, part, sizes),
+    chunk_of(planes, 14, part, sizes),
+    chunk_of(planes, 15, part, sizes),
+  ]
+}
+
+proof fn chunks_have_their_pixels(
+  planes: [[i32]],
+  bands: Int,
+  sizes: [Int],
+  part: Int,
+  part_pixels: Int,
+) {
+  spec first = part * part_pixels
+  spec chunks = chunks_of(planes, part, sizes)
+
+  require planes.size > 0, are_planes(planes, bands, planes[0].size), sizes.size == most_planes
+  require every band in 0..bands { sizes[band] == part_pixels }
+  require 0 <= first <= first + part_pixels <= planes[0].size
+
+  claim are_planes(chunks, bands, part_pixels)
+  claim across(chunks, bands) == across(planes, bands)[first..first + part_pixels]
+
+  prove every band in 0..most_planes { chunks[band] == chunk_of(planes, band, part, sizes) } by {
+    cases band
+  }
+
+  prove every band in 0..bands { chunks[band] == planes[band][first..first + part_pixels] }
+  prove every at in 0..part_pixels {
+    across(chunks, bands)[at] == across(planes, bands)[first + at]
+  } by {
+    pixels_are_equal(chunks, at, planes, first + at, bands)
+  }
+}
+
+proof fn plane_part_is_passed(
+  program: Program,
+  start: [[i32]],
+  before: [[i32]],
+  after: [[i32]],
+  sizes: [Int],
+  plane_size: Int,
+  part_pixels: Size,
+  counts: [Size],
+  refusals: [Size?],
+) {
+  spec part = refusals.size - 1
+  spec first = part * part_pixels
+  spec bands = program.bands()
+
+  require 0 <= part < counts.size,
+    0 <= first,
+    first + part_pixels <= plane_size,
+    sizes.size == most_planes
+  require has_passed_plane_parts(
+    program,
+    start,
+    before,
+    plane_size,
+    part_pixels,
+    counts,
+    refusals[..part],
+  )
+  require are_planes(after, bands, plane_size),
+    every band in 0..bands { sizes[band] == part_pixels }
+  require every band in 0..bands {
+    after[band][..first] == before[band][..first]
+      and after[band][first + part_pixels..] == before[band][first + part_pixels..]
+  }
+
+  require if program.is_exact() {
+    has_passed_planes(
+      program,
+      chunks_of(before, part, sizes),
+      chunks_of(after, part, sizes),
+      counts[part],
+      refusals[part],
+    )
+  }
+
+  claim has_passed_plane_parts(program, start, after, plane_size, part_pixels, counts, refusals)
+
+  if program.is_exact() {
+    chunks_have_their_pixels(before, bands, sizes, part, part_pixels)
+    chunks_have_their_pixels(after, bands, sizes, part, part_pixels)
+    other_pixels_are_kept(before, after, bands, first, part_pixels)
+    part_is_passed(
+      program,
+      across(start, bands),
+      across(before, bands),
+      across(after, bands),
+      part_pixels,
+      counts,
+      refusals,
+    )
+  }
+}
+
+spec fn are_planes_of(planes: [[i32]], samples: [i32], bands: Int) -> Bool {
+  require bands > 0
+
+  size = samples.size / bands
+  are_planes(planes, bands, size) and every band in 0..bands {
+    0 <= band * size <= (band + 1) * size <= samples.size
+      and planes[band] == samples[band * size..(band + 1) * size]
+  }
+}
+
+proof fn planes_have_the_pixels(planes: [[i32]], samples: [i32], bands: Int) {
+  require bands > 0, are_planes_of(planes, samples, bands)
+  claim across(planes, bands) == pixels_of(samples, :planar, bands)
+
+  (mine, theirs) = (across(planes, bands), pixels_of(samples, :planar, bands))
+  prove every at in 0..mine.size { mine[at] == theirs[at] } by {
+    prove every band in 0..bands { mine[at][band] == theirs[at][band] } by {
+      sample_is_in_its_plane(planes, bands, at, band)
+      sample_is_at(samples, :planar, bands, at, band)
+    }
+  }
+}
