@@ -2,11 +2,12 @@
 
 pub module
 
+import ./src/block { Direction }
 import ./src/bounds { Bounds }
 import ./src/draft { Draft }
 import ./src/factor
 import ./src/fraction
-import ./src/kernel { Kernel }
+import ./src/kernel { Kernel, has_transformed }
 import ./src/layout as layouts
 import ./src/matrix
 import ./src/range
@@ -76,6 +77,7 @@ pub type Plan {
   claim @steps == @bounds.scheme.steps and @outputs == @bounds.scheme.outputs
   claim @output_ranges == @bounds.output_ranges and @band_width == @bounds.band_width
   claim @width == @bounds.width() and identical(@error_bound, rounded_up(@bounds.error()))
+  claim @kernel.scheme() == @bounds.scheme
 
 // The bounds that a plan's promises come from. proved.stet spells those promises out.
 internal spec fn Plan.proved_bounds(self) -> Bounds { @bounds }
@@ -193,15 +195,40 @@ BadSamples is Shown {
   }
 }
 
+internal spec fn Plan.uses_floats(self) -> Bool { @kernel.uses_floats() }
+
+internal spec fn Plan.has_run(
+  self,
+  direction: Direction,
+  layout: Layout,
+  before: [i32],
+  after: [i32],
+  refused: Size?,
+) -> Bool {
+  @uses_floats() or has_transformed(@bounds.scheme, direction, layout, before, after, refused)
+}
+
 // Multiplies each pixel by the matrix, to within the error bound. If it fails, no sample has
 // changed.
 pub fn Plan.forward(self, edit samples: [i32], layout: Layout = :interleaved) fails BadSamples {
+  claim (fails :partial_pixel) == (samples.size % @band_count() != 0)
+  claim if fails :partial_pixel { samples == old samples }
+  claim never fails :not_an_output(_)
+  claim if fails :out_of_range(pixel) { @has_run(:forward, layout, old samples, samples, pixel) }
+  claim if succeeds { @has_run(:forward, layout, old samples, samples, none) }
+
   if samples.size % @band_count() != 0 { fail :partial_pixel }
   if @kernel.run(edit samples, layout, :forward) is some(pixel) { fail :out_of_range(pixel) }
 }
 
 // Restores exactly the samples that `forward` was given. If it fails, no sample has changed.
 pub fn Plan.inverse(self, edit samples: [i32], layout: Layout = :interleaved) fails BadSamples {
+  claim (fails :partial_pixel) == (samples.size % @band_count() != 0)
+  claim if fails :partial_pixel { samples == old samples }
+  claim never fails :out_of_range(_)
+  claim if fails :not_an_output(pixel) { @has_run(:inverse, layout, old samples, samples, pixel) }
+  claim if succeeds { @has_run(:inverse, layout, old samples, samples, none) }
+
   if samples.size % @band_count() != 0 { fail :partial_pixel }
   if @kernel.run(edit samples, layout, :inverse) is some(pixel) { fail :not_an_output(pixel) }
 }

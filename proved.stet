@@ -1,12 +1,111 @@
 // What a plan promises about every permitted pixel. This file is only here for its proofs, and
 // users can't import it.
-import ./lifting { Plan }
+import ./lifting { Layout, Plan }
 import ./src/bounds { errors_hold, pixel_is_in_range }
 import ./src/fraction { Fraction }
+import ./src/kernel { has_transformed }
+import ./src/layout { pixels_decide_the_samples, pixels_of, sample_has_a_pixel, sample_is_at }
 import ./src/range { are_within, fits }
-import ./src/scheme { Pixel, Scheme }
+import ./src/scheme {
+  Pixel, Scheme, forward_accepts_what_is_permitted, turned_is_accepted, turning_is_undone,
+}
 import ./src/step { Step, all_done, step_is_undone, target_is_ignored, width_is_enough }
 import ./src/whole { WholeRow }
+
+// `forward` takes exactly the samples that are whole pixels and in the input range, and otherwise
+// leaves them alone. `inverse` takes what it makes, and gives back every sample.
+pub fn samples_come_back(plan: Plan, original: [i32], layout: Layout) -> ProofOnly<Bool> {
+  claim plan.uses_floats() or result
+
+  spec scheme = plan.proved_bounds().scheme
+  spec is_permitted = original.size % plan.band_count() == 0
+    and every sample in original { plan.input_range.has(sample) }
+  proof if original.size % plan.band_count() == 0 {
+    permitted_samples_are_accepted(scheme, original, layout)
+  }
+
+  var samples = copy original
+  plan.forward(edit samples, layout) catch _ {
+    return proof_only(not is_permitted and samples == original)
+  }
+
+  spec mixed = samples
+  plan.inverse(edit samples, layout) catch problem {
+    proof if not plan.uses_floats() and problem is :not_an_output(pixel) {
+      inverse_undoes_forward(scheme, layout, original, mixed, samples, pixel)
+    }
+
+    return proof_only(false)
+  }
+
+  proof if not plan.uses_floats() {
+    inverse_undoes_forward(scheme, layout, original, mixed, samples, none)
+  }
+
+  proof_only(is_permitted and samples == original)
+}
+
+proof fn permitted_samples_are_accepted(scheme: Scheme, samples: [i32], layout: Layout) {
+  spec bands = scheme.bands()
+  spec pixels = pixels_of(samples, layout, bands)
+
+  require samples.size % bands == 0
+
+  claim (every sample in samples { scheme.input.has(sample) })
+    == every pixel in pixels { scheme.accepts(:forward, pixel) }
+
+  prove every pixel in pixels {
+    scheme.accepts(:forward, pixel) == scheme.permits(Pixel { bands: pixel })
+  } by {
+    forward_accepts_what_is_permitted(scheme, pixel)
+  }
+
+  if every sample in samples { scheme.input.has(sample) } {
+    prove every at, pixel in pixels { scheme.permits(Pixel { bands: pixel }) } by {
+      prove every band in 0..bands { scheme.input.low <= pixel[band] <= scheme.input.high } by {
+        sample_is_at(samples, layout, bands, at, band)
+      }
+    }
+  }
+
+  if every pixel in pixels { scheme.accepts(:forward, pixel) } {
+    prove every at, sample in samples { scheme.input.has(sample) } by {
+      sample_has_a_pixel(samples, layout, bands, at)
+    }
+  }
+}
+
+proof fn inverse_undoes_forward(
+  scheme: Scheme,
+  layout: Layout,
+  original: [i32],
+  mixed: [i32],
+  restored: [i32],
+  refused: Size?,
+) {
+  spec was = pixels_of(original, layout, scheme.bands())
+
+  require original.size % scheme.bands() == 0
+  require has_transformed(scheme, :forward, layout, original, mixed, none)
+  require has_transformed(scheme, :inverse, layout, mixed, restored, refused)
+
+  claim refused is none and restored == original
+  claim every pixel in was { scheme.accepts(:forward, pixel) }
+
+  (between, now) =
+    (pixels_of(mixed, layout, scheme.bands()), pixels_of(restored, layout, scheme.bands()))
+  prove every at, pixel in was {
+    scheme.accepts(:forward, pixel)
+      and scheme.accepts(:inverse, between[at])
+      and (not scheme.turns(:inverse, between[at], now[at]) or now[at] == pixel)
+  } by {
+    turned_is_accepted(scheme, :forward, pixel, between[at])
+    turning_is_undone(scheme, :forward, :inverse, pixel, between[at], now[at])
+  }
+
+  prove refused is none
+  pixels_decide_the_samples(original, restored, layout, scheme.bands())
+}
 
 // The plan's width holds each weight, product and running sum of each step, and the amount that the
 // step adds. It holds them in the inverse too, where the step finds the bands as it left them.

@@ -1,16 +1,34 @@
 // Transforms samples in place, in a single pass over memory, sharing the pixels between cores.
+part proofs/kernel
+
 import parallel
 import ./block { Direction, block_pixels }
 import ./bounds { Bounds }
-import ./layout { Layout, run_interleaved, run_planar }
+import ./layout {
+  Layout, other_interleaved_pixels_are_kept, pixels_decide_the_samples, pixels_of, run_interleaved,
+  run_planar, slice_has_its_pixels,
+}
+import ./pass { changed, has_passed, has_passed_parts, part_is_passed, parts_start, pass_starts }
 import ./planes { most_planes, run_planes_in_parts }
 import ./program { Program }
+import ./scheme { Scheme, turned_is_accepted, turning_is_undone }
 
 pub type Kernel { bands: Size, forward: Program, inverse: Program }
+  claim @bands == @forward.bands(), are_opposite(@forward, @inverse), @forward.direction is :forward
+  claim @forward.arithmetic is :in_floats(_) or @forward.is_exact()
+  claim @inverse.arithmetic is :in_floats(_) or @inverse.is_exact()
 
 pub Kernel is Equal
 
+pub spec fn Kernel.scheme(self) -> Scheme { @forward.scheme }
+
+pub spec fn Kernel.uses_floats(self) -> Bool {
+  @forward.arithmetic is :in_floats(_) or @inverse.arithmetic is :in_floats(_)
+}
+
 pub fn Kernel.new(bounds: Bounds) -> Kernel {
+  claim result.scheme() == bounds.scheme
+
   Kernel {
     bands: bounds.scheme.bands(),
     forward: Program.new(bounds, :forward),
@@ -18,9 +36,42 @@ pub fn Kernel.new(bounds: Bounds) -> Kernel {
   }
 }
 
+// Whether every pixel has been turned into the right one, or else the first that has no right
+// result has been refused, and no sample has changed.
+pub spec fn has_transformed(
+  scheme: Scheme,
+  direction: Direction,
+  layout: Layout,
+  before: [i32],
+  after: [i32],
+  refused: Size?,
+) -> Bool {
+  (was, now) = (pixels_of(before, layout, scheme.bands()), pixels_of(after, layout, scheme.bands()))
+  if refused is some(first) {
+    after == before and is_first_refusal(scheme, direction, was, first)
+  } else {
+    after.size == before.size and every at, pixel in was { scheme.turns(direction, pixel, now[at]) }
+  }
+}
+
+pub spec fn is_first_refusal(
+  scheme: Scheme,
+  direction: Direction,
+  pixels: [List<Int>],
+  first: Int,
+) -> Bool {
+  0 <= first < pixels.size
+    and not scheme.accepts(direction, pixels[first])
+    and every at in 0..first { scheme.accepts(direction, pixels[at]) }
+}
+
 // Transforms every pixel and returns none, or changes nothing and returns the first pixel that
 // isn't permitted.
 pub fn Kernel.run(self, edit samples: [i32], layout: Layout, direction: Direction) -> Size? {
+  proved require samples.size % @scheme().bands() == 0
+  claim @uses_floats()
+    or has_transformed(@scheme(), direction, layout, old samples, samples, result)
+
   is_shared = match layout {
     :interleaved => samples.size >= least_shared_samples
     :planar => samples.size >= least_shared_planar_samples and @bands <= most_planes
@@ -47,12 +98,31 @@ fn Kernel.programs(self, direction: Direction) -> (read Program, read Program) {
 // Checking all the samples first would take a second pass. Instead, when a pixel is refused, the
 // blocks that are done are put back.
 fn Kernel.run_in_order(self, edit samples: [i32], layout: Layout, direction: Direction) -> Size? {
+  proved require samples.size % @bands == 0
+  claim @uses_floats()
+    or has_transformed(@scheme(), direction, layout, old samples, samples, result)
+
   (program, opposite) = @programs(direction)
-  refused = try run_pixels(program, edit samples, layout, 0, samples.size / @bands)
-  if run_pixels(opposite, edit samples, layout, 0, refused.round_down(block_pixels)) is not none {
-    panic("each direction accepts what the other makes")
+  spec start = pixels_of(samples, layout, @bands)
+  outcome = run_pixels(program, edit samples, layout, 0, samples.size / @bands)
+  spec passed = pixels_of(samples, layout, @bands)
+  proof if not @uses_floats() {
+    prove start[0..] == start, passed[0..] == passed
+    unfold has_passed(program, start, passed, start.size, outcome)
   }
 
+  refused = try outcome
+  missed = run_pixels(opposite, edit samples, layout, 0, refused.round_down(block_pixels))
+  proof if not @uses_floats() {
+    now = pixels_of(samples, layout, @bands)
+    prove now[0..] == now
+    pass_is_undone(program, opposite, start, passed, now, start.size, refused, missed)
+    pixels_decide_the_samples(old samples, samples, layout, @bands)
+  }
+
+  // This step shows that the panic can't happen.
+  prove @uses_floats() or missed is none
+  if missed is not none { panic("each direction accepts what the other makes") }
   refused
 }
 
@@ -64,20 +134,51 @@ fn Kernel.run_in_parts(
   part_pixels: Size,
 ) -> Size? {
   require part_pixels > 0
+  proved require samples.size % @bands == 0
+  claim @uses_floats()
+    or has_transformed(@scheme(), direction, layout, old samples, samples, result)
 
   (program, opposite) = @programs(direction)
   pixels = samples.size / @bands
   var counts = List<Size>.filled(pixels / part_pixels, part_pixels)
   counts.push(pixels % part_pixels)
+  spec (start, sizes) = (pixels_of(samples, layout, @bands), counts)
+  proof parts_are_whole(pixels, part_pixels, counts)
   refusals = run_parts(program, edit samples, layout, part_pixels, counts)
-  first = try refusals.find_where(refusal => refusal is not none)
+  spec passed = pixels_of(samples, layout, @bands)
+  first = refusals.find_where(refusal => refusal is not none) else {
+    proof if not @uses_floats() {
+      no_part_is_refused(program, start, passed, part_pixels, sizes, refusals)
+    }
+
+    return none
+  }
+
+  proof if not @uses_floats() {
+    first_part_has_the_first(program, start, passed, part_pixels, sizes, refusals, first)
+  }
 
   for part, refusal in refusals {
+    invariant counts.size == sizes.size
+    invariant every at, count in counts {
+      count == if at < part { changed(sizes[at], refusals[at]) } else { sizes[at] }
+    }
+
     if refusal is some(pixel) { counts[part] = pixel.round_down(block_pixels) }
   }
 
-  if run_parts(opposite, edit samples, layout, part_pixels, counts)
-      .any(refusal => refusal is not none) {
+  missed = run_parts(opposite, edit samples, layout, part_pixels, counts)
+  proof if not @uses_floats() {
+    now = pixels_of(samples, layout, @bands)
+    parts_are_undone(
+      program, opposite, start, passed, now, part_pixels, sizes, refusals, counts, missed,
+    )
+    pixels_decide_the_samples(old samples, samples, layout, @bands)
+  }
+
+  // This step shows that the panic can't happen.
+  prove @uses_floats() or every refusal in missed { refusal is none }
+  if missed.any(refusal => refusal is not none) {
     panic("each direction accepts what the other makes")
   }
 
@@ -93,22 +194,97 @@ fn run_parts(
   part_pixels: Size,
   counts: [Size],
 ) -> List<Size?> {
+  spec bands = program.bands()
+  spec start = pixels_of(old samples, layout, bands)
+
+  proved require samples.size % bands == 0,
+    part_pixels > 0,
+    counts.size == start.size / part_pixels + 1
+  claim result.size == counts.size
+  claim if program.is_exact() {
+    has_passed_all(program, start, pixels_of(samples, layout, bands), part_pixels, counts, result)
+  }
+
   var refusals = List<Size?>.filled(counts.size, none)
   last = counts.size - 1
   match layout {
-    :interleaved => {
-      (part_size, call_size) = (part_pixels * program.bands(), samples.size)
-      parallel.each_index(last, part => {
-        refusals[part] =
-          run_interleaved(program, edit samples.chunk(part, part_size), counts[part], call_size)
-      })
-    }
+    :interleaved =>
+      run_interleaved_parts(program, edit samples, part_pixels, counts, edit refusals[..last])
     :planar =>
       run_planes_in_parts(program, edit samples, part_pixels, counts, edit refusals[..last])
   }
 
+  spec (before, earlier) = (pixels_of(samples, layout, bands), refusals[..last])
   refusals[last] = run_pixels(program, edit samples, layout, last * part_pixels, counts[last])
+  prove refusals[..last] == earlier
+  proof if program.is_exact() {
+    last_part_is_passed(
+      program,
+      start,
+      before,
+      pixels_of(samples, layout, bands),
+      part_pixels,
+      counts,
+      refusals,
+    )
+  }
+
   refusals
+}
+
+fn run_interleaved_parts(
+  program: Program,
+  edit samples: [i32],
+  part_pixels: Size,
+  counts: [Size],
+  edit refusals: [Size?],
+) {
+  spec bands = program.bands()
+  spec start = pixels_of(old samples, :interleaved, bands)
+
+  proved require part_pixels > 0, refusals.size <= counts.size
+  claim if program.is_exact() {
+    has_passed_parts(
+      program,
+      start,
+      pixels_of(samples, :interleaved, bands),
+      part_pixels,
+      counts,
+      refusals,
+    )
+  }
+
+  (part_size, call_size) = (part_pixels * program.bands(), samples.size)
+  proof parts_start(program, start, part_pixels, counts)
+  parallel.each_index(refusals.size, part => {
+    invariant if program.is_exact() {
+      has_passed_parts(
+        program,
+        start,
+        pixels_of(samples, :interleaved, bands),
+        part_pixels,
+        counts,
+        refusals[..part],
+      )
+    }
+
+    spec (before, earlier) = (samples, refusals[..part])
+    refusals[part] =
+      run_interleaved(program, edit samples.chunk(part, part_size), counts[part], call_size)
+    prove refusals[..part + 1][..part] == earlier
+    proof if program.is_exact() {
+      chunk_is_passed(
+        program,
+        start,
+        before,
+        samples,
+        part_size,
+        part_pixels,
+        counts,
+        refusals[..part + 1],
+      )
+    }
+  })
 }
 
 fn run_pixels(
@@ -118,11 +294,35 @@ fn run_pixels(
   first: Size,
   count: Size,
 ) -> Size? {
-  if count == 0 { return none }
-  call_size = samples.size
-  match layout {
-    :interleaved =>
-      run_interleaved(program, edit samples[first * program.bands()..], count, call_size)
-    :planar => run_planar(program, edit samples, first, count)
+  spec start = pixels_of(old samples, layout, program.bands())
+
+  proved require first <= start.size, samples.size % program.bands() == 0
+  claim if program.is_exact() {
+    now = pixels_of(samples, layout, program.bands())
+    now[..first] == start[..first]
+      and has_passed(program, start[first..], now[first..], count, result)
   }
+
+  if count == 0 {
+    proof pass_starts(program, start[first..])
+    return none
+  }
+
+  if layout is :planar { return run_planar(program, edit samples, first, count) }
+  call_size = samples.size
+  refused = run_interleaved(program, edit samples[first * program.bands()..], count, call_size)
+  proof {
+    prove samples.size == start.size * program.bands()
+    slice_has_its_pixels(old samples, program.bands(), first, start.size)
+    slice_has_its_pixels(samples, program.bands(), first, start.size)
+    other_interleaved_pixels_are_kept(
+      old samples,
+      samples,
+      program.bands(),
+      first,
+      start.size - first,
+    )
+  }
+
+  refused
 }

@@ -49,3 +49,39 @@ test "any number of bands is shared out, and the pixels that are left over aren'
   expect kernel_of(case).run(edit samples, layout, :inverse) is none
   expect samples == original
 }
+
+table Kind    | bits: Int | weight_bits: Int | is_chained: Bool {
+  short_limbs | 12        | 20               | true
+  long_limbs  | 16        | 20               | true
+  floats      | 20        | 28               | true
+  narrow_sums | 8         | 12               | false
+  wide_sums   | 26        | 28               | true
+}
+
+fn kind_of(program: Program) -> Kind {
+  match program.arithmetic {
+    :in_limbs(chain) => if chain.form is :short { :short_limbs } else { :long_limbs }
+    :in_floats(_) => :floats
+    :in_integers(lifts) => if lifts.all(lift => lift.is_narrow) { :narrow_sums } else { :wide_sums }
+  }
+}
+
+test "each kind of arithmetic refuses the first stray, and puts back what it had changed" {
+  (kind, direction, layout) = (each(Kind.all), each(Direction.all), each(Layout.all))
+  var rng = random.new(2)
+  case = any_case(4, Range.signed(kind.bits), kind.weight_bits, kind.is_chained, edit rng)
+    else panic("it fits")
+  kernel = kernel_of(case)
+  expect kind_of(kernel.forward) == kind and kind_of(kernel.inverse) == kind
+
+  // Each stray is only just out of range, or is what the steps make of such a pixel.
+  var pixels = case.any_pixels(700, edit rng)
+  pixels[450][2] = Int(case.input.high) + 1
+  pixels[690][0] = Int(case.input.low) - 1
+  original =
+    laid_out(if direction is :forward { pixels } else { case.plain_forward(pixels) }, layout)
+
+  var samples = copy original
+  expect kernel.run_in_order(edit samples, layout, direction) == 450 and samples == original
+  expect kernel.run_in_parts(edit samples, layout, direction, 300) == 450 and samples == original
+}

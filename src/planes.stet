@@ -27,9 +27,9 @@ pub fn run_planes_in_parts(
   edit refusals: [Size?],
 ) {
   require program.bands() <= most_planes
-  require part_pixels > 0, refusals.size <= counts.size
-  require samples.size % program.bands() == 0, every count in counts { count <= part_pixels }
-  require refusals.size * part_pixels <= samples.size / program.bands()
+  proved require part_pixels > 0, refusals.size <= counts.size
+  proved require samples.size % program.bands() == 0
+  proved require refusals.size * part_pixels <= samples.size / program.bands()
   claim if program.is_exact() {
     (before, after) = (
       pixels_of(old samples, :planar, program.bands()),
@@ -144,28 +144,10 @@ simd fn run_planes(
   edit o: [i32],
   edit p: [i32],
 ) -> Size? {
-  spec start = [
-    old a,
-    old b,
-    old c,
-    old d,
-    old e,
-    old f,
-    old g,
-    old h,
-    old i,
-    old j,
-    old k,
-    old l,
-    old m,
-    old n,
-    old o,
-    old p,
-  ]
+  spec start = old [a, b, c, d, e, f, g, h, i, j, k, l, m, n, o, p]
 
-  proved require program.bands() <= most_planes,
-    are_planes(start, program.bands(), a.size),
-    pixels <= a.size
+  require pixels <= a.size
+  proved require program.bands() <= most_planes, are_planes(start, program.bands(), a.size)
   claim if program.is_exact() {
     has_passed_planes(
       program,
@@ -181,34 +163,22 @@ simd fn run_planes(
   lookahead = Lookahead.new(bands, pixels, call_size, 1)
   proof pass_starts(program, across(start, bands))
   for first in 0..pixels by block_pixels {
+    spec planes = [a, b, c, d, e, f, g, h, i, j, k, l, m, n, o, p]
+
     invariant space.rows.size == bands
     invariant if program.is_exact() {
-      has_passed_planes(
-        program,
-        start,
-        [a, b, c, d, e, f, g, h, i, j, k, l, m, n, o, p],
-        min(first, pixels),
-        none,
-      )
+      has_passed_planes(program, start, planes, min(first, pixels), none)
     }
 
     count: Count = min(pixels - first, block_pixels)
     spec was = [a, b, c, d, e, f, g, h, i, j, k, l, m, n, o, p]
     spec var loaded = space.rows
     for half, is_done in [false, true] {
-      invariant space.rows.size == bands
-      invariant half == 2 or [a, b, c, d, e, f, g, h, i, j, k, l, m, n, o, p] == was
+      spec now = [a, b, c, d, e, f, g, h, i, j, k, l, m, n, o, p]
+
+      invariant space.rows.size == bands, half == 2 or now == was
       invariant half != 1 or have_block(was, first, count, bands, program.load_slots, space.rows)
-      invariant half != 2
-        or is_stored(
-          program,
-          was,
-          [a, b, c, d, e, f, g, h, i, j, k, l, m, n, o, p],
-          first,
-          count,
-          loaded,
-          space.rows,
-        )
+      invariant half != 2 or is_stored(program, was, now, first, count, loaded, space.rows)
 
       if is_done {
         spec loaded = space.rows
@@ -230,24 +200,17 @@ simd fn run_planes(
       spec computed = space.rows
       spec slots = if is_done { program.store_slots } else { program.load_slots }
       for band in 0..bands {
+        spec before = [a, b, c, d, e, f, g, h, i, j, k, l, m, n, o, p]
+
         invariant space.rows.size == bands,
-          have_block(
-            [a, b, c, d, e, f, g, h, i, j, k, l, m, n, o, p],
-            first,
-            count,
-            band,
-            slots,
-            space.rows,
-          )
+          have_block(before, first, count, band, slots, space.rows)
         invariant if is_done {
-          space.rows == computed
-            and are_kept(was, [a, b, c, d, e, f, g, h, i, j, k, l, m, n, o, p], first, count)
+          space.rows == computed and are_kept(was, before, first, count)
         } else {
-          [a, b, c, d, e, f, g, h, i, j, k, l, m, n, o, p] == was
+          before == was
         }
 
-        spec (planes_before, rows_before) =
-          ([a, b, c, d, e, f, g, h, i, j, k, l, m, n, o, p], space.rows)
+        spec rows_before = space.rows
         edit plane = match band {
           0 => a
           1 => b
@@ -273,34 +236,18 @@ simd fn run_planes(
           copy_pixels(plane[first..], count, edit space.rows[program.load_slots[band]][..])
         }
 
+        spec after = [a, b, c, d, e, f, g, h, i, j, k, l, m, n, o, p]
         proof if is_done {
-          plane_is_stored(
-            was,
-            planes_before,
-            [a, b, c, d, e, f, g, h, i, j, k, l, m, n, o, p],
-            first,
-            count,
-            band,
-            slots,
-            space.rows,
-          )
+          plane_is_stored(was, before, after, first, count, band, slots, space.rows)
         } else {
           plane_is_loaded(was, first, count, band, slots, rows_before, space.rows)
         }
       }
     }
 
+    spec stored = [a, b, c, d, e, f, g, h, i, j, k, l, m, n, o, p]
     proof if program.is_exact() {
-      planes_are_stored(
-        program,
-        start,
-        was,
-        [a, b, c, d, e, f, g, h, i, j, k, l, m, n, o, p],
-        first,
-        count,
-        loaded,
-        space.rows,
-      )
+      planes_are_stored(program, start, was, stored, first, count, loaded, space.rows)
     }
   }
 

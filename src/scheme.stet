@@ -129,3 +129,25 @@ pub proof fn forward_accepts_what_is_permitted(scheme: Scheme, from: [Int]) {
     unfold scheme.accepts(:forward, from)
   }
 }
+
+// The other direction accepts the result, and can only give back the pixel that it came from.
+pub proof fn turning_is_undone(
+  scheme: Scheme,
+  direction: Direction,
+  opposite: Direction,
+  from: [Int],
+  to: [Int],
+  back: [Int],
+) {
+  require opposite != direction, scheme.turns(direction, from, to)
+  claim scheme.accepts(opposite, to)
+  claim if scheme.turns(opposite, to, back) { back == from }
+
+  unfold scheme.turns(direction, from, to)
+  unfold scheme.turns(opposite, to, from)
+  unfold scheme.turns(opposite, to, back)
+  turned_is_accepted(scheme, opposite, to, from)
+  if direction is :forward and scheme.turns(opposite, to, back) {
+    nothing_is_lost(scheme, Pixel { bands: from }, Pixel { bands: back })
+  }
+}

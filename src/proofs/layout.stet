@@ -8,23 +8,31 @@ proof fn position_is_inside(layout: Layout, size: Int, bands: Int, pixel: Int, b
     (band + 1) * (size / bands) <= bands * (size / bands)
 }
 
-// Each sample belongs to some pixel.
+pub proof fn sample_has_a_pixel(samples: [i32], layout: Layout, bands: Int, at: Int) {
+  spec count = samples.size / bands
+  spec pixel = if layout is :interleaved { at / bands } else { at % count }
+  spec band = if layout is :interleaved { at % bands } else { at / count }
+
+  require bands > 0, samples.size % bands == 0, 0 <= at < samples.size
+
+  claim 0 <= pixel < count
+    and 0 <= band < bands
+    and pixels_of(samples, layout, bands)[pixel][band] == samples[at]
+
+  prove 0 <= pixel < count,
+    0 <= band < bands,
+    position(layout, samples.size, bands, pixel, band) == at
+  sample_is_at(samples, layout, bands, pixel, band)
+}
+
 pub proof fn pixels_decide_the_samples(a: [i32], b: [i32], layout: Layout, bands: Int) {
   require bands > 0, a.size % bands == 0, b.size == a.size
   require pixels_of(a, layout, bands) == pixels_of(b, layout, bands)
   claim a == b
 
-  count = a.size / bands
   prove every at in 0..a.size { a[at] == b[at] } by {
-    (pixel, band) = if layout is :interleaved {
-      (at / bands, at % bands)
-    } else {
-      (at % count, at / count)
-    }
-
-    prove 0 <= pixel < count, 0 <= band < bands, position(layout, a.size, bands, pixel, band) == at
-    sample_is_at(a, layout, bands, pixel, band)
-    sample_is_at(b, layout, bands, pixel, band)
+    sample_has_a_pixel(a, layout, bands, at)
+    sample_has_a_pixel(b, layout, bands, at)
   }
 }
 
