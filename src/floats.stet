@@ -1,13 +1,14 @@
 // Runs a plan's steps in floats, which are exact while a sum and its fraction bits fit in 53 bits.
 // A processor multiplies and adds those about three times as fast as it does 64-bit integers.
 //
-// A pixel that no permitted one transforms to can make the inverse's sums inexact. But if a step
-// reads only values that are in range, and its result is in range, its sum was small and so exact.
-// Going back from the last step, it's still enough to check the final result.
+// A pixel that no permitted one transforms to can make the inverse's sums inexact. But rounding
+// keeps numbers in order, so if a step's sum is exact with its target one too high or too low, no
+// other target can give the right result. Going back from the last step, it's still enough to check
+// the final result.
 import parallel
 import cpu/simd512
 import ./block { Count, Direction, Row, Upcoming }
-import ./bounds { Bounds }
+import ./course { Course }
 import ./step { Step }
 
 // The pixels that are worked on together.
@@ -38,11 +39,14 @@ data Term { row: Size, weights: [F64; batch_steps] }
 const far_out = 1 << 30
 
 // Returns none if floats wouldn't be exact.
-pub fn FloatSteps.new(steps: [Step], bounds: Bounds, direction: Direction) -> FloatSteps? {
+pub fn FloatSteps.new(course: Course) -> FloatSteps? {
+  (bounds, steps, direction) = (course.bounds, course.bounds.scheme.steps[..], course.direction)
   most_shift = steps.map(step => step.shift).max() else 0
   if bounds.band_width > 30 or max(bounds.width(), bounds.band_width + most_shift) > 52 {
     return none
   }
+
+  if not every move in 0..course.moves() { has_room(course, move) } { return none }
 
   bands = bounds.output_ranges.size
   var all = FloatSteps {
@@ -54,6 +58,17 @@ pub fn FloatSteps.new(steps: [Step], bounds: Bounds, direction: Direction) -> Fl
   ordered = if direction is :forward { steps.list() } else { steps.reversed() }
   for some_steps in ordered.chunks(batch_steps) { all.add_batch(some_steps, direction) }
   all
+}
+
+// Whether a move's sums fit in 53 bits, in halves of its last fraction bit, even if its target is
+// one outside its range.
+fn has_room(course: Course, move: Size) -> Bool {
+  require move < course.moves()
+
+  at = course.step_of(move)
+  step = course.bounds.scheme.steps[at]
+  peak = course.bounds.stage_ranges[course.stage_after(move)][step.target].peak()
+  (i128(peak + 1) << (step.shift + 1)) + (i128(1) << course.bounds.step_widths[at]) < i128(1) << 53
 }
 
 fn FloatSteps.add_batch(edit self, steps: [Step], direction: Direction) {

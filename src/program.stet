@@ -155,9 +155,7 @@ fn lifts_of(course: Course) -> Arithmetic {
   }
 
   (bounds, steps) = (course.bounds, course.bounds.scheme.steps[..])
-  if bounds.width() > 32 and FloatSteps.new(steps, bounds, course.direction) is some(found) {
-    return :in_floats(found)
-  }
+  if bounds.width() > 32 and FloatSteps.new(course) is some(found) { return :in_floats(found) }
 
   :in_integers(List.filled_by(steps.size, move => {
     at = course.step_of(move)

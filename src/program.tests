@@ -1,9 +1,11 @@
 import random
 import ./cases { Case, any_case }
 import ./chain { Form }
+import ./factor { Output }
 import ./range { Range }
 import ./samples { any_range, dense_matrix }
 import ./search { best_drafts }
+import ./step { Step }
 
 fn program_of(case: Case, direction: Direction) -> Program { Program.new(case.bounds, direction) }
 
@@ -138,4 +140,24 @@ fn passes_audit(slip: Slip?) -> Bool {
 test "the audit passes a chain, but not with any slip in it" {
   expect passes_audit(none)
   for slip in Slip.all { expect not passes_audit(slip) }
+}
+
+// The last step's sum is a tie that just fits in 52 bits, and so does its target with the fraction
+// bits. With a target that's one lower, a float can't hold the half that settles the tie.
+test "a sample that's one below its range is refused, even if floats would round it back in" {
+  steps = [
+    Step { target: 0, weights: [0, 0, 0, -536_870_913], shift: 0 },
+    Step { target: 1, weights: [0, 0, 0, -536_854_273], shift: 0 },
+    Step { target: 2, weights: [0, 0, 0, -531_699_201], shift: 0 },
+    Step { target: 0, weights: [0, -4_194_434, 4_235_101, 0], shift: 22 },
+  ]
+
+  outputs = List.filled_by(4, band => Output { band, is_negated: false })
+  case = Case.of(Range { low: 1, high: 1 }, steps, outputs) else panic("it fits")
+  expect case.bounds.width() == 52 and case.bounds.band_width == 30
+
+  var mixed = case.plain_forward([[1, 1, 1, 1]])
+  expect transformed(program_of(case, :inverse), mixed) == [[1, 1, 1, 1]]
+  mixed[0][0] -= 1
+  expect transformed(program_of(case, :inverse), mixed) is none
 }
