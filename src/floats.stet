@@ -5,9 +5,11 @@
 // keeps numbers in order, so if a step's sum is exact with its target one too high or too low, no
 // other target can give the right result. Going back from the last step, it's still enough to check
 // the final result.
+part float_lane, proofs/floats
+
 import parallel
 import cpu/simd512
-import ./block { Count, Direction, Row, Upcoming }
+import ./block { Count, Direction, Row, Upcoming, block_pixels, column }
 import ./course { Course }
 import ./step { Step }
 
@@ -23,20 +25,20 @@ pub const blank_row: FloatRow = [0.0; group]
 pub data FloatSteps { batches: List<Batch>, final_rows: List<Size>, row_count: Size }
 
 // Loading a row takes as long as multiplying it, so this many steps share each load.
-const batch_steps = 3
+pub const batch_steps = 3
 
 // Step i makes the whole number nearest to nudges[i], plus each term's weights[i] times its row,
 // plus carried[i][j] times what each earlier step j of the batch made.
-data Batch {
+pub data Batch {
   nudges: [F64; batch_steps],
   terms: List<Term>,
   carried: [[F64; batch_steps]; batch_steps],
 }
 
-data Term { row: Size, weights: [F64; batch_steps] }
+pub data Term { row: Size, weights: [F64; batch_steps] }
 
 // Results are clamped to this on their way back to integers, so it mustn't be in any band's range.
-const far_out = 1 << 30
+pub const far_out = 1 << 30
 
 // Returns none if floats wouldn't be exact.
 pub fn FloatSteps.new(course: Course) -> FloatSteps? {
@@ -110,17 +112,28 @@ pub simd fn FloatSteps.run(
   upcoming: Upcoming,
 ) {
   require floats.size == @row_count, rows.size == @final_rows.size
+  claim if @has_shape(rows.size) {
+    every pixel in 0..count { column(rows, pixel) == @done(column(old rows, pixel)) }
+  }
 
   simd512.enable()
   for at in 0..count by group {
+    invariant at % group == 0, if @has_shape(rows.size) { @has_reached(at, old rows, rows) }
+
     for band, row in rows {
-      from = row[at..at + group]
-      var converted = [0.0; group]
-      for k in 0..group { converted[k] = F64(from[k]) }
-      for k in 0..group { floats[band][k] = converted[k] }
+      invariant band <= floats.size
+      invariant every done in 0..band {
+        every k in 0..group { identical(floats[done][k], F64(rows[done][at + k])) }
+      }
+
+      convert_to_floats(row[at..at + group], edit floats[band])
     }
 
+    proof rows_are_converted(self, rows, at, floats)
     for index, batch in @batches {
+      invariant @has_made(rows, at, index, floats)
+
+      spec before = floats
       done = index * batch_steps
       for band in done..min(done + batch_steps, rows.size) { upcoming.fetch<group>(band, at) }
       known = rows.size + done
@@ -129,72 +142,167 @@ pub simd fn FloatSteps.run(
         2 => run_batch<2>(batch, floats[..known], edit floats[known..])
         else => run_batch<batch_steps>(batch, floats[..known], edit floats[known..])
       }
+
+      proof batch_is_made(self, rows, at, index, before, floats)
     }
 
-    for band, edit row in rows {
-      from = floats[@final_rows[band]]
-      var converted = [i32(0); group]
-      for k in 0..group {
-        converted[k] = i32(from[k].to_int_clamped(-far_out, far_out))
-      }
+    spec before = rows
+    for band in 0..rows.size {
+      invariant @has_stored(before, rows, at, band, floats)
 
-      edit to = row[at..at + group]
-      for k in 0..group { to[k] = converted[k] }
+      convert_to_integers(floats[@final_rows[band]], edit rows[band][at..at + group])
     }
+
+    proof if @has_shape(rows.size) { group_is_done(self, old rows, before, rows, at, floats) }
   }
 }
 
+inline fn convert_to_floats(from: [i32], edit to: FloatRow) {
+  require from.size == group
+  claim every k in 0..group { identical(to[k], F64(from[k])) }
+
+  var converted = [0.0; group]
+  for k in 0..group { converted[k] = F64(from[k]) }
+  for k in 0..group { to[k] = converted[k] }
+}
+
+inline fn convert_to_integers(from: FloatRow, edit to: [i32]) {
+  require to.size == group
+  claim every k in 0..group { to[k] == to_whole(from[k]) }
+
+  var converted = [i32(0); group]
+  for k in 0..group { converted[k] = i32(to_whole(from[k])) }
+  for k in 0..group { to[k] = converted[k] }
+}
+
+// A NaN gives the lower limit.
+pub inline fn to_whole(x: F64) -> Int { x.to_int_clamped(-far_out, far_out) }
+
 // Floats of this size are one apart, so adding it and taking it away rounds to a whole number.
 const rounder = 6_755_399_441_055_744.0
+
+pub inline fn rounded(x: F64) -> F64 { (x + rounder) - rounder }
 
 // A batch's sums for this many pixels fill AVX2's registers. AVX-512 has room for a whole group's.
 const fold_pixels = 16
 
 inline fn run_batch<steps>(batch: Batch, known: [FloatRow], edit made: [FloatRow]) {
   require made.size >= steps
+  claim batch.has_run(known, made, steps, group)
 
   var nudges = [[0.0; fold_pixels]; steps]
   for step in 0..steps { nudges[step] = [batch.nudges[step]; fold_pixels] }
+  prove every fold in 0..group / fold_pixels {
+    batch.has_totals(known, fold * fold_pixels, 0, nudges)
+  }
+
   parallel.interleave_folds(
     group / fold_pixels,
     nudges,
     fold => fold * fold_pixels,
     _ => (0, batch.terms.size),
-    (at, index, before) => {
-      term = batch.terms[index]
-      samples = known[term.row][at..at + fold_pixels]
-      var sums = copy before
-      for step in 0..steps {
-        for k in 0..fold_pixels {
-          sums[step][k] = samples[k].mul_add(term.weights[step], sums[step][k])
-        }
-      }
+    (at, index, before) => with_term(batch, known, at, index, before),
+    (fold, totals) => {
+      invariant batch.has_run(known, made, steps, fold * fold_pixels)
 
-      sums
+      prove batch.has_totals(known, fold * fold_pixels, batch.terms.size, totals)
+      finish_batch(batch, known, totals, edit made, fold * fold_pixels)
     },
-    (fold, totals) => finish_batch(batch, totals, edit made, fold * fold_pixels),
   )
 }
 
+inline fn with_term<steps>(
+  batch: Batch,
+  known: [FloatRow],
+  at: Size,
+  index: Size,
+  before: [[F64; fold_pixels]; steps],
+) -> [[F64; fold_pixels]; steps] {
+  claim if batch.has_totals(known, at, index, before) {
+    batch.has_totals(known, at, index + 1, result)
+  }
+
+  term = batch.terms[index]
+  samples = known[term.row][at..at + fold_pixels]
+  var sums = copy before
+  for step in 0..steps {
+    invariant every other in 0..steps {
+      every k in 0..fold_pixels {
+        identical(
+          sums[other][k],
+          if other < step {
+            samples[k].mul_add(term.weights[other], before[other][k])
+          } else {
+            before[other][k]
+          },
+        )
+      }
+    }
+
+    add_multiple(edit sums[step], samples, term.weights[step])
+  }
+
+  sums
+}
+
+inline fn add_multiple(edit sums: [F64; fold_pixels], samples: [F64], factor: F64) {
+  require samples.size == fold_pixels
+  claim every k in 0..fold_pixels {
+    identical(sums[k], samples[k].mul_add(factor, (old sums)[k]))
+  }
+
+  for k in 0..fold_pixels { sums[k] = samples[k].mul_add(factor, sums[k]) }
+}
+
+// `known` is only here for the claim.
 inline fn finish_batch<steps>(
   batch: Batch,
+  known: [FloatRow],
   totals: [[F64; fold_pixels]; steps],
   edit made: [FloatRow],
   at: Size,
 ) {
+  proved require batch.has_totals(known, at, batch.terms.size, totals),
+    batch.has_run(known, made, steps, at)
+  claim batch.has_run(known, made, steps, at + fold_pixels)
+
   var sums = copy totals
   for step in 0..steps {
+    invariant batch.has_run(known, made, steps, at),
+      batch.has_run(known, made, step, at + fold_pixels)
+    invariant batch.is_finishing(known, at, step, 0, sums)
+
     for earlier in 0..steps {
+      invariant batch.is_finishing(known, at, step, min(earlier, step), sums)
+
       if earlier < step {
-        carried = batch.carried[step][earlier]
-        for k in 0..fold_pixels {
-          sums[step][k] = sums[earlier][k].mul_add(carried, sums[step][k])
-        }
+        source = sums[earlier]
+        add_multiple(edit sums[step], source, batch.carried[step][earlier])
       }
     }
 
-    for k in 0..fold_pixels { sums[step][k] = (sums[step][k] + rounder) - rounder }
-    edit target = made[step][at..at + fold_pixels]
-    for k in 0..fold_pixels { target[k] = sums[step][k] }
+    round_each(edit sums[step])
+    write_fold(edit made[step], at, sums[step])
+    prove every pixel in at..at + fold_pixels {
+      identical(made[step][pixel], batch.made(float_column(known, at + (pixel - at)), step))
+    }
   }
+}
+
+inline fn round_each(edit sums: [F64; fold_pixels]) {
+  claim every k in 0..fold_pixels { identical(sums[k], rounded((old sums)[k])) }
+
+  for k in 0..fold_pixels { sums[k] = rounded(sums[k]) }
+}
+
+inline fn write_fold(edit row: FloatRow, at: Size, sums: [F64; fold_pixels]) {
+  claim every pixel in 0..group {
+    identical(
+      row[pixel],
+      if at <= pixel < at + fold_pixels { sums[pixel - at] } else { (old row)[pixel] },
+    )
+  }
+
+  edit part = row[at..at + fold_pixels]
+  for k in 0..fold_pixels { part[k] = sums[k] }
 }
