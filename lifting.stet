@@ -195,7 +195,8 @@ BadSamples is Shown {
   }
 }
 
-internal spec fn Plan.uses_floats(self) -> Bool { @kernel.uses_floats() }
+// True of a plan that runs in limbs or integers, and of any plan if the laws in src/ieee.stet hold.
+internal spec fn Plan.is_provable(self) -> Bool { @kernel.is_provable() }
 
 internal spec fn Plan.has_run(
   self,
@@ -205,7 +206,7 @@ internal spec fn Plan.has_run(
   after: [i32],
   refused: Size?,
 ) -> Bool {
-  @uses_floats() or has_transformed(@bounds.scheme, direction, layout, before, after, refused)
+  not @is_provable() or has_transformed(@bounds.scheme, direction, layout, before, after, refused)
 }
 
 // Multiplies each pixel by the matrix, to within the error bound. If it fails, no sample has

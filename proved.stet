@@ -15,7 +15,7 @@ import ./src/whole { WholeRow }
 // `forward` takes exactly the samples that are whole pixels and in the input range, and otherwise
 // leaves them alone. `inverse` takes what it makes, and gives back every sample.
 pub fn samples_come_back(plan: Plan, original: [i32], layout: Layout) -> ProofOnly<Bool> {
-  claim plan.uses_floats() or result
+  claim if plan.is_provable() { result }
 
   spec scheme = plan.proved_bounds().scheme
   spec is_permitted = original.size % plan.band_count() == 0
@@ -31,14 +31,14 @@ pub fn samples_come_back(plan: Plan, original: [i32], layout: Layout) -> ProofOn
 
   spec mixed = samples
   plan.inverse(edit samples, layout) catch problem {
-    proof if not plan.uses_floats() and problem is :not_an_output(pixel) {
+    proof if plan.is_provable() and problem is :not_an_output(pixel) {
       inverse_undoes_forward(scheme, layout, original, mixed, samples, pixel)
     }
 
     return proof_only(false)
   }
 
-  proof if not plan.uses_floats() {
+  proof if plan.is_provable() {
     inverse_undoes_forward(scheme, layout, original, mixed, samples, none)
   }
 

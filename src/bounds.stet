@@ -46,9 +46,17 @@ pub spec fn widths_hold(
   step_widths.size == steps.size
     and stage_ranges.size == steps.size + 1
     and (every at, step in steps { step.fits_in(step_widths[at], stage_ranges[at]) })
+    and (every at, step in steps {
+      differ_only_at(stage_ranges[at], stage_ranges[at + 1], step.target)
+    })
     and every ranges in stage_ranges {
       ranges.size == bands and every range in ranges { range.fits_in(band_width) }
     }
+}
+
+pub spec fn differ_only_at(before: [Range], after: [Range], target: Int) -> Bool {
+  after.size == before.size
+    and every band, range in before { band == target or after[band] == range }
 }
 
 // Whether every permitted pixel stays in the ranges.

@@ -37,10 +37,20 @@ pub data Batch {
 
 pub data Term { row: Size, weights: [F64; batch_steps] }
 
+// Returns the row and the factor of one of a step's reads. `known` rows come before the batch's
+// own.
+pub fn Batch.source(self, known: Size, step: Size, at: Size) -> (Size, F64) {
+  require step < batch_steps, at < @terms.size + step
+  claim result.0 == @read(known, step, at).0 and identical(result.1, @read(known, step, at).1)
+
+  if @terms.get(at) is some(term) { return (term.row, term.weights[step]) }
+  (known + at - @terms.size, @carried[step][at - @terms.size])
+}
+
 // Results are clamped to this on their way back to integers, so it mustn't be in any band's range.
 pub const far_out = 1 << 30
 
-// Returns none if floats wouldn't be exact.
+// Returns none if floats wouldn't be exact. src/float_audit.stet checks the rest before it's used.
 pub fn FloatSteps.new(course: Course) -> FloatSteps? {
   (bounds, steps, direction) = (course.bounds, course.bounds.scheme.steps[..], course.direction)
   most_shift = steps.map(step => step.shift).max() else 0
@@ -64,13 +74,13 @@ pub fn FloatSteps.new(course: Course) -> FloatSteps? {
 
 // Whether a move's sums fit in 53 bits, in halves of its last fraction bit, even if its target is
 // one outside its range.
-fn has_room(course: Course, move: Size) -> Bool {
+pub fn has_room(course: Course, move: Size) -> Bool {
   require move < course.moves()
 
   at = course.step_of(move)
   step = course.bounds.scheme.steps[at]
   peak = course.bounds.stage_ranges[course.stage_after(move)][step.target].peak()
-  (i128(peak + 1) << (step.shift + 1)) + (i128(1) << course.bounds.step_widths[at]) < i128(1) << 53
+  i128(peak + 1) * (2 << step.shift) + (i128(1) << course.bounds.step_widths[at]) < 1 << 53
 }
 
 fn FloatSteps.add_batch(edit self, steps: [Step], direction: Direction) {

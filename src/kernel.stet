@@ -15,16 +15,14 @@ import ./scheme { Scheme, turned_is_accepted, turning_is_undone }
 
 pub type Kernel { bands: Size, forward: Program, inverse: Program }
   claim @bands == @forward.bands(), are_opposite(@forward, @inverse), @forward.direction is :forward
-  claim @forward.arithmetic is :in_floats(_) or @forward.is_exact()
-  claim @inverse.arithmetic is :in_floats(_) or @inverse.is_exact()
+  claim if @forward.is_provable() { @forward.is_exact() }
+  claim if @inverse.is_provable() { @inverse.is_exact() }
 
 pub Kernel is Equal
 
 pub spec fn Kernel.scheme(self) -> Scheme { @forward.scheme }
 
-pub spec fn Kernel.uses_floats(self) -> Bool {
-  @forward.arithmetic is :in_floats(_) or @inverse.arithmetic is :in_floats(_)
-}
+pub spec fn Kernel.is_provable(self) -> Bool { @forward.is_provable() and @inverse.is_provable() }
 
 pub fn Kernel.new(bounds: Bounds) -> Kernel {
   claim result.scheme() == bounds.scheme
@@ -69,8 +67,9 @@ pub spec fn is_first_refusal(
 // isn't permitted.
 pub fn Kernel.run(self, edit samples: [i32], layout: Layout, direction: Direction) -> Size? {
   proved require samples.size % @scheme().bands() == 0
-  claim @uses_floats()
-    or has_transformed(@scheme(), direction, layout, old samples, samples, result)
+  claim if @is_provable() {
+    has_transformed(@scheme(), direction, layout, old samples, samples, result)
+  }
 
   is_shared = match layout {
     :interleaved => samples.size >= least_shared_samples
@@ -99,21 +98,22 @@ fn Kernel.programs(self, direction: Direction) -> (read Program, read Program) {
 // blocks that are done are put back.
 fn Kernel.run_in_order(self, edit samples: [i32], layout: Layout, direction: Direction) -> Size? {
   proved require samples.size % @bands == 0
-  claim @uses_floats()
-    or has_transformed(@scheme(), direction, layout, old samples, samples, result)
+  claim if @is_provable() {
+    has_transformed(@scheme(), direction, layout, old samples, samples, result)
+  }
 
   (program, opposite) = @programs(direction)
   spec start = pixels_of(samples, layout, @bands)
   outcome = run_pixels(program, edit samples, layout, 0, samples.size / @bands)
   spec passed = pixels_of(samples, layout, @bands)
-  proof if not @uses_floats() {
+  proof if @is_provable() {
     prove start[0..] == start, passed[0..] == passed
     unfold has_passed(program, start, passed, start.size, outcome)
   }
 
   refused = try outcome
   missed = run_pixels(opposite, edit samples, layout, 0, refused.round_down(block_pixels))
-  proof if not @uses_floats() {
+  proof if @is_provable() {
     now = pixels_of(samples, layout, @bands)
     prove now[0..] == now
     pass_is_undone(program, opposite, start, passed, now, start.size, refused, missed)
@@ -121,7 +121,7 @@ fn Kernel.run_in_order(self, edit samples: [i32], layout: Layout, direction: Dir
   }
 
   // This step shows that the panic can't happen.
-  prove @uses_floats() or missed is none
+  prove if @is_provable() { missed is none }
   if missed is not none { panic("each direction accepts what the other makes") }
   refused
 }
@@ -135,8 +135,9 @@ fn Kernel.run_in_parts(
 ) -> Size? {
   require part_pixels > 0
   proved require samples.size % @bands == 0
-  claim @uses_floats()
-    or has_transformed(@scheme(), direction, layout, old samples, samples, result)
+  claim if @is_provable() {
+    has_transformed(@scheme(), direction, layout, old samples, samples, result)
+  }
 
   (program, opposite) = @programs(direction)
   pixels = samples.size / @bands
@@ -147,14 +148,14 @@ fn Kernel.run_in_parts(
   refusals = run_parts(program, edit samples, layout, part_pixels, counts)
   spec passed = pixels_of(samples, layout, @bands)
   first = refusals.find_where(refusal => refusal is not none) else {
-    proof if not @uses_floats() {
+    proof if @is_provable() {
       no_part_is_refused(program, start, passed, part_pixels, sizes, refusals)
     }
 
     return none
   }
 
-  proof if not @uses_floats() {
+  proof if @is_provable() {
     first_part_has_the_first(program, start, passed, part_pixels, sizes, refusals, first)
   }
 
@@ -168,7 +169,7 @@ fn Kernel.run_in_parts(
   }
 
   missed = run_parts(opposite, edit samples, layout, part_pixels, counts)
-  proof if not @uses_floats() {
+  proof if @is_provable() {
     now = pixels_of(samples, layout, @bands)
     parts_are_undone(
       program, opposite, start, passed, now, part_pixels, sizes, refusals, counts, missed,
@@ -177,7 +178,10 @@ fn Kernel.run_in_parts(
   }
 
   // This step shows that the panic can't happen.
-  prove @uses_floats() or every refusal in missed { refusal is none }
+  prove if @is_provable() {
+    every refusal in missed { refusal is none }
+  }
+
   if missed.any(refusal => refusal is not none) {
     panic("each direction accepts what the other makes")
   }

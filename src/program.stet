@@ -9,7 +9,9 @@ import ./block {
 import ./bounds { Bounds, pixel_is_in_range }
 import ./chain { Chain }
 import ./course { Course, Start, is_an_order, seated }
+import ./float_audit
 import ./floats { FloatRow, FloatSteps, blank_row }
+import ./ieee { floats_obey_ieee }
 import ./limbs { chain_of, chain_order }
 import ./range { fits }
 import ./scheme {
@@ -39,9 +41,14 @@ pub type Arithmetic = in_limbs(Chain) | in_floats(FloatSteps) | in_integers(List
 // there.
 pub spec fn Program.is_exact(self) -> Bool { @joins_every_pixel() }
 
+// The proof about floats supposes a few laws of their arithmetic. The others suppose nothing.
+pub spec fn Program.is_provable(self) -> Bool {
+  @arithmetic is not :in_floats(_) or floats_obey_ieee()
+}
+
 pub fn Program.new(bounds: Bounds, direction: Direction) -> Program {
   claim result.scheme == bounds.scheme and result.direction == direction
-  claim result.arithmetic is :in_floats(_) or result.is_exact()
+  claim if result.is_provable() { result.is_exact() }
 
   course = Course { bounds, direction }
   if audited_chain(course) is some((chain, order)) {
@@ -56,10 +63,7 @@ pub fn Program.new(bounds: Bounds, direction: Direction) -> Program {
   }
 
   program = Program.of(course, lifts_of(course), order, negated_rows(bounds.scheme))
-  proof if program.arithmetic is :in_integers(lifts) {
-    lifts_join_every_pixel(program, course, lifts, order)
-  }
-
+  proof if program.is_provable() { steps_join_every_pixel(program, course, order) }
   program
 }
 
@@ -149,18 +153,23 @@ fn is_negated(scheme: Scheme, band: Size) -> Bool {
 
 // Floats don't pay for converting to them if every sum fits in 32 bits.
 fn lifts_of(course: Course) -> Arithmetic {
-  claim result is not :in_limbs(_)
-  claim if result is :in_integers(lifts) {
-    lifts.size == course.moves() and every move, lift in lifts { lift.makes(course, move) }
-  }
+  claim result.is_made_for(course)
 
   (bounds, steps) = (course.bounds, course.bounds.scheme.steps[..])
-  if bounds.width() > 32 and FloatSteps.new(course) is some(found) { return :in_floats(found) }
-
+  if bounds.width() > 32 and audited_floats(course) is some(found) { return :in_floats(found) }
   :in_integers(List.filled_by(steps.size, move => {
     at = course.step_of(move)
     Lift.new(steps[at], bounds.step_widths[at], course.direction)
   }))
+}
+
+fn audited_floats(course: Course) -> FloatSteps? {
+  claim if result is some(steps) {
+    steps.has_shape(course.bands()) and float_audit.runs(steps, course)
+  }
+
+  steps = try FloatSteps.new(course)
+  if float_audit.is_exact(steps, course) { steps } else { none }
 }
 
 pub fn Program.bands(self) -> Size { @load_slots.size }

@@ -22,10 +22,11 @@ fn transformed(program: Program, pixels: [List<Int>]) -> List<List<Int>>? {
 }
 
 fn expect_plain_results(case: Case, edit rng: random.Rng) {
-  // A chain that failed its audit would only be slow, so nothing else would notice.
+  // Arithmetic that failed its audit would only be slow, so nothing else would notice.
   for direction in Direction.all {
     course = Course { bounds: case.bounds, direction }
     expect audited_chain(course) == proposed_chain(course)
+    expect audited_floats(course) == FloatSteps.new(course)
   }
 
   pixels = case.any_pixels(32, edit rng)
@@ -160,4 +161,30 @@ test "a sample that's one below its range is refused, even if floats would round
   expect transformed(program_of(case, :inverse), mixed) == [[1, 1, 1, 1]]
   mixed[0][0] -= 1
   expect transformed(program_of(case, :inverse), mixed) is none
+}
+
+type FloatSlip = nudge | weight | carried | row | lost_term | repeated_term | final_row
+
+fn passes_float_audit(slip: FloatSlip?) -> Bool {
+  var rng = random.new(1)
+  case = any_case(5, Range.signed(20), 28, true, edit rng) else panic("it fits")
+  course = Course { bounds: case.bounds, direction: :inverse }
+  var steps = FloatSteps.new(course) else panic("floats can hold it")
+  match slip {
+    some(:nudge) => steps.batches[1].nudges[0] = -steps.batches[1].nudges[0]
+    some(:weight) => steps.batches[0].terms[1].weights[0] += 1e-9
+    some(:carried) => steps.batches[0].carried[1][0] = 0.0
+    some(:row) => steps.batches[1].terms[0].row ^= 1
+    some(:lost_term) => _ = steps.batches[0].terms.pop()
+    some(:repeated_term) => steps.batches[0].terms.push(steps.batches[0].terms[0])
+    some(:final_row) => steps.final_rows.swap(0, 1)
+    none => {}
+  }
+
+  float_audit.is_exact(steps, course)
+}
+
+test "the audit passes steps in floats, but not with any slip in them" {
+  expect passes_float_audit(none)
+  for slip in FloatSlip.all { expect not passes_float_audit(slip) }
 }

@@ -139,7 +139,7 @@ pub proof fn width_is_enough(step: Step, width: Width, ranges: [Range], bands: [
   product_is_bounded(step.weights[band], ranges[band], bands[band])
 }
 
-proof fn product_is_bounded(weight: i32, range: Range, sample: Int) {
+pub proof fn product_is_bounded(weight: i32, range: Range, sample: Int) {
   require range.low <= sample <= range.high
   claim min(weight * range.low, weight * range.high) <= weight * sample
   claim weight * sample <= max(weight * range.low, weight * range.high)

@@ -11,9 +11,13 @@ spec fn Arithmetic.done(self, rows: [Int]) -> [Int] {
     } else {
       rows
     }
-    :in_floats(_) => rows
+    :in_floats(steps) => if steps.has_shape(rows.size) { steps.done(rows) } else { rows }
     :in_integers(lifts) => after_lifts(lifts, rows, lifts.size)
   }
+}
+
+spec fn Arithmetic.has_shape(self, bands: Int) -> Bool {
+  self is not :in_floats(steps) or steps.has_shape(bands)
 }
 
 spec fn Program.negated(self, rows: [Int]) -> [Int] {
@@ -29,7 +33,7 @@ spec fn Program.computed(self, rows: [Int]) -> [Int] {
 }
 
 spec fn Program.has_computed(self, before: [Row], rows: [Row], count: Count) -> Bool {
-  @arithmetic is :in_floats(_)
+  not @arithmetic.has_shape(before.size)
     or every pixel in 0..count { column(rows, pixel) == @computed(column(before, pixel)) }
 }
 
@@ -45,7 +49,7 @@ spec fn Program.joins(self, start: Start) -> Bool {
 spec fn Program.joins_every_pixel(self) -> Bool {
   opaque
 
-  @arithmetic is not :in_floats(_) and every start: Start {
+  @arithmetic.has_shape(@scheme.bands()) and every start: Start {
     if start.is_possible(@scheme) { @joins(start) }
   }
 }
@@ -318,12 +322,22 @@ proof fn steps_join_one_pixel(program: Program, course: Course, order: [Size], s
   }
 }
 
-proof fn lifts_join_every_pixel(program: Program, course: Course, lifts: [Lift], order: [Size]) {
+spec fn Arithmetic.is_made_for(self, course: Course) -> Bool {
+  match self {
+    :in_limbs(_) => false
+    :in_floats(steps) => steps.has_shape(course.bands()) and float_audit.runs(steps, course)
+    :in_integers(lifts) => lifts.size == course.moves()
+      and every move, lift in lifts { lift.makes(course, move) }
+  }
+}
+
+proof fn steps_join_every_pixel(program: Program, course: Course, order: [Size]) {
   require program.is_in_band_order(course, order),
-    program.arithmetic is :in_integers(own) and own == lifts
-  require lifts.size == course.moves(), every move, lift in lifts { lift.makes(course, move) }
+    program.arithmetic.is_made_for(course),
+    program.is_provable()
   claim program.is_exact()
 
+  if program.arithmetic is :in_floats(steps) { unfold float_audit.runs(steps, course) }
   prove every start: Start {
     if start.is_possible(program.scheme) {
       done = program.arithmetic.done(start.rows)
@@ -332,7 +346,9 @@ proof fn lifts_join_every_pixel(program: Program, course: Course, lifts: [Lift],
         and every row in done { fits(row, 32) }
     }
   } by {
-    block.lifts_are_exact(lifts, course, start.pixel, start.rows, lifts.size)
+    if program.arithmetic is :in_integers(lifts) {
+      block.lifts_are_exact(lifts, course, start.pixel, start.rows, lifts.size)
+    }
   }
 
   unfold program.arithmetic.runs(course)
