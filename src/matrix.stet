@@ -1,5 +1,6 @@
 // A square matrix of exact fractions. Row i says how much of each input band goes into output band
 // i.
+import ./determinant { determinant_of, is_determinant_of }
 import ./fraction { Fraction }
 import ./whole { WholeRow }
 
@@ -51,7 +52,11 @@ const row_ends = ascii_set("\n;")
 
 pub fn Matrix.size(self) -> Size { @rows.size }
 
-pub fn Matrix.determinant(self) -> Fraction { whole.determinant_of(@whole_rows()) }
+pub fn Matrix.determinant(self) -> Fraction {
+  claim is_determinant_of(result, @whole_rows())
+
+  determinant_of(@whole_rows())
+}
 
 internal fn Matrix.whole_rows(self) -> List<WholeRow> {
   claim result.size == @rows.size and every at, row in result { row.stands_for(@rows[at]) }

@@ -1,8 +1,8 @@
 import ./samples { Kind, matrix_of }
 
-fn determinant_of(text: Str) -> Text { "{Matrix.parse(text).determinant()}" }
+fn determinant_text(text: Str) -> Text { "{Matrix.parse(text).determinant()}" }
 
-test determinant_of {
+test determinant_text {
   "-3/4"                                  => "-3/4"
   "0 1; 1 0"                              => "-1"
   "0.6 -0.8; 0.8 0.6"                     => "1"

@@ -91,27 +91,3 @@ pub fn eliminate(
     entry = sum.take_quotient(previous_pivot)
   }
 }
-
-pub fn determinant_of(square: [WholeRow]) -> Fraction {
-  var rows = square.map(row => row.entries), pivot = Integer.from_int(1), sum = Sum.new()
-  var is_negated = false
-  for column in 0..rows.size {
-    below = rows[column..].find_where(row => not row[column].is_zero()) else return Fraction.new(0)
-    if below > 0 {
-      rows.swap(column, column + below)
-      is_negated = not is_negated
-    }
-
-    previous_pivot = Divisor.new(pivot)
-    pivot_row = replace(edit rows[column], [])
-    pivot = pivot_row[column]
-    next = column + 1
-    for edit row in rows[next..] {
-      eliminate(edit row[next..], row[next - 1], pivot_row[next..], pivot, previous_pivot, edit sum)
-    }
-  }
-
-  var scale = Fraction.new(if is_negated { -1 } else { 1 })
-  for row in square { scale = scale.mul(row.scale) }
-  scale.times_whole(pivot)
-}
