@@ -52,8 +52,29 @@ fn agrees(plan: Plan, layout: Layout, edit rng: random.Rng) -> Bool {
   var samples = copy original
   plan.forward(edit samples, layout)
   if samples != plain_forward(plan, original, layout) { return false }
+  if not refuses_a_stray(plan, samples, layout, edit rng) { return false }
   plan.inverse(edit samples, layout)
   samples == original
+}
+
+// The stray is either just outside its output's range or far outside it, where a limb would miss
+// it.
+fn refuses_a_stray(plan: Plan, mixed: [i32], layout: Layout, edit rng: random.Rng) -> Bool {
+  (pixel, band) = (rng.below(pixel_count), rng.below(plan.band_count()))
+  at = position(layout, plan.band_count(), pixel, band)
+  var damaged = copy mixed
+  damaged[at] = if rng.below(2) == 0 {
+    plan.output_ranges[band].high + 1
+  } else {
+    mixed[at] ^ (1 << 30)
+  }
+
+  var samples = copy damaged
+  plan.inverse(edit samples, layout) catch e {
+    return e == :not_an_output(pixel) and samples == damaged
+  }
+
+  false
 }
 
 fn main() -> u8 {
