@@ -12,15 +12,15 @@
 4. The steps, before rounding, multiply out to exactly my matrix.
 5. A matrix is refused if its determinant isn't exactly 1 or -1, and is never rescaled for me.
 6. A call that refuses my samples leaves all of them as they were.
+7. A saved plan always opens, and damage never turns it into another plan.
 
-Rules 1 to 3 are about permitted samples, and what a plan makes of them. Anything else is refused.
+Rules 1 to 3 are about permitted samples, and what a plan makes of them. Anything else is refused. Rule 7 can't cover the input range of a plan that was saved without a checksum of it.
 
 ## Other rules
 - A step rounds to the nearest integer, and a tie goes up.
 - A step uses the fewest fraction bits, up to 31, that keep its rounded weights from moving its sum by more than about 1/64. It uses fewer if the width limit or an i32 weight can't hold that many.
 - A matrix with a good determinant is refused as too wide if no order that was tried keeps its bands in an i32 and its sums within `max_width`.
 - The inverse refuses a pixel that no permitted pixel transforms to. It can't notice damage that turns one possible output into another.
-- A saved plan has a checksum of its input range. One that was saved before that was added still opens, but damage to its range can't be noticed. Saving it again adds the checksum.
 - A matrix of integers isn't always transformed without error, since its n + 1 steps may need fractions. `7 5; 11 8` has an error bound of 4.
 - The width is two's complement, so unsigned 8-bit samples need 9 bits.
 - In a matrix's text, commas or spaces separate entries, and newlines or semicolons end rows. An exponent can't be beyond 5,000 either way.

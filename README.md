@@ -35,7 +35,7 @@ For a longer example, build the demo: `stet build demo/main.stet -o tmp/demo && 
 | `Plan.new(matrix, range, goal, options)` | Makes a plan. The goal is `:least_error`, which is the default, or `:least_width`. |
 | `compare_plans(matrix, range, options)` | Lists the plans that are worth choosing among, from the narrowest to the most accurate. |
 | `plan.forward(edit samples, layout)`, `plan.inverse(…)` | Transforms in place. The layout is `:interleaved` (RGBRGB), which is the default, or `:planar` (RRGGBB). If a pixel is refused, the failure names it and no sample has changed. |
-| `plan.to_json()`, `Plan.from_json(text)` | Saves a plan, and reads it back. |
+| `plan.to_json()`, `Plan.from_json(text)` | Saves a plan, and reads it back. Damage that would give another plan is refused, except in the input range of a plan that was saved without a `range_checksum`. Such older plans still open, and saving one again adds it. |
 
 | A plan's field | What it promises |
 |-|-|
@@ -75,21 +75,33 @@ Those matrices have six-place entries. Planning is exact, so it slows with long 
 A call uses all the cores if it has at least 10,000 interleaved samples, or 20,000 planar ones in up to 16 bands. One call for a whole scan is two to four times as fast as one for each line of 2,000 pixels.
 
 ## What's proved, and what isn't
-**Proved**
-- A matrix is refused for its determinant exactly when that isn't 1 or -1, and no plan has such a matrix, even one that's read from JSON. Working out the determinant is only tested.
+The claims are in lifting.stet and proved.stet, and src/scheme.stet defines what a plan makes of a pixel. They cover new plans and saved ones, for any number of bands. They're about calls that return, so that nothing panics is only tested.
+
+**Proved of `forward` and `inverse`,** through the vector code, in both layouts, on one core or several
+- `forward` takes exactly the samples that are whole pixels and in the input range. It gives what the plan's steps, reordering and signs give in unbounded integers.
+- `inverse` takes what `forward` made, and gives back every sample. It refuses any pixel that no permitted pixel transforms to.
+- A call that refuses a pixel names the first such pixel. After any refusal, every sample is as it was.
+
+For a plan that runs in 16-bit pieces, or in 32-bit or 64-bit sums, that's all proved outright. **For one that runs in floats, the proof supposes the laws in src/ieee.stet, which are only tested.** They say that a multiply-add, and rounding to a whole number, behave as IEEE 754 has them. That the plan's sums fit in a float's 53 bits is proved.
+
+**Proved of a plan's promises,** for every permitted pixel
+- `width` holds every band, weight, product and running sum of the steps, in both directions. `band_width` holds every band at every step, and each output is in its range in `output_ranges`. These are the steps' own values. The vector code may hold them in wider numbers, or in pieces.
+- Each output is within the plan's error of the exact matrix product. The proof has that error as an exact fraction, and that `error_bound` is it rounded up is only tested.
+
+**Proved of planning**
+- A matrix is refused for its determinant exactly when that isn't 1 or -1, and no plan has such a matrix, even one that's read from JSON. The determinant is the one that expanding by cofactors gives, with each row's common scale taken out first.
 - A new plan records the matrix and range that it was given, unchanged, and its stated width is within `max_width`.
-- In unbounded integers, subtracting any steps in reverse order restores any pixel. That the vector code does those steps, and the reordering, is only tested.
-- While the bands are in given ranges, the width that's worked out for a step holds each of its weights, products and running sums. Finding those ranges is only tested.
+- Fractions add, multiply, divide and compare exactly.
 
 **Checked on every call**
-- When a plan is made or read, its exact coefficients multiply out to its matrix.
-- `forward` takes only permitted samples, and `inverse` returns only permitted samples.
+- When a plan is made or read, its exact coefficients multiply out to its matrix. That check is only tested, against plain multiplication, and the proof of the error doesn't rely on it.
+- When a plan is made or read, the numbers for its 16-bit pieces or its floats are audited. Working them out isn't proved, but the audits are, and a plan that failed one would run in slower arithmetic.
+- The determinant's divisions, and those that reduce a fraction, leave no remainder. The proofs rest on that check, which would panic.
 
 **Only tested**
-- The round trip, the widths, the output ranges and the error bound, against a plain version that keeps every intermediate value. The tests use generated matrices, the corners of the input range, and every pixel of small ranges.
-- The vector and threaded code against that plain version, and that a refused call changes nothing. That code works in 16-bit pieces, in floats or in integers, as a plan allows. That its pieces never overflow and its floats never round is only tested, also as built for 1 to 18 bands, with and without AVX-512.
-- The round trip and the error bound on 48 million samples, with optimized code.
+- That a matrix isn't refused as too wide without need, that the bounds aren't loose, and that the audits pass what they're given.
 - That the search finds the best orders, against all the orders of 2 and 3 bands.
-- That the search, the factors, the bounds and the determinant are those of plain versions, which take one order at a time and work in fractions.
-- The check that a plan's coefficients multiply out to its matrix, against plain multiplication.
-- Fraction arithmetic, and that a saved plan reads back the same, or is refused if it's damaged, as the plain JSON coder would have it.
+- That the search, the factors, the rounded weights and the bounds are those of plain versions, which take one order at a time and work in fractions.
+- Reading and printing matrices and fractions, keeping fractions in lowest terms, and converting them to and from floats.
+- That a saved plan reads back the same, as the plain JSON coder would have it, and that a changed or lost byte is refused or changes nothing. The checksums catch accidents, and not someone who means to change a plan.
+- The built code, against a plain version for 1 to 18 bands, with and without AVX-512, and its round trip and error bound on 48 million samples.
