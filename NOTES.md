@@ -12,7 +12,7 @@
 4. The steps, before rounding, multiply out to exactly my matrix.
 5. A matrix is refused if its determinant isn't exactly 1 or -1, and is never rescaled for me.
 6. A call that refuses my samples leaves all of them as they were.
-7. A saved plan always opens, and damage never turns it into another plan.
+7. A plan that I saved with any version still opens, and damage never turns it into another plan.
 
 Rules 1 to 3 are about permitted samples, and what a plan makes of them. Anything else is refused. Rule 7 can't cover the input range of a plan that was saved without a checksum of it.
 

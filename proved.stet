@@ -1,15 +1,13 @@
 // What a plan promises about every permitted pixel. This file is only here for its proofs, and
 // users can't import it.
 import ./lifting { Layout, Plan }
-import ./src/bounds { errors_hold, pixel_is_in_range }
+import ./src/bounds { pixel_is_in_range }
 import ./src/fraction { Fraction }
 import ./src/kernel { has_transformed }
-import ./src/layout { pixels_decide_the_samples, pixels_of, sample_has_a_pixel, sample_is_at }
+import ./src/layout { pixels_decide_the_samples, pixels_of, sample_has_a_pixel }
 import ./src/range { are_within, fits }
-import ./src/scheme {
-  Pixel, Scheme, forward_accepts_what_is_permitted, turned_is_accepted, turning_is_undone,
-}
-import ./src/step { Step, all_done, step_is_undone, target_is_ignored, width_is_enough }
+import ./src/scheme { Pixel, Scheme, forward_accepts_what_is_permitted, turning_is_undone }
+import ./src/step { Step, all_done, step_is_undone, width_is_enough }
 import ./src/whole { WholeRow }
 
 // `forward` takes exactly the samples that are whole pixels and in the input range, and otherwise
@@ -60,14 +58,6 @@ proof fn permitted_samples_are_accepted(scheme: Scheme, samples: [i32], layout: 
     forward_accepts_what_is_permitted(scheme, pixel)
   }
 
-  if every sample in samples { scheme.input.has(sample) } {
-    prove every at, pixel in pixels { scheme.permits(Pixel { bands: pixel }) } by {
-      prove every band in 0..bands { scheme.input.low <= pixel[band] <= scheme.input.high } by {
-        sample_is_at(samples, layout, bands, at, band)
-      }
-    }
-  }
-
   if every pixel in pixels { scheme.accepts(:forward, pixel) } {
     prove every at, sample in samples { scheme.input.has(sample) } by {
       sample_has_a_pixel(samples, layout, bands, at)
@@ -99,11 +89,9 @@ proof fn inverse_undoes_forward(
       and scheme.accepts(:inverse, between[at])
       and (not scheme.turns(:inverse, between[at], now[at]) or now[at] == pixel)
   } by {
-    turned_is_accepted(scheme, :forward, pixel, between[at])
     turning_is_undone(scheme, :forward, :inverse, pixel, between[at], now[at])
   }
 
-  prove refused is none
   pixels_decide_the_samples(original, restored, layout, scheme.bands())
 }
 
@@ -118,15 +106,10 @@ pub proof fn sums_fit_the_width(plan: Plan, pixel: Pixel, at: Size, band: Size) 
   claim plan.steps[at].is_held_by(plan.width, scheme.stage(pixel, at + 1), band)
 
   bounds = plan.proved_bounds()
-  pixel_is_in_range(bounds, pixel, at)
   step = plan.steps[at]
   before = scheme.stage(pixel, at)
   width_is_enough(step, bounds.step_widths[at], bounds.stage_ranges[at], before, band)
   step_is_undone(step, before)
-  target_is_ignored(step, before, step.done(before), band)
-  target_is_ignored(step, before, step.done(before), band + 1)
-  prove bounds.step_widths[at] <= plan.width
-  prove step.is_held_by(plan.width, before, band)
 }
 
 // The band width, which is no more than the width, holds every band at every step and every output.
@@ -155,7 +138,6 @@ pub proof fn outputs_are_within_the_error(plan: Plan, pixel: Pixel, at: Size) {
   claim row.stands_for(plan.matrix.rows[at])
   claim row.is_near(bounds.scheme.mixed(pixel)[at], pixel.bands, bounds.error())
 
-  unfold errors_hold(bounds.scheme, bounds.rows, bounds.errors)
   more_error_is_allowed(
     row,
     bounds.scheme.mixed(pixel)[at],

@@ -29,8 +29,8 @@ pub fn is_exact(chain: Chain, course: Course, order: [Size], first: [Bool], last
   if not chain.is_sized_for(bands) or not is_an_order(order) { return false }
 
   var negated = copy first
-  proof start_is_followed(chain, course, order, first)
   for link in 0..bands + 1 {
+    // The links so far are exact, and have left these bands negated.
     invariant negated.size == bands, follows(chain, course, order, first, negated, link)
 
     target = order[if link == 0 { bands - 1 } else { link - 1 }]
@@ -111,11 +111,11 @@ fn Audit.tally(self) -> Tally? {
 
   proof tally_starts_right(self, tally)
   for later in 0..bands {
+    // The tally says what the sums are so far, for any bands that are in range.
     invariant tally.weights.size == bands, tally.is_right(self, later)
 
     row = (@link + later) % bands
     if not is_read(bands, @chain.form.limbs_before, @chain.form.limbs_after, @link, row) {
-      proof skipped_row_is_tallied(self, tally, later)
       continue
     }
 

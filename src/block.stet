@@ -60,8 +60,6 @@ pub fn Lift.new(step: Step, width: Width, direction: Direction) -> Lift {
 
   var terms = List<Term>()
   for row, weight in step.weights {
-    invariant terms == terms_of(step, row)
-
     if weight != 0 { terms.push(Term { row, weight }) }
   }
 
@@ -257,27 +255,13 @@ pub simd fn negate(edit rows: [Row], slots: [Size]) {
     column(rows, pixel) == after_negating(column(old rows, pixel), slots, slots.size)
   }
 
-  for done, slot in slots {
-    invariant every pixel in 0..block_pixels {
-      column(rows, pixel) == after_negating(column(old rows, pixel), slots, done)
-    }
-
-    spec before = rows
-    negate_row(edit rows[slot])
-    prove every pixel in 0..block_pixels {
-      column(rows, pixel) == with_negated(column(before, pixel), slot)
-    }
-  }
+  for slot in slots { negate_row(edit rows[slot]) }
 }
 
 inline fn negate_row(edit row: Row) {
   claim every pixel in 0..block_pixels { row[pixel] == 0 -% (old row)[pixel] }
 
   for at in 0..block_pixels by lanes {
-    invariant every pixel in 0..block_pixels {
-      row[pixel] == if pixel < at { 0 -% (old row)[pixel] } else { (old row)[pixel] }
-    }
-
     for k in 0..lanes { row[at + k] = 0 -% row[at + k] }
   }
 }
@@ -326,8 +310,6 @@ pub fn first_outside(edit rows: [Row], count: Count, range: Range) -> Size? {
 
   if are_inside(edit rows, count, range) { return none }
   for pixel in 0..count {
-    invariant every earlier in 0..pixel { is_inside(rows, earlier, range) }
-
     if rows.any(row => not range.has(row[pixel])) { return pixel }
   }
 
@@ -343,15 +325,10 @@ simd fn are_inside(edit rows: [Row], count: Count, range: Range) -> Bool {
     for edit row in rows { row[count..].fill(range.low) }
   }
 
-  prove every row in rows {
-    every pixel in count..block_pixels { row[pixel] == range.low }
-  }
-
   // An unsigned range only needs the samples' bits gathered, which is quicker than comparing them.
   span = u32.wrap(range.high -% range.low)
   var highest = [u32(0); lanes]
   if range.low == 0 and (Int(range.high) + 1).is_power_of_two() {
-    proof high_is_a_mask(range)
     for done, row in rows {
       invariant are_at_most(highest, span)
         == every earlier in rows[..done] { is_row_inside(earlier, block_pixels, range) }
@@ -380,18 +357,11 @@ inline fn gather_bits(edit highest: [u32; lanes], row: Row, range: ProofOnly<Ran
     == (are_at_most(old highest, span) and is_row_inside(row, block_pixels, range))
 
   for at in 0..block_pixels by lanes {
-    invariant are_at_most(highest, span)
-      == (are_at_most(old highest, span) and is_row_inside(row, at, range))
-
     spec before = highest
     for k in 0..lanes { highest[k] |= u32.wrap(row[at + k]) }
     prove every k in 0..lanes {
       (highest[k] <= span) == (before[k] <= span and range.has(row[at + k]))
-    } by {
-      bits_fit_a_mask(before[k], u32.wrap(row[at + k]), span)
     }
-
-    proof vector_is_checked(before, highest, row, at, range)
   }
 }
 
@@ -402,14 +372,8 @@ inline fn gather_highest(edit highest: [u32; lanes], row: Row, range: Range) {
     == (are_at_most(old highest, span) and is_row_inside(row, block_pixels, range))
 
   for at in 0..block_pixels by lanes {
-    invariant are_at_most(highest, span)
-      == (are_at_most(old highest, span) and is_row_inside(row, at, range))
-
-    spec before = highest
     for k in 0..lanes {
       highest[k] = max(highest[k], u32.wrap(row[at + k] -% range.low))
     }
-
-    proof vector_is_checked(before, highest, row, at, range)
   }
 }

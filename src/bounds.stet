@@ -86,8 +86,6 @@ pub proof fn pixel_is_in_range(bounds: Bounds, pixel: Pixel, count: Int) {
   require bounds.scheme.permits(pixel), 0 <= count <= bounds.scheme.steps.size
   claim are_within(bounds.scheme.stage(pixel, count), bounds.stage_ranges[count])
   claim are_within(bounds.scheme.mixed(pixel), bounds.output_ranges)
-
-  unfold ranges_hold(bounds.scheme, bounds.stage_ranges, bounds.output_ranges)
 }
 
 // Whether each output of every permitted pixel is within its error of the row times the pixel.
@@ -229,9 +227,6 @@ fn lifted(bands: [Combination], unknowns: Size, step: Step) -> Combination {
   multiples.reserve(unknowns + 1)
   for at in 0..unknowns {
     invariant sum.value() == 0, multiples.size == at
-    invariant every done, multiple in multiples {
-      multiple.value() == lifted_multiple(bands, step, bits, done, bands.size)
-    }
 
     add_lifted_multiple(edit sum, bands, step, bits, at)
     multiples.push(sum.take_total())
@@ -271,14 +266,6 @@ pub fn Tracker.finish(self, rows: [WholeRow], outputs: [Output]) -> Bounds? {
   var output_ranges = List<Range>(), errors = List<Fraction>(), band_width = @band_width
   for index, output in outputs {
     invariant output_ranges.size == index, errors.size == index, band_width >= @band_width
-    invariant every done, range in output_ranges {
-      range.fits_in(band_width)
-        and is_signed_range(range, @stage_ranges[@steps.size][outputs[done].band], outputs[done])
-    }
-
-    invariant every done, error in errors {
-      @bands[outputs[done].band].stays_near(rows[done], outputs[done].is_negated, @unknowns, error)
-    }
 
     held = @ranges()[output.band]
     range = if output.is_negated { try held.negated() } else { held }

@@ -1,9 +1,9 @@
 // A scheme's steps in the order that one direction runs them. A *move* does a step, or undoes it.
 import ./block { Direction }
-import ./bounds { Bounds, pixel_is_in_range }
-import ./range { Range, are_within, fits }
+import ./bounds { Bounds }
+import ./range { are_within, fits }
 import ./scheme { Pixel, Scheme, signed }
-import ./step { Step, step_is_undone, target_is_ignored, width_is_enough }
+import ./step { step_is_undone, width_is_enough }
 
 pub data Course { bounds: read Bounds, direction: Direction }
 
@@ -46,10 +46,7 @@ pub proof fn one_move(course: Course, pixel: Pixel, move: Size) {
 
   at = course.step_of(move)
   before = course.bounds.scheme.stage(pixel, at)
-  pixel_is_in_range(course.bounds, pixel, at)
-  pixel_is_in_range(course.bounds, pixel, at + 1)
   step_is_undone(step, before)
-  target_is_ignored(step, before, step.done(before), before.size)
   width_is_enough(
     step,
     course.bounds.step_widths[at],

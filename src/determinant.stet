@@ -90,9 +90,7 @@ fn whole_determinant(take square: List<List<Integer>>) -> Integer {
   claim result.value() == expected
 
   var rows = square, pivot = Integer.from_int(1), is_negated = false
-  prove rows[0..] == rows
   for column in 0..rows.size {
-    invariant rows.size == (old square).size, every row in rows { row.size == rows.size }
     invariant is_reduced(rows[column..], column, pivot.value(), signed(expected, is_negated))
 
     spec before = rows[column..]
@@ -104,7 +102,6 @@ fn whole_determinant(take square: List<List<Integer>>) -> Integer {
     if below > 0 {
       rows.swap(column, column + below)
       is_negated = not is_negated
-      prove rows[column..] == swapped(before, 0, below)
       proof swapping_negates(before, column, 0, below)
     }
 
@@ -134,11 +131,6 @@ fn clear_column(pivot_row: [Integer], edit rows: [List<Integer>], column: Size, 
 
   var sum = Sum.new()
   for at in 0..rows.size {
-    invariant sum.value() == 0, every later in at..rows.size { rows[later] == (old rows)[later] }
-    invariant every done in 0..at {
-      is_cleared(rows[done], (old rows)[done], pivot_row, column, previous.value(), pivot_row.size)
-    }
-
     clear_row(edit rows[at], pivot_row, column, previous, edit sum)
   }
 }
@@ -156,7 +148,6 @@ fn clear_row(
   multiple = replace(edit row[column], Integer.from_int(0))
   for at in column + 1..row.size {
     invariant sum.value() == 0, is_cleared(row, old row, pivot_row, column, previous.value(), at)
-    invariant every later in at..row.size { row[later] == (old row)[later] }
 
     sum.add_product(row[at], pivot_row[column])
     sum.subtract_product(multiple, pivot_row[at])

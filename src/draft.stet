@@ -31,8 +31,6 @@ pub fn draft(rows: [WholeRow], order: [Pivot], input: Range, max_width: Width) -
   factors = try exact_factors(rows, order)
   var tracker = Tracker.new(rows.size, input)
   for shear in factors.shears {
-    invariant tracker.input_range() == input
-
     step = try best_step(shear, tracker.ranges(), max_width)
     tracker = try tracker.after(step)
   }

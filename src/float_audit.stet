@@ -3,15 +3,15 @@
 // proposes the numbers, and it's this check that's proved.
 part proofs/float_audit
 
-import ./bounds { differ_only_at, pixel_is_in_range }
+import ./bounds { pixel_is_in_range }
 import ./course { Course, Start, one_move }
 import ./floats {
   Batch, FloatSteps, batch_steps, far_out, has_room, rounded, to_whole, whole_values,
 }
 import ./ieee { Product, Rounding, fixed_point, floats_obey_ieee, is_whole_or_far, reaches }
 import ./range { Range, Width, are_within, fits }
-import ./scheme { Pixel, signed }
-import ./step { Step, product_is_bounded }
+import ./scheme { signed }
+import ./step { Step }
 
 pub fn is_exact(steps: FloatSteps, course: Course) -> Bool {
   claim if result { steps.has_shape(course.bands()) and runs(steps, course) }
@@ -27,6 +27,8 @@ pub fn is_exact(steps: FloatSteps, course: Course) -> Bool {
   proof start_is_followed(steps, course, places)
   for move in 0..course.moves() {
     invariant places.size == bands, every row in places { row < bands + move }
+
+    // The moves so far are exact, and have left the bands in these rows.
     invariant follows(steps, course, places, move)
 
     step = course.bounds.scheme.steps[course.step_of(move)]
@@ -37,7 +39,6 @@ pub fn is_exact(steps: FloatSteps, course: Course) -> Bool {
     places[step.target] = bands + move
   }
 
-  proof end_is_followed(steps, course, places)
   places == steps.final_rows
 }
 

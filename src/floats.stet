@@ -131,7 +131,6 @@ pub simd fn FloatSteps.run(
     invariant at % group == 0, if @has_shape(rows.size) { @has_reached(at, old rows, rows) }
 
     for band, row in rows {
-      invariant band <= floats.size
       invariant every done in 0..band {
         every k in 0..group { identical(floats[done][k], F64(rows[done][at + k])) }
       }
@@ -139,7 +138,6 @@ pub simd fn FloatSteps.run(
       convert_to_floats(row[at..at + group], edit floats[band])
     }
 
-    proof rows_are_converted(self, rows, at, floats)
     for index, batch in @batches {
       invariant @has_made(rows, at, index, floats)
 
@@ -162,8 +160,6 @@ pub simd fn FloatSteps.run(
 
       convert_to_integers(floats[@final_rows[band]], edit rows[band][at..at + group])
     }
-
-    proof if @has_shape(rows.size) { group_is_done(self, old rows, before, rows, at, floats) }
   }
 }
 
@@ -202,9 +198,6 @@ inline fn run_batch<steps>(batch: Batch, known: [FloatRow], edit made: [FloatRow
 
   var nudges = [[0.0; fold_pixels]; steps]
   for step in 0..steps { nudges[step] = [batch.nudges[step]; fold_pixels] }
-  prove every fold in 0..group / fold_pixels {
-    batch.has_totals(known, fold * fold_pixels, 0, nudges)
-  }
 
   parallel.interleave_folds(
     group / fold_pixels,
@@ -213,9 +206,6 @@ inline fn run_batch<steps>(batch: Batch, known: [FloatRow], edit made: [FloatRow
     _ => (0, batch.terms.size),
     (at, index, before) => with_term(batch, known, at, index, before),
     (fold, totals) => {
-      invariant batch.has_run(known, made, steps, fold * fold_pixels)
-
-      prove batch.has_totals(known, fold * fold_pixels, batch.terms.size, totals)
       finish_batch(batch, known, totals, edit made, fold * fold_pixels)
     },
   )
@@ -235,22 +225,7 @@ inline fn with_term<steps>(
   term = batch.terms[index]
   samples = known[term.row][at..at + fold_pixels]
   var sums = copy before
-  for step in 0..steps {
-    invariant every other in 0..steps {
-      every k in 0..fold_pixels {
-        identical(
-          sums[other][k],
-          if other < step {
-            samples[k].mul_add(term.weights[other], before[other][k])
-          } else {
-            before[other][k]
-          },
-        )
-      }
-    }
-
-    add_multiple(edit sums[step], samples, term.weights[step])
-  }
+  for step in 0..steps { add_multiple(edit sums[step], samples, term.weights[step]) }
 
   sums
 }
@@ -278,10 +253,6 @@ inline fn finish_batch<steps>(
 
   var sums = copy totals
   for step in 0..steps {
-    invariant batch.has_run(known, made, steps, at),
-      batch.has_run(known, made, step, at + fold_pixels)
-    invariant batch.is_finishing(known, at, step, 0, sums)
-
     for earlier in 0..steps {
       invariant batch.is_finishing(known, at, step, min(earlier, step), sums)
 
@@ -293,9 +264,6 @@ inline fn finish_batch<steps>(
 
     round_each(edit sums[step])
     write_fold(edit made[step], at, sums[step])
-    prove every pixel in at..at + fold_pixels {
-      identical(made[step][pixel], batch.made(float_column(known, at + (pixel - at)), step))
-    }
   }
 }
 

@@ -8,7 +8,7 @@ import ./layout {
   Layout, other_interleaved_pixels_are_kept, pixels_decide_the_samples, pixels_of, run_interleaved,
   run_planar, slice_has_its_pixels,
 }
-import ./pass { changed, has_passed, has_passed_parts, part_is_passed, parts_start, pass_starts }
+import ./pass { changed, has_passed, has_passed_parts }
 import ./planes { most_planes, run_planes_in_parts }
 import ./program { Program }
 import ./scheme { Scheme, turned_is_accepted, turning_is_undone }
@@ -106,16 +106,10 @@ fn Kernel.run_in_order(self, edit samples: [i32], layout: Layout, direction: Dir
   spec start = pixels_of(samples, layout, @bands)
   outcome = run_pixels(program, edit samples, layout, 0, samples.size / @bands)
   spec passed = pixels_of(samples, layout, @bands)
-  proof if @is_provable() {
-    prove start[0..] == start, passed[0..] == passed
-    unfold has_passed(program, start, passed, start.size, outcome)
-  }
-
   refused = try outcome
   missed = run_pixels(opposite, edit samples, layout, 0, refused.round_down(block_pixels))
   proof if @is_provable() {
     now = pixels_of(samples, layout, @bands)
-    prove now[0..] == now
     pass_is_undone(program, opposite, start, passed, now, start.size, refused, missed)
     pixels_decide_the_samples(old samples, samples, layout, @bands)
   }
@@ -160,7 +154,6 @@ fn Kernel.run_in_parts(
   }
 
   for part, refusal in refusals {
-    invariant counts.size == sizes.size
     invariant every at, count in counts {
       count == if at < part { changed(sizes[at], refusals[at]) } else { sizes[at] }
     }
@@ -218,21 +211,7 @@ fn run_parts(
       run_planes_in_parts(program, edit samples, part_pixels, counts, edit refusals[..last])
   }
 
-  spec (before, earlier) = (pixels_of(samples, layout, bands), refusals[..last])
   refusals[last] = run_pixels(program, edit samples, layout, last * part_pixels, counts[last])
-  prove refusals[..last] == earlier
-  proof if program.is_exact() {
-    last_part_is_passed(
-      program,
-      start,
-      before,
-      pixels_of(samples, layout, bands),
-      part_pixels,
-      counts,
-      refusals,
-    )
-  }
-
   refusals
 }
 
@@ -259,23 +238,10 @@ fn run_interleaved_parts(
   }
 
   (part_size, call_size) = (part_pixels * program.bands(), samples.size)
-  proof parts_start(program, start, part_pixels, counts)
   parallel.each_index(refusals.size, part => {
-    invariant if program.is_exact() {
-      has_passed_parts(
-        program,
-        start,
-        pixels_of(samples, :interleaved, bands),
-        part_pixels,
-        counts,
-        refusals[..part],
-      )
-    }
-
-    spec (before, earlier) = (samples, refusals[..part])
+    spec before = samples
     refusals[part] =
       run_interleaved(program, edit samples.chunk(part, part_size), counts[part], call_size)
-    prove refusals[..part + 1][..part] == earlier
     proof if program.is_exact() {
       chunk_is_passed(
         program,
@@ -307,16 +273,12 @@ fn run_pixels(
       and has_passed(program, start[first..], now[first..], count, result)
   }
 
-  if count == 0 {
-    proof pass_starts(program, start[first..])
-    return none
-  }
+  if count == 0 { return none }
 
   if layout is :planar { return run_planar(program, edit samples, first, count) }
   call_size = samples.size
   refused = run_interleaved(program, edit samples[first * program.bands()..], count, call_size)
   proof {
-    prove samples.size == start.size * program.bands()
     slice_has_its_pixels(old samples, program.bands(), first, start.size)
     slice_has_its_pixels(samples, program.bands(), first, start.size)
     other_interleaved_pixels_are_kept(

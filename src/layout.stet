@@ -7,7 +7,7 @@ part proofs/layout
 
 import ./block { Count, Row, Upcoming, block_pixels, column, lanes, picked }
 import ./course { is_an_order }
-import ./pass { block_is_refused, block_is_stored, differ_only_in, has_passed, holds, pass_starts }
+import ./pass { block_is_refused, block_is_stored, differ_only_in, has_passed, holds }
 import ./program { Program }
 import ./shuffle { agree, agree_on, gather, scatter }
 
@@ -52,9 +52,8 @@ pub fn run_interleaved(
   bands = program.bands()
   var space = program.new_block()
   lookahead = Lookahead.new(bands, pixels, call_size, bands)
-  proof pass_starts(program, start)
   for first in 0..pixels by block_pixels {
-    invariant space.rows.size == bands
+    // The earlier blocks are turned, and nothing after them has changed.
     invariant if program.is_exact() {
       has_passed(program, start, pixels_of(samples, :interleaved, bands), min(first, pixels), none)
     }
@@ -65,7 +64,6 @@ pub fn run_interleaved(
     gather(part, count, program.load_slots, edit space.rows)
     spec loaded = space.rows
     spec was = pixels_of(before, :interleaved, bands)
-    proof interleaved_block_is_held(before, first, count, program.load_slots, loaded)
 
     upcoming = Upcoming { samples: part, start: lookahead.from(first), stride: block_pixels }
     if program.run(edit space, count, upcoming) is some(pixel) {
@@ -111,15 +109,7 @@ pub fn run_planar(program: Program, edit samples: [i32], skipped: Size, pixels: 
   plane_size = samples.size / bands
   var space = program.new_block()
   lookahead = Lookahead.new(bands, pixels, samples.size, 1)
-  proof pass_starts(program, start[skipped..])
   for first in 0..pixels by block_pixels {
-    invariant space.rows.size == bands
-    invariant if program.is_exact() {
-      now = pixels_of(samples, :planar, bands)
-      now[..skipped] == start[..skipped]
-        and has_passed(program, start[skipped..], now[skipped..], min(first, pixels), none)
-    }
-
     spec before = samples
     (at, count) = (skipped + first, Count(min(pixels - first, block_pixels)))
     load_planes(samples, plane_size, at, count, program.load_slots, edit space.rows)
@@ -193,8 +183,6 @@ simd fn load_planes(
   claim planes_agree(samples, plane_size, first, count, slots.size, slots, rows)
 
   for band, slot in slots {
-    invariant planes_agree(samples, plane_size, first, count, band, slots, rows)
-
     copy_pixels(samples[band * plane_size + first..], count, edit rows[slot][..])
   }
 }
@@ -212,12 +200,7 @@ simd fn store_planes(
   claim planes_are_kept(old samples, samples, plane_size, first, count, slots.size)
 
   for band, slot in slots {
-    invariant planes_agree(samples, plane_size, first, count, band, slots, rows)
-    invariant planes_are_kept(old samples, samples, plane_size, first, count, slots.size)
-
-    spec before = samples
     copy_pixels(rows[slot], count, edit samples[band * plane_size + first..])
-    proof plane_is_stored(old samples, before, samples, plane_size, first, count, band, slots, rows)
   }
 }
 
@@ -229,17 +212,11 @@ pub inline fn copy_pixels(from: [i32], count: Count, edit to: [i32]) {
     copy_array<block_pixels>(from[..block_pixels], edit to[..block_pixels])
   } else if count >= lanes {
     for next in 0..count by lanes {
-      invariant is_copied(from, min(next, count), old to, to)
-
       at = min(next, count - lanes)
       copy_array<lanes>(from[at..at + lanes], edit to[at..at + lanes])
     }
   } else {
-    for at in 0..count {
-      invariant is_copied(from, at, old to, to)
-
-      to[at] = from[at]
-    }
+    for at in 0..count { to[at] = from[at] }
   }
 }
 
@@ -257,8 +234,6 @@ inline fn copy_array<n>(from: [i32], edit to: [i32]) {
   claim to == from
 
   for at in 0..n by lanes {
-    invariant every done in 0..min(at, n) { to[done] == from[done] }
-
     var vector = [i32(0); lanes]
     for k in 0..lanes { vector[k] = from[at + k] }
     for k in 0..lanes { to[at + k] = vector[k] }

@@ -1,7 +1,6 @@
 // What it means for a program to pass over some pixels, a block at a time, whatever their layout.
 import ./block { Count, Row, block_pixels, column, picked }
 import ./program { Program }
-import ./scheme { turned_is_accepted }
 
 // Whether the program has turned the first `count` pixels, and left the rest alone. If it refused
 // one, that's the first with no right result, and only the blocks before it have changed.
@@ -90,12 +89,6 @@ pub spec fn differ_only_in(
     and every at, pixel in before { first <= at < first + count or after[at] == pixel }
 }
 
-pub proof fn pass_starts(program: Program, pixels: [List<Int>]) {
-  claim has_passed(program, pixels, pixels, 0, none)
-
-  unfold has_passed(program, pixels, pixels, 0, none)
-}
-
 pub proof fn block_is_stored(
   program: Program,
   start: [List<Int>],
@@ -112,16 +105,6 @@ pub proof fn block_is_stored(
     holds(rows, program.store_slots, after, first, count)
   require differ_only_in(before, after, first, count)
   claim has_passed(program, start, after, first + count, none)
-
-  unfold has_passed(program, start, before, first, none)
-  prove every at in first..first + count {
-    program.scheme.turns(program.direction, start[at], after[at])
-  } by {
-    prove start[at] == picked(column(loaded, at - first), program.load_slots)
-    prove after[at] == picked(column(rows, at - first), program.store_slots)
-  }
-
-  unfold has_passed(program, start, after, first + count, none)
 }
 
 pub proof fn block_is_refused(
@@ -140,26 +123,11 @@ pub proof fn block_is_refused(
     program.has_run(loaded, rows, count, refused)
   require holds(loaded, program.load_slots, now, first, count)
   claim has_passed(program, start, now, total, first + refused)
-
-  unfold has_passed(program, start, now, first, none)
-  prove every at in 0..first + refused + 1 {
-    program.scheme.accepts(program.direction, start[at]) == (at < first + refused)
-  } by {
-    if at < first {
-      turned_is_accepted(program.scheme, program.direction, start[at], now[at])
-    } else {
-      prove start[at] == picked(column(loaded, at - first), program.load_slots)
-    }
-  }
-
-  unfold has_passed(program, start, now, total, first + refused)
 }
 
 pub proof fn parts_start(program: Program, pixels: [List<Int>], part_pixels: Size, counts: [Size]) {
   require part_pixels > 0
   claim has_passed_parts(program, pixels, pixels, part_pixels, counts, [])
-
-  unfold has_passed_parts(program, pixels, pixels, part_pixels, counts, [])
 }
 
 pub proof fn part_is_passed(
@@ -183,20 +151,4 @@ pub proof fn part_is_passed(
   require has_passed(program, before[first..next], after[first..next], counts[part], refusals[part])
 
   claim has_passed_parts(program, start, after, part_pixels, counts, refusals)
-
-  unfold has_passed_parts(program, start, before, part_pixels, counts, refusals[..part])
-  prove before[first..next] == start[first..next], after[next..] == start[next..]
-  prove every other, refused in refusals {
-    (from, to) = (other * part_pixels, (other + 1) * part_pixels)
-    0 <= from <= to <= start.size
-      and has_passed(program, start[from..to], after[from..to], counts[other], refused)
-  } by {
-    if other < part {
-      (from, to) = (other * part_pixels, (other + 1) * part_pixels)
-      prove 0 <= from <= to <= first, refusals[..part][other] == refused
-      prove after[from..to] == before[from..to]
-    }
-  }
-
-  unfold has_passed_parts(program, start, after, part_pixels, counts, refusals)
 }

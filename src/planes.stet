@@ -6,13 +6,9 @@
 part proofs/planes
 
 import parallel
-import ./block { Count, Row, Upcoming, block_pixels, column, picked }
-import ./course { is_an_order }
-import ./layout { Lookahead, copy_pixels, is_copied, pixels_of, sample_is_at }
-import ./pass {
-  block_is_refused, block_is_stored, differ_only_in, has_passed, has_passed_parts, holds,
-  part_is_passed, parts_start, pass_starts,
-}
+import ./block { Count, Row, Upcoming, block_pixels }
+import ./layout { Lookahead, copy_pixels, is_copied, pixels_of }
+import ./pass { differ_only_in, has_passed, has_passed_parts, holds, part_is_passed, parts_start }
 import ./program { Program }
 
 pub const most_planes = 16
@@ -161,11 +157,9 @@ simd fn run_planes(
   bands = program.bands()
   var space = program.new_block()
   lookahead = Lookahead.new(bands, pixels, call_size, 1)
-  proof pass_starts(program, across(start, bands))
   for first in 0..pixels by block_pixels {
     spec planes = [a, b, c, d, e, f, g, h, i, j, k, l, m, n, o, p]
 
-    invariant space.rows.size == bands
     invariant if program.is_exact() {
       has_passed_planes(program, start, planes, min(first, pixels), none)
     }
@@ -210,7 +204,6 @@ simd fn run_planes(
           before == was
         }
 
-        spec rows_before = space.rows
         edit plane = match band {
           0 => a
           1 => b
@@ -239,8 +232,6 @@ simd fn run_planes(
         spec after = [a, b, c, d, e, f, g, h, i, j, k, l, m, n, o, p]
         proof if is_done {
           plane_is_stored(was, before, after, first, count, band, slots, space.rows)
-        } else {
-          plane_is_loaded(was, first, count, band, slots, rows_before, space.rows)
         }
       }
     }

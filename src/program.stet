@@ -14,9 +14,7 @@ import ./floats { FloatRow, FloatSteps, blank_row }
 import ./ieee { floats_obey_ieee }
 import ./limbs { chain_of, chain_order }
 import ./range { fits }
-import ./scheme {
-  Pixel, Scheme, forward_accepts_what_is_permitted, nothing_is_lost, signed, turned_is_accepted,
-}
+import ./scheme { Pixel, Scheme, forward_accepts_what_is_permitted, signed }
 
 pub data Program {
   scheme: Scheme,
@@ -58,9 +56,6 @@ pub fn Program.new(bounds: Bounds, direction: Direction) -> Program {
   }
 
   order = List<Size>.filled_by(course.bands(), band => band)
-  prove is_an_order(order) by {
-    prove every band in 0..order.size { order[band] == band }
-  }
 
   program = Program.of(course, lifts_of(course), order, negated_rows(bounds.scheme))
   proof if program.is_provable() { steps_join_every_pixel(program, course, order) }
@@ -81,12 +76,7 @@ fn Program.of(
 
   (scheme, direction) = (course.bounds.scheme, course.direction)
   var input_slots = List<Size>.filled(order.size, 0)
-  for row, band in order {
-    invariant input_slots.size == order.size,
-      every earlier in 0..row { input_slots[order[earlier]] == earlier }
-
-    input_slots[band] = row
-  }
+  for row, band in order { input_slots[band] = row }
 
   output_slots = scheme.outputs.map(output => input_slots[output.band])
   proof slots_are_orders(scheme, order, input_slots, output_slots)
@@ -107,7 +97,6 @@ fn audited_chain(course: Course) -> (Chain, List<Size>)? {
 
   (chain, order) = try proposed_chain(course)
   (upright, negated) = (List.filled(course.bands(), false), negated_bands(course.bounds.scheme))
-  prove upright == upright_bands(course.bounds.scheme)
   (first, last) = if course.direction is :forward {
     (upright[..], negated[..])
   } else {
@@ -139,8 +128,6 @@ fn negated_rows(scheme: Scheme) -> List<Size> {
 
   var rows = List<Size>()
   for band in 0..scheme.bands() {
-    invariant are_negated_rows(rows, scheme, band)
-
     if is_negated(scheme, band) { rows.push(band) }
   }
 
@@ -253,11 +240,7 @@ inline fn Program.compute(self, edit space: Block, count: Count, upcoming: Upcom
   }
 
   match @arithmetic {
-    :in_limbs(chain) => {
-      spec before = space.rows
-      chain.run(edit space.rows, count, upcoming)
-      proof unfold chain.has_run(count, before, space.rows)
-    }
+    :in_limbs(chain) => chain.run(edit space.rows, count, upcoming)
     :in_floats(steps) => steps.run(edit space.rows, edit space.floats, count, upcoming)
     :in_integers(lifts) => block.run(lifts, edit space.rows, count, upcoming)
   }

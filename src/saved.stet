@@ -156,8 +156,6 @@ fn checked_bounds(
 
   var tracker = Tracker.new(rows.size, input)
   for at, step in steps {
-    invariant tracker.input_range() == input
-
     if rounded(factors.shears[at], step.shift) != step { return none }
     tracker = try tracker.after(step)
   }

@@ -78,20 +78,7 @@ pub proof fn nothing_is_lost(scheme: Scheme, a: Pixel, b: Pixel) {
   require scheme.mixed(a) == scheme.mixed(b)
   claim a == b
 
-  outputs_show_every_band(scheme, a, b)
   steps_lose_nothing(scheme, a, b, scheme.steps.size)
-}
-
-proof fn outputs_show_every_band(scheme: Scheme, a: Pixel, b: Pixel) {
-  require a.bands.size == scheme.outputs.size, b.bands.size == scheme.outputs.size
-  require scheme.mixed(a) == scheme.mixed(b)
-  claim scheme.stage(a, scheme.steps.size) == scheme.stage(b, scheme.steps.size)
-
-  prove every row, output in scheme.outputs {
-    scheme.mixed(a)[row] == scheme.mixed(b)[row]
-      and scheme.stage(a, scheme.steps.size)[output.band]
-        == scheme.stage(b, scheme.steps.size)[output.band]
-  }
 }
 
 proof fn steps_lose_nothing(scheme: Scheme, a: Pixel, b: Pixel, count: Int) {
@@ -109,10 +96,6 @@ proof fn steps_lose_nothing(scheme: Scheme, a: Pixel, b: Pixel, count: Int) {
 pub proof fn turned_is_accepted(scheme: Scheme, direction: Direction, from: [Int], to: [Int]) {
   require scheme.turns(direction, from, to)
   claim scheme.accepts(direction, from)
-
-  prove scheme.turns(direction, from, Pixel { bands: to }.bands)
-
-  unfold scheme.accepts(direction, from)
 }
 
 pub proof fn forward_accepts_what_is_permitted(scheme: Scheme, from: [Int]) {
@@ -120,13 +103,6 @@ pub proof fn forward_accepts_what_is_permitted(scheme: Scheme, from: [Int]) {
 
   if scheme.permits(Pixel { bands: from }) {
     unfold scheme.turns(:forward, from, scheme.mixed(Pixel { bands: from }))
-    turned_is_accepted(scheme, :forward, from, scheme.mixed(Pixel { bands: from }))
-  } else {
-    prove every to: Pixel { not scheme.turns(:forward, from, to.bands) } by {
-      unfold scheme.turns(:forward, from, to.bands)
-    }
-
-    unfold scheme.accepts(:forward, from)
   }
 }
 
@@ -143,10 +119,6 @@ pub proof fn turning_is_undone(
   claim scheme.accepts(opposite, to)
   claim if scheme.turns(opposite, to, back) { back == from }
 
-  unfold scheme.turns(direction, from, to)
-  unfold scheme.turns(opposite, to, from)
-  unfold scheme.turns(opposite, to, back)
-  turned_is_accepted(scheme, opposite, to, from)
   if direction is :forward and scheme.turns(opposite, to, back) {
     nothing_is_lost(scheme, Pixel { bands: from }, Pixel { bands: back })
   }

@@ -44,8 +44,6 @@ pub fn gather(samples: [i32], count: Count, slots: [Size], edit rows: [Row]) {
   }
 
   for pixel in shuffled..count {
-    invariant agree(samples, pixel, slots, rows)
-
     for band, slot in slots {
       invariant agree(samples, pixel, slots, rows), agree_on(samples, pixel, band, slots, rows)
 
@@ -72,8 +70,6 @@ pub fn scatter(edit samples: [i32], count: Count, slots: [Size], rows: [Row]) {
   }
 
   for pixel in shuffled..count {
-    invariant agree(samples, pixel, slots, rows)
-
     for band, slot in slots {
       invariant agree(samples, pixel, slots, rows), agree_on(samples, pixel, band, slots, rows)
 
@@ -141,11 +137,7 @@ simd fn scatter_even<bands>(edit samples: [i32], count: Count, slots: [Size], ro
     mixed = if bands % 3 == 0 { interleaved_by_threes(apart) } else { interleaved(apart) }
     spec before = samples
     edit pixels = samples[at * bands..(at + lanes) * bands]
-    for v in 0..bands {
-      invariant every i in 0..v * lanes { pixels[i] == mixed[i / lanes][i % lanes] }
-
-      write_vector(edit pixels, v * lanes, mixed[v])
-    }
+    for v in 0..bands { write_vector(edit pixels, v * lanes, mixed[v]) }
 
     proof vectors_are_scattered(before, samples, at, apart, mixed, slots, rows)
   }
@@ -202,11 +194,8 @@ simd fn scatter_many(edit samples: [i32], count: Count, slots: [Size], rows: [Ro
 
   bands = slots.size
   for at in 0..count by tile {
-    invariant agree(samples, at, slots, rows)
-
     for group in 0..bands by tile {
       invariant agree(samples, at, slots, rows)
-      invariant every pixel in at..at + tile { agree_on(samples, pixel, group, slots, rows) }
 
       first = min(group, max(bands - tile, 0))
       var apart = [[i32(0); tile]; tile]
@@ -225,7 +214,6 @@ simd fn scatter_many(edit samples: [i32], count: Count, slots: [Size], rows: [Ro
       }
 
       for k in 0..tile {
-        invariant agree(samples, at, slots, rows)
         invariant every pixel in at..at + tile {
           agree_on(samples, pixel, if pixel < at + k { group + tile } else { group }, slots, rows)
         }

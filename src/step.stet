@@ -77,8 +77,6 @@ pub proof fn step_is_undone(step: Step, bands: [Int]) {
   require step.weights.size == bands.size
   claim step.lift(step.done(bands)) == step.lift(bands)
   claim step.undone(step.done(bands)) == bands
-
-  target_is_ignored(step, step.done(bands), bands, bands.size)
 }
 
 // This is why lifting works: the one band that a step changes has no part in its sum.
@@ -136,13 +134,6 @@ pub proof fn width_is_enough(step: Step, width: Width, ranges: [Range], bands: [
 
   sum_is_bounded(step, ranges, bands, band)
   bounds_only_widen(step, ranges, band + 1)
-  product_is_bounded(step.weights[band], ranges[band], bands[band])
-}
-
-pub proof fn product_is_bounded(weight: i32, range: Range, sample: Int) {
-  require range.low <= sample <= range.high
-  claim min(weight * range.low, weight * range.high) <= weight * sample
-  claim weight * sample <= max(weight * range.low, weight * range.high)
 }
 
 proof fn sum_is_bounded(step: Step, ranges: [Range], bands: [Int], count: Int) {

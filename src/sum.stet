@@ -133,7 +133,6 @@ fn Sum.accumulate(edit self, a: [u64], b: [u64], is_subtracted: Bool) {
   (long, short) = if a.size < b.size { (b, a) } else { (a, b) }
   spec size = @limbs.size
   for at, limb in short {
-    invariant @limbs.size == size
     invariant @value()
       == (old self).value() + signed(limbs_value(long) * limbs_value(short[..at]), is_subtracted)
 

@@ -49,7 +49,6 @@ pub fn WholeRow.of(row: [Fraction]) -> WholeRow {
     invariant WholeRow { scale, entries }.stands_for(row[..at])
 
     entry = without_factor(x.numerator, common).mul(without_factor(denominator, x.denominator))
-    prove x.is_ratio(common.value() * entry.value(), denominator.value())
     prove x.is_ratio(scale.numerator.value() * entry.value(), scale.denominator.value())
     entries.push(entry)
   }

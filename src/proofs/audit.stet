@@ -45,8 +45,6 @@ proof fn whole_limbs(low: i32, high: i32, flips: i32, offset: Int) {
   claim if fits(low - offset, 16) { low_limb(joined_pair(low, high) ^ flips) == low - offset }
   claim if fits(low - offset, 16) { low_limb(low ^ flips) == low - offset }
   claim if fits(high - offset, 16) { high_limb(joined_pair(low, high) ^ flips) == high - offset }
-
-  cases offset == 0
 }
 
 proof fn product_is_between(factor: Int, limb: Int, least: Int, most: Int) {
@@ -125,8 +123,6 @@ proof fn factors_add_up(
   require 0 <= cut <= 16, are_factors(weight, cut, has_extras, low, high)
   claim low.whole * low_limb(pair) + high.whole * high_limb(pair)
     == upper_part(pair, weight, has_extras) * (1 << cut) + products(pair, weight.lower)
-
-  cases has_extras and weight.top != 0
 }
 
 spec fn Audit.least_in(self, row: Int) -> Int {
@@ -220,8 +216,6 @@ proof fn split_row_is_accounted_for(
   (sample, split) = (moment.rows[row], audit.chain.splits[row])
   unit = 1 << (16 - split.shift)
   (least, most) = (audit.least_in(row), audit.most_in(row))
-  prove least <= sample <= most
-  prove least.floor_div(unit) <= sample.floor_div(unit) <= most.floor_div(unit)
   split_limbs(sample, split)
   product_is_between(low.lower, sample.floor_mod(unit), 0, unit - 1)
   product_is_between(
@@ -230,7 +224,6 @@ proof fn split_row_is_accounted_for(
     least.floor_div(unit),
     most.floor_div(unit),
   )
-  prove first.value(moment.bands) == low.whole * sample
   prove low.whole * sample
     == low.whole * sample.floor_mod(unit) + high.whole * sample.floor_div(unit)
 }
@@ -314,8 +307,6 @@ proof fn accounts_give_shares(
       high,
     )
   }
-
-  unfold are_shares(audit, row, weight, first, second)
 }
 
 proof fn whole_limb_is_accounted_for(
@@ -336,16 +327,7 @@ proof fn whole_limb_is_accounted_for(
   claim share.band < moment.bands.size and share.value(moment.bands) == factor.whole * limb
   claim share.least <= factor.lower * limb <= share.most
 
-  if audit.order[row] != audit.target {
-    prove audit.least_in(row) <= moment.rows[row] <= audit.most_in(row)
-    prove limb == moment.rows[row] - offset
-    product_is_between(
-      factor.lower,
-      limb,
-      audit.least_in(row) - offset,
-      audit.most_in(row) - offset,
-    )
-  }
+  if audit.order[row] != audit.target { prove limb == moment.rows[row] - offset }
 }
 
 proof fn whole_rows_have_shares(
@@ -408,15 +390,6 @@ spec fn weighted(weights: [Int], bands: [Int], count: Int) -> Int {
   }
 }
 
-proof fn no_weights_give_zero(weights: [Int], bands: [Int], count: Int) {
-  require 0 <= count <= bands.size,
-    weights.size == bands.size,
-    every weight in weights { weight == 0 }
-  claim weighted(weights, bands, count) == 0
-
-  if count > 0 { no_weights_give_zero(weights, bands, count - 1) }
-}
-
 spec fn with_share(weights: [Int], share: Share) -> [Int] {
   require share.band < weights.size
 
@@ -468,16 +441,6 @@ proof fn tally_starts_right(audit: Audit, tally: Tally) {
   require tally.least == link.lower_start, tally.most == link.lower_start
 
   claim tally.is_right(audit, 0)
-
-  prove every moment: Moment {
-    if moment.suits(audit) {
-      tally.matches(audit.chain.sums(moment.rows, audit.link, 0), link.cut, moment.bands)
-    }
-  } by {
-    no_weights_give_zero(tally.weights, moment.bands, moment.bands.size)
-  }
-
-  unfold tally.always_matches(audit, 0)
 }
 
 spec fn Audit.reads(self, later: Int) -> Bool {
@@ -490,14 +453,6 @@ spec fn Audit.reads(self, later: Int) -> Bool {
     @link,
     (@link + later) % @order.size,
   )
-}
-
-proof fn skipped_row_is_tallied(audit: Audit, tally: Tally, later: Int) {
-  require tally.is_right(audit, later), 0 <= later < audit.order.size, not audit.reads(later)
-  claim tally.is_right(audit, later + 1)
-
-  unfold tally.always_matches(audit, later)
-  unfold tally.always_matches(audit, later + 1)
 }
 
 // A lower sum that doesn't overflow loses nothing, and nor does a carry.
@@ -531,16 +486,12 @@ proof fn sums_lose_nothing(
       + products(pair, weight.lower)
 
   carry_is_exact(sums.lower, cut)
-  prove next.lower == lower + products(pair, weight.lower)
-  cases has_extras and weight.carries
 }
 
 proof fn carry_is_exact(lower: i32, cut: Int) {
   require 0 <= cut <= 16
   claim lower & i32((1 << cut) - 1) == Int(lower).floor_mod(1 << cut)
   claim (lower >> cut) * (1 << cut) + Int(lower).floor_mod(1 << cut) == lower
-
-  cases cut
 }
 
 proof fn row_is_tallied(
@@ -568,8 +519,6 @@ proof fn row_is_tallied(
 
   claim tally.is_right(audit, later + 1)
 
-  unfold before.always_matches(audit, later)
-  unfold are_shares(audit, row, weight, first, second)
   prove every moment: Moment {
     if moment.suits(audit) {
       tally.matches(audit.chain.sums(moment.rows, audit.link, later + 1), cut, moment.bands)
@@ -580,15 +529,11 @@ proof fn row_is_tallied(
       audit.chain.pair(moment.rows, audit.link, row),
     )
     prove before.matches(sums, cut, moment.bands)
-    prove first.least + second.least <= products(pair, weight.lower) <= first.most + second.most
     prove audit.chain.sums(moment.rows, audit.link, later + 1)
       == sums.plus(pair, weight, cut, audit.has_extras())
     sums_lose_nothing(sums, pair, weight, cut, audit.has_extras(), tally.least, tally.most)
-    share_is_added(before.weights, first, moment.bands, bands)
     share_is_added(with_share(before.weights, first), second, moment.bands, bands)
   }
-
-  unfold tally.always_matches(audit, later + 1)
 }
 
 // Links
@@ -650,9 +595,7 @@ proof fn shifts_give_the_amount(sums: Sums, cut: Int, shift: Int, amount: Int) {
   above = sums.upper + (sums.lower >> cut)
   shift_of_sum(cut, shift)
   shift_of_sum(31 - shift, shift)
-  prove above * (1 << cut) <= total < (above + 1) * (1 << cut)
   prove amount * (1 << shift) <= above < (amount + 1) * (1 << shift)
-  prove fits(above, 32)
 }
 
 proof fn amount_is_exact(
@@ -675,12 +618,8 @@ proof fn amount_is_exact(
 
   bands = moment.bands
   sums = audit.chain.sums(moment.rows, audit.link, bands.size)
-  unfold tally.always_matches(audit, audit.order.size)
   prove tally.matches(sums, link.cut, bands)
   tally_gives_the_sum(tally, step, is_subtracted, bands, bands.size)
-  prove step.lift(bands) * (1 << step.shift)
-    <= step.sum(bands, bands.size)
-    < (step.lift(bands) + 1) * (1 << step.shift)
   shifts_give_the_amount(sums, link.cut, link.shift, signed(step.lift(bands), is_subtracted))
 }
 
@@ -721,7 +660,6 @@ proof fn link_is_exact(audit: Audit, tally: Tally, course: Course, pixel: Pixel,
     ends_negated = audit.negated_after()[audit.target]
     is_subtracted = ends_negated != (course.direction is :inverse)
     amount_is_exact(audit, tally, step, is_subtracted, Moment { bands: from, rows })
-    prove fits(start[target], 32), fits(end[target], 32)
     prove end[target]
       == audit.chain.amount(rows, audit.link)
         + signed(start[target], audit.chain.links[audit.link].is_negated)
@@ -738,14 +676,6 @@ proof fn rows_stay_in_32_bits(chain: Chain, rows: [Int], count: Int) {
   if count > 0 { rows_stay_in_32_bits(chain, rows, count - 1) }
 }
 
-proof fn start_is_followed(chain: Chain, course: Course, order: [Size], first: [Bool]) {
-  require chain.has_room_for(order.size), order.size == course.bands(), first.size == order.size
-  require course.moves() == order.size + 1, every band in order { band < order.size }
-  claim follows(chain, course, order, first, first, 0)
-
-  unfold follows(chain, course, order, first, first, 0)
-}
-
 proof fn link_is_followed(audit: Audit, tally: Tally, course: Course, first: [Bool]) {
   spec (chain, order, link) = (audit.chain, audit.order, audit.link)
 
@@ -754,7 +684,6 @@ proof fn link_is_followed(audit: Audit, tally: Tally, course: Course, first: [Bo
 
   claim follows(chain, course, order, first, audit.negated_after(), link + 1)
 
-  unfold follows(chain, course, order, first, audit.negated, link)
   prove every start: Start {
     if start.is_possible(course.bounds.scheme) {
       (start.rows == seated(course.held(start.pixel, 0), order, first))
@@ -765,6 +694,4 @@ proof fn link_is_followed(audit: Audit, tally: Tally, course: Course, first: [Bo
     rows_stay_in_32_bits(chain, start.rows, link)
     link_is_exact(audit, tally, course, start.pixel, chain.after_links(start.rows, link))
   }
-
-  unfold follows(chain, course, order, first, audit.negated_after(), link + 1)
 }

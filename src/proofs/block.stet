@@ -6,15 +6,7 @@ proof fn terms_give_the_sum(lift: Lift, step: Step, bands: [Int], count: Int) {
   claim terms_of(step, count).is_prefix_of(lift.terms)
   claim lift.sum(bands, terms_of(step, count).size) == step.sum(bands, count)
 
-  terms_only_grow(step, count, step.weights.size)
   if count > 0 { terms_give_the_sum(lift, step, bands, count - 1) }
-}
-
-proof fn terms_only_grow(step: Step, fewer: Int, more: Int) {
-  require 0 <= fewer <= more <= step.weights.size
-  claim terms_of(step, fewer).is_prefix_of(terms_of(step, more))
-
-  if fewer < more { terms_only_grow(step, fewer, more - 1) }
 }
 
 // A step's width decides whether 32-bit sums are enough, and 64-bit ones always are.
@@ -30,8 +22,6 @@ proof fn amount_is_exact(lift: Lift, step: Step, width: Width, direction: Direct
 proof fn low_bits_agree(sum: Int, shift: Shift) {
   require fits(sum, 64)
   claim i32.wrap(u64.wrap(sum) >> shift) == i32.wrap(sum.floor_div(1 << shift))
-
-  cases shift
 }
 
 proof fn move_is_exact(lift: Lift, course: Course, move: Size, pixel: Pixel, bands: [Int]) {
@@ -62,37 +52,4 @@ spec fn are_at_most(highest: [u32; lanes], span: u32) -> Bool {
 
 spec fn is_row_inside(row: Row, count: Int, range: Range) -> Bool {
   every pixel in 0..min(count, block_pixels) { range.low <= row[pixel] <= range.high }
-}
-
-proof fn high_is_a_mask(range: Range) {
-  require range.low == 0, (Int(range.high) + 1).is_power_of_two()
-  claim u32.wrap(range.high) & (u32.wrap(range.high) + 1) == 0
-}
-
-proof fn bits_fit_a_mask(a: u32, b: u32, mask: u32) {
-  require mask < 1 << 31, mask & (mask + 1) == 0
-  claim (a | b <= mask) == (a <= mask and b <= mask)
-}
-
-proof fn vector_is_checked(
-  before: [u32; lanes],
-  after: [u32; lanes],
-  row: Row,
-  at: Int,
-  range: Range,
-) {
-  spec span = u32.wrap(range.high -% range.low)
-
-  require 0 <= at <= block_pixels - lanes
-  require every k in 0..lanes {
-    (after[k] <= span) == (before[k] <= span and range.has(row[at + k]))
-  }
-
-  claim (are_at_most(after, span) and is_row_inside(row, at, range))
-    == (are_at_most(before, span) and is_row_inside(row, at + lanes, range))
-  claim if are_at_most(after, span) { are_at_most(before, span) }
-
-  prove every pixel in at..at + lanes {
-    (after[pixel - at] <= span) == (before[pixel - at] <= span and range.has(row[pixel]))
-  }
 }

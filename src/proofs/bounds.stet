@@ -66,10 +66,6 @@ spec fn follows_every_pixel(
 proof fn pixel_is_followed(tracker: Tracker, pixel: Pixel) {
   require is_inside(pixel, tracker.bands.size, tracker.input)
   claim follows(tracker.steps, tracker.unknowns, tracker.bands, tracker.stage_ranges, pixel.bands)
-
-  unfold follows_every_pixel(
-    tracker.input, tracker.steps, tracker.unknowns, tracker.bands, tracker.stage_ranges,
-  )
 }
 
 proof fn later_values_are_ignored(multiples: [Integer], short: [Int], long: [Int], count: Int) {
@@ -87,13 +83,6 @@ spec fn Combination.is_just(self, unknown: Int) -> Bool {
     and every at, multiple in @multiples { multiple.value() == Int(at == unknown) }
 }
 
-proof fn total_of_one(band: Combination, unknown: Int, values: [Int], count: Int) {
-  require band.is_just(unknown), 0 <= unknown, 0 <= count <= values.size
-  claim total(band.multiples, values, count) == if unknown < count { values[unknown] } else { 0 }
-
-  if count > 0 { total_of_one(band, unknown, values, count - 1) }
-}
-
 proof fn start_is_followed(
   input: Range,
   unknowns: [Range],
@@ -109,15 +98,7 @@ proof fn start_is_followed(
     if is_inside(pixel, bands.size, input) {
       follows([], unknowns, bands, stage_ranges, pixel.bands)
     }
-  } by {
-    prove every at, band in bands { band.gives(pixel.bands[at], pixel.bands) } by {
-      total_of_one(band, at, pixel.bands, bands.size)
-    }
-
-    unfold follows([], unknowns, bands, stage_ranges, pixel.bands)
   }
-
-  unfold follows_every_pixel(input, [], unknowns, bands, stage_ranges)
 }
 
 // A combination's range
@@ -306,12 +287,6 @@ proof fn lifted_gives_target(
   spec more = values + [rounding_of(step, held)]
   claim made.gives(held[step.target] + step.lift(held), more)
 
-  prove every at, band in bands {
-    held[at] * power(2, band.fraction_bits) == total(band.multiples, more, values.size)
-  } by {
-    later_values_are_ignored(band.multiples, values, more, values.size)
-  }
-
   total_by_bands(made, bands, step, more, values.size)
   bands_add_up(bands, step, made.fraction_bits, more, held, bands.size)
   big.exponents_add(2, step.shift, made.fraction_bits - step.shift)
@@ -346,28 +321,17 @@ proof fn step_is_followed(
     held = all_done(before.steps, pixel.bands)
     values = unknowns_of(before.steps, pixel.bands)
     more = values + [rounding_of(step, held)]
-    prove steps[..before.steps.size] == before.steps
     prove all_done(steps, pixel.bands) == step.done(held), unknowns_of(steps, pixel.bands) == more
-    prove error.low <= rounding_of(step, held) <= error.high
-    prove are_within(more, unknowns)
     lifted_gives_target(made, before.bands, step, values, held)
     value_is_in_range(made, range, unknowns, more, held[step.target] + step.lift(held))
     prove every at, band in bands { band.gives(step.done(held)[at], more) } by {
       later_values_are_ignored(before.bands[at].multiples, values, more, more.size)
     }
 
-    prove before.steps[..before.steps.size] == before.steps, steps[..steps.size] == steps
-    prove are_within(step.done(held), ranges)
     prove every count, stage in stage_ranges {
       are_within(all_done(steps[..count], pixel.bands), stage)
-    } by {
-      if count < steps.size { prove steps[..count] == before.steps[..count] }
     }
-
-    unfold follows(steps, unknowns, bands, stage_ranges, pixel.bands)
   }
-
-  unfold follows_every_pixel(before.input, steps, unknowns, bands, stage_ranges)
 }
 
 // The outputs
@@ -384,10 +348,7 @@ proof fn stage_is_all_done(scheme: Scheme, pixel: Pixel, count: Int) {
   require pixel.bands.size == scheme.outputs.size, 0 <= count <= scheme.steps.size
   claim scheme.stage(pixel, count) == all_done(scheme.steps[..count], pixel.bands)
 
-  if count > 0 {
-    stage_is_all_done(scheme, pixel, count - 1)
-    prove scheme.steps[..count][..count - 1] == scheme.steps[..count - 1]
-  }
+  if count > 0 { stage_is_all_done(scheme, pixel, count - 1) }
 }
 
 spec fn Tracker.has_followed(self, scheme: Scheme) -> Bool {
@@ -414,23 +375,12 @@ proof fn outputs_are_in_range(tracker: Tracker, scheme: Scheme, output_ranges: [
         }
     }
   } by {
-    pixel_is_followed(tracker, pixel)
-    unfold follows(
-      tracker.steps, tracker.unknowns, tracker.bands, tracker.stage_ranges, pixel.bands,
-    )
     prove every count, ranges in tracker.stage_ranges {
       are_within(scheme.stage(pixel, count), ranges)
     } by {
       stage_is_all_done(scheme, pixel, count)
     }
-
-    prove are_within(
-      scheme.stage(pixel, scheme.steps.size),
-      tracker.stage_ranges[scheme.steps.size],
-    )
   }
-
-  unfold ranges_hold(scheme, tracker.stage_ranges, output_ranges)
 }
 
 // The errors
@@ -518,11 +468,8 @@ proof fn misses_bound_the_error(
     unit = power(2, band.fraction_bits)
     miss = signed(outcome.held, is_negated) * row.scale.denominator.value()
       - row.scale.numerator.value() * total(row.entries, outcome.samples, outcome.samples.size)
-    prove total(misses, values, values.size) == miss * unit
     scales_cancel(miss, unit, reach, row.scale.denominator.value(), error)
   }
-
-  unfold band.stays_near(row, is_negated, unknowns, error)
 }
 
 proof fn scales_cancel(miss: Int, unit: Int, reach: Int, below: Int, error: Fraction) {
@@ -554,9 +501,6 @@ proof fn outputs_are_near(tracker: Tracker, scheme: Scheme, rows: [WholeRow], er
     }
   } by {
     pixel_is_followed(tracker, pixel)
-    unfold follows(
-      tracker.steps, tracker.unknowns, tracker.bands, tracker.stage_ranges, pixel.bands,
-    )
     stage_is_all_done(scheme, pixel, scheme.steps.size)
     prove scheme.steps[..scheme.steps.size] == tracker.steps
     prove every at, row in rows {
@@ -594,6 +538,4 @@ proof fn outcome_is_near(
   require outcome.is_possible(band, unknowns, row),
     band.stays_near(row, is_negated, unknowns, error)
   claim row.is_near(signed(outcome.held, is_negated), outcome.samples, error)
-
-  unfold band.stays_near(row, is_negated, unknowns, error)
 }

@@ -54,9 +54,6 @@ spec fn Chain.has_sums(
 proof fn nothing_is_reached(chain: Chain, count: Count, rows: [Row]) {
   require chain.has_room_for(rows.size)
   claim chain.has_reached(0, 0, rows, rows), count > 0 or chain.has_run(count, rows, rows)
-
-  unfold chain.has_reached(0, 0, rows, rows)
-  unfold chain.has_run(count, rows, rows)
 }
 
 proof fn row_is_loaded(chain: Chain, rows: [Row], at: Int, row: Int, pairs: Group) {
@@ -74,17 +71,12 @@ proof fn row_is_loaded(chain: Chain, rows: [Row], at: Int, row: Int, pairs: Grou
   }
 
   claim chain.has_pair(rows, at, 0, pairs, row)
-
-  unfold chain.has_pair(rows, at, 0, pairs, row)
 }
 
 proof fn rows_are_loaded(chain: Chain, rows: [Row], at: Int, pairs: [Group]) {
   require chain.can_work(rows, at, 0), pairs.size == rows.size
   require every row in 0..rows.size - 1 { chain.has_pair(rows, at, 0, pairs[row], row) }
   claim chain.has_pairs(rows, at, 0, pairs)
-
-  unfold chain.has_pair(rows, at, 0, pairs[rows.size - 1], rows.size - 1)
-  unfold chain.has_pairs(rows, at, 0, pairs)
 }
 
 proof fn sums_are_started(
@@ -101,8 +93,6 @@ proof fn sums_are_started(
   }
 
   claim chain.has_sums(rows, at, link, 0, upper, lower)
-
-  unfold chain.has_sums(rows, at, link, 0, upper, lower)
 }
 
 proof fn row_is_skipped(
@@ -124,9 +114,6 @@ proof fn row_is_skipped(
     (link + later) % rows.size,
   )
   claim chain.has_sums(rows, at, link, later + 1, upper, lower)
-
-  unfold chain.has_sums(rows, at, link, later, upper, lower)
-  unfold chain.has_sums(rows, at, link, later + 1, upper, lower)
 }
 
 proof fn row_is_added(
@@ -160,34 +147,6 @@ proof fn row_is_added(
   }
 
   claim chain.has_sums(rows, at, link, later + 1, upper, lower)
-
-  unfold chain.has_pairs(rows, at, link, pairs)
-  prove chain.has_pair(rows, at, link, pairs[row], row)
-  unfold chain.has_pair(rows, at, link, pairs[row], row)
-  unfold chain.has_sums(rows, at, link, later, upper_before, lower_before)
-  prove every k in 0..group {
-    sums = chain.sums(column(rows, at + k), link, later + 1)
-    upper[k] == i32.wrap(sums.upper) and lower[k] == sums.lower
-  } by {
-    wrapping_can_wait(
-      chain.sums(column(rows, at + k), link, later),
-      pairs[row][k],
-      weight,
-      chain.links[link].cut,
-      has_extras,
-    )
-  }
-
-  unfold chain.has_sums(rows, at, link, later + 1, upper, lower)
-}
-
-proof fn wrapping_can_wait(sums: Sums, pair: i32, weight: Weight, cut: Shift, has_extras: Bool) {
-  spec early =
-    Sums { upper: i32.wrap(sums.upper), lower: sums.lower }.plus(pair, weight, cut, has_extras)
-  spec late = sums.plus(pair, weight, cut, has_extras)
-  claim i32.wrap(early.upper) == i32.wrap(late.upper), early.lower == late.lower
-
-  prove early.upper - i32.wrap(sums.upper) == late.upper - sums.upper
 }
 
 proof fn link_is_done(
@@ -218,31 +177,15 @@ proof fn link_is_done(
 
   claim chain.has_reached(at, link + 1, start, rows)
 
-  unfold chain.has_sums(before, at, link, rows.size, upper, lower)
   prove every pixel in at..at + group {
     column(rows, pixel) == chain.linked(column(before, pixel), link)
-  } by {
-    k = pixel - at
-    prove chain.amount(column(before, at + k), link)
-      == (upper[k] +% (lower[k] >> how.cut)) >> how.shift
   }
-
-  prove every pixel in 0..block_pixels {
-    at <= pixel < at + group or column(rows, pixel) == column(before, pixel)
-  }
-
-  unfold chain.has_reached(at, link, start, before)
-  unfold chain.has_reached(at, link + 1, start, rows)
 }
 
 proof fn group_is_done(chain: Chain, at: Int, count: Count, start: [Row], rows: [Row]) {
   require chain.has_reached(at, rows.size + 1, start, rows)
   claim chain.has_reached(at + group, 0, start, rows)
   claim at + group < count or chain.has_run(count, start, rows)
-
-  unfold chain.has_reached(at, rows.size + 1, start, rows)
-  unfold chain.has_reached(at + group, 0, start, rows)
-  unfold chain.has_run(count, start, rows)
 }
 
 proof fn pairs_are_kept(
@@ -277,28 +220,19 @@ proof fn pairs_are_kept(
 
   claim chain.has_pairs(rows, at, link + 1, pairs)
 
-  unfold chain.has_pairs(before, at, link, earlier)
   prove every row in 0..rows.size { chain.has_pair(rows, at, link + 1, pairs[row], row) } by {
     if is_read(rows.size, chain.form.limbs_before, chain.form.limbs_after, link + 1, row) {
       source = if row == target { max(row - 1, 0) } else { row }
       prove chain.has_pair(before, at, link, earlier[source], source)
-      unfold chain.has_pair(before, at, link, earlier[source], source)
       prove every k in 0..group {
         pairs[row][k] == chain.pair(column(rows, at + k), link + 1, row)
       } by {
-        if row != target {
-          prove earlier[row][k] == chain.pair(column(before, at + k), link, row)
-        } else if link > 0 and chain.form.limbs_after == 1 and row % 2 == 1 {
-          prove earlier[row - 1][k] == chain.pair(column(before, at + k), link, row - 1)
+        if row != target {} else if link > 0 and chain.form.limbs_after == 1 and row % 2 == 1 {
           flips_are_shared(rows[row - 1][at + k], rows[row][at + k], flips)
         }
       }
     }
-
-    unfold chain.has_pair(rows, at, link + 1, pairs[row], row)
   }
-
-  unfold chain.has_pairs(rows, at, link + 1, pairs)
 }
 
 proof fn flips_are_shared(low: i32, high: i32, flips: i32) {

@@ -3,8 +3,6 @@ part of determinant
 // The definition gives the formula that everyone knows.
 pub proof fn two_by_two(a: Integer, b: Integer, c: Integer, d: Integer) {
   claim by_cofactors([[a, b], [c, d]], 0) == a.value() * d.value() - c.value() * b.value()
-
-  unfold expansion([[a, b], [c, d]], 0, 2) 5
 }
 
 proof fn ratios_multiply(
@@ -18,9 +16,6 @@ proof fn ratios_multiply(
   require fraction.is_ratio(above, below)
   require product.is_ratio(fraction.numerator.value() * times, fraction.denominator.value() * over)
   claim product.is_ratio(above * times, below * over)
-
-  prove product.numerator.value() * below * over * fraction.denominator.value()
-    == above * times * product.denominator.value() * fraction.denominator.value()
 }
 
 // Swapping rows
@@ -54,21 +49,17 @@ proof fn swapping_neighbors_negates(rows: [List<Integer>], column: Int, upper: I
 
   if count > 0 {
     at = count - 1
-    one_more_term(rows, column, at)
     one_more_term(other, column, at)
     if at == upper + 1 {
       swapping_neighbors_negates(rows, column, upper, upper)
       one_more_term(rows, column, upper)
       one_more_term(other, column, upper)
       prove other.without(upper) == rows.without(at), other.without(at) == rows.without(upper)
-      prove term_of(other, column, upper) == -term_of(rows, column, at)
-      prove term_of(other, column, at) == -term_of(rows, column, upper)
     } else {
       swapping_neighbors_negates(rows, column, upper, at)
       moved = if at < upper { upper - 1 } else { upper }
       prove other.without(at) == swapped(rows.without(at), moved, moved + 1)
       swapping_neighbors_negates(rows.without(at), column + 1, moved, rows.size - 1)
-      prove term_of(other, column, at) == -term_of(rows, column, at)
     }
   }
 }
@@ -193,8 +184,6 @@ proof fn only_the_first_term_counts(rows: [List<Integer>], column: Int, count: I
   claim expansion(rows, column, count)
     == multiple_at(rows[0], column) * by_cofactors(rows[1..], column + 1)
 
-  one_more_term(rows, column, count - 1)
-  prove rows.without(0) == rows[1..]
   if count > 1 { only_the_first_term_counts(rows, column, count - 1) }
 }
 
@@ -248,14 +237,9 @@ proof fn each_row_scales_it(
   claim by_cofactors(partly_cleared(before, after, count), column) * power(previous, count)
     == by_cofactors(before, column) * power(before[0][column].value(), count)
 
-  if count == 0 {
-    prove partly_cleared(before, after, 0) == before
-  } else {
+  if count == 0 {} else {
     each_row_scales_it(before, after, column, previous, count - 1)
     (rows, pivot) = (partly_cleared(before, after, count - 1), before[0][column].value())
-    prove rows[count] == before[count], rows[0] == before[0]
-    prove partly_cleared(before, after, count) == rows.with_item_at(count, after[count - 1])
-    prove is_cleared(after[count - 1], before[count], before[0], column, previous, before[0].size)
     it_is_linear_in_a_row(
       rows,
       count,
@@ -272,8 +256,6 @@ proof fn each_row_scales_it(
     twice = rows.with_item_at(count, before[0])
     swapping_negates(twice, column, 0, count)
     prove swapped(twice, 0, count) == twice
-    prove by_cofactors(partly_cleared(before, after, count), column) * previous
-      == by_cofactors(rows, column) * pivot
   }
 }
 
@@ -290,14 +272,8 @@ proof fn column_is_cleared(
 
   (rows, pivot) = (partly_cleared(before, after, after.size), before[0][column].value())
   each_row_scales_it(before, after, column, previous, after.size)
-  prove rows[1..] == after, rows[0] == before[0]
-  prove every at in 1..rows.size {
-    rows[at] == after[at - 1] and multiple_at(rows[at], column) == 0
-  }
 
   only_the_first_term_counts(rows, column, rows.size)
   powers_are_not_zero(previous, after.size)
   prove by_cofactors(before, column) == expected * power(previous, after.size)
-  prove pivot * by_cofactors(after, column + 1) * power(previous, after.size)
-    == expected * power(pivot, after.size) * power(previous, after.size)
 }

@@ -97,9 +97,6 @@ proof fn row_is_made(steps: FloatSteps, rows: [Int], index: Int, step: Int) {
     all_values(steps, rows)[rows.size + index * batch_steps + step],
     steps.batches[index].made(steps.values(rows, index), step),
   )
-
-  values_only_grow(steps, rows, index + 1, steps.batches.size)
-  cases step
 }
 
 proof fn read_is_added(turn: Turn, rows: [Int], at: Int) {
@@ -122,15 +119,11 @@ proof fn read_is_added(turn: Turn, rows: [Int], at: Int) {
 proof fn product_obeys(product: Product) {
   require floats_obey_ieee()
   claim product.obeys_ieee()
-
-  unfold floats_obey_ieee()
 }
 
 proof fn rounding_obeys(rounding: Rounding) {
   require floats_obey_ieee()
   claim rounding.obeys_ieee()
-
-  unfold floats_obey_ieee()
 }
 
 proof fn sum_is_a_number(turn: Turn, rows: [Int], count: Int) {
@@ -213,9 +206,6 @@ proof fn read_products_are_bounded(
 
   if count > 0 {
     read_products_are_bounded(step, ranges, bands, is_read, count - 1)
-    if count - 1 != step.target {
-      product_is_bounded(step.weights[count - 1], ranges[count - 1], bands[count - 1])
-    }
   }
 }
 
@@ -249,8 +239,6 @@ proof fn halves_fit(turn: Turn, trial: Trial, is_read: [Bool]) {
   claim turn.halves(trial, is_read).abs() <= 1 << 53
 
   (bounds, at, step) = (turn.course.bounds, turn.course.step_of(turn.move), turn.step())
-  prove differ_only_at(bounds.stage_ranges[at], bounds.stage_ranges[at + 1], step.target)
-  prove step.fits_in(turn.width(), bounds.stage_ranges[at])
   read_products_are_bounded(step, bounds.stage_ranges[at], trial.bands, is_read, is_read.size)
   prove (trial.target * (2 << step.shift)).abs() <= (turn.peak() + 1) * (2 << step.shift)
 }
@@ -293,8 +281,6 @@ proof fn sum_is_started(turn: Turn, is_read: [Bool]) {
   } by {
     none_or_all_are_read(turn.step(), trial.bands, is_read, is_read.size)
   }
-
-  unfold turn.has_summed(is_read, 0)
 }
 
 proof fn read_is_skipped(turn: Turn, is_read: [Bool], at: Int) {
@@ -306,16 +292,11 @@ proof fn read_is_skipped(turn: Turn, is_read: [Bool], at: Int) {
     turn.read(at).1 == fixed_point(0, turn.step().shift)
   claim turn.has_summed(is_read, at + 1)
 
-  unfold turn.has_summed(is_read, at)
   prove every trial: Trial {
     if trial.suits(turn) { turn.sum_reaches(trial, is_read, at + 1) }
   } by {
-    prove turn.sum_reaches(trial, is_read, at)
-    read_is_added(turn, trial.rows, at)
     sum_keeps_reaching(turn, trial, at, 0, 0, turn.halves(trial, is_read))
   }
-
-  unfold turn.has_summed(is_read, at + 1)
 }
 
 proof fn sum_keeps_reaching(
@@ -355,7 +336,6 @@ proof fn sum_keeps_reaching(
   }
 
   prove product.is_bounded()
-  product_obeys(product)
 }
 
 spec fn Turn.weight_of(self, band: Int) -> Int {
@@ -381,7 +361,6 @@ proof fn read_is_summed(turn: Turn, is_read: [Bool], at: Int, band: Int) {
 
   claim turn.has_summed(more, at + 1)
 
-  unfold turn.has_summed(is_read, at)
   prove every trial: Trial {
     if trial.suits(turn) { turn.sum_reaches(trial, more, at + 1) }
   } by {
@@ -390,15 +369,10 @@ proof fn read_is_summed(turn: Turn, is_read: [Bool], at: Int, band: Int) {
     one_more_is_read(turn.step(), trial.bands, is_read, band, is_read.size)
     whole = if band == turn.step().target { trial.target } else { trial.bands[band] }
     prove turn.peak() <= 1 << 29
-    prove turn.halves(trial, more)
-        == turn.halves(trial, is_read) + 2 * whole * turn.weight_of(band) by {
-      cases band == turn.step().target
-    }
+    prove turn.halves(trial, more) == turn.halves(trial, is_read) + 2 * whole * turn.weight_of(band)
 
     sum_keeps_reaching(turn, trial, at, whole, turn.weight_of(band), turn.halves(trial, is_read))
   }
-
-  unfold turn.has_summed(more, at + 1)
 }
 
 // A move
@@ -424,24 +398,12 @@ spec fn Turn.is_right(self) -> Bool {
   }
 }
 
-// The nudge keeps the sum less than a half from the step's result, even at a tie.
-proof fn nudge_settles_ties(step: Step, bands: [Int]) {
-  spec halves = Int(step.shift > 0) + 2 * (step.sum(bands, bands.size) - step.half())
-
-  require bands.size == step.weights.size
-
-  claim (halves - step.lift(bands) * (2 << step.shift)).abs() < 1 << step.shift
-
-  cases step.shift
-}
-
 proof fn sum_is_finished(turn: Turn, is_read: [Bool]) {
   require turn.is_sound(), is_read.size == turn.places.size, turn.has_summed(is_read, turn.reads())
   require turn.has_good_reads(turn.reads()), turn.has_its_nudge(), is_read[turn.step().target]
   require every band, weight in turn.step().weights { weight == 0 or is_read[band] }
   claim turn.is_right()
 
-  unfold turn.has_summed(is_read, turn.reads())
   prove every trial: Trial {
     if trial.suits(turn) { turn.result_reaches(trial) }
   } by {
@@ -450,11 +412,7 @@ proof fn sum_is_finished(turn: Turn, is_read: [Bool]) {
     if fits(nearest, 32) {
       prove turn.sum_reaches(trial, is_read, turn.reads())
       none_or_all_are_read(step, trial.bands, is_read, is_read.size)
-      nudge_settles_ties(step, trial.bands)
       halves = turn.halves(trial, is_read)
-      prove (halves - nearest * (2 << step.shift)).abs() < 1 << step.shift by {
-        cases turn.course.direction
-      }
 
       rounding = Rounding {
         sum: turn.sum(trial.rows, turn.reads()),
@@ -465,11 +423,8 @@ proof fn sum_is_finished(turn: Turn, is_read: [Bool]) {
       }
 
       prove rounding.is_bounded()
-      rounding_obeys(rounding)
     }
   }
-
-  unfold turn.is_right()
 }
 
 proof fn value_is_whole_or_far(steps: FloatSteps, rows: [Int], row: Int) {
@@ -508,8 +463,6 @@ proof fn clamping_keeps_the_side(x: F64, n: Int) {
 proof fn trial_reaches(turn: Turn, trial: Trial) {
   require turn.is_sound(), turn.is_right(), trial.suits(turn)
   claim turn.result_reaches(trial)
-
-  unfold turn.is_right()
 }
 
 // Whether the run's other bands are right for this pixel when the move starts.
@@ -608,11 +561,8 @@ proof fn start_is_followed(steps: FloatSteps, course: Course, places: [Size]) {
         and (whole_values(values, places)[band] == from[band]) == (row == from[band])
     } by {
       prove identical(values[band], F64(i32.wrap(row))), from[band].abs() <= 1 << 29
-      integer_is_itself(i32.wrap(row))
     }
   }
-
-  unfold follows(steps, course, places, 0)
 }
 
 proof fn pixel_is_followed(turn: Turn, start: Start) {
@@ -675,7 +625,6 @@ proof fn move_is_followed(turn: Turn) {
 
   claim follows(turn.steps, turn.course, places, turn.move + 1)
 
-  unfold follows(turn.steps, turn.course, turn.places, turn.move)
   if floats_obey_ieee() {
     prove every start: Start {
       if start.is_possible(turn.course.bounds.scheme) {
@@ -685,14 +634,4 @@ proof fn move_is_followed(turn: Turn) {
       pixel_is_followed(turn, start)
     }
   }
-
-  unfold follows(turn.steps, turn.course, places, turn.move + 1)
-}
-
-proof fn end_is_followed(steps: FloatSteps, course: Course, places: [Size]) {
-  require follows(steps, course, places, course.moves())
-  claim if places == steps.final_rows { runs(steps, course) }
-
-  unfold follows(steps, course, places, course.moves())
-  unfold runs(steps, course)
 }

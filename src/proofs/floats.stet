@@ -27,17 +27,6 @@ spec fn FloatSteps.has_made(self, rows: [Row], at: Int, count: Int, floats: [Flo
     }
 }
 
-proof fn rows_are_converted(steps: FloatSteps, rows: [Row], at: Int, floats: [FloatRow]) {
-  require 0 <= at <= block_pixels - group, rows.size <= floats.size
-  require every band, row in rows {
-    every k in 0..group { identical(floats[band][k], F64(row[at + k])) }
-  }
-
-  claim steps.has_made(rows, at, 0, floats)
-
-  unfold steps.has_made(rows, at, 0, floats)
-}
-
 spec fn Batch.has_run(self, known: [FloatRow], made: [FloatRow], steps: Int, end: Int) -> Bool {
   steps <= made.size and steps <= batch_steps and every step in 0..steps {
     every pixel in 0..min(end, group) {
@@ -68,30 +57,6 @@ proof fn batch_is_made(
   )
 
   claim steps.has_made(rows, at, index + 1, floats)
-
-  unfold steps.has_made(rows, at, index, before)
-  prove every k in 0..group {
-    identical(float_column(before[..known], k), steps.values(column(rows, at + k), index))
-  }
-
-  prove every row in 0..min(known + batch_steps, floats.size) {
-    every k in 0..group {
-      identical(floats[row][k], steps.values(column(rows, at + k), index + 1)[row])
-    }
-  } by {
-    if row < known {
-      prove identical(floats[row], before[row])
-    } else {
-      prove identical(floats[row], floats[known..][row - known])
-      prove identical(
-        floats[row][k],
-        steps.batches[index].made(float_column(before[..known], k), row - known),
-      )
-      cases row - known
-    }
-  }
-
-  unfold steps.has_made(rows, at, index + 1, floats)
 }
 
 // Whether the first few bands of the group at `at` have been turned back into integers.
@@ -112,44 +77,6 @@ spec fn FloatSteps.has_stored(
         } else {
           before[band][pixel]
         }
-    }
-  }
-}
-
-proof fn group_is_done(
-  steps: FloatSteps,
-  start: [Row],
-  before: [Row],
-  rows: [Row],
-  at: Int,
-  floats: [FloatRow],
-) {
-  require steps.has_shape(rows.size),
-    floats.size == steps.row_count,
-    steps.has_reached(at, start, before)
-  require steps.has_made(before, at, steps.batches.size, floats),
-    steps.has_stored(before, rows, at, rows.size, floats)
-  claim steps.has_reached(at + group, start, rows)
-
-  unfold steps.has_made(before, at, steps.batches.size, floats)
-  prove every pixel in 0..block_pixels {
-    column(rows, pixel)
-      == if at <= pixel < at + group {
-        steps.done(column(before, pixel))
-      } else {
-        column(before, pixel)
-      }
-  } by {
-    if at <= pixel < at + group {
-      k = pixel - at
-      prove every band in 0..rows.size {
-        rows[band][pixel] == steps.done(column(before, at + k))[band]
-      } by {
-        prove identical(
-          floats[steps.final_rows[band]][k],
-          steps.values(column(before, at + k), steps.batches.size)[steps.final_rows[band]],
-        )
-      }
     }
   }
 }

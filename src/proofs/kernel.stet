@@ -22,8 +22,6 @@ proof fn pass_is_undone(
 
   claim missed is none and now == start
 
-  unfold has_passed(program, start, passed, count, refused)
-  unfold has_passed(opposite, passed, now, done, missed)
   prove every at in 0..done {
     program.scheme.accepts(opposite.direction, passed[at])
       and (not program.scheme.turns(opposite.direction, passed[at], now[at])
@@ -38,9 +36,6 @@ proof fn pass_is_undone(
       now[at],
     )
   }
-
-  prove missed is none
-  prove every at in 0..start.size { now[at] == start[at] }
 }
 
 // Parts
@@ -87,10 +82,6 @@ proof fn parts_are_whole(pixels: Size, part_pixels: Size, counts: [Size]) {
   }
 
   claim are_whole(pixels, part_pixels, counts)
-
-  prove every part in 0..pixels / part_pixels {
-    (part + 1) * part_pixels <= pixels / part_pixels * part_pixels
-  }
 }
 
 proof fn pixel_is_in_its_part(pixels: [List<Int>], part_pixels: Int, at: Int) {
@@ -151,62 +142,9 @@ proof fn chunk_is_passed(
   )
 
   first = part * part_pixels
-  prove from == first * bands, to == (first + part_pixels) * bands
   slice_has_its_pixels(before, bands, first, first + part_pixels)
   slice_has_its_pixels(after, bands, first, first + part_pixels)
   other_interleaved_pixels_are_kept(before, after, bands, first, part_pixels)
-  part_is_passed(
-    program,
-    start,
-    pixels_of(before, :interleaved, bands),
-    pixels_of(after, :interleaved, bands),
-    part_pixels,
-    counts,
-    refusals,
-  )
-}
-
-proof fn last_part_is_passed(
-  program: Program,
-  start: [List<Int>],
-  before: [List<Int>],
-  after: [List<Int>],
-  part_pixels: Size,
-  counts: [Size],
-  refusals: [Size?],
-) {
-  spec last = counts.size - 1
-  spec first = last * part_pixels
-
-  require part_pixels > 0, last == start.size / part_pixels, refusals.size == counts.size
-  require before.size == start.size, after.size == start.size, 0 <= first <= start.size
-  require has_passed_parts(program, start, before, part_pixels, counts, refusals[..last])
-  require after[..first] == before[..first]
-  require has_passed(program, before[first..], after[first..], counts[last], refusals[last])
-
-  claim has_passed_all(program, start, after, part_pixels, counts, refusals)
-
-  unfold has_passed_parts(program, start, before, part_pixels, counts, refusals[..last])
-  prove every part, refused in refusals {
-    has_passed(
-      program,
-      part_of(start, part, part_pixels),
-      part_of(after, part, part_pixels),
-      counts[part],
-      refused,
-    )
-  } by {
-    if part < last {
-      (from, to) = (part * part_pixels, (part + 1) * part_pixels)
-      prove 0 <= from <= to <= first, refusals[..last][part] == refused
-      prove part_of(start, part, part_pixels) == start[from..to],
-        part_of(after, part, part_pixels) == before[from..to]
-    } else {
-      prove (part + 1) * part_pixels > start.size
-      prove part_of(start, part, part_pixels) == before[first..],
-        part_of(after, part, part_pixels) == after[first..]
-    }
-  }
 }
 
 proof fn pixel_is_turned(
@@ -232,16 +170,6 @@ proof fn pixel_is_turned(
   claim if refusals[part] is some(first) and at % part_pixels <= first {
     program.scheme.accepts(program.direction, before[at]) == (at % part_pixels < first)
   }
-
-  pixel_is_in_its_part(before, part_pixels, at)
-  pixel_is_in_its_part(after, part_pixels, at)
-  unfold has_passed(
-    program,
-    part_of(before, part, part_pixels),
-    part_of(after, part, part_pixels),
-    counts[part],
-    refusals[part],
-  )
 }
 
 proof fn no_part_is_refused(
@@ -279,14 +207,6 @@ proof fn first_part_has_the_first(
 
   claim is_first_refusal(program.scheme, program.direction, before, first)
 
-  unfold has_passed(
-    program,
-    part_of(before, part, part_pixels),
-    part_of(after, part, part_pixels),
-    counts[part],
-    refusals[part],
-  )
-  prove 0 <= part * part_pixels <= first < min((part + 1) * part_pixels, before.size)
   prove every at in 0..first + 1 {
     program.scheme.accepts(program.direction, before[at]) == (at < first)
   } by {
@@ -334,7 +254,5 @@ proof fn parts_are_undone(
 
   prove every at in 0..start.size { now[at] == start[at] } by {
     pixel_is_in_its_part(start, part_pixels, at)
-    pixel_is_in_its_part(now, part_pixels, at)
-    prove missed[at / part_pixels] is none
   }
 }

@@ -17,29 +17,12 @@ spec fn across(planes: [[i32]], bands: Int) -> [List<Int>] {
     .map(pixel => planes[..bands].map(plane => Int(plane.get(pixel) else 0)))
 }
 
-proof fn sample_is_in_its_plane(planes: [[i32]], bands: Int, pixel: Int, band: Int) {
-  require planes.size > 0,
-    are_planes(planes, bands, planes[0].size),
-    0 <= band < bands,
-    0 <= pixel < planes[0].size
-  claim across(planes, bands)[pixel][band] == planes[band][pixel]
-
-  unfold across(planes, bands)
-}
-
 // Whether two sets of planes have the same pixel, at `at` in one and at `other_at` in the other.
 proof fn pixels_are_equal(planes: [[i32]], at: Int, others: [[i32]], other_at: Int, bands: Int) {
   require planes.size > 0, are_planes(planes, bands, planes[0].size), 0 <= at < planes[0].size
   require others.size > 0, are_planes(others, bands, others[0].size), 0 <= other_at < others[0].size
   require every band in 0..bands { planes[band][at] == others[band][other_at] }
   claim across(planes, bands)[at] == across(others, bands)[other_at]
-
-  prove every band in 0..bands {
-    across(planes, bands)[at][band] == across(others, bands)[other_at][band]
-  } by {
-    sample_is_in_its_plane(planes, bands, at, band)
-    sample_is_in_its_plane(others, bands, other_at, band)
-  }
 }
 
 // One part
@@ -97,27 +80,6 @@ spec fn is_stored(
     and (not program.is_exact() or program.has_run(loaded, rows, count, none))
 }
 
-proof fn plane_is_loaded(
-  planes: [[i32]],
-  first: Int,
-  count: Count,
-  band: Int,
-  slots: [Size],
-  before: [Row],
-  rows: [Row],
-) {
-  require is_an_order(slots),
-    0 <= band < slots.size <= planes.size,
-    rows.size == slots.size,
-    before.size == rows.size
-  require have_block(planes, first, count, band, slots, before), 0 <= first <= planes[band].size
-  require every row in 0..rows.size { row == slots[band] or rows[row] == before[row] }
-  require is_copied(planes[band][first..], count, before[slots[band]], rows[slots[band]])
-  claim have_block(planes, first, count, band + 1, slots, rows)
-
-  prove every earlier in 0..band { slots[earlier] != slots[band] }
-}
-
 proof fn plane_is_stored(
   start: [[i32]],
   before: [[i32]],
@@ -135,13 +97,6 @@ proof fn plane_is_stored(
   require after[band][..first] == before[band][..first]
   require is_copied(rows[slots[band]], count, before[band][first..], after[band][first..])
   claim have_block(after, first, count, band + 1, slots, rows), are_kept(start, after, first, count)
-
-  prove every at in 0..after[band].size {
-    after[band][at]
-      == if first <= at < first + count { rows[slots[band]][at - first] } else { before[band][at] }
-  } by {
-    if at >= first { prove after[band][at] == after[band][first..][at - first] }
-  }
 }
 
 proof fn block_is_held(planes: [[i32]], first: Int, count: Count, slots: [Size], rows: [Row]) {
@@ -149,17 +104,6 @@ proof fn block_is_held(planes: [[i32]], first: Int, count: Count, slots: [Size],
     are_planes(planes, slots.size, planes[0].size),
     have_block(planes, first, count, slots.size, slots, rows)
   claim holds(rows, slots, across(planes, slots.size), first, count)
-
-  pixels = across(planes, slots.size)
-  prove every at in first..first + count {
-    pixels[at] == picked(column(rows, at - first), slots)
-  } by {
-    prove every band in 0..slots.size {
-      pixels[at][band] == picked(column(rows, at - first), slots)[band]
-    } by {
-      sample_is_in_its_plane(planes, slots.size, at, band)
-    }
-  }
 }
 
 proof fn other_pixels_are_kept(
@@ -179,12 +123,6 @@ proof fn other_pixels_are_kept(
   }
 
   claim differ_only_in(across(before, bands), across(after, bands), first, count)
-
-  prove every at in 0..before[0].size {
-    if at < first or at >= first + count { across(after, bands)[at] == across(before, bands)[at] }
-  } by {
-    pixels_are_equal(after, at, before, at, bands)
-  }
 }
 
 proof fn planes_are_refused(
@@ -205,17 +143,6 @@ proof fn planes_are_refused(
   claim has_passed_planes(program, start, now, total, first + refused)
 
   block_is_held(now, first, count, program.load_slots, loaded)
-  block_is_refused(
-    program,
-    across(start, program.bands()),
-    across(now, program.bands()),
-    total,
-    first,
-    count,
-    loaded,
-    rows,
-    refused,
-  )
 }
 
 proof fn planes_are_stored(
@@ -233,19 +160,8 @@ proof fn planes_are_stored(
   claim has_passed_planes(program, start, after, first + count, none)
 
   bands = program.bands()
-  block_is_held(before, first, count, program.load_slots, loaded)
   block_is_held(after, first, count, program.store_slots, rows)
   other_pixels_are_kept(before, after, bands, first, count)
-  block_is_stored(
-    program,
-    across(start, bands),
-    across(before, bands),
-    across(after, bands),
-    first,
-    count,
-    loaded,
-    rows,
-  )
 }
 
 // All the parts
@@ -320,10 +236,6 @@ proof fn chunks_have_their_pixels(
 
   claim are_planes(chunks, bands, part_pixels)
   claim across(chunks, bands) == across(planes, bands)[first..first + part_pixels]
-
-  prove every band in 0..most_planes { chunks[band] == chunk_of(planes, band, part, sizes) } by {
-    cases band
-  }
 
   prove every band in 0..bands { chunks[band] == planes[band][first..first + part_pixels] }
   prove every at in 0..part_pixels {
@@ -411,10 +323,5 @@ proof fn planes_have_the_pixels(planes: [[i32]], samples: [i32], bands: Int) {
   claim across(planes, bands) == pixels_of(samples, :planar, bands)
 
   (mine, theirs) = (across(planes, bands), pixels_of(samples, :planar, bands))
-  prove every at in 0..mine.size { mine[at] == theirs[at] } by {
-    prove every band in 0..bands { mine[at][band] == theirs[at][band] } by {
-      sample_is_in_its_plane(planes, bands, at, band)
-      sample_is_at(samples, :planar, bands, at, band)
-    }
-  }
+  prove every at in 0..mine.size { mine[at] == theirs[at] }
 }

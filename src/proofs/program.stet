@@ -100,10 +100,6 @@ proof fn slots_are_orders(
   require every at, output in scheme.outputs { output_slots[at] == input_slots[output.band] }
   claim are_slots(scheme, order, input_slots, output_slots)
 
-  prove every band, slot in input_slots { slot < order.size and order[slot] == band } by {
-    prove order.has(band)
-  }
-
   prove every row in 0..order.size { input_slots.has(row) } by {
     prove input_slots[order[row]] == row
   }
@@ -130,10 +126,6 @@ spec fn negated_of(scheme: Scheme) -> [Bool] {
     .map(band => scheme.outputs.any(output => output.band == band and output.is_negated))
 }
 
-proof fn outputs_are_negated(scheme: Scheme) {
-  claim every output in scheme.outputs { negated_of(scheme)[output.band] == output.is_negated }
-}
-
 proof fn input_is_seated(
   scheme: Scheme,
   order: [Size],
@@ -147,10 +139,6 @@ proof fn input_is_seated(
     rows.size == order.size
   claim (picked(rows, input_slots) == pixel.bands)
     == (rows == seated(pixel.bands, order, upright_bands(scheme)))
-
-  if picked(rows, input_slots) == pixel.bands {
-    prove every row, band in order { rows[row] == picked(rows, input_slots)[band] }
-  }
 }
 
 proof fn output_is_seated(
@@ -169,7 +157,6 @@ proof fn output_is_seated(
 
   claim (picked(rows, output_slots) == scheme.mixed(pixel)) == (rows == end)
 
-  outputs_are_negated(scheme)
   prove every at, slot in output_slots {
     end[slot] == scheme.mixed(pixel)[at] and picked(rows, output_slots)[at] == rows[slot]
   }
@@ -264,13 +251,9 @@ proof fn negating_is_exact(program: Program, course: Course, order: [Size], star
   output_is_seated(scheme, order, program.input_slots(), program.output_slots(), start.pixel, end)
   prove every row in 0..rows.size { fits(end[row], 32) and fits(bands[row], 32) } by {
     prove program.output_slots().has(row)
-    if program.output_slots().find(row) is some(at) {
-      prove end[row] == scheme.mixed(start.pixel)[at]
-    }
   }
 
   block.negating_changes_each_slot_once(rows, slots, slots.size)
-  prove slots[..slots.size] == slots
   prove every row in 0..rows.size {
     (rows[row] == bands[row]) == (program.negated(rows)[row] == end[row])
       and (rows[row] == end[row]) == (program.negated(rows)[row] == bands[row])
@@ -337,7 +320,6 @@ proof fn steps_join_every_pixel(program: Program, course: Course, order: [Size])
     program.is_provable()
   claim program.is_exact()
 
-  if program.arithmetic is :in_floats(steps) { unfold float_audit.runs(steps, course) }
   prove every start: Start {
     if start.is_possible(program.scheme) {
       done = program.arithmetic.done(start.rows)
@@ -351,14 +333,11 @@ proof fn steps_join_every_pixel(program: Program, course: Course, order: [Size])
     }
   }
 
-  unfold program.arithmetic.runs(course)
   prove every start: Start {
     if start.is_possible(program.scheme) { program.joins(start) }
   } by {
     steps_join_one_pixel(program, course, order, start)
   }
-
-  unfold program.joins_every_pixel()
 }
 
 // A block
@@ -370,10 +349,6 @@ proof fn inside_is_permitted(scheme: Scheme, slots: [Size], rows: [Row], pixel: 
     0 <= pixel < block_pixels
   claim is_inside(rows, pixel, scheme.input)
     == scheme.permits(Pixel { bands: picked(column(rows, pixel), slots) })
-
-  bands = picked(column(rows, pixel), slots)
-  prove every band, slot in slots { bands[band] == rows[slot][pixel] }
-  prove every row in 0..rows.size { bands.has(rows[row][pixel]) } by { prove slots.has(row) }
 }
 
 proof fn pixel_is_joined(program: Program, rows: [Row], at: Int, pixel: Pixel) {
@@ -385,8 +360,6 @@ proof fn pixel_is_joined(program: Program, rows: [Row], at: Int, pixel: Pixel) {
     program.scheme.permits(pixel)
 
   claim start.is_possible(program.scheme) and program.joins(start)
-
-  unfold program.joins_every_pixel()
 }
 
 proof fn forward_refuses(
@@ -408,8 +381,6 @@ proof fn forward_refuses(
       program.scheme.accepts(:forward, picked(column(before, pixel), program.load_slots))
         == (pixel < refused)
     } by {
-      prove column(before, pixel) == column(rows, pixel)
-      inside_is_permitted(program.scheme, program.load_slots, rows, pixel)
       forward_accepts_what_is_permitted(
         program.scheme,
         picked(column(rows, pixel), program.load_slots),
@@ -434,7 +405,6 @@ proof fn forward_is_right(
   }
 
   if program.is_exact() and before.size == program.bands() {
-    unfold program.joins_every_pixel()
     prove every pixel in 0..count {
       program.scheme.turns(
         :forward,
@@ -442,11 +412,8 @@ proof fn forward_is_right(
         picked(column(rows, pixel), program.store_slots),
       )
     } by {
-      prove column(before, pixel) == column(checked, pixel)
       from = picked(column(checked, pixel), program.load_slots)
-      inside_is_permitted(program.scheme, program.load_slots, checked, pixel)
       pixel_is_joined(program, checked, pixel, Pixel { bands: from })
-      unfold program.scheme.turns(:forward, from, picked(column(rows, pixel), program.store_slots))
     }
   }
 }
@@ -466,17 +433,12 @@ proof fn inverse_judges_one_pixel(program: Program, before: [Row], rows: [Row], 
 
   scheme = program.scheme
   inside_is_permitted(scheme, program.store_slots, rows, pixel)
-  unfold scheme.turns(:inverse, from, to)
   if is_inside(rows, pixel, scheme.input) {
     pixel_is_joined(program, before, pixel, Pixel { bands: to })
-    turned_is_accepted(scheme, :inverse, from, to)
   } else {
     prove every original: Pixel { not scheme.turns(:inverse, from, original.bands) } by {
-      unfold scheme.turns(:inverse, from, original.bands)
       if scheme.permits(original) { pixel_is_joined(program, before, pixel, original) }
     }
-
-    unfold scheme.accepts(:inverse, from)
   }
 }
 
@@ -500,14 +462,12 @@ proof fn inverse_is_right(
   }
 
   if program.is_exact() and before.size == program.bands() {
-    unfold program.joins_every_pixel()
     prove every pixel in 0..count {
       from = picked(column(before, pixel), program.load_slots)
       to = picked(column(rows, pixel), program.store_slots)
       is_inside(rows, pixel, program.scheme.input) == program.scheme.accepts(:inverse, from)
         and is_inside(rows, pixel, program.scheme.input) == program.scheme.turns(:inverse, from, to)
     } by {
-      prove column(rows, pixel) == column(computed, pixel)
       inverse_judges_one_pixel(program, before, rows, pixel)
     }
   }

@@ -23,23 +23,6 @@ proof fn vectors_are_scattered(
   }
 
   claim agree(samples, at + lanes, slots, rows)
-
-  prove every pixel in 0..at + lanes { agree_on(samples, pixel, bands, slots, rows) } by {
-    if pixel < at {
-      prove (pixel + 1) * bands <= at * bands
-      prove agree_on(before, pixel, bands, slots, rows)
-    } else {
-      k = pixel - at
-      prove 0 <= k * bands, (k + 1) * bands <= bands * lanes
-      prove every band in 0..bands {
-        samples[pixel * bands + band] == rows[slots[band]][pixel]
-      } by {
-        i = k * bands + band
-        prove samples[at * bands + i] == mixed[i / lanes][i % lanes]
-        prove apart[band][k] == mixed[i / lanes][i % lanes]
-      }
-    }
-  }
 }
 
 // A vector only spills forward, and only if a pixel is shorter than it.
@@ -72,9 +55,4 @@ proof fn vector_is_scattered(
   claim every pixel in at..at + tile {
     agree_on(samples, pixel, if pixel <= at + k { group + tile } else { group }, slots, rows)
   }
-
-  prove every pixel in 0..at + k { (pixel + 1) * bands <= (at + k) * bands }
-  prove every pixel in at + k + 1..at + tile { (at + k + 1) * bands <= pixel * bands }
-  prove agree_on(before, at + k, group, slots, rows)
-  prove agree_on(samples, at + k, group + tile, slots, rows)
 }

@@ -5,8 +5,6 @@ const radix = i128(1) << 64
 proof fn next_place(at: Int) {
   require at >= 0
   claim place_value(2 * at + 2) == radix * place_value(2 * at)
-
-  big.limb_place_value(at)
 }
 
 proof fn places_grow(low: Int, high: Int) {
@@ -25,10 +23,6 @@ proof fn top_limb_decides(limbs: [u64]) {
   claim place_value(2 * limbs.size) == radix * place
   claim (top >= 1 << 63) == (limbs_value(limbs) >= (1 << 63) * place)
   claim limbs_value(limbs) < radix * place
-
-  big.prefix_value_step(limbs, limbs.size - 1)
-  big.value_upper_bound(limbs[..limbs.size - 1])
-  next_place(limbs.size - 1)
 }
 
 proof fn sign_extends(short: [u64], long: [u64], sign: u64) {
@@ -54,7 +48,6 @@ proof fn row_step(limbs: [u64], row: [u64], at: Int, times: Int, carry: Int, low
 
   big.value_after_store(limbs, at, low)
   big.prefix_value_step(row, at)
-  next_place(at)
 }
 
 proof fn carry_step(limbs: [u64], at: Int, carry: u64) {
@@ -64,10 +57,6 @@ proof fn carry_step(limbs: [u64], at: Int, carry: u64) {
   claim limbs_value(limbs.with_item_at(at, sum))
       + (if sum >= carry { 0 } else { place_value(2 * at + 2) })
     == limbs_value(limbs) + carry * place_value(2 * at)
-
-  big.value_after_store(limbs, at, sum)
-  next_place(at)
-  cases sum >= carry
 }
 
 proof fn borrow_step(limbs: [u64], at: Int, borrow: u64) {
@@ -75,10 +64,6 @@ proof fn borrow_step(limbs: [u64], at: Int, borrow: u64) {
   claim limbs_value(limbs.with_item_at(at, limbs[at] -% borrow))
       - (if limbs[at] >= borrow { 0 } else { place_value(2 * at + 2) })
     == limbs_value(limbs) - borrow * place_value(2 * at)
-
-  big.value_after_store(limbs, at, limbs[at] -% borrow)
-  next_place(at)
-  cases limbs[at] >= borrow
 }
 
 // Adding to the limbs from `at` on may wrap, but it's right if the total is small.
@@ -93,7 +78,6 @@ proof fn wrapped_sum_is_exact(before: [u64], after: [u64], at: Int, amount: Int)
   big.value_split_at_limb(after, at)
   big.place_value_of_sum(2 * at, 2 * (before.size - at))
   prove is_wrapped(after, limbs_value(before) + amount * place_value(2 * at))
-  top_limb_decides(before)
   top_limb_decides(after)
 }
 
@@ -108,7 +92,6 @@ proof fn partial_product_fits(long: [u64], short: [u64], at: Int, size: Int) {
 
   big.prefix_value_step(short, at)
   big.value_upper_bound(long)
-  big.value_upper_bound(short[..at + 1])
   big.place_value_of_sum(2 * long.size, 2 * at + 2)
   places_grow(2 * long.size + 2 * at + 2, 2 * size)
 }
@@ -126,11 +109,7 @@ proof fn multiple_is_two_rows(row: [u64], times: Int, shift: Int, low: u64, high
   big.limb_place_value(at)
   big.exponents_add(2, 64 * at, shift % 64)
   big.power_of_two_is_shift(shift % 64)
-  prove power(2, shift) == place_value(2 * at) * (1 << (shift % 64))
   big.value_upper_bound(row)
   big.place_value_of_sum(2 * row.size, 2 * at)
-  next_place(row.size + at)
-  next_place(row.size + at + 1)
   prove limbs_value(row) * place_value(2 * at) <= place_value(2 * (row.size + at))
-  prove first + second == limbs_value(row) * place_value(2 * at) * (low + radix * high)
 }
