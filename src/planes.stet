@@ -35,76 +35,143 @@ pub fn run_planes_in_parts(
   }
 
   (call_size, plane_size) = (samples.size, samples.size / program.bands())
-  sizes = List.filled_by(most_planes, band => if band < program.bands() { part_pixels } else { 0 })
-  [in_a, in_b, in_c, in_d, in_e, in_f, in_g, in_h, in_i, in_j, in_k, in_l, in_m, in_n, in_o, in_p] =
-    sizes else panic("there are sixteen")
   spec var before: [[i32]] = []
   spec var after: [[i32]] = []
+  spec var fours: [[i32]] = []
+  spec whole = samples
   quarters(edit samples, 4 * plane_size, (edit a_to_d, edit e_to_h, edit i_to_l, edit m_to_p) => {
+    spec fours = [a_to_d, e_to_h, i_to_l, m_to_p]
     quarters(edit a_to_d, plane_size, (edit a, edit b, edit c, edit d) => {
       quarters(edit e_to_h, plane_size, (edit e, edit f, edit g, edit h) => {
         quarters(edit i_to_l, plane_size, (edit i, edit j, edit k, edit l) => {
           quarters(edit m_to_p, plane_size, (edit m, edit n, edit o, edit p) => {
             spec before = [a, b, c, d, e, f, g, h, i, j, k, l, m, n, o, p]
-            proof parts_start(program, across(before, program.bands()), part_pixels, counts)
-            parallel.each_index(refusals.size, part => {
-              invariant has_passed_plane_parts(
-                program,
-                before,
-                [a, b, c, d, e, f, g, h, i, j, k, l, m, n, o, p],
-                plane_size,
-                part_pixels,
-                counts,
-                refusals[..part],
-              )
-
-              spec was = [a, b, c, d, e, f, g, h, i, j, k, l, m, n, o, p]
-              refusals[part] = run_planes(
-                program,
-                counts[part],
-                call_size,
-                edit a.chunk(part, in_a),
-                edit b.chunk(part, in_b),
-                edit c.chunk(part, in_c),
-                edit d.chunk(part, in_d),
-                edit e.chunk(part, in_e),
-                edit f.chunk(part, in_f),
-                edit g.chunk(part, in_g),
-                edit h.chunk(part, in_h),
-                edit i.chunk(part, in_i),
-                edit j.chunk(part, in_j),
-                edit k.chunk(part, in_k),
-                edit l.chunk(part, in_l),
-                edit m.chunk(part, in_m),
-                edit n.chunk(part, in_n),
-                edit o.chunk(part, in_o),
-                edit p.chunk(part, in_p),
-              )
-
-              proof plane_part_is_passed(
-                program,
-                before,
-                was,
-                [a, b, c, d, e, f, g, h, i, j, k, l, m, n, o, p],
-                sizes,
-                plane_size,
-                part_pixels,
-                counts,
-                refusals[..part + 1],
-              )
-            })
-
+            proof quarters_are_planes(whole, fours, before, program.bands())
+            share_parts(
+              program,
+              part_pixels,
+              counts,
+              call_size,
+              edit refusals,
+              edit a,
+              edit b,
+              edit c,
+              edit d,
+              edit e,
+              edit f,
+              edit g,
+              edit h,
+              edit i,
+              edit j,
+              edit k,
+              edit l,
+              edit m,
+              edit n,
+              edit o,
+              edit p,
+            )
             spec after = [a, b, c, d, e, f, g, h, i, j, k, l, m, n, o, p]
           })
         })
       })
     })
+
+    spec fours = [a_to_d, e_to_h, i_to_l, m_to_p]
   })
 
-  proof {
-    planes_have_the_pixels(before, old samples, program.bands())
-    planes_have_the_pixels(after, samples, program.bands())
-  }
+  proof quarters_are_planes(samples, fours, after, program.bands())
+}
+
+inline fn share_parts(
+  program: Program,
+  part_pixels: Size,
+  counts: [Size],
+  call_size: Size,
+  edit refusals: [Size?],
+  edit a: [i32],
+  edit b: [i32],
+  edit c: [i32],
+  edit d: [i32],
+  edit e: [i32],
+  edit f: [i32],
+  edit g: [i32],
+  edit h: [i32],
+  edit i: [i32],
+  edit j: [i32],
+  edit k: [i32],
+  edit l: [i32],
+  edit m: [i32],
+  edit n: [i32],
+  edit o: [i32],
+  edit p: [i32],
+) {
+  spec before = old [a, b, c, d, e, f, g, h, i, j, k, l, m, n, o, p]
+
+  proved require part_pixels > 0,
+    refusals.size <= counts.size,
+    refusals.size * part_pixels <= a.size
+  proved require are_planes(before, program.bands(), a.size)
+  claim has_passed_plane_parts(
+    program,
+    before,
+    [a, b, c, d, e, f, g, h, i, j, k, l, m, n, o, p],
+    a.size,
+    part_pixels,
+    counts,
+    refusals,
+  )
+
+  spec plane_size = a.size
+  sizes = List.filled_by(most_planes, band => if band < program.bands() { part_pixels } else { 0 })
+  [in_a, in_b, in_c, in_d, in_e, in_f, in_g, in_h, in_i, in_j, in_k, in_l, in_m, in_n, in_o, in_p] =
+    sizes else panic("there are sixteen")
+  proof parts_start(program, across(before, program.bands()), part_pixels, counts)
+  parallel.each_index(refusals.size, part => {
+    invariant has_passed_plane_parts(
+      program,
+      before,
+      [a, b, c, d, e, f, g, h, i, j, k, l, m, n, o, p],
+      plane_size,
+      part_pixels,
+      counts,
+      refusals[..part],
+    )
+
+    spec was = [a, b, c, d, e, f, g, h, i, j, k, l, m, n, o, p]
+    refusals[part] = run_planes(
+      program,
+      counts[part],
+      call_size,
+      edit a.chunk(part, in_a),
+      edit b.chunk(part, in_b),
+      edit c.chunk(part, in_c),
+      edit d.chunk(part, in_d),
+      edit e.chunk(part, in_e),
+      edit f.chunk(part, in_f),
+      edit g.chunk(part, in_g),
+      edit h.chunk(part, in_h),
+      edit i.chunk(part, in_i),
+      edit j.chunk(part, in_j),
+      edit k.chunk(part, in_k),
+      edit l.chunk(part, in_l),
+      edit m.chunk(part, in_m),
+      edit n.chunk(part, in_n),
+      edit o.chunk(part, in_o),
+      edit p.chunk(part, in_p),
+    )
+
+    proof plane_part_is_passed(
+      program,
+      before,
+      was,
+      [a, b, c, d, e, f, g, h, i, j, k, l, m, n, o, p],
+      sizes,
+      plane_size,
+      part_pixels,
+      counts,
+      refusals[..part + 1],
+    )
+  })
 }
 
 // Any quarter that the samples don't reach is empty.

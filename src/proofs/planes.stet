@@ -325,3 +325,59 @@ proof fn planes_have_the_pixels(planes: [[i32]], samples: [i32], bands: Int) {
   (mine, theirs) = (across(planes, bands), pixels_of(samples, :planar, bands))
   prove every at in 0..mine.size { mine[at] == theirs[at] }
 }
+
+// Whether `quarters` would cut the samples into these.
+spec fn are_quarters(samples: [i32], size: Int, a: [i32], b: [i32], c: [i32], d: [i32]) -> Bool {
+  (one, two, three) =
+    (min(size, samples.size), min(2 * size, samples.size), min(3 * size, samples.size))
+  size >= 0
+    and a == samples[..one]
+    and b == samples[one..two]
+    and c == samples[two..three]
+    and d == samples[three..]
+}
+
+proof fn quarter_is_in_place(samples: [i32], size: Int, quarters: [[i32]], at: Int, length: Int) {
+  require quarters.size == 4,
+    are_quarters(samples, size, quarters[0], quarters[1], quarters[2], quarters[3])
+  require 0 <= at < 4, 0 <= length <= size, at * size + length <= samples.size <= 4 * size
+  claim 0 <= at * size and length <= quarters[at].size <= size
+  claim quarters[at][..length] == samples[at * size..at * size + length]
+
+  cases at
+}
+
+proof fn quarters_are_planes(samples: [i32], fours: [[i32]], planes: [[i32]], bands: Int) {
+  spec size = samples.size / bands
+
+  require 0 < bands <= most_planes,
+    samples.size % bands == 0,
+    fours.size == 4,
+    planes.size == most_planes
+  require are_quarters(samples, 4 * size, fours[0], fours[1], fours[2], fours[3])
+  require are_quarters(fours[0], size, planes[0], planes[1], planes[2], planes[3])
+  require are_quarters(fours[1], size, planes[4], planes[5], planes[6], planes[7])
+  require are_quarters(fours[2], size, planes[8], planes[9], planes[10], planes[11])
+  require are_quarters(fours[3], size, planes[12], planes[13], planes[14], planes[15])
+
+  claim are_planes(planes, bands, size)
+    and across(planes, bands) == pixels_of(samples, :planar, bands)
+
+  prove samples.size == bands * size, samples.size <= 16 * size
+  prove every band in 0..bands {
+    0 <= band * size <= (band + 1) * size <= samples.size
+      and planes[band] == samples[band * size..(band + 1) * size]
+  } by {
+    (outer, inner) = (band / 4, band % 4)
+    own = planes[4 * outer..4 * outer + 4]
+    prove are_quarters(fours[outer], size, own[0], own[1], own[2], own[3]) by { cases outer }
+    prove band * size == outer * (4 * size) + inner * size,
+      0 <= inner * size <= 3 * size,
+      (band + 1) * size <= samples.size
+    quarter_is_in_place(samples, 4 * size, fours, outer, inner * size + size)
+    quarter_is_in_place(fours[outer], size, own, inner, size)
+    prove planes[band] == fours[outer][..inner * size + size][inner * size..]
+  }
+
+  planes_have_the_pixels(planes, samples, bands)
+}
