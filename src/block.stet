@@ -285,7 +285,7 @@ pub proof fn negating_changes_each_slot_once(rows: [Int], slots: [Size], count: 
   require 0 <= count <= slots.size, every at, slot in slots { not slots[..at].has(slot) }
   claim every at, row in rows {
     after_negating(rows, slots, count)[at]
-      == if slots[..count].has(at) { Int(i32.wrap(-row)) } else { row }
+      == if slots[..count].any(slot => slot == at) { Int(i32.wrap(-row)) } else { row }
   }
 
   if count > 0 { negating_changes_each_slot_once(rows, slots, count - 1) }
