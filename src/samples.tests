@@ -46,6 +46,12 @@ pub fn dense_matrix(bands: Size, places: Size, seed: u64) -> Matrix {
   }
 }
 
+// Takes floats at their exact values, and then divides the first row, as a caller has to.
+pub fn matrix_of_floats(rows: [List<F64>]) -> Matrix {
+  matrix = Matrix.new(rows.map(row => row.map(x => Fraction.of_float(x) else panic("it's finite"))))
+  matrix.with_row_divided(0, matrix.determinant().abs())
+}
+
 pub type Kind = sparse | short_entries | long_entries
 
 pub fn matrix_of(kind: Kind, bands: Size, seed: u64) -> Matrix {
