@@ -52,6 +52,29 @@ pub fn matrix_of_floats(rows: [List<F64>]) -> Matrix {
   matrix.with_row_divided(0, matrix.determinant().abs())
 }
 
+// Returns one of `any_matrix`'s, with each entry rounded to a float.
+pub fn rounded_matrix(bands: Size, seed: u64) -> Matrix {
+  matrix_of_floats(any_matrix(bands, seed).rows.map(row => row.map(entry => entry.to_float())))
+}
+
+// Turns a few pairs of bands by multiples of 15 degrees, in floats. That leaves many entries a hair
+// from 0, 1 or -1.
+pub fn turned_matrix(bands: Size, seed: u64) -> Matrix {
+  var rng = random.new(seed)
+  var rows = List.filled_by(bands, i => List.filled_by(bands, j => F64(Int(i == j))))
+  for _ in 0..bands {
+    (a, b, angle) = (rng.below(bands), rng.below(bands), F64(15 * rng.below(24)).to_radians())
+    if a == b { continue }
+    for column in 0..bands {
+      (x, y) = (rows[a][column], rows[b][column])
+      rows[a][column] = angle.cos() * x - angle.sin() * y
+      rows[b][column] = angle.sin() * x + angle.cos() * y
+    }
+  }
+
+  matrix_of_floats(rows)
+}
+
 pub type Kind = sparse | short_entries | long_entries
 
 pub fn matrix_of(kind: Kind, bands: Size, seed: u64) -> Matrix {

@@ -1,7 +1,9 @@
 import random
 import ./plain_draft { product_of }
 import ./plain_search
-import ./samples { Kind, any_matrix, any_range, any_width, matrix_of }
+import ./samples {
+  Kind, any_matrix, any_range, any_width, matrix_of, rounded_matrix, turned_matrix,
+}
 
 const plenty = 15_000
 
@@ -24,6 +26,10 @@ type FewBands = Int where 2 <= it <= 3
 
 test "no order is both as narrow as the search's, and more accurate" (bands: FewBands, seed: u64) {
   expect_unbeaten(any_matrix(bands, seed))
+}
+
+test "nor is one, once the entries have been rounded to floats" (bands: FewBands, seed: u64) {
+  expect_unbeaten(rounded_matrix(bands, seed))
 }
 
 test "an order whose step drifts by exactly 1/64 isn't missed" {
@@ -62,6 +68,20 @@ test "a matrix that floats mistake for the identity still factors" {
 }
 
 type SearchBands = Int where 1 <= it <= 8
+
+// An order that looks better than it is keeps a really good one from being drafted.
+test "each leading order is as accurate as floats made it out" (bands: SearchBands, seed: u64) {
+  (matrix, input) =
+    (each(rounded_matrix(bands, seed), turned_matrix(bands, seed)), Range.unsigned(12))
+  rows = matrix.rows.map(row => row.map(entry => entry.to_float()))
+  trials = leading_trials(rows, input, 64, 1000)
+  expect not trials.is_empty()
+  for trial in trials {
+    exact = draft(matrix.whole_rows(), trial.order, input, 64)
+    expect exact is some(found) and found.bounds.error().to_float() < trial.score.error + 0.01
+  }
+}
+
 type Budget = Int where 0 <= it <= 400
 
 test "the search ends with the plain one's orders, wherever its budget runs out" (
