@@ -4,7 +4,7 @@
 // the two rank orders alike. That's why bands stay where they are, and aren't sorted into each
 // lane's pivot order. A lane whose order can't be used carries on, and is ignored.
 import ./draft { drift_limit }
-import ./factor { Pivot }
+import ./factor { Pivot, sign_limit }
 import ./range { Range, Width }
 import ./scalar { float_noise }
 import ./step { max_shift }
@@ -172,7 +172,7 @@ simd fn Estimator.factor(edit self, rows: [Choice], columns: [Choice], edit tall
     first = (at + 1) * size
     entry = column.read(j => @shears[first + j])
     in_spare = spare.read(j => @shears[first + j])
-    sign = floats(k => if entry[k] <= -float_noise { -1.0 } else { 1.0 })
+    sign = floats(k => if entry[k] < sign_limit<F64>() { -1.0 } else { 1.0 })
     excess = if at == size - 1 { [0.0; lanes] } else { floats(k => cleaned(entry[k] - sign[k])) }
     opening = floats(k => if excess[k] == 0.0 { 0.0 } else { excess[k] / in_spare[k] })
     tally.is_usable = floats(k => if (excess[k] != 0.0) & (in_spare[k].abs() < float_noise) {

@@ -130,5 +130,8 @@ fn Elimination.eliminate(edit self, pivot: Pivot) -> Bool {
   true
 }
 
-// A float that should be zero mustn't get a sign from its noise.
-fn is_negative<N: Scalar>(x: N) -> Bool { x.is_less(whole(0)) and not x.vanishes() }
+// A pivot below this is taken to -1, and any other to 1. Near zero either will do, but floats and
+// fractions have to choose alike. So this is clear of a float's noise, and isn't a round number.
+pub fn sign_limit<N: Scalar>() -> N { N.ratio(-1, 1_000_000_007) }
+
+fn is_negative<N: Scalar>(x: N) -> Bool { x.is_less(sign_limit<N>()) }

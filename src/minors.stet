@@ -16,7 +16,7 @@
 // c[j][j] = -1, c[j][j] = 1 and c[-1][j] = -1 in turn.
 import big { Integer }
 import parallel
-import ./factor { Factors, Output, Pivot, Shear, factor }
+import ./factor { Factors, Output, Pivot, Shear, factor, sign_limit }
 import ./fraction { Fraction }
 import ./sum { Divisor, Sum }
 import ./whole { WholeRow, eliminate }
@@ -92,6 +92,7 @@ fn stages_of(rows: [WholeRow], order: [Pivot]) -> List<Stage>? {
 fn choose_signs(edit stages: [Stage]) {
   var numerators = List.filled(stages.size, Integer.from_int(0)), denominator = Integer.from_int(1)
   var previous_sign = 1, spare_sign = 1, sum = Sum.new()
+  limit = sign_limit<Fraction>()
   for k, edit stage in stages {
     own_factor = denominator.mul(stage.scale.numerator)
     carried_factor = stage.minor.mul(stage.scale.numerator).mul_int(-previous_sign)
@@ -103,7 +104,8 @@ fn choose_signs(edit stages: [Stage]) {
 
     denominator = denominator.mul(stage.scale.denominator.mul(stage.previous_minor))
     entry_sign = if numerators.get(k + 1) is some(numerator) {
-      numerator.sign() * denominator.sign()
+      above_limit = numerator.mul(limit.denominator).sub(denominator.mul(limit.numerator))
+      above_limit.sign() * denominator.sign()
     } else {
       spare_sign * stage.minor.sign()
     }
