@@ -1,12 +1,13 @@
 // The plain version of the search, which drafts one order at a time.
-import ./factor { Pivot, greedy_order }
+import ./factor { Pivot, factor, greedy_order }
 import ./plain_draft { draft }
+import ./probe { Probe }
 import ./range { Range, Width }
 import ./search { Goal }
 
 // Returns the best order of each width.
 pub fn leading_trials(
-  rows: [List<F64>],
+  rows: [List<Probe>],
   input: Range,
   max_width: Width,
   max_orders: Size,
@@ -30,7 +31,7 @@ fn Trial.beats(self, other: Trial, goal: Goal) -> Bool {
 fn Trial.tie_break(self) -> (Int, Int) { (@band_width, @step_count) }
 
 type Search {
-  rows: List<List<F64>>,
+  rows: List<List<Probe>>,
   input: Range,
   max_width: Width,
   orders_left: Size,
@@ -44,7 +45,8 @@ fn Search.try_order(edit self, order: [Pivot]) -> Trial? {
   if @orders_left == 0 { return none }
   @orders_left -= 1
 
-  found = try draft(@rows, order, @input, @max_width)
+  if factor(@rows, order) is none { return none }
+  found = try draft(@rows.map(row => row.map(entry => entry.value)), order, @input, @max_width)
   trial = Trial {
     order: copy order,
 

@@ -3,8 +3,9 @@
 import parallel
 import ./draft { Draft, draft }
 import ./estimate { Estimate, Estimator, lanes }
-import ./factor { Pivot, greedy_order }
+import ./factor { Pivot, factor, greedy_order }
 import ./matrix { Matrix }
+import ./probe { Probe }
 import ./range { Range, Width }
 
 // Returns drafts from the narrowest to the most accurate, each wider than the one before and with
@@ -19,7 +20,7 @@ pub fn best_drafts(
     found.bounds.width() <= max_width and found.bounds.are_for(input, matrix)
   }
 
-  rows = matrix.rows.map(row => row.map(entry => entry.to_float()))
+  rows = matrix.rows.map(row => row.map(Probe.of))
   proposed = unbeaten(
     leading_trials(rows, input, max_width, max_orders),
     trial => trial.score.width,
@@ -32,7 +33,7 @@ pub fn best_drafts(
     if take attempt is some(found) { drafts.push(found) }
   }
 
-  // Floats can't tell a very small entry from zero, so none of their orders may work.
+  // Floats can lose a very small entry altogether, so none of their orders may work.
   if drafts.is_empty() {
     for spare in 0..matrix.size() {
       order = greedy_order(matrix.rows, spare) else panic("the matrix isn't singular")
@@ -93,21 +94,23 @@ fn tie_break(score: Estimate) -> (Int, Int) { (score.band_width, score.step_coun
 
 // Returns the best order of each width.
 fn leading_trials(
-  rows: [List<F64>],
+  rows: [List<Probe>],
   input: Range,
   max_width: Width,
   max_orders: Size,
 ) -> List<Trial> {
+  floats = rows.map(row => row.map(entry => entry.value))
   var search = Search {
     size: rows.size,
-    estimators: List.filled(estimator_count, Estimator.new(rows, input, max_width)),
+    rows,
+    estimators: List.filled(estimator_count, Estimator.new(floats, input, max_width)),
     orders_left: max_orders,
   }
 
   if order_count(rows.size) is some(count) and count <= max_orders {
     search.try_all()
   } else {
-    search.try_some(rows)
+    search.try_some()
   }
 
   search.leaders
@@ -124,6 +127,7 @@ const least_shared_size = 8
 
 type Search {
   size: Size,
+  rows: List<List<Probe>>,
   estimators: List<Estimator>,
   orders_left: Size,
 
@@ -154,8 +158,7 @@ fn Search.estimate_batch(edit self) -> List<Estimate?> {
   estimates
 }
 
-// Counts one order of the batch as tried, and returns its score. Returns none if the order can't be
-// used, or if no more may be tried.
+// Counts one order of the batch as tried, and returns its score if it's now the best of its width.
 fn Search.record(edit self, index: Size, estimate: Estimate?) -> Estimate? {
   if @orders_left == 0 { return none }
   @orders_left -= 1
@@ -165,13 +168,16 @@ fn Search.record(edit self, index: Size, estimate: Estimate?) -> Estimate? {
   score = Estimate { ..found, error: found.error.round_to(7) }
   if not score.error.is_finite() { return none }
 
-  order = @batch.chunk(index, @size)
-  if edit @leaders.first_where(trial => trial.score.width == score.width) is some(leader) {
-    if beats(score, leader.score, :least_error) { leader = Trial { order, score } }
-  } else {
-    @leaders.push(Trial { order, score })
-  }
+  rival = @leaders.find_where(trial => trial.score.width == score.width)
+  if rival is some(at) and not beats(score, @leaders[at].score, :least_error) { return none }
 
+  // The estimate is wrong if it took a pivot for 1 or -1 that's only nearly so, and the spare band
+  // can't make up the difference.
+  order = @batch.chunk(index, @size)
+  if factor(@rows, order) is none { return none }
+
+  trial = Trial { order, score }
+  if rival is some(at) { @leaders[at] = trial } else { @leaders.push(trial) }
   score
 }
 
@@ -208,7 +214,8 @@ fn permutations(size: Size) -> List<List<Size>> {
 }
 
 // Tries the greedy order for each spare band, and then improves the best of those for each goal.
-fn Search.try_some(edit self, rows: [List<F64>]) {
+fn Search.try_some(edit self) {
+  rows = @rows[..]
   greedy = parallel.filled_by(@size, spare => greedy_order(rows, spare)).filter_map(order => order)
   @try_each(greedy.size, (index, edit batch) => batch.extend(greedy[index]))
 

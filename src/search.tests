@@ -25,18 +25,22 @@ test "the search finds the color transform of JPEG 2000" {
 type FewBands = Int where 2 <= it <= 3
 
 test "no order is both as narrow as the search's, and more accurate" (bands: FewBands, seed: u64) {
-  expect_unbeaten(any_matrix(bands, seed))
+  expect_unbeaten(any_matrix(bands, seed), _ => true)
 }
 
+// This leaves out an order that divides one rounding error by another. That can happen to give a
+// good coefficient, but no estimate could foresee it.
 test "nor is one, once the entries have been rounded to floats" (bands: FewBands, seed: u64) {
-  expect_unbeaten(rounded_matrix(bands, seed))
+  matrix = rounded_matrix(bands, seed)
+  probes = matrix.rows.map(row => row.map(Probe.of))
+  expect_unbeaten(matrix, order => factor(probes, order) is not none)
 }
 
 test "an order whose step drifts by exactly 1/64 isn't missed" {
-  expect_unbeaten(Matrix.parse("3/2 -3/2 0; 0 0 1/3; 1 1 3/2"))
+  expect_unbeaten(Matrix.parse("3/2 -3/2 0; 0 0 1/3; 1 1 3/2"), _ => true)
 }
 
-fn expect_unbeaten(matrix: Matrix) {
+fn expect_unbeaten(matrix: Matrix, is_rival: fn([Pivot]) -> Bool) {
   bands = matrix.size()
   found = scores(best_drafts(matrix, Range.unsigned(12), 64, plenty))
   expect every at in 1..found.size {
@@ -46,6 +50,7 @@ fn expect_unbeaten(matrix: Matrix) {
   for rows in permutations(bands) {
     for columns in permutations(bands) {
       order = List.filled_by(bands, at => Pivot { row: rows[at], column: columns[at] })
+      if not is_rival(order) { continue }
       rival = draft(matrix.whole_rows(), order, Range.unsigned(12), 64) else continue
       (width, error) = scores([rival])[0]
       expect found.any(score => score.0 <= width and score.1 <= error + 1e-6)
@@ -73,7 +78,7 @@ type SearchBands = Int where 1 <= it <= 8
 test "each leading order is as accurate as floats made it out" (bands: SearchBands, seed: u64) {
   (matrix, input) =
     (each(rounded_matrix(bands, seed), turned_matrix(bands, seed)), Range.unsigned(12))
-  rows = matrix.rows.map(row => row.map(entry => entry.to_float()))
+  rows = matrix.rows.map(row => row.map(Probe.of))
   trials = leading_trials(rows, input, 64, 1000)
   expect not trials.is_empty()
   for trial in trials {
@@ -91,7 +96,8 @@ test "the search ends with the plain one's orders, wherever its budget runs out"
   seed: u64,
 ) {
   var rng = random.new(seed)
-  rows = matrix_of(kind, bands, seed).rows.map(row => row.map(entry => entry.to_float()))
+  matrix = each(matrix_of(kind, bands, seed), turned_matrix(bands, seed))
+  rows = matrix.rows.map(row => row.map(Probe.of))
   (input, max_width) = (any_range(edit rng), any_width(edit rng))
   found = leading_trials(rows, input, max_width, max_orders)
   plain = plain_search.leading_trials(rows, input, max_width, max_orders)
