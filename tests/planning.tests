@@ -1,5 +1,5 @@
 // What a caller can expect of the plan that's chosen.
-import lifting { Plan, Range }
+import lifting { Options, Plan, Range }
 import ../src/samples { dense_matrix, matrix_of_floats }
 
 test "a matrix of floats gets its most accurate order" {
@@ -8,7 +8,13 @@ test "a matrix of floats gets its most accurate order" {
   expect Plan.new(matrix, Range.unsigned(16)).error_bound < 0.82
 }
 
-// It's the test's own time limit that would fail this.
+// In these two, slow planning would run out of the steps that a test is allowed.
 test "a large matrix that's too wide is refused promptly" {
   expect Plan.new(dense_matrix(32, 17, 1), Range.unsigned(31)) fails :too_wide(64)
+}
+
+test "no option makes planning slow, whether or not the matrix fits" {
+  (max_width, max_orders) = (each(13, 64), each(0, 1, 15_000))
+  (matrix, options) = (dense_matrix(32, 17, 1), Options { max_width, max_orders })
+  expect (Plan.new(matrix, Range.unsigned(12), options: options) succeeds) == (max_width == 64)
 }
