@@ -7,6 +7,7 @@ import ./factor { Pivot, factor, greedy_order }
 import ./matrix { Matrix }
 import ./probe { Probe }
 import ./range { Range, Width }
+import ./whole { WholeRow }
 
 // Returns drafts from the narrowest to the most accurate, each wider than the one before and with
 // less error. The list is empty if nothing that was tried fits. The determinant must be 1 or -1.
@@ -27,18 +28,18 @@ pub fn best_drafts(
     (a, b) => a.score.error < b.score.error,
   )
   whole_rows = matrix.whole_rows()
-  attempts = parallel.map(proposed, trial => draft(whole_rows, trial.order, input, max_width))
-  var drafts = List<Draft>()
-  for attempt in take attempts {
-    if take attempt is some(found) { drafts.push(found) }
-  }
+  var drafts = drafts_of(whole_rows, proposed.map(trial => trial.order), input, max_width)
 
-  // Floats can lose a very small entry altogether, so none of their orders may work.
+  // An order that was estimated too wide, or not at all, may still fit. Fractions are far slower
+  // than probes at finding one, so they're kept for when floats have lost a very small entry.
   if drafts.is_empty() {
-    for spare in 0..matrix.size() {
-      order = greedy_order(matrix.rows, spare) else panic("the matrix isn't singular")
-      if draft(whole_rows, order, input, max_width) is some(found) { drafts.push(found) }
-    }
+    greedy = parallel.filled_by(rows.size, spare => {
+      greedy_order(rows, spare)
+        else greedy_order(matrix.rows, spare)
+        else panic("the matrix isn't singular")
+    })
+
+    drafts = drafts_of(whole_rows, greedy, input, max_width)
   }
 
   unbeaten(
@@ -46,6 +47,28 @@ pub fn best_drafts(
     found => found.bounds.width(),
     (a, b) => a.bounds.error().is_below(b.bounds.error()),
   )
+}
+
+// Leaves out the orders that can't be used, or don't fit.
+fn drafts_of(
+  rows: [WholeRow],
+  orders: [List<Pivot>],
+  input: Range,
+  max_width: Width,
+) -> List<Draft> {
+  claim every found in result {
+    found.bounds.width() <= max_width
+      and found.bounds.scheme.input == input
+      and found.bounds.rows == rows
+  }
+
+  attempts = parallel.map(orders, order => draft(rows, order, input, max_width))
+  var drafts = List<Draft>()
+  for attempt in take attempts {
+    if take attempt is some(found) { drafts.push(found) }
+  }
+
+  drafts
 }
 
 // Keeps the items that have less error than all that are narrower, and the best of each width.

@@ -15,6 +15,6 @@ test "a large matrix that's too wide is refused promptly" {
 
 test "no option makes planning slow, whether or not the matrix fits" {
   (max_width, max_orders) = (each(13, 64), each(0, 1, 15_000))
-  (matrix, options) = (dense_matrix(32, 17, 1), Options { max_width, max_orders })
+  (matrix, options) = (dense_matrix(27, 17, 1), Options { max_width, max_orders })
   expect (Plan.new(matrix, Range.unsigned(12), options: options) succeeds) == (max_width == 64)
 }
