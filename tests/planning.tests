@@ -1,5 +1,5 @@
 // What a caller can expect of the plan that's chosen.
-import lifting { Options, Plan, Range }
+import lifting { Matrix, Options, Plan, Range, compare_plans }
 import ../src/samples { dense_matrix, matrix_of_floats }
 
 test "a matrix of floats gets its most accurate order" {
@@ -17,4 +17,11 @@ test "no option makes planning slow, whether or not the matrix fits" {
   (max_width, max_orders) = (each(13, 64), each(0, 1, 15_000))
   (matrix, options) = (dense_matrix(27, 17, 1), Options { max_width, max_orders })
   expect (Plan.new(matrix, Range.unsigned(12), options: options) succeeds) == (max_width == 64)
+}
+
+test "a matrix isn't refused at the width of its own narrowest plan" {
+  matrix =
+    Matrix.parse("1 3 0 3 2 0; 1 3 0 2 2 1; 1 2 0 1 1 1; 0 0 -1 0 0 1; 1 0 0 0 0 1; 1 0 -1 0 0 1")
+  expect compare_plans(matrix, Range.unsigned(8))[0].width == 13
+  expect Plan.new(matrix, Range.unsigned(8), options: Options { max_width: 13 }).error_bound == 0.0
 }
