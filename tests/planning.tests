@@ -1,6 +1,6 @@
 // What a caller can expect of the plan that's chosen.
 import lifting { Matrix, Options, Plan, Range, compare_plans }
-import ../src/samples { dense_matrix, matrix_of_floats }
+import ../src/samples { Kind, dense_matrix, matrix_of, matrix_of_floats }
 
 test "a matrix of floats gets its most accurate order" {
   matrix =
@@ -24,4 +24,14 @@ test "a matrix isn't refused at the width of its own narrowest plan" {
     Matrix.parse("1 3 0 3 2 0; 1 3 0 2 2 1; 1 2 0 1 1 1; 0 0 -1 0 0 1; 1 0 0 0 0 1; 1 0 -1 0 0 1")
   expect compare_plans(matrix, Range.unsigned(8))[0].width == 13
   expect Plan.new(matrix, Range.unsigned(8), options: Options { max_width: 13 }).error_bound == 0.0
+}
+
+type Bands = Int where 1 <= it <= 7
+
+test "a width limit never loses a plan that's within it" (kind: Kind, bands: Bands, seed: u64) {
+  (matrix, input) = (matrix_of(kind, bands, seed), Range.unsigned(8))
+  for plan in compare_plans(matrix, input, Options { max_orders: 600 }) {
+    options = Options { max_width: plan.width, max_orders: 600 }
+    expect Plan.new(matrix, input, options: options).error_bound <= plan.error_bound + 1e-6
+  }
 }
