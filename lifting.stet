@@ -31,7 +31,9 @@ pub data Options {
   // raise the error bound.
   max_width: Width = 64,
 
-  // The most pivot orders to estimate. The default covers all 14,400 orders of 5 bands.
+  // The most pivot orders to estimate in a search. The default covers all 14,400 orders of 5 bands.
+  // If it doesn't cover them all, and `max_width` is under 64, there's a second search without that
+  // limit.
   max_orders: Size = 15_000,
 }
 

@@ -23,7 +23,7 @@ pub fn best_drafts(
 
   rows = matrix.rows.map(row => row.map(Probe.of))
   proposed = unbeaten(
-    leading_trials(rows, input, max_width, max_orders),
+    trials_within(rows, input, max_width, max_orders),
     trial => trial.score.width,
     (a, b) => a.score.error < b.score.error,
   )
@@ -102,6 +102,10 @@ fn order_count(size: Size) -> Int? {
   count
 }
 
+fn can_try_all(size: Size, max_orders: Size) -> Bool {
+  order_count(size) is some(count) and count <= max_orders
+}
+
 data Trial { order: List<Pivot>, score: Estimate }
 
 pub type Goal = least_error | least_width
@@ -114,6 +118,22 @@ fn beats(a: Estimate, b: Estimate, goal: Goal) -> Bool {
 }
 
 fn tie_break(score: Estimate) -> (Int, Int) { (score.band_width, score.step_count) }
+
+// A climb can't start from an order that's too wide, or pass through one. So under a limit it can
+// miss an order that fits, and that a climb with no limit finds.
+fn trials_within(
+  rows: [List<Probe>],
+  input: Range,
+  max_width: Width,
+  max_orders: Size,
+) -> List<Trial> {
+  trials = leading_trials(rows, input, max_width, max_orders)
+  if max_width == widest or can_try_all(rows.size, max_orders) { return trials }
+  unlimited = leading_trials(rows, input, widest, max_orders)
+  trials + unlimited.filter(trial => trial.score.width <= max_width)
+}
+
+const widest: Width = 64
 
 // Returns the best order of each width.
 fn leading_trials(
@@ -130,11 +150,7 @@ fn leading_trials(
     orders_left: max_orders,
   }
 
-  if order_count(rows.size) is some(count) and count <= max_orders {
-    search.try_all()
-  } else {
-    search.try_some()
-  }
+  if can_try_all(rows.size, max_orders) { search.try_all() } else { search.try_some() }
 
   search.leaders
 }
