@@ -54,10 +54,12 @@ import local/lifting { Matrix, Plan, Range }
 
 fn main() {
   rounded = Matrix.parse("0.707107 -0.707107; 0.707107 0.707107")
-  matrix = rounded.with_row_divided(0, rounded.determinant())
+  matrix = rounded.with_row_divided(0, rounded.determinant().abs())
   Console.print(Plan.new(matrix, Range.unsigned(16)).error_bound.to_fixed(2))  // 1.07
 }
 ```
+
+Without `abs`, a negative determinant would flip that band's sign too. A determinant of 0 can't be mended, and dividing by it panics.
 
 ## Speed
 These are for 48 million samples, in either direction, on four cores with AVX-512. Other processors give the same answers, more slowly. To time your machine, run `stet build bench/main.stet -o tmp/bench && tmp/bench`. `load/main.stet` times a whole batch of scans in the same way.

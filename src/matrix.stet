@@ -64,8 +64,8 @@ internal fn Matrix.whole_rows(self) -> List<WholeRow> {
   @rows.map(WholeRow.of)
 }
 
-// Dividing any one row by the determinant makes the determinant 1. That changes the scale of the
-// row's output band, so it's left for the caller to ask for.
+// Dividing any one row by the determinant's absolute value makes the determinant 1 or -1. That
+// changes the scale of the row's output band, so it's left for the caller to ask for.
 pub fn Matrix.with_row_divided(self, row: Size, divisor: Fraction) -> Matrix {
   require row < @rows.size, not divisor.is_zero()
 

@@ -107,3 +107,11 @@ test "the inverse takes a damaged pixel only if it could have been an output" (
     expect data == laid_out(pixels, layout)
   }
 }
+
+test "a rounded reflection keeps its signs when it's rescaled as the README says" {
+  rounded = Matrix.parse("0.707107 0.707107; 0.707107 -0.707107")
+  plan = Plan.new(rounded.with_row_divided(0, rounded.determinant().abs()), Range.unsigned(12))
+  var data: List<i32> = [2000, 1000]
+  plan.forward(edit data)
+  expect data == [2121, 707]
+}
