@@ -23,6 +23,9 @@ BadMatrix is Shown {
 }
 
 pub fn Matrix.new(take rows: List<List<Fraction>>) -> Matrix fails BadMatrix {
+  claim succeeds == ((old rows).size > 0 and every row in old rows { row.size == (old rows).size })
+  claim if succeeds { result.rows == old rows }
+
   if rows.is_empty() { fail :empty }
   if rows.find_where(row => row.size != rows.size) is some(row) { fail :not_square(row) }
   Matrix { rows }
