@@ -44,7 +44,7 @@ For a longer example, build the demo: `stet build demo/main.stet -o tmp/demo && 
 | `band_width`, `output_ranges` | The bits that hold every band at every step, and the range of each output. |
 | `steps`, `coefficients`, `outputs` | The fixed-point steps, their exact coefficients, and the final reordering. |
 
-`Options { max_width: 32 }` limits the width, which is otherwise up to 64, by using fewer fraction bits. `Options { max_orders: n }` limits the search. By default it estimates every pivot order for up to 5 bands. For more, it starts from greedy orders and swaps pivots while that helps.
+`Options { max_width: 32 }` limits the width, which is otherwise up to 64, by using fewer fraction bits. `Options { max_orders: n }` limits the search. By default it estimates every pivot order for up to 5 bands. For more, it starts from greedy orders and swaps pivots while that helps, so it can miss the best one. With a width limit, it then searches a second time without the limit, and keeps what fits.
 
 ## If your matrix is refused
 The determinant has to be exactly 1 or -1, so a matrix whose entries were measured or rounded is usually refused. The refusal gives the determinant. If you accept a change in the scale of one output band, ask for it:
@@ -69,10 +69,10 @@ These are for 48 million samples, in either direction, on four cores with AVX-51
 | 3 | 16 | 0.2 ms | 6 ms | 5 ms |
 | 5 | 16 | 4 ms | 13 ms | 5 ms |
 | 8 | 16 | 1 ms | 7 ms | 6 ms |
-| 16 | 16 | 4 ms | 15 ms | 15 ms |
+| 16 | 16 | 5 ms | 15 ms | 15 ms |
 | 16 | 24 | 8 ms | 23 ms | 22 ms |
 
-Those matrices have six-place entries. Planning is exact, so it slows with long entries and many bands: 16 bands of full-precision floats take about 10 ms, and 24 take about 80 ms.
+Those matrices have six-place entries. Planning is exact, so it slows with long entries and many bands: 16 bands of full-precision floats take about 10 ms, and 24 take about 80 ms. If many of those 24 bands' entries are 0, or a hair from it, a plan or a refusal can take a second or so.
 
 A call uses all the cores if it has at least 10,000 interleaved samples, or 20,000 planar ones in up to 16 bands. One call for a whole scan is two to four times as fast as one for each line of 2,000 pixels.
 
@@ -92,7 +92,7 @@ For a plan that runs in 16-bit pieces, or in 32-bit or 64-bit sums, that's all p
 
 **Proved of planning**
 - A matrix is refused for its determinant exactly when that isn't 1 or -1, and no plan has such a matrix, even one that's read from JSON. The determinant is the one that expanding by cofactors gives, with each row's common scale taken out first.
-- A new plan records the matrix and range that it was given, unchanged, and its stated width is within `max_width`.
+- `Matrix.new` keeps its entries as they are. A new plan records the matrix and range that it was given, unchanged, and its stated width is within `max_width`.
 - Fractions add, multiply, divide and compare exactly.
 
 **Checked on every call**
@@ -101,9 +101,10 @@ For a plan that runs in 16-bit pieces, or in 32-bit or 64-bit sums, that's all p
 - The determinant's divisions, and those that reduce a fraction, leave no remainder. The proofs rest on that check, which would panic.
 
 **Only tested**
-- That a matrix isn't refused as too wide without need, that the bounds aren't loose, and that the audits pass what they're given.
-- That the search finds the best orders, against all the orders of 2 and 3 bands.
+- That ordinary matrices get a plan, that the bounds aren't loose, and that the audits pass what they're given. The claims would allow any matrix to be refused as too wide.
+- That a width limit never loses a plan that's listed without it and is within it.
+- That the search finds the best orders, against all the orders of 2 and 3 bands. For a matrix of floats, that leaves out an order that's only good because it divides one rounding error by another.
 - That the search, the factors, the rounded weights and the bounds are those of plain versions, which take one order at a time and work in fractions.
-- Reading and printing matrices and fractions, keeping fractions in lowest terms, and converting them to and from floats.
+- Reading and printing matrices and fractions, dividing a row, keeping fractions in lowest terms, and converting them to and from floats.
 - That a saved plan reads back the same, as the plain JSON coder would have it, and that a changed or lost byte is refused or changes nothing. The checksums catch accidents, and not someone who means to change a plan.
 - The built code, against a plain version for 1 to 18 bands, with and without AVX-512, and its round trip and error bound on 48 million samples.
