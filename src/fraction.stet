@@ -179,7 +179,7 @@ pub fn Fraction.to_float(self) -> F64 {
   @numerator.divide_to_float(@denominator) else (F64(@numerator.sign()) * F64.infinity())
 }
 
-fn Fraction.times_ten_to(take self, exponent: Int) -> Fraction {
+internal fn Fraction.times_ten_to(take self, exponent: Int) -> Fraction {
   if exponent == 0 { return self }
   power = Integer.from_int(10).pow(exponent.abs())
   if exponent < 0 { @over_whole(power) } else { @times_whole(power) }
