@@ -78,6 +78,12 @@ pub Fraction is Shown, FromText {
 
 pub fn Fraction.is_zero(self) -> Bool { @numerator.is_zero() }
 
+internal fn Fraction.is_one(self) -> Bool {
+  claim result == (@numerator.value() == @denominator.value())
+
+  @numerator.compare(@denominator) == 0
+}
+
 pub fn Fraction.is_below(self, other: Fraction) -> Bool {
   claim result == not other.is_at_most(self)
 

@@ -11,6 +11,9 @@ pub type Bands = Int where 1 <= it <= 5
 pub const color = "1/4 1/2 1/4; 0 -1 1; 1 -1 0"
 pub const rotation = "0.6 -0.8; 0.8 0.6"
 
+// JPEG's color transform, whose determinant is about 0.236.
+pub const luma_chroma = "0.299 0.587 0.114; -0.168736 -0.331264 0.5; 0.5 -0.418688 -0.081312"
+
 // Returns a matrix of small fractions whose determinant is 1 or -1. Many of its entries are 0, 1 or
 // -1, since those are the special cases of factoring.
 pub fn any_matrix(bands: Size, seed: u64) -> Matrix {
@@ -83,6 +86,24 @@ pub fn matrix_of(kind: Kind, bands: Size, seed: u64) -> Matrix {
     :short_entries => dense_matrix(bands, 1, seed)
     :long_entries => dense_matrix(bands, 17, seed)
   }
+}
+
+// Returns one of those with each row in units of its own, so its determinant is anything but 0.
+pub fn measured_matrix(kind: Kind, bands: Size, seed: u64) -> Matrix {
+  var rng = random.new(seed), matrix = matrix_of(kind, bands, seed)
+  unit = Fraction.new(1).times_ten_to(rng.below(5) - 2)
+  for row in 0..bands {
+    matrix = matrix.with_row_divided(row, unit.mul(Fraction.new(rng.below(40) + 10, 20)))
+  }
+
+  matrix
+}
+
+// Keeps about a third of the bands, but never all of them.
+pub fn any_kept_bands(bands: Size, seed: u64) -> List<Int> {
+  var rng = random.new(seed), order = List.filled_by(bands, band => band)
+  rng.shuffle(edit order)
+  order[1..].filter(_ => rng.below(3) == 0)
 }
 
 pub fn any_order(bands: Size, edit rng: random.Rng) -> List<Pivot> {

@@ -1,0 +1,74 @@
+// Gives each output band of a measured matrix an exact scale.
+import ./fraction { Fraction }
+import ./matrix { Matrix }
+import ./root { root_of }
+
+pub type Scaling {
+  pub readonly measured: Matrix,
+  pub readonly scales: List<Fraction>,
+  pub readonly matrix: Matrix,
+}
+  claim is_scaled(@measured, @scales, @matrix)
+
+// Whether the matrix is the measured one, with each row multiplied by its own positive scale.
+pub spec fn is_scaled(measured: Matrix, scales: [Fraction], matrix: Matrix) -> Bool {
+  scales.size == measured.rows.size
+    and matrix.rows.size == measured.rows.size
+    and every band, scale in scales {
+      scale.numerator.value() > 0 and is_multiple(matrix.rows[band], scale, measured.rows[band])
+    }
+}
+
+pub spec fn is_multiple(row: [Fraction], scale: Fraction, measured: [Fraction]) -> Bool {
+  row.size == measured.size and every at, entry in measured {
+    row[at].is_ratio(
+      entry.numerator.value() * scale.numerator.value(),
+      entry.denominator.value() * scale.denominator.value(),
+    )
+  }
+}
+
+pub fn Scaling.unscaled(take matrix: Matrix) -> Scaling {
+  claim result.measured == old matrix and result.matrix == old matrix
+  claim every scale in result.scales { scale.is_one() }
+
+  Scaling { measured: matrix, scales: List.filled(matrix.size(), Fraction.new(1)), matrix }
+}
+
+pub fn Scaling.new(take measured: Matrix, take scales: List<Fraction>) -> Scaling {
+  proved require scales.size == measured.rows.size
+  proved require every scale in scales { scale.numerator.value() > 0 }
+  claim result.measured == old measured and result.scales == old scales
+
+  rows = List.filled_by(scales.size, band => multiple_of(measured.rows[band], scales[band]))
+  matrix = Matrix.new(rows) catch _ { panic("it has the measured matrix's shape") }
+  Scaling { measured, scales, matrix }
+}
+
+fn multiple_of(row: [Fraction], scale: Fraction) -> List<Fraction> {
+  claim is_multiple(result, scale, row)
+
+  row.map(entry => entry.mul(scale))
+}
+
+// Returns the scales that take this determinant to 1 or -1, unless every band is kept.
+pub fn shared_scales(bands: Size, determinant: Fraction, kept_bands: [Int]) -> List<Fraction> {
+  require not determinant.is_zero()
+  claim result.size == bands and every band, scale in result {
+    scale.numerator.value() > 0 and (scale.is_one() or not kept_bands.has(band))
+  }
+
+  var scales = List.filled(bands, Fraction.new(1))
+  sharing = List.filled_by(bands, band => band).filter(band => not kept_bands.has(band))
+  last = sharing.last() else return scales
+
+  var rest = Fraction.new(1).div(determinant.abs()) else panic("the determinant isn't zero")
+  share = root_of(rest, sharing.size)
+  for band in sharing[..sharing.size - 1] {
+    scales[band] = share
+    rest = rest.div(share) else panic("a root isn't zero")
+  }
+
+  scales[last] = rest
+  scales
+}
