@@ -6,12 +6,13 @@ import ./src/block { Direction }
 import ./src/bounds { Bounds }
 import ./src/draft { Draft }
 import ./src/factor
-import ./src/fraction
+import ./src/fraction { is_one, rounded_up }
 import ./src/kernel { Kernel, has_transformed }
 import ./src/layout as layouts
 import ./src/matrix
 import ./src/range
 import ./src/saved
+import ./src/scaling { Scaling, is_scaled, stated_error }
 import ./src/search
 import ./src/step
 
@@ -51,7 +52,12 @@ Refusal is Shown {
 
 // A transform that's ready to run, and what it promises for samples in its input range.
 pub type Plan {
+  // What the steps multiply out to: the measured matrix, with each row times its band's scale.
   pub readonly matrix: Matrix,
+
+  // The matrix as it was given. Its scales are all 1, unless the caller asked for others.
+  pub readonly measured_matrix: Matrix,
+  pub readonly scales: List<Fraction>,
   pub readonly input_range: Range,
   pub readonly steps: List<Step>,
 
@@ -66,6 +72,9 @@ pub type Plan {
   // No transformed sample is further than this from the exact matrix product.
   pub readonly error_bound: F64,
 
+  // How far each band's output, divided by its scale, can be from the measured matrix's product.
+  pub readonly band_errors: List<F64>,
+
   // The bits, with a sign, that hold every band, weight, product and sum.
   pub readonly width: Width,
 
@@ -75,10 +84,14 @@ pub type Plan {
   kernel: Kernel,
 }
   claim is_unit(@matrix.determinant())
+  claim is_scaled(@measured_matrix, @scales, @matrix)
   claim @bounds.are_for(@input_range, @matrix)
   claim @steps == @bounds.scheme.steps and @outputs == @bounds.scheme.outputs
   claim @output_ranges == @bounds.output_ranges and @band_width == @bounds.band_width
   claim @width == @bounds.width() and identical(@error_bound, rounded_up(@bounds.error()))
+  claim @band_errors.size == @scales.size and every band, error in @band_errors {
+    identical(error, stated_error(@bounds.errors[band], @scales[band]))
+  }
   claim @kernel.scheme() == @bounds.scheme
 
 // The bounds that a plan's promises come from. proved.stet spells those promises out.
@@ -95,10 +108,13 @@ pub fn compare_plans(
 ) -> List<Plan> fails Refusal {
   claim (fails :unsuitable_determinant(_)) == not is_unit(matrix.determinant())
   claim if succeeds {
-    result.size > 0 and every plan in result { plan.is_for(matrix, input_range, options) }
+    result.size > 0 and every plan in result {
+      plan.is_for(matrix, input_range, options) and plan.is_unscaled()
+    }
   }
 
-  drafts_for(matrix, input_range, options).map(found => checked_plan(matrix, input_range, found))
+  scaling = Scaling.unscaled(matrix)
+  drafts_for(matrix, input_range, options).map(found => checked_plan(scaling, input_range, found))
 }
 
 // Returns whichever of `compare_plans` best meets the goal.
@@ -109,7 +125,9 @@ pub fn Plan.new(
   options: Options = Options {},
 ) -> Plan fails Refusal {
   claim (fails :unsuitable_determinant(_)) == not is_unit(matrix.determinant())
-  claim if succeeds { result.is_for(matrix, input_range, options) }
+  claim if succeeds {
+    result.is_for(matrix, input_range, options) and result.is_unscaled()
+  }
 
   var drafts = drafts_for(matrix, input_range, options)
   chosen = match goal {
@@ -117,7 +135,7 @@ pub fn Plan.new(
     :least_error => drafts.size - 1
   }
 
-  checked_plan(matrix, input_range, drafts.swap_remove(chosen))
+  checked_plan(Scaling.unscaled(matrix), input_range, drafts.swap_remove(chosen))
 }
 
 fn drafts_for(matrix: Matrix, input_range: Range, options: Options) -> List<Draft> fails Refusal {
@@ -136,16 +154,20 @@ fn drafts_for(matrix: Matrix, input_range: Range, options: Options) -> List<Draf
   drafts
 }
 
-fn checked_plan(matrix: Matrix, input_range: Range, take found: Draft) -> Plan {
-  proved require is_unit(matrix.determinant())
-  proved require found.bounds.are_for(input_range, matrix)
+fn checked_plan(take scaling: Scaling, input_range: Range, take found: Draft) -> Plan {
+  proved require is_unit(scaling.matrix.determinant())
+  proved require found.bounds.are_for(input_range, scaling.matrix)
 
-  if not found.multiplies_out_to(matrix) { panic("the factors multiply out to the matrix") }
-  plan_of(matrix, input_range, found)
+  if not found.multiplies_out_to(scaling.matrix) { panic("the factors multiply out to the matrix") }
+  plan_of(scaling, input_range, found)
 }
 
 spec fn Plan.is_for(self, matrix: Matrix, input_range: Range, options: Options) -> Bool {
-  @matrix == matrix and @input_range == input_range and @width <= options.max_width
+  @measured_matrix == matrix and @input_range == input_range and @width <= options.max_width
+}
+
+spec fn Plan.is_unscaled(self) -> Bool {
+  @matrix == @measured_matrix and every scale in @scales { is_one(scale) }
 }
 
 fn is_unit(x: Fraction) -> Bool {
@@ -154,32 +176,29 @@ fn is_unit(x: Fraction) -> Bool {
   x.numerator.abs().compare(x.denominator) == 0
 }
 
-fn plan_of(matrix: Matrix, input_range: Range, take found: Draft) -> Plan {
-  proved require is_unit(matrix.determinant())
-  proved require found.bounds.are_for(input_range, matrix)
+fn plan_of(take scaling: Scaling, input_range: Range, take found: Draft) -> Plan {
+  proved require is_unit(scaling.matrix.determinant())
+  proved require found.bounds.are_for(input_range, scaling.matrix)
 
+  band_errors = scaling.band_errors(found.bounds)
   var coefficients = List<List<Fraction>>()
   for shear in take found.factors.shears { coefficients.push(shear.coefficients) }
   Plan {
-    matrix,
+    matrix: scaling.matrix,
+    measured_matrix: scaling.measured,
+    scales: scaling.scales,
     input_range,
     steps: found.bounds.scheme.steps,
     coefficients,
     outputs: found.bounds.scheme.outputs,
     output_ranges: found.bounds.output_ranges,
     error_bound: rounded_up(found.bounds.error()),
+    band_errors,
     width: found.bounds.width(),
     band_width: found.bounds.band_width,
     bounds: found.bounds,
     kernel: Kernel.new(found.bounds),
   }
-}
-
-// The nearest float could be just under a bound.
-fn rounded_up(bound: Fraction) -> F64 {
-  nearest = bound.to_float()
-  is_under = Fraction.of_float(nearest) is some(exact) and exact.is_below(bound)
-  if is_under { nearest.nextafter(F64.infinity()) } else { nearest }
 }
 
 pub fn Plan.band_count(self) -> Size { @matrix.size() }
@@ -258,5 +277,5 @@ pub fn Plan.from_json(text: [u8]) -> Plan fails DamagedPlan {
   input_range = stored.input_range
   (matrix, found) = stored.checked() else fail :inconsistent
   if not is_unit(matrix.determinant()) { fail :inconsistent }
-  plan_of(matrix, input_range, found)
+  plan_of(Scaling.unscaled(matrix), input_range, found)
 }

@@ -65,7 +65,11 @@ fn expect_promises(plan: Plan, pixel: [Int]) -> List<Int> {
   bound = Fraction.of_float(plan.error_bound) else panic("a bound is finite")
   for row, found in there.pixel {
     expect plan.output_ranges[row].has(found)
-    expect not bound.is_below(model.distance(plan.matrix.rows[row], pixel, found))
+    expect not bound.is_below(model.distance(plan.matrix.rows[row], pixel, Fraction.new(found)))
+
+    stated = Fraction.of_float(plan.band_errors[row]) else panic("a band error is finite")
+    unscaled = Fraction.new(found).div(plan.scales[row]) else panic("a scale isn't zero")
+    expect not stated.is_below(model.distance(plan.measured_matrix.rows[row], pixel, unscaled))
   }
 
   there.pixel
@@ -88,6 +92,22 @@ test "a plan keeps its promises" (
   for _ in 0..20 {
     _ = expect_promises(plan, List.filled_by(bands, _ => Sim.below(1 << bits) + input.low))
   }
+}
+
+test "an ordinary plan isn't scaled, and its largest band error is its bound" (
+  bands: Bands,
+  seed: u64,
+) {
+  matrix = any_matrix(bands, seed)
+  for plan in compare_plans(matrix, Range.unsigned(12)) {
+    expect plan.matrix == matrix and plan.measured_matrix == matrix
+    expect plan.scales == List.filled(bands, Fraction.new(1))
+    expect plan.band_errors.max() == plan.error_bound
+  }
+}
+
+test "each band has its own error" {
+  expect Plan.new(Matrix.parse(samples.color), Range.unsigned(8)).band_errors == [0.5, 0.0, 0.0]
 }
 
 type FewBands = Int where 2 <= it <= 3

@@ -67,7 +67,9 @@ test "no pixel escapes the bounds of any steps" (
 
     for row, found in trace.pixel {
       expect bounds.output_ranges[row].has(found)
-      expect not bounds.errors[row].is_below(model.distance(matrix.rows[row], pixel, found))
+      expect not bounds.errors[row].is_below(
+        model.distance(matrix.rows[row], pixel, Fraction.new(found))
+      )
     }
   }
 }

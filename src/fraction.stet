@@ -78,12 +78,6 @@ pub Fraction is Shown, FromText {
 
 pub fn Fraction.is_zero(self) -> Bool { @numerator.is_zero() }
 
-internal fn Fraction.is_one(self) -> Bool {
-  claim result == (@numerator.value() == @denominator.value())
-
-  @numerator.compare(@denominator) == 0
-}
-
 pub fn Fraction.is_below(self, other: Fraction) -> Bool {
   claim result == not other.is_at_most(self)
 
@@ -185,10 +179,23 @@ pub fn Fraction.to_float(self) -> F64 {
   @numerator.divide_to_float(@denominator) else (F64(@numerator.sign()) * F64.infinity())
 }
 
+// The nearest float could be just under a bound.
+pub fn rounded_up(bound: Fraction) -> F64 {
+  nearest = bound.to_float()
+  is_under = Fraction.of_float(nearest) is some(exact) and exact.is_below(bound)
+  if is_under { nearest.nextafter(F64.infinity()) } else { nearest }
+}
+
 internal fn Fraction.times_ten_to(take self, exponent: Int) -> Fraction {
   if exponent == 0 { return self }
   power = Integer.from_int(10).pow(exponent.abs())
   if exponent < 0 { @over_whole(power) } else { @times_whole(power) }
+}
+
+pub fn is_one(x: Fraction) -> Bool {
+  claim result == (x.numerator.value() == x.denominator.value())
+
+  x.numerator.compare(x.denominator) == 0
 }
 
 pub fn gcd(a: Integer, b: Integer) -> Integer {

@@ -55,8 +55,8 @@ pub fn is_held(value: i128, width: Int) -> Bool {
 }
 
 // Returns how far a result is from a row of the matrix times the pixel.
-pub fn distance(row: [Fraction], pixel: [Int], found: Int) -> Fraction {
-  var difference = Fraction.new(found)
+pub fn distance(row: [Fraction], pixel: [Int], take found: Fraction) -> Fraction {
+  var difference = found
   for band, entry in row {
     difference = difference.sub(entry.mul(Fraction.new(pixel[band])))
   }

@@ -1,5 +1,6 @@
 // Gives each output band of a measured matrix an exact scale.
-import ./fraction { Fraction }
+import ./bounds { Bounds }
+import ./fraction { Fraction, is_one, rounded_up }
 import ./matrix { Matrix }
 import ./root { root_of }
 
@@ -30,7 +31,7 @@ pub spec fn is_multiple(row: [Fraction], scale: Fraction, measured: [Fraction]) 
 
 pub fn Scaling.unscaled(take matrix: Matrix) -> Scaling {
   claim result.measured == old matrix and result.matrix == old matrix
-  claim every scale in result.scales { scale.is_one() }
+  claim every scale in result.scales { is_one(scale) }
 
   Scaling { measured: matrix, scales: List.filled(matrix.size(), Fraction.new(1)), matrix }
 }
@@ -51,11 +52,25 @@ fn multiple_of(row: [Fraction], scale: Fraction) -> List<Fraction> {
   row.map(entry => entry.mul(scale))
 }
 
+// Returns each band's error, in the measured matrix's units.
+pub fn Scaling.band_errors(self, bounds: Bounds) -> List<F64> {
+  require bounds.errors.size == @scales.size
+  claim result.size == @scales.size and every band, error in result {
+    identical(error, stated_error(bounds.errors[band], @scales[band]))
+  }
+
+  List.filled_by(@scales.size, band => stated_error(bounds.errors[band], @scales[band]))
+}
+
+pub fn stated_error(error: Fraction, scale: Fraction) -> F64 {
+  rounded_up(error.div(scale) else panic("a scale isn't zero"))
+}
+
 // Returns the scales that take this determinant to 1 or -1, unless every band is kept.
 pub fn shared_scales(bands: Size, determinant: Fraction, kept_bands: [Int]) -> List<Fraction> {
   require not determinant.is_zero()
   claim result.size == bands and every band, scale in result {
-    scale.numerator.value() > 0 and (scale.is_one() or not kept_bands.has(band))
+    scale.numerator.value() > 0 and (is_one(scale) or not kept_bands.has(band))
   }
 
   var scales = List.filled(bands, Fraction.new(1))
