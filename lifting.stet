@@ -12,7 +12,7 @@ import ./src/layout as layouts
 import ./src/matrix
 import ./src/range
 import ./src/saved
-import ./src/scaling { Scaling, is_scaled, stated_error }
+import ./src/scaling { Scaling, is_scaled, keeps, shared_scales, stated_error }
 import ./src/search
 import ./src/step
 
@@ -38,11 +38,17 @@ pub data Options {
   max_orders: Size = 15_000,
 }
 
-pub type Refusal = unsuitable_determinant(Fraction) | too_wide(max_width: Width)
+pub type Refusal =
+  | no_such_band(Int)
+  | zero_determinant
+  | unsuitable_determinant(Fraction)
+  | too_wide(max_width: Width)
 
 Refusal is Shown {
   fn text(self) -> Text {
     match self {
+      :no_such_band(band) => "band {band} can't be kept, since there's no such band"
+      :zero_determinant => "the determinant is 0, so no scales can make it 1 or -1"
       :unsuitable_determinant(determinant) =>
         "the determinant is {determinant}, and must be 1 or -1"
       :too_wide(max_width) => "no plan was found whose bands fit in an i32, and whose values all fit in max_width ({max_width}) bits"
@@ -113,8 +119,7 @@ pub fn compare_plans(
     }
   }
 
-  scaling = Scaling.unscaled(matrix)
-  drafts_for(matrix, input_range, options).map(found => checked_plan(scaling, input_range, found))
+  all_plans(ordinary_scaling(matrix), input_range, options)
 }
 
 // Returns whichever of `compare_plans` best meets the goal.
@@ -129,27 +134,142 @@ pub fn Plan.new(
     result.is_for(matrix, input_range, options) and result.is_unscaled()
   }
 
-  var drafts = drafts_for(matrix, input_range, options)
+  best_plan(ordinary_scaling(matrix), input_range, goal, options)
+}
+
+// Like `compare_plans`, for a matrix with any determinant but 0. The output bands that aren't kept
+// share the scale that takes it to 1 or -1. Bands are counted from 0.
+pub fn compare_measured_plans(
+  measured: Matrix,
+  input_range: Range,
+  options: Options = Options {},
+  kept_bands: [Int] = [],
+) -> List<Plan> fails Refusal {
+  claim (fails :no_such_band(_)) == not are_bands_of(measured, kept_bands)
+  claim (fails :zero_determinant) == is_singular(measured, kept_bands)
+  claim (fails :unsuitable_determinant(_)) == is_kept_unsuitable(measured, kept_bands)
+  claim if succeeds {
+    result.size > 0 and every plan in result {
+      plan.is_for(measured, input_range, options) and keeps(plan.scales, kept_bands)
+    }
+  }
+
+  all_plans(measured_scaling(measured, kept_bands), input_range, options)
+}
+
+// Returns whichever of `compare_measured_plans` best meets the goal.
+pub fn Plan.from_measured(
+  measured: Matrix,
+  input_range: Range,
+  goal: Goal = :least_error,
+  options: Options = Options {},
+  kept_bands: [Int] = [],
+) -> Plan fails Refusal {
+  claim (fails :no_such_band(_)) == not are_bands_of(measured, kept_bands)
+  claim (fails :zero_determinant) == is_singular(measured, kept_bands)
+  claim (fails :unsuitable_determinant(_)) == is_kept_unsuitable(measured, kept_bands)
+  claim if succeeds {
+    result.is_for(measured, input_range, options) and keeps(result.scales, kept_bands)
+  }
+
+  best_plan(measured_scaling(measured, kept_bands), input_range, goal, options)
+}
+
+fn ordinary_scaling(matrix: Matrix) -> Scaling fails Refusal {
+  claim fails == not is_unit(matrix.determinant())
+  claim if fails { fails :unsuitable_determinant(_) }
+  claim if succeeds { result.measured == matrix and result.matrix == matrix }
+  claim if succeeds {
+    every scale in result.scales { is_one(scale) }
+  }
+
+  determinant = matrix.determinant()
+  if not is_unit(determinant) { fail :unsuitable_determinant(determinant) }
+  Scaling.unscaled(matrix)
+}
+
+fn measured_scaling(measured: Matrix, kept_bands: [Int]) -> Scaling fails Refusal {
+  claim (fails :no_such_band(_)) == not are_bands_of(measured, kept_bands)
+  claim (fails :zero_determinant) == is_singular(measured, kept_bands)
+  claim (fails :unsuitable_determinant(_)) == is_kept_unsuitable(measured, kept_bands)
+  claim if succeeds {
+    result.measured == measured and keeps(result.scales, kept_bands)
+  }
+
+  claim if succeeds { is_unit(result.matrix.determinant()) }
+
+  size = measured.size()
+  if kept_bands.first_where(band => not (0 <= band < size)) is some(band) {
+    fail :no_such_band(band)
+  }
+
+  determinant = measured.determinant()
+  if determinant.is_zero() { fail :zero_determinant }
+  if keeps_all(measured, kept_bands) { return ordinary_scaling(measured) }
+
+  scaling = Scaling.new(measured, shared_scales(size, determinant, kept_bands))
+  if not is_unit(scaling.matrix.determinant()) { panic("the scales make the determinant 1 or -1") }
+  scaling
+}
+
+spec fn are_bands_of(matrix: Matrix, bands: [Int]) -> Bool {
+  every band in bands { 0 <= band < matrix.rows.size }
+}
+
+spec fn is_singular(measured: Matrix, kept_bands: [Int]) -> Bool {
+  are_bands_of(measured, kept_bands) and measured.determinant().is_zero()
+}
+
+spec fn is_kept_unsuitable(measured: Matrix, kept_bands: [Int]) -> Bool {
+  are_bands_of(measured, kept_bands)
+    and (every band in 0..measured.rows.size { kept_bands.has(band) })
+    and not measured.determinant().is_zero()
+    and not is_unit(measured.determinant())
+}
+
+fn keeps_all(measured: Matrix, kept_bands: [Int]) -> Bool {
+  every band in 0..measured.size() { kept_bands.has(band) }
+}
+
+fn all_plans(scaling: Scaling, input_range: Range, options: Options) -> List<Plan> fails Refusal {
+  proved require is_unit(scaling.matrix.determinant())
+  claim never fails :no_such_band(_) | :zero_determinant | :unsuitable_determinant(_)
+  claim if succeeds {
+    result.size > 0 and every plan in result {
+      plan.is_for(scaling.measured, input_range, options) and plan.has_scaling(scaling)
+    }
+  }
+
+  drafts_for(scaling, input_range, options).map(found => checked_plan(scaling, input_range, found))
+}
+
+fn best_plan(take scaling: Scaling, input_range: Range, goal: Goal, options: Options) -> Plan
+    fails Refusal {
+  proved require is_unit(scaling.matrix.determinant())
+  claim never fails :no_such_band(_) | :zero_determinant | :unsuitable_determinant(_)
+  claim if succeeds {
+    result.is_for((old scaling).measured, input_range, options) and result.has_scaling(old scaling)
+  }
+
+  var drafts = drafts_for(scaling, input_range, options)
   chosen = match goal {
     :least_width => 0
     :least_error => drafts.size - 1
   }
 
-  checked_plan(Scaling.unscaled(matrix), input_range, drafts.swap_remove(chosen))
+  checked_plan(scaling, input_range, drafts.swap_remove(chosen))
 }
 
-fn drafts_for(matrix: Matrix, input_range: Range, options: Options) -> List<Draft> fails Refusal {
-  claim (fails :unsuitable_determinant(_)) == not is_unit(matrix.determinant())
+fn drafts_for(scaling: Scaling, input_range: Range, options: Options) -> List<Draft> fails Refusal {
+  claim never fails :no_such_band(_) | :zero_determinant | :unsuitable_determinant(_)
   claim if succeeds {
     result.size > 0 and every found in result {
-      found.bounds.width() <= options.max_width and found.bounds.are_for(input_range, matrix)
+      found.bounds.width() <= options.max_width
+        and found.bounds.are_for(input_range, scaling.matrix)
     }
   }
 
-  determinant = matrix.determinant()
-  if not is_unit(determinant) { fail :unsuitable_determinant(determinant) }
-
-  drafts = search.best_drafts(matrix, input_range, options.max_width, options.max_orders)
+  drafts = search.best_drafts(scaling.matrix, input_range, options.max_width, options.max_orders)
   if drafts.is_empty() { fail :too_wide(options.max_width) }
   drafts
 }
@@ -164,6 +284,10 @@ fn checked_plan(take scaling: Scaling, input_range: Range, take found: Draft) ->
 
 spec fn Plan.is_for(self, matrix: Matrix, input_range: Range, options: Options) -> Bool {
   @measured_matrix == matrix and @input_range == input_range and @width <= options.max_width
+}
+
+spec fn Plan.has_scaling(self, scaling: Scaling) -> Bool {
+  @matrix == scaling.matrix and @scales == scaling.scales
 }
 
 spec fn Plan.is_unscaled(self) -> Bool {

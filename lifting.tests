@@ -1,6 +1,6 @@
 import sim
 import ./src/model
-import ./src/samples { Bands, any_matrix }
+import ./src/samples { Bands, Kind, any_kept_bands, any_matrix, measured_matrix }
 
 fn refusal_of(text: Str) -> Text {
   _ = Plan.new(Matrix.parse(text), Range.unsigned(8)) catch e { return "{e}" }
@@ -91,6 +91,33 @@ test "a plan keeps its promises" (
   for pixel in model.all_pixels(bands, [input.low, input.high]) { _ = expect_promises(plan, pixel) }
   for _ in 0..20 {
     _ = expect_promises(plan, List.filled_by(bands, _ => Sim.below(1 << bits) + input.low))
+  }
+}
+
+test "a scaled plan keeps its promises, in the measured matrix's units too" (
+  kind: Kind,
+  bands: Bands,
+  seed: u64,
+  is_signed: Bool,
+  goal: Goal,
+) {
+  (measured, kept_bands) = (measured_matrix(kind, bands, seed), any_kept_bands(bands, seed))
+  input = if is_signed { Range.signed(4) } else { Range.unsigned(4) }
+  plan = Plan.from_measured(
+    measured,
+    input,
+    goal,
+    Options { max_orders: 600 },
+    kept_bands,
+  ) catch :too_wide(_) {
+    return
+  }
+
+  expect plan.measured_matrix == measured
+  expect kept_bands.all(band => plan.matrix.rows[band] == measured.rows[band])
+  for pixel in model.all_pixels(bands, [input.low, input.high]) { _ = expect_promises(plan, pixel) }
+  for _ in 0..20 {
+    _ = expect_promises(plan, List.filled_by(bands, _ => Sim.below(16) + input.low))
   }
 }
 

@@ -11,6 +11,9 @@ pub type Bands = Int where 1 <= it <= 5
 pub const color = "1/4 1/2 1/4; 0 -1 1; 1 -1 0"
 pub const rotation = "0.6 -0.8; 0.8 0.6"
 
+pub const hadamard =
+  "0.01 0.01 0.01 0.01; 0.01 -0.01 0.01 -0.01; 0.01 0.01 -0.01 -0.01; 0.01 -0.01 -0.01 0.01"
+
 // JPEG's color transform, whose determinant is about 0.236.
 pub const luma_chroma = "0.299 0.587 0.114; -0.168736 -0.331264 0.5; 0.5 -0.418688 -0.081312"
 

@@ -66,12 +66,17 @@ pub fn stated_error(error: Fraction, scale: Fraction) -> F64 {
   rounded_up(error.div(scale) else panic("a scale isn't zero"))
 }
 
+pub spec fn keeps(scales: [Fraction], kept_bands: [Int]) -> Bool {
+  every band, scale in scales {
+    if kept_bands.has(band) { is_one(scale) }
+  }
+}
+
 // Returns the scales that take this determinant to 1 or -1, unless every band is kept.
 pub fn shared_scales(bands: Size, determinant: Fraction, kept_bands: [Int]) -> List<Fraction> {
   require not determinant.is_zero()
-  claim result.size == bands and every band, scale in result {
-    scale.numerator.value() > 0 and (is_one(scale) or not kept_bands.has(band))
-  }
+  claim result.size == bands and keeps(result, kept_bands)
+  claim every scale in result { scale.numerator.value() > 0 }
 
   var scales = List.filled(bands, Fraction.new(1))
   sharing = List.filled_by(bands, band => band).filter(band => not kept_bands.has(band))
