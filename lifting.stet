@@ -382,7 +382,7 @@ pub fn Plan.inverse(self, edit samples: [i32], layout: Layout = :interleaved) fa
 // Keep this with the transformed samples. Only the same steps can restore them, and a later version
 // of this package may choose other steps for the same matrix.
 pub fn Plan.to_json(self) -> Text {
-  saved.encode(@matrix, @input_range, @steps, @coefficients, @outputs)
+  saved.encode(@measured_matrix, @scales, @matrix, @input_range, @steps, @coefficients, @outputs)
 }
 
 pub type DamagedPlan = unreadable(reason: Text) | inconsistent
@@ -399,7 +399,7 @@ DamagedPlan is Shown {
 pub fn Plan.from_json(text: [u8]) -> Plan fails DamagedPlan {
   stored = saved.decode(text) catch e { fail :unreadable("{e}") }
   input_range = stored.input_range
-  (matrix, found) = stored.checked() else fail :inconsistent
-  if not is_unit(matrix.determinant()) { fail :inconsistent }
-  plan_of(Scaling.unscaled(matrix), input_range, found)
+  (scaling, found) = stored.checked() else fail :inconsistent
+  if not is_unit(scaling.matrix.determinant()) { fail :inconsistent }
+  plan_of(scaling, input_range, found)
 }

@@ -6,14 +6,18 @@ import parallel
 import ./bounds { Bounds, Tracker }
 import ./draft { Draft, rounded }
 import ./factor { Factors, Output, Shear }
-import ./fraction { Fraction }
+import ./fraction { Fraction, is_one }
 import ./matrix { Matrix }
 import ./product { multiplies_out }
 import ./range { Range }
+import ./scaling { Scaling }
 import ./step { Step }
 import ./whole { WholeRow }
 
 pub data SavedPlan {
+  // Only a scaled plan has this and `scales`. Each vouches for the other, since without both it
+  // would pass for an ordinary plan. They're at opposite ends, so that no one gap can take both.
+  measured_matrix: List<List<Fraction>>? = none,
   matrix: List<List<Fraction>>,
   input_range: Range,
   steps: List<Step>,
@@ -23,13 +27,15 @@ pub data SavedPlan {
 
   // Plans that were saved before this was added don't have it, and still have to open.
   range_checksum: u32? = none,
+  scales: List<Fraction>? = none,
 }
 
 pub SavedPlan is Json { is_saved = true }
 
-// The same JSON, with each fraction as its text. Most of the time goes in turning long fractions
+// The same JSON, with each row's fractions as text. Most of the time goes in turning long fractions
 // into text and back, and this lets that be done on all the cores.
 data Written {
+  measured_matrix: List<List<Text>>? = none,
   matrix: List<List<Text>>,
   input_range: Range,
   steps: List<Step>,
@@ -37,18 +43,23 @@ data Written {
   outputs: List<Output>,
   checksum: u32,
   range_checksum: u32? = none,
+  scales: List<Fraction>? = none,
 }
 
 Written is Json
 
 pub fn encode(
+  measured: Matrix,
+  scales: [Fraction],
   matrix: Matrix,
   input_range: Range,
   steps: [Step],
   coefficients: [List<Fraction>],
   outputs: [Output],
 ) -> Text {
+  is_ordinary = scales.all(is_one)
   json.encode(Written {
+    measured_matrix: if is_ordinary { none } else { texts_of(measured.rows) },
     matrix: texts_of(matrix.rows),
     input_range,
     steps,
@@ -56,6 +67,7 @@ pub fn encode(
     outputs,
     checksum: checksum_of(steps),
     range_checksum: range_checksum_of(input_range),
+    scales: if is_ordinary { none } else { copy scales },
   })
 }
 
@@ -70,6 +82,11 @@ pub fn decode(text: [u8]) -> SavedPlan { decode_quickly(text) else json.decode<S
 fn decode_quickly(text: [u8]) -> SavedPlan? {
   written = json.decode<Written>(text) catch _ { return none }
   SavedPlan {
+    measured_matrix: if written.measured_matrix is some(rows) {
+      try fractions_of(rows)
+    } else {
+      none
+    },
     matrix: try fractions_of(written.matrix),
     input_range: written.input_range,
     steps: written.steps,
@@ -77,6 +94,7 @@ fn decode_quickly(text: [u8]) -> SavedPlan? {
     outputs: written.outputs,
     checksum: written.checksum,
     range_checksum: written.range_checksum,
+    scales: written.scales,
   }
 }
 
@@ -113,15 +131,15 @@ fn range_checksum_of(range: Range) -> u32 {
   crc.crc32(0, bytes)
 }
 
-// Returns none unless the checksums match, and the coefficients multiply out to the matrix and
-// round to the weights.
-pub fn SavedPlan.checked(take self) -> (Matrix, Draft)? {
-  claim if result is some((matrix, found)) { found.bounds.are_for(@input_range, matrix) }
+// Returns none unless the checksums match, any scales take the measured matrix to the matrix, and
+// the coefficients multiply out to the matrix and round to the weights.
+pub fn SavedPlan.checked(take self) -> (Scaling, Draft)? {
+  claim if result is some((scaling, found)) { found.bounds.are_for(@input_range, scaling.matrix) }
 
   if @checksum != checksum_of(@steps) { return none }
   if @range_checksum is some(saved) and saved != range_checksum_of(@input_range) { return none }
-  matrix = Matrix.new(@matrix) catch _ { return none }
-  size = matrix.size()
+  scaling = try checked_scaling(@matrix, @measured_matrix, @scales)
+  size = scaling.matrix.size()
   if @outputs.size != size or @outputs.any(output => output.band >= size) { return none }
   if @coefficients.size != @steps.size { return none }
 
@@ -135,14 +153,33 @@ pub fn SavedPlan.checked(take self) -> (Matrix, Draft)? {
   }
 
   factors = Factors { shears, outputs: @outputs }
-  rows = matrix.whole_rows()
+  rows = scaling.matrix.whole_rows()
   (is_product, bounds) = parallel.both_complete(
     () => multiplies_out(factors, rows),
     () => checked_bounds(factors, @steps, rows, @input_range),
   )
 
   if not is_product { return none }
-  (matrix, Draft { factors, bounds: try bounds })
+  (scaling, Draft { factors, bounds: try bounds })
+}
+
+fn checked_scaling(
+  take rows: List<List<Fraction>>,
+  take measured_rows: List<List<Fraction>>?,
+  take saved_scales: List<Fraction>?,
+) -> Scaling? {
+  matrix = Matrix.new(rows) catch _ { return none }
+  if measured_rows is none and saved_scales is none { return Scaling.unscaled(matrix) }
+
+  measured = Matrix.new(try measured_rows) catch _ { return none }
+  scales = try saved_scales
+  if scales.size != measured.size() or scales.any(scale => scale.numerator.sign() <= 0) {
+    return none
+  }
+
+  scaling = Scaling.new(measured, scales)
+  if scaling.matrix != matrix { return none }
+  scaling
 }
 
 // Returns none unless each step is its shear, rounded, and they fit.

@@ -1,12 +1,22 @@
-import ./samples { Bands, Kind, matrix_of }
+import ./samples { Bands, Kind, matrix_of, measured_matrix }
+import ./scaling { shared_scales }
 import ./search { best_drafts }
 
 fn saved_text(kind: Kind, bands: Size, seed: u64) -> Text? {
-  matrix = matrix_of(kind, bands, seed)
-  drafts = best_drafts(matrix, Range.unsigned(8), 64, 20)
+  measured = each(matrix_of(kind, bands, seed), measured_matrix(kind, bands, seed))
+  scaling = Scaling.new(measured, shared_scales(bands, measured.determinant(), []))
+  drafts = best_drafts(scaling.matrix, Range.unsigned(8), 64, 20)
   found = try drafts.first()
   coefficients = found.factors.shears.map(shear => shear.coefficients)
-  encode(matrix, Range.unsigned(8), found.steps(), coefficients, found.factors.outputs)
+  encode(
+    measured,
+    scaling.scales,
+    scaling.matrix,
+    Range.unsigned(8),
+    found.steps(),
+    coefficients,
+    found.factors.outputs,
+  )
 }
 
 test "a plan is written and read just as the plain coder would" (

@@ -1,5 +1,5 @@
-import lifting { Goal, Matrix, Plan, Range }
-import ../src/samples { Bands, any_matrix }
+import lifting { Fraction, Goal, Matrix, Options, Plan, Range }
+import ../src/samples { Bands, Kind, any_kept_bands, any_matrix, measured_matrix }
 
 // Scans may be kept for decades, so this text has to go on meaning what it does now.
 const saved_rotation = `{"matrix":[["3/5","-4/5"],["4/5","3/5"]],"input_range":{"low":0,"high":255},"steps":[{"target":1,"weights":[1,0],"shift":1},{"target":0,"weights":[0,-13107],"shift":14},{"target":1,"weights":[1,0],"shift":1}],"coefficients":[["1/2","0"],["0","-4/5"],["1/2","0"]],"outputs":[{"band":0,"is_negated":false},{"band":1,"is_negated":false}],"checksum":3775283550}`
@@ -90,5 +90,92 @@ test "a saved plan can't bring in a singular matrix" {
 test "wrong weights are refused even with the right checksum" {
   (weights, checksum) = each(("[0,-13106]", "2585314237"), ("[0,-13107,0]", "2131229944"))
   text = saved_rotation.replace("[0,-13107]", weights).replace("3775283550", checksum)
+  expect Plan.from_json(text) fails :inconsistent
+}
+
+// This was saved before plans had scales.
+const rotation_of_12_bits = `{"matrix":[["3/5","-4/5"],["4/5","3/5"]],"input_range":{"low":0,"high":4095},"steps":[{"target":1,"weights":[1,0],"shift":1},{"target":0,"weights":[0,-209715],"shift":18},{"target":1,"weights":[1,0],"shift":1}],"coefficients":[["1/2","0"],["0","-4/5"],["1/2","0"]],"outputs":[{"band":0,"is_negated":false},{"band":1,"is_negated":false}],"checksum":2545887213,"range_checksum":2960891557}`
+
+test "an ordinary plan is saved as it always was, and opens with scales of 1" {
+  plan = Plan.from_json(rotation_of_12_bits)
+  expect plan.scales == [Fraction.new(1), Fraction.new(1)] and plan.measured_matrix == plan.matrix
+  expect plan.band_errors.max() == plan.error_bound and plan.error_bound.to_fixed(2) == "1.05"
+  expect Plan.new(Matrix.parse(samples.rotation), Range.unsigned(12)).to_json()
+    == rotation_of_12_bits
+}
+
+fn color_plan() -> Plan {
+  Plan.from_measured(Matrix.parse(samples.luma_chroma), Range.unsigned(8), kept_bands: [0])
+}
+
+test "a scaled plan opens with its measured matrix, scales and band errors" {
+  plan = color_plan()
+  opened = Plan.from_json(plan.to_json())
+  expect opened.measured_matrix == Matrix.parse(samples.luma_chroma)
+  expect opened.scales == plan.scales and opened.band_errors == plan.band_errors
+
+  var data: List<i32> = [255, 128, 0]
+  plan.forward(edit data)
+  opened.inverse(edit data)
+  expect data == [255, 128, 0]
+}
+
+test "any scaled plan reads back the same" (kind: Kind, bands: Bands, seed: u64) {
+  (measured, kept) = (measured_matrix(kind, bands, seed), any_kept_bands(bands, seed))
+  plan = Plan.from_measured(
+    measured,
+    Range.signed(4),
+    :least_error,
+    Options { max_orders: 50 },
+    kept,
+  ) catch :too_wide(_) {
+    return
+  }
+
+  expect Plan.from_json(plan.to_json()) == plan
+}
+
+test "so does one whose scales have thousands of digits" {
+  plan = Plan.from_measured(Matrix.parse("2e-5000 0; 0 0.1e-5000"), Range.unsigned(8))
+  expect Plan.from_json(plan.to_json()) == plan
+}
+
+test "a changed or lost byte never gives a scaled plan other scales, or none" {
+  plan = color_plan()
+  saved = plan.to_json().into_bytes()
+  patch = each("", "0", "1", "-", "x", "e", "/", " ", ",", `"`, "]", "}")
+  for at in 0..saved.size {
+    damaged = concat([saved[..at], patch, saved[at + 1..]])
+    expect (Plan.from_json(damaged) catch _ { continue }) == plan
+  }
+}
+
+// Scans may be kept for decades, so this text has to go on meaning what it does now.
+const saved_halves = `{"measured_matrix":[["1","1"],["1","-1"]],"matrix":[["1/2","1/2"],["1","-1"]],"input_range":{"low":0,"high":255},"steps":[{"target":1,"weights":[-1,0],"shift":0},{"target":0,"weights":[0,1],"shift":1}],"coefficients":[["-1","0"],["0","1/2"]],"outputs":[{"band":0,"is_negated":false},{"band":1,"is_negated":true}],"checksum":3691298634,"range_checksum":3139951000,"scales":["1/2","1"]}`
+
+test "a scaled plan that was saved earlier restores its samples" {
+  plan = Plan.from_json(saved_halves)
+  var data: List<i32> = [150, 100]
+  plan.inverse(edit data)
+  expect data == [200, 100] and "{plan.measured_matrix}" == "1 1; 1 -1"
+  expect plan.to_json() == saved_halves
+}
+
+test "scales are refused unless they're positive, and take the measured matrix to the plan's" {
+  (measured, scales) = each(
+    (`[["1","1"],["1","-1"]]`, `["1/2"]`),
+    (`[["1","1"],["1","-1"]]`, `["1/2","1","1"]`),
+    (`[["1","1"],["1","-1"]]`, `["1/2","0"]`),
+    (`[["1","1"],["1","-1"]]`, `["1","1/2"]`),
+    (`[["1","1"],["1","-1"]]`, "null"),
+    (`[["1","1"],["-1","1"]]`, `["1/2","-1"]`),
+    (`[["1","1"],["1"]]`, `["1/2","1"]`),
+    (`[["1"]]`, `["1/2"]`),
+    ("null", `["1/2","1"]`),
+  )
+
+  text = saved_halves
+    .replace(`"measured_matrix":[["1","1"],["1","-1"]]`, `"measured_matrix":` + measured)
+    .replace(`"scales":["1/2","1"]`, `"scales":` + scales)
   expect Plan.from_json(text) fails :inconsistent
 }
