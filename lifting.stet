@@ -2,6 +2,7 @@
 
 pub module
 
+import ./src/allowance { Allowance }
 import ./src/block { Direction }
 import ./src/bounds { Bounds }
 import ./src/draft { Draft }
@@ -36,6 +37,9 @@ pub data Options {
   // If it doesn't cover them all, and `max_width` is under 64, there's a second search without that
   // limit.
   max_orders: Size = 15_000,
+
+  // The most that any of a plan's `band_errors` may be.
+  max_error: F64? = none,
 }
 
 pub type Refusal =
@@ -43,6 +47,7 @@ pub type Refusal =
   | zero_determinant
   | unsuitable_determinant(Fraction)
   | too_wide(max_width: Width)
+  | too_inaccurate(least_limit: F64)
 
 Refusal is Shown {
   fn text(self) -> Text {
@@ -52,6 +57,8 @@ Refusal is Shown {
       :unsuitable_determinant(determinant) =>
         "the determinant is {determinant}, and must be 1 or -1"
       :too_wide(max_width) => "no plan was found whose bands fit in an i32, and whose values all fit in max_width ({max_width}) bits"
+      :too_inaccurate(least_limit) =>
+        "no plan that fits is within max_error, and the least limit that one meets is {least_limit}"
     }
   }
 }
@@ -266,12 +273,23 @@ fn drafts_for(scaling: Scaling, input_range: Range, options: Options) -> List<Dr
     result.size > 0 and every found in result {
       found.bounds.width() <= options.max_width
         and found.bounds.are_for(input_range, scaling.matrix)
+        and options.admits(scaling.band_errors(found.bounds))
     }
   }
 
-  drafts = search.best_drafts(scaling.matrix, input_range, options.max_width, options.max_orders)
-  if drafts.is_empty() { fail :too_wide(options.max_width) }
-  drafts
+  Options { max_width, max_orders, .. } = options
+  max_error = options.max_error else {
+    drafts = search.best_drafts(scaling.matrix, input_range, max_width, max_orders)
+    if drafts.is_empty() { fail :too_wide(max_width) }
+    return drafts
+  }
+
+  allowance = Allowance { scaling, input: input_range, max_orders, max_error }
+  candidates = allowance.candidates(max_width)
+  if candidates.is_empty() { fail :too_wide(max_width) }
+  admitted = allowance.best_of(candidates, max_width)
+  if admitted.is_empty() { fail :too_inaccurate(allowance.least_limit(candidates)) }
+  admitted
 }
 
 fn checked_plan(take scaling: Scaling, input_range: Range, take found: Draft) -> Plan {
@@ -283,7 +301,16 @@ fn checked_plan(take scaling: Scaling, input_range: Range, take found: Draft) ->
 }
 
 spec fn Plan.is_for(self, matrix: Matrix, input_range: Range, options: Options) -> Bool {
-  @measured_matrix == matrix and @input_range == input_range and @width <= options.max_width
+  @measured_matrix == matrix
+    and @input_range == input_range
+    and @width <= options.max_width
+    and options.admits(@band_errors)
+}
+
+spec fn Options.admits(self, band_errors: [F64]) -> Bool {
+  if @max_error is some(limit) {
+    every error in band_errors { error <= limit }
+  }
 }
 
 spec fn Plan.has_scaling(self, scaling: Scaling) -> Bool {

@@ -21,6 +21,20 @@ pub fn best_drafts(
     found.bounds.width() <= max_width and found.bounds.are_for(input, matrix)
   }
 
+  unbeaten_drafts(fitting_drafts(matrix, input, max_width, max_orders))
+}
+
+// Returns the drafts of the orders that looked best, though some of them may beat others.
+pub fn fitting_drafts(
+  matrix: Matrix,
+  input: Range,
+  max_width: Width,
+  max_orders: Size,
+) -> List<Draft> {
+  claim every found in result {
+    found.bounds.width() <= max_width and found.bounds.are_for(input, matrix)
+  }
+
   rows = matrix.rows.map(row => row.map(Probe.of))
   proposed = unbeaten(
     trials_within(rows, input, max_width, max_orders),
@@ -40,6 +54,14 @@ pub fn best_drafts(
     })
 
     drafts = drafts_of(whole_rows, greedy, input, max_width)
+  }
+
+  drafts
+}
+
+pub fn unbeaten_drafts(take drafts: List<Draft>) -> List<Draft> {
+  claim every found in result {
+    any given in old drafts { identical(found, given) }
   }
 
   unbeaten(

@@ -1,0 +1,41 @@
+// Chooses among drafts by an error limit, which is in the measured matrix's units.
+import ./draft { Draft }
+import ./range { Range, Width }
+import ./scaling { Scaling }
+import ./search { fitting_drafts, unbeaten_drafts }
+
+pub data Allowance { scaling: read Scaling, input: Range, max_orders: Size, max_error: F64 }
+
+// Returns the drafts that fit the width, whatever their errors.
+pub fn Allowance.candidates(self, max_width: Width) -> List<Draft> {
+  claim every found in result { @fits(found, max_width) }
+
+  fitting_drafts(@scaling.matrix, @input, max_width, @max_orders)
+}
+
+pub spec fn Allowance.fits(self, found: Draft, max_width: Width) -> Bool {
+  found.bounds.width() <= max_width and found.bounds.are_for(@input, @scaling.matrix)
+}
+
+// No error is at or under a limit that's negative, or not a number.
+pub fn Allowance.admits(self, found: Draft) -> Bool {
+  @scaling.band_errors(found.bounds).all(error => error <= @max_error)
+}
+
+// Returns the least limit that would admit one of the drafts.
+pub fn Allowance.least_limit(self, drafts: [Draft]) -> F64 {
+  require not drafts.is_empty()
+
+  largest =
+    drafts.map(found => @scaling.band_errors(found.bounds).max() else panic("there's a band"))
+  largest.min() else panic("there's a draft")
+}
+
+// Returns the admitted drafts that are worth choosing among, from the narrowest to the most
+// accurate.
+pub fn Allowance.best_of(self, drafts: [Draft], max_width: Width) -> List<Draft> {
+  proved require every found in drafts { @fits(found, max_width) }
+  claim every found in result { @fits(found, max_width) and @admits(found) }
+
+  unbeaten_drafts(drafts.filter(found => @admits(found)))
+}

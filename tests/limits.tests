@@ -1,0 +1,98 @@
+// What a caller can expect of an error limit.
+import lifting { BadMatrix, Matrix, Options, Plan, Range, Refusal, compare_measured_plans }
+import ../src/samples { Kind, any_kept_bands, measured_matrix }
+
+const thirds = "2/3 2/3 1/3; -2/3 1/3 2/3; 1/3 -2/3 2/3"
+
+fn narrowest(options: Options) -> Plan {
+  Plan.new(Matrix.parse(thirds), Range.unsigned(16), :least_width, options)
+}
+
+fn largest_error(plan: Plan) -> F64 { plan.band_errors.max() else panic("there's a band") }
+
+// Returns the figure that a request is refused with.
+fn figure_of(request: fn() -> Plan fails Refusal | BadMatrix) -> F64 {
+  _ = request() catch :too_inaccurate(figure) { return figure }
+  panic("it should have been refused")
+}
+
+test "a limit that's too low is refused with one that works" {
+  figure = figure_of(() => narrowest(Options { max_error: 1.0 }))
+  expect figure.to_fixed(2) == "1.02"
+  expect narrowest(Options { max_error: figure }).error_bound == figure
+}
+
+test "the figure is for the plans that fit the width" {
+  expect figure_of(() => narrowest(Options { max_error: 2.5, max_width: 31 })).to_fixed(2) == "3.33"
+  expect narrowest(Options { max_error: each(2.5, -1.0), max_width: 17 }) fails :too_wide(17)
+}
+
+fn limited(text: Str, bits: Int, max_error: F64) -> Plan {
+  Plan.from_measured(Matrix.parse(text), Range.unsigned(bits), options: Options { max_error })
+}
+
+test "the limit is in the measured matrix's units" {
+  expect limited(samples.hadamard, 16, 0.02).error_bound == 0.5
+  expect figure_of(() => limited(samples.hadamard, 16, 0.005)).to_fixed(4) == "0.0100"
+}
+
+test "an exact plan meets a limit of 0, but not one that's negative or not a number" {
+  tripled = "3 0 0; 0 3 0; 0 0 3"
+  expect limited(tripled, 8, each(0.0, -0.0)).band_errors == [0.0, 0.0, 0.0]
+  unmet = each(-1e-300, -F64.infinity(), 0.0 / 0.0)
+  expect figure_of(() => limited(tripled, 8, unmet)) == 0.0
+}
+
+test "the figure works as it's printed, however large or small" {
+  text = each(thirds, "2e-200 0; 0 1e-200", "2e-5000 0; 0 1e-5000", "2e200 0; 0 1e200")
+  _ = limited(text, 8, 0.0) catch refusal {
+    printed = "{refusal}"
+    expect printed.starts_with("no plan that fits is within max_error")
+    figure = printed.words().last()?.to_float() else panic("it ends with the figure")
+    expect largest_error(limited(text, 8, figure)) == figure
+    return
+  }
+
+  panic("it should have been refused")
+}
+
+test "an error beyond any float is only within a limit of infinity" {
+  huge = "2e5000 0; 0 1e5000"
+  figure = figure_of(() => limited(huge, 8, F64.max_value()))
+  expect figure == F64.infinity() and largest_error(limited(huge, 8, figure)) == figure
+}
+
+type Bands = Int where 1 <= it <= 6
+
+data Request { kind: Kind, bands: Bands, seed: u64 }
+
+fn Request.plans(self, max_error: F64?, max_width: Int = 64) -> List<Plan> {
+  compare_measured_plans(
+    measured_matrix(@kind, @bands, @seed),
+    Range.unsigned(6),
+    Options { max_width, max_orders: 100, max_error },
+    any_kept_bands(@bands, @seed),
+  )
+}
+
+test "the figure is the least limit that gives a plan" (request: Request) {
+  unlimited = request.plans(none) catch :too_wide(_) { return }
+  figure = figure_of(() => request.plans(-1.0)[0])
+  expect unlimited.all(plan => figure <= largest_error(plan))
+  expect request.plans(figure).all(plan => largest_error(plan) <= figure)
+  expect figure_of(() => request.plans(figure.nextafter(-1.0))[0]) == figure
+}
+
+test "a limit never loses a plan that's within it, or offers one that isn't" (
+  request: Request,
+  at: u8,
+) {
+  unlimited = request.plans(none) catch :too_wide(_) { return }
+  rival = unlimited[Int(at) % unlimited.size]
+  plans = request.plans(largest_error(rival))
+  expect plans.all(plan => largest_error(plan) <= largest_error(rival))
+  expect plans.any(plan => plan.width <= rival.width and plan.error_bound <= rival.error_bound)
+  expect every i in 1..plans.size {
+    plans[i - 1].width < plans[i].width and plans[i - 1].error_bound >= plans[i].error_bound
+  }
+}
