@@ -38,7 +38,8 @@ pub data Options {
   // limit.
   max_orders: Size = 15_000,
 
-  // The most that any of a plan's `band_errors` may be.
+  // The most that any of a plan's `band_errors` may be. The narrowest plan then has as few fraction
+  // bits as this allows.
   max_error: F64? = none,
 }
 

@@ -32,10 +32,44 @@ pub fn Allowance.least_limit(self, drafts: [Draft]) -> F64 {
 }
 
 // Returns the admitted drafts that are worth choosing among, from the narrowest to the most
-// accurate.
+// accurate. The first may be a new one, that spends what's left of the allowance on width.
 pub fn Allowance.best_of(self, drafts: [Draft], max_width: Width) -> List<Draft> {
   proved require every found in drafts { @fits(found, max_width) }
   claim every found in result { @fits(found, max_width) and @admits(found) }
 
+  admitted = @admitted(drafts)
+  narrowest = @narrowed(admitted.first() else return [], max_width)
+  unbeaten_drafts([narrowest] + admitted)
+}
+
+fn Allowance.admitted(self, drafts: [Draft]) -> List<Draft> {
+  claim every found in result {
+    @admits(found) and any given in drafts { identical(found, given) }
+  }
+
   unbeaten_drafts(drafts.filter(found => @admits(found)))
+}
+
+// Lowers the width limit, which leaves fewer fraction bits, until one bit less would be refused.
+// Each try is a whole search, so this halves the gap each time.
+fn Allowance.narrowed(self, take start: Draft, max_width: Width) -> Draft {
+  proved require @fits(start, max_width) and @admits(start)
+  claim @fits(result, max_width) and @admits(result)
+
+  var best = start, refused = 0
+  while refused < best.bounds.width() - 1 {
+    invariant @fits(best, max_width) and @admits(best)
+
+    tried = (refused + best.bounds.width()) / 2
+    if @admitted(@candidates(tried)).first() is some(found) {
+      best = found
+    } else {
+      refused = tried
+    }
+
+    // A search can find a draft that one under a lower limit missed.
+    if best.bounds.width() <= refused { refused = 0 }
+  }
+
+  best
 }

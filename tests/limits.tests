@@ -1,5 +1,7 @@
 // What a caller can expect of an error limit.
-import lifting { BadMatrix, Matrix, Options, Plan, Range, Refusal, compare_measured_plans }
+import lifting {
+  BadMatrix, Matrix, Options, Plan, Range, Refusal, compare_measured_plans, compare_plans,
+}
 import ../src/samples { Kind, any_kept_bands, measured_matrix }
 
 const thirds = "2/3 2/3 1/3; -2/3 1/3 2/3; 1/3 -2/3 2/3"
@@ -20,6 +22,18 @@ test "a limit that's too low is refused with one that works" {
   figure = figure_of(() => narrowest(Options { max_error: 1.0 }))
   expect figure.to_fixed(2) == "1.02"
   expect narrowest(Options { max_error: figure }).error_bound == figure
+}
+
+test "the goal of least width spends the allowance on fewer fraction bits" {
+  options = Options { max_error: 2.5 }
+  plan = narrowest(options)
+  expect narrowest(Options {}).width == 38 and plan.width == 32 and plan.error_bound <= 2.5
+  expect compare_plans(Matrix.parse(thirds), Range.unsigned(16), options)[0] == plan
+}
+
+test "the goal of least error doesn't" {
+  (matrix, input) = (Matrix.parse(thirds), Range.unsigned(16))
+  expect Plan.new(matrix, input, options: Options { max_error: 2.5 }) == Plan.new(matrix, input)
 }
 
 test "the figure is for the plans that fit the width" {
@@ -95,4 +109,17 @@ test "a limit never loses a plan that's within it, or offers one that isn't" (
   expect every i in 1..plans.size {
     plans[i - 1].width < plans[i].width and plans[i - 1].error_bound >= plans[i].error_bound
   }
+}
+
+test "one bit less than the narrowest plan is refused" (request: Request, slack: u8, cut: Bool) {
+  unlimited = request.plans(none) catch :too_wide(_) { return }
+  max_error = largest_error(unlimited[0]) * (1.0 + F64(slack) / 8.0)
+  plans = request.plans(max_error, if cut { unlimited[0].width } else { 64 })
+  expect largest_error(plans[0]) <= max_error
+  expect request.plans(max_error, plans[0].width - 1) fails :too_wide(_) | :too_inaccurate(_)
+}
+
+test "a plan can be a single bit wide" {
+  options = Options { max_error: 0.0 }
+  expect Plan.new(Matrix.parse("1"), Range.signed(1), :least_width, options).width == 1
 }
