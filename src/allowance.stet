@@ -1,5 +1,6 @@
 // Chooses among drafts by an error limit, which is in the measured matrix's units.
 import ./draft { Draft }
+import ./fraction { Fraction }
 import ./range { Range, Width }
 import ./scaling { Scaling }
 import ./search { fitting_drafts, unbeaten_drafts }
@@ -10,8 +11,32 @@ pub data Allowance { scaling: read Scaling, input: Range, max_orders: Size, max_
 pub fn Allowance.candidates(self, max_width: Width) -> List<Draft> {
   claim every found in result { @fits(found, max_width) }
 
-  fitting_drafts(@scaling.matrix, @input, max_width, @max_orders)
+  // The first search is the one that's made with no error limit, so that a limit loses none of its
+  // plans. It can miss an order that spares a band with a small scale.
+  costs = @error_costs()
+  drafts = fitting_drafts(@scaling.matrix, costs.map(_ => 1.0), @input, max_width, @max_orders)
+  if drafts.is_empty() or costs.all(cost => cost < least_uneven_cost) { return drafts }
+  drafts + fitting_drafts(@scaling.matrix, costs, @input, max_width, @max_orders)
 }
+
+// Returns what an error in each output comes to in the caller's units, as a multiple of the least.
+fn Allowance.error_costs(self) -> List<F64> {
+  var largest = Fraction.new(0)
+  for scale in @scaling.scales {
+    if largest.is_below(scale) { largest = scale }
+  }
+
+  @scaling.scales.map(scale => {
+    cost = largest.div(scale) else panic("a scale isn't zero")
+    min(cost.to_float(), greatest_cost)
+  })
+}
+
+// Shared scales differ in their last digits, which isn't worth a second search.
+const least_uneven_cost = 1.001
+
+// This keeps estimates finite. An error that costs so much outweighs any other band's anyway.
+const greatest_cost = 1e30
 
 pub spec fn Allowance.fits(self, found: Draft, max_width: Width) -> Bool {
   found.bounds.width() <= max_width and found.bounds.are_for(@input, @scaling.matrix)

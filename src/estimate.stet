@@ -19,9 +19,12 @@ pub data Estimate { error: F64, width: Width, band_width: Width, step_count: Siz
 // What's known of one band, or of one unknown.
 data Interval { low: Floats, high: Floats }
 
-// Everything but the first three fields is scratch space. Tables are stored a row at a time.
+// Everything but the first four fields is scratch space. Tables are stored a row at a time.
 pub type Estimator {
   matrix: List<List<F64>>,
+
+  // An estimate's error is the largest of its outputs' errors, each times its cost.
+  error_costs: List<F64>,
   input: Range,
 
   // The most that a value, or -1 minus a negative one, can be within the width limit.
@@ -44,13 +47,19 @@ pub type Estimator {
   clean_sum: List<Floats>,
 }
 
-pub fn Estimator.new(matrix: [List<F64>], input: Range, max_width: Width) -> Estimator {
+pub fn Estimator.new(
+  matrix: [List<F64>],
+  error_costs: [F64],
+  input: Range,
+  max_width: Width,
+) -> Estimator {
   size = matrix.size
   unknown_count = 2 * size + 1
   zero = [0.0; lanes]
   whole_input = Interval { low: [F64(input.low); lanes], high: [F64(input.high); lanes] }
   Estimator {
     matrix,
+    error_costs,
     input,
     max_reach: Int.max_value() >> (64 - max_width),
     shears: List.filled((size + 1) * size, zero),
@@ -456,7 +465,8 @@ simd fn Estimator.finish(
     }
 
     error = interval_of(@sum, @unknowns, edit @clean_sum)
-    worst = floats(k => greater(greater(-error.low[k], error.high[k]), worst[k]))
+    cost = row.read(index => [@error_costs[index]; lanes])
+    worst = floats(k => greater(cost[k] * greater(-error.low[k], error.high[k]), worst[k]))
   }
 
   worst

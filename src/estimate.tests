@@ -1,20 +1,21 @@
 import random
-import ./plain_draft { draft }
+import ./plain_draft { costliest, draft }
 import ./matrix { Matrix }
-import ./samples { Kind, any_order, any_range, any_width, matrix_of }
+import ./samples { Kind, any_costs, any_order, any_range, any_width, matrix_of }
 
 fn expect_plain_estimates(matrix: Matrix, seed: u64) {
   var rng = random.new(seed)
   rows = matrix.rows.map(row => row.map(entry => entry.to_float()))
   (input, max_width) = (any_range(edit rng), any_width(edit rng))
-  var estimator = Estimator.new(rows, input, max_width)
+  costs = any_costs(rows.size, edit rng)
+  var estimator = Estimator.new(rows, costs, input, max_width)
 
   // The second batch finds the scratch space as the first left it.
   for _ in 0..2 {
     orders = List.filled_by(lanes, _ => any_order(rows.size, edit rng))
     for lane, estimate in estimator.run(orders.flatten()) {
       expect estimate == draft(rows, orders[lane], input, max_width).map(plain => Estimate {
-        error: plain.bounds.error(),
+        error: costliest(plain.bounds.errors, costs),
         width: plain.bounds.width(),
         band_width: plain.bounds.band_width,
         step_count: plain.steps.size,

@@ -89,6 +89,12 @@ pub fn Bounds.error(self) -> N {
   worst
 }
 
+pub fn costliest(errors: [F64], costs: [F64]) -> F64 {
+  var worst = 0.0
+  for band, error in errors { worst = larger(worst, costs[band] * error) }
+  worst
+}
+
 pub type Tracker<N: Scalar> {
   unknowns: List<Interval<N>>,
 

@@ -1,6 +1,6 @@
 // The plain version of the search, which drafts one order at a time.
 import ./factor { Pivot, factor, greedy_order }
-import ./plain_draft { draft }
+import ./plain_draft { costliest, draft }
 import ./probe { Probe }
 import ./range { Range, Width }
 import ./search { Goal }
@@ -8,11 +8,12 @@ import ./search { Goal }
 // Returns the best order of each width.
 pub fn leading_trials(
   rows: [List<Probe>],
+  error_costs: [F64],
   input: Range,
   max_width: Width,
   max_orders: Size,
 ) -> List<Trial> {
-  var search = Search { rows, input, max_width, orders_left: max_orders }
+  var search = Search { rows, error_costs, input, max_width, orders_left: max_orders }
   var order_count = 1.0
   for n in 1..=rows.size { order_count *= F64(n * n) }
   if order_count <= F64(max_orders) { search.try_all() } else { search.try_some() }
@@ -32,6 +33,7 @@ fn Trial.tie_break(self) -> (Int, Int) { (@band_width, @step_count) }
 
 type Search {
   rows: List<List<Probe>>,
+  error_costs: List<F64>,
   input: Range,
   max_width: Width,
   orders_left: Size,
@@ -51,7 +53,7 @@ fn Search.try_order(edit self, order: [Pivot]) -> Trial? {
     order: copy order,
 
     // Without this, the floats' noise would settle what are really ties.
-    error: found.bounds.error().round_to(7),
+    error: costliest(found.bounds.errors, @error_costs).round_to(7),
     width: found.bounds.width(),
     band_width: found.bounds.band_width,
     step_count: found.steps.size,

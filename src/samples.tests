@@ -129,6 +129,12 @@ pub fn any_range(edit rng: random.Rng) -> Range {
   }
 }
 
+// Half of the time, every band's error costs the same.
+pub fn any_costs(bands: Size, edit rng: random.Rng) -> List<F64> {
+  spread = F64(9 * rng.below(2))
+  List.filled_by(bands, _ => 1.0 + spread * rng.float())
+}
+
 pub fn any_width(edit rng: random.Rng) -> Width {
   if rng.below(2) == 0 { 64 } else { rng.below(64) + 1 }
 }

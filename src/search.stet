@@ -21,12 +21,15 @@ pub fn best_drafts(
     found.bounds.width() <= max_width and found.bounds.are_for(input, matrix)
   }
 
-  unbeaten_drafts(fitting_drafts(matrix, input, max_width, max_orders))
+  even_costs = List.filled(matrix.size(), 1.0)
+  unbeaten_drafts(fitting_drafts(matrix, even_costs, input, max_width, max_orders))
 }
 
-// Returns the drafts of the orders that looked best, though some of them may beat others.
+// Returns the drafts of the orders that looked best, though some of them may beat others. Orders
+// are ranked by the largest of their outputs' errors, each times its cost.
 pub fn fitting_drafts(
   matrix: Matrix,
+  error_costs: [F64],
   input: Range,
   max_width: Width,
   max_orders: Size,
@@ -37,7 +40,7 @@ pub fn fitting_drafts(
 
   rows = matrix.rows.map(row => row.map(Probe.of))
   proposed = unbeaten(
-    trials_within(rows, input, max_width, max_orders),
+    trials_within(rows, error_costs, input, max_width, max_orders),
     trial => trial.score.width,
     (a, b) => a.score.error < b.score.error,
   )
@@ -145,13 +148,14 @@ fn tie_break(score: Estimate) -> (Int, Int) { (score.band_width, score.step_coun
 // miss an order that fits, and that a climb with no limit finds.
 fn trials_within(
   rows: [List<Probe>],
+  error_costs: [F64],
   input: Range,
   max_width: Width,
   max_orders: Size,
 ) -> List<Trial> {
-  trials = leading_trials(rows, input, max_width, max_orders)
+  trials = leading_trials(rows, error_costs, input, max_width, max_orders)
   if max_width == widest or can_try_all(rows.size, max_orders) { return trials }
-  unlimited = leading_trials(rows, input, widest, max_orders)
+  unlimited = leading_trials(rows, error_costs, input, widest, max_orders)
   trials + unlimited.filter(trial => trial.score.width <= max_width)
 }
 
@@ -160,6 +164,7 @@ const widest: Width = 64
 // Returns the best order of each width.
 fn leading_trials(
   rows: [List<Probe>],
+  error_costs: [F64],
   input: Range,
   max_width: Width,
   max_orders: Size,
@@ -168,7 +173,7 @@ fn leading_trials(
   var search = Search {
     size: rows.size,
     rows,
-    estimators: List.filled(estimator_count, Estimator.new(floats, input, max_width)),
+    estimators: List.filled(estimator_count, Estimator.new(floats, error_costs, input, max_width)),
     orders_left: max_orders,
   }
 

@@ -2,7 +2,7 @@ import random
 import ./plain_draft { product_of }
 import ./plain_search
 import ./samples {
-  Kind, any_matrix, any_range, any_width, matrix_of, rounded_matrix, turned_matrix,
+  Kind, any_costs, any_matrix, any_range, any_width, matrix_of, rounded_matrix, turned_matrix,
 }
 
 const plenty = 15_000
@@ -79,7 +79,7 @@ test "each leading order is as accurate as floats made it out" (bands: SearchBan
   (matrix, input) =
     (each(rounded_matrix(bands, seed), turned_matrix(bands, seed)), Range.unsigned(12))
   rows = matrix.rows.map(row => row.map(Probe.of))
-  trials = leading_trials(rows, input, 64, 1000)
+  trials = leading_trials(rows, List.filled(bands, 1.0), input, 64, 1000)
   expect not trials.is_empty()
   for trial in trials {
     exact = draft(matrix.whole_rows(), trial.order, input, 64)
@@ -99,7 +99,8 @@ test "the search ends with the plain one's orders, wherever its budget runs out"
   matrix = each(matrix_of(kind, bands, seed), turned_matrix(bands, seed))
   rows = matrix.rows.map(row => row.map(Probe.of))
   (input, max_width) = (any_range(edit rng), any_width(edit rng))
-  found = leading_trials(rows, input, max_width, max_orders)
-  plain = plain_search.leading_trials(rows, input, max_width, max_orders)
+  costs = any_costs(bands, edit rng)
+  found = leading_trials(rows, costs, input, max_width, max_orders)
+  plain = plain_search.leading_trials(rows, costs, input, max_width, max_orders)
   expect found.map(trial => trial.order) == plain.map(trial => trial.order)
 }

@@ -76,6 +76,14 @@ test "an error beyond any float is only within a limit of infinity" {
   expect figure == F64.infinity() and largest_error(limited(huge, 8, figure)) == figure
 }
 
+test "a limit finds an order that spares the kept band" {
+  (measured, input) = (Matrix.parse(samples.luma_chroma), Range.unsigned(8))
+  expect compare_measured_plans(measured, input, kept_bands: [0])
+    .all(plan => largest_error(plan) > 0.7)
+  plan = Plan.from_measured(measured, input, :least_error, Options { max_error: 0.7 }, [0])
+  expect largest_error(plan) <= 0.7
+}
+
 type Bands = Int where 1 <= it <= 6
 
 data Request { kind: Kind, bands: Bands, seed: u64 }

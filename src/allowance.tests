@@ -1,0 +1,46 @@
+import ./draft { draft }
+import ./factor { Pivot }
+import ./matrix { Matrix }
+import ./model { all_pixels }
+import ./samples { Kind, any_kept_bands, measured_matrix }
+import ./scaling { shared_scales }
+
+fn all_orders(bands: Size) -> List<List<Pivot>> {
+  each_once = all_pixels(bands, List.filled_by(bands, band => band))
+    .filter(order => Set.of(order).size == bands)
+  each_once.flat_map(rows => each_once.map(columns => {
+    List.filled_by(bands, at => Pivot { row: rows[at], column: columns[at] })
+  }))
+}
+
+fn expect_least_limit(measured: Matrix, kept_bands: [Int]) {
+  scaling =
+    Scaling.new(measured, shared_scales(measured.size(), measured.determinant(), kept_bands))
+  allowance = Allowance { scaling, input: Range.unsigned(8), max_orders: 15_000, max_error: -1.0 }
+  candidates = allowance.candidates(64)
+  for order in all_orders(measured.size()) {
+    rival = draft(scaling.matrix.whole_rows(), order, Range.unsigned(8), 64) else continue
+    largest = scaling.band_errors(rival.bounds).max() else panic("there's a band")
+    expect allowance.least_limit(candidates) <= largest * 1.001
+  }
+}
+
+type FewBands = Int where 2 <= it <= 3
+
+test "no order meets a lower limit than the search's, whichever bands are kept" (
+  kind: Kind,
+  bands: FewBands,
+  seed: u64,
+) {
+  expect_least_limit(measured_matrix(kind, bands, seed), any_kept_bands(bands, seed))
+}
+
+test "nor does one for JPEG's color transform" {
+  expect_least_limit(Matrix.parse(samples.luma_chroma), [each(0..3)])
+}
+
+test "nor does one when the scales are further apart than any float" {
+  expect_least_limit(Matrix.parse("0.6e-400 -0.8e-400; 0.8 0.6"), [1])
+  expect_least_limit(Matrix.parse("0.6e400 -0.8e400; 0.8 0.6"), [1])
+  expect_least_limit(Matrix.parse("1 0 0; 0.1e-400 0.6e-400 -0.8e-400; 0 0.8e-400 0.6e-400"), [0])
+}
