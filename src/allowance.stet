@@ -7,8 +7,28 @@ import ./search { fitting_drafts, unbeaten_drafts }
 
 pub data Allowance { scaling: read Scaling, input: Range, max_orders: Size, max_error: F64 }
 
-// Returns the drafts that fit the width, whatever their errors.
+// Returns drafts that fit the width, whatever their errors.
+//
+// Weights with fewer fraction bits can happen to give less error. So until one is admitted, this
+// tries lower width limits too, for as long as they come close. Which ones it tries doesn't depend
+// on the error limit, so asking again with their `least_limit` finds the same draft.
 pub fn Allowance.candidates(self, max_width: Width) -> List<Draft> {
+  claim every found in result { @fits(found, max_width) }
+
+  var drafts = List<Draft>(), width = max_width
+  loop {
+    invariant width <= max_width and every found in drafts { @fits(found, max_width) }
+
+    latest = @searched(width)
+    widest = latest.map(found => found.bounds.width()).max() else return drafts
+    is_close = drafts.is_empty() or @least_limit(latest) < 2.0 * @least_limit(drafts)
+    drafts += latest
+    if latest.any(found => @admits(found)) or not is_close or widest == 1 { return drafts }
+    width = widest - 1
+  }
+}
+
+fn Allowance.searched(self, max_width: Width) -> List<Draft> {
   claim every found in result { @fits(found, max_width) }
 
   // The first search is the one that's made with no error limit, so that a limit loses none of its

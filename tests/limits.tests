@@ -41,6 +41,14 @@ test "the figure is for the plans that fit the width" {
   expect narrowest(Options { max_error: each(2.5, -1.0), max_width: 17 }) fails :too_wide(17)
 }
 
+test "a limit is met by a narrower plan that happens to be more accurate" {
+  narrower = narrowest(Options { max_width: 36 })
+  expect narrower.error_bound < 1.09 < narrowest(Options { max_width: 37 }).error_bound
+  expect narrowest(Options { max_width: 37, max_error: 1.09 }) == narrower
+  expect figure_of(() => narrowest(Options { max_width: 37, max_error: 1.0 }))
+    == narrower.error_bound
+}
+
 fn limited(text: Str, bits: Int, max_error: F64) -> Plan {
   Plan.from_measured(Matrix.parse(text), Range.unsigned(bits), options: Options { max_error })
 }
