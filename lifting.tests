@@ -52,6 +52,16 @@ test "an error bound is the least float that isn't under its fraction" (
   expect Fraction.of_float(bound.nextafter(-1.0)) is some(lower) and lower.is_below(error)
 }
 
+test "a band error is never understated at either end of the floats" (above: u32, exponent: i8) {
+  error = Fraction.parse("{Int(above) + 1}e{each(-320, 300) + Int(exponent) / 4}")
+    else panic("it's a number")
+  bound = rounded_up(error)
+  expect bound > 0.0
+    and Fraction.of_float(bound.nextafter(-1.0)) is some(lower)
+    and lower.is_below(error)
+  if Fraction.of_float(bound) is some(exact) { expect not exact.is_below(error) }
+}
+
 // Checks all that a plan promises about one pixel, and returns the transformed pixel.
 fn expect_promises(plan: Plan, pixel: [Int]) -> List<Int> {
   there = model.forward(plan.steps, plan.outputs, pixel)

@@ -6,9 +6,10 @@ import ./src/fraction { Fraction }
 import ./src/kernel { has_transformed }
 import ./src/layout { pixels_decide_the_samples, pixels_of, sample_has_a_pixel }
 import ./src/range { are_within, fits }
+import ./src/scaling { is_multiple }
 import ./src/scheme { Pixel, Scheme, forward_accepts_what_is_permitted, turning_is_undone }
 import ./src/step { Step, all_done, step_is_undone, width_is_enough }
-import ./src/whole { WholeRow }
+import ./src/whole { WholeRow, total }
 
 // `forward` takes exactly the samples that are whole pixels and in the input range, and otherwise
 // leaves them alone. `inverse` takes what it makes, and gives back every sample.
@@ -156,6 +157,170 @@ proof fn more_error_is_allowed(
 ) {
   require row.is_near(value, samples, less), less.is_at_most(more)
   claim row.is_near(value, samples, more)
+}
+
+// Each output, divided by its band's scale, is within that band's error of the measured matrix's
+// row times the pixel. The row and the error are the bounds' own, divided by the scale. That
+// `band_errors` has that error rounded up to a float is only tested.
+pub proof fn outputs_are_within_their_band_errors(
+  plan: Plan,
+  pixel: Pixel,
+  at: Size,
+  row: WholeRow,
+  error: Fraction,
+) {
+  spec bounds = plan.proved_bounds()
+  spec scale = plan.scales[at]
+  spec output = bounds.scheme.mixed(pixel)[at]
+
+  require bounds.scheme.permits(pixel), at < plan.measured_matrix.rows.size
+  require row.entries == bounds.rows[at].entries,
+    is_quotient(row.scale, bounds.rows[at].scale, scale)
+  require is_quotient(error, bounds.errors[at], scale)
+
+  claim row.stands_for(plan.measured_matrix.rows[at])
+  claim is_near_once_divided(row, output, scale, pixel.bands, error)
+
+  dividing_restores_the_row(
+    bounds.rows[at],
+    plan.matrix.rows[at],
+    scale,
+    row,
+    plan.measured_matrix.rows[at],
+  )
+  dividing_keeps_it_near(bounds.rows[at], bounds.errors[at], scale, row, error, output, pixel.bands)
+}
+
+// Whether value / scale is no further than `error` from the row times the samples. Both sides have
+// been multiplied by the denominators.
+spec fn is_near_once_divided(
+  row: WholeRow,
+  value: Int,
+  scale: Fraction,
+  samples: [Int],
+  error: Fraction,
+) -> Bool {
+  exact = row.scale.numerator.value() * total(row.entries, samples, samples.size)
+  found = value * scale.denominator.value() * row.scale.denominator.value()
+  (found - exact * scale.numerator.value()).abs() * error.denominator.value()
+    <= error.numerator.value() * row.scale.denominator.value() * scale.numerator.value()
+}
+
+spec fn is_quotient(quotient: Fraction, x: Fraction, scale: Fraction) -> Bool {
+  scale.numerator.value() > 0
+    and quotient.is_ratio(
+      x.numerator.value() * scale.denominator.value(),
+      x.denominator.value() * scale.numerator.value(),
+    )
+}
+
+proof fn dividing_restores_the_row(
+  scaled: WholeRow,
+  fractions: [Fraction],
+  scale: Fraction,
+  row: WholeRow,
+  measured: [Fraction],
+) {
+  require scaled.stands_for(fractions), is_multiple(fractions, scale, measured)
+  require row.entries == scaled.entries, is_quotient(row.scale, scaled.scale, scale)
+  claim row.stands_for(measured)
+
+  prove every at, entry in measured {
+    entry.is_ratio(
+      row.scale.numerator.value() * row.entries[at].value(),
+      row.scale.denominator.value(),
+    )
+  } by {
+    dividing_restores_an_entry(
+      entry,
+      scale,
+      fractions[at],
+      scaled.scale,
+      row.scale,
+      row.entries[at].value(),
+    )
+  }
+}
+
+proof fn dividing_restores_an_entry(
+  entry: Fraction,
+  scale: Fraction,
+  product: Fraction,
+  scaled_unit: Fraction,
+  unit: Fraction,
+  count: Int,
+) {
+  require product.is_ratio(
+    entry.numerator.value() * scale.numerator.value(),
+    entry.denominator.value() * scale.denominator.value(),
+  )
+  require product.is_ratio(scaled_unit.numerator.value() * count, scaled_unit.denominator.value())
+  require is_quotient(unit, scaled_unit, scale)
+  claim entry.is_ratio(unit.numerator.value() * count, unit.denominator.value())
+
+  common = scale.numerator.value() * product.denominator.value() * scaled_unit.denominator.value()
+  others = entry.denominator.value() * scale.denominator.value() * unit.denominator.value()
+  left = entry.numerator.value() * unit.denominator.value()
+  right = unit.numerator.value() * count * entry.denominator.value()
+  prove common > 0
+  prove left * common == product.numerator.value() * scaled_unit.denominator.value() * others
+  prove right * common
+    == scaled_unit.numerator.value() * count * product.denominator.value() * others
+  prove left * common == right * common
+}
+
+proof fn dividing_keeps_it_near(
+  scaled: WholeRow,
+  scaled_error: Fraction,
+  scale: Fraction,
+  row: WholeRow,
+  error: Fraction,
+  value: Int,
+  samples: [Int],
+) {
+  require scaled.is_near(value, samples, scaled_error), is_quotient(error, scaled_error, scale)
+  require row.entries == scaled.entries, is_quotient(row.scale, scaled.scale, scale)
+  claim is_near_once_divided(row, value, scale, samples, error)
+
+  sum = total(row.entries, samples, samples.size)
+  (below, stretch) =
+    (scaled.scale.denominator.value(), scale.denominator.value() * row.scale.denominator.value())
+  scaled_miss = value * below - scaled.scale.numerator.value() * sum
+  miss = value * stretch - row.scale.numerator.value() * sum * scale.numerator.value()
+  allowed = error.numerator.value() * row.scale.denominator.value() * scale.numerator.value()
+  prove miss * below == scaled_miss * stretch
+  prove allowed * scaled_error.denominator.value()
+    == scaled_error.numerator.value() * stretch * error.denominator.value()
+  stretching_keeps_order(
+    scaled_miss,
+    miss,
+    below,
+    stretch,
+    scaled_error.numerator.value(),
+    scaled_error.denominator.value(),
+    allowed,
+    error.denominator.value(),
+  )
+}
+
+// If |a| / below <= p / q, and both sides are multiplied by `stretch`, then |b| <= r / s.
+proof fn stretching_keeps_order(
+  a: Int,
+  b: Int,
+  below: Int,
+  stretch: Int,
+  p: Int,
+  q: Int,
+  r: Int,
+  s: Int,
+) {
+  require below > 0, stretch > 0, q > 0, s > 0
+  require a.abs() * q <= p * below, b * below == a * stretch, r * q == p * stretch * s
+  claim b.abs() * s <= r
+
+  prove b.abs() * below == a.abs() * stretch
+  prove (a.abs() * q) * (stretch * s) <= (p * below) * (stretch * s)
+  prove (b.abs() * s) * (below * q) <= r * (below * q)
 }
 
 // Subtracting the steps in reverse order restores any pixel, whatever the weights and shifts are.

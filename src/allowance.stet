@@ -2,7 +2,7 @@
 import ./draft { Draft }
 import ./fraction { Fraction }
 import ./range { Range, Width }
-import ./scaling { Scaling }
+import ./scaling { Scaling, divided }
 import ./search { fitting_drafts, unbeaten_drafts }
 
 pub data Allowance { scaling: read Scaling, input: Range, max_orders: Size, max_error: F64 }
@@ -46,10 +46,7 @@ fn Allowance.error_costs(self) -> List<F64> {
     if largest.is_below(scale) { largest = scale }
   }
 
-  @scaling.scales.map(scale => {
-    cost = largest.div(scale) else panic("a scale isn't zero")
-    min(cost.to_float(), greatest_cost)
-  })
+  @scaling.scales.map(scale => min(divided(largest, scale).to_float(), greatest_cost))
 }
 
 // Shared scales differ in their last digits, which isn't worth a second search.

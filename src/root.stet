@@ -2,12 +2,11 @@
 import big { Integer }
 import ./fraction { Fraction, quotient }
 
+pub type Positive = Fraction where it.numerator.sign() > 0
 pub type Degree = Size where it >= 1
 
 // Returns the root itself if it's a fraction, and otherwise its nearest six significant digits.
-pub fn root_of(x: Fraction, degree: Degree) -> Fraction {
-  require x.numerator.sign() > 0
-
+pub fn root_of(x: Positive, degree: Degree) -> Positive {
   exact_root(x, degree) else rounded_root(x, degree)
 }
 

@@ -2,7 +2,7 @@
 import ./bounds { Bounds }
 import ./fraction { Fraction, is_one, rounded_up }
 import ./matrix { Matrix }
-import ./root { root_of }
+import ./root { Positive, root_of }
 
 pub type Scaling {
   pub readonly measured: Matrix,
@@ -62,8 +62,16 @@ pub fn Scaling.band_errors(self, bounds: Bounds) -> List<F64> {
   List.filled_by(@scales.size, band => stated_error(bounds.errors[band], @scales[band]))
 }
 
-pub fn stated_error(error: Fraction, scale: Fraction) -> F64 {
-  rounded_up(error.div(scale) else panic("a scale isn't zero"))
+pub fn stated_error(error: Fraction, scale: Fraction) -> F64 { rounded_up(divided(error, scale)) }
+
+pub fn divided(x: Fraction, scale: Fraction) -> Fraction {
+  require not scale.is_zero()
+  claim result.is_ratio(
+    x.numerator.value() * scale.denominator.value(),
+    x.denominator.value() * scale.numerator.value(),
+  )
+
+  x.div(scale) else panic("a scale isn't zero")
 }
 
 pub spec fn keeps(scales: [Fraction], kept_bands: [Int]) -> Bool {
@@ -82,11 +90,14 @@ pub fn shared_scales(bands: Size, determinant: Fraction, kept_bands: [Int]) -> L
   sharing = List.filled_by(bands, band => band).filter(band => not kept_bands.has(band))
   last = sharing.last() else return scales
 
-  var rest = Fraction.new(1).div(determinant.abs()) else panic("the determinant isn't zero")
+  var rest: Positive = divided(Fraction.new(1), determinant.abs())
   share = root_of(rest, sharing.size)
   for band in sharing[..sharing.size - 1] {
+    invariant scales.size == bands and keeps(scales, kept_bands)
+    invariant every scale in scales { scale.numerator.value() > 0 }
+
     scales[band] = share
-    rest = rest.div(share) else panic("a root isn't zero")
+    rest = divided(rest, share)
   }
 
   scales[last] = rest
