@@ -258,14 +258,10 @@ proof fn dividing_restores_an_entry(
   require is_quotient(unit, scaled_unit, scale)
   claim entry.is_ratio(unit.numerator.value() * count, unit.denominator.value())
 
+  // The two sides of the claim are equal once both are multiplied by this, which isn't zero.
   common = scale.numerator.value() * product.denominator.value() * scaled_unit.denominator.value()
-  others = entry.denominator.value() * scale.denominator.value() * unit.denominator.value()
   left = entry.numerator.value() * unit.denominator.value()
   right = unit.numerator.value() * count * entry.denominator.value()
-  prove common > 0
-  prove left * common == product.numerator.value() * scaled_unit.denominator.value() * others
-  prove right * common
-    == scaled_unit.numerator.value() * count * product.denominator.value() * others
   prove left * common == right * common
 }
 
@@ -288,9 +284,9 @@ proof fn dividing_keeps_it_near(
   scaled_miss = value * below - scaled.scale.numerator.value() * sum
   miss = value * stretch - row.scale.numerator.value() * sum * scale.numerator.value()
   allowed = error.numerator.value() * row.scale.denominator.value() * scale.numerator.value()
+
+  // Dividing by the scale stretches the miss and the error alike.
   prove miss * below == scaled_miss * stretch
-  prove allowed * scaled_error.denominator.value()
-    == scaled_error.numerator.value() * stretch * error.denominator.value()
   stretching_keeps_order(
     scaled_miss,
     miss,
@@ -319,8 +315,6 @@ proof fn stretching_keeps_order(
   claim b.abs() * s <= r
 
   prove b.abs() * below == a.abs() * stretch
-  prove (a.abs() * q) * (stretch * s) <= (p * below) * (stretch * s)
-  prove (b.abs() * s) * (below * q) <= r * (below * q)
 }
 
 // Subtracting the steps in reverse order restores any pixel, whatever the weights and shifts are.

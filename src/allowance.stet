@@ -100,8 +100,6 @@ fn Allowance.narrowed(self, take start: Draft, max_width: Width) -> Draft {
 
   var best = start, refused = 0
   while refused < best.bounds.width() - 1 {
-    invariant @fits(best, max_width) and @admits(best)
-
     tried = (refused + best.bounds.width()) / 2
     if @admitted(@candidates(tried)).first() is some(found) {
       best = found

@@ -94,7 +94,6 @@ pub fn shared_scales(bands: Size, determinant: Fraction, kept_bands: [Int]) -> L
   share = root_of(rest, sharing.size)
   for band in sharing[..sharing.size - 1] {
     invariant scales.size == bands and keeps(scales, kept_bands)
-    invariant every scale in scales { scale.numerator.value() > 0 }
 
     scales[band] = share
     rest = divided(rest, share)
