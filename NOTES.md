@@ -1,8 +1,8 @@
 # Notes
 
 ## Open questions
-- **Which error does the goal of least error make least, once the scales differ?** The error bound, as it has to with no error limit. So with a kept band, another plan may have a smaller largest band error. An error limit finds that plan.
-- **Which plans "fit the width", for the figure in a refusal?** Those that the search finds under that width limit. A lower width limit can happen on a plan with a little less error. Counting those too would take a search at every width.
+- **Which error does the goal of least error make least, once the scales differ?** The error bound, as it has to with no error limit. So with a kept band, another plan may have a smaller largest band error. A tighter error limit finds that plan.
+- **Which plans "fit the width", for the figure in a refusal?** Those that the search finds under that width limit, and under lower ones for as long as their error stays under twice the least so far, since fewer fraction bits can happen to give less error. Searching at every width would take several times as long, and rarely gains more than 1%.
 
 ## Rules that must always hold
 1. I get my original samples back, bit for bit, from a scaled plan too, and also after it's saved and opened.
@@ -18,7 +18,7 @@ Rules 1 to 3 are about permitted samples, and what a plan makes of them. Anythin
 
 ## Other rules
 - A step rounds to the nearest integer, and a tie goes up.
-- A step uses the fewest fraction bits, up to 31, that keep its rounded weights from moving its sum by more than about 1/64. It uses fewer if the width limit or an i32 weight can't hold that many, or to spend an error limit on width.
+- A step uses the fewest fraction bits, up to 31, that keep its rounded weights from moving its sum by more than about 1/64. It uses fewer if the width limit or an i32 weight can't hold that many, or if that meets an error limit more narrowly or more closely.
 - A matrix with a good determinant is refused as too wide if no order that was tried keeps its bands in an i32 and its sums within `max_width`. It's never refused at the width of a plan that `compare_plans` lists with neither limit.
 - An error limit is never refused if it's met by a plan that the same request lists without it.
 - Of several kept bands that don't exist, the refusal names the first that I listed. A negative band doesn't exist.

@@ -1,7 +1,7 @@
 # lifting
 A Stet package that mixes the bands of integer samples by a matrix, in a way that can be undone bit for bit.
 
-Give it a small matrix whose determinant is 1 or -1. It factors that exactly into at most n + 1 *lifting steps*, each of which adds a rounded, fixed-point combination of the other bands to one band, followed by a reordering and changes of sign. It compares pivot orders for error and width, and returns a plan that transforms `i32` samples in place, in either direction.
+Give it a small matrix whose determinant is 1 or -1, or [ask it to scale a measured one](#measured-matrices). It factors that exactly into at most n + 1 *lifting steps*, each of which adds a rounded, fixed-point combination of the other bands to one band, followed by a reordering and changes of sign. It compares pivot orders for error and width, and returns a plan that transforms `i32` samples in place, in either direction.
 
 Add it to your project with `stet add PATH_TO_THIS_FOLDER local/lifting`.
 
@@ -34,20 +34,47 @@ For a longer example, build the demo: `stet build demo/main.stet -o tmp/demo && 
 | `Range.unsigned(bits)`, `Range.signed(bits)`, `Range { low, high }` | Says which samples are permitted. |
 | `Plan.new(matrix, range, goal, options)` | Makes a plan. The goal is `:least_error`, which is the default, or `:least_width`. |
 | `compare_plans(matrix, range, options)` | Lists the plans that are worth choosing among, from the narrowest to the most accurate. |
+| `Plan.from_measured(matrix, range, goal, options, kept_bands)`, `compare_measured_plans(matrix, range, options, kept_bands)` | The same two calls for a matrix with any determinant but 0. They scale the output bands that aren't kept. |
 | `plan.forward(edit samples, layout)`, `plan.inverse(…)` | Transforms in place. The layout is `:interleaved` (RGBRGB), which is the default, or `:planar` (RRGGBB). If a pixel is refused, the failure names it and no sample has changed. |
-| `plan.to_json()`, `Plan.from_json(text)` | Saves a plan, and reads it back. Damage that would give another plan is refused, except in the input range of a plan that was saved without a `range_checksum`. Such older plans still open, and saving one again adds it. |
+| `plan.to_json()`, `Plan.from_json(text)` | Saves a plan, with its measured matrix and scales, and reads it back. Damage that would give another plan is refused, except in the input range of a plan that was saved without a `range_checksum`. Such older plans still open, and saving one again adds it. |
 
 | A plan's field | What it promises |
 |-|-|
-| `error_bound` | No output is further than this from the exact matrix product. Look at it, since a badly scaled matrix or a low `max_width` can make it large. |
+| `measured_matrix`, `scales`, `matrix` | The matrix that you gave, each output band's exact scale, and that matrix with each row times its scale. In an ordinary plan the scales are 1. |
+| `error_bound` | No output is further than this from the exact product with `matrix`. Look at it or set `max_error`, since a badly scaled matrix or a low `max_width` can make it large. |
+| `band_errors` | No band's output, divided by its scale, is further than its figure from the exact product with `measured_matrix`. These are in your own units, and the other fields describe the integer outputs. |
 | `width` | The bits, with a sign, that hold every band, weight, product and sum, in both directions. |
 | `band_width`, `output_ranges` | The bits that hold every band at every step, and the range of each output. |
 | `steps`, `coefficients`, `outputs` | The fixed-point steps, their exact coefficients, and the final reordering. |
 
 `Options { max_width: 32 }` limits the width, which is otherwise up to 64, by using fewer fraction bits. `Options { max_orders: n }` limits the search. By default it estimates every pivot order for up to 5 bands. For more, it starts from greedy orders and swaps pivots while that helps, so it can miss the best one. With a width limit, it then searches a second time without the limit, and keeps what fits.
 
-## If your matrix is refused
-The determinant has to be exactly 1 or -1, so a matrix whose entries were measured or rounded is usually refused. The refusal gives the determinant. If you accept a change in the scale of one output band, ask for it:
+## Measured matrices
+`Plan.new` needs a determinant of exactly 1 or -1, so it refuses most matrices whose entries were measured or rounded. If you accept a change in the scale of the output bands, ask for it:
+
+```stet
+import local/lifting { Matrix, Options, Plan, Range }
+
+fn main() {
+  measured = Matrix.parse("0.299 0.587 0.114; -0.168736 -0.331264 0.5; 0.5 -0.418688 -0.081312")
+  options = Options { max_error: 1.5 }
+  plan = Plan.from_measured(measured, Range.unsigned(8), :least_width, options, kept_bands: [0])
+  Console.print("{plan.scales}")  // [1, 8229/4000, 976562500000/474693839607]
+
+  var samples: List<i32> = [255, 128, 0]
+  plan.forward(edit samples)
+  for band, output in samples {
+    value = F64(output) / plan.scales[band].to_float()
+    Console.print("{value.to_fixed(1)}, give or take {plan.band_errors[band].to_fixed(2)}")
+  }
+}
+```
+
+Bands are counted from 0, and a kept one has a scale of exactly 1. The other k share the k-th root of 1 / |determinant|. If that's a fraction, they all get it exactly. Otherwise they get its nearest six significant digits, except the last, which gets whatever makes the determinant exact.
+
+The refusals come in this order: `:no_such_band`, `:zero_determinant`, and `:unsuitable_determinant` if every band is kept.
+
+You can also put the whole scale on one band yourself, though with many bands that's often too wide:
 
 ```stet
 import local/lifting { Matrix, Plan, Range }
@@ -61,6 +88,22 @@ fn main() {
 
 Without `abs`, a negative determinant would flip that band's sign too. A determinant of 0 can't be mended, and dividing by it panics.
 
+## An error limit
+For either kind of plan, `Options { max_error: 0.5 }` offers only the plans whose `band_errors` are all at or under 0.5. A limit that's negative or not a number is never met.
+
+If plans fit the width but none is within the limit, the refusal is `:too_inaccurate(least_limit)`, and asking again with that figure gives a plan. If none fits the width, it's `:too_wide`.
+
+The goal `:least_width` spends the limit on fewer fraction bits, until a `max_width` of one bit less would be refused, and a comparison begins with that plan. `:least_error` still goes by `error_bound`, among the plans that are within the limit.
+
+## Limits
+- A determinant has no tolerance. In the ordinary way, 1.00000031 is refused.
+- One range covers all the bands, and samples are `i32` before and after.
+- Products and sums count toward the width, so it's often far more than `band_width`.
+- A matrix of integers needn't be transformed exactly. `7 5; 11 8` has an error bound of 4.
+- For six or more bands the search is a quick one, and can miss the best order. Where the bands only just fit in an i32, it can miss them all. Under an error limit, it can miss a plan that it finds with another `max_width`.
+- Saved plans are trusted. The checks catch accidents, but 5 KB of made-up JSON can take seconds to refuse, and longer text far longer.
+- Plans that older versions saved still open, with scales of 1. If one has no `range_checksum` and its range is damaged, `inverse` may refuse good samples, but it never gives wrong ones.
+
 ## Speed
 These are for 48 million samples, in either direction, on four cores with AVX-512. Other processors give the same answers, more slowly. To time your machine, run `stet build bench/main.stet -o tmp/bench && tmp/bench`. `load/main.stet` times a whole batch of scans in the same way.
 
@@ -73,6 +116,8 @@ These are for 48 million samples, in either direction, on four cores with AVX-51
 | 16 | 24 | 8 ms | 23 ms | 22 ms |
 
 Those matrices have six-place entries. Planning is exact, so it slows with long entries and many bands: 16 bands of full-precision floats take about 10 ms, and 24 take about 80 ms. If many of those 24 bands' entries are 0, or a hair from it, a plan or a refusal can take a second or so.
+
+An error limit takes many searches, so planning takes about 10 times as long, or 20 to 30 if bands are kept. For 24 bands of floats, that's about 0.5 s and 1.5 s. `bench/measured.stet` times it.
 
 A call uses all the cores if it has at least 10,000 interleaved samples, or 20,000 planar ones in up to 16 bands. One call for a whole scan is two to four times as fast as one for each line of 2,000 pixels.
 
@@ -89,22 +134,28 @@ For a plan that runs in 16-bit pieces, or in 32-bit or 64-bit sums, that's all p
 **Proved of a plan's promises,** for every permitted pixel
 - `width` holds every band, weight, product and running sum of the steps, in both directions. `band_width` holds every band at every step, and each output is in its range in `output_ranges`. These are the steps' own values. The vector code may hold them in wider numbers, or in pieces.
 - Each output is within the plan's error of the exact matrix product. The proof has that error as an exact fraction, and that `error_bound` is it rounded up is only tested.
+- Each output, divided by its band's scale, is within that band's error of the measured matrix's product. That error is an exact fraction too, and rounding it up for `band_errors` is only tested.
 
 **Proved of planning**
-- A matrix is refused for its determinant exactly when that isn't 1 or -1, and no plan has such a matrix, even one that's read from JSON. The determinant is the one that expanding by cofactors gives, with each row's common scale taken out first.
-- `Matrix.new` keeps its entries as they are. A new plan records the matrix and range that it was given, unchanged, and its stated width is within `max_width`.
+- In the ordinary way, a matrix is refused for its determinant exactly when that isn't 1 or -1. No plan's `matrix` has such a determinant, even if it's read from JSON. The determinant is the one that expanding by cofactors gives, with each row's common scale taken out first.
+- A measured matrix gets each of its three refusals exactly when it should, in their order.
+- `Matrix.new` keeps its entries as they are. A new plan records the matrix and range that it was given, unchanged. Its stated width is within `max_width`, and its stated band errors within `max_error`.
+- Every plan's `matrix` is its measured matrix with each row times its scale. A new ordinary plan's scales are all 1, and so are those of kept bands.
 - Fractions add, multiply, divide and compare exactly.
 
 **Checked on every call**
 - When a plan is made or read, its exact coefficients multiply out to its matrix. That check is only tested, against plain multiplication, and the proof of the error doesn't rely on it.
+- The scales are positive, and take a measured matrix's determinant to 1 or -1. The proofs rest on those checks, which would panic for a new plan, and refuse a saved one.
 - When a plan is made or read, the numbers for its 16-bit pieces or its floats are audited. Working them out isn't proved, but the audits are, and a plan that failed one would run in slower arithmetic.
 - The determinant's divisions, and those that reduce a fraction, leave no remainder. The proofs rest on that check, which would panic.
 
 **Only tested**
-- That ordinary matrices get a plan, that the bounds aren't loose, and that the audits pass what they're given. The claims would allow any matrix to be refused as too wide.
-- That a width limit never loses a plan that's listed without it and is within it.
+- That ordinary matrices get a plan, that the bounds aren't loose, and that the audits pass what they're given. The claims would allow any matrix to be refused as too wide, or for its error.
+- That a width limit never loses a plan that's listed with neither limit and is within it, and nor does an error limit.
+- That the bands share the right root, to the right digits, and that a scaled matrix gets the steps that it would in the ordinary way.
+- That a refusal's figure is the least limit that gives a plan, and that one bit less than the narrowest plan is refused.
 - That the search finds the best orders, against all the orders of 2 and 3 bands. For a matrix of floats, that leaves out an order that's only good because it divides one rounding error by another.
 - That the search, the factors, the rounded weights and the bounds are those of plain versions, which take one order at a time and work in fractions.
 - Reading and printing matrices and fractions, dividing a row, keeping fractions in lowest terms, and converting them to and from floats.
-- That a saved plan reads back the same, as the plain JSON coder would have it, and that a changed or lost byte is refused or changes nothing. The checksums catch accidents, and not someone who means to change a plan.
-- The built code, against a plain version for 1 to 18 bands, with and without AVX-512, and its round trip and error bound on 48 million samples.
+- That a saved plan reads back the same, with its measured matrix and scales, as the plain JSON coder would have it, and that a changed or lost byte is refused or changes nothing. The checksums catch accidents, and not someone who means to change a plan.
+- The built code, against a plain version for 1 to 18 bands, with and without AVX-512, and its round trip and error bound on 48 million samples. Scaled plans of up to 24 bands are run on 4.8 million.
