@@ -16,6 +16,7 @@ import ./src/saved
 import ./src/scaling { Scaling, is_scaled, keeps, shared_scales, stated_error }
 import ./src/search
 import ./src/step
+import ./src/transform { Transform }
 
 pub type Fraction = fraction.Fraction
 pub type Matrix = matrix.Matrix
@@ -106,10 +107,14 @@ pub type Plan {
   claim @band_errors.size == @scales.size and every band, error in @band_errors {
     identical(error, stated_error(@bounds.errors[band], @scales[band]))
   }
-  claim @kernel.scheme() == @bounds.scheme
+  claim @kernel.transform() == @transform()
 
 // The bounds that a plan's promises come from. proved.stet spells those promises out.
 internal spec fn Plan.proved_bounds(self) -> Bounds { @bounds }
+
+internal spec fn Plan.transform(self) -> Transform {
+  Transform { scheme: @bounds.scheme, no_data: none }
+}
 
 pub Plan is Equal
 
@@ -349,7 +354,7 @@ fn plan_of(take scaling: Scaling, input_range: Range, take found: Draft) -> Plan
     width: found.bounds.width(),
     band_width: found.bounds.band_width,
     bounds: found.bounds,
-    kernel: Kernel.new(found.bounds),
+    kernel: Kernel.new(found.bounds, none),
   }
 }
 
@@ -379,7 +384,7 @@ internal spec fn Plan.has_run(
   after: [i32],
   refused: Size?,
 ) -> Bool {
-  not @is_provable() or has_transformed(@bounds.scheme, direction, layout, before, after, refused)
+  not @is_provable() or has_transformed(@transform(), direction, layout, before, after, refused)
 }
 
 // Multiplies each pixel by the matrix, to within the error bound. If it fails, no sample has

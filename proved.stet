@@ -9,6 +9,7 @@ import ./src/range { are_within, fits }
 import ./src/scaling { is_multiple }
 import ./src/scheme { Pixel, Scheme, forward_accepts_what_is_permitted, turning_is_undone }
 import ./src/step { Step, all_done, step_is_undone, width_is_enough }
+import ./src/transform { Transform }
 import ./src/whole { WholeRow, total }
 
 // `forward` takes exactly the samples that are whole pixels and in the input range, and otherwise
@@ -77,8 +78,22 @@ proof fn inverse_undoes_forward(
   spec was = pixels_of(original, layout, scheme.bands())
 
   require original.size % scheme.bands() == 0
-  require has_transformed(scheme, :forward, layout, original, mixed, none)
-  require has_transformed(scheme, :inverse, layout, mixed, restored, refused)
+  require has_transformed(
+    Transform { scheme, no_data: none },
+    :forward,
+    layout,
+    original,
+    mixed,
+    none,
+  )
+  require has_transformed(
+    Transform { scheme, no_data: none },
+    :inverse,
+    layout,
+    mixed,
+    restored,
+    refused,
+  )
 
   claim refused is none and restored == original
   claim every pixel in was { scheme.accepts(:forward, pixel) }

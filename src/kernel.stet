@@ -11,7 +11,7 @@ import ./layout {
 import ./pass { changed, has_passed, has_passed_parts }
 import ./planes { most_planes, run_planes_in_parts }
 import ./program { Program }
-import ./scheme { Scheme, turned_is_accepted, turning_is_undone }
+import ./transform { Transform, transform_is_undone, turned_is_accepted }
 
 pub type Kernel { bands: Size, forward: Program, inverse: Program }
   claim @bands == @forward.bands(), are_opposite(@forward, @inverse), @forward.direction is :forward
@@ -20,55 +20,57 @@ pub type Kernel { bands: Size, forward: Program, inverse: Program }
 
 pub Kernel is Equal
 
-pub spec fn Kernel.scheme(self) -> Scheme { @forward.scheme }
+pub spec fn Kernel.transform(self) -> Transform { @forward.transform() }
 
 pub spec fn Kernel.is_provable(self) -> Bool { @forward.is_provable() and @inverse.is_provable() }
 
-pub fn Kernel.new(bounds: Bounds) -> Kernel {
-  claim result.scheme() == bounds.scheme
+pub fn Kernel.new(bounds: Bounds, no_data: i32?) -> Kernel {
+  claim result.transform() == Transform { scheme: bounds.scheme, no_data }
 
   Kernel {
     bands: bounds.scheme.bands(),
-    forward: Program.new(bounds, :forward),
-    inverse: Program.new(bounds, :inverse),
+    forward: Program.new(bounds, no_data, :forward),
+    inverse: Program.new(bounds, no_data, :inverse),
   }
 }
 
 // Whether every pixel has been turned into the right one, or else the first that has no right
 // result has been refused, and no sample has changed.
 pub spec fn has_transformed(
-  scheme: Scheme,
+  transform: Transform,
   direction: Direction,
   layout: Layout,
   before: [i32],
   after: [i32],
   refused: Size?,
 ) -> Bool {
-  (was, now) = (pixels_of(before, layout, scheme.bands()), pixels_of(after, layout, scheme.bands()))
+  bands = transform.scheme.bands()
+  (was, now) = (pixels_of(before, layout, bands), pixels_of(after, layout, bands))
   if refused is some(first) {
-    after == before and is_first_refusal(scheme, direction, was, first)
+    after == before and is_first_refusal(transform, direction, was, first)
   } else {
-    after.size == before.size and every at, pixel in was { scheme.turns(direction, pixel, now[at]) }
+    after.size == before.size
+      and every at, pixel in was { transform.turns(direction, pixel, now[at]) }
   }
 }
 
 pub spec fn is_first_refusal(
-  scheme: Scheme,
+  transform: Transform,
   direction: Direction,
   pixels: [List<Int>],
   first: Int,
 ) -> Bool {
   0 <= first < pixels.size
-    and not scheme.accepts(direction, pixels[first])
-    and every at in 0..first { scheme.accepts(direction, pixels[at]) }
+    and not transform.accepts(direction, pixels[first])
+    and every at in 0..first { transform.accepts(direction, pixels[at]) }
 }
 
 // Transforms every pixel and returns none, or changes nothing and returns the first pixel that
-// isn't permitted.
+// has no right result.
 pub fn Kernel.run(self, edit samples: [i32], layout: Layout, direction: Direction) -> Size? {
-  proved require samples.size % @scheme().bands() == 0
+  proved require samples.size % @transform().scheme.bands() == 0
   claim if @is_provable() {
-    has_transformed(@scheme(), direction, layout, old samples, samples, result)
+    has_transformed(@transform(), direction, layout, old samples, samples, result)
   }
 
   is_shared = match layout {
@@ -99,7 +101,7 @@ fn Kernel.programs(self, direction: Direction) -> (read Program, read Program) {
 fn Kernel.run_in_order(self, edit samples: [i32], layout: Layout, direction: Direction) -> Size? {
   proved require samples.size % @bands == 0
   claim if @is_provable() {
-    has_transformed(@scheme(), direction, layout, old samples, samples, result)
+    has_transformed(@transform(), direction, layout, old samples, samples, result)
   }
 
   (program, opposite) = @programs(direction)
@@ -130,7 +132,7 @@ fn Kernel.run_in_parts(
   require part_pixels > 0
   proved require samples.size % @bands == 0
   claim if @is_provable() {
-    has_transformed(@scheme(), direction, layout, old samples, samples, result)
+    has_transformed(@transform(), direction, layout, old samples, samples, result)
   }
 
   (program, opposite) = @programs(direction)

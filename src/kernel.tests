@@ -1,7 +1,9 @@
 import random
 import ./cases { Case, any_case, laid_out }
 import ./factor { Output }
+import ./model
 import ./range { Range }
+import ./samples { Bands }
 import ./step { Step }
 
 const rotation_steps = [
@@ -10,7 +12,7 @@ const rotation_steps = [
   Step { target: 1, weights: [1, 0], shift: 1 },
 ]
 
-fn kernel_of(case: Case) -> Kernel { Kernel.new(case.bounds) }
+fn kernel_of(case: Case) -> Kernel { Kernel.new(case.bounds, none) }
 
 type PartPixels = Int where 1 <= it <= 700
 type Position = Int where 0 <= it < 2000
@@ -84,4 +86,79 @@ test "each kind of arithmetic refuses the first stray, and puts back what it had
   var samples = copy original
   expect kernel.run_in_order(edit samples, layout, direction) == 450 and samples == original
   expect kernel.run_in_parts(edit samples, layout, direction, 300) == 450 and samples == original
+}
+
+// Runs the pixels in one loop and in parts, and returns the one that was refused.
+fn expect_plain_gaps(
+  case: Case,
+  no_data: i32,
+  direction: Direction,
+  layout: Layout,
+  pixels: [List<Int>],
+) -> Size? {
+  plain = pixels.map(pixel => {
+    model.around_gaps(case.steps, case.outputs, case.input, no_data, direction is :forward, pixel)
+  })
+
+  refused = plain.find_where(pixel => pixel is none)
+  expected =
+    laid_out(if refused is none { plain.filter_map(pixel => pixel) } else { copy pixels }, layout)
+  kernel = Kernel.new(case.bounds, no_data)
+  var in_order = laid_out(pixels, layout), in_parts = laid_out(pixels, layout)
+  expect kernel.run_in_order(edit in_order, layout, direction) == refused and in_order == expected
+  expect kernel.run_in_parts(edit in_parts, layout, direction, 150) == refused
+    and in_parts == expected
+  refused
+}
+
+test "each kind of arithmetic leaves gaps alone, even when it puts back what it had changed" {
+  (kind, direction, layout) = (each(Kind.all), each(Direction.all), each(Layout.all))
+  no_data = each(i32.min_value(), i32.max_value(), 100)
+  var rng = random.new(2)
+  case = any_case(4, Range.signed(kind.bits), kind.weight_bits, kind.is_chained, edit rng)
+    else panic("it fits")
+  var pixels = case.any_pixels(400, edit rng)
+  if direction is :inverse { pixels = case.plain_forward(pixels) }
+  for at, edit pixel in pixels {
+    if at % 7 == 0 or 120 <= at < 260 { pixel.fill(no_data) }
+  }
+
+  expect expect_plain_gaps(case, no_data, direction, layout, pixels) is none
+  pixels[290][1] = i32.min_value()
+  expect expect_plain_gaps(case, no_data, direction, layout, pixels) == 290
+}
+
+test "the first refusal is named, whether it's a stray or would come out as a gap" {
+  (direction, layout) = (each(Direction.all), each(Layout.all))
+  outputs = List.filled_by(2, band => Output { band, is_negated: false })
+  case = Case.of(Range.signed(9), rotation_steps, outputs) else panic("it fits")
+  (stray, false_gap) = each((290, 291), (291, 290), (127, 128), (128, 127), (399, 0))
+  var pixels = List.filled_by(400, at => List.filled(2, if at % 3 == 0 { 100 } else { 50 }))
+  pixels[stray] = [100, i32.max_value()]
+  pixels[false_gap] = if direction is :forward { [140, -20] } else { [-20, 140] }
+  expect expect_plain_gaps(case, 100, direction, layout, pixels) == min(stray, false_gap)
+}
+
+// In so small a range, many pixels are gaps, have the value in some bands, or would become gaps.
+test "gaps are handled as the plain version handles them" (
+  bands: Bands,
+  no_data: i8,
+  direction: Direction,
+  layout: Layout,
+  seed: u64,
+) {
+  var rng = random.new(seed)
+  case = any_case(bands, Range.signed(2), 4, rng.below(2) == 0, edit rng) else return
+  value = i32(no_data % 4)
+  var pixels = List.filled_by(rng.below(200), _ => List.filled_by(bands, _ => rng.below(4) - 2))
+  if direction is :inverse { pixels = case.plain_forward(pixels) }
+  for edit pixel in pixels {
+    if rng.below(4) == 0 { pixel.fill(value) }
+  }
+
+  // Each pixel that's refused is made a gap, so that the later ones are reached.
+  for _ in 0..3 {
+    refused = expect_plain_gaps(case, value, direction, layout, pixels) else return
+    pixels[refused].fill(value)
+  }
 }

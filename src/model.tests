@@ -2,6 +2,7 @@
 // time, in numbers that are too wide to overflow, and keeps every value that it passes through.
 import ./factor { Output }
 import ./fraction { Fraction }
+import ./range { Range }
 import ./step { Step }
 
 pub data Trace {
@@ -29,6 +30,24 @@ pub fn inverse(steps: [Step], outputs: [Output], pixel: [Int]) -> Trace {
   for step in reverse steps { trace.add(step, -1) }
   trace.step_values.reverse()
   trace
+}
+
+// Returns what either direction makes of any pixel, or none if it's refused. A gap stays as it is.
+// Any other pixel needs an original that's in range, and mustn't come out as a gap.
+pub fn around_gaps(
+  steps: [Step],
+  outputs: [Output],
+  input: Range,
+  no_data: Int,
+  is_forward: Bool,
+  pixel: [Int],
+) -> List<Int>? {
+  gap = List.filled(pixel.size, no_data)
+  if pixel == gap { return copy pixel }
+  original = if is_forward { copy pixel } else { inverse(steps, outputs, pixel).pixel }
+  if not original.all(sample => input.has(sample)) { return none }
+  turned = if is_forward { forward(steps, outputs, pixel).pixel } else { original }
+  if turned == gap { none } else { turned }
 }
 
 fn sign_of(output: Output) -> Int {

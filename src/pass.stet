@@ -13,13 +13,13 @@ pub spec fn has_passed(
 ) -> Bool {
   opaque
 
-  (scheme, direction) = (program.scheme, program.direction)
+  (transform, direction) = (program.transform(), program.direction)
   after.size == before.size
     and 0 <= count <= before.size
     and (refused is not some(first) or is_first_refused(program, before, count, first))
     and every at, pixel in before {
       if at < changed(count, refused) {
-        scheme.turns(direction, pixel, after[at])
+        transform.turns(direction, pixel, after[at])
       } else {
         after[at] == pixel
       }
@@ -33,8 +33,8 @@ pub spec fn is_first_refused(
   first: Int,
 ) -> Bool {
   0 <= first < count <= pixels.size
-    and not program.scheme.accepts(program.direction, pixels[first])
-    and every at in 0..first { program.scheme.accepts(program.direction, pixels[at]) }
+    and not program.transform().accepts(program.direction, pixels[first])
+    and every at in 0..first { program.transform().accepts(program.direction, pixels[at]) }
 }
 
 // How many pixels a pass has changed.

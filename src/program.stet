@@ -11,13 +11,16 @@ import ./chain { Chain }
 import ./course { Course, Start, is_an_order, seated }
 import ./float_audit
 import ./floats { FloatRow, FloatSteps, blank_row }
+import ./gaps { Marks, fill_marked, first_new_gap, is_gap_at, marked_gaps }
 import ./ieee { floats_obey_ieee }
 import ./limbs { chain_of, chain_order }
 import ./range { fits }
 import ./scheme { Pixel, Scheme, forward_accepts_what_is_permitted, signed }
+import ./transform { Transform }
 
 pub data Program {
   scheme: Scheme,
+  no_data: i32?,
   direction: Direction,
   arithmetic: Arithmetic,
 
@@ -35,7 +38,11 @@ pub data Program {
 
 pub type Arithmetic = in_limbs(Chain) | in_floats(FloatSteps) | in_integers(List<Lift>)
 
-// Whether the program takes each permitted pixel to its output, or back, and takes nothing else
+pub spec fn Program.transform(self) -> Transform {
+  Transform { scheme: @scheme, no_data: @no_data }
+}
+
+// Whether the arithmetic takes each permitted pixel to its output, or back, and takes nothing else
 // there.
 pub spec fn Program.is_exact(self) -> Bool { @joins_every_pixel() }
 
@@ -44,20 +51,22 @@ pub spec fn Program.is_provable(self) -> Bool {
   @arithmetic is not :in_floats(_) or floats_obey_ieee()
 }
 
-pub fn Program.new(bounds: Bounds, direction: Direction) -> Program {
-  claim result.scheme == bounds.scheme and result.direction == direction
+pub fn Program.new(bounds: Bounds, no_data: i32?, direction: Direction) -> Program {
+  claim result.scheme == bounds.scheme
+    and result.no_data == no_data
+    and result.direction == direction
   claim if result.is_provable() { result.is_exact() }
 
   course = Course { bounds, direction }
   if audited_chain(course) is some((chain, order)) {
-    program = Program.of(course, :in_limbs(chain), order, [])
+    program = Program.of(course, no_data, :in_limbs(chain), order, [])
     proof chain_joins_every_pixel(program, course, order)
     return program
   }
 
   order = List<Size>.filled_by(course.bands(), band => band)
 
-  program = Program.of(course, lifts_of(course), order, negated_rows(bounds.scheme))
+  program = Program.of(course, no_data, lifts_of(course), order, negated_rows(bounds.scheme))
   proof if program.is_provable() { steps_join_every_pixel(program, course, order) }
   program
 }
@@ -65,12 +74,14 @@ pub fn Program.new(bounds: Bounds, direction: Direction) -> Program {
 // Row r of a block holds band order[r].
 fn Program.of(
   course: Course,
+  no_data: i32?,
   take arithmetic: Arithmetic,
   order: [Size],
   take negated_slots: List<Size>,
 ) -> Program {
   proved require is_an_order(order), order.size == course.bands()
   claim result.is_on(course, order),
+    result.no_data == no_data,
     identical(result.arithmetic, arithmetic),
     result.negated_slots == negated_slots
 
@@ -86,7 +97,7 @@ fn Program.of(
     (output_slots, input_slots)
   }
 
-  Program { scheme, direction, arithmetic, load_slots, store_slots, negated_slots }
+  Program { scheme, no_data, direction, arithmetic, load_slots, store_slots, negated_slots }
 }
 
 // Returns a chain, and the band that each of its rows holds.
@@ -185,6 +196,10 @@ pub fn Program.run(self, edit space: Block, count: Count, upcoming: Upcoming) ->
     @has_run(old space.rows, space.rows, count, result)
   }
 
+  if @no_data is some(no_data) {
+    return @run_around_gaps(edit space, count, upcoming, no_data)
+  }
+
   spec before = space.rows
   if @direction is :forward {
     if first_outside(edit space.rows, count, @scheme.input) is some(pixel) {
@@ -205,6 +220,34 @@ pub fn Program.run(self, edit space: Block, count: Count, upcoming: Upcoming) ->
   refused
 }
 
+// The vectors can't skip a gap. So it's given a value that passes the check of the range, and gets
+// its own back once the arithmetic is done.
+fn Program.run_around_gaps(
+  self,
+  edit space: Block,
+  count: Count,
+  upcoming: Upcoming,
+  no_data: i32,
+) -> Size? {
+  proved require @no_data == no_data
+  claim space.rows.size == (old space.rows).size
+  claim if result is some(pixel) { pixel < count }
+  claim if @is_exact() and space.rows.size == @bands() {
+    @has_run(old space.rows, space.rows, count, result)
+  }
+
+  gaps = marked_gaps(space.rows, no_data)
+  if @direction is :inverse { @compute(edit space, count, upcoming) }
+  fill_marked(edit space.rows, gaps, @scheme.input.low)
+  outside = first_outside(edit space.rows, count, @scheme.input)
+  inside: Count = outside else count
+  if @direction is :forward { @compute(edit space, inside, upcoming) }
+  fill_marked(edit space.rows, gaps, no_data)
+
+  // A pixel that has become a gap couldn't be turned back.
+  first_new_gap(space.rows, inside, gaps, no_data) else outside
+}
+
 // Whether each pixel before the refused one has a right result, that one has none, and if none was
 // refused, the rows hold those results.
 pub spec fn Program.has_run(
@@ -216,13 +259,13 @@ pub spec fn Program.has_run(
 ) -> Bool {
   if refused is some(first) {
     first < count
-      and not @scheme.accepts(@direction, picked(column(before, first), @load_slots))
+      and not @transform().accepts(@direction, picked(column(before, first), @load_slots))
       and every pixel in 0..first {
-        @scheme.accepts(@direction, picked(column(before, pixel), @load_slots))
+        @transform().accepts(@direction, picked(column(before, pixel), @load_slots))
       }
   } else {
     every pixel in 0..count {
-      @scheme.turns(
+      @transform().turns(
         @direction,
         picked(column(before, pixel), @load_slots),
         picked(column(rows, pixel), @store_slots),

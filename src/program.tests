@@ -7,7 +7,9 @@ import ./samples { any_range, dense_matrix }
 import ./search { best_drafts }
 import ./step { Step }
 
-fn program_of(case: Case, direction: Direction) -> Program { Program.new(case.bounds, direction) }
+fn program_of(case: Case, direction: Direction) -> Program {
+  Program.new(case.bounds, none, direction)
+}
 
 // Returns none if a pixel is refused.
 fn transformed(program: Program, pixels: [List<Int>]) -> List<List<Int>>? {

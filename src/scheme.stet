@@ -93,11 +93,6 @@ proof fn steps_lose_nothing(scheme: Scheme, a: Pixel, b: Pixel, count: Int) {
   }
 }
 
-pub proof fn turned_is_accepted(scheme: Scheme, direction: Direction, from: [Int], to: [Int]) {
-  require scheme.turns(direction, from, to)
-  claim scheme.accepts(direction, from)
-}
-
 pub proof fn forward_accepts_what_is_permitted(scheme: Scheme, from: [Int]) {
   claim scheme.accepts(:forward, from) == scheme.permits(Pixel { bands: from })
 

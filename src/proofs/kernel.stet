@@ -1,7 +1,7 @@
 part of kernel
 
 spec fn are_opposite(a: Program, b: Program) -> Bool {
-  a.scheme == b.scheme and a.direction != b.direction
+  a.transform() == b.transform() and a.direction != b.direction
 }
 
 // Running the other direction over what a pass changed puts it all back, and refuses nothing.
@@ -23,12 +23,12 @@ proof fn pass_is_undone(
   claim missed is none and now == start
 
   prove every at in 0..done {
-    program.scheme.accepts(opposite.direction, passed[at])
-      and (not program.scheme.turns(opposite.direction, passed[at], now[at])
+    program.transform().accepts(opposite.direction, passed[at])
+      and (not program.transform().turns(opposite.direction, passed[at], now[at])
         or now[at] == start[at])
   } by {
-    turning_is_undone(
-      program.scheme,
+    transform_is_undone(
+      program.transform(),
       program.direction,
       opposite.direction,
       start[at],
@@ -164,11 +164,11 @@ proof fn pixel_is_turned(
 
   claim part < refusals.size
   claim if refusals[part] is none {
-    program.scheme.turns(program.direction, before[at], after[at])
+    program.transform().turns(program.direction, before[at], after[at])
   }
 
   claim if refusals[part] is some(first) and at % part_pixels <= first {
-    program.scheme.accepts(program.direction, before[at]) == (at % part_pixels < first)
+    program.transform().accepts(program.direction, before[at]) == (at % part_pixels < first)
   }
 }
 
@@ -183,7 +183,9 @@ proof fn no_part_is_refused(
   require has_passed_all(program, before, after, part_pixels, counts, refusals),
     are_whole(before.size, part_pixels, counts)
   require every refused in refusals { refused is none }
-  claim every at, pixel in before { program.scheme.turns(program.direction, pixel, after[at]) } by {
+  claim every at, pixel in before {
+    program.transform().turns(program.direction, pixel, after[at])
+  } by {
     pixel_is_turned(program, before, after, part_pixels, counts, refusals, at)
   }
 }
@@ -205,16 +207,16 @@ proof fn first_part_has_the_first(
     refusals[part] is not none,
     every earlier in 0..part { refusals[earlier] is none }
 
-  claim is_first_refusal(program.scheme, program.direction, before, first)
+  claim is_first_refusal(program.transform(), program.direction, before, first)
 
   prove every at in 0..first + 1 {
-    program.scheme.accepts(program.direction, before[at]) == (at < first)
+    program.transform().accepts(program.direction, before[at]) == (at < first)
   } by {
     pixel_is_turned(program, before, after, part_pixels, counts, refusals, at)
     prove at / part_pixels <= part
     if at / part_pixels < part {
       prove at < part * part_pixels
-      turned_is_accepted(program.scheme, program.direction, before[at], after[at])
+      turned_is_accepted(program.transform(), program.direction, before[at], after[at])
     }
   }
 }
