@@ -42,6 +42,10 @@ pub data Options {
   // The most that any of a plan's `band_errors` may be. The narrowest plan then has as few fraction
   // bits as this allows.
   max_error: F64? = none,
+
+  // A pixel with this value in every band is a gap, which both directions leave as it is. It has no
+  // effect on which steps are chosen.
+  no_data: i32? = none,
 }
 
 pub type Refusal =
@@ -65,7 +69,8 @@ Refusal is Shown {
   }
 }
 
-// A transform that's ready to run, and what it promises for samples in its input range.
+// A transform that's ready to run, and what it promises for samples in its input range. Its steps,
+// widths, errors and output ranges describe the pixels that aren't gaps.
 pub type Plan {
   // What the steps multiply out to: the measured matrix, with each row times its band's scale.
   pub readonly matrix: Matrix,
@@ -74,6 +79,9 @@ pub type Plan {
   pub readonly measured_matrix: Matrix,
   pub readonly scales: List<Fraction>,
   pub readonly input_range: Range,
+
+  // The value that a gap has in every band.
+  pub readonly no_data: i32?,
   pub readonly steps: List<Step>,
 
   // For each step, the exact coefficients that its weights were rounded from.
@@ -113,7 +121,7 @@ pub type Plan {
 internal spec fn Plan.proved_bounds(self) -> Bounds { @bounds }
 
 internal spec fn Plan.transform(self) -> Transform {
-  Transform { scheme: @bounds.scheme, no_data: none }
+  Transform { scheme: @bounds.scheme, no_data: @no_data }
 }
 
 pub Plan is Equal
@@ -253,7 +261,8 @@ fn all_plans(scaling: Scaling, input_range: Range, options: Options) -> List<Pla
     }
   }
 
-  drafts_for(scaling, input_range, options).map(found => checked_plan(scaling, input_range, found))
+  drafts_for(scaling, input_range, options)
+    .map(found => checked_plan(scaling, input_range, options.no_data, found))
 }
 
 fn best_plan(take scaling: Scaling, input_range: Range, goal: Goal, options: Options) -> Plan
@@ -270,7 +279,7 @@ fn best_plan(take scaling: Scaling, input_range: Range, goal: Goal, options: Opt
     :least_error => drafts.size - 1
   }
 
-  checked_plan(scaling, input_range, drafts.swap_remove(chosen))
+  checked_plan(scaling, input_range, options.no_data, drafts.swap_remove(chosen))
 }
 
 fn drafts_for(scaling: Scaling, input_range: Range, options: Options) -> List<Draft> fails Refusal {
@@ -298,17 +307,23 @@ fn drafts_for(scaling: Scaling, input_range: Range, options: Options) -> List<Dr
   admitted
 }
 
-fn checked_plan(take scaling: Scaling, input_range: Range, take found: Draft) -> Plan {
+fn checked_plan(
+  take scaling: Scaling,
+  input_range: Range,
+  no_data: i32?,
+  take found: Draft,
+) -> Plan {
   proved require is_unit(scaling.matrix.determinant())
   proved require found.bounds.are_for(input_range, scaling.matrix)
 
   if not found.multiplies_out_to(scaling.matrix) { panic("the factors multiply out to the matrix") }
-  plan_of(scaling, input_range, found)
+  plan_of(scaling, input_range, no_data, found)
 }
 
 spec fn Plan.is_for(self, matrix: Matrix, input_range: Range, options: Options) -> Bool {
   @measured_matrix == matrix
     and @input_range == input_range
+    and @no_data == options.no_data
     and @width <= options.max_width
     and options.admits(@band_errors)
 }
@@ -333,7 +348,7 @@ fn is_unit(x: Fraction) -> Bool {
   x.numerator.abs().compare(x.denominator) == 0
 }
 
-fn plan_of(take scaling: Scaling, input_range: Range, take found: Draft) -> Plan {
+fn plan_of(take scaling: Scaling, input_range: Range, no_data: i32?, take found: Draft) -> Plan {
   proved require is_unit(scaling.matrix.determinant())
   proved require found.bounds.are_for(input_range, scaling.matrix)
 
@@ -345,6 +360,7 @@ fn plan_of(take scaling: Scaling, input_range: Range, take found: Draft) -> Plan
     measured_matrix: scaling.measured,
     scales: scaling.scales,
     input_range,
+    no_data,
     steps: found.bounds.scheme.steps,
     coefficients,
     outputs: found.bounds.scheme.outputs,
@@ -354,20 +370,26 @@ fn plan_of(take scaling: Scaling, input_range: Range, take found: Draft) -> Plan
     width: found.bounds.width(),
     band_width: found.bounds.band_width,
     bounds: found.bounds,
-    kernel: Kernel.new(found.bounds, none),
+    kernel: Kernel.new(found.bounds, no_data),
   }
 }
 
 pub fn Plan.band_count(self) -> Size { @matrix.size() }
 
-// Pixels are counted from 0, and the one that's named is the first that was refused.
-pub type BadSamples = partial_pixel | out_of_range(pixel: Size) | not_an_output(pixel: Size)
+// Pixels are counted from 0, gaps included, and the one that's named is the first that was refused.
+pub type BadSamples =
+  | partial_pixel
+  | out_of_range(pixel: Size)
+  | becomes_a_gap(pixel: Size)
+  | not_an_output(pixel: Size)
 
 BadSamples is Shown {
   fn text(self) -> Text {
     match self {
       :partial_pixel => "the number of samples isn't a multiple of the number of bands"
       :out_of_range(pixel) => "pixel {pixel} has a sample outside the plan's input range"
+      :becomes_a_gap(pixel) =>
+        "pixel {pixel} would become the no-data value in every band, so it couldn't be restored"
       :not_an_output(pixel) => "pixel {pixel} isn't what the plan makes of any permitted pixel"
     }
   }
@@ -387,24 +409,38 @@ internal spec fn Plan.has_run(
   not @is_provable() or has_transformed(@transform(), direction, layout, before, after, refused)
 }
 
-// Multiplies each pixel by the matrix, to within the error bound. If it fails, no sample has
-// changed.
+// Multiplies each pixel but the gaps by the matrix, to within the error bound. If it fails, no
+// sample has changed.
 pub fn Plan.forward(self, edit samples: [i32], layout: Layout = :interleaved) fails BadSamples {
   claim (fails :partial_pixel) == (samples.size % @band_count() != 0)
   claim if fails :partial_pixel { samples == old samples }
   claim never fails :not_an_output(_)
-  claim if fails :out_of_range(pixel) { @has_run(:forward, layout, old samples, samples, pixel) }
+  claim if fails :out_of_range(pixel) {
+    @has_run(:forward, layout, old samples, samples, pixel)
+      and not @is_in_range(samples, layout, pixel)
+  }
+
+  claim if fails :becomes_a_gap(pixel) {
+    @has_run(:forward, layout, old samples, samples, pixel) and @is_in_range(samples, layout, pixel)
+  }
+
   claim if succeeds { @has_run(:forward, layout, old samples, samples, none) }
 
   if samples.size % @band_count() != 0 { fail :partial_pixel }
-  if @kernel.run(edit samples, layout, :forward) is some(pixel) { fail :out_of_range(pixel) }
+  pixel = @kernel.run(edit samples, layout, :forward) else return
+  if @is_in_range(samples, layout, pixel) { fail :becomes_a_gap(pixel) }
+  fail :out_of_range(pixel)
+}
+
+fn Plan.is_in_range(self, samples: [i32], layout: Layout, pixel: Size) -> Bool {
+  layouts.pixel_at(samples, layout, @band_count(), pixel).all(sample => @input_range.has(sample))
 }
 
 // Restores exactly the samples that `forward` was given. If it fails, no sample has changed.
 pub fn Plan.inverse(self, edit samples: [i32], layout: Layout = :interleaved) fails BadSamples {
   claim (fails :partial_pixel) == (samples.size % @band_count() != 0)
   claim if fails :partial_pixel { samples == old samples }
-  claim never fails :out_of_range(_)
+  claim never fails :out_of_range(_) | :becomes_a_gap(_)
   claim if fails :not_an_output(pixel) { @has_run(:inverse, layout, old samples, samples, pixel) }
   claim if succeeds { @has_run(:inverse, layout, old samples, samples, none) }
 
@@ -434,5 +470,5 @@ pub fn Plan.from_json(text: [u8]) -> Plan fails DamagedPlan {
   input_range = stored.input_range
   (scaling, found) = stored.checked() else fail :inconsistent
   if not is_unit(scaling.matrix.determinant()) { fail :inconsistent }
-  plan_of(scaling, input_range, found)
+  plan_of(scaling, input_range, none, found)
 }

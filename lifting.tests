@@ -180,5 +180,7 @@ test "the width limit covers the bands too" {
 test "failures say where the trouble is" {
   expect "{BadMatrix.bad_entry(1, 0)}" == "the entry in row 1, column 0 isn't a number"
   expect "{BadSamples.out_of_range(7)}" == "pixel 7 has a sample outside the plan's input range"
+  expect "{BadSamples.becomes_a_gap(7)}"
+    == "pixel 7 would become the no-data value in every band, so it couldn't be restored"
   expect "{DamagedPlan.unreadable("cut short")}" == "the saved plan can't be read: cut short"
 }

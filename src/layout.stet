@@ -36,6 +36,16 @@ pub spec fn position(layout: Layout, size: Int, bands: Int, pixel: Int, band: In
   }
 }
 
+pub fn pixel_at(samples: [i32], layout: Layout, bands: Size, pixel: Size) -> List<Int> {
+  require bands > 0, pixel < samples.size / bands
+  claim result == pixels_of(samples, layout, bands)[pixel]
+
+  List.filled_by(bands, band => match layout {
+    :interleaved => Int(samples[pixel * bands + band])
+    :planar => Int(samples[band * (samples.size / bands) + pixel])
+  })
+}
+
 pub fn run_interleaved(
   program: Program,
   edit samples: [i32],

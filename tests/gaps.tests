@@ -1,0 +1,128 @@
+// What a caller can expect of a no-data value.
+import lifting { Layout, Matrix, Options, Plan, Range, compare_measured_plans, compare_plans }
+import ../src/cases { laid_out }
+import ../src/samples { Bands, Kind, any_kept_bands, any_matrix, measured_matrix }
+
+fn rotation_plan(no_data: i32?) -> Plan {
+  Plan.new(Matrix.parse(samples.rotation), Range.unsigned(12), options: Options { no_data })
+}
+
+fn expect_both_ways(plan: Plan, layout: Layout, original: [i32], mixed: [i32]) {
+  var data = copy original
+  plan.forward(edit data, layout)
+  expect data == mixed
+  plan.inverse(edit data, layout)
+  expect data == original
+}
+
+test "a gap is left alone, but only by a plan that has its value" {
+  var data: List<i32> = [1000, 2000, -9999, -9999, 4095, 7]
+  expect_both_ways(rotation_plan(-9999), :interleaved, data, [
+    -1000, 2000, -9999, -9999, 2451, 3281,
+  ])
+  expect rotation_plan(each<i32?>(none, -9998)).forward(edit data) fails :out_of_range(1)
+}
+
+test "a planar gap is left alone" {
+  expect_both_ways(
+    rotation_plan(-9999),
+    :planar,
+    [1000, -9999, 4095, 2000, -9999, 7],
+    [-1000, -9999, 2451, 2000, -9999, 3281],
+  )
+}
+
+test "the value in only some bands is refused like any other, and gaps count in its number" {
+  plan = rotation_plan(-9999)
+  var data: List<i32> = [-9999, -9999, 1000, 2000, -9999, 5]
+  expect plan.forward(edit data) fails :out_of_range(2)
+  expect data == [-9999, -9999, 1000, 2000, -9999, 5]
+
+  data = [-9999, -9999, -9999, 5]
+  expect plan.inverse(edit data) fails :not_an_output(1)
+  expect data == [-9999, -9999, -9999, 5]
+}
+
+test "the value may be inside the input range" {
+  (plan, plain) = (rotation_plan(4095), rotation_plan(none))
+  expect_both_ways(plan, :interleaved, [4095, 4095, 4095, 7], [4095, 4095, 2451, 3281])
+  expect_both_ways(plain, :interleaved, [4095, 4095, 4095, 7], [-819, 5734, 2451, 3281])
+  expect plan.width == 32 and plain.width == 32 and plan.steps == plain.steps
+  expect plan.error_bound == plain.error_bound and plan.error_bound.to_fixed(2) == "1.05"
+}
+
+test "an output may have the value in some bands" {
+  expect_both_ways(rotation_plan(-1000), :interleaved, [1000, 2000], [-1000, 2000])
+}
+
+test "a measured matrix's plans have the value too" {
+  (measured, input) = (Matrix.parse(samples.luma_chroma), Range.unsigned(8))
+  options = Options { no_data: 255 }
+  plan = Plan.from_measured(measured, input, :least_error, options, [0])
+  expect plan.no_data == 255
+  expect_both_ways(
+    plan,
+    :interleaved,
+    [255, 255, 255, 255, 128, 0],
+    [255, 255, 255, 151, -175, 152],
+  )
+  expect compare_measured_plans(measured, input, options, [0]).all(found => found.no_data == 255)
+}
+
+test "a pixel that would be mixed into a gap is refused, since it couldn't be restored" {
+  layout = each(Layout.all)
+  original = laid_out([[1000, 2000], [100, 100], [2020, 0], [140, -20]], layout)
+  plan =
+    Plan.new(Matrix.parse(samples.rotation), Range.signed(12), options: Options { no_data: 100 })
+  var data = copy original
+  expect plan.forward(edit data, layout) fails :becomes_a_gap(3)
+  expect data == original
+
+  // This one is outside the range, which is what the caller has to hear.
+  expect rotation_plan(100).forward(edit data, layout) fails :out_of_range(3)
+}
+
+test "so it is if the value is outside the input range" {
+  plan =
+    Plan.new(Matrix.parse("-1 0; 0 -1"), Range.unsigned(14), options: Options { no_data: -9999 })
+  var data: List<i32> = [9999, 9998, 9999, 9999]
+  expect plan.forward(edit data) fails :becomes_a_gap(1)
+}
+
+test "the inverse refuses what it would restore to a gap, since nothing is mixed into that" {
+  var data: List<i32> = [2451, 3281, -819, 5734]
+  expect rotation_plan(4095).inverse(edit data) fails :not_an_output(1)
+  expect data == [2451, 3281, -819, 5734]
+}
+
+fn expect_same_promises(plans: [Plan], no_data: i32, plain_plans: [Plan]) {
+  expect plans.size == plain_plans.size
+  for at, plain in plain_plans {
+    plan = plans[at]
+    expect plan.no_data == no_data and plain.no_data is none
+    expect plan.steps == plain.steps and plan.outputs == plain.outputs
+    expect plan.width == plain.width and plan.band_width == plain.band_width
+    expect plan.error_bound == plain.error_bound and plan.band_errors == plain.band_errors
+    expect plan.output_ranges == plain.output_ranges
+  }
+}
+
+test "the value changes no steps, widths, errors or ranges" (
+  kind: Kind,
+  bands: Bands,
+  seed: u64,
+  no_data: i32,
+) {
+  (input, plain) = (Range.unsigned(6), Options { max_orders: 50 })
+  options = Options { ..plain, no_data }
+  matrix = any_matrix(bands, seed)
+  expect_same_promises(
+    compare_plans(matrix, input, options),
+    no_data,
+    compare_plans(matrix, input, plain),
+  )
+
+  (measured, kept) = (measured_matrix(kind, bands, seed), any_kept_bands(bands, seed))
+  plain_plans = compare_measured_plans(measured, input, plain, kept) catch :too_wide(_) { return }
+  expect_same_promises(compare_measured_plans(measured, input, options, kept), no_data, plain_plans)
+}
