@@ -451,7 +451,9 @@ pub fn Plan.inverse(self, edit samples: [i32], layout: Layout = :interleaved) fa
 // Keep this with the transformed samples. Only the same steps can restore them, and a later version
 // of this package may choose other steps for the same matrix.
 pub fn Plan.to_json(self) -> Text {
-  saved.encode(@measured_matrix, @scales, @matrix, @input_range, @steps, @coefficients, @outputs)
+  saved.encode(
+    @measured_matrix, @scales, @matrix, @input_range, @no_data, @steps, @coefficients, @outputs,
+  )
 }
 
 pub type DamagedPlan = unreadable(reason: Text) | inconsistent
@@ -467,8 +469,8 @@ DamagedPlan is Shown {
 
 pub fn Plan.from_json(text: [u8]) -> Plan fails DamagedPlan {
   stored = saved.decode(text) catch e { fail :unreadable("{e}") }
-  input_range = stored.input_range
+  (input_range, no_data) = (stored.input_range, stored.no_data)
   (scaling, found) = stored.checked() else fail :inconsistent
   if not is_unit(scaling.matrix.determinant()) { fail :inconsistent }
-  plan_of(scaling, input_range, none, found)
+  plan_of(scaling, input_range, no_data, found)
 }

@@ -20,6 +20,7 @@ pub data SavedPlan {
   measured_matrix: List<List<Fraction>>? = none,
   matrix: List<List<Fraction>>,
   input_range: Range,
+  no_data: i32? = none,
   steps: List<Step>,
   coefficients: List<List<Fraction>>,
   outputs: List<Output>,
@@ -38,6 +39,7 @@ data Written {
   measured_matrix: List<List<Text>>? = none,
   matrix: List<List<Text>>,
   input_range: Range,
+  no_data: i32? = none,
   steps: List<Step>,
   coefficients: List<List<Text>>,
   outputs: List<Output>,
@@ -53,6 +55,7 @@ pub fn encode(
   scales: [Fraction],
   matrix: Matrix,
   input_range: Range,
+  no_data: i32?,
   steps: [Step],
   coefficients: [List<Fraction>],
   outputs: [Output],
@@ -62,10 +65,11 @@ pub fn encode(
     measured_matrix: if is_ordinary { none } else { texts_of(measured.rows) },
     matrix: texts_of(matrix.rows),
     input_range,
+    no_data,
     steps,
     coefficients: texts_of(coefficients),
     outputs,
-    checksum: checksum_of(steps),
+    checksum: checksum_of(steps, no_data),
     range_checksum: range_checksum_of(input_range),
     scales: if is_ordinary { none } else { copy scales },
   })
@@ -89,6 +93,7 @@ fn decode_quickly(text: [u8]) -> SavedPlan? {
     },
     matrix: try fractions_of(written.matrix),
     input_range: written.input_range,
+    no_data: written.no_data,
     steps: written.steps,
     coefficients: try fractions_of(written.coefficients),
     outputs: written.outputs,
@@ -111,7 +116,10 @@ fn fractions_of(rows: [List<Text>]) -> List<List<Fraction>>? {
 
 // Checking the steps against the matrix isn't enough to catch damage. A coefficient of 1/2 has the
 // weight 1 with a shift of either 0 or 1, and those steps restore different samples.
-fn checksum_of(steps: [Step]) -> u32 {
+//
+// The no-data value is in this checksum, which every version checks. So a plan that has lost its
+// value is refused, and so is one that's opened by a version that would take its gaps for rock.
+fn checksum_of(steps: [Step], no_data: i32?) -> u32 {
   var bytes = List<u8>()
   for step in steps {
     bytes.put_le64(u64(step.target))
@@ -119,6 +127,7 @@ fn checksum_of(steps: [Step]) -> u32 {
     for weight in step.weights { bytes.put_le32(u32.wrap(weight)) }
   }
 
+  if no_data is some(value) { bytes.put_le32(u32.wrap(value)) }
   crc.crc32(0, bytes)
 }
 
@@ -136,7 +145,7 @@ fn range_checksum_of(range: Range) -> u32 {
 pub fn SavedPlan.checked(take self) -> (Scaling, Draft)? {
   claim if result is some((scaling, found)) { found.bounds.are_for(@input_range, scaling.matrix) }
 
-  if @checksum != checksum_of(@steps) { return none }
+  if @checksum != checksum_of(@steps, @no_data) { return none }
   if @range_checksum is some(saved) and saved != range_checksum_of(@input_range) { return none }
   scaling = try checked_scaling(@matrix, @measured_matrix, @scales)
   size = scaling.matrix.size()

@@ -13,6 +13,7 @@ fn saved_text(kind: Kind, bands: Size, seed: u64) -> Text? {
     scaling.scales,
     scaling.matrix,
     Range.unsigned(8),
+    if seed % 2 == 0 { none } else { i32.wrap(seed >> 1) },
     found.steps(),
     coefficients,
     found.factors.outputs,

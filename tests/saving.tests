@@ -104,8 +104,14 @@ test "an ordinary plan is saved as it always was, and opens with scales of 1" {
     == rotation_of_12_bits
 }
 
-fn color_plan() -> Plan {
-  Plan.from_measured(Matrix.parse(samples.luma_chroma), Range.unsigned(8), kept_bands: [0])
+fn color_plan(no_data: i32? = none) -> Plan {
+  Plan.from_measured(
+    Matrix.parse(samples.luma_chroma),
+    Range.unsigned(8),
+    :least_error,
+    Options { no_data },
+    [0],
+  )
 }
 
 test "a scaled plan opens with its measured matrix, scales and band errors" {
@@ -177,5 +183,60 @@ test "scales are refused unless they're positive, and take the measured matrix t
   text = saved_halves
     .replace(`"measured_matrix":[["1","1"],["1","-1"]]`, `"measured_matrix":` + measured)
     .replace(`"scales":["1/2","1"]`, `"scales":` + scales)
+  expect Plan.from_json(text) fails :inconsistent
+}
+
+test "a plan that was saved before there were gaps opens with no no-data value" {
+  text = each(saved_rotation[..], rotation_of_12_bits[..], saved_halves[..])
+  expect Plan.from_json(text).no_data is none
+}
+
+// Scans may be kept for decades, so this text has to go on meaning what it does now.
+const saved_with_gaps = `{"matrix":[["3/5","-4/5"],["4/5","3/5"]],"input_range":{"low":0,"high":4095},"no_data":-9999,"steps":[{"target":1,"weights":[1,0],"shift":1},{"target":0,"weights":[0,-209715],"shift":18},{"target":1,"weights":[1,0],"shift":1}],"coefficients":[["1/2","0"],["0","-4/5"],["1/2","0"]],"outputs":[{"band":0,"is_negated":false},{"band":1,"is_negated":false}],"checksum":906208697,"range_checksum":2960891557}`
+
+test "a plan that was saved with a no-data value restores its samples" {
+  plan = Plan.from_json(saved_with_gaps)
+  var data: List<i32> = [-1000, 2000, -9999, -9999]
+  plan.inverse(edit data)
+  expect data == [1000, 2000, -9999, -9999] and plan.no_data == -9999
+  expect plan.to_json() == saved_with_gaps
+}
+
+test "so does a scaled one" {
+  opened = Plan.from_json(color_plan(255).to_json())
+  var data: List<i32> = [255, 255, 255, 151, -175, 152]
+  opened.inverse(edit data)
+  expect data == [255, 255, 255, 255, 128, 0] and opened.no_data == 255
+}
+
+test "any no-data value reads back" (bands: Bands, seed: u64, no_data: i32) {
+  plan = Plan.new(any_matrix(bands, seed), Range.signed(14), options: Options {
+    max_orders: 50,
+    no_data,
+  })
+
+  expect Plan.from_json(plan.to_json()) == plan
+}
+
+test "a changed or lost byte never gives a plan another no-data value, or none" {
+  options = Options { no_data: each(0, -9999, i32.min_value()) }
+  plan = Plan.new(Matrix.parse(each(samples.rotation, "1")), Range.unsigned(12), options: options)
+  saved = plan.to_json().into_bytes()
+  for at in 0..saved.size {
+    for patch in ["", "0", "1", "-", "x", "e", ".", " ", ",", `"`, "}"] {
+      damaged = concat([saved[..at], patch, saved[at + 1..]])
+      expect (Plan.from_json(damaged) catch _ { continue }) == plan
+    }
+  }
+}
+
+// An earlier version skips the field, so it sees the first of these.
+test "a no-data value can't be dropped or added" {
+  text = each(
+    saved_with_gaps.replace(`"no_data":-9999,`, ""),
+    saved_with_gaps.replace("-9999", "null"),
+    rotation_of_12_bits.replace(`"steps"`, `"no_data":0,"steps"`),
+  )
+
   expect Plan.from_json(text) fails :inconsistent
 }
