@@ -1,6 +1,6 @@
 // Plans and transforms scans of 48 million samples, checks the results, and prints
 // how long each part took.
-import lifting { Fraction, Layout, Matrix, Plan, Range }
+import lifting { Fraction, Layout, Matrix, Options, Plan, Range }
 import math { pi }
 
 const sample_count = 48_000_000
@@ -62,6 +62,29 @@ fn ms_since(start: MonotonicTime) -> Text {
   "{(F64((Clock.monotonic() - start).micros()) / 1000.0).to_fixed(1)} ms"
 }
 
+// Every seventh pixel is a gap, so no block is free of them.
+fn try_gaps(matrix: Matrix, bits: Int, layout: Layout, edit samples: [i32]) -> Bool {
+  (bands, no_data) = (matrix.size(), i32(-9999))
+  plan = Plan.new(matrix, Range.unsigned(bits), options: Options { no_data })
+  var original = List.filled_by(sample_count, at => noise(at, bits))
+  for pixel in 0..sample_count / bands by 7 {
+    for band in 0..bands { original[position(layout, bands, pixel, band)] = no_data }
+  }
+
+  for at, edit sample in samples { sample = original[at] }
+  mixing = Clock.monotonic()
+  plan.forward(edit samples, layout)
+  forward_time = ms_since(mixing)
+  for at, sample in original {
+    if sample == no_data and samples[at] != no_data { return false }
+  }
+
+  restoring = Clock.monotonic()
+  plan.inverse(edit samples, layout)
+  Console.print("  {layout.name}, with gaps: forward {forward_time}, inverse {ms_since(restoring)}")
+  refuses_a_stray(plan, edit samples, layout) and samples == original
+}
+
 fn try_scan(bands: Size, bits: Int) -> Bool {
   matrix = cosine_matrix(bands)
   planning = Clock.monotonic()
@@ -88,13 +111,19 @@ fn try_scan(bands: Size, bits: Int) -> Bool {
     }
   }
 
+  for layout in Layout.all {
+    if not try_gaps(matrix, bits, layout, edit samples) { return false }
+  }
+
   true
 }
 
 fn main() -> u8 {
   for (bands, bits) in scans {
     if not try_scan(bands, bits) {
-      Log.line("a sample wasn't restored, wasn't refused, or was outside the error bound")
+      Log.line(
+        "a sample wasn't restored or left alone, wasn't refused, or was outside the error bound"
+      )
       return 1
     }
   }

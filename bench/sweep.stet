@@ -1,6 +1,6 @@
 // Compares the built vector code with a plain version, for each number of bands and each kind of
-// arithmetic. The scans are long enough to be shared between cores.
-import lifting { Fraction, Layout, Matrix, Plan, Range }
+// arithmetic, with and without gaps. The scans are long enough to be shared between cores.
+import lifting { Fraction, Layout, Matrix, Options, Plan, Range }
 import random
 
 const pixel_count = 20_011
@@ -25,6 +25,7 @@ fn plain_forward(plan: Plan, samples: [i32], layout: Layout) -> List<i32> {
   var mixed = copy samples
   for pixel in 0..pixel_count {
     var values = List.filled_by(bands, band => Int(samples[position(layout, bands, pixel, band)]))
+    if values.all(value => plan.no_data is some(no_data) and value == no_data) { continue }
     for step in plan.steps {
       var sum = step.half()
       for band, weight in step.weights { sum += weight * values[band] }
@@ -43,11 +44,20 @@ fn plain_forward(plan: Plan, samples: [i32], layout: Layout) -> List<i32> {
 
 fn agrees(plan: Plan, layout: Layout, edit rng: random.Rng) -> Bool {
   range = plan.input_range
-  original = List.filled_by(pixel_count * plan.band_count(), _ => match rng.below(3) {
+  var original = List.filled_by(pixel_count * plan.band_count(), _ => match rng.below(3) {
     0 => range.low
     1 => range.high
     else => i32(range.low + rng.below(Int(range.high) - range.low + 1))
   })
+
+  if plan.no_data is some(no_data) {
+    for pixel in 0..pixel_count {
+      if pixel / 1000 % 3 != 0 and rng.below(5) != 0 { continue }
+      for band in 0..plan.band_count() {
+        original[position(layout, plan.band_count(), pixel, band)] = no_data
+      }
+    }
+  }
 
   var samples = copy original
   plan.forward(edit samples, layout)
@@ -90,11 +100,13 @@ fn main() -> u8 {
   for bands in 1..=18 {
     matrix = dense_matrix(bands, edit rng)
     for range in ranges {
-      plan = Plan.new(matrix, range)
-      for layout in Layout.all {
-        if agrees(plan, layout, edit rng) { continue }
-        Log.line("{bands} {layout.name} bands of {range} don't agree with the plain version")
-        return 1
+      for options in [Options {}, Options { no_data: i32.min_value() }, Options { no_data: 0 }] {
+        plan = Plan.new(matrix, range, :least_error, options)
+        for layout in Layout.all {
+          if agrees(plan, layout, edit rng) { continue }
+          Log.line("{bands} {layout.name} bands of {range} don't agree with the plain version")
+          return 1
+        }
       }
     }
   }

@@ -69,6 +69,32 @@ test "a measured matrix's plans have the value too" {
   expect compare_measured_plans(measured, input, options, [0]).all(found => found.no_data == 255)
 }
 
+// Every seventh pixel and the first 100,000 are gaps.
+fn long_scan(layout: Layout, rock: [i32; 2]) -> List<i32> {
+  List.filled_by(2_000_000, at => {
+    (pixel, band) = if layout is :planar {
+      (at % 1_000_000, at / 1_000_000)
+    } else {
+      (at / 2, at % 2)
+    }
+
+    if pixel < 100_000 or pixel % 7 == 0 { i32.min_value() } else { rock[band] }
+  })
+}
+
+test "a million pixels keep their gaps, and are put back if the last is refused" {
+  set_time_limit(120s)
+  (plan, layout) = (rotation_plan(i32.min_value()), each(Layout.all))
+  var original = long_scan(layout, [1000, 2000])
+  expect_both_ways(plan, layout, original, long_scan(layout, [-1000, 2000]))
+
+  original[if layout is :planar { 999_999 } else { 1_999_998 }] = 4096
+  original[1_999_999] = 0
+  var data = copy original
+  expect plan.forward(edit data, layout) fails :out_of_range(999_999)
+  expect data == original
+}
+
 test "a pixel that would be mixed into a gap is refused, since it couldn't be restored" {
   layout = each(Layout.all)
   original = laid_out([[1000, 2000], [100, 100], [2020, 0], [140, -20]], layout)
