@@ -1,27 +1,36 @@
 // What a plan promises about every permitted pixel. This file is only here for its proofs, and
 // users can't import it.
 import ./lifting { Layout, Plan }
+import ./src/block { Direction }
 import ./src/bounds { pixel_is_in_range }
 import ./src/fraction { Fraction }
 import ./src/kernel { has_transformed }
-import ./src/layout { pixels_decide_the_samples, pixels_of, sample_has_a_pixel }
+import ./src/layout { pixels_decide_the_samples, pixels_of, position, sample_has_a_pixel }
 import ./src/range { are_within, fits }
 import ./src/scaling { is_multiple }
-import ./src/scheme { Pixel, Scheme, forward_accepts_what_is_permitted, turning_is_undone }
+import ./src/scheme { Pixel, nothing_is_lost }
 import ./src/step { Step, all_done, step_is_undone, width_is_enough }
-import ./src/transform { Transform }
+import ./src/transform {
+  Transform, accepting_follows_the_scheme, forward_accepts_what_it_takes, transform_is_undone,
+}
 import ./src/whole { WholeRow, total }
 
 // `forward` takes exactly the samples that are whole pixels and in the input range, and otherwise
-// leaves them alone. `inverse` takes what it makes, and gives back every sample.
+// leaves them alone. With a no-data value, it also takes gaps, but not a pixel that would become
+// one. `inverse` takes what it makes, and gives back every sample.
 pub fn samples_come_back(plan: Plan, original: [i32], layout: Layout) -> ProofOnly<Bool> {
   claim if plan.is_provable() { result }
 
-  spec scheme = plan.proved_bounds().scheme
+  spec transform = plan.transform()
   spec is_permitted = original.size % plan.band_count() == 0
-    and every sample in original { plan.input_range.has(sample) }
+    and if plan.no_data is none {
+      every sample in original { plan.input_range.has(sample) }
+    } else {
+      every pixel in pixels_of(original, layout, plan.band_count()) { transform.takes(pixel) }
+    }
+
   proof if original.size % plan.band_count() == 0 {
-    permitted_samples_are_accepted(scheme, original, layout)
+    permitted_samples_are_accepted(transform, original, layout)
   }
 
   var samples = copy original
@@ -32,35 +41,38 @@ pub fn samples_come_back(plan: Plan, original: [i32], layout: Layout) -> ProofOn
   spec mixed = samples
   plan.inverse(edit samples, layout) catch problem {
     proof if plan.is_provable() and problem is :not_an_output(pixel) {
-      inverse_undoes_forward(scheme, layout, original, mixed, samples, pixel)
+      inverse_undoes_forward(transform, layout, original, mixed, samples, pixel)
     }
 
     return proof_only(false)
   }
 
   proof if plan.is_provable() {
-    inverse_undoes_forward(scheme, layout, original, mixed, samples, none)
+    inverse_undoes_forward(transform, layout, original, mixed, samples, none)
   }
 
   proof_only(is_permitted and samples == original)
 }
 
-proof fn permitted_samples_are_accepted(scheme: Scheme, samples: [i32], layout: Layout) {
+proof fn permitted_samples_are_accepted(transform: Transform, samples: [i32], layout: Layout) {
+  spec scheme = transform.scheme
   spec bands = scheme.bands()
   spec pixels = pixels_of(samples, layout, bands)
 
   require samples.size % bands == 0
 
-  claim (every sample in samples { scheme.input.has(sample) })
-    == every pixel in pixels { scheme.accepts(:forward, pixel) }
-
-  prove every pixel in pixels {
-    scheme.accepts(:forward, pixel) == scheme.permits(Pixel { bands: pixel })
-  } by {
-    forward_accepts_what_is_permitted(scheme, pixel)
+  claim if transform.no_data is none {
+    (every sample in samples { scheme.input.has(sample) })
+      == every pixel in pixels { transform.accepts(:forward, pixel) }
   }
 
-  if every pixel in pixels { scheme.accepts(:forward, pixel) } {
+  claim every pixel in pixels { transform.accepts(:forward, pixel) == transform.takes(pixel) }
+
+  prove every pixel in pixels { transform.accepts(:forward, pixel) == transform.takes(pixel) } by {
+    forward_accepts_what_it_takes(transform, pixel)
+  }
+
+  if transform.no_data is none and every pixel in pixels { transform.accepts(:forward, pixel) } {
     prove every at, sample in samples { scheme.input.has(sample) } by {
       sample_has_a_pixel(samples, layout, bands, at)
     }
@@ -68,47 +80,105 @@ proof fn permitted_samples_are_accepted(scheme: Scheme, samples: [i32], layout: 
 }
 
 proof fn inverse_undoes_forward(
-  scheme: Scheme,
+  transform: Transform,
   layout: Layout,
   original: [i32],
   mixed: [i32],
   restored: [i32],
   refused: Size?,
 ) {
+  spec scheme = transform.scheme
   spec was = pixels_of(original, layout, scheme.bands())
 
   require original.size % scheme.bands() == 0
-  require has_transformed(
-    Transform { scheme, no_data: none },
-    :forward,
-    layout,
-    original,
-    mixed,
-    none,
-  )
-  require has_transformed(
-    Transform { scheme, no_data: none },
-    :inverse,
-    layout,
-    mixed,
-    restored,
-    refused,
-  )
+  require has_transformed(transform, :forward, layout, original, mixed, none)
+  require has_transformed(transform, :inverse, layout, mixed, restored, refused)
 
   claim refused is none and restored == original
-  claim every pixel in was { scheme.accepts(:forward, pixel) }
+  claim every pixel in was { transform.accepts(:forward, pixel) }
 
   (between, now) =
     (pixels_of(mixed, layout, scheme.bands()), pixels_of(restored, layout, scheme.bands()))
   prove every at, pixel in was {
-    scheme.accepts(:forward, pixel)
-      and scheme.accepts(:inverse, between[at])
-      and (not scheme.turns(:inverse, between[at], now[at]) or now[at] == pixel)
+    transform.accepts(:forward, pixel)
+      and transform.accepts(:inverse, between[at])
+      and (not transform.turns(:inverse, between[at], now[at]) or now[at] == pixel)
   } by {
-    turning_is_undone(scheme, :forward, :inverse, pixel, between[at], now[at])
+    transform_is_undone(transform, :forward, :inverse, pixel, between[at], now[at])
   }
 
   pixels_decide_the_samples(original, restored, layout, scheme.bands())
+}
+
+// Neither direction changes a gap, refuses one or makes one, whatever else is in the scan.
+pub fn gaps_are_left_alone(
+  plan: Plan,
+  original: [i32],
+  layout: Layout,
+  direction: Direction,
+  pixel: Size,
+) -> ProofOnly<Bool> {
+  require original.size % plan.band_count() == 0, pixel < original.size / plan.band_count()
+  claim if plan.is_provable() { result }
+
+  spec was_gap = is_a_gap(plan, original, layout, pixel)
+  proof {
+    gap_is_in_the_samples(plan, original, layout, pixel)
+    accepting_follows_the_scheme(
+      plan.transform(),
+      direction,
+      pixels_of(original, layout, plan.band_count())[pixel],
+    )
+  }
+
+  var samples = copy original
+  match direction {
+    :forward => plan.forward(edit samples, layout)
+    :inverse => plan.inverse(edit samples, layout)
+  } catch problem {
+    is_named =
+      problem is :out_of_range(at) | :becomes_a_gap(at) | :not_an_output(at) and at == pixel
+    return proof_only(samples == original and not (was_gap and is_named))
+  }
+
+  proof gap_is_in_the_samples(plan, samples, layout, pixel)
+  proof_only(is_a_gap(plan, samples, layout, pixel) == was_gap)
+}
+
+// Whether the caller's own samples have the no-data value in every band of the pixel.
+spec fn is_a_gap(plan: Plan, samples: [i32], layout: Layout, pixel: Int) -> Bool {
+  bands = plan.band_count()
+  plan.no_data is some(value) and every band in 0..bands {
+    samples.get(position(layout, samples.size, bands, pixel, band)) == value
+  }
+}
+
+proof fn gap_is_in_the_samples(plan: Plan, samples: [i32], layout: Layout, pixel: Int) {
+  spec bands = plan.band_count()
+
+  require samples.size % bands == 0, 0 <= pixel < samples.size / bands
+
+  claim is_a_gap(plan, samples, layout, pixel)
+    == plan.transform().is_gap(pixels_of(samples, layout, bands)[pixel])
+
+  prove every band in 0..bands {
+    at = position(layout, samples.size, bands, pixel, band)
+    0 <= at < samples.size and pixels_of(samples, layout, bands)[pixel][band] == samples[at]
+  }
+}
+
+// At most one pixel would become a gap, and none if the value is outside one of the output ranges.
+pub proof fn few_pixels_become_gaps(plan: Plan, pixel: Pixel, other: Pixel) {
+  spec scheme = plan.proved_bounds().scheme
+
+  require scheme.permits(pixel), plan.transform().is_gap(scheme.mixed(pixel))
+  require scheme.permits(other), plan.transform().is_gap(scheme.mixed(other))
+
+  claim other == pixel
+  claim plan.no_data is some(value) and every range in plan.output_ranges { range.has(value) }
+
+  nothing_is_lost(scheme, pixel, other)
+  pixel_is_in_range(plan.proved_bounds(), pixel, 0)
 }
 
 // The plan's width holds each weight, product and running sum of each step, and the amount that the

@@ -22,13 +22,19 @@ pub simd fn marked_gaps(rows: [Row], no_data: i32) -> Marks {
   marks
 }
 
-// Gives each marked pixel this value in every band.
-pub simd fn fill_marked(edit rows: [Row], marks: Marks, value: i32) {
-  claim every at, row in rows {
-    every pixel in 0..block_pixels {
-      row[pixel] == if marks[pixel] != 0 { value } else { (old rows)[at][pixel] }
+// Whether, of the first `count` pixels, the marked ones have the value and the rest are as they
+// were.
+pub spec fn are_filled(before: [Row], rows: [Row], marks: Marks, value: i32, count: Count) -> Bool {
+  rows.size == before.size and every at, row in rows {
+    every pixel in 0..count {
+      row[pixel] == if marks[pixel] != 0 { value } else { before[at][pixel] }
     }
   }
+}
+
+// Gives each marked pixel this value in every band.
+pub simd fn fill_marked(edit rows: [Row], marks: Marks, value: i32) {
+  claim are_filled(old rows, rows, marks, value, block_pixels)
 
   for edit row in rows {
     for pixel in 0..block_pixels {

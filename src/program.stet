@@ -1,5 +1,5 @@
 // Chooses the quickest arithmetic that runs a plan's steps exactly, in one direction.
-part proofs/program
+part proofs/program, proofs/gaps
 
 import ./audit { follows }
 import ./block {
@@ -11,12 +11,15 @@ import ./chain { Chain }
 import ./course { Course, Start, is_an_order, seated }
 import ./float_audit
 import ./floats { FloatRow, FloatSteps, blank_row }
-import ./gaps { Marks, fill_marked, first_new_gap, is_gap_at, marked_gaps }
+import ./gaps { Marks, are_filled, fill_marked, first_new_gap, is_gap_at, marked_gaps }
 import ./ieee { floats_obey_ieee }
 import ./limbs { chain_of, chain_order }
 import ./range { fits }
-import ./scheme { Pixel, Scheme, forward_accepts_what_is_permitted, signed }
-import ./transform { Transform }
+import ./scheme { Pixel, Scheme, signed }
+import ./transform {
+  Transform, accepting_follows_the_scheme, forward_accepts_what_it_takes, result_decides,
+  turned_is_accepted,
+}
 
 pub data Program {
   scheme: Scheme,
@@ -236,16 +239,27 @@ fn Program.run_around_gaps(
     @has_run(old space.rows, space.rows, count, result)
   }
 
+  spec before = space.rows
   gaps = marked_gaps(space.rows, no_data)
   if @direction is :inverse { @compute(edit space, count, upcoming) }
+  spec unfilled = space.rows
   fill_marked(edit space.rows, gaps, @scheme.input.low)
   outside = first_outside(edit space.rows, count, @scheme.input)
+  spec checked = space.rows
   inside: Count = outside else count
   if @direction is :forward { @compute(edit space, inside, upcoming) }
+  spec computed = space.rows
   fill_marked(edit space.rows, gaps, no_data)
 
   // A pixel that has become a gap couldn't be turned back.
-  first_new_gap(space.rows, inside, gaps, no_data) else outside
+  refused = first_new_gap(space.rows, inside, gaps, no_data) else outside
+  proof if @is_exact() and before.size == @bands() {
+    gaps_are_run_around(
+      self, no_data, gaps, count, before, unfilled, checked, computed, space.rows, outside, refused,
+    )
+  }
+
+  refused
 }
 
 // Whether each pixel before the refused one has a right result, that one has none, and if none was

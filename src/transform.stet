@@ -1,6 +1,6 @@
 // What a plan does to any pixel, gap or not. The claims about both directions are in these terms.
 import ./block { Direction }
-import ./scheme { Pixel, Scheme, turning_is_undone }
+import ./scheme { Pixel, Scheme, forward_accepts_what_is_permitted, turning_is_undone }
 
 pub spec data Transform { scheme: Scheme, no_data: i32? }
 
@@ -31,6 +31,59 @@ pub proof fn turned_is_accepted(
 ) {
   require transform.turns(direction, from, to)
   claim transform.accepts(direction, from)
+}
+
+// A gap is accepted. Any other pixel needs the scheme to accept it, which with no no-data value is
+// all that it needs.
+pub proof fn accepting_follows_the_scheme(transform: Transform, direction: Direction, from: [Int]) {
+  claim if transform.is_gap(from) { transform.accepts(direction, from) }
+  claim if transform.accepts(direction, from) {
+    transform.is_gap(from) or transform.scheme.accepts(direction, from)
+  }
+
+  claim if transform.no_data is none {
+    transform.accepts(direction, from) == transform.scheme.accepts(direction, from)
+  }
+
+  unfold transform.turns(direction, from, from)
+  prove every to: Pixel {
+    transform.is_gap(from)
+      or transform.turns(direction, from, to.bands)
+        == (transform.scheme.turns(direction, from, to.bands) and not transform.is_gap(to.bands))
+  }
+}
+
+// The scheme has only one result for a pixel, so if that's a gap, the pixel has no right result.
+pub proof fn result_decides(transform: Transform, direction: Direction, from: [Int], to: [Int]) {
+  require not transform.is_gap(from), transform.scheme.turns(direction, from, to)
+  claim transform.turns(direction, from, to) == not transform.is_gap(to)
+  claim transform.accepts(direction, from) == not transform.is_gap(to)
+
+  prove transform.turns(direction, from, to) == not transform.is_gap(to)
+  prove every other: Pixel {
+    if transform.turns(direction, from, other.bands) { other.bands == to }
+  } by {
+    if direction is :inverse {
+      turning_is_undone(transform.scheme, :forward, :inverse, to, from, other.bands)
+    }
+  }
+}
+
+// The pixels that `forward` takes.
+pub spec fn Transform.takes(self, pixel: [Int]) -> Bool {
+  @is_gap(pixel)
+    or (@scheme.permits(Pixel { bands: pixel })
+      and not @is_gap(@scheme.mixed(Pixel { bands: pixel })))
+}
+
+pub proof fn forward_accepts_what_it_takes(transform: Transform, from: [Int]) {
+  claim transform.accepts(:forward, from) == transform.takes(from)
+
+  accepting_follows_the_scheme(transform, :forward, from)
+  forward_accepts_what_is_permitted(transform.scheme, from)
+  if transform.scheme.permits(Pixel { bands: from }) and not transform.is_gap(from) {
+    result_decides(transform, :forward, from, transform.scheme.mixed(Pixel { bands: from }))
+  }
 }
 
 // The other direction accepts the result, and can only give back the pixel that it came from.

@@ -369,7 +369,10 @@ proof fn forward_refuses(
   count: Count,
   refused: Size,
 ) {
-  require program.direction is :forward, are_kept(before, rows, count), refused < count
+  require program.no_data is none,
+    program.direction is :forward,
+    are_kept(before, rows, count),
+    refused < count
   require not is_inside(rows, refused, program.scheme.input)
   require every pixel in 0..refused { is_inside(rows, pixel, program.scheme.input) }
   claim if program.is_exact() and rows.size == program.bands() {
@@ -378,11 +381,11 @@ proof fn forward_refuses(
 
   if program.is_exact() and rows.size == program.bands() {
     prove every pixel in 0..refused + 1 {
-      program.scheme.accepts(:forward, picked(column(before, pixel), program.load_slots))
+      program.transform().accepts(:forward, picked(column(before, pixel), program.load_slots))
         == (pixel < refused)
     } by {
-      forward_accepts_what_is_permitted(
-        program.scheme,
+      forward_accepts_what_it_takes(
+        program.transform(),
         picked(column(rows, pixel), program.load_slots),
       )
     }
@@ -396,7 +399,8 @@ proof fn forward_is_right(
   rows: [Row],
   count: Count,
 ) {
-  require program.direction is :forward,
+  require program.no_data is none,
+    program.direction is :forward,
     are_kept(before, checked, count),
     program.has_computed(checked, rows, count)
   require every pixel in 0..count { is_inside(checked, pixel, program.scheme.input) }
@@ -406,7 +410,7 @@ proof fn forward_is_right(
 
   if program.is_exact() and before.size == program.bands() {
     prove every pixel in 0..count {
-      program.scheme.turns(
+      program.transform().turns(
         :forward,
         picked(column(before, pixel), program.load_slots),
         picked(column(rows, pixel), program.store_slots),
@@ -450,7 +454,9 @@ proof fn inverse_is_right(
   count: Count,
   refused: Size?,
 ) {
-  require program.direction is :inverse, program.has_computed(before, computed, count)
+  require program.no_data is none,
+    program.direction is :inverse,
+    program.has_computed(before, computed, count)
   require are_kept(computed, rows, count), before.size == rows.size
   require if refused is some(pixel) {
     pixel < count and not is_inside(rows, pixel, program.scheme.input)
@@ -465,9 +471,15 @@ proof fn inverse_is_right(
     prove every pixel in 0..count {
       from = picked(column(before, pixel), program.load_slots)
       to = picked(column(rows, pixel), program.store_slots)
-      is_inside(rows, pixel, program.scheme.input) == program.scheme.accepts(:inverse, from)
-        and is_inside(rows, pixel, program.scheme.input) == program.scheme.turns(:inverse, from, to)
+      is_inside(rows, pixel, program.scheme.input) == program.transform().accepts(:inverse, from)
+        and is_inside(rows, pixel, program.scheme.input)
+          == program.transform().turns(:inverse, from, to)
     } by {
+      accepting_follows_the_scheme(
+        program.transform(),
+        :inverse,
+        picked(column(before, pixel), program.load_slots),
+      )
       inverse_judges_one_pixel(program, before, rows, pixel)
     }
   }
