@@ -10,9 +10,7 @@ import ./src/range { are_within, fits }
 import ./src/scaling { is_multiple }
 import ./src/scheme { Pixel, nothing_is_lost }
 import ./src/step { Step, all_done, step_is_undone, width_is_enough }
-import ./src/transform {
-  Transform, accepting_follows_the_scheme, forward_accepts_what_it_takes, transform_is_undone,
-}
+import ./src/transform { Transform, accepting_follows_the_scheme, transform_is_undone }
 import ./src/whole { WholeRow, total }
 
 // `forward` takes exactly the samples that are whole pixels and in the input range, and otherwise
@@ -67,10 +65,6 @@ proof fn permitted_samples_are_accepted(transform: Transform, samples: [i32], la
   }
 
   claim every pixel in pixels { transform.accepts(:forward, pixel) == transform.takes(pixel) }
-
-  prove every pixel in pixels { transform.accepts(:forward, pixel) == transform.takes(pixel) } by {
-    forward_accepts_what_it_takes(transform, pixel)
-  }
 
   if transform.no_data is none and every pixel in pixels { transform.accepts(:forward, pixel) } {
     prove every at, sample in samples { scheme.input.has(sample) } by {
@@ -160,11 +154,6 @@ proof fn gap_is_in_the_samples(plan: Plan, samples: [i32], layout: Layout, pixel
 
   claim is_a_gap(plan, samples, layout, pixel)
     == plan.transform().is_gap(pixels_of(samples, layout, bands)[pixel])
-
-  prove every band in 0..bands {
-    at = position(layout, samples.size, bands, pixel, band)
-    0 <= at < samples.size and pixels_of(samples, layout, bands)[pixel][band] == samples[at]
-  }
 }
 
 // At most one pixel would become a gap, and none if the value is outside one of the output ranges.
@@ -178,7 +167,6 @@ pub proof fn few_pixels_become_gaps(plan: Plan, pixel: Pixel, other: Pixel) {
   claim plan.no_data is some(value) and every range in plan.output_ranges { range.has(value) }
 
   nothing_is_lost(scheme, pixel, other)
-  pixel_is_in_range(plan.proved_bounds(), pixel, 0)
 }
 
 // The plan's width holds each weight, product and running sum of each step, and the amount that the

@@ -44,13 +44,6 @@ pub proof fn accepting_follows_the_scheme(transform: Transform, direction: Direc
   claim if transform.no_data is none {
     transform.accepts(direction, from) == transform.scheme.accepts(direction, from)
   }
-
-  unfold transform.turns(direction, from, from)
-  prove every to: Pixel {
-    transform.is_gap(from)
-      or transform.turns(direction, from, to.bands)
-        == (transform.scheme.turns(direction, from, to.bands) and not transform.is_gap(to.bands))
-  }
 }
 
 // The scheme has only one result for a pixel, so if that's a gap, the pixel has no right result.
@@ -59,7 +52,6 @@ pub proof fn result_decides(transform: Transform, direction: Direction, from: [I
   claim transform.turns(direction, from, to) == not transform.is_gap(to)
   claim transform.accepts(direction, from) == not transform.is_gap(to)
 
-  prove transform.turns(direction, from, to) == not transform.is_gap(to)
   prove every other: Pixel {
     if transform.turns(direction, from, other.bands) { other.bands == to }
   } by {
@@ -79,11 +71,8 @@ pub spec fn Transform.takes(self, pixel: [Int]) -> Bool {
 pub proof fn forward_accepts_what_it_takes(transform: Transform, from: [Int]) {
   claim transform.accepts(:forward, from) == transform.takes(from)
 
-  accepting_follows_the_scheme(transform, :forward, from)
+  // Gaps apart, it comes down to the input range.
   forward_accepts_what_is_permitted(transform.scheme, from)
-  if transform.scheme.permits(Pixel { bands: from }) and not transform.is_gap(from) {
-    result_decides(transform, :forward, from, transform.scheme.mixed(Pixel { bands: from }))
-  }
 }
 
 // The other direction accepts the result, and can only give back the pixel that it came from.

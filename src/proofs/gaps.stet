@@ -8,10 +8,6 @@ proof fn gap_is_seen(program: Program, no_data: i32, slots: [Size], rows: [Row],
     0 <= pixel < block_pixels
   claim is_gap_at(rows, pixel, no_data)
     == program.transform().is_gap(picked(column(rows, pixel), slots))
-
-  if program.transform().is_gap(picked(column(rows, pixel), slots)) {
-    prove every at, row in rows { row[pixel] == no_data } by { prove slots.has(at) }
-  }
 }
 
 proof fn gap_stays(program: Program, no_data: i32, before: [Row], rows: [Row], pixel: Int) {
@@ -23,9 +19,6 @@ proof fn gap_stays(program: Program, no_data: i32, before: [Row], rows: [Row], p
 
   claim program.transform().turns(program.direction, from, to)
   claim program.transform().accepts(program.direction, from)
-
-  prove to == from and program.transform().is_gap(from)
-  turned_is_accepted(program.transform(), program.direction, from, to)
 }
 
 // `checked` is the pixel's original, as the check of the range saw it.
@@ -61,10 +54,8 @@ proof fn other_pixel_is_judged(
 
   gap_is_seen(program, no_data, program.load_slots, before, pixel)
   gap_is_seen(program, no_data, program.store_slots, rows, pixel)
-  accepting_follows_the_scheme(program.transform(), program.direction, from)
   if program.direction is :forward {
     inside_is_permitted(program.scheme, program.load_slots, checked, pixel)
-    forward_accepts_what_it_takes(program.transform(), from)
     if is_in_range {
       pixel_is_joined(program, before, pixel, Pixel { bands: from })
     }
@@ -118,7 +109,6 @@ proof fn gaps_are_run_around(
 
   claim program.has_run(before, rows, count, refused)
 
-  unfold program.joins_every_pixel()
   end = refused else count
   prove every pixel in 0..min(end + 1, count) {
     from = picked(column(before, pixel), program.load_slots)
@@ -127,11 +117,9 @@ proof fn gaps_are_run_around(
       and (pixel == end or program.transform().turns(program.direction, from, to))
   } by {
     if gaps[pixel] != 0 {
-      prove is_inside(checked, pixel, input)
       gap_stays(program, no_data, before, rows, pixel)
     } else {
       prove column(checked, pixel) == column(unfilled, pixel)
-      prove column(rows, pixel) == column(computed, pixel)
       other_pixel_is_judged(program, no_data, before, checked, rows, pixel)
     }
   }

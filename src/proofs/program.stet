@@ -475,11 +475,6 @@ proof fn inverse_is_right(
         and is_inside(rows, pixel, program.scheme.input)
           == program.transform().turns(:inverse, from, to)
     } by {
-      accepting_follows_the_scheme(
-        program.transform(),
-        :inverse,
-        picked(column(before, pixel), program.load_slots),
-      )
       inverse_judges_one_pixel(program, before, rows, pixel)
     }
   }
