@@ -36,7 +36,7 @@ For a longer example, build the demo: `stet build demo/main.stet -o tmp/demo && 
 | `compare_plans(matrix, range, options)` | Lists the plans that are worth choosing among, from the narrowest to the most accurate. |
 | `Plan.from_measured(matrix, range, goal, options, kept_bands)`, `compare_measured_plans(matrix, range, options, kept_bands)` | The same two calls for a matrix with any determinant but 0. They scale the output bands that aren't kept. |
 | `plan.forward(edit samples, layout)`, `plan.inverse(…)` | Transforms in place. The layout is `:interleaved` (RGBRGB), which is the default, or `:planar` (RRGGBB). If a pixel is refused, the failure names it and no sample has changed. |
-| `plan.to_json()`, `Plan.from_json(text)` | Saves a plan, with its measured matrix and scales, and reads it back. Damage that would give another plan is refused, except in the input range of a plan that was saved without a `range_checksum`. Such older plans still open, and saving one again adds it. |
+| `plan.to_json()`, `Plan.from_json(text)` | Saves a plan, with its measured matrix, scales and no-data value, and reads it back. Damage that would give another plan is refused, except in the input range of a plan that was saved without a `range_checksum`. Such older plans still open, and saving one again adds it. |
 
 | A plan's field | What it promises |
 |-|-|
@@ -46,6 +46,7 @@ For a longer example, build the demo: `stet build demo/main.stet -o tmp/demo && 
 | `width` | The bits, with a sign, that hold every band, weight, product and sum, in both directions. |
 | `band_width`, `output_ranges` | The bits that hold every band at every step, and the range of each output. |
 | `steps`, `coefficients`, `outputs` | The fixed-point steps, their exact coefficients, and the final reordering. |
+| `no_data` | The value that marks [a gap](#gaps), or none. |
 
 `Options { max_width: 32 }` limits the width, which is otherwise up to 64, by using fewer fraction bits. `Options { max_orders: n }` limits the search. By default it estimates every pivot order for up to 5 bands. For more, it starts from greedy orders and swaps pivots while that helps, so it can miss the best one. With a width limit, it then searches a second time without the limit, and keeps what fits.
 
@@ -95,6 +96,47 @@ If plans fit the width but none is within the limit, the refusal is `:too_inaccu
 
 The goal `:least_width` spends the limit on fewer fraction bits, until a `max_width` of one bit less would be refused, and a comparison begins with that plan. `:least_error` still goes by `error_bound`, among the plans that are within the limit.
 
+**To get the plan whose largest band error is least,** ask with a limit of 0, and then again with the refusal's figure. With a kept band, that figure is often half of the largest band error that you get with no limit. Here it's 0.67 in place of 1.00:
+
+```stet
+import local/lifting { Matrix, Options, Plan, Range }
+
+fn plan_within(max_error: F64) -> Plan {
+  measured = Matrix.parse("0.299 0.587 0.114; -0.168736 -0.331264 0.5; 0.5 -0.418688 -0.081312")
+  Plan.from_measured(measured, Range.unsigned(8), :least_error, Options { max_error }, [0])
+}
+
+fn main() {
+  plan = plan_within(0.0) catch :too_inaccurate(least_limit) { plan_within(least_limit) }
+  Console.print(plan.band_errors.map(error => error.to_fixed(2)).join(" "))  // 0.67 0.49 0.56
+}
+```
+
+The figure is the least among the plans that the search finds at `max_width` and at the widths just under it. Another width can occasionally do a little better.
+
+## Gaps
+If your scanner writes a no-data value where there's nothing to scan, name it in the options of any call that makes or compares plans. It may be any `i32`, inside or outside the input range. A pixel with that value in every band is a *gap*, and both directions leave it as it is, in either layout.
+
+```stet
+import local/lifting { Matrix, Options, Plan, Range }
+
+fn main() {
+  matrix = Matrix.parse("0.6 -0.8; 0.8 0.6")
+  plan = Plan.new(matrix, Range.unsigned(12), options: Options { no_data: -9999 })
+
+  var samples: List<i32> = [1000, 2000, -9999, -9999, 4095, 7]
+  plan.forward(edit samples)
+  Console.print("{samples}")  // [-1000, 2000, -9999, -9999, 2451, 3281]
+
+  Plan.from_json(plan.to_json()).inverse(edit samples)
+  Console.print("{samples}")  // [1000, 2000, -9999, -9999, 4095, 7]
+}
+```
+
+A pixel with the value in only some bands is mixed, restored or refused like any other. Gaps count in the number of a refused pixel. The plan's steps, widths, errors and output ranges are the same as with no no-data value, and describe the pixels that aren't gaps.
+
+**A pixel that would be mixed into a gap is refused,** as `:becomes_a_gap(pixel)`, since the inverse couldn't tell it from a real one. With the matrix above, signed samples and a no-data value of 100, that's the pixel 140, -20. A plan has at most one such pixel. To be sure that it has none, choose a value that's outside at least one of its `output_ranges`. In the same way, `inverse` refuses a pixel that it would restore to a gap, as `:not_an_output(pixel)`.
+
 ## Limits
 - A determinant has no tolerance. In the ordinary way, 1.00000031 is refused.
 - One range covers all the bands, and samples are `i32` before and after.
@@ -102,7 +144,7 @@ The goal `:least_width` spends the limit on fewer fraction bits, until a `max_wi
 - A matrix of integers needn't be transformed exactly. `7 5; 11 8` has an error bound of 4.
 - For six or more bands the search is a quick one, and can miss the best order. Where the bands only just fit in an i32, it can miss them all. Under an error limit, it can miss a plan that it finds with another `max_width`.
 - Saved plans are trusted. The checks catch accidents, but 5 KB of made-up JSON can take seconds to refuse, and longer text far longer.
-- Plans that older versions saved still open, with scales of 1. If one has no `range_checksum` and its range is damaged, `inverse` may refuse good samples, but it never gives wrong ones.
+- Plans that older versions saved still open, with no no-data value, and with scales of 1 if they had none. If one has no `range_checksum` and its range is damaged, `inverse` may refuse good samples, but it never gives wrong ones.
 
 ## Speed
 These are for 48 million samples, in either direction, on four cores with AVX-512. Other processors give the same answers, more slowly. To time your machine, run `stet build bench/main.stet -o tmp/bench && tmp/bench`. `load/main.stet` times a whole batch of scans in the same way.
@@ -119,14 +161,17 @@ Those matrices have six-place entries. Planning is exact, so it slows with long 
 
 An error limit takes many searches, so planning takes about 10 times as long, or 20 to 30 if bands are kept. For 24 bands of floats, that's about 0.5 s and 1.5 s. `bench/measured.stet` times it.
 
+With a no-data value, a call takes up to about 1.6 times as long, and 1.1 times for 16 bands.
+
 A call uses all the cores if it has at least 10,000 interleaved samples, or 20,000 planar ones in up to 16 bands. One call for a whole scan is two to four times as fast as one for each line of 2,000 pixels.
 
 ## What's proved, and what isn't
-The claims are in lifting.stet and proved.stet, and src/scheme.stet defines what a plan makes of a pixel. They cover new plans and saved ones, for any number of bands. They're about calls that return, so that nothing panics is only tested.
+The claims are in lifting.stet and proved.stet, and src/scheme.stet and src/transform.stet define what a plan makes of a pixel. They cover new plans and saved ones, for any number of bands. They're about calls that return, so that nothing panics is only tested.
 
 **Proved of `forward` and `inverse`,** through the vector code, in both layouts, on one core or several
-- `forward` takes exactly the samples that are whole pixels and in the input range. It gives what the plan's steps, reordering and signs give in unbounded integers.
-- `inverse` takes what `forward` made, and gives back every sample. It refuses any pixel that no permitted pixel transforms to.
+- `forward` takes exactly the samples that are whole pixels, each of which is a gap or is permitted. A permitted pixel is in the input range, and neither is a gap nor would become one. For those, it gives what the plan's steps, reordering and signs give in unbounded integers.
+- `inverse` takes what `forward` made, and gives back every sample. Gaps apart, it refuses any pixel that no permitted pixel transforms to.
+- A gap comes out of either direction as it went in, and is never the pixel that's refused. No other pixel comes out as a gap.
 - A call that refuses a pixel names the first such pixel. After any refusal, every sample is as it was.
 
 For a plan that runs in 16-bit pieces, or in 32-bit or 64-bit sums, that's all proved outright. **For one that runs in floats, the proof supposes the laws in src/ieee.stet, which are only tested.** They say that a multiply-add, and rounding to a whole number, behave as IEEE 754 has them. That the plan's sums fit in a float's 53 bits is proved.
@@ -136,10 +181,12 @@ For a plan that runs in 16-bit pieces, or in 32-bit or 64-bit sums, that's all p
 - Each output is within the plan's error of the exact matrix product. The proof has that error as an exact fraction, and that `error_bound` is it rounded up is only tested.
 - Each output, divided by its band's scale, is within that band's error of the measured matrix's product. That error is an exact fraction too, and rounding it up for `band_errors` is only tested.
 
+It's also proved that at most one pixel in the input range would become a gap, and none if the no-data value is outside one of `output_ranges`.
+
 **Proved of planning**
 - In the ordinary way, a matrix is refused for its determinant exactly when that isn't 1 or -1. No plan's `matrix` has such a determinant, even if it's read from JSON. The determinant is the one that expanding by cofactors gives, with each row's common scale taken out first.
 - A measured matrix gets each of its three refusals exactly when it should, in their order.
-- `Matrix.new` keeps its entries as they are. A new plan records the matrix and range that it was given, unchanged. Its stated width is within `max_width`, and its stated band errors within `max_error`.
+- `Matrix.new` keeps its entries as they are. A new plan records the matrix, range and no-data value that it was given, unchanged. Its stated width is within `max_width`, and its stated band errors within `max_error`.
 - Every plan's `matrix` is its measured matrix with each row times its scale. A new ordinary plan's scales are all 1, and so are those of kept bands.
 - Fractions add, multiply, divide and compare exactly.
 
@@ -152,10 +199,11 @@ For a plan that runs in 16-bit pieces, or in 32-bit or 64-bit sums, that's all p
 **Only tested**
 - That ordinary matrices get a plan, that the bounds aren't loose, and that the audits pass what they're given. The claims would allow any matrix to be refused as too wide, or for its error.
 - That a width limit never loses a plan that's listed with neither limit and is within it, and nor does an error limit.
+- That a no-data value changes no steps, widths, errors or output ranges.
 - That the bands share the right root, to the right digits, and that a scaled matrix gets the steps that it would in the ordinary way.
 - That a refusal's figure is the least limit that gives a plan, and that one bit less than the narrowest plan is refused.
 - That the search finds the best orders, against all the orders of 2 and 3 bands. For a matrix of floats, that leaves out an order that's only good because it divides one rounding error by another.
 - That the search, the factors, the rounded weights and the bounds are those of plain versions, which take one order at a time and work in fractions.
 - Reading and printing matrices and fractions, dividing a row, keeping fractions in lowest terms, and converting them to and from floats.
-- That a saved plan reads back the same, with its measured matrix and scales, as the plain JSON coder would have it, and that a changed or lost byte is refused or changes nothing. The checksums catch accidents, and not someone who means to change a plan.
-- The built code, against a plain version for 1 to 18 bands, with and without AVX-512, and its round trip and error bound on 48 million samples. Scaled plans of up to 24 bands are run on 4.8 million.
+- That a saved plan reads back the same, with its measured matrix, scales and no-data value, as the plain JSON coder would have it, and that a changed or lost byte is refused or changes nothing. The checksums catch accidents, and not someone who means to change a plan.
+- The built code, against a plain version for 1 to 18 bands, with and without AVX-512 and gaps, and its round trip and error bound on 48 million samples. Scaled plans of up to 24 bands are run on 4.8 million.

@@ -92,6 +92,17 @@ test "a limit finds an order that spares the kept band" {
   expect largest_error(plan) <= 0.7
 }
 
+fn color_plan(max_error: F64?) -> Plan {
+  measured = Matrix.parse(samples.luma_chroma)
+  Plan.from_measured(measured, Range.unsigned(8), :least_error, Options { max_error }, [0])
+}
+
+test "a limit of 0 leads to the least band error, as the README says" {
+  plan = color_plan(0.0) catch :too_inaccurate(least_limit) { color_plan(least_limit) }
+  expect largest_error(plan).to_fixed(2) == "0.67"
+  expect largest_error(color_plan(none)).to_fixed(2) == "1.00"
+}
+
 type Bands = Int where 1 <= it <= 6
 
 data Request { kind: Kind, bands: Bands, seed: u64 }
