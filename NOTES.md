@@ -10,7 +10,7 @@
 4. The steps, before rounding, multiply out to exactly the plan's matrix. That's mine with each row multiplied by its band's scale, which is exact and positive, and its determinant is exactly 1 or -1.
 5. Nothing is scaled unless I ask, and never a band that I keep. The ordinary way refuses any determinant but 1 or -1.
 6. A call that refuses my samples leaves all of them as they were.
-7. A plan that I saved with any version still opens, and damage never turns it into another plan, or gives it another measured matrix, other scales or another no-data value, or none.
+7. A plan that I saved with any version still opens, and damage never turns it into another plan, gives it another measured matrix or other scales, or changes or drops its no-data value.
 8. No plan is offered with a stated band error over my error limit. Asking again with the figure in that refusal gives a plan.
 9. A gap, which is a pixel with the plan's no-data value in every band, comes out of either direction exactly as it went in. No other pixel comes out as a gap.
 10. A plan with no no-data value gives the same answers as before there were any, as fast, and is saved as the same bytes.

@@ -10,7 +10,9 @@ import ./src/range { are_within, fits }
 import ./src/scaling { is_multiple }
 import ./src/scheme { Pixel, nothing_is_lost }
 import ./src/step { Step, all_done, step_is_undone, width_is_enough }
-import ./src/transform { Transform, accepting_follows_the_scheme, transform_is_undone }
+import ./src/transform {
+  Transform, accepting_follows_the_scheme, forward_accepts_what_it_takes, transform_is_undone,
+}
 import ./src/whole { WholeRow, total }
 
 // `forward` takes exactly the samples that are whole pixels and in the input range, and otherwise
@@ -65,6 +67,11 @@ proof fn permitted_samples_are_accepted(transform: Transform, samples: [i32], la
   }
 
   claim every pixel in pixels { transform.accepts(:forward, pixel) == transform.takes(pixel) }
+
+  // Both claims come down to this, for each pixel.
+  prove every pixel in pixels { transform.accepts(:forward, pixel) == transform.takes(pixel) } by {
+    forward_accepts_what_it_takes(transform, pixel)
+  }
 
   if transform.no_data is none and every pixel in pixels { transform.accepts(:forward, pixel) } {
     prove every at, sample in samples { scheme.input.has(sample) } by {
