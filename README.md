@@ -166,20 +166,25 @@ With a no-data value, a call takes up to about 1.6 times as long, and 1.1 times 
 A call uses all the cores if it has at least 10,000 interleaved samples, or 20,000 planar ones in up to 16 bands. One call for a whole scan is two to four times as fast as one for each line of 2,000 pixels.
 
 ## What's proved, and what isn't
-The claims are in lifting.stet and proved.stet, and src/scheme.stet and src/transform.stet define what a plan makes of a pixel. They cover new plans and saved ones, for any number of bands. They're about calls that return, so that nothing panics is only tested.
+The claims are in lifting.stet and proved.stet, and src/scheme.stet and src/transform.stet define what a plan makes of a pixel. They hold for any number of bands, and for any one plan, whether it's new or was opened from JSON. Two things are outside all of them, and only tested:
+- That a plan opens as the one that you saved. So getting your samples back after saving and opening rests on tests too.
+- That calls finish promptly, and don't panic.
 
 **Proved of `forward` and `inverse`,** through the vector code, in both layouts, on one core or several
-- `forward` takes exactly the samples that are whole pixels, each of which is a gap or is permitted. A permitted pixel is in the input range, and neither is a gap nor would become one. For those, it gives what the plan's steps, reordering and signs give in unbounded integers.
-- `inverse` takes what `forward` made, and gives back every sample. Gaps apart, it refuses any pixel that no permitted pixel transforms to.
+- `forward` succeeds exactly when the samples are whole pixels, and each pixel is a gap or is *permitted*. A permitted pixel is in the input range, isn't a gap, and wouldn't be mixed into one.
+- A permitted pixel comes out as the plan's steps, reordering and signs say, with nothing lost to overflow.
+- The same plan's `inverse`, in the same layout, takes what `forward` made and gives back every sample. Gaps apart, it refuses any pixel that no permitted pixel transforms to.
 - A gap comes out of either direction as it went in, and is never the pixel that's refused. No other pixel comes out as a gap.
 - A call that refuses a pixel names the first such pixel. After any refusal, every sample is as it was.
 
-For a plan that runs in 16-bit pieces, or in 32-bit or 64-bit sums, that's all proved outright. **For one that runs in floats, the proof supposes the laws in src/ieee.stet, which are only tested.** They say that a multiply-add, and rounding to a whole number, behave as IEEE 754 has them. That the plan's sums fit in a float's 53 bits is proved.
+A plan chooses its own arithmetic: 16-bit pieces, 32-bit or 64-bit sums, or floats. It only uses floats if its `width` is over 32. **For floats, those proofs suppose the laws in src/ieee.stet, which are only tested.** They say that a multiply-add, and rounding to a whole number, behave as IEEE 754 has them. That the plan's sums fit in a float's 53 bits is proved.
 
 **Proved of a plan's promises,** for every permitted pixel
 - `width` holds every band, weight, product and running sum of the steps, in both directions. `band_width` holds every band at every step, and each output is in its range in `output_ranges`. These are the steps' own values. The vector code may hold them in wider numbers, or in pieces.
-- Each output is within the plan's error of the exact matrix product. The proof has that error as an exact fraction, and that `error_bound` is it rounded up is only tested.
-- Each output, divided by its band's scale, is within that band's error of the measured matrix's product. That error is an exact fraction too, and rounding it up for `band_errors` is only tested.
+- Each output is within the plan's error of the exact matrix product.
+- Each output, divided by its band's scale, is within that band's error of the measured matrix's product.
+
+Those errors are exact fractions. Rounding them up to the floats in `error_bound` and `band_errors` is only tested.
 
 It's also proved that at most one pixel in the input range would become a gap, and none if the no-data value is outside one of `output_ranges`.
 
@@ -198,10 +203,11 @@ It's also proved that at most one pixel in the input range would become a gap, a
 
 **Only tested**
 - That ordinary matrices get a plan, that the bounds aren't loose, and that the audits pass what they're given. The claims would allow any matrix to be refused as too wide, or for its error.
-- That a width limit never loses a plan that's listed with neither limit and is within it, and nor does an error limit.
+- That a goal gets the narrowest or the most accurate of the plans that were found.
+- That if a plan is listed with no limits, a width limit or an error limit that it meets isn't refused.
 - That a no-data value changes no steps, widths, errors or output ranges.
 - That the bands share the right root, to the right digits, and that a scaled matrix gets the steps that it would in the ordinary way.
-- That a refusal's figure is the least limit that gives a plan, and that one bit less than the narrowest plan is refused.
+- That a refusal's figure is the least limit that gives a plan at the same `max_width`, and that one bit less than the narrowest plan is refused.
 - That the search finds the best orders, against all the orders of 2 and 3 bands. For a matrix of floats, that leaves out an order that's only good because it divides one rounding error by another.
 - That the search, the factors, the rounded weights and the bounds are those of plain versions, which take one order at a time and work in fractions.
 - Reading and printing matrices and fractions, dividing a row, keeping fractions in lowest terms, and converting them to and from floats.
