@@ -1,7 +1,7 @@
 # Notes
 
 ## Open questions
-- **What should become of a pixel that isn't a gap, but would be mixed into one?** With `0.6 -0.8; 0.8 0.6` and a no-data value of 100, the pixel 140, -20 would become 100, 100, and the inverse would leave that as a gap. Mixing it "like any other" breaks rule 1, and moving it elsewhere breaks rule 3. So `forward` refuses it, as `:becomes_a_gap`. A plan has at most one such pixel, and none if its no-data value is outside one of its output ranges. The other choice is to refuse such a plan when it's made, which would also stop the scans that don't have that pixel.
+None.
 
 ## Rules that must always hold
 1. I get my original samples back, bit for bit, from a scaled plan too, and also after it's saved and opened.
@@ -10,23 +10,24 @@
 4. The steps, before rounding, multiply out to exactly the plan's matrix. That's mine with each row multiplied by its band's scale, which is exact and positive, and its determinant is exactly 1 or -1.
 5. Nothing is scaled unless I ask, and never a band that I keep. The ordinary way refuses any determinant but 1 or -1.
 6. A call that refuses my samples leaves all of them as they were.
-7. A plan that I saved with any version still opens, and damage never turns it into another plan, gives it another measured matrix or other scales, or changes or drops its no-data value.
+7. A plan that I saved with any version still opens and restores its samples, and damage never turns it into another plan, gives it another measured matrix or other scales, or changes or drops its no-data value.
 8. No plan is offered with a stated band error over my error limit. Asking again with the figure in that refusal gives a plan.
 9. A gap, which is a pixel with the plan's no-data value in every band, comes out of either direction exactly as it went in. No other pixel comes out as a gap.
-10. A plan with no no-data value gives the same answers as before there were any, as fast, and is saved as the same bytes.
+10. If a plan that's listed with no limits meets both of my limits, I'm not refused, and least error gives an error bound no larger than that plan's.
+11. Planning never drops or rounds an entry of my matrix, however small.
 
-Rules 1 to 3 are about permitted pixels, and what a plan makes of them. Those are the ones in the input range that aren't gaps, and wouldn't be mixed into one. Anything else but a gap is refused. Rule 7 can't cover the input range of a plan that was saved without a checksum of it.
+Rules 1 to 3 are about permitted pixels, and what a plan makes of them. Those are the ones in the input range that aren't gaps, and wouldn't be mixed into one. Anything else but a gap is refused. Rule 7 can't cover the input range of a plan that was saved without a checksum of it. Rule 10 compares requests with the same `max_orders`.
 
 ## Other rules
 - A step rounds to the nearest integer, and a tie goes up.
 - A step uses the fewest fraction bits, up to 31, that keep its rounded weights from moving its sum by more than about 1/64. It uses fewer if the width limit or an i32 weight can't hold that many, or if that meets an error limit more narrowly or more closely.
-- A matrix with a good determinant is refused as too wide if no order that was tried keeps its bands in an i32 and its sums within `max_width`. It's never refused at the width of a plan that `compare_plans` lists with neither limit.
+- A matrix with a good determinant is refused as too wide if no order that was tried keeps its bands in an i32 and its sums within `max_width`.
 - An error limit is never refused if it's met by a plan that the same request lists without it.
 - The figure in an error limit's refusal covers the plans that the search finds under my width limit, and under lower ones for as long as their error stays under twice the least so far. It needn't cover every width.
 - Of several kept bands that don't exist, the refusal names the first that I listed. A negative band doesn't exist.
 - A band error is rounded up to a float. So one that's too small for any float is stated as the least above 0, and one that's too large as infinity, which only a limit of infinity meets.
 - A plan whose scales are all 1 is saved as an ordinary plan, whichever way it was made. Earlier versions open a scaled plan as an ordinary plan of its scaled matrix, which restores the same samples.
-- Earlier versions refuse a saved plan that has a no-data value, since they'd take its gaps for rock.
+- A plan with no no-data value is saved in the same form as before there were any. Earlier versions refuse a saved plan that has one, since they'd take its gaps for rock.
 - The inverse refuses a pixel that isn't a gap, and that no permitted pixel transforms to. That includes the one that the steps would restore to a gap. It can't notice damage that turns one possible output into another.
 - The width is two's complement, so unsigned 8-bit samples need 9 bits.
 - In a matrix's text, commas or spaces separate entries, and newlines or semicolons end rows. An exponent can't be beyond 5,000 either way.
