@@ -35,3 +35,30 @@ test "a width limit never loses a plan that's within it" (kind: Kind, bands: Ban
     expect Plan.new(matrix, input, options: options).error_bound <= plan.error_bound + 1e-6
   }
 }
+
+fn expect_faint_crosstalk_is_kept_small(options: Options) {
+  measured = Matrix.parse("1 4e-6 0; 7e-10 1 0; 3e-8 0 1")
+  plan = Plan.from_measured(measured, Range.unsigned(12), options: options)
+  var data: List<i32> = [4095, 4095, 4095]
+  plan.forward(edit data)
+  expect plan.error_bound < 0.501 and data == [4095, 4095, 4095]
+}
+
+test "faint crosstalk gets its accurate plan within any width that holds it" {
+  for max_width in 19..=64 { expect_faint_crosstalk_is_kept_small(Options { max_width }) }
+  expect_faint_crosstalk_is_kept_small(Options { max_width: 20, max_error: 1.5 })
+}
+
+test "so it does within 32 bits" {
+  measured = Matrix.parse("1 -6.1e-7 0; -6.4e-8 1 1.2e-11; 0 0 1")
+  options = Options { max_width: 32, max_error: each<F64?>(none, 1.5) }
+  expect Plan.from_measured(measured, Range.unsigned(16), options: options).error_bound < 0.507
+}
+
+test "and with six bands" {
+  measured = Matrix.parse(
+    "1 0 -2e-10 3e-6 -5e-9 0; 5e-8 1 -7e-9 0 0 0; 5e-11 2e-11 1 0 0 0; 0 9e-9 7e-6 1 -2e-7 0; 0 0 0 5e-7 1 0; 0 0 6e-7 0 0 1"
+  )
+  options = Options { max_width: 25 }
+  expect Plan.from_measured(measured, Range.unsigned(12), options: options).error_bound <= 1.0
+}
