@@ -81,6 +81,17 @@ pub fn turned_matrix(bands: Size, seed: u64) -> Matrix {
   matrix_of_floats(rows)
 }
 
+// Returns a measured matrix that's nearly the identity, with entries of very different sizes. Floats
+// misjudge many of its orders.
+pub fn faint_matrix(bands: Size, seed: u64) -> Matrix {
+  var rng = random.new(seed)
+  Matrix.new(List.filled_by(bands, row => List.filled_by(bands, column => {
+    if row == column { return Fraction.new(1) }
+    if rng.below(2) == 0 { return Fraction.new(0) }
+    Fraction.new(rng.below(19) - 9).times_ten_to(-6 - rng.below(6))
+  })))
+}
+
 pub type Kind = sparse | short_entries | long_entries
 
 pub fn matrix_of(kind: Kind, bands: Size, seed: u64) -> Matrix {

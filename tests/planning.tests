@@ -1,6 +1,8 @@
 // What a caller can expect of the plan that's chosen.
-import lifting { Matrix, Options, Plan, Range, compare_plans }
-import ../src/samples { Kind, dense_matrix, matrix_of, matrix_of_floats }
+import lifting { Matrix, Options, Plan, Range, compare_measured_plans, compare_plans }
+import ../src/samples {
+  Kind, any_kept_bands, dense_matrix, faint_matrix, matrix_of, matrix_of_floats,
+}
 
 test "a matrix of floats gets its most accurate order" {
   matrix =
@@ -32,7 +34,7 @@ test "a width limit never loses a plan that's within it" (kind: Kind, bands: Ban
   (matrix, input) = (matrix_of(kind, bands, seed), Range.unsigned(8))
   for plan in compare_plans(matrix, input, Options { max_orders: 600 }) {
     options = Options { max_width: plan.width, max_orders: 600 }
-    expect Plan.new(matrix, input, options: options).error_bound <= plan.error_bound + 1e-6
+    expect Plan.new(matrix, input, options: options).error_bound <= plan.error_bound
   }
 }
 
@@ -61,4 +63,33 @@ test "and with six bands" {
   )
   options = Options { max_width: 25 }
   expect Plan.from_measured(measured, Range.unsigned(12), options: options).error_bound <= 1.0
+}
+
+type FaintBands = Int where 3 <= it <= 6
+type SpareBits = Int where 0 <= it <= 2
+
+test "limits that a listed plan meets get one that's as accurate" (
+  bands: FaintBands,
+  seed: u64,
+  spare_bits: SpareBits,
+) {
+  set_time_limit(120s)
+  (measured, kept) = (faint_matrix(bands, seed), any_kept_bands(bands, seed))
+  (input, max_orders) = (Range.unsigned(12), 600)
+  listed = compare_measured_plans(
+    measured,
+    input,
+    Options { max_orders },
+    kept,
+  ) catch :too_wide(_) {
+    return
+  }
+
+  for rival in listed {
+    for max_error in [none, rival.band_errors.max()] {
+      options = Options { max_width: min(rival.width + spare_bits, 64), max_orders, max_error }
+      plan = Plan.from_measured(measured, input, :least_error, options, kept)
+      expect plan.error_bound <= rival.error_bound
+    }
+  }
 }
