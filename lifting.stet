@@ -35,8 +35,7 @@ pub data Options {
   max_width: Width = 64,
 
   // The most pivot orders to estimate in a search. The default covers all 14,400 orders of 5 bands.
-  // If it doesn't cover them all, and `max_width` is under 64, there's a second search without that
-  // limit.
+  // If `max_width` is under 64, there's a second search without that limit.
   max_orders: Size = 15_000,
 
   // The most that any of a plan's `band_errors` may be. The narrowest plan then has as few fraction
@@ -299,7 +298,7 @@ fn drafts_for(scaling: Scaling, input_range: Range, options: Options) -> List<Dr
     return drafts
   }
 
-  allowance = Allowance { scaling, input: input_range, max_orders, max_error }
+  allowance = Allowance.new(scaling, input_range, max_orders, max_error)
   candidates = allowance.candidates(max_width)
   if candidates.is_empty() { fail :too_wide(max_width) }
   admitted = allowance.best_of(candidates, max_width)

@@ -3,9 +3,41 @@ import ./draft { Draft }
 import ./fraction { Fraction }
 import ./range { Range, Width }
 import ./scaling { Scaling, divided }
-import ./search { fitting_drafts, unbeaten_drafts }
+import ./search { Survey, unbeaten_drafts }
 
-pub data Allowance { scaling: read Scaling, input: Range, max_orders: Size, max_error: F64 }
+pub type Allowance {
+  scaling: read Scaling,
+  input: Range,
+  max_error: F64,
+
+  // This is the survey that's made with no error limit, so that a limit loses none of its plans.
+  even: Survey,
+
+  // That one can miss an order that spares a band with a small scale.
+  weighted: Survey?,
+}
+  claim @even.is_of(@input, @scaling.matrix)
+  claim if @weighted is some(survey) { survey.is_of(@input, @scaling.matrix) }
+
+pub fn Allowance.new(
+  scaling: Scaling,
+  input: Range,
+  max_orders: Size,
+  max_error: F64,
+) -> Allowance {
+  costs = error_costs(scaling)
+  Allowance {
+    scaling,
+    input,
+    max_error,
+    even: Survey.new(scaling.matrix, costs.map(_ => 1.0), input, max_orders),
+    weighted: if costs.all(cost => cost < least_uneven_cost) {
+      none
+    } else {
+      Survey.new(scaling.matrix, costs, input, max_orders)
+    },
+  }
+}
 
 // Returns drafts that fit the width, whatever their errors.
 //
@@ -31,22 +63,19 @@ pub fn Allowance.candidates(self, max_width: Width) -> List<Draft> {
 fn Allowance.searched(self, max_width: Width) -> List<Draft> {
   claim every found in result { @fits(found, max_width) }
 
-  // The first search is the one that's made with no error limit, so that a limit loses none of its
-  // plans. It can miss an order that spares a band with a small scale.
-  costs = @error_costs()
-  drafts = fitting_drafts(@scaling.matrix, costs.map(_ => 1.0), @input, max_width, @max_orders)
-  if drafts.is_empty() or costs.all(cost => cost < least_uneven_cost) { return drafts }
-  drafts + fitting_drafts(@scaling.matrix, costs, @input, max_width, @max_orders)
+  drafts = @even.drafts_within(max_width)
+  if drafts.is_empty() { return drafts }
+  drafts + (@weighted else return drafts).drafts_within(max_width)
 }
 
 // Returns what an error in each output comes to in the caller's units, as a multiple of the least.
-fn Allowance.error_costs(self) -> List<F64> {
+fn error_costs(scaling: Scaling) -> List<F64> {
   var largest = Fraction.new(0)
-  for scale in @scaling.scales {
+  for scale in scaling.scales {
     if largest.is_below(scale) { largest = scale }
   }
 
-  @scaling.scales.map(scale => min(divided(largest, scale).to_float(), greatest_cost))
+  scaling.scales.map(scale => min(divided(largest, scale).to_float(), greatest_cost))
 }
 
 // Shared scales differ in their last digits, which isn't worth a second search.

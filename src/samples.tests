@@ -81,8 +81,8 @@ pub fn turned_matrix(bands: Size, seed: u64) -> Matrix {
   matrix_of_floats(rows)
 }
 
-// Returns a measured matrix that's nearly the identity, with entries of very different sizes. Floats
-// misjudge many of its orders.
+// Returns a measured matrix that's nearly the identity, with entries of very different sizes.
+// Floats misjudge many of its orders.
 pub fn faint_matrix(bands: Size, seed: u64) -> Matrix {
   var rng = random.new(seed)
   Matrix.new(List.filled_by(bands, row => List.filled_by(bands, column => {

@@ -22,44 +22,86 @@ pub fn best_drafts(
   }
 
   even_costs = List.filled(matrix.size(), 1.0)
-  unbeaten_drafts(fitting_drafts(matrix, even_costs, input, max_width, max_orders))
+  unbeaten_drafts(Survey.new(matrix, even_costs, input, max_orders).drafts_within(max_width))
 }
 
-// Returns the drafts of the orders that looked best, though some of them may beat others. Orders
-// are ranked by the largest of their outputs' errors, each times its cost.
-pub fn fitting_drafts(
-  matrix: Matrix,
-  error_costs: [F64],
+// Finds a matrix's drafts under any width limit. Orders are ranked by the largest of their outputs'
+// errors, each times its cost.
+pub type Survey {
+  matrix: read Matrix,
+  whole_rows: List<WholeRow>,
+  probes: List<List<Probe>>,
+  error_costs: List<F64>,
   input: Range,
-  max_width: Width,
   max_orders: Size,
-) -> List<Draft> {
-  claim every found in result {
-    found.bounds.width() <= max_width and found.bounds.are_for(input, matrix)
+
+  // What the search finds with no width limit.
+  unlimited: List<Draft> = [],
+}
+  claim @whole_rows.size == @matrix.rows.size
+  claim every at, row in @whole_rows { row.stands_for(@matrix.rows[at]) }
+  claim every found in @unlimited { found.bounds.are_for(@input, @matrix) }
+
+pub spec fn Survey.is_of(self, input: Range, matrix: Matrix) -> Bool {
+  @input == input and @matrix == matrix
+}
+
+pub fn Survey.new(matrix: Matrix, error_costs: [F64], input: Range, max_orders: Size) -> Survey {
+  claim result.is_of(input, matrix)
+
+  probes = matrix.rows.map(row => row.map(Probe.of))
+  var survey = Survey {
+    matrix,
+    whole_rows: matrix.whole_rows(),
+    probes,
+    error_costs,
+    input,
+    max_orders,
   }
 
-  rows = matrix.rows.map(row => row.map(Probe.of))
+  survey.unlimited = survey.searched(widest)
+  if survey.unlimited.is_empty() { survey.unlimited = survey.greedy_drafts(widest) }
+  survey
+}
+
+const widest: Width = 64
+
+// Returns the drafts of the orders that looked best, though some of them may beat others.
+//
+// A search under a limit can miss a draft that fits, and that's found with no limit. A climb can't
+// pass through an order that's too wide, and an order that floats misjudge can crowd out a good
+// one. So those drafts are always included.
+pub fn Survey.drafts_within(self, max_width: Width) -> List<Draft> {
+  claim every found in result {
+    found.bounds.width() <= max_width and found.bounds.are_for(@input, @matrix)
+  }
+
+  fitting = @unlimited.filter(found => found.bounds.width() <= max_width)
+  if max_width == widest { return fitting }
+  drafts = @searched(max_width) + fitting
+  if drafts.is_empty() { @greedy_drafts(max_width) } else { drafts }
+}
+
+fn Survey.searched(self, max_width: Width) -> List<Draft> {
   proposed = unbeaten(
-    trials_within(rows, error_costs, input, max_width, max_orders),
+    leading_trials(@probes, @error_costs, @input, max_width, @max_orders),
     trial => trial.score.width,
     (a, b) => a.score.error < b.score.error,
   )
-  whole_rows = matrix.whole_rows()
-  var drafts = drafts_of(whole_rows, proposed.map(trial => trial.order), input, max_width)
 
-  // An order that was estimated too wide, or not at all, may still fit. Fractions are far slower
-  // than probes at finding one, so they're kept for when floats have lost a very small entry.
-  if drafts.is_empty() {
-    greedy = parallel.filled_by(rows.size, spare => {
-      greedy_order(rows, spare)
-        else greedy_order(matrix.rows, spare)
-        else panic("the matrix isn't singular")
-    })
+  drafts_of(@whole_rows, proposed.map(trial => trial.order), @input, max_width)
+}
 
-    drafts = drafts_of(whole_rows, greedy, input, max_width)
-  }
+// An order that was estimated too wide, or not at all, may still fit. Fractions are far slower than
+// probes at finding one, so they're kept for when floats have lost a very small entry.
+fn Survey.greedy_drafts(self, max_width: Width) -> List<Draft> {
+  greedy = parallel.filled_by(@probes.size, spare => {
+    greedy_order(@probes, spare)
+      else greedy_order(@matrix.rows, spare)
+      else panic("the matrix isn't singular")
+  })
 
-  drafts
+  drafts_of(@whole_rows, greedy, @input, max_width)
 }
 
 pub fn unbeaten_drafts(take drafts: List<Draft>) -> List<Draft> {
@@ -143,23 +185,6 @@ fn beats(a: Estimate, b: Estimate, goal: Goal) -> Bool {
 }
 
 fn tie_break(score: Estimate) -> (Int, Int) { (score.band_width, score.step_count) }
-
-// A climb can't start from an order that's too wide, or pass through one. So under a limit it can
-// miss an order that fits, and that a climb with no limit finds.
-fn trials_within(
-  rows: [List<Probe>],
-  error_costs: [F64],
-  input: Range,
-  max_width: Width,
-  max_orders: Size,
-) -> List<Trial> {
-  trials = leading_trials(rows, error_costs, input, max_width, max_orders)
-  if max_width == widest or can_try_all(rows.size, max_orders) { return trials }
-  unlimited = leading_trials(rows, error_costs, input, widest, max_orders)
-  trials + unlimited.filter(trial => trial.score.width <= max_width)
-}
-
-const widest: Width = 64
 
 // Returns the best order of each width.
 fn leading_trials(
