@@ -1,5 +1,5 @@
 // What a caller can expect of the plan that's chosen.
-import lifting { Matrix, Options, Plan, Range, compare_measured_plans, compare_plans }
+import lifting { Fraction, Matrix, Options, Plan, Range, compare_measured_plans, compare_plans }
 import ../src/samples {
   Kind, any_kept_bands, dense_matrix, faint_matrix, matrix_of, matrix_of_floats,
 }
@@ -92,4 +92,37 @@ test "limits that a listed plan meets get one that's as accurate" (
       expect plan.error_bound <= rival.error_bound
     }
   }
+}
+
+// Output i has taps[k] times the band that's k before it, or k after it if `step` is 1.
+fn filter_matrix(bands: Size, taps: [Int], step: Int = -1) -> Matrix {
+  Matrix.new(List.filled_by(bands, row => List.filled_by(bands, column => {
+    Fraction.new(taps.get((column - row) * step) else 0)
+  })))
+}
+
+test "differences of bands are exact, in one more bit than their samples" {
+  (matrix, input) = (filter_matrix(8, [1, -1]), Range.unsigned(16))
+  plan = Plan.new(matrix, input, options: Options { max_width: each(17, 64) })
+  expect plan.width == 17 and plan.error_bound == 0.0
+
+  original: List<i32> = [65535, 0, 65535, 0, 100, 101, 99, 99]
+  var data = copy original
+  plan.forward(edit data)
+  expect data == [65535, -65535, 65535, -65535, 100, 1, -2, 0]
+  plan.inverse(edit data)
+  expect data == original
+  expect Plan.new(matrix, input, options: Options { max_width: 16 }) fails :too_wide(16)
+}
+
+test "so are those of 32 bands" {
+  options = Options { max_width: 13 }
+  plan = Plan.new(filter_matrix(32, [1, -1]), Range.unsigned(12), options: options)
+  expect plan.error_bound == 0.0
+}
+
+test "second differences need one bit more, from either side" {
+  set_time_limit(120s)
+  matrix = filter_matrix(24, [1, -2, 1], each(-1, 1))
+  expect Plan.new(matrix, Range.unsigned(12), :least_width, Options { max_error: 0.0 }).width == 14
 }
