@@ -1,7 +1,11 @@
 // What a caller can expect of the plan that's chosen.
-import lifting { Fraction, Matrix, Options, Plan, Range, compare_measured_plans, compare_plans }
+import lifting {
+  Fraction, Matrix, Options, Output, Plan, Range, Step, compare_measured_plans, compare_plans,
+}
+import random
+import ../src/cases { Case }
 import ../src/samples {
-  Kind, any_kept_bands, dense_matrix, faint_matrix, matrix_of, matrix_of_floats,
+  Kind, any_kept_bands, any_range, dense_matrix, faint_matrix, matrix_of, matrix_of_floats,
 }
 
 test "a matrix of floats gets its most accurate order" {
@@ -125,4 +129,35 @@ test "second differences need one bit more, from either side" {
   set_time_limit(120s)
   matrix = filter_matrix(24, [1, -2, 1], each(-1, 1))
   expect Plan.new(matrix, Range.unsigned(12), :least_width, Options { max_error: 0.0 }).width == 14
+}
+
+type ManyBands = Int where 1 <= it <= 12
+
+test "adding whole multiples to one band at a time is never better than the plan" (
+  bands: ManyBands,
+  is_of_earlier: Bool,
+  seed: u64,
+) {
+  var rng = random.new(seed)
+  multiples = List.filled_by(bands, row => List.filled_by(bands, column => {
+    is_added = if is_of_earlier { column < row } else { column > row }
+    if is_added and rng.below(2) == 0 { i32(rng.below(7) - 3) } else { i32(0) }
+  }))
+
+  // No band is changed until the others have taken their multiples of it.
+  var steps =
+    List.filled_by(bands, band => Step { target: band, weights: multiples[band], shift: 0 })
+  if is_of_earlier { steps.reverse() }
+  outputs = List.filled_by(bands, band => Output { band, is_negated: false })
+  input = any_range(edit rng)
+  width = (Case.of(input, steps, outputs) else return).bounds.width()
+
+  matrix = Matrix.new(List.filled_by(bands, row => List.filled_by(bands, column => {
+    Fraction.new(multiples[row][column] + Int(row == column))
+  })))
+
+  for max_width in [width, 64] {
+    plan = Plan.new(matrix, input, options: Options { max_width, max_orders: 100 })
+    expect plan.error_bound == 0.0 and plan.width <= width
+  }
 }
