@@ -22,6 +22,7 @@ Rules 1 to 3 are about permitted pixels, and what a plan makes of them. Those ar
 - A step rounds to the nearest integer, and a tie goes up.
 - A step uses the fewest fraction bits, up to 31, that keep its rounded weights from moving its sum by more than about 1/64. It uses fewer if the width limit or an i32 weight can't hold that many, or if that meets an error limit more narrowly or more closely.
 - A matrix with a good determinant is refused as too wide if no order that was tried keeps its bands in an i32 and its sums within `max_width`.
+- Where each output is its own band plus whole multiples of only earlier bands, or each of only later ones, the obvious plan adds those to one band at a time. If that fits my width limit, an exact plan that's no wider is offered, for any number of bands.
 - An error limit is never refused if it's met by a plan that the same request lists without it.
 - The figure in an error limit's refusal covers the plans that the search finds under my width limit, and under lower ones for as long as their error stays under twice the least so far. It needn't cover every width.
 - Of several kept bands that don't exist, the refusal names the first that I listed. A negative band doesn't exist.

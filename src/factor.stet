@@ -59,6 +59,26 @@ pub fn greedy_order<N: Scalar>(rows: [List<N>], spare: Size) -> List<Pivot>? {
   order + [Pivot { row: elimination.pending[0], column: spare }]
 }
 
+// Returns an order in which each pivot is 1 or -1, and no later row has any of its band. Each shear
+// is then just its row of the matrix, and a band goes straight from its input to its output.
+pub fn triangular_order<N: Scalar>(rows: [List<N>]) -> List<Pivot>? {
+  var pending = List<Size>.filled_by(rows.size, row => row), order = List<Pivot>()
+  var columns = List<Size>.filled_by(rows.size, column => column)
+  for _ in 0..rows.size {
+    column = columns.remove(try columns.find_where(column => {
+      pending.count(row => not rows[row][column].vanishes()) == 1
+    }))
+
+    row = pending.remove(try pending.find_where(row => {
+      rows[row][column].magnitude().minus(whole(1)).vanishes()
+    }))
+
+    order.push(Pivot { row, column })
+  }
+
+  order
+}
+
 // A pending row gives its output in terms of what the bands hold after the shears so far. Once a
 // row has been a pivot's, it holds the coefficients of that pivot's shear.
 type Elimination<N: Scalar> {

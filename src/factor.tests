@@ -72,6 +72,13 @@ test "the greedy order factors, whichever band is spare" (bands: Bands, seed: u6
   }
 }
 
+test "a triangular matrix is its own shears, however its bands are shuffled or negated" {
+  rows = Matrix.parse("0 0 1; 3 -1 1/2; 1 0 -2").rows
+  factors = factor(rows, triangular_order(rows) else panic("it has one")) else panic("it factors")
+  expect described(factors) == ["1 += [-3, 0, -1/2]", "0 += [0, 0, -2]"]
+  expect triangular_order(Matrix.parse(each(samples.rotation, "2 0; 1 1/2")).rows) is none
+}
+
 test "floats follow the same steps" {
   factors =
     factor<F64>([[0.6, -0.8], [0.8, 0.6]], pivots([(0, 0), (1, 1)])) else panic("it factors")

@@ -3,7 +3,7 @@
 import parallel
 import ./draft { Draft, draft }
 import ./estimate { Estimate, Estimator, lanes }
-import ./factor { Pivot, factor, greedy_order }
+import ./factor { Pivot, factor, greedy_order, triangular_order }
 import ./matrix { Matrix }
 import ./probe { Probe }
 import ./range { Range, Width }
@@ -61,6 +61,12 @@ pub fn Survey.new(matrix: Matrix, error_costs: [F64], input: Range, max_orders: 
 
   survey.unlimited = survey.searched(widest)
   if survey.unlimited.is_empty() { survey.unlimited = survey.greedy_drafts(widest) }
+
+  // With many bands, swaps seldom lead to this order, though it's exact for whole numbers.
+  if triangular_order(matrix.rows) is some(order) {
+    survey.unlimited += drafts_of(survey.whole_rows, [order], input, widest)
+  }
+
   survey
 }
 
