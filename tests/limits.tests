@@ -103,6 +103,17 @@ test "a limit of 0 leads to the least band error, as the README says" {
   expect largest_error(color_plan(none)).to_fixed(2) == "1.00"
 }
 
+fn quarter_turn(max_error: F64) -> Plan {
+  measured = Matrix.parse("0.021531 -0.999768; 0.999768 0.021531")
+  Plan.from_measured(measured, Range.unsigned(8), :least_error, Options { max_error }, [0])
+}
+
+test "a limit is met by a plan that's only found within a far lower width" {
+  expect largest_error(quarter_turn(0.6)) <= 0.6
+  figure = figure_of(() => quarter_turn(0.0))
+  expect figure < 0.57 and largest_error(quarter_turn(figure)) == figure
+}
+
 type Bands = Int where 1 <= it <= 6
 
 data Request { kind: Kind, bands: Bands, seed: u64 }
