@@ -135,6 +135,42 @@ test "the figure is the least limit that gives a plan" (request: Request) {
   expect figure_of(() => request.plans(figure.nextafter(-1.0))[0]) == figure
 }
 
+// Follows the notes: each lower width limit counts, until its error is twice the least so far.
+fn expect_lower_widths_are_covered(measured: Matrix, kept_bands: [Int]) {
+  (input, options) = (Range.unsigned(4), Options { max_orders: 50 })
+  var least = F64.infinity()
+  for max_width in reverse 1..=64 {
+    plans = compare_measured_plans(
+      measured,
+      input,
+      Options { ..options, max_width },
+      kept_bands,
+    ) catch :too_wide(_) {
+      break
+    }
+
+    error = plans.map(largest_error).min() else panic("there's a plan")
+    if error >= 2.0 * least { break }
+    least = min(least, error)
+  }
+
+  if least == F64.infinity() { return }
+  limited = Options { ..options, max_error: -1.0 }
+  expect figure_of(() => Plan.from_measured(measured, input, :least_error, limited, kept_bands))
+    <= least
+}
+
+test "the figure covers lower width limits, for a rotation" (angle: u16) {
+  (sin, cos) = (F64(angle).sin().to_fixed(6), F64(angle).cos().to_fixed(6))
+  negated = (-F64(angle).sin()).to_fixed(6)
+  expect_lower_widths_are_covered(Matrix.parse("{cos} {negated}; {sin} {cos}"), [0])
+}
+
+test "and for any matrix of up to five bands" (kind: Kind, bands: samples.Bands, seed: u64) {
+  set_time_limit(120s)
+  expect_lower_widths_are_covered(measured_matrix(kind, bands, seed), any_kept_bands(bands, seed))
+}
+
 test "a limit never loses a plan that's within it, or offers one that isn't" (
   request: Request,
   at: u8,
