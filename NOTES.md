@@ -24,7 +24,7 @@ Rules 1 to 3 are about permitted pixels, and what a plan makes of them. Those ar
 - A matrix with a good determinant is refused as too wide if no order that was tried keeps its bands in an i32 and its sums within `max_width`.
 - Where each output is its own band plus whole multiples of only earlier bands, or each of only later ones, the obvious plan adds those to one band at a time. If that fits my width limit, an exact plan that's no wider is offered, for any number of bands.
 - An error limit is never refused if it's met by a plan that the same request lists without it.
-- The figure in an error limit's refusal covers the plans that the search finds under my width limit, and under lower ones for as long as their error stays under twice the least so far. It needn't cover every width.
+- The figure in an error limit's refusal covers the plans that the search finds under my width limit, and under lower ones for as long as their error stays under twice the least so far. For six or more bands it skips some of those: each limit that it tries is one bit under the widest plan that the last search found, listed or not. It needn't cover every width.
 - Of several kept bands that don't exist, the refusal names the first that I listed. A negative band doesn't exist.
 - A band error is rounded up to a float. So one that's too small for any float is stated as the least above 0, and one that's too large as infinity, which only a limit of infinity meets.
 - A plan whose scales are all 1 is saved as an ordinary plan, whichever way it was made. Earlier versions open a scaled plan as an ordinary plan of its scaled matrix, which restores the same samples.

@@ -53,12 +53,17 @@ pub fn Allowance.candidates(self, max_width: Width) -> List<Draft> {
 
     latest = @searched(width)
     widest = latest.map(found => found.bounds.width()).max() else return drafts
+    below = if @scaling.matrix.size() <= most_thorough_bands { width - 1 } else { widest - 1 }
     is_close = drafts.is_empty() or @least_limit(latest) < 2.0 * @least_limit(drafts)
     drafts += latest
-    if latest.any(found => @admits(found)) or not is_close or widest == 1 { return drafts }
-    width = widest - 1
+    if latest.any(found => @admits(found)) or not is_close or below == 0 { return drafts }
+    width = below
   }
 }
+
+// A limit that's above all of these drafts can still give others, by narrowing an order that lost
+// to them. With more bands than this, it would take too long to search under each such limit.
+const most_thorough_bands = 5
 
 fn Allowance.searched(self, max_width: Width) -> List<Draft> {
   claim every found in result { @fits(found, max_width) }
