@@ -1,4 +1,5 @@
 // Times the planning of band-overlap matrices, whose far entries are hundreds of digits below 1.
+// With the argument `sweep`, it tries many more sigmas and requests, which takes a few minutes.
 import lifting { Fraction, Matrix, Options, Plan, Range, Refusal }
 
 const bands = 24
@@ -11,6 +12,12 @@ fn overlap(sigma: F64, row: Int, column: Int) -> F64 {
 fn decimal_matrix(sigma: F64) -> Matrix {
   rows = List.filled_by(bands, i => List.filled_by(bands, j => "{overlap(sigma, i, j)}").join(" "))
   Matrix.parse(rows.join("; "))
+}
+
+fn binary_matrix(sigma: F64) -> Matrix {
+  Matrix.new(List.filled_by(bands, i => List.filled_by(bands, j => {
+    Fraction.of_float(overlap(sigma, i, j)) else panic("it's finite")
+  })))
 }
 
 type Missed { what: Text }
@@ -67,7 +74,28 @@ fn check_plan(sigma: F64) {
   if samples != pixel { fail Missed { what: "sigma {sigma} lost a pixel" } }
 }
 
+// Under about 0.026, every entry off the diagonal is 0. From about 3, the matrix is too wide.
+const sigmas = [0.03, 0.05, 0.08, 0.12, 0.15, 0.2, 0.25, 0.3, 0.35, 0.4, 0.5, 0.7, 1.0, 2.0, 3.0]
+
+fn sweep() {
+  requests = [
+    ("no limit", Options {}),
+    ("17 bits", Options { max_width: 17 }),
+    ("32 bits", Options { max_width: 32 }),
+    ("error limit 0", Options { max_error: 0.0 }),
+    ("error limit 2", Options { max_error: 2.0 }),
+  ]
+
+  for sigma in sigmas {
+    for (name, options) in requests {
+      _ = timed("sigma {sigma} in decimal, {name}", decimal_matrix(sigma), options, [0])
+      _ = timed("sigma {sigma} in binary, {name}", binary_matrix(sigma), options, [])
+    }
+  }
+}
+
 fn main() {
+  if Env.args().any(word => "{word}" == "sweep") { return sweep() }
   check_refusal()
   check_plan(0.2)
   check_plan(0.5)
