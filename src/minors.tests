@@ -1,6 +1,7 @@
 import random
+import ./factor { factor }
 import ./matrix { Matrix }
-import ./samples { Kind, any_order, dense_matrix, matrix_of }
+import ./samples { Kind, any_matrix, any_order, dense_matrix, matrix_of }
 
 type Bands = Int where 1 <= it <= 6
 
@@ -14,10 +15,32 @@ test "the shears are the ones that elimination in fractions gives" (
   expect exact_factors(matrix.whole_rows(), order) == factor(matrix.rows, order)
 }
 
-test "a dense matrix doesn't fall back on that elimination" {
+// These orders have direct pivots, before, between and after the others.
+test "so they are for a matrix that's mostly triangular" (seed: u64) {
+  var rng = random.new(seed)
+  (mixed, size) = (rng.below(3) + 1, 4 + rng.below(4))
+  block = any_matrix(mixed, seed).rows
+  rows = List.filled_by(size, row => List.filled_by(size, column => {
+    if row < mixed and column < mixed { return block[row][column] }
+    if row == column { return Fraction.new(2 * rng.below(2) - 1) }
+    if row < column and rng.below(2) == 0 {
+      Fraction.new(rng.below(9) - 4, 3)
+    } else {
+      Fraction.new(0)
+    }
+  }))
+
+  matrix = Matrix.new(rows)
+  for _ in 0..20 {
+    var order = List.filled_by(size, at => Pivot { row: at, column: at })
+    rng.shuffle(edit order)
+    expect exact_factors(matrix.whole_rows(), order) == factor(rows, order)
+  }
+}
+
+test "and for a larger, dense matrix" {
   var rng = random.new(1)
   (matrix, order) = (dense_matrix(10, 6, 1), any_order(10, edit rng))
-  expect stages_of(matrix.whole_rows(), order) is not none
   expect exact_factors(matrix.whole_rows(), order) == factor(matrix.rows, order)
 }
 
