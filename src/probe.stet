@@ -72,5 +72,6 @@ pub Probe is Scalar {
 
   fn vanishes(self) -> Bool { @above == 0 and @value.vanishes() }
   fn is_less(self, other: Probe) -> Bool { @value < other.value }
+  fn is_comparable(self, _other: Probe) -> Bool { true }
   fn rounded_down(self) -> Int? { @value.rounded_down() }
 }

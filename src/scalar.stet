@@ -1,4 +1,4 @@
-// Arithmetic in either floats or fractions. Elimination is written once for both, and so is the
+// Arithmetic in floats, fractions or the like. Elimination is written once for all, and so is the
 // plain draft that the tests compare the quick estimates and the quick exact drafts with.
 import ./fraction { Fraction }
 
@@ -13,6 +13,9 @@ pub trait Scalar: Owned + Copy {
   magnitude(self) -> Self
   vanishes(self) -> Bool
   is_less(self, other: Self) -> Bool
+
+  // This is false if the numbers know that they're too rough to be compared.
+  is_comparable(self, other: Self) -> Bool
 
   // Returns none if the result doesn't fit in an Int.
   rounded_down(self) -> Int?
@@ -31,6 +34,7 @@ pub Fraction is Scalar {
   fn magnitude(self) -> Fraction { @abs() }
   fn vanishes(self) -> Bool { @is_zero() }
   fn is_less(self, other: Fraction) -> Bool { @is_below(other) }
+  fn is_comparable(self, _other: Fraction) -> Bool { true }
   fn rounded_down(self) -> Int? { @floor() }
 }
 
@@ -51,5 +55,6 @@ pub F64 is Scalar {
   fn magnitude(self) -> F64 { @abs() }
   fn vanishes(self) -> Bool { @abs() < float_noise }
   fn is_less(self, other: F64) -> Bool { self < other }
+  fn is_comparable(self, _other: F64) -> Bool { true }
   fn rounded_down(self) -> Int? { @floor().to_int() }
 }
