@@ -6,7 +6,7 @@ import ./src/allowance { Allowance }
 import ./src/block { Direction }
 import ./src/bounds { Bounds }
 import ./src/draft { Draft }
-import ./src/factor
+import ./src/factor { Factors }
 import ./src/fraction { is_one, rounded_up }
 import ./src/kernel { Kernel, has_transformed }
 import ./src/layout as layouts
@@ -315,8 +315,8 @@ fn checked_plan(
   proved require is_unit(scaling.matrix.determinant())
   proved require found.bounds.are_for(input_range, scaling.matrix)
 
-  if not found.multiplies_out_to(scaling.matrix) { panic("the factors multiply out to the matrix") }
-  plan_of(scaling, input_range, no_data, found)
+  factors = found.checked_factors()
+  plan_of(scaling, input_range, no_data, factors, found.bounds)
 }
 
 spec fn Plan.is_for(self, matrix: Matrix, input_range: Range, options: Options) -> Bool {
@@ -347,29 +347,35 @@ fn is_unit(x: Fraction) -> Bool {
   x.numerator.abs().compare(x.denominator) == 0
 }
 
-fn plan_of(take scaling: Scaling, input_range: Range, no_data: i32?, take found: Draft) -> Plan {
+fn plan_of(
+  take scaling: Scaling,
+  input_range: Range,
+  no_data: i32?,
+  take factors: Factors<Fraction>,
+  take bounds: Bounds,
+) -> Plan {
   proved require is_unit(scaling.matrix.determinant())
-  proved require found.bounds.are_for(input_range, scaling.matrix)
+  proved require bounds.are_for(input_range, scaling.matrix)
 
-  band_errors = scaling.band_errors(found.bounds)
+  band_errors = scaling.band_errors(bounds)
   var coefficients = List<List<Fraction>>()
-  for shear in take found.factors.shears { coefficients.push(shear.coefficients) }
+  for shear in take factors.shears { coefficients.push(shear.coefficients) }
   Plan {
     matrix: scaling.matrix,
     measured_matrix: scaling.measured,
     scales: scaling.scales,
     input_range,
     no_data,
-    steps: found.bounds.scheme.steps,
+    steps: bounds.scheme.steps,
     coefficients,
-    outputs: found.bounds.scheme.outputs,
-    output_ranges: found.bounds.output_ranges,
-    error_bound: rounded_up(found.bounds.error()),
+    outputs: bounds.scheme.outputs,
+    output_ranges: bounds.output_ranges,
+    error_bound: rounded_up(bounds.error()),
     band_errors,
-    width: found.bounds.width(),
-    band_width: found.bounds.band_width,
-    bounds: found.bounds,
-    kernel: Kernel.new(found.bounds, no_data),
+    width: bounds.width(),
+    band_width: bounds.band_width,
+    bounds: bounds,
+    kernel: Kernel.new(bounds, no_data),
   }
 }
 
@@ -469,7 +475,7 @@ DamagedPlan is Shown {
 pub fn Plan.from_json(text: [u8]) -> Plan fails DamagedPlan {
   stored = saved.decode(text) catch e { fail :unreadable("{e}") }
   (input_range, no_data) = (stored.input_range, stored.no_data)
-  (scaling, found) = stored.checked() else fail :inconsistent
+  (scaling, factors, bounds) = stored.checked() else fail :inconsistent
   if not is_unit(scaling.matrix.determinant()) { fail :inconsistent }
-  plan_of(scaling, input_range, no_data, found)
+  plan_of(scaling, input_range, no_data, factors, bounds)
 }

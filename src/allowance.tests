@@ -1,8 +1,7 @@
-import ./draft { draft }
 import ./factor { Pivot }
 import ./matrix { Matrix }
 import ./model { all_pixels }
-import ./samples { Kind, any_kept_bands, measured_matrix }
+import ./samples { Kind, any_kept_bands, exact_draft, measured_matrix }
 import ./scaling { shared_scales }
 
 fn all_orders(bands: Size) -> List<List<Pivot>> {
@@ -19,7 +18,7 @@ fn expect_least_limit(measured: Matrix, kept_bands: [Int]) {
   allowance = Allowance.new(scaling, Range.unsigned(8), max_orders: 15_000, max_error: -1.0)
   candidates = allowance.candidates(64)
   for order in all_orders(measured.size()) {
-    rival = draft(scaling.matrix.whole_rows(), order, Range.unsigned(8), 64) else continue
+    rival = exact_draft(scaling.matrix, order, Range.unsigned(8), 64) else continue
     largest = scaling.band_errors(rival.bounds).max() else panic("there's a band")
     expect allowance.least_limit(candidates) <= largest * 1.001
   }

@@ -1,12 +1,12 @@
 // Turns a pivot order into fixed-point steps, with their bounds.
 import ./bounds { Bounds, Tracker }
-import ./factor { Factors, Pivot, Shear }
+import ./factor { Factors, Shear }
 import ./fraction { Fraction, quotient }
-import ./matrix { Matrix }
 import ./minors { exact_factors }
 import ./product { multiplies_out }
 import ./range { Range, Width }
 import ./scalar { Scalar }
+import ./sketch { Sketch, max_short, short_bits }
 import ./step { Shift, Step, max_shift }
 import ./whole { WholeRow }
 
@@ -15,33 +15,44 @@ import ./whole { WholeRow }
 // drift by exactly 1/64, where floats and fractions would disagree, so the limit is just above it.
 pub fn drift_limit<N: Scalar>() -> N { N.ratio(15_626, 1_000_003) }
 
-pub data Draft { factors: Factors<Fraction>, bounds: Bounds }
+pub data Draft { sketch: Sketch, bounds: Bounds }
 
 // Each step is the shear at the same position, rounded.
 pub fn Draft.steps(self) -> [Step] { @bounds.scheme.steps }
 
-// Returns none if the order can't be used, or needs more than `max_width` bits.
-pub fn draft(rows: [WholeRow], order: [Pivot], input: Range, max_width: Width) -> Draft? {
+// Returns none if a weight doesn't fit in an i32, or the steps need more than `max_width` bits.
+pub fn draft(rows: [WholeRow], sketch: Sketch, input: Range, max_width: Width) -> Draft? {
   claim if result is some(found) {
     found.bounds.width() <= max_width
       and found.bounds.scheme.input == input
       and found.bounds.rows == rows
   }
 
-  factors = try exact_factors(rows, order)
   var tracker = Tracker.new(rows.size, input)
-  for shear in factors.shears {
+  for shear in sketch.factors.shears {
     step = try best_step(shear, tracker.ranges(), max_width)
     tracker = try tracker.after(step)
   }
 
-  bounds = try tracker.finish(rows, factors.outputs)
+  bounds = try tracker.finish(rows, sketch.factors.outputs)
   if bounds.width() > max_width { return none }
-  Draft { factors, bounds }
+  Draft { sketch, bounds }
 }
 
-pub fn Draft.multiplies_out_to(self, matrix: Matrix) -> Bool {
-  multiplies_out(@factors, matrix.whole_rows())
+// Returns the exact factors. It panics rather than give any that a saved plan would be refused for.
+pub fn Draft.checked_factors(self) -> Factors<Fraction> {
+  factors = if @sketch.is_exact {
+    @sketch.factors
+  } else {
+    exact_factors(@bounds.rows, @sketch.order) else panic("an order that was sketched can be used")
+  }
+
+  is_sketched = factors.outputs == @bounds.scheme.outputs
+    and factors.shears.size == @steps().size
+    and every at, step in @steps() { rounded(factors.shears[at], step.shift) == step }
+  if not is_sketched { panic("the exact factors round to the steps") }
+  if not multiplies_out(factors, @bounds.rows) { panic("the factors multiply out to the matrix") }
+  factors
 }
 
 // Uses the fewest fraction bits that are enough, or as many as help and fit.
@@ -74,11 +85,8 @@ pub fn rounded(shear: Shear<Fraction>, shift: Shift) -> Step? {
   (try shortened(shear)).rounded(shift)
 }
 
-// A coefficient can have thousands of bits. Its first few give its weight for every shift, and
-// settle nearly every question about drift.
-const short_bits = 64
-
-// Each coefficient is rounded down to `short_bits` fraction bits.
+// Each coefficient is rounded down to `short_bits` fraction bits, which settle nearly every
+// question about drift.
 data ShortShear { target: Size, coefficients: List<i128> }
 
 // Returns none if a coefficient is far too large for any weight.
@@ -92,8 +100,6 @@ fn shortened(shear: Shear<Fraction>) -> ShortShear? {
 
   ShortShear { target: shear.target, coefficients }
 }
-
-const max_short = i128(1) << (short_bits + 32)
 
 fn in_short_units(x: Fraction) -> i128? {
   quotient(x.numerator.shl(short_bits), x.denominator).to_i128()

@@ -1,13 +1,14 @@
 import random
+import ./factor { Pivot }
 import ./matrix { Matrix }
 import ./plain_draft
-import ./samples { Kind, any_order, any_range, any_width, matrix_of }
+import ./samples { Kind, any_order, any_range, any_width, exact_draft, matrix_of }
 import ./scheme { Scheme }
 
 const diagonal = [Pivot { row: 0, column: 0 }, Pivot { row: 1, column: 1 }]
 
 fn rotation_within(max_width: Width) -> Draft? {
-  draft(Matrix.parse(samples.rotation).whole_rows(), diagonal, Range.unsigned(8), max_width)
+  exact_draft(Matrix.parse(samples.rotation), diagonal, Range.unsigned(8), max_width)
 }
 
 // Band 1 reaches 383, so with 13 bits the middle step could drift by 0.4 / 8192 * 383, or 1/53.
@@ -29,8 +30,8 @@ test "a narrower limit costs accuracy, until nothing fits" {
 }
 
 test "a coefficient that's too large for a weight can't be used" {
-  rows = Matrix.parse("1 2147483648; 0 1").whole_rows()
-  expect draft(rows, diagonal, Range.unsigned(0), 64) is none
+  matrix = Matrix.parse("1 2147483648; 0 1")
+  expect exact_draft(matrix, diagonal, Range.unsigned(0), 64) is none
 }
 
 test "floats predict the exact draft" {
@@ -42,7 +43,7 @@ test "floats predict the exact draft" {
 }
 
 fn expect_plain_draft(matrix: Matrix, order: [Pivot], input: Range, max_width: Width) {
-  found = draft(matrix.whole_rows(), order, input, max_width)
+  found = exact_draft(matrix, order, input, max_width)
   plain = plain_draft.draft(matrix.rows, order, input, max_width) else {
     expect found is none
     return
@@ -50,7 +51,7 @@ fn expect_plain_draft(matrix: Matrix, order: [Pivot], input: Range, max_width: W
 
   exact = found else panic("the plain draft fits")
   bounds = exact.bounds
-  expect exact.factors == plain.factors
+  expect exact.checked_factors() == plain.factors
   expect bounds.scheme == Scheme { input, steps: plain.steps, outputs: plain.factors.outputs }
   expect plain.bounds == plain_draft.Bounds {
     output_ranges: bounds.output_ranges,

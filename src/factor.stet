@@ -51,7 +51,7 @@ pub fn greedy_order<N: Scalar>(rows: [List<N>], spare: Size) -> List<Pivot>? {
   columns.remove(spare)
   for _ in 1..rows.size {
     pivot = try elimination.cheapest_pivot(columns)
-    _ = elimination.eliminate(pivot)
+    if not elimination.eliminate(pivot) { return none }
     columns.retain(column => column != pivot.column)
     order.push(pivot)
   }
@@ -123,10 +123,11 @@ fn Elimination.cheapest_pivot(self, columns: [Size]) -> Pivot? {
   best
 }
 
-// Returns false, and changes nothing, if the pivot can't be made 1 or -1.
+// Returns false, and changes nothing, if the pivot can't be made 1 or -1, or it's in doubt which.
 fn Elimination.eliminate(edit self, pivot: Pivot) -> Bool {
   opening = @opening_for(pivot) else return false
   column = pivot.column
+  if not @rows[pivot.row][column].is_comparable(sign_limit<N>()) { return false }
   is_negated = is_negative(@rows[pivot.row][column])
 
   // The opening shear runs before all the others, so finished rows have to allow for it too.

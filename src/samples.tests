@@ -1,9 +1,11 @@
 // Matrices for the other tests.
 import random
+import ./draft { Draft, draft }
 import ./factor { Pivot }
 import ./fraction { Fraction }
 import ./matrix { Matrix }
 import ./range { Range, Width }
+import ./sketch { Sketch }
 
 pub type Bands = Int where 1 <= it <= 5
 
@@ -125,6 +127,11 @@ pub fn any_order(bands: Size, edit rng: random.Rng) -> List<Pivot> {
   rng.shuffle(edit rows)
   rng.shuffle(edit columns)
   List.filled_by(bands, at => Pivot { row: rows[at], column: columns[at] })
+}
+
+pub fn exact_draft(matrix: Matrix, order: [Pivot], input: Range, max_width: Width) -> Draft? {
+  rows = matrix.whole_rows()
+  draft(rows, try Sketch.exact(rows, order), input, max_width)
 }
 
 // Returns a range of any width, which often has zero in it or at one end.

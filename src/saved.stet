@@ -4,7 +4,7 @@ import crc
 import json { Json }
 import parallel
 import ./bounds { Bounds, Tracker }
-import ./draft { Draft, rounded }
+import ./draft { rounded }
 import ./factor { Factors, Output, Shear }
 import ./fraction { Fraction, is_one }
 import ./matrix { Matrix }
@@ -142,8 +142,8 @@ fn range_checksum_of(range: Range) -> u32 {
 
 // Returns none unless the checksums match, any scales take the measured matrix to the matrix, and
 // the coefficients multiply out to the matrix and round to the weights.
-pub fn SavedPlan.checked(take self) -> (Scaling, Draft)? {
-  claim if result is some((scaling, found)) { found.bounds.are_for(@input_range, scaling.matrix) }
+pub fn SavedPlan.checked(take self) -> (Scaling, Factors<Fraction>, Bounds)? {
+  claim if result is some((scaling, _, bounds)) { bounds.are_for(@input_range, scaling.matrix) }
 
   if @checksum != checksum_of(@steps, @no_data) { return none }
   if @range_checksum is some(saved) and saved != range_checksum_of(@input_range) { return none }
@@ -169,7 +169,7 @@ pub fn SavedPlan.checked(take self) -> (Scaling, Draft)? {
   )
 
   if not is_product { return none }
-  (scaling, Draft { factors, bounds: try bounds })
+  (scaling, factors, try bounds)
 }
 
 fn checked_scaling(

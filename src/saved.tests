@@ -7,7 +7,7 @@ fn saved_text(kind: Kind, bands: Size, seed: u64) -> Text? {
   scaling = Scaling.new(measured, shared_scales(bands, measured.determinant(), []))
   drafts = best_drafts(scaling.matrix, Range.unsigned(8), 64, 20)
   found = try drafts.first()
-  coefficients = found.factors.shears.map(shear => shear.coefficients)
+  coefficients = found.checked_factors().shears.map(shear => shear.coefficients)
   encode(
     measured,
     scaling.scales,
@@ -16,7 +16,7 @@ fn saved_text(kind: Kind, bands: Size, seed: u64) -> Text? {
     if seed % 2 == 0 { none } else { i32.wrap(seed >> 1) },
     found.steps(),
     coefficients,
-    found.factors.outputs,
+    found.bounds.scheme.outputs,
   )
 }
 

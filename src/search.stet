@@ -1,12 +1,14 @@
 // Compares pivot orders for error and width. Floats rank the orders, and only the few that no other
 // beats on both counts are drafted exactly, so a float's rounding never gets into a plan.
 import parallel
+import ./ball { Ball }
 import ./draft { Draft, draft }
 import ./estimate { Estimate, Estimator, lanes }
 import ./factor { Pivot, factor, greedy_order, triangular_order }
 import ./matrix { Matrix }
 import ./probe { Probe }
 import ./range { Range, Width }
+import ./sketch { Sketch, balls_of }
 import ./whole { WholeRow }
 
 // Returns drafts from the narrowest to the most accurate, each wider than the one before and with
@@ -31,6 +33,7 @@ pub type Survey {
   matrix: read Matrix,
   whole_rows: List<WholeRow>,
   probes: List<List<Probe>>,
+  balls: List<List<Ball>>?,
   error_costs: List<F64>,
   input: Range,
   max_orders: Size,
@@ -50,21 +53,16 @@ pub fn Survey.new(matrix: Matrix, error_costs: [F64], input: Range, max_orders: 
   claim result.is_of(input, matrix)
 
   probes = matrix.rows.map(row => row.map(Probe.of))
-  var survey = Survey {
-    matrix,
-    whole_rows: matrix.whole_rows(),
-    probes,
-    error_costs,
-    input,
-    max_orders,
-  }
+  whole_rows = matrix.whole_rows()
+  balls = balls_of(matrix, whole_rows)
+  var survey = Survey { matrix, whole_rows, balls, probes, error_costs, input, max_orders }
 
   survey.unlimited = survey.searched(widest)
   if survey.unlimited.is_empty() { survey.unlimited = survey.greedy_drafts(widest) }
 
   // With many bands, swaps seldom lead to this order, though it's exact for whole numbers.
   if triangular_order(matrix.rows) is some(order) {
-    survey.unlimited += drafts_of(survey.whole_rows, [order], input, widest)
+    survey.unlimited += survey.drafts_of([order], widest)
   }
 
   survey
@@ -95,7 +93,7 @@ fn Survey.searched(self, max_width: Width) -> List<Draft> {
     (a, b) => a.score.error < b.score.error,
   )
 
-  drafts_of(@whole_rows, proposed.map(trial => trial.order), @input, max_width)
+  @drafts_of(proposed.map(trial => trial.order), max_width)
 }
 
 // An order that was estimated too wide, or not at all, may still fit. Fractions are far slower than
@@ -107,7 +105,7 @@ fn Survey.greedy_drafts(self, max_width: Width) -> List<Draft> {
       else panic("the matrix isn't singular")
   })
 
-  drafts_of(@whole_rows, greedy, @input, max_width)
+  @drafts_of(greedy, max_width)
 }
 
 pub fn unbeaten_drafts(take drafts: List<Draft>) -> List<Draft> {
@@ -122,20 +120,20 @@ pub fn unbeaten_drafts(take drafts: List<Draft>) -> List<Draft> {
   )
 }
 
+// Returns none if the order can't be used.
+fn Survey.sketch(self, order: [Pivot]) -> Sketch? {
+  if @balls is some(rows) and Sketch.rough(rows, order) is some(rough) { return rough }
+  Sketch.exact(@whole_rows, order)
+}
+
 // Leaves out the orders that can't be used, or don't fit.
-fn drafts_of(
-  rows: [WholeRow],
-  orders: [List<Pivot>],
-  input: Range,
-  max_width: Width,
-) -> List<Draft> {
+fn Survey.drafts_of(self, orders: [List<Pivot>], max_width: Width) -> List<Draft> {
   claim every found in result {
-    found.bounds.width() <= max_width
-      and found.bounds.scheme.input == input
-      and found.bounds.rows == rows
+    found.bounds.width() <= max_width and found.bounds.are_for(@input, @matrix)
   }
 
-  attempts = parallel.map(orders, order => draft(rows, order, input, max_width))
+  attempts =
+    parallel.map(orders, order => draft(@whole_rows, try @sketch(order), @input, max_width))
   var drafts = List<Draft>()
   for attempt in take attempts {
     if take attempt is some(found) { drafts.push(found) }

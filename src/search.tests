@@ -2,7 +2,8 @@ import random
 import ./plain_draft { product_of }
 import ./plain_search
 import ./samples {
-  Kind, any_costs, any_matrix, any_range, any_width, matrix_of, rounded_matrix, turned_matrix,
+  Kind, any_costs, any_matrix, any_range, any_width, exact_draft, matrix_of, rounded_matrix,
+  turned_matrix,
 }
 
 const plenty = 15_000
@@ -51,7 +52,7 @@ fn expect_unbeaten(matrix: Matrix, is_rival: fn([Pivot]) -> Bool) {
     for columns in permutations(bands) {
       order = List.filled_by(bands, at => Pivot { row: rows[at], column: columns[at] })
       if not is_rival(order) { continue }
-      rival = draft(matrix.whole_rows(), order, Range.unsigned(12), 64) else continue
+      rival = exact_draft(matrix, order, Range.unsigned(12), 64) else continue
       (width, error) = scores([rival])[0]
       expect found.any(score => score.0 <= width and score.1 <= error + 1e-6)
     }
@@ -69,7 +70,8 @@ test "with too many orders to try them all, swaps improve on the greedy ones" {
 test "a matrix that floats mistake for the identity still factors" {
   matrix = Matrix.parse("1.000000000000000001 0; 0 1/1.000000000000000001")
   drafts = best_drafts(matrix, Range.unsigned(8), 64, plenty)
-  expect not drafts.is_empty() and drafts.all(found => product_of(found.factors) == matrix.rows)
+  expect not drafts.is_empty()
+    and drafts.all(found => product_of(found.checked_factors()) == matrix.rows)
 }
 
 type SearchBands = Int where 1 <= it <= 8
@@ -82,7 +84,7 @@ test "each leading order is as accurate as floats made it out" (bands: SearchBan
   trials = leading_trials(rows, List.filled(bands, 1.0), input, 64, 1000)
   expect not trials.is_empty()
   for trial in trials {
-    exact = draft(matrix.whole_rows(), trial.order, input, 64)
+    exact = exact_draft(matrix, trial.order, input, 64)
     expect exact is some(found) and found.bounds.error().to_float() < trial.score.error + 0.01
   }
 }
