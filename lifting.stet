@@ -298,7 +298,7 @@ fn drafts_for(scaling: Scaling, input_range: Range, options: Options) -> List<Dr
     return drafts
   }
 
-  allowance = Allowance.new(scaling, input_range, max_orders, max_error)
+  var allowance = Allowance.new(scaling, input_range, max_orders, max_error)
   candidates = allowance.candidates(max_width)
   if candidates.is_empty() { fail :too_wide(max_width) }
   admitted = allowance.best_of(candidates, max_width)

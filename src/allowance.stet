@@ -44,7 +44,7 @@ pub fn Allowance.new(
 // Weights with fewer fraction bits can happen to give less error. So until one is admitted, this
 // tries lower width limits too, for as long as they come close. Which ones it tries doesn't depend
 // on the error limit, so asking again with their `least_limit` finds the same draft.
-pub fn Allowance.candidates(self, max_width: Width) -> List<Draft> {
+pub fn Allowance.candidates(edit self, max_width: Width) -> List<Draft> {
   claim every found in result { @fits(found, max_width) }
 
   var drafts = List<Draft>(), width = max_width
@@ -65,12 +65,15 @@ pub fn Allowance.candidates(self, max_width: Width) -> List<Draft> {
 // to them. With more bands than this, it would take too long to search under each such limit.
 const most_thorough_bands = 5
 
-fn Allowance.searched(self, max_width: Width) -> List<Draft> {
+fn Allowance.searched(edit self, max_width: Width) -> List<Draft> {
   claim every found in result { @fits(found, max_width) }
 
-  drafts = @even.drafts_within(max_width)
-  if drafts.is_empty() { return drafts }
-  drafts + (@weighted else return drafts).drafts_within(max_width)
+  var drafts = @even.drafts_within(max_width)
+  if not drafts.is_empty() and edit @weighted is some(survey) {
+    drafts += survey.drafts_within(max_width)
+  }
+
+  drafts
 }
 
 // Returns what an error in each output comes to in the caller's units, as a multiple of the least.
@@ -109,7 +112,7 @@ pub fn Allowance.least_limit(self, drafts: [Draft]) -> F64 {
 
 // Returns the admitted drafts that are worth choosing among, from the narrowest to the most
 // accurate. The first may be a new one, that spends what's left of the allowance on width.
-pub fn Allowance.best_of(self, drafts: [Draft], max_width: Width) -> List<Draft> {
+pub fn Allowance.best_of(edit self, drafts: [Draft], max_width: Width) -> List<Draft> {
   proved require every found in drafts { @fits(found, max_width) }
   claim every found in result { @fits(found, max_width) and @admits(found) }
 
@@ -128,18 +131,15 @@ fn Allowance.admitted(self, drafts: [Draft]) -> List<Draft> {
 
 // Lowers the width limit, which leaves fewer fraction bits, until one bit less would be refused.
 // Each try is a whole search, so this halves the gap each time.
-fn Allowance.narrowed(self, take start: Draft, max_width: Width) -> Draft {
+fn Allowance.narrowed(edit self, take start: Draft, max_width: Width) -> Draft {
   proved require @fits(start, max_width) and @admits(start)
   claim @fits(result, max_width) and @admits(result)
 
   var best = start, refused = 0
   while refused < best.bounds.width() - 1 {
     tried = (refused + best.bounds.width()) / 2
-    if @admitted(@candidates(tried)).first() is some(found) {
-      best = found
-    } else {
-      refused = tried
-    }
+    candidates = @candidates(tried)
+    if @admitted(candidates).first() is some(found) { best = found } else { refused = tried }
 
     // A search can find a draft that one under a lower limit missed.
     if best.bounds.width() <= refused { refused = 0 }

@@ -15,7 +15,7 @@ fn all_orders(bands: Size) -> List<List<Pivot>> {
 fn expect_least_limit(measured: Matrix, kept_bands: [Int]) {
   scaling =
     Scaling.new(measured, shared_scales(measured.size(), measured.determinant(), kept_bands))
-  allowance = Allowance.new(scaling, Range.unsigned(8), max_orders: 15_000, max_error: -1.0)
+  var allowance = Allowance.new(scaling, Range.unsigned(8), max_orders: 15_000, max_error: -1.0)
   candidates = allowance.candidates(64)
   for order in all_orders(measured.size()) {
     rival = exact_draft(scaling.matrix, order, Range.unsigned(8), 64) else continue

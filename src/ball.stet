@@ -44,7 +44,7 @@ pub Ball is Scalar {
     })
   }
 
-  fn minus(self, other: Ball) -> Ball { @plus(Ball { ..other, middle: other.middle.neg() }) }
+  fn minus(self, other: Ball) -> Ball { @plus(Ball { ..copy other, middle: other.middle.neg() }) }
 
   fn times(self, other: Ball) -> Ball {
     trimmed(Ball {

@@ -24,7 +24,8 @@ pub fn best_drafts(
   }
 
   even_costs = List.filled(matrix.size(), 1.0)
-  unbeaten_drafts(Survey.new(matrix, even_costs, input, max_orders).drafts_within(max_width))
+  var survey = Survey.new(matrix, even_costs, input, max_orders)
+  unbeaten_drafts(survey.drafts_within(max_width))
 }
 
 // Finds a matrix's drafts under any width limit. Orders are ranked by the largest of their outputs'
@@ -40,6 +41,9 @@ pub type Survey {
 
   // What the search finds with no width limit.
   unlimited: List<Draft> = [],
+
+  // The greedy order for each spare band, once those have been needed.
+  greedy: List<Sketch> = [],
 }
   claim @whole_rows.size == @matrix.rows.size
   claim every at, row in @whole_rows { row.stands_for(@matrix.rows[at]) }
@@ -62,7 +66,7 @@ pub fn Survey.new(matrix: Matrix, error_costs: [F64], input: Range, max_orders: 
 
   // With many bands, swaps seldom lead to this order, though it's exact for whole numbers.
   if triangular_order(matrix.rows) is some(order) {
-    survey.unlimited += survey.drafts_of([order], widest)
+    survey.unlimited += survey.drafts_of(survey.sketches([order]), widest)
   }
 
   survey
@@ -75,7 +79,7 @@ const widest: Width = 64
 // A search under a limit can miss a draft that fits, and that's found with no limit. A climb can't
 // pass through an order that's too wide, and an order that floats misjudge can crowd out a good
 // one. So those drafts are always included.
-pub fn Survey.drafts_within(self, max_width: Width) -> List<Draft> {
+pub fn Survey.drafts_within(edit self, max_width: Width) -> List<Draft> {
   claim every found in result {
     found.bounds.width() <= max_width and found.bounds.are_for(@input, @matrix)
   }
@@ -93,19 +97,25 @@ fn Survey.searched(self, max_width: Width) -> List<Draft> {
     (a, b) => a.score.error < b.score.error,
   )
 
-  @drafts_of(proposed.map(trial => trial.order), max_width)
+  @drafts_of(@sketches(proposed.map(trial => trial.order)), max_width)
 }
 
-// An order that was estimated too wide, or not at all, may still fit. Fractions are far slower than
-// probes at finding one, so they're kept for when floats have lost a very small entry.
-fn Survey.greedy_drafts(self, max_width: Width) -> List<Draft> {
-  greedy = parallel.filled_by(@probes.size, spare => {
-    greedy_order(@probes, spare)
-      else greedy_order(@matrix.rows, spare)
-      else panic("the matrix isn't singular")
-  })
+// An order that was estimated too wide, or not at all, may still fit.
+fn Survey.greedy_drafts(edit self, max_width: Width) -> List<Draft> {
+  if @greedy.is_empty() {
+    @greedy =
+      parallel.filled_by(@probes.size, spare => @greedy_sketch(spare)).filter_map(found => found)
+  }
 
-  @drafts_of(greedy, max_width)
+  @drafts_of(@greedy, max_width)
+}
+
+// Floats can lose a very small entry, and balls a difference that's exactly zero. Fractions lose
+// nothing, but they're by far the slowest.
+fn Survey.greedy_sketch(self, spare: Size) -> Sketch? {
+  if greedy_order(@probes, spare) is some(order) { return @sketch(order) }
+  if @balls is some(rows) and greedy_order(rows, spare) is some(order) { return @sketch(order) }
+  @sketch(greedy_order(@matrix.rows, spare) else panic("the matrix isn't singular"))
 }
 
 pub fn unbeaten_drafts(take drafts: List<Draft>) -> List<Draft> {
@@ -126,14 +136,17 @@ fn Survey.sketch(self, order: [Pivot]) -> Sketch? {
   Sketch.exact(@whole_rows, order)
 }
 
-// Leaves out the orders that can't be used, or don't fit.
-fn Survey.drafts_of(self, orders: [List<Pivot>], max_width: Width) -> List<Draft> {
+fn Survey.sketches(self, orders: [List<Pivot>]) -> List<Sketch> {
+  parallel.map(orders, order => @sketch(order)).filter_map(found => found)
+}
+
+// Leaves out the ones that don't fit.
+fn Survey.drafts_of(self, sketches: [Sketch], max_width: Width) -> List<Draft> {
   claim every found in result {
     found.bounds.width() <= max_width and found.bounds.are_for(@input, @matrix)
   }
 
-  attempts =
-    parallel.map(orders, order => draft(@whole_rows, try @sketch(order), @input, max_width))
+  attempts = parallel.map(sketches, found => draft(@whole_rows, found, @input, max_width))
   var drafts = List<Draft>()
   for attempt in take attempts {
     if take attempt is some(found) { drafts.push(found) }
