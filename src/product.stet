@@ -100,7 +100,7 @@ fn holds(check: Check, shear: Shear<Fraction>, history: [Held]) -> Bool {
       )
     }
 
-    if not is_canceled(edit sum, denominator, others) { return false }
+    if not is_canceled(sum.take_total(), denominator, others) { return false }
   }
 
   true
@@ -125,14 +125,14 @@ fn Terms.add(edit self, coefficient: Fraction, held: Held) {
   }
 }
 
-// Whether the sum over its denominator, and the other numerators over theirs, add up to zero.
-fn is_canceled(edit sum: Sum, denominator: Integer, others: [(Integer, Integer)]) -> Bool {
-  var shared = copy denominator
+// Whether the sum over its denominator, and the other numerators over theirs, add up to zero. Both
+// sides of these products can be very long, and then the library's are far quicker than a `Sum`'s.
+fn is_canceled(take sum: Integer, denominator: Integer, others: [(Integer, Integer)]) -> Bool {
+  var total = sum, shared = copy denominator
   for at, (above, below) in others {
-    sum.add_product(sum.take_total(), below)
-    sum.add_product(above, shared)
+    total = total.mul(below).add(above.mul(shared))
     if at < others.size - 1 { shared = shared.mul(below) }
   }
 
-  sum.take_total().is_zero()
+  total.is_zero()
 }
