@@ -77,7 +77,7 @@ fn stages_of(rows: [WholeRow], order: [Pivot]) -> List<Stage>? {
     rows[pivot.row].entries[order[(at + size - 1) % size].column]
   }))
 
-  var stages = List<Stage>(), previous_minor = Integer.from_int(1), sum = Sum.new()
+  var stages = List<Stage>(), previous_minor = Integer.from_int(1)
   for k, pivot in order {
     is_direct = pending[k][k].is_zero()
     if is_direct {
@@ -92,12 +92,15 @@ fn stages_of(rows: [WholeRow], order: [Pivot]) -> List<Stage>? {
     }
 
     divisor = Divisor.new(previous_minor)
-    for edit row in pending[k + 1..] {
+    edit later = pending[k + 1..]
+    parallel.each_index(later.size, at => {
+      edit row = later[at]
+      var sum = Sum.new()
       multiple = row[k]
       eliminate(edit row[..k], multiple, entries[..k], minor, divisor, edit sum)
       eliminate(edit row[k + 1..], multiple, entries[k + 1..], minor, divisor, edit sum)
       row[k] = multiple.neg()
-    }
+    })
 
     stages.push(Stage { entries, scale, minor, previous_minor, is_direct })
     previous_minor = minor
