@@ -47,14 +47,16 @@ pub fn Allowance.new(
 pub fn Allowance.candidates(edit self, max_width: Width) -> List<Draft> {
   claim every found in result { @fits(found, max_width) }
 
-  var drafts = List<Draft>(), width = max_width
+  var drafts = List<Draft>(), width = max_width, least = F64.infinity()
   loop {
     invariant width <= max_width and every found in drafts { @fits(found, max_width) }
 
     latest = @searched(width)
     widest = latest.map(found => found.bounds.width()).max() else return drafts
     below = if @scaling.matrix.size() <= most_thorough_bands { width - 1 } else { widest - 1 }
-    is_close = drafts.is_empty() or @least_limit(latest) < 2.0 * @least_limit(drafts)
+    limit = @least_limit(latest)
+    is_close = drafts.is_empty() or limit < 2.0 * least
+    least = min(least, limit)
     drafts += latest
     if latest.any(found => @admits(found)) or not is_close or below == 0 { return drafts }
     width = below

@@ -40,6 +40,7 @@ pub type Survey {
   max_orders: Size,
 
   // What the search finds with no width limit.
+  findings: Findings = Findings {},
   unlimited: List<Draft> = [],
 
   // The greedy order for each spare band, once those have been needed.
@@ -61,7 +62,8 @@ pub fn Survey.new(matrix: Matrix, error_costs: [F64], input: Range, max_orders: 
   balls = balls_of(matrix, whole_rows)
   var survey = Survey { matrix, whole_rows, balls, probes, error_costs, input, max_orders }
 
-  survey.unlimited = survey.searched(widest)
+  survey.findings = survey.search(widest)
+  survey.unlimited = survey.drafts_of(survey.sketches(survey.findings.unbeaten_orders()), widest)
   if survey.unlimited.is_empty() { survey.unlimited = survey.greedy_drafts(widest) }
 
   // With many bands, swaps seldom lead to this order, though it's exact for whole numbers.
@@ -86,18 +88,14 @@ pub fn Survey.drafts_within(edit self, max_width: Width) -> List<Draft> {
 
   fitting = @unlimited.filter(found => found.bounds.width() <= max_width)
   if max_width == widest { return fitting }
-  drafts = @searched(max_width) + fitting
+  var orders = @search(max_width).unbeaten_orders()
+  orders.retain(order => not fitting.any(found => found.sketch.order == order))
+  drafts = @drafts_of(@sketches(orders), max_width) + fitting
   if drafts.is_empty() { @greedy_drafts(max_width) } else { drafts }
 }
 
-fn Survey.searched(self, max_width: Width) -> List<Draft> {
-  proposed = unbeaten(
-    leading_trials(@probes, @error_costs, @input, max_width, @max_orders),
-    trial => trial.score.width,
-    (a, b) => a.score.error < b.score.error,
-  )
-
-  @drafts_of(@sketches(proposed.map(trial => trial.order)), max_width)
+fn Survey.search(self, max_width: Width) -> Findings {
+  search_orders(@probes, @error_costs, @input, max_width, @max_orders, @findings)
 }
 
 // An order that was estimated too wide, or not at all, may still fit.
@@ -203,14 +201,28 @@ fn beats(a: Estimate, b: Estimate, goal: Goal) -> Bool {
 
 fn tie_break(score: Estimate) -> (Int, Int) { (score.band_width, score.step_count) }
 
-// Returns the best order of each width.
-fn leading_trials(
+data Findings {
+  // The best order of each width.
+  leaders: List<Trial> = [],
+
+  // If all the orders were tried, the width of each in turn. One with no estimate has over 64.
+  widths: List<u8> = [],
+}
+
+fn Findings.unbeaten_orders(self) -> List<List<Pivot>> {
+  unbeaten(@leaders, trial => trial.score.width, (a, b) => a.score.error < b.score.error)
+    .map(trial => trial.order)
+}
+
+// `unlimited` is what the same search found with no width limit, or else empty.
+fn search_orders(
   rows: [List<Probe>],
   error_costs: [F64],
   input: Range,
   max_width: Width,
   max_orders: Size,
-) -> List<Trial> {
+  unlimited: Findings = Findings {},
+) -> Findings {
   floats = rows.map(row => row.map(entry => entry.value))
   var search = Search {
     size: rows.size,
@@ -219,9 +231,13 @@ fn leading_trials(
     orders_left: max_orders,
   }
 
-  if can_try_all(rows.size, max_orders) { search.try_all() } else { search.try_some() }
+  if can_try_all(rows.size, max_orders) {
+    search.try_all(max_width, unlimited)
+  } else {
+    search.try_some()
+  }
 
-  search.leaders
+  Findings { leaders: search.leaders, widths: search.widths }
 }
 
 // Each of these can keep a core busy.
@@ -244,6 +260,7 @@ type Search {
 
   // The best order so far of each width.
   leaders: List<Trial> = [],
+  widths: List<u8> = [],
 }
 
 // Returns an estimate for each order of the batch, and perhaps some more after those.
@@ -289,23 +306,36 @@ fn Search.record(edit self, index: Size, estimate: Estimate?) -> Estimate? {
   score
 }
 
-// Tries `count` orders, each of which `add_order` puts at the end of the batch.
-fn Search.try_each(edit self, count: Size, add_order: fn(Int, edit List<Pivot>)) {
-  for first in 0..count by most_batch_orders {
-    used = min(count - first, most_batch_orders)
-    @batch.clear()
-    for index in 0..used { add_order(first + index, edit @batch) }
-    estimates = @estimate_batch()
-    for index in 0..used { _ = @record(index, estimates[index]) }
+// Tries each order of the batch, and empties it.
+fn Search.try_batch(edit self) {
+  used = @batch.size / @size
+  if used == 0 { return }
+  estimates = @estimate_batch()
+  for index in 0..used {
+    _ = @record(index, estimates[index])
+    @widths.push(estimates[index].map(estimate => u8(estimate.width)) else u8.max_value())
   }
+
+  @batch.clear()
 }
 
-fn Search.try_all(edit self) {
+// An order that fitted this limit when there was none would get the same estimate again. So only
+// the others are tried, and a limit that few orders exceed takes little time.
+fn Search.try_all(edit self, max_width: Width, unlimited: Findings) {
+  @leaders = unlimited.leaders.filter(trial => trial.score.width <= max_width)
   orders = permutations(@size)
-  @try_each(orders.size * orders.size, (index, edit batch) => {
-    (rows, columns) = (orders[index / orders.size], orders[index % orders.size])
-    for at, row in rows { batch.push(Pivot { row, column: columns[at] }) }
-  })
+  for i, rows in orders {
+    for j, columns in orders {
+      if unlimited.widths.get(i * orders.size + j) is some(width) and width <= max_width {
+        continue
+      }
+
+      for at, row in rows { @batch.push(Pivot { row, column: columns[at] }) }
+      if @batch.size == most_batch_orders * @size { @try_batch() }
+    }
+  }
+
+  @try_batch()
 }
 
 fn permutations(size: Size) -> List<List<Size>> {
@@ -325,7 +355,8 @@ fn permutations(size: Size) -> List<List<Size>> {
 fn Search.try_some(edit self) {
   rows = @rows[..]
   greedy = parallel.filled_by(@size, spare => greedy_order(rows, spare)).filter_map(order => order)
-  @try_each(greedy.size, (index, edit batch) => batch.extend(greedy[index]))
+  for order in greedy { @batch.extend(order) }
+  @try_batch()
 
   for goal in Goal.all {
     var start: Trial? = none

@@ -81,7 +81,7 @@ test "each leading order is as accurate as floats made it out" (bands: SearchBan
   (matrix, input) =
     (each(rounded_matrix(bands, seed), turned_matrix(bands, seed)), Range.unsigned(12))
   rows = matrix.rows.map(row => row.map(Probe.of))
-  trials = leading_trials(rows, List.filled(bands, 1.0), input, 64, 1000)
+  trials = search_orders(rows, List.filled(bands, 1.0), input, 64, 1000).leaders
   expect not trials.is_empty()
   for trial in trials {
     exact = exact_draft(matrix, trial.order, input, 64)
@@ -102,7 +102,28 @@ test "the search ends with the plain one's orders, wherever its budget runs out"
   rows = matrix.rows.map(row => row.map(Probe.of))
   (input, max_width) = (any_range(edit rng), any_width(edit rng))
   costs = any_costs(bands, edit rng)
-  found = leading_trials(rows, costs, input, max_width, max_orders)
+  found = search_orders(rows, costs, input, max_width, max_orders).leaders
   plain = plain_search.leading_trials(rows, costs, input, max_width, max_orders)
   expect found.map(trial => trial.order) == plain.map(trial => trial.order)
+}
+
+fn Findings.scores(self) -> List<Estimate> {
+  @leaders.map(trial => trial.score).sorted_by(score => score.width)
+}
+
+type AllOrderBands = Int where 1 <= it <= 4
+
+test "a search under a limit scores as well when it reuses the one with no limit" (
+  kind: Kind,
+  bands: AllOrderBands,
+  seed: u64,
+) {
+  var rng = random.new(seed)
+  matrix = each(matrix_of(kind, bands, seed), turned_matrix(bands, seed))
+  rows = matrix.rows.map(row => row.map(Probe.of))
+  (input, costs) = (any_range(edit rng), any_costs(bands, edit rng))
+  max_width = min(input.width() + rng.below(32), 64)
+  unlimited = search_orders(rows, costs, input, 64, plenty)
+  expect search_orders(rows, costs, input, max_width, plenty, unlimited).scores()
+    == search_orders(rows, costs, input, max_width, plenty).scores()
 }
