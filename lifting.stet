@@ -14,7 +14,7 @@ import ./src/matrix
 import ./src/range
 import ./src/saved
 import ./src/scaling { Scaling, is_scaled, keeps, shared_scales, stated_error }
-import ./src/search
+import ./src/search { Survey }
 import ./src/step
 import ./src/transform { Transform }
 
@@ -154,6 +154,16 @@ pub fn Plan.new(
     result.is_for(matrix, input_range, options) and result.is_unscaled()
   }
 
+  // Limits never lose a plan that's listed without them, and that meets them.
+  claim if compare_plans(matrix, input_range, options.without_limits()) returns listed {
+    every rival in listed {
+      if rival.meets(options) {
+        succeeds
+          and (goal is :least_width or result.bounds.error().is_at_most(rival.bounds.error()))
+      }
+    }
+  }
+
   best_plan(ordinary_scaling(matrix), input_range, goal, options)
 }
 
@@ -190,6 +200,21 @@ pub fn Plan.from_measured(
   claim (fails :unsuitable_determinant(_)) == is_kept_unsuitable(measured, kept_bands)
   claim if succeeds {
     result.is_for(measured, input_range, options) and keeps(result.scales, kept_bands)
+  }
+
+  // Limits never lose a plan here either.
+  claim if compare_measured_plans(
+    measured,
+    input_range,
+    options.without_limits(),
+    kept_bands,
+  ) returns listed {
+    every rival in listed {
+      if rival.meets(options) {
+        succeeds
+          and (goal is :least_width or result.bounds.error().is_at_most(rival.bounds.error()))
+      }
+    }
   }
 
   best_plan(measured_scaling(measured, kept_bands), input_range, goal, options)
@@ -260,6 +285,16 @@ fn all_plans(scaling: Scaling, input_range: Range, options: Options) -> List<Pla
     }
   }
 
+  claim if succeeds and options.has_no_limits() {
+    every plan in result {
+      any free in Survey.even(scaling.matrix, input_range, options.max_orders).unlimited {
+        plan.width == free.bounds.width()
+          and identical(plan.bounds.error(), free.error)
+          and identical(plan.band_errors, scaling.band_errors(free.bounds))
+      }
+    }
+  }
+
   drafts_for(scaling, input_range, options)
     .map(found => checked_plan(scaling, input_range, options.no_data, found))
 }
@@ -270,6 +305,13 @@ fn best_plan(take scaling: Scaling, input_range: Range, goal: Goal, options: Opt
   claim never fails :no_such_band(_) | :zero_determinant | :unsuitable_determinant(_)
   claim if succeeds {
     result.is_for((old scaling).measured, input_range, options) and result.has_scaling(old scaling)
+  }
+
+  claim every free in Survey.even((old scaling).matrix, input_range, options.max_orders).unlimited {
+    if free.bounds.width() <= options.max_width
+        and options.admits((old scaling).band_errors(free.bounds)) {
+      succeeds and (goal is :least_width or result.bounds.error().is_at_most(free.error))
+    }
   }
 
   var drafts = drafts_for(scaling, input_range, options)
@@ -288,6 +330,21 @@ fn drafts_for(scaling: Scaling, input_range: Range, options: Options) -> List<Dr
       found.bounds.width() <= options.max_width
         and found.bounds.are_for(input_range, scaling.matrix)
         and options.admits(scaling.band_errors(found.bounds))
+    }
+  }
+
+  claim every free in Survey.even(scaling.matrix, input_range, options.max_orders).unlimited {
+    if free.bounds.width() <= options.max_width
+        and options.admits(scaling.band_errors(free.bounds)) {
+      succeeds and result[result.size - 1].error.is_at_most(free.error)
+    }
+  }
+
+  claim if succeeds and options.has_no_limits() {
+    every found in result {
+      any free in Survey.even(scaling.matrix, input_range, options.max_orders).unlimited {
+        identical(found, free)
+      }
     }
   }
 
@@ -323,9 +380,18 @@ spec fn Plan.is_for(self, matrix: Matrix, input_range: Range, options: Options) 
   @measured_matrix == matrix
     and @input_range == input_range
     and @no_data == options.no_data
-    and @width <= options.max_width
-    and options.admits(@band_errors)
+    and @meets(options)
 }
+
+spec fn Plan.meets(self, options: Options) -> Bool {
+  @width <= options.max_width and options.admits(@band_errors)
+}
+
+spec fn Options.without_limits(self) -> Options {
+  Options { ..self, max_width: 64, max_error: none }
+}
+
+spec fn Options.has_no_limits(self) -> Bool { @max_width == 64 and @max_error is none }
 
 spec fn Options.admits(self, band_errors: [F64]) -> Bool {
   if @max_error is some(limit) {

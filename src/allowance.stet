@@ -11,7 +11,7 @@ pub type Allowance {
   max_error: F64,
 
   // This is the survey that's made with no error limit, so that a limit loses none of its plans.
-  even: Survey,
+  pub readonly even: Survey,
 
   // That one can miss an order that spares a band with a small scale.
   weighted: Survey?,
@@ -30,7 +30,7 @@ pub fn Allowance.new(
     scaling,
     input,
     max_error,
-    even: Survey.new(scaling.matrix, costs.map(_ => 1.0), input, max_orders),
+    even: Survey.even(scaling.matrix, input, max_orders),
     weighted: if costs.all(cost => cost < least_uneven_cost) {
       none
     } else {
@@ -47,9 +47,21 @@ pub fn Allowance.new(
 pub fn Allowance.candidates(edit self, max_width: Width) -> List<Draft> {
   claim every found in result { @fits(found, max_width) }
 
+  claim every free in (old self).even.unlimited {
+    if free.bounds.width() <= max_width {
+      any found in result { identical(found, free) }
+    }
+  }
+
   var drafts = List<Draft>(), width = max_width, least = F64.infinity()
   loop {
     invariant width <= max_width and every found in drafts { @fits(found, max_width) }
+    invariant identical(@even.unlimited, (old self).even.unlimited)
+    invariant width == max_width or every free in @even.unlimited {
+      if free.bounds.width() <= max_width {
+        any found in drafts { identical(found, free) }
+      }
+    }
 
     latest = @searched(width)
     widest = latest.map(found => found.bounds.width()).max() else return drafts
@@ -69,6 +81,13 @@ const most_thorough_bands = 5
 
 fn Allowance.searched(edit self, max_width: Width) -> List<Draft> {
   claim every found in result { @fits(found, max_width) }
+
+  claim identical(@even.unlimited, (old self).even.unlimited)
+  claim every free in @even.unlimited {
+    if free.bounds.width() <= max_width {
+      any found in result { identical(found, free) }
+    }
+  }
 
   var drafts = @even.drafts_within(max_width)
   if not drafts.is_empty() and edit @weighted is some(survey) {
@@ -98,6 +117,10 @@ pub spec fn Allowance.fits(self, found: Draft, max_width: Width) -> Bool {
   found.bounds.width() <= max_width and found.bounds.are_for(@input, @scaling.matrix)
 }
 
+spec fn are_at_most(errors: [F64], limit: F64) -> Bool {
+  every error in errors { error <= limit }
+}
+
 // No error is at or under a limit that's negative, or not a number.
 pub fn Allowance.admits(self, found: Draft) -> Bool {
   @scaling.band_errors(found.bounds).all(error => error <= @max_error)
@@ -117,6 +140,11 @@ pub fn Allowance.least_limit(self, drafts: [Draft]) -> F64 {
 pub fn Allowance.best_of(edit self, drafts: [Draft], max_width: Width) -> List<Draft> {
   proved require every found in drafts { @fits(found, max_width) }
   claim every found in result { @fits(found, max_width) and @admits(found) }
+  claim every given in drafts {
+    if are_at_most((old self).scaling.band_errors(given.bounds), (old self).max_error) {
+      result.size > 0 and result[result.size - 1].error.is_at_most(given.error)
+    }
+  }
 
   admitted = @admitted(drafts)
   narrowest = @narrowed(admitted.first() else return [], max_width)
@@ -126,6 +154,12 @@ pub fn Allowance.best_of(edit self, drafts: [Draft], max_width: Width) -> List<D
 fn Allowance.admitted(self, drafts: [Draft]) -> List<Draft> {
   claim every found in result {
     @admits(found) and any given in drafts { identical(found, given) }
+  }
+
+  claim every given in drafts {
+    if are_at_most(@scaling.band_errors(given.bounds), @max_error) {
+      result.size > 0 and result[result.size - 1].error.is_at_most(given.error)
+    }
   }
 
   unbeaten_drafts(drafts.filter(found => @admits(found)))

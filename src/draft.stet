@@ -15,7 +15,12 @@ import ./whole { WholeRow }
 // drift by exactly 1/64, where floats and fractions would disagree, so the limit is just above it.
 pub fn drift_limit<N: Scalar>() -> N { N.ratio(15_626, 1_000_003) }
 
-pub data Draft { sketch: Sketch, bounds: Bounds }
+pub type Draft {
+  pub readonly sketch: Sketch,
+  pub readonly bounds: Bounds,
+  pub readonly error: Fraction,
+}
+  claim @error == @bounds.error()
 
 // Each step is the shear at the same position, rounded.
 pub fn Draft.steps(self) -> [Step] { @bounds.scheme.steps }
@@ -36,7 +41,7 @@ pub fn draft(rows: [WholeRow], sketch: Sketch, input: Range, max_width: Width) -
 
   bounds = try tracker.finish(rows, sketch.factors.outputs)
   if bounds.width() > max_width { return none }
-  Draft { sketch, bounds }
+  Draft { sketch, bounds, error: bounds.error() }
 }
 
 // Returns the exact factors. It panics rather than give any that a saved plan would be refused for.

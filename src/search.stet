@@ -5,6 +5,7 @@ import ./ball { Ball }
 import ./draft { Draft, draft }
 import ./estimate { Estimate, Estimator, lanes }
 import ./factor { Pivot, factor, greedy_order, triangular_order }
+import ./fraction { Fraction, order_is_transitive }
 import ./matrix { Matrix }
 import ./probe { Probe }
 import ./range { Range, Width }
@@ -23,8 +24,19 @@ pub fn best_drafts(
     found.bounds.width() <= max_width and found.bounds.are_for(input, matrix)
   }
 
-  even_costs = List.filled(matrix.size(), 1.0)
-  var survey = Survey.new(matrix, even_costs, input, max_orders)
+  claim every free in Survey.even(matrix, input, max_orders).unlimited {
+    if free.bounds.width() <= max_width {
+      result.size > 0 and result[result.size - 1].error.is_at_most(free.error)
+    }
+  }
+
+  claim if max_width == widest {
+    every found in result {
+      any free in Survey.even(matrix, input, max_orders).unlimited { identical(found, free) }
+    }
+  }
+
+  var survey = Survey.even(matrix, input, max_orders)
   unbeaten_drafts(survey.drafts_within(max_width))
 }
 
@@ -41,7 +53,7 @@ pub type Survey {
 
   // What the search finds with no width limit.
   findings: Findings = Findings {},
-  unlimited: List<Draft> = [],
+  pub readonly unlimited: List<Draft> = [],
 
   // The greedy order for each spare band, once those have been needed.
   greedy: List<Sketch> = [],
@@ -74,6 +86,13 @@ pub fn Survey.new(matrix: Matrix, error_costs: [F64], input: Range, max_orders: 
   survey
 }
 
+// Ranks orders by their `error_bound`.
+pub fn Survey.even(matrix: Matrix, input: Range, max_orders: Size) -> Survey {
+  claim result.is_of(input, matrix)
+
+  Survey.new(matrix, List.filled(matrix.size(), 1.0), input, max_orders)
+}
+
 const widest: Width = 64
 
 // Returns the drafts of the orders that looked best, though some of them may beat others.
@@ -84,6 +103,19 @@ const widest: Width = 64
 pub fn Survey.drafts_within(edit self, max_width: Width) -> List<Draft> {
   claim every found in result {
     found.bounds.width() <= max_width and found.bounds.are_for(@input, @matrix)
+  }
+
+  claim identical(@unlimited, old @unlimited)
+  claim every free in @unlimited {
+    if free.bounds.width() <= max_width {
+      any found in result { identical(found, free) }
+    }
+  }
+
+  claim if max_width == widest {
+    every found in result {
+      any free in @unlimited { identical(found, free) }
+    }
   }
 
   fitting = @unlimited.filter(found => found.bounds.width() <= max_width)
@@ -121,11 +153,11 @@ pub fn unbeaten_drafts(take drafts: List<Draft>) -> List<Draft> {
     any given in old drafts { identical(found, given) }
   }
 
-  unbeaten(
-    drafts,
-    found => found.bounds.width(),
-    (a, b) => a.bounds.error().is_below(b.bounds.error()),
-  )
+  claim every given in old drafts {
+    result.size > 0 and result[result.size - 1].error.is_at_most(given.error)
+  }
+
+  unbeaten(drafts, found => found.bounds.width(), found => found.error)
 }
 
 // Returns none if the order can't be used.
@@ -157,17 +189,30 @@ fn Survey.drafts_of(self, sketches: [Sketch], max_width: Width) -> List<Draft> {
 fn unbeaten<T: Owned + Copy>(
   take items: List<T>,
   width: fn(T) -> Int,
-  has_less_error: fn(T, T) -> Bool,
+  error: fn(T) -> Fraction,
 ) -> List<T> {
   claim every item in result {
     any given in old items { identical(item, given) }
   }
 
+  claim every given in old items {
+    result.size > 0 and error(result[result.size - 1]).is_at_most(error(given))
+  }
+
   var sorted = items, kept = List<T>()
   sorted.sort_by(width)
-  for item in take sorted {
+  spec all = sorted
+  for at, item in take sorted {
+    invariant every given in all[..at] {
+      kept.size > 0 and error(kept[kept.size - 1]).is_at_most(error(given))
+    }
+
     if kept.last() is some(previous) {
-      if not has_less_error(item, previous) { continue }
+      if not error(item).is_below(error(previous)) { continue }
+      prove every given in all[..at] { error(item).is_at_most(error(given)) } by {
+        order_is_transitive(error(item), error(previous), error(given))
+      }
+
       if width(item) == width(previous) { _ = kept.pop() }
     }
 
@@ -210,8 +255,12 @@ data Findings {
 }
 
 fn Findings.unbeaten_orders(self) -> List<List<Pivot>> {
-  unbeaten(@leaders, trial => trial.score.width, (a, b) => a.score.error < b.score.error)
-    .map(trial => trial.order)
+  exact = @leaders.map(trial => {
+    (trial, Fraction.of_float(trial.score.error) else panic("a leader's error is finite"))
+  })
+
+  unbeaten(exact, ((trial, _)) => trial.score.width, ((_, error)) => error)
+    .map(((trial, _)) => trial.order)
 }
 
 // `unlimited` is what the same search found with no width limit, or else empty.
