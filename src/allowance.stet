@@ -56,7 +56,6 @@ pub fn Allowance.candidates(edit self, max_width: Width) -> List<Draft> {
   var drafts = List<Draft>(), width = max_width, least = F64.infinity()
   loop {
     invariant width <= max_width and every found in drafts { @fits(found, max_width) }
-    invariant identical(@even.unlimited, (old self).even.unlimited)
     invariant width == max_width or every free in @even.unlimited {
       if free.bounds.width() <= max_width {
         any found in drafts { identical(found, free) }

@@ -209,6 +209,8 @@ fn unbeaten<T: Owned + Copy>(
 
     if kept.last() is some(previous) {
       if not error(item).is_below(error(previous)) { continue }
+
+      // It beats the best so far, and so all that came before.
       prove every given in all[..at] { error(item).is_at_most(error(given)) } by {
         order_is_transitive(error(item), error(previous), error(given))
       }
