@@ -26,7 +26,7 @@ pub type Draft {
 pub fn Draft.steps(self) -> [Step] { @bounds.scheme.steps }
 
 // Returns none if a weight doesn't fit in an i32, or the steps need more than `max_width` bits.
-pub fn draft(rows: [WholeRow], sketch: Sketch, input: Range, max_width: Width) -> Draft? {
+pub fn draft(rows: [WholeRow], take sketch: Sketch, input: Range, max_width: Width) -> Draft? {
   claim if result is some(found) {
     found.bounds.width() <= max_width
       and found.bounds.scheme.input == input

@@ -56,7 +56,7 @@ pub type Survey {
   pub readonly unlimited: List<Draft> = [],
 
   // The greedy order for each spare band, once those have been needed.
-  greedy: List<Sketch> = [],
+  greedy: List<List<Pivot>> = [],
 }
   claim @whole_rows.size == @matrix.rows.size
   claim every at, row in @whole_rows { row.stands_for(@matrix.rows[at]) }
@@ -75,12 +75,12 @@ pub fn Survey.new(matrix: Matrix, error_costs: [F64], input: Range, max_orders: 
   var survey = Survey { matrix, whole_rows, balls, probes, error_costs, input, max_orders }
 
   survey.findings = survey.search(widest)
-  survey.unlimited = survey.drafts_of(survey.sketches(survey.findings.unbeaten_orders()), widest)
+  survey.unlimited = survey.drafts_of(survey.findings.unbeaten_orders(), widest)
   if survey.unlimited.is_empty() { survey.unlimited = survey.greedy_drafts(widest) }
 
   // With many bands, swaps seldom lead to this order, though it's exact for whole numbers.
   if triangular_order(matrix.rows) is some(order) {
-    survey.unlimited += survey.drafts_of(survey.sketches([order]), widest)
+    survey.unlimited += survey.drafts_of([order], widest)
   }
 
   survey
@@ -122,7 +122,7 @@ pub fn Survey.drafts_within(edit self, max_width: Width) -> List<Draft> {
   if max_width == widest { return fitting }
   var orders = @search(max_width).unbeaten_orders()
   orders.retain(order => not fitting.any(found => found.sketch.order == order))
-  drafts = @drafts_of(@sketches(orders), max_width) + fitting
+  drafts = @drafts_of(orders, max_width) + fitting
   if drafts.is_empty() { @greedy_drafts(max_width) } else { drafts }
 }
 
@@ -133,8 +133,7 @@ fn Survey.search(self, max_width: Width) -> Findings {
 // An order that was estimated too wide, or not at all, may still fit.
 fn Survey.greedy_drafts(edit self, max_width: Width) -> List<Draft> {
   if @greedy.is_empty() {
-    @greedy =
-      parallel.filled_by(@probes.size, spare => @greedy_sketch(spare)).filter_map(found => found)
+    @greedy = parallel.filled_by(@probes.size, spare => @greedy_order(spare))
   }
 
   @drafts_of(@greedy, max_width)
@@ -142,10 +141,10 @@ fn Survey.greedy_drafts(edit self, max_width: Width) -> List<Draft> {
 
 // Floats can lose a very small entry, and balls a difference that's exactly zero. Fractions lose
 // nothing, but they're by far the slowest.
-fn Survey.greedy_sketch(self, spare: Size) -> Sketch? {
-  if greedy_order(@probes, spare) is some(order) { return @sketch(order) }
-  if @balls is some(rows) and greedy_order(rows, spare) is some(order) { return @sketch(order) }
-  @sketch(greedy_order(@matrix.rows, spare) else panic("the matrix isn't singular"))
+fn Survey.greedy_order(self, spare: Size) -> List<Pivot> {
+  if greedy_order(@probes, spare) is some(order) { return order }
+  if @balls is some(rows) and greedy_order(rows, spare) is some(order) { return order }
+  greedy_order(@matrix.rows, spare) else panic("the matrix isn't singular")
 }
 
 pub fn unbeaten_drafts(take drafts: List<Draft>) -> List<Draft> {
@@ -166,17 +165,14 @@ fn Survey.sketch(self, order: [Pivot]) -> Sketch? {
   Sketch.exact(@whole_rows, order)
 }
 
-fn Survey.sketches(self, orders: [List<Pivot>]) -> List<Sketch> {
-  parallel.map(orders, order => @sketch(order)).filter_map(found => found)
-}
-
-// Leaves out the ones that don't fit.
-fn Survey.drafts_of(self, sketches: [Sketch], max_width: Width) -> List<Draft> {
+// Leaves out the orders that can't be used, or don't fit.
+fn Survey.drafts_of(self, orders: [List<Pivot>], max_width: Width) -> List<Draft> {
   claim every found in result {
     found.bounds.width() <= max_width and found.bounds.are_for(@input, @matrix)
   }
 
-  attempts = parallel.map(sketches, found => draft(@whole_rows, found, @input, max_width))
+  attempts =
+    parallel.map(orders, order => draft(@whole_rows, try @sketch(order), @input, max_width))
   var drafts = List<Draft>()
   for attempt in take attempts {
     if take attempt is some(found) { drafts.push(found) }
