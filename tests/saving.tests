@@ -240,3 +240,23 @@ test "a no-data value can't be dropped or added" {
 
   expect Plan.from_json(text) fails :inconsistent
 }
+
+type Hundredths = Int where 3 <= it <= 30
+
+// Its steps are drafted from the first few digits of its coefficients, but opening checks them all.
+test "a plan of overlapping bands keeps its faintest entries, and reads back the same" (
+  bands: Bands,
+  breadth: Hundredths,
+  goal: Goal,
+) {
+  sigma = F64(breadth) / 100.0
+  measured = Matrix.new(List.filled_by(bands + 1, i => List.filled_by(bands + 1, j => {
+    overlap = (-F64((i - j) * (i - j)) / (2.0 * sigma * sigma)).exp()
+    Fraction.of_float(overlap) else panic("it's finite")
+  })))
+
+  plan = Plan.from_measured(measured, Range.unsigned(16), goal, Options { max_orders: 50 }, [0])
+  opened = Plan.from_json(plan.to_json())
+  expect opened == plan and opened.measured_matrix == measured
+  expect opened.matrix.rows[0] == measured.rows[0]
+}
