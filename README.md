@@ -48,7 +48,11 @@ For a longer example, build the demo: `stet build demo/main.stet -o tmp/demo && 
 | `steps`, `coefficients`, `outputs` | The fixed-point steps, their exact coefficients, and the final reordering. |
 | `no_data` | The value that marks [a gap](#gaps), or none. |
 
-`Options { max_width: 32 }` limits the width, which is otherwise up to 64, by using fewer fraction bits. `Options { max_orders: n }` limits the search. By default it estimates every pivot order for up to 5 bands. For more, it starts from greedy orders and swaps pivots while that helps, so it can miss the best one. With a width limit, it then searches a second time without the limit, and keeps what fits.
+`Options { max_width: 32 }` limits the width, which is otherwise up to 64, by using fewer fraction bits. `Options { max_orders: n }` limits the search. By default it estimates every pivot order for up to 5 bands. For more, it starts from greedy orders and swaps pivots while that helps, so it can miss the best one. [Limits](#limits) says how to try more.
+
+Every request also searches with no limits, and keeps what meets yours. So if a plan that's listed with no limits meets your width and error limits, you aren't refused, and `:least_error` gets an error bound that's no larger.
+
+If each output is its own band plus whole multiples of only earlier bands, or each of only later ones, the search always tries adding those multiples to one band at a time. So differences of bands are exact, and no wider than that, for any number of bands.
 
 ## Measured matrices
 `Plan.new` needs a determinant of exactly 1 or -1, so it refuses most matrices whose entries were measured or rounded. If you accept a change in the scale of the output bands, ask for it:
@@ -112,7 +116,7 @@ fn main() {
 }
 ```
 
-The figure is the least among the plans that the search finds at `max_width` and at the widths just under it. Another width can occasionally do a little better.
+The figure is the least among the plans that the search finds under `max_width`, and under lower limits for as long as their error stays under twice the least so far. For up to five bands, it tries each of those limits in turn. For more, it goes straight to one bit under the widest plan that it last found. A width limit that it didn't try can occasionally do better.
 
 ## Gaps
 If your scanner writes a no-data value where there's nothing to scan, name it in the options of any call that makes or compares plans. It may be any `i32`, inside or outside the input range. A pixel with that value in every band is a *gap*, and both directions leave it as it is, in either layout.
@@ -142,7 +146,9 @@ A pixel with the value in only some bands is mixed, restored or refused like any
 - One range covers all the bands, and samples are `i32` before and after.
 - Products and sums count toward the width, so it's often far more than `band_width`.
 - A matrix of integers needn't be transformed exactly. `7 5; 11 8` has an error bound of 4.
-- For six or more bands the search is a quick one, and can miss the best order. Where the bands only just fit in an i32, it can miss them all. Under an error limit, it can miss a plan that it finds with another `max_width`.
+- Plans run out at about 50 bands of a dense matrix. A six-place cosine transform at 12 unsigned bits has an error bound of 15 at 40 bands, 79 at 48 and 574 at 56, and is refused as too wide at 64.
+- For six or more bands the search is a quick one, and can miss the best order. Even at six, its plan can have 100 times the best order's error. To try every order of n bands, set `max_orders` to at least (n!)². That's `Options { max_orders: 518_400 }` for six bands, which takes about 0.2 s, and 25,401,600 for seven, which takes about 10 s. A lower figure only lets the quick search go on swapping for longer.
+- Where the bands only just fit in an i32, the quick search can miss every order that fits. Under an error limit, it can miss a plan that it finds with another `max_width`.
 - Saved plans are trusted. The checks catch accidents, but 5 KB of made-up JSON can take seconds to refuse, and longer text far longer.
 - Plans that older versions saved still open, with no no-data value, and with scales of 1 if they had none. If one has no `range_checksum` and its range is damaged, `inverse` may refuse good samples, but it never gives wrong ones.
 
@@ -159,7 +165,9 @@ These are for 48 million samples, in either direction, on four cores with AVX-51
 
 Those matrices have six-place entries. Planning is exact, so it slows with long entries and many bands: 16 bands of full-precision floats take about 10 ms, and 24 take about 80 ms. If many of those 24 bands' entries are 0, or a hair from it, a plan or a refusal can take a second or so.
 
-An error limit takes many searches, so planning takes about 10 times as long, or 20 to 30 if bands are kept. For 24 bands of floats, that's about 0.5 s and 1.5 s. `bench/measured.stet` times it.
+Entries that are hundreds of digits below 1 are kept exactly too, as where 24 bands overlap by exp(-(i-j)²/(2σ²)). A plan or a refusal then takes up to about 2 s, or 4 s with an error limit, and a saved plan can be over 10 MB. On four cores, expect an answer within 10 s, or 30 s with an error limit. `bench/overlap.stet` checks that.
+
+An error limit takes many searches, so planning takes up to about 15 times as long, or 30 if bands are kept. For 24 bands of floats, that's about 0.3 s and 0.7 s. `bench/measured.stet` times it.
 
 With a no-data value, a call takes up to about 1.6 times as long, and 1.1 times for 16 bands.
 
@@ -192,22 +200,24 @@ It's also proved that at most one pixel in the input range would become a gap, a
 - In the ordinary way, a matrix is refused for its determinant exactly when that isn't 1 or -1. No plan's `matrix` has such a determinant, even if it's read from JSON. The determinant is the one that expanding by cofactors gives, with each row's common scale taken out first.
 - A measured matrix gets each of its three refusals exactly when it should, in their order.
 - `Matrix.new` keeps its entries as they are. A new plan records the matrix, range and no-data value that it was given, unchanged. Its stated width is within `max_width`, and its stated band errors within `max_error`.
+- If a plan that's listed with no limits, and the same `max_orders`, meets both of your limits, you aren't refused, and `:least_error` gets a plan whose exact error is no larger.
 - Every plan's `matrix` is its measured matrix with each row times its scale. A new ordinary plan's scales are all 1, and so are those of kept bands.
 - Fractions add, multiply, divide and compare exactly.
 
 **Checked on every call**
 - When a plan is made or read, its exact coefficients multiply out to its matrix. That check is only tested, against plain multiplication, and the proof of the error doesn't rely on it.
+- A new plan's steps are its exact coefficients, rounded. With long entries they're first found from fewer digits, and a plan that failed this check would panic.
 - The scales are positive, and take a measured matrix's determinant to 1 or -1. The proofs rest on those checks, which would panic for a new plan, and refuse a saved one.
 - When a plan is made or read, the numbers for its 16-bit pieces or its floats are audited. Working them out isn't proved, but the audits are, and a plan that failed one would run in slower arithmetic.
 - The determinant's divisions, and those that reduce a fraction, leave no remainder. The proofs rest on that check, which would panic.
 
 **Only tested**
-- That ordinary matrices get a plan, that the bounds aren't loose, and that the audits pass what they're given. The claims would allow any matrix to be refused as too wide, or for its error.
+- That ordinary matrices get a plan, that the bounds aren't loose, and that the audits pass what they're given. The claims would allow any matrix to be refused as too wide, or for its error, unless a plan that's listed with no limits meets the request.
 - That a goal gets the narrowest or the most accurate of the plans that were found.
-- That if a plan is listed with no limits, a width limit or an error limit that it meets isn't refused.
+- That a triangular matrix of whole numbers gets its exact, narrow plan.
 - That a no-data value changes no steps, widths, errors or output ranges.
 - That the bands share the right root, to the right digits, and that a scaled matrix gets the steps that it would in the ordinary way.
-- That a refusal's figure is the least limit that gives a plan at the same `max_width`, and that one bit less than the narrowest plan is refused.
+- That a refusal's figure is the least limit that gives a plan at the same `max_width`, that it covers the lower width limits for up to five bands, and that one bit less than the narrowest plan is refused.
 - That the search finds the best orders, against all the orders of 2 and 3 bands. For a matrix of floats, that leaves out an order that's only good because it divides one rounding error by another.
 - That the search, the factors, the rounded weights and the bounds are those of plain versions, which take one order at a time and work in fractions.
 - Reading and printing matrices and fractions, dividing a row, keeping fractions in lowest terms, and converting them to and from floats.

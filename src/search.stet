@@ -1,5 +1,6 @@
 // Compares pivot orders for error and width. Floats rank the orders, and only the few that no other
-// beats on both counts are drafted exactly, so a float's rounding never gets into a plan.
+// beats on both counts are drafted, with exact bounds, so a float's rounding never gets into a
+// plan.
 import parallel
 import ./ball { Ball }
 import ./draft { Draft, draft }
