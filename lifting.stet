@@ -371,6 +371,10 @@ fn checked_plan(
 ) -> Plan {
   proved require is_unit(scaling.matrix.determinant())
   proved require found.bounds.are_for(input_range, scaling.matrix)
+  claim result.measured_matrix == (old scaling).measured and result.has_scaling(old scaling)
+  claim result.input_range == input_range and result.no_data == no_data
+  claim identical(result.bounds, (old found).bounds)
+  claim identical(result.band_errors, (old scaling).band_errors((old found).bounds))
 
   factors = found.checked_factors()
   plan_of(scaling, input_range, no_data, factors, found.bounds)
