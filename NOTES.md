@@ -13,7 +13,7 @@ None.
 7. A plan that I saved with any version still opens and restores its samples, and damage never turns it into another plan, gives it another measured matrix or other scales, or changes or drops its no-data value.
 8. No plan is offered with a stated band error over my error limit. Asking again with the figure in that refusal gives a plan.
 9. A gap, which is a pixel with the plan's no-data value in every band, comes out of either direction exactly as it went in. No other pixel comes out as a gap.
-10. If a plan that's listed with no limits meets both of my limits, I'm not refused, and least error gives an error bound no larger than that plan's.
+10. I'm not refused if both of my limits are met by a plan that's listed with no limits, or with only my width limit. If it's listed with no limits, least error gives an error bound no larger than that plan's.
 11. Planning never drops or rounds an entry of my matrix, however small.
 
 Rules 1 to 3 are about permitted pixels, and what a plan makes of them. Those are the ones in the input range that aren't gaps, and wouldn't be mixed into one. Anything else but a gap is refused. Rule 7 can't cover the input range of a plan that was saved without a checksum of it. Rule 10 compares requests with the same `max_orders`.
@@ -22,13 +22,10 @@ Rules 1 to 3 are about permitted pixels, and what a plan makes of them. Those ar
 - A step rounds to the nearest integer, and a tie goes up.
 - A step uses the fewest fraction bits, up to 31, that keep its rounded weights from moving its sum by more than about 1/64. It uses fewer if the width limit or an i32 weight can't hold that many, or if that meets an error limit more narrowly or more closely.
 - A matrix with a good determinant is refused as too wide if no order that was tried keeps its bands in an i32 and its sums within `max_width`.
-- Where each output is its own band plus whole multiples of only earlier bands, or each of only later ones, the obvious plan adds those to one band at a time. If that fits my width limit, an exact plan that's no wider is offered, for any number of bands.
-- An error limit is never refused if it's met by a plan that the same request lists without it.
-- The figure in an error limit's refusal covers the plans that the search finds under my width limit, and under lower ones for as long as their error stays under twice the least so far. For six or more bands it skips some of those: each limit that it tries is one bit under the widest plan that the last search found, listed or not. It needn't cover every width.
 - Of several kept bands that don't exist, the refusal names the first that I listed. A negative band doesn't exist.
 - A band error is rounded up to a float. So one that's too small for any float is stated as the least above 0, and one that's too large as infinity, which only a limit of infinity meets.
 - A plan whose scales are all 1 is saved as an ordinary plan, whichever way it was made. Earlier versions open a scaled plan as an ordinary plan of its scaled matrix, which restores the same samples.
-- A plan with no no-data value is saved in the same form as before there were any. Earlier versions refuse a saved plan that has one, since they'd take its gaps for rock.
-- The inverse refuses a pixel that isn't a gap, and that no permitted pixel transforms to. That includes the one that the steps would restore to a gap. It can't notice damage that turns one possible output into another.
+- Earlier versions refuse a saved plan that has a no-data value, since they'd take its gaps for rock.
+- The inverse can't notice damage that turns one possible output into another.
 - The width is two's complement, so unsigned 8-bit samples need 9 bits.
 - In a matrix's text, commas or spaces separate entries, and newlines or semicolons end rows. An exponent can't be beyond 5,000 either way.
