@@ -1,6 +1,7 @@
 import sim
+import ./src/helpers { Bands }
+import ./src/matrices { Kind, any_kept_bands, any_matrix, measured_matrix }
 import ./src/model
-import ./src/samples { Bands, Kind, any_kept_bands, any_matrix, measured_matrix }
 
 fn refusal_of(text: Str) -> Text {
   _ = Plan.new(Matrix.parse(text), Range.unsigned(8)) catch e { return "{e}" }
@@ -89,7 +90,7 @@ type SampleBits = Int where 1 <= it <= 20
 
 // The corners of the input range are where the sums are largest, and the weights' errors too.
 test "a plan keeps its promises" (
-  bands: Bands,
+  bands: Bands<1, 5>,
   seed: u64,
   bits: SampleBits,
   is_signed: Bool,
@@ -106,7 +107,7 @@ test "a plan keeps its promises" (
 
 test "a scaled plan keeps its promises, in the measured matrix's units too" (
   kind: Kind,
-  bands: Bands,
+  bands: Bands<1, 5>,
   seed: u64,
   is_signed: Bool,
   goal: Goal,
@@ -132,7 +133,7 @@ test "a scaled plan keeps its promises, in the measured matrix's units too" (
 }
 
 test "an ordinary plan isn't scaled, and its largest band error is its bound" (
-  bands: Bands,
+  bands: Bands<1, 5>,
   seed: u64,
 ) {
   matrix = any_matrix(bands, seed)
@@ -144,14 +145,13 @@ test "an ordinary plan isn't scaled, and its largest band error is its bound" (
 }
 
 test "each band has its own error" {
-  expect Plan.new(Matrix.parse(samples.color), Range.unsigned(8)).band_errors == [0.5, 0.0, 0.0]
+  expect Plan.new(Matrix.parse(matrices.color), Range.unsigned(8)).band_errors == [0.5, 0.0, 0.0]
 }
 
-type FewBands = Int where 2 <= it <= 3
 type TightWidth = Int where 4 <= it <= 16
 
 test "a plan that's short of bits keeps its promises for every pixel" (
-  bands: FewBands,
+  bands: Bands<2, 3>,
   seed: u64,
   max_width: TightWidth,
 ) {

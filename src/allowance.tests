@@ -1,7 +1,8 @@
 import ./factor { Pivot }
+import ./helpers { Bands, exact_draft }
+import ./matrices { Kind, any_kept_bands, measured_matrix }
 import ./matrix { Matrix }
 import ./model { all_pixels }
-import ./samples { Kind, any_kept_bands, exact_draft, measured_matrix }
 import ./scaling { shared_scales }
 
 fn all_orders(bands: Size) -> List<List<Pivot>> {
@@ -24,18 +25,16 @@ fn expect_least_limit(measured: Matrix, kept_bands: [Int]) {
   }
 }
 
-type FewBands = Int where 2 <= it <= 3
-
 test "no order meets a lower limit than the search's, whichever bands are kept" (
   kind: Kind,
-  bands: FewBands,
+  bands: Bands<2, 3>,
   seed: u64,
 ) {
   expect_least_limit(measured_matrix(kind, bands, seed), any_kept_bands(bands, seed))
 }
 
 test "nor does one for JPEG's color transform" {
-  expect_least_limit(Matrix.parse(samples.luma_chroma), [each(0..3)])
+  expect_least_limit(Matrix.parse(matrices.luma_chroma), [each(0..3)])
 }
 
 test "nor does one when the scales are further apart than any float" {

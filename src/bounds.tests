@@ -1,6 +1,6 @@
+import ./matrices
 import ./matrix { Matrix }
 import ./model
-import ./samples
 
 fn bounds_of(matrix: Matrix, input: Range, steps: [Step], outputs: [Output]) -> Bounds? {
   var tracker = Tracker.new(matrix.size(), input)
@@ -17,7 +17,7 @@ test "the color transform's bounds are tight" {
     Step { target: 1, weights: [1, 0, 1], shift: 2 },
   ]
 
-  bounds = bounds_of(Matrix.parse(samples.color), Range.unsigned(8), steps, kept([1, 2, 0]))
+  bounds = bounds_of(Matrix.parse(matrices.color), Range.unsigned(8), steps, kept([1, 2, 0]))
     else panic("it fits")
   expect "{bounds.output_ranges}" == "[0 to 255, -255 to 255, -255 to 255]"
   expect "{bounds.errors}" == "[1/2, 0, 0]"
@@ -45,7 +45,7 @@ test "no pixel escapes the bounds of any steps" (
   is_negated: [Bool; 3],
   seed: u64,
 ) {
-  matrix = samples.any_matrix(3, seed)
+  matrix = matrices.any_matrix(3, seed)
   steps = drawn.map(step => Step {
     target: step.target,
     weights: List.filled_by(3, band => if band == step.target {

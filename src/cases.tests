@@ -4,10 +4,10 @@ import random
 import ./bounds { Bounds, Tracker }
 import ./factor { Output }
 import ./fraction { Fraction }
+import ./helpers { any_order }
 import ./layout { Layout }
 import ./model
 import ./range { Range }
-import ./samples { any_order }
 import ./step { Step }
 import ./whole { WholeRow }
 

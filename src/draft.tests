@@ -1,14 +1,15 @@
 import random
 import ./factor { Pivot }
+import ./helpers { Bands, any_order, any_range, any_width, exact_draft }
+import ./matrices { Kind, matrix_of }
 import ./matrix { Matrix }
 import ./plain_draft
-import ./samples { Kind, any_order, any_range, any_width, exact_draft, matrix_of }
 import ./scheme { Scheme }
 
 const diagonal = [Pivot { row: 0, column: 0 }, Pivot { row: 1, column: 1 }]
 
 fn rotation_within(max_width: Width) -> Draft? {
-  exact_draft(Matrix.parse(samples.rotation), diagonal, Range.unsigned(8), max_width)
+  exact_draft(Matrix.parse(matrices.rotation), diagonal, Range.unsigned(8), max_width)
 }
 
 // Band 1 reaches 383, so with 13 bits the middle step could drift by 0.4 / 8192 * 383, or 1/53.
@@ -62,9 +63,7 @@ fn expect_plain_draft(matrix: Matrix, order: [Pivot], input: Range, max_width: W
   }
 }
 
-type Bands = Int where 1 <= it <= 6
-
-test "a draft is the same as the plain one" (kind: Kind, bands: Bands, seed: u64) {
+test "a draft is the same as the plain one" (kind: Kind, bands: Bands<1, 6>, seed: u64) {
   var rng = random.new(seed)
   order = any_order(bands, edit rng)
   expect_plain_draft(matrix_of(kind, bands, seed), order, any_range(edit rng), any_width(edit rng))

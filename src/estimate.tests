@@ -1,7 +1,8 @@
 import random
-import ./plain_draft { costliest, draft }
+import ./helpers { Bands, any_costs, any_order, any_range, any_width }
+import ./matrices { Kind, matrix_of }
 import ./matrix { Matrix }
-import ./samples { Kind, any_costs, any_order, any_range, any_width, matrix_of }
+import ./plain_draft { costliest, draft }
 
 fn expect_plain_estimates(matrix: Matrix, seed: u64) {
   var rng = random.new(seed)
@@ -24,11 +25,9 @@ fn expect_plain_estimates(matrix: Matrix, seed: u64) {
   }
 }
 
-type Bands = Int where 1 <= it <= 7
-
 test "each lane gives the plain draft's floats, to the last bit" (
   kind: Kind,
-  bands: Bands,
+  bands: Bands<1, 7>,
   seed: u64,
 ) {
   expect_plain_estimates(matrix_of(kind, bands, seed), seed)

@@ -1,8 +1,9 @@
 import random
 import ./fraction { Fraction }
+import ./helpers { Bands }
+import ./matrices { any_matrix }
 import ./matrix { Matrix }
 import ./plain_draft { product_of }
-import ./samples { Bands, any_matrix }
 
 fn pivots(pairs: [(Int, Int)]) -> List<Pivot> {
   pairs.map(((row, column)) => Pivot { row, column })
@@ -13,13 +14,13 @@ fn described(factors: Factors<Fraction>) -> List<Text> {
 }
 
 test "a rotation is the three shears of the textbook" {
-  rows = Matrix.parse(samples.rotation).rows
+  rows = Matrix.parse(matrices.rotation).rows
   factors = factor(rows, pivots([(0, 0), (1, 1)])) else panic("it factors")
   expect described(factors) == ["1 += [1/2, 0]", "0 += [0, -4/5]", "1 += [1/2, 0]"]
 }
 
 test "the color transform needs no opening shear" {
-  rows = Matrix.parse(samples.color).rows
+  rows = Matrix.parse(matrices.color).rows
   factors = factor(rows, pivots([(1, 2), (2, 0), (0, 1)])) else panic("it factors")
   expect described(factors) == ["2 += [0, -1, 0]", "0 += [0, -1, 0]", "1 += [1/4, 0, 1/4]"]
 }
@@ -49,7 +50,11 @@ fn dot(xs: [Fraction], ys: [Fraction]) -> Fraction {
   sum
 }
 
-test "any order that factors gives the matrix exactly" (bands: Bands, seed: u64, vector: [i16; 5]) {
+test "any order that factors gives the matrix exactly" (
+  bands: Bands<1, 5>,
+  seed: u64,
+  vector: [i16; 5],
+) {
   rows = any_matrix(bands, seed).rows
   var rng = random.new(seed)
   var row_order = List.filled_by(bands, i => i)
@@ -64,7 +69,7 @@ test "any order that factors gives the matrix exactly" (bands: Bands, seed: u64,
   expect factors.shears.size <= bands + 1
 }
 
-test "the greedy order factors, whichever band is spare" (bands: Bands, seed: u64) {
+test "the greedy order factors, whichever band is spare" (bands: Bands<1, 5>, seed: u64) {
   rows = any_matrix(bands, seed).rows
   for spare in 0..bands {
     order = greedy_order(rows, spare) else panic("there is always an order")
@@ -76,7 +81,7 @@ test "a triangular matrix is its own shears, however its bands are shuffled or n
   rows = Matrix.parse("0 0 1; 3 -1 1/2; 1 0 -2").rows
   factors = factor(rows, triangular_order(rows) else panic("it has one")) else panic("it factors")
   expect described(factors) == ["1 += [-3, 0, -1/2]", "0 += [0, 0, -2]"]
-  expect triangular_order(Matrix.parse(each(samples.rotation, "2 0; 1 1/2")).rows) is none
+  expect triangular_order(Matrix.parse(each(matrices.rotation, "2 0; 1 1/2")).rows) is none
 }
 
 test "floats follow the same steps" {

@@ -1,9 +1,9 @@
 import random
 import ./cases { Case, any_case, laid_out }
 import ./factor { Output }
+import ./helpers { Bands }
 import ./model
 import ./range { Range }
-import ./samples { Bands }
 import ./step { Step }
 
 const rotation_steps = [
@@ -141,7 +141,7 @@ test "the first refusal is named, whether it's a stray or would come out as a ga
 
 // In so small a range, many pixels are gaps, have the value in some bands, or would become gaps.
 test "gaps are handled as the plain version handles them" (
-  bands: Bands,
+  bands: Bands<1, 5>,
   no_data: i8,
   direction: Direction,
   layout: Layout,

@@ -1,4 +1,5 @@
-import ./samples { Kind, matrix_of }
+import ./helpers { Bands }
+import ./matrices { Kind, matrix_of }
 
 fn determinant_text(text: Str) -> Text { "{Matrix.parse(text).determinant()}" }
 
@@ -38,9 +39,8 @@ fn by_cofactors(rows: [List<Int>]) -> Int {
 }
 
 type Entry = Int where -3 <= it <= 3
-type Bands = Int where 1 <= it <= 5
 
-test "the determinant agrees with cofactor expansion" (entries: [Entry; 25], bands: Bands) {
+test "the determinant agrees with cofactor expansion" (entries: [Entry; 25], bands: Bands<1, 5>) {
   rows = List.filled_by(bands, i => List.filled_by(bands, j => Int(entries[i * 5 + j])))
   thirds = Matrix.new(rows.map(row => row.map(entry => Fraction.new(entry, 3))))
   expect thirds.determinant() == Fraction.new(by_cofactors(rows), Int(3).pow(bands))
@@ -73,7 +73,7 @@ fn plain_determinant(matrix: Matrix) -> Fraction {
 
 test "the determinant agrees with elimination in fractions" (
   kind: Kind,
-  bands: Bands,
+  bands: Bands<1, 5>,
   seed: u64,
   other_seed: u64,
 ) {

@@ -1,13 +1,12 @@
 import random
 import ./factor { factor }
+import ./helpers { Bands, any_order }
+import ./matrices { Kind, any_matrix, dense_matrix, matrix_of }
 import ./matrix { Matrix }
-import ./samples { Kind, any_matrix, any_order, dense_matrix, matrix_of }
-
-type Bands = Int where 1 <= it <= 6
 
 test "the shears are the ones that elimination in fractions gives" (
   kind: Kind,
-  bands: Bands,
+  bands: Bands<1, 6>,
   seed: u64,
 ) {
   var rng = random.new(seed)

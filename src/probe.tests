@@ -1,6 +1,7 @@
 import random
 import ./factor { factor }
-import ./samples { any_order, rounded_matrix, turned_matrix }
+import ./helpers { Bands, any_order }
+import ./matrices { rounded_matrix, turned_matrix }
 
 type Nonzero = i8 where it != 0
 
@@ -24,9 +25,10 @@ test "a probe vanishes just when its fraction is zero" (a: i8, b: Nonzero, c: No
 
 expect not Probe.ratio(prime, 1).vanishes()
 
-type Bands = Int where 1 <= it <= 6
-
-test "an order that probes can factor has the same shears in fractions" (bands: Bands, seed: u64) {
+test "an order that probes can factor has the same shears in fractions" (
+  bands: Bands<1, 6>,
+  seed: u64,
+) {
   var rng = random.new(seed)
   matrix = each(rounded_matrix(bands, seed), turned_matrix(bands, seed))
   probes = matrix.rows.map(row => row.map(Probe.of))

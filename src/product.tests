@@ -1,7 +1,8 @@
 import random
 import ./factor { Output, factor }
+import ./helpers { Bands, any_order }
+import ./matrices { Kind, matrix_of }
 import ./plain_draft { product_of }
-import ./samples { Bands, Kind, any_order, matrix_of }
 
 fn small_fraction(edit rng: random.Rng) -> Fraction {
   Fraction.new(rng.below(5) - 2, rng.below(3) + 1)
@@ -35,12 +36,15 @@ fn expect_only_the_product(factors: Factors<Fraction>) {
   }
 }
 
-test "any shears multiply out to their product, and to nothing near it" (bands: Bands, seed: u64) {
+test "any shears multiply out to their product, and to nothing near it" (
+  bands: Bands<1, 5>,
+  seed: u64,
+) {
   var rng = random.new(seed)
   expect_only_the_product(any_factors(bands, edit rng))
 }
 
-test "so do a matrix's factors" (kind: Kind, bands: Bands, seed: u64) {
+test "so do a matrix's factors" (kind: Kind, bands: Bands<1, 5>, seed: u64) {
   var rng = random.new(seed)
   expect_only_the_product(
     factor(matrix_of(kind, bands, seed).rows, any_order(bands, edit rng)) else return

@@ -2,8 +2,9 @@ import random
 import ./cases { Case, any_case }
 import ./chain { Form }
 import ./factor { Output }
+import ./helpers { Bands, any_range }
+import ./matrices { dense_matrix }
 import ./range { Range }
-import ./samples { any_range, dense_matrix }
 import ./search { best_drafts }
 import ./step { Step }
 
@@ -49,10 +50,8 @@ fn expect_plain_results(case: Case, edit rng: random.Rng) {
   }
 }
 
-type Bands = Int where 1 <= it <= 8
-
 test "a program does what its steps do, in both directions" (
-  bands: Bands,
+  bands: Bands<1, 8>,
   is_chained: Bool,
   seed: u64,
 ) {
@@ -107,9 +106,7 @@ test "a long chain carries, and takes weights that are too long for two parts" {
   expect_plain_results(case, edit rng)
 }
 
-type LongBands = Int where 10 <= it <= 16
-
-test "any long chain does what its steps do" (bands: LongBands, is_signed: Bool, seed: u64) {
+test "any long chain does what its steps do" (bands: Bands<10, 16>, is_signed: Bool, seed: u64) {
   set_time_limit(120s)
   var rng = random.new(seed)
   input = if is_signed { Range.signed(16) } else { Range.unsigned(16) }

@@ -1,4 +1,5 @@
-import ./samples { Bands, Kind, matrix_of, measured_matrix }
+import ./helpers { Bands }
+import ./matrices { Kind, matrix_of, measured_matrix }
 import ./scaling { shared_scales }
 import ./search { best_drafts }
 
@@ -22,7 +23,7 @@ fn saved_text(kind: Kind, bands: Size, seed: u64) -> Text? {
 
 test "a plan is written and read just as the plain coder would" (
   kind: Kind,
-  bands: Bands,
+  bands: Bands<1, 5>,
   seed: u64,
 ) {
   text = saved_text(kind, bands, seed) else return

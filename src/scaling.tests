@@ -1,4 +1,5 @@
-import ./samples { Kind, any_kept_bands, measured_matrix }
+import ./helpers { Bands }
+import ./matrices { Kind, any_kept_bands, measured_matrix }
 
 fn scales_text(determinant: Str, bands: Size, kept_bands: [Int]) -> Text {
   "{shared_scales(bands, Fraction.parse(determinant) else panic("it's a number"), kept_bands)}"
@@ -8,11 +9,9 @@ expect scales_text("-27", 3, []) == "[1/3, 1/3, 1/3]"
 expect scales_text("-2", 2, [0, 1]) == "[1, 1]"
 expect scales_text("2", 4, [3, 1, 3]) == "[707107/1000000, 1, 500000/707107, 1]"
 
-type Bands = Int where 1 <= it <= 8
-
 test "the bands that aren't kept share a scale that makes the determinant 1 or -1" (
   kind: Kind,
-  bands: Bands,
+  bands: Bands<1, 8>,
   seed: u64,
 ) {
   (measured, kept_bands) = (measured_matrix(kind, bands, seed), any_kept_bands(bands, seed))

@@ -1,10 +1,8 @@
 import random
+import ./helpers { Bands, any_costs, any_range, any_width, exact_draft }
+import ./matrices { Kind, any_matrix, matrix_of, rounded_matrix, turned_matrix }
 import ./plain_draft { product_of }
 import ./plain_search
-import ./samples {
-  Kind, any_costs, any_matrix, any_range, any_width, exact_draft, matrix_of, rounded_matrix,
-  turned_matrix,
-}
 
 const plenty = 15_000
 
@@ -19,19 +17,20 @@ test "every permutation is listed once" {
 }
 
 test "the search finds the color transform of JPEG 2000" {
-  drafts = best_drafts(Matrix.parse(samples.color), Range.unsigned(8), 64, plenty)
+  drafts = best_drafts(Matrix.parse(matrices.color), Range.unsigned(8), 64, plenty)
   expect scores(drafts) == [(11, 0.5)] and drafts[0].steps().size == 3
 }
 
-type FewBands = Int where 2 <= it <= 3
-
-test "no order is both as narrow as the search's, and more accurate" (bands: FewBands, seed: u64) {
+test "no order is both as narrow as the search's, and more accurate" (
+  bands: Bands<2, 3>,
+  seed: u64,
+) {
   expect_unbeaten(any_matrix(bands, seed), _ => true)
 }
 
 // This leaves out an order that divides one rounding error by another. That can happen to give a
 // good coefficient, but no estimate could foresee it.
-test "nor is one, once the entries have been rounded to floats" (bands: FewBands, seed: u64) {
+test "nor is one, once the entries have been rounded to floats" (bands: Bands<2, 3>, seed: u64) {
   matrix = rounded_matrix(bands, seed)
   probes = matrix.rows.map(row => row.map(Probe.of))
   expect_unbeaten(matrix, order => factor(probes, order) is not none)
@@ -74,10 +73,8 @@ test "a matrix that floats mistake for the identity still factors" {
     and drafts.all(found => product_of(found.checked_factors()) == matrix.rows)
 }
 
-type SearchBands = Int where 1 <= it <= 8
-
 // An order that looks better than it is keeps a really good one from being drafted.
-test "each leading order is as accurate as floats made it out" (bands: SearchBands, seed: u64) {
+test "each leading order is as accurate as floats made it out" (bands: Bands<1, 8>, seed: u64) {
   (matrix, input) =
     (each(rounded_matrix(bands, seed), turned_matrix(bands, seed)), Range.unsigned(12))
   rows = matrix.rows.map(row => row.map(Probe.of))
@@ -93,7 +90,7 @@ type Budget = Int where 0 <= it <= 400
 
 test "the search ends with the plain one's orders, wherever its budget runs out" (
   kind: Kind,
-  bands: SearchBands,
+  bands: Bands<1, 8>,
   max_orders: Budget,
   seed: u64,
 ) {
@@ -111,11 +108,9 @@ fn Findings.scores(self) -> List<Estimate> {
   @leaders.map(trial => trial.score).sorted_by(score => score.width)
 }
 
-type AllOrderBands = Int where 1 <= it <= 4
-
 test "a search under a limit scores as well when it reuses the one with no limit" (
   kind: Kind,
-  bands: AllOrderBands,
+  bands: Bands<1, 4>,
   seed: u64,
 ) {
   var rng = random.new(seed)

@@ -1,6 +1,7 @@
 import random
 import ./draft { rounded }
-import ./samples { Kind, any_order, dense_matrix, faint_matrix, matrix_of }
+import ./helpers { Bands, any_order }
+import ./matrices { Kind, dense_matrix, faint_matrix, matrix_of }
 import ./step { max_shift }
 
 // Returns whether the balls were precise enough to give a sketch.
@@ -18,12 +19,11 @@ fn expect_exact_weights(matrix: Matrix, order: [Pivot], bits: Size) -> Bool {
   true
 }
 
-type Bands = Int where 1 <= it <= 6
 type Bits = Int where 1 <= it <= 200
 
 test "a rough sketch has the exact one's weights, however few bits it started from" (
   kind: Kind,
-  bands: Bands,
+  bands: Bands<1, 6>,
   bits: Bits,
   seed: u64,
 ) {
@@ -33,7 +33,7 @@ test "a rough sketch has the exact one's weights, however few bits it started fr
   _ = expect_exact_weights(matrix, any_order(bands, edit rng), bits)
 }
 
-test "enough bits leave no doubt about a dense matrix" (bands: Bands, seed: u64) {
+test "enough bits leave no doubt about a dense matrix" (bands: Bands<1, 6>, seed: u64) {
   var rng = random.new(seed)
   expect expect_exact_weights(dense_matrix(bands, 17, seed), any_order(bands, edit rng), 300)
 }

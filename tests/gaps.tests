@@ -1,10 +1,11 @@
 // What a caller can expect of a no-data value.
 import lifting { Layout, Matrix, Options, Plan, Range, compare_measured_plans, compare_plans }
 import ../src/cases { laid_out }
-import ../src/samples { Bands, Kind, any_kept_bands, any_matrix, measured_matrix }
+import ../src/helpers { Bands }
+import ../src/matrices { Kind, any_kept_bands, any_matrix, measured_matrix }
 
 fn rotation_plan(no_data: i32?) -> Plan {
-  Plan.new(Matrix.parse(samples.rotation), Range.unsigned(12), options: Options { no_data })
+  Plan.new(Matrix.parse(matrices.rotation), Range.unsigned(12), options: Options { no_data })
 }
 
 fn expect_both_ways(plan: Plan, layout: Layout, original: [i32], mixed: [i32]) {
@@ -56,7 +57,7 @@ test "an output may have the value in some bands" {
 }
 
 test "a measured matrix's plans have the value too" {
-  (measured, input) = (Matrix.parse(samples.luma_chroma), Range.unsigned(8))
+  (measured, input) = (Matrix.parse(matrices.luma_chroma), Range.unsigned(8))
   options = Options { no_data: 255 }
   plan = Plan.from_measured(measured, input, :least_error, options, [0])
   expect plan.no_data == 255
@@ -99,7 +100,7 @@ test "a pixel that would be mixed into a gap is refused, since it couldn't be re
   layout = each(Layout.all)
   original = laid_out([[1000, 2000], [100, 100], [2020, 0], [140, -20]], layout)
   plan =
-    Plan.new(Matrix.parse(samples.rotation), Range.signed(12), options: Options { no_data: 100 })
+    Plan.new(Matrix.parse(matrices.rotation), Range.signed(12), options: Options { no_data: 100 })
   var data = copy original
   expect plan.forward(edit data, layout) fails :becomes_a_gap(3)
   expect data == original
@@ -135,7 +136,7 @@ fn expect_same_promises(plans: [Plan], no_data: i32, plain_plans: [Plan]) {
 
 test "the value changes no steps, widths, errors or ranges" (
   kind: Kind,
-  bands: Bands,
+  bands: Bands<1, 5>,
   seed: u64,
   no_data: i32,
 ) {

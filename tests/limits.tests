@@ -2,7 +2,8 @@
 import lifting {
   BadMatrix, Matrix, Options, Plan, Range, Refusal, compare_measured_plans, compare_plans,
 }
-import ../src/samples { Kind, any_kept_bands, measured_matrix }
+import ../src/helpers { Bands }
+import ../src/matrices { Kind, any_kept_bands, measured_matrix }
 
 const thirds = "2/3 2/3 1/3; -2/3 1/3 2/3; 1/3 -2/3 2/3"
 
@@ -54,8 +55,8 @@ fn limited(text: Str, bits: Int, max_error: F64) -> Plan {
 }
 
 test "the limit is in the measured matrix's units" {
-  expect limited(samples.hadamard, 16, 0.02).error_bound == 0.5
-  expect figure_of(() => limited(samples.hadamard, 16, 0.005)).to_fixed(4) == "0.0100"
+  expect limited(matrices.hadamard, 16, 0.02).error_bound == 0.5
+  expect figure_of(() => limited(matrices.hadamard, 16, 0.005)).to_fixed(4) == "0.0100"
 }
 
 test "an exact plan meets a limit of 0, but not one that's negative or not a number" {
@@ -85,7 +86,7 @@ test "an error beyond any float is only within a limit of infinity" {
 }
 
 test "a limit finds an order that spares the kept band" {
-  (measured, input) = (Matrix.parse(samples.luma_chroma), Range.unsigned(8))
+  (measured, input) = (Matrix.parse(matrices.luma_chroma), Range.unsigned(8))
   expect compare_measured_plans(measured, input, kept_bands: [0])
     .all(plan => largest_error(plan) > 0.7)
   plan = Plan.from_measured(measured, input, :least_error, Options { max_error: 0.7 }, [0])
@@ -93,7 +94,7 @@ test "a limit finds an order that spares the kept band" {
 }
 
 fn color_plan(max_error: F64?) -> Plan {
-  measured = Matrix.parse(samples.luma_chroma)
+  measured = Matrix.parse(matrices.luma_chroma)
   Plan.from_measured(measured, Range.unsigned(8), :least_error, Options { max_error }, [0])
 }
 
@@ -114,9 +115,7 @@ test "a limit is met by a plan that's only found within a far lower width" {
   expect figure < 0.57 and largest_error(quarter_turn(figure)) == figure
 }
 
-type Bands = Int where 1 <= it <= 6
-
-data Request { kind: Kind, bands: Bands, seed: u64 }
+data Request { kind: Kind, bands: Bands<1, 6>, seed: u64 }
 
 fn Request.plans(self, max_error: F64?, max_width: Int = 64) -> List<Plan> {
   compare_measured_plans(
@@ -166,7 +165,7 @@ test "the figure covers lower width limits, for a rotation" (angle: u16) {
   expect_lower_widths_are_covered(Matrix.parse("{cos} {negated}; {sin} {cos}"), [0])
 }
 
-test "and for any matrix of up to five bands" (kind: Kind, bands: samples.Bands, seed: u64) {
+test "and for any matrix of up to five bands" (kind: Kind, bands: Bands<1, 5>, seed: u64) {
   set_time_limit(120s)
   expect_lower_widths_are_covered(measured_matrix(kind, bands, seed), any_kept_bands(bands, seed))
 }

@@ -2,7 +2,8 @@
 import lifting {
   Fraction, Goal, Matrix, Options, Plan, Range, compare_measured_plans, compare_plans,
 }
-import ../src/samples { Bands, Kind, any_kept_bands, measured_matrix }
+import ../src/helpers { Bands }
+import ../src/matrices { Kind, any_kept_bands, measured_matrix }
 
 fn measured_plan(text: Str, kept_bands: [Int] = []) -> Plan {
   Plan.from_measured(Matrix.parse(text), Range.unsigned(8), kept_bands: kept_bands)
@@ -40,14 +41,14 @@ test "a kept band isn't scaled" {
 }
 
 test "the error bound is in the outputs' units, and the band errors in the caller's" {
-  plan = Plan.from_measured(Matrix.parse(samples.hadamard), Range.unsigned(16))
+  plan = Plan.from_measured(Matrix.parse(matrices.hadamard), Range.unsigned(16))
   expect plan.scales == numbers("50 50 50 50") and plan.error_bound == 0.5
   expect plan.band_errors.all(error => error <= 0.0101)
   expect transformed(plan, [1000, 2000, 3000, 4000]) == [5000, -1000, -2000, 0]
 }
 
 fn color_scales(kept_bands: [Int]) -> List<Fraction> {
-  measured_plan(samples.luma_chroma, kept_bands).scales
+  measured_plan(matrices.luma_chroma, kept_bands).scales
 }
 
 test "the last band that isn't kept makes the determinant exact" {
@@ -97,14 +98,14 @@ test refusal_of {
 }
 
 test "a matrix that needs no scales gets the ordinary plan" {
-  ordinary = Plan.new(Matrix.parse(samples.rotation), Range.unsigned(8))
-  expect measured_plan(samples.rotation) == ordinary
-  expect measured_plan(samples.rotation, [0, 1]) == ordinary
+  ordinary = Plan.new(Matrix.parse(matrices.rotation), Range.unsigned(8))
+  expect measured_plan(matrices.rotation) == ordinary
+  expect measured_plan(matrices.rotation, [0, 1]) == ordinary
 }
 
 test "a scaled matrix gets the steps that it would in the ordinary way" (
   kind: Kind,
-  bands: Bands,
+  bands: Bands<1, 5>,
   seed: u64,
   goal: Goal,
 ) {

@@ -4,8 +4,9 @@ import lifting {
 }
 import random
 import ../src/cases { Case }
-import ../src/samples {
-  Kind, any_kept_bands, any_range, dense_matrix, faint_matrix, matrix_of, matrix_of_floats,
+import ../src/helpers { Bands, any_range }
+import ../src/matrices {
+  Kind, any_kept_bands, dense_matrix, faint_matrix, matrix_of, matrix_of_floats,
 }
 
 test "a matrix of floats gets its most accurate order" {
@@ -32,9 +33,11 @@ test "a matrix isn't refused at the width of its own narrowest plan" {
   expect Plan.new(matrix, Range.unsigned(8), options: Options { max_width: 13 }).error_bound == 0.0
 }
 
-type Bands = Int where 1 <= it <= 7
-
-test "a width limit never loses a plan that's within it" (kind: Kind, bands: Bands, seed: u64) {
+test "a width limit never loses a plan that's within it" (
+  kind: Kind,
+  bands: Bands<1, 7>,
+  seed: u64,
+) {
   (matrix, input) = (matrix_of(kind, bands, seed), Range.unsigned(8))
   for plan in compare_plans(matrix, input, Options { max_orders: 600 }) {
     options = Options { max_width: plan.width, max_orders: 600 }
@@ -69,11 +72,10 @@ test "and with six bands" {
   expect Plan.from_measured(measured, Range.unsigned(12), options: options).error_bound <= 1.0
 }
 
-type FaintBands = Int where 3 <= it <= 6
 type SpareBits = Int where 0 <= it <= 2
 
 test "limits that a listed plan meets get one that's as accurate" (
-  bands: FaintBands,
+  bands: Bands<3, 6>,
   seed: u64,
   spare_bits: SpareBits,
 ) {
@@ -131,10 +133,8 @@ test "second differences need one bit more, from either side" {
   expect Plan.new(matrix, Range.unsigned(12), :least_width, Options { max_error: 0.0 }).width == 14
 }
 
-type ManyBands = Int where 1 <= it <= 12
-
 test "adding whole multiples to one band at a time is never better than the plan" (
-  bands: ManyBands,
+  bands: Bands<1, 12>,
   is_of_earlier: Bool,
   seed: u64,
 ) {

@@ -1,5 +1,6 @@
 import lifting { Fraction, Goal, Matrix, Options, Plan, Range }
-import ../src/samples { Bands, Kind, any_kept_bands, any_matrix, measured_matrix }
+import ../src/helpers { Bands }
+import ../src/matrices { Kind, any_kept_bands, any_matrix, measured_matrix }
 
 // Scans may be kept for decades, so this text has to go on meaning what it does now.
 const saved_rotation = `{"matrix":[["3/5","-4/5"],["4/5","3/5"]],"input_range":{"low":0,"high":255},"steps":[{"target":1,"weights":[1,0],"shift":1},{"target":0,"weights":[0,-13107],"shift":14},{"target":1,"weights":[1,0],"shift":1}],"coefficients":[["1/2","0"],["0","-4/5"],["1/2","0"]],"outputs":[{"band":0,"is_negated":false},{"band":1,"is_negated":false}],"checksum":3775283550}`
@@ -15,7 +16,7 @@ test "a plan that was saved earlier restores its samples" {
   expect plan.to_json() == resaved_rotation
 }
 
-test "a plan reads back the same, bounds and all" (bands: Bands, seed: u64, goal: Goal) {
+test "a plan reads back the same, bounds and all" (bands: Bands<1, 5>, seed: u64, goal: Goal) {
   plan = Plan.new(any_matrix(bands, seed), Range.signed(14), goal)
   expect Plan.from_json(plan.to_json()) == plan
 }
@@ -26,7 +27,7 @@ test "an entry with thousands of digits reads back" {
 }
 
 test "a changed input range is refused" {
-  saved = Plan.new(Matrix.parse(samples.rotation), Range.unsigned(12)).to_json()
+  saved = Plan.new(Matrix.parse(matrices.rotation), Range.unsigned(12)).to_json()
   expect Plan.from_json(saved.replace("4095", "1095")) fails :inconsistent
   expect Plan.from_json(saved.replace(`"low":0`, `"low":-1`)) fails :inconsistent
 }
@@ -42,7 +43,7 @@ test "any changed digit is refused" {
   }
 }
 
-test "a changed or lost byte never gives another plan" (bands: Bands, seed: u64, at: u16) {
+test "a changed or lost byte never gives another plan" (bands: Bands<1, 5>, seed: u64, at: u16) {
   plan = Plan.new(any_matrix(bands, seed), Range.signed(12))
   saved = plan.to_json().into_bytes()
   for from in Int(at) % 16..saved.size by 16 {
@@ -100,13 +101,13 @@ test "an ordinary plan is saved as it always was, and opens with scales of 1" {
   plan = Plan.from_json(rotation_of_12_bits)
   expect plan.scales == [Fraction.new(1), Fraction.new(1)] and plan.measured_matrix == plan.matrix
   expect plan.band_errors.max() == plan.error_bound and plan.error_bound.to_fixed(2) == "1.05"
-  expect Plan.new(Matrix.parse(samples.rotation), Range.unsigned(12)).to_json()
+  expect Plan.new(Matrix.parse(matrices.rotation), Range.unsigned(12)).to_json()
     == rotation_of_12_bits
 }
 
 fn color_plan(no_data: i32? = none) -> Plan {
   Plan.from_measured(
-    Matrix.parse(samples.luma_chroma),
+    Matrix.parse(matrices.luma_chroma),
     Range.unsigned(8),
     :least_error,
     Options { no_data },
@@ -117,7 +118,7 @@ fn color_plan(no_data: i32? = none) -> Plan {
 test "a scaled plan opens with its measured matrix, scales and band errors" {
   plan = color_plan()
   opened = Plan.from_json(plan.to_json())
-  expect opened.measured_matrix == Matrix.parse(samples.luma_chroma)
+  expect opened.measured_matrix == Matrix.parse(matrices.luma_chroma)
   expect opened.scales == plan.scales and opened.band_errors == plan.band_errors
 
   var data: List<i32> = [255, 128, 0]
@@ -126,7 +127,7 @@ test "a scaled plan opens with its measured matrix, scales and band errors" {
   expect data == [255, 128, 0]
 }
 
-test "any scaled plan reads back the same" (kind: Kind, bands: Bands, seed: u64) {
+test "any scaled plan reads back the same" (kind: Kind, bands: Bands<1, 5>, seed: u64) {
   (measured, kept) = (measured_matrix(kind, bands, seed), any_kept_bands(bands, seed))
   plan = Plan.from_measured(
     measured,
@@ -209,7 +210,7 @@ test "so does a scaled one" {
   expect data == [255, 255, 255, 255, 128, 0] and opened.no_data == 255
 }
 
-test "any no-data value reads back" (bands: Bands, seed: u64, no_data: i32) {
+test "any no-data value reads back" (bands: Bands<1, 5>, seed: u64, no_data: i32) {
   plan = Plan.new(any_matrix(bands, seed), Range.signed(14), options: Options {
     max_orders: 50,
     no_data,
@@ -220,7 +221,7 @@ test "any no-data value reads back" (bands: Bands, seed: u64, no_data: i32) {
 
 test "a changed or lost byte never gives a plan another no-data value, or none" {
   options = Options { no_data: each(0, -9999, i32.min_value()) }
-  plan = Plan.new(Matrix.parse(each(samples.rotation, "1")), Range.unsigned(12), options: options)
+  plan = Plan.new(Matrix.parse(each(matrices.rotation, "1")), Range.unsigned(12), options: options)
   saved = plan.to_json().into_bytes()
   for at in 0..saved.size {
     for patch in ["", "0", "1", "-", "x", "e", ".", " ", ",", `"`, "}"] {
@@ -245,7 +246,7 @@ type Hundredths = Int where 3 <= it <= 30
 
 // Its steps are drafted from the first few digits of its coefficients, but opening checks them all.
 test "a plan of overlapping bands keeps its faintest entries, and reads back the same" (
-  bands: Bands,
+  bands: Bands<1, 5>,
   breadth: Hundredths,
   goal: Goal,
 ) {

@@ -2,8 +2,9 @@
 import lifting { Layout, Matrix, Options, Plan, Range }
 import random
 import ../src/cases { laid_out }
+import ../src/helpers { Bands }
+import ../src/matrices { any_matrix }
 import ../src/model
-import ../src/samples { Bands, any_matrix }
 
 fn any_pixels(plan: Plan, count: Size, seed: u64) -> List<List<Int>> {
   var rng = random.new(seed)
@@ -32,7 +33,7 @@ type SampleBits = Int where 1 <= it <= 20
 type Pixels = Int where 0 <= it <= 600
 
 test "both directions agree with the plain version" (
-  bands: Bands,
+  bands: Bands<1, 5>,
   seed: u64,
   bits: SampleBits,
   count: Pixels,
@@ -50,7 +51,7 @@ test "any number of bands works, at the edges of blocks" {
 }
 
 test "samples can fill an i32, and sums either kind of lane" {
-  plan = Plan.new(Matrix.parse(samples.rotation), Range.signed(31), options: Options {
+  plan = Plan.new(Matrix.parse(matrices.rotation), Range.signed(31), options: Options {
     max_width: each(64, 40),
   })
 
@@ -58,13 +59,13 @@ test "samples can fill an i32, and sums either kind of lane" {
   expect_round_trip(plan, any_pixels(plan, 300, 2), :interleaved)
 
   narrow =
-    Plan.new(Matrix.parse(samples.rotation), Range.signed(16), options: Options { max_width: 32 })
+    Plan.new(Matrix.parse(matrices.rotation), Range.signed(16), options: Options { max_width: 32 })
   expect narrow.width == 32
   expect_round_trip(narrow, any_pixels(narrow, 300, 2), :interleaved)
 }
 
 test "a partial pixel is refused" {
-  plan = Plan.new(Matrix.parse(samples.color), Range.unsigned(8))
+  plan = Plan.new(Matrix.parse(matrices.color), Range.unsigned(8))
   var data: List<i32> = [1, 2, 3, 4]
   expect plan.forward(edit data) fails :partial_pixel
   expect plan.inverse(edit data) fails :partial_pixel
@@ -72,7 +73,7 @@ test "a partial pixel is refused" {
 }
 
 test "a sample out of range is refused, and nothing changes" (
-  bands: Bands,
+  bands: Bands<1, 5>,
   seed: u64,
   at: Pixels,
   layout: Layout,
@@ -88,7 +89,7 @@ test "a sample out of range is refused, and nothing changes" (
 }
 
 test "the inverse takes a damaged pixel only if it could have been an output" (
-  bands: Bands,
+  bands: Bands<1, 5>,
   seed: u64,
   at: Pixels,
   layout: Layout,

@@ -1,13 +1,7 @@
 // Matrices for the other tests.
 import random
-import ./draft { Draft, draft }
-import ./factor { Pivot }
 import ./fraction { Fraction }
 import ./matrix { Matrix }
-import ./range { Range, Width }
-import ./sketch { Sketch }
-
-pub type Bands = Int where 1 <= it <= 5
 
 // The reversible color transform of JPEG 2000.
 pub const color = "1/4 1/2 1/4; 0 -1 1; 1 -1 0"
@@ -120,39 +114,4 @@ pub fn any_kept_bands(bands: Size, seed: u64) -> List<Int> {
   var rng = random.new(seed), order = List.filled_by(bands, band => band)
   rng.shuffle(edit order)
   order[1..].filter(_ => rng.below(3) == 0)
-}
-
-pub fn any_order(bands: Size, edit rng: random.Rng) -> List<Pivot> {
-  var rows = List.filled_by(bands, i => i), columns = List.filled_by(bands, i => i)
-  rng.shuffle(edit rows)
-  rng.shuffle(edit columns)
-  List.filled_by(bands, at => Pivot { row: rows[at], column: columns[at] })
-}
-
-pub fn exact_draft(matrix: Matrix, order: [Pivot], input: Range, max_width: Width) -> Draft? {
-  rows = matrix.whole_rows()
-  draft(rows, try Sketch.exact(rows, order), input, max_width)
-}
-
-// Returns a range of any width, which often has zero in it or at one end.
-pub fn any_range(edit rng: random.Rng) -> Range {
-  bits = rng.below(32)
-  match rng.below(3) {
-    0 => Range.unsigned(bits)
-    1 => Range.signed(bits + 1)
-    else => {
-      (a, b) = (rng.below(2 << bits) - (1 << bits), rng.below(2 << bits) - (1 << bits))
-      Range { low: i32(min(a, b)), high: i32(max(a, b)) }
-    }
-  }
-}
-
-// Half of the time, every band's error costs the same.
-pub fn any_costs(bands: Size, edit rng: random.Rng) -> List<F64> {
-  spread = F64(9 * rng.below(2))
-  List.filled_by(bands, _ => 1.0 + spread * rng.float())
-}
-
-pub fn any_width(edit rng: random.Rng) -> Width {
-  if rng.below(2) == 0 { 64 } else { rng.below(64) + 1 }
 }

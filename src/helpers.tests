@@ -1,0 +1,45 @@
+// What the other tests share, apart from matrices and plain versions.
+import random
+import ./draft { Draft, draft }
+import ./factor { Pivot }
+import ./matrix { Matrix }
+import ./range { Range, Width }
+import ./sketch { Sketch }
+
+// How many bands a test draws. Both ends are included.
+pub type Bands<least, most> = Int where least <= it <= most
+
+pub fn any_order(bands: Size, edit rng: random.Rng) -> List<Pivot> {
+  var rows = List.filled_by(bands, i => i), columns = List.filled_by(bands, i => i)
+  rng.shuffle(edit rows)
+  rng.shuffle(edit columns)
+  List.filled_by(bands, at => Pivot { row: rows[at], column: columns[at] })
+}
+
+pub fn exact_draft(matrix: Matrix, order: [Pivot], input: Range, max_width: Width) -> Draft? {
+  rows = matrix.whole_rows()
+  draft(rows, try Sketch.exact(rows, order), input, max_width)
+}
+
+// Returns a range of any width, which often has zero in it or at one end.
+pub fn any_range(edit rng: random.Rng) -> Range {
+  bits = rng.below(32)
+  match rng.below(3) {
+    0 => Range.unsigned(bits)
+    1 => Range.signed(bits + 1)
+    else => {
+      (a, b) = (rng.below(2 << bits) - (1 << bits), rng.below(2 << bits) - (1 << bits))
+      Range { low: i32(min(a, b)), high: i32(max(a, b)) }
+    }
+  }
+}
+
+// Half of the time, every band's error costs the same.
+pub fn any_costs(bands: Size, edit rng: random.Rng) -> List<F64> {
+  spread = F64(9 * rng.below(2))
+  List.filled_by(bands, _ => 1.0 + spread * rng.float())
+}
+
+pub fn any_width(edit rng: random.Rng) -> Width {
+  if rng.below(2) == 0 { 64 } else { rng.below(64) + 1 }
+}
