@@ -1,16 +1,9 @@
 import random
 import ./factor { Output }
+import ./helpers { any_sample }
 import ./model
 
 type Bits = Int where 1 <= it <= 32
-
-fn any_in(edit rng: random.Rng, range: Range) -> i32 {
-  match rng.below(4) {
-    0 => range.low
-    1 => range.high
-    else => i32(rng.below(Int(range.high) - range.low + 1) + range.low)
-  }
-}
 
 test "a step adds what the plain version does, modulo 2^32, and takes it away again" (
   seed: u64,
@@ -24,14 +17,14 @@ test "a step adds what the plain version does, modulo 2^32, and takes it away ag
   weights = List.filled_by(3, band => if band == 1 {
     i32(0)
   } else {
-    any_in(edit rng, Range.signed(weight_bits))
+    any_sample(Range.signed(weight_bits), 0.5, edit rng)
   })
 
   step = Step { target: 1, weights, shift }
   width = step.width([range; 3]) else return
   var before = List<Row>.filled(3, [i32(0); block_pixels])
   for edit row in before {
-    for edit sample in row { sample = any_in(edit rng, range) }
+    for edit sample in row { sample = any_sample(range, 0.5, edit rng) }
   }
 
   nothing = Upcoming { samples: [], start: 0, stride: 0 }

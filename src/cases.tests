@@ -50,16 +50,6 @@ pub fn any_case(
   Case.of(input, steps, outputs)
 }
 
-// Most samples are at an end of their range, where a sum is likeliest to overflow.
-pub fn Case.any_pixels(self, count: Size, edit rng: random.Rng) -> List<List<Int>> {
-  (low, high) = (Int(@input.low), Int(@input.high))
-  List.filled_by(count, _ => @outputs.map(_ => match rng.below(9) {
-    0 => low + rng.below(high - low + 1)
-    1..=4 => low
-    else => high
-  }))
-}
-
 pub fn Case.plain_forward(self, pixels: [List<Int>]) -> List<List<Int>> {
   pixels.map(pixel => model.forward(@steps, @outputs, pixel).pixel)
 }

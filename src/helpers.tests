@@ -34,6 +34,28 @@ pub fn any_range(edit rng: random.Rng) -> Range {
   }
 }
 
+// This share of the samples is at an end of the range, where a sum is likeliest to overflow.
+pub fn any_sample(range: Range, end_share: F64, edit rng: random.Rng) -> i32 {
+  if rng.float() < end_share {
+    return if rng.below(2) == 0 { range.low } else { range.high }
+  }
+
+  i32(range.low + rng.below(Int(range.high) - range.low + 1))
+}
+
+pub fn any_pixels(
+  count: Size,
+  bands: Size,
+  range: Range,
+  edit rng: random.Rng,
+  end_share: F64 = 8.0 / 9.0,
+) -> List<List<Int>> {
+  List.filled_by(
+    count,
+    _ => List.filled_by(bands, _ => Int(any_sample(range, end_share, edit rng))),
+  )
+}
+
 // Half of the time, every band's error costs the same.
 pub fn any_costs(bands: Size, edit rng: random.Rng) -> List<F64> {
   spread = F64(9 * rng.below(2))

@@ -1,7 +1,7 @@
 import random
 import ./cases { Case, any_case, laid_out }
 import ./factor { Output }
-import ./helpers { Bands }
+import ./helpers { Bands, any_pixels }
 import ./model
 import ./range { Range }
 import ./step { Step }
@@ -40,7 +40,7 @@ test "any number of bands is shared out, and the pixels that are left over aren'
   (bands, layout) = (each(1..=17), each(Layout.all))
   var rng = random.new(1)
   case = any_case(bands, Range.unsigned(12), 20, true, edit rng) else panic("it fits")
-  few = case.any_pixels(7, edit rng)
+  few = any_pixels(7, bands, case.input, edit rng)
   mixed = case.plain_forward(few)
   count = (least_shared_planar_samples / bands).round_up(least_parts) + 3
   original = laid_out(List.filled_by(count, at => few[at % 7]), layout)
@@ -77,7 +77,7 @@ test "each kind of arithmetic refuses the first stray, and puts back what it had
   expect kind_of(kernel.forward) == kind and kind_of(kernel.inverse) == kind
 
   // Each stray is only just out of range, or is what the steps make of such a pixel.
-  var pixels = case.any_pixels(700, edit rng)
+  var pixels = any_pixels(700, 4, case.input, edit rng)
   pixels[450][2] = Int(case.input.high) + 1
   pixels[690][0] = Int(case.input.low) - 1
   original =
@@ -117,7 +117,7 @@ test "each kind of arithmetic leaves gaps alone, even when it puts back what it 
   var rng = random.new(2)
   case = any_case(4, Range.signed(kind.bits), kind.weight_bits, kind.is_chained, edit rng)
     else panic("it fits")
-  var pixels = case.any_pixels(400, edit rng)
+  var pixels = any_pixels(400, 4, case.input, edit rng)
   if direction is :inverse { pixels = case.plain_forward(pixels) }
   for at, edit pixel in pixels {
     if at % 7 == 0 or 120 <= at < 260 { pixel.fill(no_data) }

@@ -2,7 +2,7 @@ import random
 import ./cases { Case, any_case }
 import ./chain { Form }
 import ./factor { Output }
-import ./helpers { Bands, any_range }
+import ./helpers { Bands, any_pixels, any_range }
 import ./matrices { dense_matrix }
 import ./range { Range }
 import ./search { best_drafts }
@@ -32,7 +32,7 @@ fn expect_plain_results(case: Case, edit rng: random.Rng) {
     expect audited_floats(course) == FloatSteps.new(course)
   }
 
-  pixels = case.any_pixels(32, edit rng)
+  pixels = any_pixels(32, case.outputs.size, case.input, edit rng)
   plain = case.plain_forward(pixels)
   inverse = program_of(case, :inverse)
   expect transformed(program_of(case, :forward), pixels) == plain

@@ -3,34 +3,21 @@ import lifting { Layout, Matrix, Options, Plan, Range, compare_measured_plans, c
 import ../src/cases { laid_out }
 import ../src/helpers { Bands }
 import ../src/matrices { Kind, any_kept_bands, any_matrix, measured_matrix }
+import ./common { color_plan, round_trip }
 
 fn rotation_plan(no_data: i32?) -> Plan {
   Plan.new(Matrix.parse(matrices.rotation), Range.unsigned(12), options: Options { no_data })
 }
 
-fn expect_both_ways(plan: Plan, layout: Layout, original: [i32], mixed: [i32]) {
-  var data = copy original
-  plan.forward(edit data, layout)
-  expect data == mixed
-  plan.inverse(edit data, layout)
-  expect data == original
-}
-
 test "a gap is left alone, but only by a plan that has its value" {
   var data: List<i32> = [1000, 2000, -9999, -9999, 4095, 7]
-  expect_both_ways(rotation_plan(-9999), :interleaved, data, [
-    -1000, 2000, -9999, -9999, 2451, 3281,
-  ])
+  expect round_trip(rotation_plan(-9999), data) == [-1000, 2000, -9999, -9999, 2451, 3281]
   expect rotation_plan(each<i32?>(none, -9998)).forward(edit data) fails :out_of_range(1)
 }
 
 test "a planar gap is left alone" {
-  expect_both_ways(
-    rotation_plan(-9999),
-    :planar,
-    [1000, -9999, 4095, 2000, -9999, 7],
-    [-1000, -9999, 2451, 2000, -9999, 3281],
-  )
+  expect round_trip(rotation_plan(-9999), [1000, -9999, 4095, 2000, -9999, 7], :planar)
+    == [-1000, -9999, 2451, 2000, -9999, 3281]
 }
 
 test "the value in only some bands is refused like any other, and gaps count in its number" {
@@ -46,27 +33,22 @@ test "the value in only some bands is refused like any other, and gaps count in 
 
 test "the value may be inside the input range" {
   (plan, plain) = (rotation_plan(4095), rotation_plan(none))
-  expect_both_ways(plan, :interleaved, [4095, 4095, 4095, 7], [4095, 4095, 2451, 3281])
-  expect_both_ways(plain, :interleaved, [4095, 4095, 4095, 7], [-819, 5734, 2451, 3281])
+  expect round_trip(plan, [4095, 4095, 4095, 7]) == [4095, 4095, 2451, 3281]
+  expect round_trip(plain, [4095, 4095, 4095, 7]) == [-819, 5734, 2451, 3281]
   expect plan.width == 32 and plain.width == 32 and plan.steps == plain.steps
   expect plan.error_bound == plain.error_bound and plan.error_bound.to_fixed(2) == "1.05"
 }
 
 test "an output may have the value in some bands" {
-  expect_both_ways(rotation_plan(-1000), :interleaved, [1000, 2000], [-1000, 2000])
+  expect round_trip(rotation_plan(-1000), [1000, 2000]) == [-1000, 2000]
 }
 
 test "a measured matrix's plans have the value too" {
   (measured, input) = (Matrix.parse(matrices.luma_chroma), Range.unsigned(8))
   options = Options { no_data: 255 }
-  plan = Plan.from_measured(measured, input, :least_error, options, [0])
+  plan = color_plan(options)
   expect plan.no_data == 255
-  expect_both_ways(
-    plan,
-    :interleaved,
-    [255, 255, 255, 255, 128, 0],
-    [255, 255, 255, 151, -175, 152],
-  )
+  expect round_trip(plan, [255, 255, 255, 255, 128, 0]) == [255, 255, 255, 151, -175, 152]
   expect compare_measured_plans(measured, input, options, [0]).all(found => found.no_data == 255)
 }
 
@@ -87,7 +69,7 @@ test "a million pixels keep their gaps, and are put back if the last is refused"
   set_time_limit(120s)
   (plan, layout) = (rotation_plan(i32.min_value()), each(Layout.all))
   var original = long_scan(layout, [1000, 2000])
-  expect_both_ways(plan, layout, original, long_scan(layout, [-1000, 2000]))
+  expect round_trip(plan, original, layout) == long_scan(layout, [-1000, 2000])
 
   original[if layout is :planar { 999_999 } else { 1_999_998 }] = 4096
   original[1_999_999] = 0

@@ -4,6 +4,7 @@ import lifting {
 }
 import ../src/helpers { Bands }
 import ../src/matrices { Kind, any_kept_bands, measured_matrix }
+import ./common { color_plan }
 
 const thirds = "2/3 2/3 1/3; -2/3 1/3 2/3; 1/3 -2/3 2/3"
 
@@ -89,19 +90,16 @@ test "a limit finds an order that spares the kept band" {
   (measured, input) = (Matrix.parse(matrices.luma_chroma), Range.unsigned(8))
   expect compare_measured_plans(measured, input, kept_bands: [0])
     .all(plan => largest_error(plan) > 0.7)
-  plan = Plan.from_measured(measured, input, :least_error, Options { max_error: 0.7 }, [0])
-  expect largest_error(plan) <= 0.7
-}
-
-fn color_plan(max_error: F64?) -> Plan {
-  measured = Matrix.parse(matrices.luma_chroma)
-  Plan.from_measured(measured, Range.unsigned(8), :least_error, Options { max_error }, [0])
+  expect largest_error(color_plan(Options { max_error: 0.7 })) <= 0.7
 }
 
 test "a limit of 0 leads to the least band error, as the README says" {
-  plan = color_plan(0.0) catch :too_inaccurate(least_limit) { color_plan(least_limit) }
+  plan = color_plan(Options { max_error: 0.0 }) catch :too_inaccurate(least_limit) {
+    color_plan(Options { max_error: least_limit })
+  }
+
   expect largest_error(plan).to_fixed(2) == "0.67"
-  expect largest_error(color_plan(none)).to_fixed(2) == "1.00"
+  expect largest_error(color_plan()).to_fixed(2) == "1.00"
 }
 
 fn quarter_turn(max_error: F64) -> Plan {

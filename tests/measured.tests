@@ -4,6 +4,7 @@ import lifting {
 }
 import ../src/helpers { Bands }
 import ../src/matrices { Kind, any_kept_bands, measured_matrix }
+import ./common { round_trip }
 
 fn measured_plan(text: Str, kept_bands: [Int] = []) -> Plan {
   Plan.from_measured(Matrix.parse(text), Range.unsigned(8), kept_bands: kept_bands)
@@ -13,23 +14,13 @@ fn numbers(text: Str) -> List<Fraction> {
   text.words().map(word => Fraction.parse(word) else panic("it's a number"))
 }
 
-// Also checks that the inverse restores the pixel.
-fn transformed(plan: Plan, pixel: [i32]) -> List<i32> {
-  var data = copy pixel
-  plan.forward(edit data)
-  mixed = copy data
-  plan.inverse(edit data)
-  expect data == pixel
-  mixed
-}
-
 test "a sum and a difference share a scale, but only if that's asked for" {
   expect Plan.new(Matrix.parse("1 1; 1 -1"), Range.unsigned(8)) fails :unsuitable_determinant(
     Fraction.new(-2)
   )
   plan = measured_plan("1 1; 1 -1")
   expect plan.scales == numbers("707107/1000000 500000/707107")
-  mixed = transformed(plan, [200, 100])
+  mixed = round_trip(plan, [200, 100])
   for band, exact in [300.0, 100.0] {
     expect (F64(mixed[band]) / plan.scales[band].to_float() - exact).abs() <= plan.band_errors[band]
   }
@@ -37,14 +28,14 @@ test "a sum and a difference share a scale, but only if that's asked for" {
 
 test "a kept band isn't scaled" {
   plan = measured_plan("1 1; 1 -1", [1])
-  expect plan.scales == numbers("1/2 1") and transformed(plan, [200, 100]) == [150, 100]
+  expect plan.scales == numbers("1/2 1") and round_trip(plan, [200, 100]) == [150, 100]
 }
 
 test "the error bound is in the outputs' units, and the band errors in the caller's" {
   plan = Plan.from_measured(Matrix.parse(matrices.hadamard), Range.unsigned(16))
   expect plan.scales == numbers("50 50 50 50") and plan.error_bound == 0.5
   expect plan.band_errors.all(error => error <= 0.0101)
-  expect transformed(plan, [1000, 2000, 3000, 4000]) == [5000, -1000, -2000, 0]
+  expect round_trip(plan, [1000, 2000, 3000, 4000]) == [5000, -1000, -2000, 0]
 }
 
 fn color_scales(kept_bands: [Int]) -> List<Fraction> {
@@ -61,7 +52,7 @@ test "the last band that isn't kept makes the determinant exact" {
 test "a root that's a fraction is exact" {
   plan = measured_plan("3 0 0; 0 3 0; 0 0 3")
   expect plan.scales == numbers("1/3 1/3 1/3") and plan.band_errors == [0.0, 0.0, 0.0]
-  expect transformed(plan, [1, 2, 3]) == [1, 2, 3]
+  expect round_trip(plan, [1, 2, 3]) == [1, 2, 3]
 }
 
 test "a determinant can be beyond any float" {

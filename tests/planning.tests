@@ -8,6 +8,7 @@ import ../src/helpers { Bands, any_range }
 import ../src/matrices {
   Kind, any_kept_bands, dense_matrix, faint_matrix, matrix_of, matrix_of_floats,
 }
+import ./common { round_trip }
 
 test "a matrix of floats gets its most accurate order" {
   matrix =
@@ -112,12 +113,8 @@ test "differences of bands are exact, in one more bit than their samples" {
   plan = Plan.new(matrix, input, options: Options { max_width: each(17, 64) })
   expect plan.width == 17 and plan.error_bound == 0.0
 
-  original: List<i32> = [65535, 0, 65535, 0, 100, 101, 99, 99]
-  var data = copy original
-  plan.forward(edit data)
-  expect data == [65535, -65535, 65535, -65535, 100, 1, -2, 0]
-  plan.inverse(edit data)
-  expect data == original
+  expect round_trip(plan, [65535, 0, 65535, 0, 100, 101, 99, 99])
+    == [65535, -65535, 65535, -65535, 100, 1, -2, 0]
   expect Plan.new(matrix, input, options: Options { max_width: 16 }) fails :too_wide(16)
 }
 

@@ -1,12 +1,40 @@
 import lifting { Fraction, Goal, Matrix, Options, Plan, Range }
 import ../src/helpers { Bands }
 import ../src/matrices { Kind, any_kept_bands, any_matrix, measured_matrix }
+import ./common { color_plan }
 
 // Scans may be kept for decades, so this text has to go on meaning what it does now.
 const saved_rotation = `{"matrix":[["3/5","-4/5"],["4/5","3/5"]],"input_range":{"low":0,"high":255},"steps":[{"target":1,"weights":[1,0],"shift":1},{"target":0,"weights":[0,-13107],"shift":14},{"target":1,"weights":[1,0],"shift":1}],"coefficients":[["1/2","0"],["0","-4/5"],["1/2","0"]],"outputs":[{"band":0,"is_negated":false},{"band":1,"is_negated":false}],"checksum":3775283550}`
 
 // The same plan as it's saved today, with a checksum of its input range.
 const resaved_rotation = saved_rotation.trim_suffix("}") + `,"range_checksum":3139951000}`
+
+// Replaces one byte at a time with each patch, going from `first` by `stride`. Each text has to be
+// refused, or open as the same plan.
+fn expect_no_other_plan(plan: Plan, patches: [Str], first: Size = 0, stride: Size = 1) {
+  saved = plan.to_json().into_bytes()
+  for at in first..saved.size by stride {
+    for patch in patches {
+      damaged = concat([saved[..at], patch, saved[at + 1..]])
+      expect (Plan.from_json(damaged) catch _ { continue }) == plan
+    }
+  }
+}
+
+// Returns every text that differs from this one in a single digit.
+fn with_a_changed_digit(saved: Str) -> List<List<u8>> {
+  var texts = List<List<u8>>()
+  for at, byte in saved.bytes {
+    if not byte.is_digit() { continue }
+    for digit in "0123456789".bytes {
+      if digit != byte {
+        texts.push(concat([saved.bytes[..at], [digit], saved.bytes[at + 1..]]))
+      }
+    }
+  }
+
+  texts
+}
 
 test "a plan that was saved earlier restores its samples" {
   plan = Plan.from_json(each(saved_rotation[..], resaved_rotation[..]))
@@ -33,38 +61,21 @@ test "a changed input range is refused" {
 }
 
 test "any changed digit is refused" {
-  for at, byte in resaved_rotation.bytes {
-    if not byte.is_digit() { continue }
-    for digit in "0123456789".bytes {
-      var damaged = copy resaved_rotation.bytes
-      damaged[at] = digit
-      expect (Plan.from_json(damaged) succeeds) == (digit == byte)
-    }
-  }
+  expect Plan.from_json(resaved_rotation) succeeds
+  for damaged in with_a_changed_digit(resaved_rotation) { expect Plan.from_json(damaged) fails _ }
 }
 
 test "a changed or lost byte never gives another plan" (bands: Bands<1, 5>, seed: u64, at: u16) {
   plan = Plan.new(any_matrix(bands, seed), Range.signed(12))
-  saved = plan.to_json().into_bytes()
-  for from in Int(at) % 16..saved.size by 16 {
-    for patch in ["", "1", "-", "x"] {
-      damaged = concat([saved[..from], patch, saved[from + 1..]])
-      expect (Plan.from_json(damaged) catch _ { continue }) == plan
-    }
-  }
+  expect_no_other_plan(plan, ["", "1", "-", "x"], first: Int(at) % 16, stride: 16)
 }
 
 test "in a plan with no range checksum, a damaged digit is refused unless it's in the range" {
   original = Plan.from_json(saved_rotation)
-  for at, byte in saved_rotation.bytes {
-    if not byte.is_digit() { continue }
-    for digit in "0123456789".bytes {
-      var damaged = copy saved_rotation.bytes
-      damaged[at] = digit
-      plan = Plan.from_json(damaged) catch _ { continue }
-      expect plan.matrix == original.matrix and plan.steps == original.steps
-      expect plan.outputs == original.outputs
-    }
+  for damaged in with_a_changed_digit(saved_rotation) {
+    plan = Plan.from_json(damaged) catch _ { continue }
+    expect plan.matrix == original.matrix and plan.steps == original.steps
+    expect plan.outputs == original.outputs
   }
 }
 
@@ -105,16 +116,6 @@ test "an ordinary plan is saved as it always was, and opens with scales of 1" {
     == rotation_of_12_bits
 }
 
-fn color_plan(no_data: i32? = none) -> Plan {
-  Plan.from_measured(
-    Matrix.parse(matrices.luma_chroma),
-    Range.unsigned(8),
-    :least_error,
-    Options { no_data },
-    [0],
-  )
-}
-
 test "a scaled plan opens with its measured matrix, scales and band errors" {
   plan = color_plan()
   opened = Plan.from_json(plan.to_json())
@@ -148,13 +149,8 @@ test "so does one whose scales have thousands of digits" {
 }
 
 test "a changed or lost byte never gives a scaled plan other scales, or none" {
-  plan = color_plan()
-  saved = plan.to_json().into_bytes()
   patch = each("", "0", "1", "-", "x", "e", "/", " ", ",", `"`, "]", "}")
-  for at in 0..saved.size {
-    damaged = concat([saved[..at], patch, saved[at + 1..]])
-    expect (Plan.from_json(damaged) catch _ { continue }) == plan
-  }
+  expect_no_other_plan(color_plan(), [patch])
 }
 
 // Scans may be kept for decades, so this text has to go on meaning what it does now.
@@ -204,7 +200,7 @@ test "a plan that was saved with a no-data value restores its samples" {
 }
 
 test "so does a scaled one" {
-  opened = Plan.from_json(color_plan(255).to_json())
+  opened = Plan.from_json(color_plan(Options { no_data: 255 }).to_json())
   var data: List<i32> = [255, 255, 255, 151, -175, 152]
   opened.inverse(edit data)
   expect data == [255, 255, 255, 255, 128, 0] and opened.no_data == 255
@@ -222,13 +218,7 @@ test "any no-data value reads back" (bands: Bands<1, 5>, seed: u64, no_data: i32
 test "a changed or lost byte never gives a plan another no-data value, or none" {
   options = Options { no_data: each(0, -9999, i32.min_value()) }
   plan = Plan.new(Matrix.parse(each(matrices.rotation, "1")), Range.unsigned(12), options: options)
-  saved = plan.to_json().into_bytes()
-  for at in 0..saved.size {
-    for patch in ["", "0", "1", "-", "x", "e", ".", " ", ",", `"`, "}"] {
-      damaged = concat([saved[..at], patch, saved[at + 1..]])
-      expect (Plan.from_json(damaged) catch _ { continue }) == plan
-    }
-  }
+  expect_no_other_plan(plan, ["", "0", "1", "-", "x", "e", ".", " ", ",", `"`, "}"])
 }
 
 // An earlier version skips the field, so it sees the first of these.

@@ -2,31 +2,23 @@
 import lifting { Layout, Matrix, Options, Plan, Range }
 import random
 import ../src/cases { laid_out }
-import ../src/helpers { Bands }
+import ../src/helpers { Bands, any_pixels }
 import ../src/matrices { any_matrix }
 import ../src/model
+import ./common { round_trip }
 
-fn any_pixels(plan: Plan, count: Size, seed: u64) -> List<List<Int>> {
+fn pixels_for(plan: Plan, count: Size, seed: u64) -> List<List<Int>> {
   var rng = random.new(seed)
-  (low, high) = (Int(plan.input_range.low), Int(plan.input_range.high))
-  List.filled_by(count, _ => List.filled_by(plan.band_count(), _ => match rng.below(4) {
-    0 => low
-    1 => high
-    else => low + rng.below(high - low + 1)
-  }))
+  any_pixels(count, plan.band_count(), plan.input_range, edit rng, end_share: 0.5)
 }
 
 fn plain_forward(plan: Plan, pixels: [List<Int>]) -> List<List<Int>> {
   pixels.map(pixel => model.forward(plan.steps, plan.outputs, pixel).pixel)
 }
 
-fn expect_round_trip(plan: Plan, pixels: [List<Int>], layout: Layout) {
-  original = laid_out(pixels, layout)
-  var data = copy original
-  plan.forward(edit data, layout)
-  expect data == laid_out(plain_forward(plan, pixels), layout)
-  plan.inverse(edit data, layout)
-  expect data == original
+fn expect_plain_outputs(plan: Plan, pixels: [List<Int>], layout: Layout) {
+  expect round_trip(plan, laid_out(pixels, layout), layout)
+    == laid_out(plain_forward(plan, pixels), layout)
 }
 
 type SampleBits = Int where 1 <= it <= 20
@@ -40,13 +32,15 @@ test "both directions agree with the plain version" (
   layout: Layout,
 ) {
   plan = Plan.new(any_matrix(bands, seed), Range.signed(bits))
-  expect_round_trip(plan, any_pixels(plan, count, seed), layout)
+  expect_plain_outputs(plan, pixels_for(plan, count, seed), layout)
 }
 
 test "any number of bands works, at the edges of blocks" {
   plan = Plan.new(any_matrix(each(1..=9), 7), Range.unsigned(12))
   for count in [0, 1, 15, 127, 129, 255, 256, 257, 512] {
-    for layout in Layout.all { expect_round_trip(plan, any_pixels(plan, count, 1), layout) }
+    for layout in Layout.all {
+      expect_plain_outputs(plan, pixels_for(plan, count, 1), layout)
+    }
   }
 }
 
@@ -56,12 +50,12 @@ test "samples can fill an i32, and sums either kind of lane" {
   })
 
   expect plan.band_width == 32
-  expect_round_trip(plan, any_pixels(plan, 300, 2), :interleaved)
+  expect_plain_outputs(plan, pixels_for(plan, 300, 2), :interleaved)
 
   narrow =
     Plan.new(Matrix.parse(matrices.rotation), Range.signed(16), options: Options { max_width: 32 })
   expect narrow.width == 32
-  expect_round_trip(narrow, any_pixels(narrow, 300, 2), :interleaved)
+  expect_plain_outputs(narrow, pixels_for(narrow, 300, 2), :interleaved)
 }
 
 test "a partial pixel is refused" {
@@ -80,7 +74,7 @@ test "a sample out of range is refused, and nothing changes" (
   stray: i32,
 ) {
   plan = Plan.new(any_matrix(bands, seed), Range.unsigned(10))
-  var pixels = any_pixels(plan, 700, seed)
+  var pixels = pixels_for(plan, 700, seed)
   pixels[at][at % bands] = if 0 <= stray < 1024 { 1024 } else { stray }
   pixels[699][0] = -1
   var data = laid_out(pixels, layout)
@@ -96,7 +90,7 @@ test "the inverse takes a damaged pixel only if it could have been an output" (
   stray: i32,
 ) {
   plan = Plan.new(any_matrix(bands, seed), Range.unsigned(10))
-  var pixels = plain_forward(plan, any_pixels(plan, 700, seed))
+  var pixels = plain_forward(plan, pixels_for(plan, 700, seed))
   pixels[at][at % bands] = stray
   restored = pixels.map(pixel => model.inverse(plan.steps, plan.outputs, pixel).pixel)
   var data = laid_out(pixels, layout)
