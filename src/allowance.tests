@@ -33,11 +33,11 @@ test "no order meets a lower limit than the search's, whichever bands are kept" 
   expect_least_limit(measured_matrix(kind, bands, seed), any_kept_bands(bands, seed))
 }
 
-test "nor does one for JPEG's color transform" {
+test "no order of JPEG's color transform meets a lower limit than the search's" {
   expect_least_limit(Matrix.parse(matrices.luma_chroma), [each(0..3)])
 }
 
-test "nor does one when the scales are further apart than any float" {
+test "no order meets a lower limit than the search's, with scales further apart than any float" {
   expect_least_limit(Matrix.parse("0.6e-400 -0.8e-400; 0.8 0.6"), [1])
   expect_least_limit(Matrix.parse("0.6e400 -0.8e400; 0.8 0.6"), [1])
   expect_least_limit(Matrix.parse("1 0 0; 0.1e-400 0.6e-400 -0.8e-400; 0 0.8e-400 0.6e-400"), [0])

@@ -62,7 +62,7 @@ test "balls are only comparable if they're apart" (a: Made, b: Made) {
   }
 }
 
-test "its ends are rounded down" {
+test "a ball's ends are rounded down" {
   expect Ball.ratio(-1, 3).ends(2) == (Integer.from_int(-2), Integer.from_int(-2))
   expect Ball.ratio(-1, 3).rounded_down() == -1
   expect Ball.ratio(1, 3).times(Ball.ratio(3, 1)).rounded_down() is none

@@ -71,7 +71,7 @@ test "a draft is the same as the plain one" (kind: Kind, bands: Bands<1, 6>, see
 
 // With samples of 0 or 1, a coefficient that rounds to 0 drifts by its own size. One that's halfway
 // between two weights drifts just as far with one fraction bit fewer.
-test "so is one whose drifts are too close for short coefficients to tell" {
+test "a draft is the plain one even if its drifts are too close for short coefficients to tell" {
   nudge = Fraction.parse(each("0", "1e-40", "-1e-40")) else panic("it's a number")
   close = each(drift_limit<Fraction>(), Fraction.new(1, 4), Fraction.new(-3, 8), Fraction.new(1, 3))
   matrix = Matrix.parse("1 {close.add(nudge)}; 0 1")

@@ -33,7 +33,7 @@ test "each lane gives the plain draft's floats, to the last bit" (
   expect_plain_estimates(matrix_of(kind, bands, seed), seed)
 }
 
-test "so do lanes whose entries are huge, tiny or beyond a float" {
+test "each lane gives the plain draft's floats for entries that are huge, tiny or beyond a float" {
   matrix = Matrix.parse(
     each(
       "1 1e400; 0 1",

@@ -84,7 +84,7 @@ test "a triangular matrix is its own shears, however its bands are shuffled or n
   expect triangular_order(Matrix.parse(each(matrices.rotation, "2 0; 1 1/2")).rows) is none
 }
 
-test "floats follow the same steps" {
+test "a rotation in floats has the same shears as in fractions" {
   factors =
     factor<F64>([[0.6, -0.8], [0.8, 0.6]], pivots([(0, 0), (1, 1)])) else panic("it factors")
   expect factors.shears.map(shear => shear.coefficients.sum().to_fixed(6))

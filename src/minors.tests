@@ -15,7 +15,9 @@ test "the shears are the ones that elimination in fractions gives" (
 }
 
 // These orders have direct pivots, before, between and after the others.
-test "so they are for a matrix that's mostly triangular" (seed: u64) {
+test "a matrix that's mostly triangular gets the shears that elimination in fractions gives" (
+  seed: u64,
+) {
   var rng = random.new(seed)
   (mixed, size) = (rng.below(3) + 1, 4 + rng.below(4))
   block = any_matrix(mixed, seed).rows
@@ -37,7 +39,7 @@ test "so they are for a matrix that's mostly triangular" (seed: u64) {
   }
 }
 
-test "and for a larger, dense matrix" {
+test "a dense matrix of ten bands gets the shears that elimination in fractions gives" {
   var rng = random.new(1)
   (matrix, order) = (dense_matrix(10, 6, 1), any_order(10, edit rng))
   expect exact_factors(matrix.whole_rows(), order) == factor(matrix.rows, order)

@@ -44,7 +44,11 @@ test "any shears multiply out to their product, and to nothing near it" (
   expect_only_the_product(any_factors(bands, edit rng))
 }
 
-test "so do a matrix's factors" (kind: Kind, bands: Bands<1, 5>, seed: u64) {
+test "a matrix's factors multiply out to their product, and to nothing near it" (
+  kind: Kind,
+  bands: Bands<1, 5>,
+  seed: u64,
+) {
   var rng = random.new(seed)
   expect_only_the_product(
     factor(matrix_of(kind, bands, seed).rows, any_order(bands, edit rng)) else return

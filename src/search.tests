@@ -30,7 +30,10 @@ test "no order is both as narrow as the search's, and more accurate" (
 
 // This leaves out an order that divides one rounding error by another. That can happen to give a
 // good coefficient, but no estimate could foresee it.
-test "nor is one, once the entries have been rounded to floats" (bands: Bands<2, 3>, seed: u64) {
+test "no order beats the search's, once the entries have been rounded to floats" (
+  bands: Bands<2, 3>,
+  seed: u64,
+) {
   matrix = rounded_matrix(bands, seed)
   probes = matrix.rows.map(row => row.map(Probe.of))
   expect_unbeaten(matrix, order => factor(probes, order) is not none)

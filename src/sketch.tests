@@ -51,7 +51,7 @@ test "a coefficient that's a hair from halfway is in doubt, unless the balls can
   expect expect_exact_weights(matrix, diagonal, 400)
 }
 
-test "so is a pivot that's a hair from changing its sign" {
+test "a pivot that's a hair from changing its sign is in doubt" {
   matrix = Matrix.parse("{nudged("-1/1000000007")} -1; 1 0")
   expect not expect_exact_weights(matrix, diagonal, 100)
 }

@@ -20,7 +20,7 @@ test "a planar gap is left alone" {
     == [-1000, -9999, 2451, 2000, -9999, 3281]
 }
 
-test "the value in only some bands is refused like any other, and gaps count in its number" {
+test "a pixel with no_data in only some bands is refused like any other, and gaps are counted" {
   plan = rotation_plan(-9999)
   var data: List<i32> = [-9999, -9999, 1000, 2000, -9999, 5]
   expect plan.forward(edit data) fails :out_of_range(2)
@@ -31,7 +31,7 @@ test "the value in only some bands is refused like any other, and gaps count in 
   expect data == [-9999, -9999, -9999, 5]
 }
 
-test "the value may be inside the input range" {
+test "the no-data value may be inside the input range" {
   (plan, plain) = (rotation_plan(4095), rotation_plan(none))
   expect round_trip(plan, [4095, 4095, 4095, 7]) == [4095, 4095, 2451, 3281]
   expect round_trip(plain, [4095, 4095, 4095, 7]) == [-819, 5734, 2451, 3281]
@@ -39,11 +39,11 @@ test "the value may be inside the input range" {
   expect plan.error_bound == plain.error_bound and plan.error_bound.to_fixed(2) == "1.05"
 }
 
-test "an output may have the value in some bands" {
+test "an output may have the no-data value in some bands" {
   expect round_trip(rotation_plan(-1000), [1000, 2000]) == [-1000, 2000]
 }
 
-test "a measured matrix's plans have the value too" {
+test "a measured matrix's plans have the no-data value that was asked for" {
   (measured, input) = (Matrix.parse(matrices.luma_chroma), Range.unsigned(8))
   options = Options { no_data: 255 }
   plan = color_plan(options)
@@ -91,7 +91,7 @@ test "a pixel that would be mixed into a gap is refused, since it couldn't be re
   expect rotation_plan(100).forward(edit data, layout) fails :out_of_range(3)
 }
 
-test "so it is if the value is outside the input range" {
+test "a pixel that would become a gap is refused even if no_data is outside the input range" {
   plan =
     Plan.new(Matrix.parse("-1 0; 0 -1"), Range.unsigned(14), options: Options { no_data: -9999 })
   var data: List<i32> = [9999, 9998, 9999, 9999]
@@ -116,7 +116,7 @@ fn expect_same_promises(plans: [Plan], no_data: i32, plain_plans: [Plan]) {
   }
 }
 
-test "the value changes no steps, widths, errors or ranges" (
+test "the no-data value changes no steps, widths, errors or ranges" (
   kind: Kind,
   bands: Bands<1, 5>,
   seed: u64,

@@ -33,12 +33,12 @@ test "the goal of least width spends the allowance on fewer fraction bits" {
   expect compare_plans(Matrix.parse(thirds), Range.unsigned(16), options)[0] == plan
 }
 
-test "the goal of least error doesn't" {
+test "the goal of least error keeps its fraction bits under a loose error limit" {
   (matrix, input) = (Matrix.parse(thirds), Range.unsigned(16))
   expect Plan.new(matrix, input, options: Options { max_error: 2.5 }) == Plan.new(matrix, input)
 }
 
-test "the figure is for the plans that fit the width" {
+test "a refusal's figure is for the plans that fit the width" {
   expect figure_of(() => narrowest(Options { max_error: 2.5, max_width: 31 })).to_fixed(2) == "3.33"
   expect narrowest(Options { max_error: each(2.5, -1.0), max_width: 17 }) fails :too_wide(17)
 }
@@ -55,7 +55,7 @@ fn limited(text: Str, bits: Int, max_error: F64) -> Plan {
   Plan.from_measured(Matrix.parse(text), Range.unsigned(bits), options: Options { max_error })
 }
 
-test "the limit is in the measured matrix's units" {
+test "an error limit is in the measured matrix's units" {
   expect limited(matrices.hadamard, 16, 0.02).error_bound == 0.5
   expect figure_of(() => limited(matrices.hadamard, 16, 0.005)).to_fixed(4) == "0.0100"
 }
@@ -67,7 +67,7 @@ test "an exact plan meets a limit of 0, but not one that's negative or not a num
   expect figure_of(() => limited(tripled, 8, unmet)) == 0.0
 }
 
-test "the figure works as it's printed, however large or small" {
+test "a refusal's figure works as it's printed, however large or small" {
   text = each(thirds, "2e-200 0; 0 1e-200", "2e-5000 0; 0 1e-5000", "2e200 0; 0 1e200")
   _ = limited(text, 8, 0.0) catch refusal {
     printed = "{refusal}"
@@ -124,7 +124,7 @@ fn Request.plans(self, max_error: F64?, max_width: Int = 64) -> List<Plan> {
   )
 }
 
-test "the figure is the least limit that gives a plan" (request: Request) {
+test "a refusal's figure is the least limit that gives a plan" (request: Request) {
   unlimited = request.plans(none) catch :too_wide(_) { return }
   figure = figure_of(() => request.plans(-1.0)[0])
   expect unlimited.all(plan => figure <= largest_error(plan))
@@ -157,13 +157,17 @@ fn expect_lower_widths_are_covered(measured: Matrix, kept_bands: [Int]) {
     <= least
 }
 
-test "the figure covers lower width limits, for a rotation" (angle: u16) {
+test "a refusal's figure covers lower width limits, for a rotation" (angle: u16) {
   (sin, cos) = (F64(angle).sin().to_fixed(6), F64(angle).cos().to_fixed(6))
   negated = (-F64(angle).sin()).to_fixed(6)
   expect_lower_widths_are_covered(Matrix.parse("{cos} {negated}; {sin} {cos}"), [0])
 }
 
-test "and for any matrix of up to five bands" (kind: Kind, bands: Bands<1, 5>, seed: u64) {
+test "a refusal's figure covers lower width limits, for any matrix of up to five bands" (
+  kind: Kind,
+  bands: Bands<1, 5>,
+  seed: u64,
+) {
   set_time_limit(120s)
   expect_lower_widths_are_covered(measured_matrix(kind, bands, seed), any_kept_bands(bands, seed))
 }

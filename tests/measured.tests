@@ -61,7 +61,7 @@ test "a determinant can be beyond any float" {
   expect plan.band_errors.all(error => 0.0 < error < 1e-199)
 }
 
-test "so can a band error, which is still never understated" {
+test "a band error that's beyond any float is never understated" {
   least = F64.from_bits(1)
   expect measured_plan("2e-5000 0; 0 1e-5000").band_errors == [least, least]
   expect measured_plan("2e5000 0; 0 1e5000").band_errors == [F64.infinity(), F64.infinity()]

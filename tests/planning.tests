@@ -59,13 +59,13 @@ test "faint crosstalk gets its accurate plan within any width that holds it" {
   expect_faint_crosstalk_is_kept_small(Options { max_width: 20, max_error: 1.5 })
 }
 
-test "so it does within 32 bits" {
+test "faint crosstalk gets its accurate plan within 32 bits" {
   measured = Matrix.parse("1 -6.1e-7 0; -6.4e-8 1 1.2e-11; 0 0 1")
   options = Options { max_width: 32, max_error: each<F64?>(none, 1.5) }
   expect Plan.from_measured(measured, Range.unsigned(16), options: options).error_bound < 0.507
 }
 
-test "and with six bands" {
+test "faint crosstalk among six bands gets its accurate plan within 25 bits" {
   measured = Matrix.parse(
     "1 0 -2e-10 3e-6 -5e-9 0; 5e-8 1 -7e-9 0 0 0; 5e-11 2e-11 1 0 0 0; 0 9e-9 7e-6 1 -2e-7 0; 0 0 0 5e-7 1 0; 0 0 6e-7 0 0 1"
   )
@@ -118,13 +118,13 @@ test "differences of bands are exact, in one more bit than their samples" {
   expect Plan.new(matrix, input, options: Options { max_width: 16 }) fails :too_wide(16)
 }
 
-test "so are those of 32 bands" {
+test "differences of 32 bands are exact, in one more bit than their samples" {
   options = Options { max_width: 13 }
   plan = Plan.new(filter_matrix(32, [1, -1]), Range.unsigned(12), options: options)
   expect plan.error_bound == 0.0
 }
 
-test "second differences need one bit more, from either side" {
+test "second differences are exact in two more bits than their samples, from either side" {
   set_time_limit(120s)
   matrix = filter_matrix(24, [1, -2, 1], each(-1, 1))
   expect Plan.new(matrix, Range.unsigned(12), :least_width, Options { max_error: 0.0 }).width == 14

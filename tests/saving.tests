@@ -79,7 +79,7 @@ test "in a plan with no range checksum, a damaged digit is refused unless it's i
   }
 }
 
-test "other damage is refused" {
+test "a saved plan that's cut short, or has a changed sign, shape or range, is refused" {
   expect Plan.from_json(saved_rotation[..100]) fails :unreadable(_)
   (before, after) = each(
     ("false", "true"),
@@ -143,7 +143,7 @@ test "any scaled plan reads back the same" (kind: Kind, bands: Bands<1, 5>, seed
   expect Plan.from_json(plan.to_json()) == plan
 }
 
-test "so does one whose scales have thousands of digits" {
+test "a plan whose scales have thousands of digits reads back the same" {
   plan = Plan.from_measured(Matrix.parse("2e-5000 0; 0 0.1e-5000"), Range.unsigned(8))
   expect Plan.from_json(plan.to_json()) == plan
 }
@@ -199,7 +199,7 @@ test "a plan that was saved with a no-data value restores its samples" {
   expect plan.to_json() == saved_with_gaps
 }
 
-test "so does a scaled one" {
+test "a scaled plan that was saved with a no-data value restores its samples" {
   opened = Plan.from_json(color_plan(Options { no_data: 255 }).to_json())
   var data: List<i32> = [255, 255, 255, 151, -175, 152]
   opened.inverse(edit data)
