@@ -52,6 +52,33 @@ test "a measured matrix's plans have the no-data value that was asked for" {
   expect compare_measured_plans(measured, input, options, [0]).all(found => found.no_data == 255)
 }
 
+test "scaled differences of bands keep their planar gaps, and a saved plan restores them" {
+  options = Options { max_error: 0.0, no_data: -9999 }
+  measured = Matrix.parse("2 0 0; -2 2 0; 0 -2 2")
+  plan = Plan.from_measured(measured, Range.unsigned(12), :least_width, options)
+  expect "{plan.scales}" == "[1/2, 1/2, 1/2]" and plan.width == 13
+
+  original: List<i32> = [10, -9999, 4095, 30, -9999, 0, 25, -9999, 4095]
+  var data = round_trip(plan, original, :planar)
+  expect data == [10, -9999, 4095, 20, -9999, -4095, -5, -9999, 4095]
+  Plan.from_json(plan.to_json()).inverse(edit data, :planar)
+  expect data == original
+}
+
+test "differences of bands may nearly be a gap, but not a whole one or part of a pixel" {
+  matrix = Matrix.parse("1 0 0; -1 1 0; 0 -1 1")
+  plan = Plan.new(matrix, Range.unsigned(12), options: Options { no_data: 5 })
+  expect round_trip(plan, [5, 5, 5, 5, 10, 16]) == [5, 5, 5, 5, 5, 6]
+
+  var data: List<i32> = [5, 5, 5, 5, 10, 16, 5, 10, 15]
+  expect plan.forward(edit data) fails :becomes_a_gap(2)
+  expect data == [5, 5, 5, 5, 10, 16, 5, 10, 15]
+
+  data = [5, 5, 5, 5]
+  expect plan.forward(edit data) fails :partial_pixel
+  expect data == [5, 5, 5, 5]
+}
+
 // Every seventh pixel and the first 100,000 are gaps.
 fn long_scan(layout: Layout, rock: [i32; 2]) -> List<i32> {
   List.filled_by(2_000_000, at => {

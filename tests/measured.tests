@@ -55,6 +55,17 @@ test "a root that's a fraction is exact" {
   expect round_trip(plan, [1, 2, 3]) == [1, 2, 3]
 }
 
+test "a single negative band is scaled and negated, with no steps" {
+  plan = measured_plan("-5")
+  expect plan.scales == numbers("1/5") and plan.steps.is_empty()
+  expect plan.width == 9 and plan.error_bound == 0.0
+  expect round_trip(plan, [0, 7, 255]) == [0, -7, -255]
+
+  var data: List<i32> = [0, 1, -255]
+  expect plan.inverse(edit data) fails :not_an_output(1)
+  expect data == [0, 1, -255]
+}
+
 test "a determinant can be beyond any float" {
   plan = measured_plan("2e-200 0; 0 1e-200")
   expect plan.scales[..1] == numbers("7.07107e199")

@@ -34,6 +34,25 @@ test "a matrix isn't refused at the width of its own narrowest plan" {
   expect Plan.new(matrix, Range.unsigned(8), options: Options { max_width: 13 }).error_bound == 0.0
 }
 
+test "every order of six bands is tried once max_orders covers them all, and not before" {
+  set_time_limit(120s)
+  matrix = Matrix.parse(
+    "1 0 -1/2 -1/2 2 11/12; 0 1 100 100 1 -50; 0 0 1 1 0 -1/2; 0 0 0 1 0 -1/2; 0 1 0 0 2 1/3; 0 0 0 0 0 1"
+  )
+  input = Range.unsigned(12)
+  expect Plan.new(matrix, input, options: Options { max_orders: 518_399 }).error_bound == 50.0
+  expect Plan.new(matrix, input, options: Options { max_orders: 518_400 }).error_bound < 0.501
+}
+
+test "an entry that's 1e-2000 from a half is kept exactly, and the error bound allows for it" {
+  (nudge, error_bound) = each(("1e-2000", 0.5), ("-1e-2000", F64(0.5).nextafter(1.0)))
+  entry = Fraction.new(1, 2).add(Fraction.parse(nudge) else panic("it's a number"))
+  plan = Plan.new(Matrix.parse("1 {entry}; 0 1"), Range.unsigned(8))
+  expect plan.error_bound == error_bound and plan.width == 10
+  expect plan.matrix.rows[0][1] == entry and plan.coefficients == [[Fraction.new(0), entry]]
+  expect round_trip(plan, [10, 3]) == [12, 3]
+}
+
 test "a width limit never loses a plan that's within it" (
   kind: Kind,
   bands: Bands<1, 7>,
@@ -128,6 +147,15 @@ test "second differences are exact in two more bits than their samples, from eit
   set_time_limit(120s)
   matrix = filter_matrix(24, [1, -2, 1], each(-1, 1))
   expect Plan.new(matrix, Range.unsigned(12), :least_width, Options { max_error: 0.0 }).width == 14
+}
+
+test "running sums of bands are exact, in the bits that the last one needs" {
+  (matrix, input) = (filter_matrix(8, [1; 8]), Range.unsigned(12))
+  plan = Plan.new(matrix, input)
+  expect plan.width == 16 and plan.error_bound == 0.0
+  expect Plan.new(matrix, input, options: Options { max_width: 15 }) fails :too_wide(15)
+  expect round_trip(plan, [1, 2, 3, 4, 5, 6, 7, 8]) == [1, 3, 6, 10, 15, 21, 28, 36]
+  expect round_trip(plan, [4095; 8]).last() == 32760
 }
 
 test "adding whole multiples to one band at a time is never better than the plan" (
