@@ -153,7 +153,7 @@ A pixel with the value in only some bands is mixed, restored or refused like any
 - Plans that older versions saved still open, with no no-data value, and with scales of 1 if they had none. If one has no `range_checksum` and its range is damaged, `inverse` may refuse good samples, but it never gives wrong ones.
 
 ## Speed
-These are for 48 million samples, in either direction, on four cores with AVX-512. Other processors give the same answers, more slowly. To time your machine, run `stet build bench/main.stet -o tmp/bench && tmp/bench`. `load/main.stet` times a whole batch of scans in the same way.
+These are for 48 million samples, in either direction, on four cores with AVX-512. Other processors give the same answers, more slowly. To time your machine, run `stet build programs/full_size.stet -o tmp/full_size && tmp/full_size`. `programs/batch.stet` times a whole batch of scans in the same way.
 
 | Bands | Bits | Planning | Interleaved | Planar |
 |-:|-:|-:|-:|-:|
@@ -165,9 +165,9 @@ These are for 48 million samples, in either direction, on four cores with AVX-51
 
 Those matrices have six-place entries. Planning is exact, so it slows with long entries and many bands: 16 bands of full-precision floats take about 10 ms, and 24 take about 80 ms. If many of those 24 bands' entries are 0, or a hair from it, a plan or a refusal can take a second or so.
 
-Entries that are hundreds of digits below 1 are kept exactly too, as where 24 bands overlap by exp(-(i-j)²/(2σ²)). A plan or a refusal then takes up to about 2 s, or 4 s with an error limit, and a saved plan can be over 10 MB. On four cores, expect an answer within 10 s, or 30 s with an error limit. `bench/overlap.stet` checks that.
+Entries that are hundreds of digits below 1 are kept exactly too, as where 24 bands overlap by exp(-(i-j)²/(2σ²)). A plan or a refusal then takes up to about 2 s, or 4 s with an error limit, and a saved plan can be over 10 MB. On four cores, expect an answer within 10 s, or 30 s with an error limit. `programs/overlap.stet` checks that.
 
-An error limit takes many searches, so planning takes up to about 15 times as long, or 30 if bands are kept. For 24 bands of floats, that's about 0.3 s and 0.7 s. `bench/measured.stet` times it.
+An error limit takes many searches, so planning takes up to about 15 times as long, or 30 if bands are kept. For 24 bands of floats, that's about 0.3 s and 0.7 s. `programs/measured.stet` times it.
 
 With a no-data value, a call takes up to about 1.6 times as long, and 1.1 times for 16 bands.
 

@@ -2,5 +2,5 @@
 # Checks the README's time limits on overlaps of every breadth. Run it from the project's top.
 set -e
 
-stet build bench/overlap.stet -o tmp/overlap_sweep
+stet build programs/overlap.stet -o tmp/overlap_sweep
 tmp/overlap_sweep sweep

@@ -1,9 +1,8 @@
 #!/bin/sh
-# The other tests run vector code a lane at a time, so this builds the benchmark, which checks its
-# own results, with and without AVX-512.
+# Checks scans of 48 million samples through the built code, with and without AVX-512.
 set -e
 
-stet build bench/main.stet -o tmp/bench
-tmp/bench
-stet build bench/main.stet --no-avx512 -o tmp/bench_avx2
-tmp/bench_avx2
+stet build programs/full_size.stet -o tmp/full_size
+tmp/full_size
+stet build programs/full_size.stet --no-avx512 -o tmp/full_size_avx2
+tmp/full_size_avx2

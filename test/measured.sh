@@ -2,5 +2,5 @@
 # The other tests scale only small matrices. This runs the built code on some of up to 24 bands.
 set -e
 
-stet build bench/measured.stet -o tmp/measured
+stet build programs/measured.stet -o tmp/measured
 tmp/measured

@@ -2,5 +2,5 @@
 # Only the built code shows how long planning takes. This gives it matrices with very small entries.
 set -e
 
-stet build bench/overlap.stet -o tmp/overlap
+stet build programs/overlap.stet -o tmp/overlap
 tmp/overlap

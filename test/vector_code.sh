@@ -3,7 +3,7 @@
 # with a plain version, with and without AVX-512.
 set -e
 
-stet build bench/sweep.stet -o tmp/sweep
-tmp/sweep
-stet build bench/sweep.stet --no-avx512 -o tmp/sweep_avx2
-tmp/sweep_avx2
+stet build programs/vector_code.stet -o tmp/vector_code
+tmp/vector_code
+stet build programs/vector_code.stet --no-avx512 -o tmp/vector_code_avx2
+tmp/vector_code_avx2

@@ -1,5 +1,5 @@
-// Plans and transforms scans of 48 million samples, checks the results, and prints
-// how long each part took.
+// Plans and transforms scans of 48 million samples, checks the results, and prints how long each
+// part took. test/full_size.sh runs it.
 import lifting { Fraction, Layout, Matrix, Options, Plan, Range }
 import math { pi }
 

@@ -1,5 +1,6 @@
 // Times a batch of core scans, as a library would work through them. Each gets a plan from its own
-// matrix, is transformed, has its plan saved and read back, and is restored.
+// matrix, is transformed, has its plan saved and read back, and is restored. No script runs it,
+// since it's for comparing builds by hand.
 import crc
 import lifting { Fraction, Layout, Matrix, Plan, Range }
 import random

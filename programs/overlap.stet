@@ -1,5 +1,6 @@
 // Times the planning of band-overlap matrices, whose far entries are hundreds of digits below 1.
-// With the argument `sweep`, it tries many more sigmas and requests, which takes a few minutes.
+// test/overlap.sh runs it on a few. With the argument `sweep`, which slow/overlap_sweep.sh gives,
+// it tries many more sigmas and requests, and takes a few minutes.
 import lifting { Fraction, Matrix, Options, Plan, Range, Refusal }
 
 const bands = 24

@@ -1,5 +1,6 @@
 // Compares the built vector code with a plain version, for each number of bands and each kind of
 // arithmetic, with and without gaps. The scans are long enough to be shared between cores.
+// test/vector_code.sh runs it.
 import lifting { Fraction, Layout, Matrix, Options, Plan, Range }
 import random
 

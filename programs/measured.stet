@@ -1,5 +1,5 @@
 // Plans noise-weighted matrices of up to 24 bands, checks the plans on scans of 4.8 million
-// samples, and prints how long planning took.
+// samples, and prints how long planning took. test/measured.sh runs it.
 import lifting { Fraction, Matrix, Options, Plan, Range }
 import math { pi }
 import random
