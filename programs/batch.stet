@@ -4,6 +4,7 @@
 import crc
 import lifting { Fraction, Layout, Matrix, Plan, Range }
 import random
+import ./support { noise }
 
 const sample_count = 48_000_000
 const line_pixels = 2000
@@ -50,8 +51,6 @@ fn matrix_for(scan: Scan, edit rng: random.Rng) -> Matrix {
 
   measured.with_row_divided(rng.below(scan.bands), measured.determinant())
 }
-
-fn noise(at: Int, bits: Int) -> i32 { i32((u64(at) *% 0x9e37_79b9_7f4a_7c15) >> (64 - bits)) }
 
 type Part = planning | saving | reading | interleaved | planar | lines
 

@@ -1,7 +1,7 @@
 // Plans and transforms scans of 48 million samples, checks the results, and prints how long each
 // part took. test/full_size.sh runs it.
 import lifting { Fraction, Layout, Matrix, Options, Plan, Range }
-import math { pi }
+import ./support { Shape, cosine_entry, noise }
 
 const sample_count = 48_000_000
 
@@ -10,35 +10,29 @@ const scans = [(2, 16), (3, 8), (3, 16), (4, 16), (5, 16), (6, 16), (8, 16), (16
 // A cosine transform, to six places. The first row takes up what that does to the determinant.
 fn cosine_matrix(bands: Size) -> Matrix {
   matrix = Matrix.new(List.filled_by(bands, row => List.filled_by(bands, column => {
-    scale = (F64(min(row + 1, 2)) / F64(bands)).sqrt()
-    entry = scale * (pi * F64(row * (2 * column + 1)) / F64(2 * bands)).cos()
+    entry = cosine_entry(bands, row, column)
     Fraction.new((entry * 1e6).round().to_int() else panic("it's at most a million"), 1_000_000)
   })))
 
   matrix.with_row_divided(0, matrix.determinant().abs())
 }
 
-fn noise(at: Int, bits: Int) -> i32 { i32((u64(at) *% 0x9e37_79b9_7f4a_7c15) >> (64 - bits)) }
-
-fn position(layout: Layout, bands: Size, pixel: Size, band: Size) -> Int {
-  match layout {
-    :interleaved => pixel * bands + band
-    :planar => band * (sample_count / bands) + pixel
-  }
+fn shape_of(plan: Plan, layout: Layout) -> Shape {
+  Shape { layout, bands: plan.band_count(), pixels: sample_count / plan.band_count() }
 }
 
 fn worst_error(plan: Plan, mixed: [i32], layout: Layout, bits: Int) -> F64 {
-  bands = plan.band_count()
+  shape = shape_of(plan, layout)
   rows = plan.matrix.rows.map(row => row.map(entry => entry.to_float()))
   var worst = 0.0
-  for pixel in 0..sample_count / bands {
+  for pixel in 0..shape.pixels {
     for output, row in rows {
       var exact = 0.0
       for band, entry in row {
-        exact += entry * F64(noise(position(layout, bands, pixel, band), bits))
+        exact += entry * F64(noise(shape.position(pixel, band), bits))
       }
 
-      worst = max(worst, (F64(mixed[position(layout, bands, pixel, output)]) - exact).abs())
+      worst = max(worst, (F64(mixed[shape.position(pixel, output)]) - exact).abs())
     }
   }
 
@@ -47,8 +41,9 @@ fn worst_error(plan: Plan, mixed: [i32], layout: Layout, bits: Int) -> F64 {
 
 // The stray sample is far in, so a great deal has to be put back.
 fn refuses_a_stray(plan: Plan, edit samples: [i32], layout: Layout) -> Bool {
-  stray_pixel = sample_count / plan.band_count() * 3 / 4
-  at = position(layout, plan.band_count(), stray_pixel, 1)
+  shape = shape_of(plan, layout)
+  stray_pixel = shape.pixels * 3 / 4
+  at = shape.position(stray_pixel, 1)
   original = replace(edit samples[at], -1)
   plan.forward(edit samples, layout) catch e {
     samples[at] = original
@@ -66,9 +61,10 @@ fn ms_since(start: MonotonicTime) -> Text {
 fn try_gaps(matrix: Matrix, bits: Int, layout: Layout, edit samples: [i32]) -> Bool {
   (bands, no_data) = (matrix.size(), i32(-9999))
   plan = Plan.new(matrix, Range.unsigned(bits), options: Options { no_data })
+  shape = shape_of(plan, layout)
   var original = List.filled_by(sample_count, at => noise(at, bits))
-  for pixel in 0..sample_count / bands by 7 {
-    for band in 0..bands { original[position(layout, bands, pixel, band)] = no_data }
+  for pixel in 0..shape.pixels by 7 {
+    for band in 0..bands { original[shape.position(pixel, band)] = no_data }
   }
 
   for at, edit sample in samples { sample = original[at] }

@@ -1,8 +1,8 @@
 // Plans noise-weighted matrices of up to 24 bands, checks the plans on scans of 4.8 million
 // samples, and prints how long planning took. test/measured.sh runs it.
 import lifting { Fraction, Matrix, Options, Plan, Range }
-import math { pi }
 import random
+import ./support { cosine_entry, largest_error }
 
 const sample_count = 4_800_000
 const bits = 16
@@ -11,13 +11,9 @@ const bits = 16
 fn weighted_matrix(bands: Size, edit rng: random.Rng) -> Matrix {
   noises = List.filled_by(bands, _ => 10.0 + 20.0 * rng.float())
   Matrix.new(List.filled_by(bands, row => List.filled_by(bands, column => {
-    scale = (F64(min(row + 1, 2)) / F64(bands)).sqrt()
-    entry = scale * (pi * F64(row * (2 * column + 1)) / F64(2 * bands)).cos()
-    Fraction.of_float(entry / noises[column]) else panic("it's finite")
+    Fraction.of_float(cosine_entry(bands, row, column) / noises[column]) else panic("it's finite")
   })))
 }
-
-fn largest_error(plan: Plan) -> F64 { plan.band_errors.max() else panic("there's a band") }
 
 // Whether each output is within its band's error, and a saved copy of the plan restores the scan.
 fn keeps_its_promises(plan: Plan, measured: Matrix, scan: [i32]) -> Bool {

@@ -2,23 +2,14 @@
 // test/overlap.sh runs it on a few. With the argument `sweep`, which slow/overlap_sweep.sh gives,
 // it tries many more sigmas and requests, and takes a few minutes.
 import lifting { Fraction, Matrix, Options, Plan, Range, Refusal }
+import ./support { overlap, overlap_matrix }
 
 const bands = 24
 const input = Range.unsigned(16)
 
-fn overlap(sigma: F64, row: Int, column: Int) -> F64 {
-  (-F64((row - column) * (row - column)) / (2.0 * sigma * sigma)).exp()
-}
-
 fn decimal_matrix(sigma: F64) -> Matrix {
   rows = List.filled_by(bands, i => List.filled_by(bands, j => "{overlap(sigma, i, j)}").join(" "))
   Matrix.parse(rows.join("; "))
-}
-
-fn binary_matrix(sigma: F64) -> Matrix {
-  Matrix.new(List.filled_by(bands, i => List.filled_by(bands, j => {
-    Fraction.of_float(overlap(sigma, i, j)) else panic("it's finite")
-  })))
 }
 
 type Missed { what: Text }
@@ -90,7 +81,7 @@ fn sweep() {
   for sigma in sigmas {
     for (name, options) in requests {
       _ = timed("sigma {sigma} in decimal, {name}", decimal_matrix(sigma), options, [0])
-      _ = timed("sigma {sigma} in binary, {name}", binary_matrix(sigma), options, [])
+      _ = timed("sigma {sigma} in binary, {name}", overlap_matrix(bands, sigma), options, [])
     }
   }
 }

@@ -3,6 +3,7 @@
 // test/vector_code.sh runs it.
 import lifting { Fraction, Layout, Matrix, Options, Plan, Range }
 import random
+import ./support { Shape }
 
 const pixel_count = 20_011
 
@@ -14,18 +15,11 @@ fn dense_matrix(bands: Size, edit rng: random.Rng) -> Matrix {
   matrix.with_row_divided(0, matrix.determinant())
 }
 
-fn position(layout: Layout, bands: Size, pixel: Size, band: Size) -> Int {
-  match layout {
-    :interleaved => pixel * bands + band
-    :planar => band * pixel_count + pixel
-  }
-}
-
-fn plain_forward(plan: Plan, samples: [i32], layout: Layout) -> List<i32> {
+fn plain_forward(plan: Plan, samples: [i32], shape: Shape) -> List<i32> {
   bands = plan.band_count()
   var mixed = copy samples
   for pixel in 0..pixel_count {
-    var values = List.filled_by(bands, band => Int(samples[position(layout, bands, pixel, band)]))
+    var values = List.filled_by(bands, band => Int(samples[shape.position(pixel, band)]))
     if values.all(value => plan.no_data is some(no_data) and value == no_data) { continue }
     for step in plan.steps {
       var sum = step.half()
@@ -35,15 +29,14 @@ fn plain_forward(plan: Plan, samples: [i32], layout: Layout) -> List<i32> {
 
     for band, output in plan.outputs {
       value = values[output.band]
-      mixed[position(layout, bands, pixel, band)] =
-        i32(if output.is_negated { -value } else { value })
+      mixed[shape.position(pixel, band)] = i32(if output.is_negated { -value } else { value })
     }
   }
 
   mixed
 }
 
-fn agrees(plan: Plan, layout: Layout, edit rng: random.Rng) -> Bool {
+fn agrees(plan: Plan, shape: Shape, edit rng: random.Rng) -> Bool {
   range = plan.input_range
   var original = List.filled_by(pixel_count * plan.band_count(), _ => match rng.below(3) {
     0 => range.low
@@ -54,25 +47,23 @@ fn agrees(plan: Plan, layout: Layout, edit rng: random.Rng) -> Bool {
   if plan.no_data is some(no_data) {
     for pixel in 0..pixel_count {
       if pixel / 1000 % 3 != 0 and rng.below(5) != 0 { continue }
-      for band in 0..plan.band_count() {
-        original[position(layout, plan.band_count(), pixel, band)] = no_data
-      }
+      for band in 0..plan.band_count() { original[shape.position(pixel, band)] = no_data }
     }
   }
 
   var samples = copy original
-  plan.forward(edit samples, layout)
-  if samples != plain_forward(plan, original, layout) { return false }
-  if not refuses_a_stray(plan, samples, layout, edit rng) { return false }
-  plan.inverse(edit samples, layout)
+  plan.forward(edit samples, shape.layout)
+  if samples != plain_forward(plan, original, shape) { return false }
+  if not refuses_a_stray(plan, samples, shape, edit rng) { return false }
+  plan.inverse(edit samples, shape.layout)
   samples == original
 }
 
 // The stray is either just outside its output's range or far outside it, where a limb would miss
 // it.
-fn refuses_a_stray(plan: Plan, mixed: [i32], layout: Layout, edit rng: random.Rng) -> Bool {
+fn refuses_a_stray(plan: Plan, mixed: [i32], shape: Shape, edit rng: random.Rng) -> Bool {
   (pixel, band) = (rng.below(pixel_count), rng.below(plan.band_count()))
-  at = position(layout, plan.band_count(), pixel, band)
+  at = shape.position(pixel, band)
   var damaged = copy mixed
   damaged[at] = if rng.below(2) == 0 {
     plan.output_ranges[band].high + 1
@@ -81,7 +72,7 @@ fn refuses_a_stray(plan: Plan, mixed: [i32], layout: Layout, edit rng: random.Rn
   }
 
   var samples = copy damaged
-  plan.inverse(edit samples, layout) catch e {
+  plan.inverse(edit samples, shape.layout) catch e {
     return e == :not_an_output(pixel) and samples == damaged
   }
 
@@ -104,7 +95,7 @@ fn main() -> u8 {
       for options in [Options {}, Options { no_data: i32.min_value() }, Options { no_data: 0 }] {
         plan = Plan.new(matrix, range, :least_error, options)
         for layout in Layout.all {
-          if agrees(plan, layout, edit rng) { continue }
+          if agrees(plan, Shape { layout, bands, pixels: pixel_count }, edit rng) { continue }
           Log.line("{bands} {layout.name} bands of {range} don't agree with the plain version")
           return 1
         }

@@ -2,6 +2,7 @@
 import lifting {
   BadMatrix, Matrix, Options, Plan, Range, Refusal, compare_measured_plans, compare_plans,
 }
+import ../programs/support { largest_error }
 import ../src/helpers { Bands }
 import ../src/matrices { Kind, any_kept_bands, measured_matrix }
 import ./common { color_plan }
@@ -11,8 +12,6 @@ const thirds = "2/3 2/3 1/3; -2/3 1/3 2/3; 1/3 -2/3 2/3"
 fn narrowest(options: Options) -> Plan {
   Plan.new(Matrix.parse(thirds), Range.unsigned(16), :least_width, options)
 }
-
-fn largest_error(plan: Plan) -> F64 { plan.band_errors.max() else panic("there's a band") }
 
 // Returns the figure that a request is refused with.
 fn figure_of(request: fn() -> Plan fails Refusal | BadMatrix) -> F64 {
@@ -132,7 +131,7 @@ test "a refusal's figure is the least limit that gives a plan" (request: Request
   expect figure_of(() => request.plans(figure.nextafter(-1.0))[0]) == figure
 }
 
-// Follows the notes: each lower width limit counts, until its error is twice the least so far.
+// Follows the README: each lower width limit counts, until its error is twice the least so far.
 fn expect_lower_widths_are_covered(measured: Matrix, kept_bands: [Int]) {
   (input, options) = (Range.unsigned(4), Options { max_orders: 50 })
   var least = F64.infinity()

@@ -1,4 +1,5 @@
 import lifting { Fraction, Goal, Matrix, Options, Plan, Range }
+import ../programs/support { overlap_matrix }
 import ../src/helpers { Bands }
 import ../src/matrices { Kind, any_kept_bands, any_matrix, measured_matrix }
 import ./common { color_plan }
@@ -240,12 +241,7 @@ test "a plan of overlapping bands keeps its faintest entries, and reads back the
   breadth: Hundredths,
   goal: Goal,
 ) {
-  sigma = F64(breadth) / 100.0
-  measured = Matrix.new(List.filled_by(bands + 1, i => List.filled_by(bands + 1, j => {
-    overlap = (-F64((i - j) * (i - j)) / (2.0 * sigma * sigma)).exp()
-    Fraction.of_float(overlap) else panic("it's finite")
-  })))
-
+  measured = overlap_matrix(bands + 1, F64(breadth) / 100.0)
   plan = Plan.from_measured(measured, Range.unsigned(16), goal, Options { max_orders: 50 }, [0])
   opened = Plan.from_json(plan.to_json())
   expect opened == plan and opened.measured_matrix == measured
