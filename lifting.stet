@@ -14,8 +14,9 @@ import ./src/matrix
 import ./src/range
 import ./src/saved
 import ./src/scaling { Scaling, is_scaled, keeps, shared_scales, stated_error }
-import ./src/search { Survey }
+import ./src/search
 import ./src/step
+import ./src/survey { Survey, best_drafts }
 import ./src/transform { Transform }
 
 pub type Fraction = fraction.Fraction
@@ -350,7 +351,7 @@ fn drafts_for(scaling: Scaling, input_range: Range, options: Options) -> List<Dr
 
   Options { max_width, max_orders, .. } = options
   max_error = options.max_error else {
-    drafts = search.best_drafts(scaling.matrix, input_range, max_width, max_orders)
+    drafts = best_drafts(scaling.matrix, input_range, max_width, max_orders)
     if drafts.is_empty() { fail :too_wide(max_width) }
     return drafts
   }

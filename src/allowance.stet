@@ -3,7 +3,8 @@ import ./draft { Draft }
 import ./fraction { Fraction }
 import ./range { Range, Width }
 import ./scaling { Scaling, divided }
-import ./search { Survey, unbeaten_drafts }
+import ./survey { Survey }
+import ./unbeaten { unbeaten_drafts }
 
 pub type Allowance {
   scaling: read Scaling,

@@ -1,17 +1,7 @@
-import ./factor { Pivot }
-import ./helpers { Bands, exact_draft }
+import ./helpers { Bands, all_orders, exact_draft }
 import ./matrices { Kind, any_kept_bands, measured_matrix }
 import ./matrix { Matrix }
-import ./model { all_pixels }
 import ./scaling { shared_scales }
-
-fn all_orders(bands: Size) -> List<List<Pivot>> {
-  each_once = all_pixels(bands, List.filled_by(bands, band => band))
-    .filter(order => Set.of(order).size == bands)
-  each_once.flat_map(rows => each_once.map(columns => {
-    List.filled_by(bands, at => Pivot { row: rows[at], column: columns[at] })
-  }))
-}
 
 fn expect_least_limit(measured: Matrix, kept_bands: [Int]) {
   scaling =

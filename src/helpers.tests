@@ -3,6 +3,7 @@ import random
 import ./draft { Draft, draft }
 import ./factor { Pivot }
 import ./matrix { Matrix }
+import ./model { all_pixels }
 import ./range { Range, Width }
 import ./sketch { Sketch }
 
@@ -14,6 +15,14 @@ pub fn any_order(bands: Size, edit rng: random.Rng) -> List<Pivot> {
   rng.shuffle(edit rows)
   rng.shuffle(edit columns)
   List.filled_by(bands, at => Pivot { row: rows[at], column: columns[at] })
+}
+
+pub fn all_orders(bands: Size) -> List<List<Pivot>> {
+  each_once = all_pixels(bands, List.filled_by(bands, band => band))
+    .filter(order => Set.of(order).size == bands)
+  each_once.flat_map(rows => each_once.map(columns => {
+    List.filled_by(bands, at => Pivot { row: rows[at], column: columns[at] })
+  }))
 }
 
 pub fn exact_draft(matrix: Matrix, order: [Pivot], input: Range, max_width: Width) -> Draft? {

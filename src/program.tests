@@ -5,8 +5,8 @@ import ./factor { Output }
 import ./helpers { Bands, any_pixels, any_range }
 import ./matrices { dense_matrix }
 import ./range { Range }
-import ./search { best_drafts }
 import ./step { Step }
+import ./survey { best_drafts }
 
 fn program_of(case: Case, direction: Direction) -> Program {
   Program.new(case.bounds, none, direction)

@@ -1,7 +1,7 @@
 import ./helpers { Bands }
 import ./matrices { Kind, matrix_of, measured_matrix }
 import ./scaling { shared_scales }
-import ./search { best_drafts }
+import ./survey { best_drafts }
 
 fn saved_text(kind: Kind, bands: Size, seed: u64) -> Text? {
   measured = each(matrix_of(kind, bands, seed), measured_matrix(kind, bands, seed))

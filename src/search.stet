@@ -1,225 +1,12 @@
-// Compares pivot orders for error and width. Floats rank the orders, and only the few that no other
-// beats on both counts are drafted, with exact bounds, so a float's rounding never gets into a
-// plan.
+// Ranks pivot orders for error and width by their estimates, which are made in floats, a batch at a
+// time. It tries every order if it may, and otherwise climbs from the greedy ones.
 import parallel
-import ./ball { Ball }
-import ./draft { Draft, draft }
 import ./estimate { Estimate, Estimator, lanes }
-import ./factor { Pivot, factor, greedy_order, triangular_order }
-import ./fraction { Fraction, order_is_transitive }
-import ./matrix { Matrix }
+import ./factor { Pivot, factor, greedy_order }
+import ./fraction { Fraction }
 import ./probe { Probe }
 import ./range { Range, Width }
-import ./sketch { Sketch, balls_of }
-import ./whole { WholeRow }
-
-// Returns drafts from the narrowest to the most accurate, each wider than the one before and with
-// less error. The list is empty if nothing that was tried fits. The determinant must be 1 or -1.
-pub fn best_drafts(
-  matrix: Matrix,
-  input: Range,
-  max_width: Width,
-  max_orders: Size,
-) -> List<Draft> {
-  claim every found in result {
-    found.bounds.width() <= max_width and found.bounds.are_for(input, matrix)
-  }
-
-  claim every free in Survey.even(matrix, input, max_orders).unlimited {
-    if free.bounds.width() <= max_width {
-      result.size > 0 and result[result.size - 1].error.is_at_most(free.error)
-    }
-  }
-
-  claim if max_width == widest {
-    every found in result {
-      any free in Survey.even(matrix, input, max_orders).unlimited { identical(found, free) }
-    }
-  }
-
-  var survey = Survey.even(matrix, input, max_orders)
-  unbeaten_drafts(survey.drafts_within(max_width))
-}
-
-// Finds a matrix's drafts under any width limit. Orders are ranked by the largest of their outputs'
-// errors, each times its cost.
-pub type Survey {
-  matrix: read Matrix,
-  whole_rows: List<WholeRow>,
-  probes: List<List<Probe>>,
-  balls: List<List<Ball>>?,
-  error_costs: List<F64>,
-  input: Range,
-  max_orders: Size,
-
-  // What the search finds with no width limit.
-  findings: Findings = Findings {},
-  pub readonly unlimited: List<Draft> = [],
-
-  // The greedy order for each spare band, once those have been needed.
-  greedy: List<List<Pivot>> = [],
-}
-  claim @whole_rows.size == @matrix.rows.size
-  claim every at, row in @whole_rows { row.stands_for(@matrix.rows[at]) }
-  claim every found in @unlimited { found.bounds.are_for(@input, @matrix) }
-
-pub spec fn Survey.is_of(self, input: Range, matrix: Matrix) -> Bool {
-  @input == input and @matrix == matrix
-}
-
-pub fn Survey.new(matrix: Matrix, error_costs: [F64], input: Range, max_orders: Size) -> Survey {
-  claim result.is_of(input, matrix)
-
-  probes = matrix.rows.map(row => row.map(Probe.of))
-  whole_rows = matrix.whole_rows()
-  balls = balls_of(matrix, whole_rows)
-  var survey = Survey { matrix, whole_rows, balls, probes, error_costs, input, max_orders }
-
-  survey.findings = survey.search(widest)
-  survey.unlimited = survey.drafts_of(survey.findings.unbeaten_orders(), widest)
-  if survey.unlimited.is_empty() { survey.unlimited = survey.greedy_drafts(widest) }
-
-  // With many bands, swaps seldom lead to this order, though it's exact for whole numbers.
-  if triangular_order(matrix.rows) is some(order) {
-    survey.unlimited += survey.drafts_of([order], widest)
-  }
-
-  survey
-}
-
-// Ranks orders by their `error_bound`.
-pub fn Survey.even(matrix: Matrix, input: Range, max_orders: Size) -> Survey {
-  claim result.is_of(input, matrix)
-
-  Survey.new(matrix, List.filled(matrix.size(), 1.0), input, max_orders)
-}
-
-const widest: Width = 64
-
-// Returns the drafts of the orders that looked best, though some of them may beat others.
-//
-// A search under a limit can miss a draft that fits, and that's found with no limit. A climb can't
-// pass through an order that's too wide, and an order that floats misjudge can crowd out a good
-// one. So those drafts are always included.
-pub fn Survey.drafts_within(edit self, max_width: Width) -> List<Draft> {
-  claim every found in result {
-    found.bounds.width() <= max_width and found.bounds.are_for(@input, @matrix)
-  }
-
-  claim identical(@unlimited, old @unlimited)
-  claim every free in @unlimited {
-    if free.bounds.width() <= max_width {
-      any found in result { identical(found, free) }
-    }
-  }
-
-  claim if max_width == widest {
-    every found in result {
-      any free in @unlimited { identical(found, free) }
-    }
-  }
-
-  fitting = @unlimited.filter(found => found.bounds.width() <= max_width)
-  if max_width == widest { return fitting }
-  var orders = @search(max_width).unbeaten_orders()
-  orders.retain(order => not fitting.any(found => found.sketch.order == order))
-  drafts = @drafts_of(orders, max_width) + fitting
-  if drafts.is_empty() { @greedy_drafts(max_width) } else { drafts }
-}
-
-fn Survey.search(self, max_width: Width) -> Findings {
-  search_orders(@probes, @error_costs, @input, max_width, @max_orders, @findings)
-}
-
-// An order that was estimated too wide, or not at all, may still fit.
-fn Survey.greedy_drafts(edit self, max_width: Width) -> List<Draft> {
-  if @greedy.is_empty() {
-    @greedy = parallel.filled_by(@probes.size, spare => @greedy_order(spare))
-  }
-
-  @drafts_of(@greedy, max_width)
-}
-
-// Floats can lose a very small entry, and balls a difference that's exactly zero. Fractions lose
-// nothing, but they're by far the slowest.
-fn Survey.greedy_order(self, spare: Size) -> List<Pivot> {
-  if greedy_order(@probes, spare) is some(order) { return order }
-  if @balls is some(rows) and greedy_order(rows, spare) is some(order) { return order }
-  greedy_order(@matrix.rows, spare) else panic("the matrix isn't singular")
-}
-
-pub fn unbeaten_drafts(take drafts: List<Draft>) -> List<Draft> {
-  claim every found in result {
-    any given in old drafts { identical(found, given) }
-  }
-
-  claim every given in old drafts {
-    result.size > 0 and result[result.size - 1].error.is_at_most(given.error)
-  }
-
-  unbeaten(drafts, found => found.bounds.width(), found => found.error)
-}
-
-// Returns none if the order can't be used.
-fn Survey.sketch(self, order: [Pivot]) -> Sketch? {
-  if @balls is some(rows) and Sketch.rough(rows, order) is some(rough) { return rough }
-  Sketch.exact(@whole_rows, order)
-}
-
-// Leaves out the orders that can't be used, or don't fit.
-fn Survey.drafts_of(self, orders: [List<Pivot>], max_width: Width) -> List<Draft> {
-  claim every found in result {
-    found.bounds.width() <= max_width and found.bounds.are_for(@input, @matrix)
-  }
-
-  attempts =
-    parallel.map(orders, order => draft(@whole_rows, try @sketch(order), @input, max_width))
-  var drafts = List<Draft>()
-  for attempt in take attempts {
-    if take attempt is some(found) { drafts.push(found) }
-  }
-
-  drafts
-}
-
-// Keeps the items that have less error than all that are narrower, and the best of each width.
-fn unbeaten<T: Owned + Copy>(
-  take items: List<T>,
-  width: fn(T) -> Int,
-  error: fn(T) -> Fraction,
-) -> List<T> {
-  claim every item in result {
-    any given in old items { identical(item, given) }
-  }
-
-  claim every given in old items {
-    result.size > 0 and error(result[result.size - 1]).is_at_most(error(given))
-  }
-
-  var sorted = items, kept = List<T>()
-  sorted.sort_by(width)
-  spec all = sorted
-  for at, item in take sorted {
-    invariant every given in all[..at] {
-      kept.size > 0 and error(kept[kept.size - 1]).is_at_most(error(given))
-    }
-
-    if kept.last() is some(previous) {
-      if not error(item).is_below(error(previous)) { continue }
-
-      // It beats the best so far, and so all that came before.
-      prove every given in all[..at] { error(item).is_at_most(error(given)) } by {
-        order_is_transitive(error(item), error(previous), error(given))
-      }
-
-      if width(item) == width(previous) { _ = kept.pop() }
-    }
-
-    kept.push(item)
-  }
-
-  kept
-}
+import ./unbeaten { unbeaten }
 
 // Returns (size!)^2, or none if that's too large for an Int.
 fn order_count(size: Size) -> Int? {
@@ -232,7 +19,7 @@ fn can_try_all(size: Size, max_orders: Size) -> Bool {
   order_count(size) is some(count) and count <= max_orders
 }
 
-data Trial { order: List<Pivot>, score: Estimate }
+pub data Trial { order: List<Pivot>, score: Estimate }
 
 pub type Goal = least_error | least_width
 
@@ -245,7 +32,7 @@ fn beats(a: Estimate, b: Estimate, goal: Goal) -> Bool {
 
 fn tie_break(score: Estimate) -> (Int, Int) { (score.band_width, score.step_count) }
 
-data Findings {
+pub data Findings {
   // The best order of each width.
   leaders: List<Trial> = [],
 
@@ -253,7 +40,7 @@ data Findings {
   widths: List<u8> = [],
 }
 
-fn Findings.unbeaten_orders(self) -> List<List<Pivot>> {
+pub fn Findings.unbeaten_orders(self) -> List<List<Pivot>> {
   exact = @leaders.map(trial => {
     (trial, Fraction.of_float(trial.score.error) else panic("a leader's error is finite"))
   })
@@ -263,7 +50,7 @@ fn Findings.unbeaten_orders(self) -> List<List<Pivot>> {
 }
 
 // `unlimited` is what the same search found with no width limit, or else empty.
-fn search_orders(
+pub fn search_orders(
   rows: [List<Probe>],
   error_costs: [F64],
   input: Range,

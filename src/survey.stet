@@ -1,0 +1,171 @@
+// Finds a matrix's drafts. A search ranks its orders in floats, and only the few that no other
+// beats on both error and width are drafted, with exact bounds. So a float's rounding never gets
+// into a plan.
+import parallel
+import ./ball { Ball }
+import ./draft { Draft, draft }
+import ./factor { Pivot, greedy_order, triangular_order }
+import ./matrix { Matrix }
+import ./probe { Probe }
+import ./range { Range, Width }
+import ./search { Findings, search_orders }
+import ./sketch { Sketch, balls_of }
+import ./unbeaten { unbeaten_drafts }
+import ./whole { WholeRow }
+
+// Returns drafts from the narrowest to the most accurate, each wider than the one before and with
+// less error. The list is empty if nothing that was tried fits. The determinant must be 1 or -1.
+pub fn best_drafts(
+  matrix: Matrix,
+  input: Range,
+  max_width: Width,
+  max_orders: Size,
+) -> List<Draft> {
+  claim every found in result {
+    found.bounds.width() <= max_width and found.bounds.are_for(input, matrix)
+  }
+
+  claim every free in Survey.even(matrix, input, max_orders).unlimited {
+    if free.bounds.width() <= max_width {
+      result.size > 0 and result[result.size - 1].error.is_at_most(free.error)
+    }
+  }
+
+  claim if max_width == widest {
+    every found in result {
+      any free in Survey.even(matrix, input, max_orders).unlimited { identical(found, free) }
+    }
+  }
+
+  var survey = Survey.even(matrix, input, max_orders)
+  unbeaten_drafts(survey.drafts_within(max_width))
+}
+
+// Finds a matrix's drafts under any width limit. Orders are ranked by the largest of their outputs'
+// errors, each times its cost.
+pub type Survey {
+  matrix: read Matrix,
+  whole_rows: List<WholeRow>,
+  probes: List<List<Probe>>,
+  balls: List<List<Ball>>?,
+  error_costs: List<F64>,
+  input: Range,
+  max_orders: Size,
+
+  // What the search finds with no width limit.
+  findings: Findings = Findings {},
+  pub readonly unlimited: List<Draft> = [],
+
+  // The greedy order for each spare band, once those have been needed.
+  greedy: List<List<Pivot>> = [],
+}
+  claim @whole_rows.size == @matrix.rows.size
+  claim every at, row in @whole_rows { row.stands_for(@matrix.rows[at]) }
+  claim every found in @unlimited { found.bounds.are_for(@input, @matrix) }
+
+pub spec fn Survey.is_of(self, input: Range, matrix: Matrix) -> Bool {
+  @input == input and @matrix == matrix
+}
+
+pub fn Survey.new(matrix: Matrix, error_costs: [F64], input: Range, max_orders: Size) -> Survey {
+  claim result.is_of(input, matrix)
+
+  probes = matrix.rows.map(row => row.map(Probe.of))
+  whole_rows = matrix.whole_rows()
+  balls = balls_of(matrix, whole_rows)
+  var survey = Survey { matrix, whole_rows, balls, probes, error_costs, input, max_orders }
+
+  survey.findings = survey.search(widest)
+  survey.unlimited = survey.drafts_of(survey.findings.unbeaten_orders(), widest)
+  if survey.unlimited.is_empty() { survey.unlimited = survey.greedy_drafts(widest) }
+
+  // With many bands, swaps seldom lead to this order, though it's exact for whole numbers.
+  if triangular_order(matrix.rows) is some(order) {
+    survey.unlimited += survey.drafts_of([order], widest)
+  }
+
+  survey
+}
+
+// Ranks orders by their `error_bound`.
+pub fn Survey.even(matrix: Matrix, input: Range, max_orders: Size) -> Survey {
+  claim result.is_of(input, matrix)
+
+  Survey.new(matrix, List.filled(matrix.size(), 1.0), input, max_orders)
+}
+
+const widest: Width = 64
+
+// Returns the drafts of the orders that looked best, though some of them may beat others.
+//
+// A search under a limit can miss a draft that fits, and that's found with no limit. A climb can't
+// pass through an order that's too wide, and an order that floats misjudge can crowd out a good
+// one. So those drafts are always included.
+pub fn Survey.drafts_within(edit self, max_width: Width) -> List<Draft> {
+  claim every found in result {
+    found.bounds.width() <= max_width and found.bounds.are_for(@input, @matrix)
+  }
+
+  claim identical(@unlimited, old @unlimited)
+  claim every free in @unlimited {
+    if free.bounds.width() <= max_width {
+      any found in result { identical(found, free) }
+    }
+  }
+
+  claim if max_width == widest {
+    every found in result {
+      any free in @unlimited { identical(found, free) }
+    }
+  }
+
+  fitting = @unlimited.filter(found => found.bounds.width() <= max_width)
+  if max_width == widest { return fitting }
+  var orders = @search(max_width).unbeaten_orders()
+  orders.retain(order => not fitting.any(found => found.sketch.order == order))
+  drafts = @drafts_of(orders, max_width) + fitting
+  if drafts.is_empty() { @greedy_drafts(max_width) } else { drafts }
+}
+
+fn Survey.search(self, max_width: Width) -> Findings {
+  search_orders(@probes, @error_costs, @input, max_width, @max_orders, @findings)
+}
+
+// An order that was estimated too wide, or not at all, may still fit.
+fn Survey.greedy_drafts(edit self, max_width: Width) -> List<Draft> {
+  if @greedy.is_empty() {
+    @greedy = parallel.filled_by(@probes.size, spare => @greedy_order(spare))
+  }
+
+  @drafts_of(@greedy, max_width)
+}
+
+// Floats can lose a very small entry, and balls a difference that's exactly zero. Fractions lose
+// nothing, but they're by far the slowest.
+fn Survey.greedy_order(self, spare: Size) -> List<Pivot> {
+  if greedy_order(@probes, spare) is some(order) { return order }
+  if @balls is some(rows) and greedy_order(rows, spare) is some(order) { return order }
+  greedy_order(@matrix.rows, spare) else panic("the matrix isn't singular")
+}
+
+// Returns none if the order can't be used.
+fn Survey.sketch(self, order: [Pivot]) -> Sketch? {
+  if @balls is some(rows) and Sketch.rough(rows, order) is some(rough) { return rough }
+  Sketch.exact(@whole_rows, order)
+}
+
+// Leaves out the orders that can't be used, or don't fit.
+fn Survey.drafts_of(self, orders: [List<Pivot>], max_width: Width) -> List<Draft> {
+  claim every found in result {
+    found.bounds.width() <= max_width and found.bounds.are_for(@input, @matrix)
+  }
+
+  attempts =
+    parallel.map(orders, order => draft(@whole_rows, try @sketch(order), @input, max_width))
+  var drafts = List<Draft>()
+  for attempt in take attempts {
+    if take attempt is some(found) { drafts.push(found) }
+  }
+
+  drafts
+}
