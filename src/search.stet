@@ -19,7 +19,7 @@ fn can_try_all(size: Size, max_orders: Size) -> Bool {
   order_count(size) is some(count) and count <= max_orders
 }
 
-pub data Trial { order: List<Pivot>, score: Estimate }
+data Trial { order: List<Pivot>, score: Estimate }
 
 pub type Goal = least_error | least_width
 
@@ -32,12 +32,20 @@ fn beats(a: Estimate, b: Estimate, goal: Goal) -> Bool {
 
 fn tie_break(score: Estimate) -> (Int, Int) { (score.band_width, score.step_count) }
 
-pub data Findings {
+pub type Findings {
   // The best order of each width.
-  leaders: List<Trial> = [],
+  leaders: List<Trial>,
 
-  // If all the orders were tried, the width of each in turn. One with no estimate has over 64.
-  widths: List<u8> = [],
+  // A search only has these if it estimated every order.
+  widths: OrderWidths? = none,
+}
+
+// The estimated width of every order, by its number in `each_order`. One that can't be used, or
+// didn't fit, has none.
+type OrderWidths { by_number: List<u8?> }
+
+fn OrderWidths.fits(self, number: Size, max_width: Width) -> Bool {
+  @by_number[number] is some(width) and width <= max_width
 }
 
 pub fn Findings.unbeaten_orders(self) -> List<List<Pivot>> {
@@ -49,30 +57,36 @@ pub fn Findings.unbeaten_orders(self) -> List<List<Pivot>> {
     .map(((trial, _)) => trial.order)
 }
 
-// `unlimited` is what the same search found with no width limit, or else empty.
-pub fn search_orders(
-  rows: [List<Probe>],
-  error_costs: [F64],
+// What all the searches of one matrix share. An order's error is the largest of its outputs'
+// errors, each times its cost.
+pub data Searcher {
+  rows: List<List<Probe>>,
+  error_costs: List<F64>,
   input: Range,
-  max_width: Width,
   max_orders: Size,
-  unlimited: Findings = Findings {},
-) -> Findings {
-  floats = rows.map(row => row.map(entry => entry.value))
-  var search = Search {
-    size: rows.size,
-    rows,
-    estimators: List.filled(estimator_count, Estimator.new(floats, error_costs, input, max_width)),
-    orders_left: max_orders,
-  }
+}
 
-  if can_try_all(rows.size, max_orders) {
-    search.try_all(max_width, unlimited)
-  } else {
+pub fn Searcher.search(self, max_width: Width) -> Findings {
+  var search = Search.new(self, max_width)
+  if not can_try_all(@rows.size, @max_orders) {
     search.try_some()
+    return Findings { leaders: search.leaders }
   }
 
-  Findings { leaders: search.leaders, widths: search.widths }
+  widths = OrderWidths { by_number: search.try_each(_ => true) }
+  Findings { leaders: search.leaders, widths }
+}
+
+// Like `search`, given what that found under a higher limit.
+//
+// An order that already fitted this limit would get the same estimate again. So only the others are
+// tried, and a limit that few orders exceed takes little time.
+pub fn Searcher.search_again(self, max_width: Width, earlier: Findings) -> Findings {
+  widths = earlier.widths else return @search(max_width)
+  var search = Search.new(self, max_width)
+  search.leaders = earlier.leaders.filter(trial => trial.score.width <= max_width)
+  _ = search.try_each(number => not widths.fits(number, max_width))
+  Findings { leaders: search.leaders }
 }
 
 // Each of these can keep a core busy.
@@ -95,7 +109,17 @@ type Search {
 
   // The best order so far of each width.
   leaders: List<Trial> = [],
-  widths: List<u8> = [],
+}
+
+fn Search.new(searcher: Searcher, max_width: Width) -> Search {
+  floats = searcher.rows.map(row => row.map(entry => entry.value))
+  estimator = Estimator.new(floats, searcher.error_costs, searcher.input, max_width)
+  Search {
+    size: floats.size,
+    rows: searcher.rows,
+    estimators: List.filled(estimator_count, estimator),
+    orders_left: searcher.max_orders,
+  }
 }
 
 // Returns an estimate for each order of the batch, and perhaps some more after those.
@@ -141,36 +165,34 @@ fn Search.record(edit self, index: Size, estimate: Estimate?) -> Estimate? {
   score
 }
 
-// Tries each order of the batch, and empties it.
-fn Search.try_batch(edit self) {
+// Tries each order of the batch, and empties it. Returns their estimated widths.
+fn Search.try_batch(edit self) -> List<u8?> {
   used = @batch.size / @size
-  if used == 0 { return }
+  if used == 0 { return [] }
   estimates = @estimate_batch()
-  for index in 0..used {
-    _ = @record(index, estimates[index])
-    @widths.push(estimates[index].map(estimate => u8(estimate.width)) else u8.max_value())
-  }
-
+  for index in 0..used { _ = @record(index, estimates[index]) }
   @batch.clear()
+  estimates[..used].map(estimate => estimate.map(found => u8(found.width)))
 }
 
-// An order that fitted this limit when there was none would get the same estimate again. So only
-// the others are tried, and a limit that few orders exceed takes little time.
-fn Search.try_all(edit self, max_width: Width, unlimited: Findings) {
-  @leaders = unlimited.leaders.filter(trial => trial.score.width <= max_width)
-  orders = permutations(@size)
-  for i, rows in orders {
-    for j, columns in orders {
-      if unlimited.widths.get(i * orders.size + j) is some(width) and width <= max_width {
-        continue
-      }
+// Tries the orders whose numbers are wanted, and returns their estimated widths in turn.
+fn Search.try_each(edit self, is_wanted: fn(Size) -> Bool) -> List<u8?> {
+  var widths = List<u8?>()
+  each_order(@size, (number, rows, columns) => {
+    if not is_wanted(number) { return }
+    for at, row in rows { @batch.push(Pivot { row, column: columns[at] }) }
+    if @batch.size == most_batch_orders * @size { widths += @try_batch() }
+  })
 
-      for at, row in rows { @batch.push(Pivot { row, column: columns[at] }) }
-      if @batch.size == most_batch_orders * @size { @try_batch() }
-    }
+  widths + @try_batch()
+}
+
+// Visits every order's rows and columns, and numbers the orders from 0 as it goes.
+fn each_order(size: Size, visit: fn(Size, [Size], [Size])) {
+  all = permutations(size)
+  for i, rows in all {
+    for j, columns in all { visit(i * all.size + j, rows, columns) }
   }
-
-  @try_batch()
 }
 
 fn permutations(size: Size) -> List<List<Size>> {
@@ -191,7 +213,7 @@ fn Search.try_some(edit self) {
   rows = @rows[..]
   greedy = parallel.filled_by(@size, spare => greedy_order(rows, spare)).filter_map(order => order)
   for order in greedy { @batch.extend(order) }
-  @try_batch()
+  _ = @try_batch()
 
   for goal in Goal.all {
     var start: Trial? = none

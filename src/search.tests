@@ -16,7 +16,9 @@ test "each leading order is as accurate as floats made it out" (bands: Bands<1, 
   (matrix, input) =
     (each(rounded_matrix(bands, seed), turned_matrix(bands, seed)), Range.unsigned(12))
   rows = matrix.rows.map(row => row.map(Probe.of))
-  trials = search_orders(rows, List.filled(bands, 1.0), input, 64, 1000).leaders
+  trials = Searcher { rows, error_costs: List.filled(bands, 1.0), input, max_orders: 1000 }.search(
+    64
+  ).leaders
   expect not trials.is_empty()
   for trial in trials {
     exact = exact_draft(matrix, trial.order, input, 64)
@@ -37,7 +39,7 @@ test "the search ends with the plain one's orders, wherever its budget runs out"
   rows = matrix.rows.map(row => row.map(Probe.of))
   (input, max_width) = (any_range(edit rng), any_width(edit rng))
   costs = any_costs(bands, edit rng)
-  found = search_orders(rows, costs, input, max_width, max_orders).leaders
+  found = Searcher { rows, error_costs: costs, input, max_orders }.search(max_width).leaders
   plain = plain_search.leading_trials(rows, costs, input, max_width, max_orders)
   expect found.map(trial => trial.order) == plain.map(trial => trial.order)
 }
@@ -56,7 +58,7 @@ test "a search under a limit scores as well when it reuses the one with no limit
   rows = matrix.rows.map(row => row.map(Probe.of))
   (input, costs) = (any_range(edit rng), any_costs(bands, edit rng))
   max_width = min(input.width() + rng.below(32), 64)
-  unlimited = search_orders(rows, costs, input, 64, plenty)
-  expect search_orders(rows, costs, input, max_width, plenty, unlimited).scores()
-    == search_orders(rows, costs, input, max_width, plenty).scores()
+  searcher = Searcher { rows, error_costs: costs, input, max_orders: plenty }
+  expect searcher.search_again(max_width, searcher.search(64)).scores()
+    == searcher.search(max_width).scores()
 }

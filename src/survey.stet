@@ -8,7 +8,7 @@ import ./factor { Pivot, greedy_order, triangular_order }
 import ./matrix { Matrix }
 import ./probe { Probe }
 import ./range { Range, Width }
-import ./search { Findings, search_orders }
+import ./search { Findings, Searcher }
 import ./sketch { Sketch, balls_of }
 import ./unbeaten { unbeaten_drafts }
 import ./whole { WholeRow }
@@ -41,19 +41,15 @@ pub fn best_drafts(
   unbeaten_drafts(survey.drafts_within(max_width))
 }
 
-// Finds a matrix's drafts under any width limit. Orders are ranked by the largest of their outputs'
-// errors, each times its cost.
+// Finds a matrix's drafts under any width limit.
 pub type Survey {
   matrix: read Matrix,
   whole_rows: List<WholeRow>,
-  probes: List<List<Probe>>,
   balls: List<List<Ball>>?,
-  error_costs: List<F64>,
-  input: Range,
-  max_orders: Size,
+  searcher: Searcher,
 
-  // What the search finds with no width limit.
-  findings: Findings = Findings {},
+  // What the search finds with no width limit, and the drafts that come of it.
+  first_findings: Findings,
   pub readonly unlimited: List<Draft> = [],
 
   // The greedy order for each spare band, once those have been needed.
@@ -61,22 +57,24 @@ pub type Survey {
 }
   claim @whole_rows.size == @matrix.rows.size
   claim every at, row in @whole_rows { row.stands_for(@matrix.rows[at]) }
-  claim every found in @unlimited { found.bounds.are_for(@input, @matrix) }
+  claim every found in @unlimited { found.bounds.are_for(@searcher.input, @matrix) }
 
 pub spec fn Survey.is_of(self, input: Range, matrix: Matrix) -> Bool {
-  @input == input and @matrix == matrix
+  @searcher.input == input and @matrix == matrix
 }
 
+// Ranks orders by the largest of their outputs' errors, each times its cost.
 pub fn Survey.new(matrix: Matrix, error_costs: [F64], input: Range, max_orders: Size) -> Survey {
   claim result.is_of(input, matrix)
 
   probes = matrix.rows.map(row => row.map(Probe.of))
   whole_rows = matrix.whole_rows()
   balls = balls_of(matrix, whole_rows)
-  var survey = Survey { matrix, whole_rows, balls, probes, error_costs, input, max_orders }
+  searcher = Searcher { rows: probes, error_costs, input, max_orders }
+  first_findings = searcher.search(widest)
+  var survey = Survey { matrix, whole_rows, balls, searcher, first_findings }
 
-  survey.findings = survey.search(widest)
-  survey.unlimited = survey.drafts_of(survey.findings.unbeaten_orders(), widest)
+  survey.unlimited = survey.drafts_of(survey.first_findings.unbeaten_orders(), widest)
   if survey.unlimited.is_empty() { survey.unlimited = survey.greedy_drafts(widest) }
 
   // With many bands, swaps seldom lead to this order, though it's exact for whole numbers.
@@ -103,7 +101,7 @@ const widest: Width = 64
 // one. So those drafts are always included.
 pub fn Survey.drafts_within(edit self, max_width: Width) -> List<Draft> {
   claim every found in result {
-    found.bounds.width() <= max_width and found.bounds.are_for(@input, @matrix)
+    found.bounds.width() <= max_width and found.bounds.are_for(@searcher.input, @matrix)
   }
 
   claim identical(@unlimited, old @unlimited)
@@ -121,20 +119,16 @@ pub fn Survey.drafts_within(edit self, max_width: Width) -> List<Draft> {
 
   fitting = @unlimited.filter(found => found.bounds.width() <= max_width)
   if max_width == widest { return fitting }
-  var orders = @search(max_width).unbeaten_orders()
+  var orders = @searcher.search_again(max_width, @first_findings).unbeaten_orders()
   orders.retain(order => not fitting.any(found => found.sketch.order == order))
   drafts = @drafts_of(orders, max_width) + fitting
   if drafts.is_empty() { @greedy_drafts(max_width) } else { drafts }
 }
 
-fn Survey.search(self, max_width: Width) -> Findings {
-  search_orders(@probes, @error_costs, @input, max_width, @max_orders, @findings)
-}
-
 // An order that was estimated too wide, or not at all, may still fit.
 fn Survey.greedy_drafts(edit self, max_width: Width) -> List<Draft> {
   if @greedy.is_empty() {
-    @greedy = parallel.filled_by(@probes.size, spare => @greedy_order(spare))
+    @greedy = parallel.filled_by(@searcher.rows.size, spare => @greedy_order(spare))
   }
 
   @drafts_of(@greedy, max_width)
@@ -143,7 +137,7 @@ fn Survey.greedy_drafts(edit self, max_width: Width) -> List<Draft> {
 // Floats can lose a very small entry, and balls a difference that's exactly zero. Fractions lose
 // nothing, but they're by far the slowest.
 fn Survey.greedy_order(self, spare: Size) -> List<Pivot> {
-  if greedy_order(@probes, spare) is some(order) { return order }
+  if greedy_order(@searcher.rows, spare) is some(order) { return order }
   if @balls is some(rows) and greedy_order(rows, spare) is some(order) { return order }
   greedy_order(@matrix.rows, spare) else panic("the matrix isn't singular")
 }
@@ -157,11 +151,13 @@ fn Survey.sketch(self, order: [Pivot]) -> Sketch? {
 // Leaves out the orders that can't be used, or don't fit.
 fn Survey.drafts_of(self, orders: [List<Pivot>], max_width: Width) -> List<Draft> {
   claim every found in result {
-    found.bounds.width() <= max_width and found.bounds.are_for(@input, @matrix)
+    found.bounds.width() <= max_width and found.bounds.are_for(@searcher.input, @matrix)
   }
 
-  attempts =
-    parallel.map(orders, order => draft(@whole_rows, try @sketch(order), @input, max_width))
+  attempts = parallel.map(
+    orders,
+    order => draft(@whole_rows, try @sketch(order), @searcher.input, max_width),
+  )
   var drafts = List<Draft>()
   for attempt in take attempts {
     if take attempt is some(found) { drafts.push(found) }
