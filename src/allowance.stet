@@ -42,9 +42,8 @@ pub fn Allowance.new(
 
 // Returns drafts that fit the width, whatever their errors.
 //
-// Weights with fewer fraction bits can happen to give less error. So until one is admitted, this
-// tries lower width limits too, for as long as they come close. Which ones it tries doesn't depend
-// on the error limit, so asking again with their `least_limit` finds the same draft.
+// Weights with fewer fraction bits can happen to give less error. So if the width limit gives no
+// draft that's admitted, this tries lower ones too.
 pub fn Allowance.candidates(edit self, max_width: Width) -> List<Draft> {
   claim every found in result { @fits(found, max_width) }
 
@@ -54,29 +53,45 @@ pub fn Allowance.candidates(edit self, max_width: Width) -> List<Draft> {
     }
   }
 
-  var drafts = List<Draft>(), width = max_width, least = F64.infinity()
-  loop {
-    invariant width <= max_width and every found in drafts { @fits(found, max_width) }
-    invariant width == max_width or every free in @even.unlimited {
-      if free.bounds.width() <= max_width {
-        any found in drafts { identical(found, free) }
-      }
-    }
-
-    latest = @searched(width)
-    widest = latest.map(found => found.bounds.width()).max() else return drafts
-    below = if @scaling.matrix.size() <= most_thorough_bands { width - 1 } else { widest - 1 }
-    limit = @least_limit(latest)
-    is_close = drafts.is_empty() or limit < 2.0 * least
-    least = min(least, limit)
-    drafts += latest
-    if latest.any(found => @admits(found)) or not is_close or below == 0 { return drafts }
-    width = below
-  }
+  drafts = @searched(max_width)
+  if drafts.is_empty() or @admits_any(drafts) { return drafts }
+  narrower = @searched_below(max_width, drafts)
+  drafts + narrower
 }
 
-// A limit that's above all of these drafts can still give others, by narrowing an order that lost
-// to them. With more bands than this, it would take too long to search under each such limit.
+// Searches under lower and lower width limits until a draft is admitted, for as long as they come
+// close. Which ones it tries doesn't depend on the error limit, so asking again with their
+// `least_limit` finds the same draft.
+fn Allowance.searched_below(edit self, max_width: Width, first: [Draft]) -> List<Draft> {
+  claim every found in result { @fits(found, max_width) }
+
+  var drafts = List<Draft>(), least = @least_limit(first), next = @width_after(max_width, first)
+  while next is some(width) {
+    latest = @searched(width)
+    if latest.is_empty() { break }
+
+    limit = @least_limit(latest)
+    is_worth_going_on = not @admits_any(latest) and limit < close_ratio * least
+    next = if is_worth_going_on { @width_after(width, latest) } else { none }
+    least = min(least, limit)
+    drafts += latest
+  }
+
+  drafts
+}
+
+// A search comes close if its error is under this many times the least so far.
+const close_ratio = 2.0
+
+// Returns the width limit to try after the one that gave these drafts, or none if it would be 0.
+fn Allowance.width_after(self, max_width: Width, drafts: [Draft]) -> Width? {
+  if @scaling.matrix.size() <= most_thorough_bands { return Width.of(max_width - 1) }
+  widest = drafts.map(found => found.bounds.width()).max() else panic("there's a draft")
+  Width.of(widest - 1)
+}
+
+// A limit that's above all of a search's drafts can still give others, by narrowing an order that
+// lost to them. With more bands than this, it would take too long to search under each such limit.
 const most_thorough_bands = 5
 
 fn Allowance.searched(edit self, max_width: Width) -> List<Draft> {
@@ -125,6 +140,8 @@ spec fn are_at_most(errors: [F64], limit: F64) -> Bool {
 pub fn Allowance.admits(self, found: Draft) -> Bool {
   @scaling.band_errors(found.bounds).all(error => error <= @max_error)
 }
+
+fn Allowance.admits_any(self, drafts: [Draft]) -> Bool { drafts.any(found => @admits(found)) }
 
 // Returns the least limit that would admit one of the drafts.
 pub fn Allowance.least_limit(self, drafts: [Draft]) -> F64 {
