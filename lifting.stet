@@ -18,6 +18,7 @@ import ./src/search
 import ./src/step
 import ./src/survey { Survey, best_drafts }
 import ./src/transform { Transform }
+import ./src/unbeaten { are_among }
 
 pub type Fraction = fraction.Fraction
 pub type Matrix = matrix.Matrix
@@ -288,7 +289,7 @@ fn all_plans(scaling: Scaling, input_range: Range, options: Options) -> List<Pla
 
   claim if succeeds and options.has_no_limits() {
     every plan in result {
-      any free in Survey.even(scaling.matrix, input_range, options.max_orders).unlimited {
+      any free in Survey.even(scaling.matrix, input_range, options.max_orders).unlimited_drafts {
         plan.width == free.bounds.width()
           and identical(plan.bounds.error(), free.error)
           and identical(plan.band_errors, scaling.band_errors(free.bounds))
@@ -308,11 +309,9 @@ fn best_plan(take scaling: Scaling, input_range: Range, goal: Goal, options: Opt
     result.is_for((old scaling).measured, input_range, options) and result.has_scaling(old scaling)
   }
 
-  claim every free in Survey.even((old scaling).matrix, input_range, options.max_orders).unlimited {
-    if free.bounds.width() <= options.max_width
-        and options.admits((old scaling).band_errors(free.bounds)) {
-      succeeds and (goal is :least_width or result.bounds.error().is_at_most(free.error))
-    }
+  claim if fails { loses_no_draft(old scaling, input_range, options, none) }
+  claim if succeeds and goal is :least_error {
+    loses_no_draft(old scaling, input_range, options, result.bounds.error())
   }
 
   var drafts = drafts_for(scaling, input_range, options)
@@ -334,19 +333,13 @@ fn drafts_for(scaling: Scaling, input_range: Range, options: Options) -> List<Dr
     }
   }
 
-  claim every free in Survey.even(scaling.matrix, input_range, options.max_orders).unlimited {
-    if free.bounds.width() <= options.max_width
-        and options.admits(scaling.band_errors(free.bounds)) {
-      succeeds and result[result.size - 1].error.is_at_most(free.error)
-    }
+  claim if fails { loses_no_draft(scaling, input_range, options, none) }
+  claim if succeeds {
+    loses_no_draft(scaling, input_range, options, result[result.size - 1].error)
   }
 
   claim if succeeds and options.has_no_limits() {
-    every found in result {
-      any free in Survey.even(scaling.matrix, input_range, options.max_orders).unlimited {
-        identical(found, free)
-      }
-    }
+    are_among(result, Survey.even(scaling.matrix, input_range, options.max_orders).unlimited_drafts)
   }
 
   Options { max_width, max_orders, .. } = options
@@ -362,6 +355,22 @@ fn drafts_for(scaling: Scaling, input_range: Range, options: Options) -> List<Dr
   admitted = allowance.best_of(candidates, max_width)
   if admitted.is_empty() { fail :too_inaccurate(allowance.least_limit(candidates)) }
   admitted
+}
+
+// Whether the least error that's offered, which is none for a refusal, is as good as that of each
+// draft that's found with no limits, and that meets the request's.
+spec fn loses_no_draft(
+  scaling: Scaling,
+  input_range: Range,
+  options: Options,
+  offered: Fraction?,
+) -> Bool {
+  every free in Survey.even(scaling.matrix, input_range, options.max_orders).unlimited_drafts {
+    if free.bounds.width() <= options.max_width
+        and options.admits(scaling.band_errors(free.bounds)) {
+      offered is some(error) and error.is_at_most(free.error)
+    }
+  }
 }
 
 fn checked_plan(

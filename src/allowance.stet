@@ -4,7 +4,7 @@ import ./fraction { Fraction }
 import ./range { Range, Width }
 import ./scaling { Scaling, divided }
 import ./survey { Survey }
-import ./unbeaten { unbeaten_drafts }
+import ./unbeaten { are_among, is_matched, unbeaten_drafts }
 
 pub type Allowance {
   scaling: read Scaling,
@@ -46,12 +46,7 @@ pub fn Allowance.new(
 // draft that's admitted, this tries lower ones too.
 pub fn Allowance.candidates(edit self, max_width: Width) -> List<Draft> {
   claim every found in result { @fits(found, max_width) }
-
-  claim every free in (old self).even.unlimited {
-    if free.bounds.width() <= max_width {
-      any found in result { identical(found, free) }
-    }
-  }
+  claim are_among((old self).even.promised_drafts(max_width), result)
 
   drafts = @searched(max_width)
   if drafts.is_empty() or @admits_any(drafts) { return drafts }
@@ -96,13 +91,8 @@ const most_thorough_bands = 5
 
 fn Allowance.searched(edit self, max_width: Width) -> List<Draft> {
   claim every found in result { @fits(found, max_width) }
-
-  claim identical(@even.unlimited, (old self).even.unlimited)
-  claim every free in @even.unlimited {
-    if free.bounds.width() <= max_width {
-      any found in result { identical(found, free) }
-    }
-  }
+  claim identical(@even.unlimited_drafts, (old self).even.unlimited_drafts)
+  claim are_among(@even.promised_drafts(max_width), result)
 
   var drafts = @even.drafts_within(max_width)
   if not drafts.is_empty() and edit @weighted is some(survey) {
@@ -159,7 +149,7 @@ pub fn Allowance.best_of(edit self, drafts: [Draft], max_width: Width) -> List<D
   claim every found in result { @fits(found, max_width) and @admits(found) }
   claim every given in drafts {
     if are_at_most((old self).scaling.band_errors(given.bounds), (old self).max_error) {
-      result.size > 0 and result[result.size - 1].error.is_at_most(given.error)
+      is_matched(given, result)
     }
   }
 
@@ -174,9 +164,7 @@ fn Allowance.admitted(self, drafts: [Draft]) -> List<Draft> {
   }
 
   claim every given in drafts {
-    if are_at_most(@scaling.band_errors(given.bounds), @max_error) {
-      result.size > 0 and result[result.size - 1].error.is_at_most(given.error)
-    }
+    if are_at_most(@scaling.band_errors(given.bounds), @max_error) { is_matched(given, result) }
   }
 
   unbeaten_drafts(drafts.filter(found => @admits(found)))

@@ -10,7 +10,7 @@ import ./probe { Probe }
 import ./range { Range, Width }
 import ./search { Findings, Searcher }
 import ./sketch { Sketch, balls_of }
-import ./unbeaten { unbeaten_drafts }
+import ./unbeaten { are_among, is_matched, unbeaten_drafts }
 import ./whole { WholeRow }
 
 // Returns drafts from the narrowest to the most accurate, each wider than the one before and with
@@ -25,16 +25,12 @@ pub fn best_drafts(
     found.bounds.width() <= max_width and found.bounds.are_for(input, matrix)
   }
 
-  claim every free in Survey.even(matrix, input, max_orders).unlimited {
-    if free.bounds.width() <= max_width {
-      result.size > 0 and result[result.size - 1].error.is_at_most(free.error)
-    }
+  claim every promised in Survey.even(matrix, input, max_orders).promised_drafts(max_width) {
+    is_matched(promised, result)
   }
 
   claim if max_width == widest {
-    every found in result {
-      any free in Survey.even(matrix, input, max_orders).unlimited { identical(found, free) }
-    }
+    are_among(result, Survey.even(matrix, input, max_orders).unlimited_drafts)
   }
 
   var survey = Survey.even(matrix, input, max_orders)
@@ -50,17 +46,22 @@ pub type Survey {
 
   // What the search finds with no width limit, and the drafts that come of it.
   first_findings: Findings,
-  pub readonly unlimited: List<Draft> = [],
+  pub readonly unlimited_drafts: List<Draft> = [],
 
   // The greedy order for each spare band, once those have been needed.
   greedy: List<List<Pivot>> = [],
 }
   claim @whole_rows.size == @matrix.rows.size
   claim every at, row in @whole_rows { row.stands_for(@matrix.rows[at]) }
-  claim every found in @unlimited { found.bounds.are_for(@searcher.input, @matrix) }
+  claim every found in @unlimited_drafts { found.bounds.are_for(@searcher.input, @matrix) }
 
 pub spec fn Survey.is_of(self, input: Range, matrix: Matrix) -> Bool {
   @searcher.input == input and @matrix == matrix
+}
+
+// A width limit never loses these: the drafts that are found with no limit, and that fit it.
+pub spec fn Survey.promised_drafts(self, max_width: Width) -> [Draft] {
+  @unlimited_drafts.filter(found => found.bounds.width() <= max_width)
 }
 
 // Ranks orders by the largest of their outputs' errors, each times its cost.
@@ -74,12 +75,12 @@ pub fn Survey.new(matrix: Matrix, error_costs: [F64], input: Range, max_orders: 
   first_findings = searcher.search(widest)
   var survey = Survey { matrix, whole_rows, balls, searcher, first_findings }
 
-  survey.unlimited = survey.drafts_of(survey.first_findings.unbeaten_orders(), widest)
-  if survey.unlimited.is_empty() { survey.unlimited = survey.greedy_drafts(widest) }
+  survey.unlimited_drafts = survey.drafts_of(survey.first_findings.unbeaten_orders(), widest)
+  if survey.unlimited_drafts.is_empty() { survey.unlimited_drafts = survey.greedy_drafts(widest) }
 
   // With many bands, swaps seldom lead to this order, though it's exact for whole numbers.
   if triangular_order(matrix.rows) is some(order) {
-    survey.unlimited += survey.drafts_of([order], widest)
+    survey.unlimited_drafts += survey.drafts_of([order], widest)
   }
 
   survey
@@ -98,26 +99,17 @@ const widest: Width = 64
 //
 // A search under a limit can miss a draft that fits, and that's found with no limit. A climb can't
 // pass through an order that's too wide, and an order that floats misjudge can crowd out a good
-// one. So those drafts are always included.
+// one. So the promised drafts are always included.
 pub fn Survey.drafts_within(edit self, max_width: Width) -> List<Draft> {
   claim every found in result {
     found.bounds.width() <= max_width and found.bounds.are_for(@searcher.input, @matrix)
   }
 
-  claim identical(@unlimited, old @unlimited)
-  claim every free in @unlimited {
-    if free.bounds.width() <= max_width {
-      any found in result { identical(found, free) }
-    }
-  }
+  claim identical(@unlimited_drafts, old @unlimited_drafts)
+  claim are_among(@promised_drafts(max_width), result)
+  claim if max_width == widest { are_among(result, @unlimited_drafts) }
 
-  claim if max_width == widest {
-    every found in result {
-      any free in @unlimited { identical(found, free) }
-    }
-  }
-
-  fitting = @unlimited.filter(found => found.bounds.width() <= max_width)
+  fitting = @unlimited_drafts.filter(found => found.bounds.width() <= max_width)
   if max_width == widest { return fitting }
   var orders = @searcher.search_again(max_width, @first_findings).unbeaten_orders()
   orders.retain(order => not fitting.any(found => found.sketch.order == order))

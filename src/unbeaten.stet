@@ -2,15 +2,21 @@
 import ./draft { Draft }
 import ./fraction { Fraction, order_is_transitive }
 
+pub spec fn are_among(drafts: [Draft], others: [Draft]) -> Bool {
+  every found in drafts {
+    any other in others { identical(found, other) }
+  }
+}
+
+// Whether the last of the drafts, which is their most accurate, has no more error than the rival.
+pub spec fn is_matched(rival: Draft, drafts: [Draft]) -> Bool {
+  drafts.size > 0 and drafts[drafts.size - 1].error.is_at_most(rival.error)
+}
+
 // Returns them from the narrowest to the most accurate.
 pub fn unbeaten_drafts(take drafts: List<Draft>) -> List<Draft> {
-  claim every found in result {
-    any given in old drafts { identical(found, given) }
-  }
-
-  claim every given in old drafts {
-    result.size > 0 and result[result.size - 1].error.is_at_most(given.error)
-  }
+  claim are_among(result, old drafts)
+  claim every given in old drafts { is_matched(given, result) }
 
   unbeaten(drafts, found => found.bounds.width(), found => found.error)
 }
