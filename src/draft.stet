@@ -1,12 +1,13 @@
 // Turns a pivot order into fixed-point steps, with their bounds.
 import ./bounds { Bounds, Tracker }
-import ./factor { Factors, Shear }
-import ./fraction { Fraction, quotient }
+import ./factor { Factors, Pivot, Shear }
+import ./fraction { Fraction }
 import ./minors { exact_factors }
 import ./product { multiplies_out }
 import ./range { Range, Width }
 import ./scalar { Scalar }
-import ./sketch { Sketch, max_short, short_bits }
+import ./short { ShortShear, drift_doubt, shortened }
+import ./sketch { Sketch }
 import ./step { Shift, Step, max_shift }
 import ./whole { WholeRow }
 
@@ -15,10 +16,18 @@ import ./whole { WholeRow }
 // drift by exactly 1/64, where floats and fractions would disagree, so the limit is just above it.
 pub fn drift_limit<N: Scalar>() -> N { N.ratio(15_626, 1_000_003) }
 
+const short_drift_limit = shortened(drift_limit<Fraction>())
+
 pub type Draft {
-  pub readonly sketch: Sketch,
+  pub readonly order: List<Pivot>,
   pub readonly bounds: Bounds,
+
+  // This repeats `bounds.error()`, so that claims can compare drafts without calling that. It may
+  // panic, and a proof would then have to show that it doesn't.
   pub readonly error: Fraction,
+
+  // If its sketch had these, they needn't be found again.
+  exact_factors: Factors<Fraction>?,
 }
   claim @error == @bounds.error()
 
@@ -34,23 +43,21 @@ pub fn draft(rows: [WholeRow], take sketch: Sketch, input: Range, max_width: Wid
   }
 
   var tracker = Tracker.new(rows.size, input)
-  for shear in sketch.factors.shears {
-    step = try best_step(shear, tracker.ranges(), max_width)
+  for at in 0..sketch.shears.size {
+    step = try best_step(sketch, at, tracker.ranges(), max_width)
     tracker = try tracker.after(step)
   }
 
-  bounds = try tracker.finish(rows, sketch.factors.outputs)
+  bounds = try tracker.finish(rows, sketch.outputs)
   if bounds.width() > max_width { return none }
-  Draft { sketch, bounds, error: bounds.error() }
+  Draft { order: sketch.order, bounds, error: bounds.error(), exact_factors: sketch.exact_factors }
 }
 
 // Returns the exact factors. It panics rather than give any that a saved plan would be refused for.
 pub fn Draft.checked_factors(self) -> Factors<Fraction> {
-  factors = if @sketch.is_exact {
-    @sketch.factors
-  } else {
-    exact_factors(@bounds.rows, @sketch.order) else panic("an order that was sketched can be used")
-  }
+  factors = @exact_factors
+    else exact_factors(@bounds.rows, @order)
+    else panic("an order that was sketched can be used")
 
   is_sketched = factors.outputs == @bounds.scheme.outputs
     and factors.shears.size == @steps().size
@@ -60,25 +67,36 @@ pub fn Draft.checked_factors(self) -> Factors<Fraction> {
   factors
 }
 
-// Uses the fewest fraction bits that are enough, or as many as help and fit.
-fn best_step(shear: Shear<Fraction>, ranges: [Range], max_width: Width) -> Step? {
-  short = try shortened(shear)
-  var best: Step? = none, least = Drift { low: 0, high: 0 }
+// Rounds one of the sketch's shears, with the fewest fraction bits that are enough, or as many as
+// help and fit.
+//
+// Drifts that are too close for the short coefficients to tell are settled by the exact ones. A
+// sketch from balls has none, so there the short ones decide.
+fn best_step(sketch: Sketch, at: Size, ranges: [Range], max_width: Width) -> Step? {
+  (short, doubt) = (sketch.shears[at], drift_doubt(ranges))
+  var best: Step? = none, least = i128(0)
   for shift in 0..=max_shift {
     step = short.rounded(shift) else break
     width = step.width(ranges) else break
     if width > max_width { break }
 
     drift = short.drift_of(step, ranges)
-    is_enough = drift.high <= short_limit
-      or (drift.low <= short_limit
-        and not drift_limit<Fraction>().is_below(exact_drift(step, shear, ranges)))
+    is_enough = if (drift - short_drift_limit).abs() <= doubt
+        and sketch.exact_factors is some(exact) {
+      not drift_limit<Fraction>().is_below(exact_drift(step, exact.shears[at], ranges))
+    } else {
+      drift <= short_drift_limit
+    }
+
     if is_enough { return step }
 
     is_better = best is not some(rival)
-      or drift.high < least.low
-      or (not is_same_sum(step, rival)
-        and exact_drift(step, shear, ranges).is_below(exact_drift(rival, shear, ranges)))
+      or if (drift - least).abs() <= 2 * doubt and sketch.exact_factors is some(exact) {
+        drifts_less(step, rival, exact.shears[at], ranges)
+      } else {
+        drift < least
+      }
+
     if is_better { (best, least) = (step, drift) }
   }
 
@@ -87,55 +105,15 @@ fn best_step(shear: Shear<Fraction>, ranges: [Range], max_width: Width) -> Step?
 
 // Rounds each coefficient to the nearest weight. Returns none if one doesn't fit in an i32.
 pub fn rounded(shear: Shear<Fraction>, shift: Shift) -> Step? {
-  (try shortened(shear)).rounded(shift)
+  ShortShear.of(shear).rounded(shift)
 }
 
-// Each coefficient is rounded down to `short_bits` fraction bits, which settle nearly every
-// question about drift.
-data ShortShear { target: Size, coefficients: List<i128> }
-
-// Returns none if a coefficient is far too large for any weight.
-fn shortened(shear: Shear<Fraction>) -> ShortShear? {
-  var coefficients = List<i128>()
-  for coefficient in shear.coefficients {
-    short = try in_short_units(coefficient)
-    if not (-max_short <= short <= max_short) { return none }
-    coefficients.push(short)
-  }
-
-  ShortShear { target: shear.target, coefficients }
-}
-
-fn in_short_units(x: Fraction) -> i128? {
-  quotient(x.numerator.shl(short_bits), x.denominator).to_i128()
-}
-
-const short_limit = in_short_units(drift_limit<Fraction>()) else panic("it's less than 1")
-
-fn ShortShear.rounded(self, shift: Shift) -> Step? {
-  var weights = List.filled(@coefficients.size, i32(0))
-  for band, coefficient in @coefficients {
-    weights[band] = try i32.of(((coefficient >> (short_bits - 1 - shift)) + 1) >> 1)
-  }
-
-  Step { target: @target, weights, shift }
+fn drifts_less(finer: Step, coarser: Step, shear: Shear<Fraction>, ranges: [Range]) -> Bool {
+  not is_same_sum(finer, coarser)
+    and exact_drift(finer, shear, ranges).is_below(exact_drift(coarser, shear, ranges))
 }
 
 // A step's drift is the most by which its sum can differ from its shear's, before it's rounded.
-// These bounds on it have `short_bits` fraction bits.
-data Drift { low: i128, high: i128 }
-
-fn ShortShear.drift_of(self, step: Step, ranges: [Range]) -> Drift {
-  var drift = i128(0), doubt = i128(0)
-  for band, coefficient in @coefficients {
-    miss = coefficient - (i128(step.weights[band]) << (short_bits - step.shift))
-    drift += miss.abs() * ranges[band].peak()
-    doubt += ranges[band].peak()
-  }
-
-  Drift { low: drift - doubt, high: drift + doubt }
-}
-
 fn exact_drift(step: Step, shear: Shear<Fraction>, ranges: [Range]) -> Fraction {
   var drift = Fraction.new(0)
   for band, coefficient in shear.coefficients {

@@ -94,7 +94,7 @@ test "longer samples go in floats, and the longest in integers" {
 fn planned_case(bands: Size, input: Range, seed: u64) -> Case? {
   drafts = best_drafts(dense_matrix(bands, 2, seed), input, 64, 100)
   found = try drafts.last()
-  Case { input, steps: found.steps(), outputs: found.sketch.factors.outputs, bounds: found.bounds }
+  Case { input, steps: found.steps(), outputs: found.bounds.scheme.outputs, bounds: found.bounds }
 }
 
 test "a long chain carries, and takes weights that are too long for two parts" {

@@ -2,52 +2,40 @@
 //
 // If a matrix has long entries, its exact coefficients run to many thousands of digits, and take
 // seconds to find. A search drafts hundreds of orders, and only needs the first few digits of each.
-import big { Integer }
 import ./ball { Ball }
-import ./factor { Factors, Pivot, Shear, factor }
+import ./factor { Factors, Output, Pivot, factor }
 import ./fraction { Fraction }
 import ./matrix { Matrix }
 import ./minors { exact_factors }
+import ./short { ShortShear, short_bits }
 import ./whole { WholeRow }
 
-// Unless they're exact, the factors' coefficients are cut to `short_bits` fraction bits. They still
-// round to the same weights as the exact ones, with any shift.
-pub data Sketch { order: List<Pivot>, factors: Factors<Fraction>, is_exact: Bool }
+pub data Sketch {
+  order: List<Pivot>,
+  shears: List<ShortShear>,
+  outputs: List<Output>,
 
-// A coefficient's first few bits give its weight for every shift.
-pub const short_bits = 64
-
-// In units of the last of those bits. A coefficient beyond this is far too large for any weight.
-pub const max_short = i128(1) << (short_bits + 32)
+  // What the shears were shortened from, unless that was balls.
+  exact_factors: Factors<Fraction>?,
+}
 
 // Returns none if the order can't be used.
 pub fn Sketch.exact(rows: [WholeRow], order: [Pivot]) -> Sketch? {
-  Sketch { order, factors: try exact_factors(rows, order), is_exact: true }
+  found = try exact_factors(rows, order)
+  shears = found.shears.map(ShortShear.of)
+  Sketch { order, shears, outputs: found.outputs, exact_factors: found }
 }
 
 // Returns none if the balls leave a weight, a sign or the need for a step in doubt.
 pub fn Sketch.rough(rows: [List<Ball>], order: [Pivot]) -> Sketch? {
   found = try factor(rows, order)
-  var shears = List<Shear<Fraction>>()
+  var shears = List<ShortShear>()
   for shear in found.shears {
     if shear.coefficients.all(coefficient => coefficient.may_be_zero()) { return none }
-    var coefficients = List<Fraction>()
-    for coefficient in shear.coefficients { coefficients.push(try cut_short(coefficient)) }
-    shears.push(Shear { target: shear.target, coefficients })
+    shears.push(try ShortShear.of_balls(shear))
   }
 
-  Sketch { order, factors: Factors { shears, outputs: found.outputs }, is_exact: false }
-}
-
-// No weight changes at a whole number, so it doesn't matter which side of one a coefficient is on.
-fn cut_short(coefficient: Ball) -> Fraction? {
-  (low, high) = coefficient.ends(short_bits)
-  is_settled = low == high
-    or (low.add_int(1) == high and high.magnitude.low_bits(short_bits).is_zero())
-    or low.compare(Integer.from_i128(max_short)) > 0
-    or high.compare(Integer.from_i128(-max_short)) < 0
-  if not is_settled { return none }
-  Fraction.whole(high).over_whole(Integer.from_int(1).shl(short_bits))
+  Sketch { order, shears, outputs: found.outputs, exact_factors: none }
 }
 
 // Returns none if the entries are so short that exact numbers are as quick.

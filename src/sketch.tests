@@ -7,12 +7,12 @@ import ./step { max_shift }
 // Returns whether the balls were precise enough to give a sketch.
 fn expect_exact_weights(matrix: Matrix, order: [Pivot], bits: Size) -> Bool {
   balls = matrix.rows.map(row => row.map(entry => Ball.of(entry, bits)))
-  rough = (Sketch.rough(balls, order) else return false).factors
+  rough = Sketch.rough(balls, order) else return false
   exact = exact_factors(matrix.whole_rows(), order) else panic("the order can be used")
   expect rough.outputs == exact.outputs and rough.shears.size == exact.shears.size
   for at, shear in exact.shears {
     for shift in 0..=max_shift {
-      expect rounded(rough.shears[at], shift) == rounded(shear, shift)
+      expect rough.shears[at].rounded(shift) == rounded(shear, shift)
     }
   }
 

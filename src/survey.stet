@@ -112,7 +112,7 @@ pub fn Survey.drafts_within(edit self, max_width: Width) -> List<Draft> {
   fitting = @unlimited_drafts.filter(found => found.bounds.width() <= max_width)
   if max_width == widest { return fitting }
   var orders = @searcher.search_again(max_width, @first_findings).unbeaten_orders()
-  orders.retain(order => not fitting.any(found => found.sketch.order == order))
+  orders.retain(order => not fitting.any(found => found.order == order))
   drafts = @drafts_of(orders, max_width) + fitting
   if drafts.is_empty() { @greedy_drafts(max_width) } else { drafts }
 }
