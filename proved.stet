@@ -1,5 +1,9 @@
-// What a plan promises about every permitted pixel. This file is only here for its proofs, and
-// users can't import it.
+// What a plan promises about its pixels. This file is only here for its proofs, and users can't
+// import it.
+//
+// As in the README, a pixel is *permitted* if it's in the input range, isn't a gap, and wouldn't be
+// mixed into one. That's `Transform.permits`. The promises about widths and errors only ask for
+// `Scheme.is_in_range`, so they cover every permitted pixel.
 import ./lifting { Layout, Plan }
 import ./src/block { Direction }
 import ./src/bounds { pixel_is_in_range }
@@ -15,14 +19,14 @@ import ./src/transform {
 }
 import ./src/whole { WholeRow, total }
 
-// `forward` takes exactly the samples that are whole pixels and in the input range, and otherwise
-// leaves them alone. With a no-data value, it also takes gaps, but not a pixel that would become
-// one. `inverse` takes what it makes, and gives back every sample.
+// `forward` takes exactly the samples that are whole pixels, each a gap or permitted, and otherwise
+// leaves them alone. With no no-data value, that means that every sample is in the input range.
+// `inverse` takes what it makes, and gives back every sample.
 pub fn samples_come_back(plan: Plan, original: [i32], layout: Layout) -> ProofOnly<Bool> {
   claim if plan.is_provable() { result }
 
   spec transform = plan.transform()
-  spec is_permitted = original.size % plan.band_count() == 0
+  spec are_taken = original.size % plan.band_count() == 0
     and if plan.no_data is none {
       every sample in original { plan.input_range.has(sample) }
     } else {
@@ -30,12 +34,12 @@ pub fn samples_come_back(plan: Plan, original: [i32], layout: Layout) -> ProofOn
     }
 
   proof if original.size % plan.band_count() == 0 {
-    permitted_samples_are_accepted(transform, original, layout)
+    taken_samples_are_accepted(transform, original, layout)
   }
 
   var samples = copy original
   plan.forward(edit samples, layout) catch _ {
-    return proof_only(not is_permitted and samples == original)
+    return proof_only(not are_taken and samples == original)
   }
 
   spec mixed = samples
@@ -51,10 +55,10 @@ pub fn samples_come_back(plan: Plan, original: [i32], layout: Layout) -> ProofOn
     inverse_undoes_forward(transform, layout, original, mixed, samples, none)
   }
 
-  proof_only(is_permitted and samples == original)
+  proof_only(are_taken and samples == original)
 }
 
-proof fn permitted_samples_are_accepted(transform: Transform, samples: [i32], layout: Layout) {
+proof fn taken_samples_are_accepted(transform: Transform, samples: [i32], layout: Layout) {
   spec scheme = transform.scheme
   spec bands = scheme.bands()
   spec pixels = pixels_of(samples, layout, bands)
@@ -167,8 +171,8 @@ proof fn gap_is_in_the_samples(plan: Plan, samples: [i32], layout: Layout, pixel
 pub proof fn few_pixels_become_gaps(plan: Plan, pixel: Pixel, other: Pixel) {
   spec scheme = plan.proved_bounds().scheme
 
-  require scheme.permits(pixel), plan.transform().is_gap(scheme.mixed(pixel))
-  require scheme.permits(other), plan.transform().is_gap(scheme.mixed(other))
+  require scheme.is_in_range(pixel), plan.transform().is_gap(scheme.mixed(pixel))
+  require scheme.is_in_range(other), plan.transform().is_gap(scheme.mixed(other))
 
   claim other == pixel
   claim plan.no_data is some(value) and every range in plan.output_ranges { range.has(value) }
@@ -181,7 +185,7 @@ pub proof fn few_pixels_become_gaps(plan: Plan, pixel: Pixel, other: Pixel) {
 pub proof fn sums_fit_the_width(plan: Plan, pixel: Pixel, at: Size, band: Size) {
   spec scheme = plan.proved_bounds().scheme
 
-  require scheme.permits(pixel), at < plan.steps.size, band < pixel.bands.size
+  require scheme.is_in_range(pixel), at < plan.steps.size, band < pixel.bands.size
 
   claim plan.steps[at].is_held_by(plan.width, scheme.stage(pixel, at), band)
   claim plan.steps[at].is_held_by(plan.width, scheme.stage(pixel, at + 1), band)
@@ -198,7 +202,7 @@ pub proof fn sums_fit_the_width(plan: Plan, pixel: Pixel, at: Size, band: Size) 
 pub proof fn bands_fit_their_width(plan: Plan, pixel: Pixel, count: Size) {
   spec scheme = plan.proved_bounds().scheme
 
-  require scheme.permits(pixel), count <= plan.steps.size
+  require scheme.is_in_range(pixel), count <= plan.steps.size
 
   claim plan.band_width <= plan.width
   claim every sample in scheme.stage(pixel, count) { fits(sample, plan.band_width) }
@@ -214,7 +218,7 @@ pub proof fn outputs_are_within_the_error(plan: Plan, pixel: Pixel, at: Size) {
   spec bounds = plan.proved_bounds()
   spec row = plan.proved_bounds().rows[at]
 
-  require bounds.scheme.permits(pixel), at < plan.matrix.rows.size
+  require bounds.scheme.is_in_range(pixel), at < plan.matrix.rows.size
 
   claim row.stands_for(plan.matrix.rows[at])
   claim row.is_near(bounds.scheme.mixed(pixel)[at], pixel.bands, bounds.error())
@@ -253,7 +257,7 @@ pub proof fn outputs_are_within_their_band_errors(
   spec scale = plan.scales[at]
   spec output = bounds.scheme.mixed(pixel)[at]
 
-  require bounds.scheme.permits(pixel), at < plan.measured_matrix.rows.size
+  require bounds.scheme.is_in_range(pixel), at < plan.measured_matrix.rows.size
   require row.entries == bounds.rows[at].entries,
     is_quotient(row.scale, bounds.rows[at].scale, scale)
   require is_quotient(error, bounds.errors[at], scale)
@@ -398,6 +402,10 @@ proof fn stretching_keeps_order(
 }
 
 // Subtracting the steps in reverse order restores any pixel, whatever the weights and shifts are.
+//
+// No other proof needs this. It's for someone who restores samples from a saved plan's steps with
+// code of their own. `samples_come_back` is only about this package's `inverse`, and
+// `nothing_is_lost` says that there's one original, but not how to find it.
 pub proof fn inverse_restores(steps: [Step], bands: [Int]) {
   require every step in steps { step.weights.size == bands.size }
   claim undone(steps, all_done(steps, bands)) == bands

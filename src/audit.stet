@@ -46,7 +46,7 @@ pub fn is_exact(chain: Chain, course: Course, order: [Size], first: [Bool], last
   negated == last
 }
 
-// Whether the chain's first links take each permitted pixel that far along its course, and take
+// Whether the chain's first links take each in-range pixel that far along its course, and take
 // nothing else there.
 pub spec fn follows(
   chain: Chain,

@@ -1,6 +1,6 @@
 // A block of pixels that's small enough to stay in the cache, and integer arithmetic on it.
 //
-// That wraps on purpose. For permitted samples, a plan's widths show that no sum wraps. For any
+// That wraps on purpose. For in-range samples, a plan's widths show that no sum wraps. For any
 // others, wrapping keeps each step reversible, which is what lets the inverse check only its final
 // result.
 part proofs/block
@@ -129,7 +129,7 @@ pub spec fn after_lifts(lifts: [Lift], bands: [Int], count: Int) -> [Int] {
   if count == 0 { bands } else { lifts[count - 1].done(after_lifts(lifts, bands, count - 1)) }
 }
 
-// The lifts take a permitted pixel from one end of its course to the other, and take nothing else
+// The lifts take an in-range pixel from one end of its course to the other, and take nothing else
 // there, however its sums wrap.
 pub proof fn lifts_are_exact(
   lifts: [Lift],
@@ -140,7 +140,7 @@ pub proof fn lifts_are_exact(
 ) {
   require count <= lifts.size == course.moves(),
     every move, lift in lifts { lift.makes(course, move) }
-  require course.bounds.scheme.permits(pixel)
+  require course.bounds.scheme.is_in_range(pixel)
   require bands.size == course.bands(), every band in bands { fits(band, 32) }
   claim (bands == course.held(pixel, 0))
     == (after_lifts(lifts, bands, count) == course.held(pixel, count))

@@ -1,4 +1,4 @@
-// Works out what a list of steps can do to permitted samples: how wide its values get, and how far
+// Works out what a list of steps can do to in-range samples: how wide its values get, and how far
 // its results can be from the matrix product.
 //
 // Each band is followed as a linear combination of unknowns, which are the input samples and the
@@ -59,7 +59,7 @@ pub spec fn differ_only_at(before: [Range], after: [Range], target: Int) -> Bool
     and every band, range in before { band == target or after[band] == range }
 }
 
-// Whether every permitted pixel stays in the ranges.
+// Whether every in-range pixel stays in the ranges.
 pub spec fn ranges_hold(
   scheme: Scheme,
   stage_ranges: [List<Range>],
@@ -68,7 +68,7 @@ pub spec fn ranges_hold(
   opaque
 
   stage_ranges.size == scheme.steps.size + 1 and every pixel: Pixel {
-    if scheme.permits(pixel) {
+    if scheme.is_in_range(pixel) {
       are_within(scheme.mixed(pixel), output_ranges)
         and every count, ranges in stage_ranges { are_within(scheme.stage(pixel, count), ranges) }
     }
@@ -83,17 +83,17 @@ pub spec fn Bounds.are_for(self, input: Range, matrix: Matrix) -> Bool {
 }
 
 pub proof fn pixel_is_in_range(bounds: Bounds, pixel: Pixel, count: Int) {
-  require bounds.scheme.permits(pixel), 0 <= count <= bounds.scheme.steps.size
+  require bounds.scheme.is_in_range(pixel), 0 <= count <= bounds.scheme.steps.size
   claim are_within(bounds.scheme.stage(pixel, count), bounds.stage_ranges[count])
   claim are_within(bounds.scheme.mixed(pixel), bounds.output_ranges)
 }
 
-// Whether each output of every permitted pixel is within its error of the row times the pixel.
+// Whether each output of every in-range pixel is within its error of the row times the pixel.
 pub spec fn errors_hold(scheme: Scheme, rows: [WholeRow], errors: [Fraction]) -> Bool {
   opaque
 
   rows.size == scheme.outputs.size and errors.size == rows.size and every pixel: Pixel {
-    if scheme.permits(pixel) {
+    if scheme.is_in_range(pixel) {
       every at, row in rows {
         row.is_near(scheme.mixed(pixel)[at], pixel.bands, errors[at])
       }

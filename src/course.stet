@@ -27,13 +27,13 @@ pub fn Course.stage_after(self, moves: Size) -> Size {
 
 // What the bands should hold after this many moves, for an original pixel.
 pub spec fn Course.held(self, pixel: Pixel, moves: Size) -> [Int] {
-  require @bounds.scheme.permits(pixel), moves <= @moves()
+  require @bounds.scheme.is_in_range(pixel), moves <= @moves()
 
   @bounds.scheme.stage(pixel, @stage_after(moves))
 }
 
 pub proof fn one_move(course: Course, pixel: Pixel, move: Size) {
-  require course.bounds.scheme.permits(pixel), move < course.moves()
+  require course.bounds.scheme.is_in_range(pixel), move < course.moves()
 
   spec step = course.bounds.scheme.steps[course.step_of(move)]
   spec from = course.held(pixel, move)
@@ -56,11 +56,11 @@ pub proof fn one_move(course: Course, pixel: Pixel, move: Size) {
   )
 }
 
-// A permitted pixel, and anything that a block's rows could hold.
+// An in-range pixel, and anything that a block's rows could hold.
 pub spec data Start { pixel: Pixel, rows: List<Int> }
 
 pub spec fn Start.is_possible(self, scheme: Scheme) -> Bool {
-  scheme.permits(@pixel)
+  scheme.is_in_range(@pixel)
     and @rows.size == scheme.outputs.size
     and every row in @rows { fits(row, 32) }
 }

@@ -42,7 +42,7 @@ pub fn is_exact(steps: FloatSteps, course: Course) -> Bool {
   places == steps.final_rows
 }
 
-// Whether the steps take each permitted pixel from one end of the course to the other, and take
+// Whether the steps take each in-range pixel from one end of the course to the other, and take
 // nothing else there, if floats obey IEEE 754.
 pub spec fn runs(steps: FloatSteps, course: Course) -> Bool {
   opaque

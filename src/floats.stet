@@ -1,7 +1,7 @@
 // Runs a plan's steps in floats, which are exact while a sum and its fraction bits fit in 53 bits.
 // A processor multiplies and adds those about three times as fast as it does 64-bit integers.
 //
-// A pixel that no permitted one transforms to can make the inverse's sums inexact. But rounding
+// A pixel that no in-range one transforms to can make the inverse's sums inexact. But rounding
 // keeps numbers in order, so if a step's sum is exact with its target one too high or too low, no
 // other target can give the right result. Going back from the last step, it's still enough to check
 // the final result.

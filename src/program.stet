@@ -45,7 +45,7 @@ pub spec fn Program.transform(self) -> Transform {
   Transform { scheme: @scheme, no_data: @no_data }
 }
 
-// Whether the arithmetic takes each permitted pixel to its output, or back, and takes nothing else
+// Whether the arithmetic takes each in-range pixel to its output, or back, and takes nothing else
 // there.
 pub spec fn Program.is_exact(self) -> Bool { @joins_every_pixel() }
 

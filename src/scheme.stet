@@ -5,7 +5,7 @@ import ./factor { Output }
 import ./range { Range }
 import ./step { Step, step_is_undone }
 
-// The steps are run on a permitted pixel, and then its bands are reordered and some are negated.
+// The steps are run on an in-range pixel, and then its bands are reordered and some are negated.
 pub data Scheme { input: Range, steps: List<Step>, outputs: List<Output> }
   where is_well_formed(steps, outputs)
 
@@ -31,7 +31,8 @@ pub fn Scheme.bands(self) -> Size { @outputs.size }
 // A claim about every Pixel covers any number of bands, of any size.
 pub spec data Pixel { bands: List<Int> }
 
-pub spec fn Scheme.permits(self, pixel: Pixel) -> Bool {
+// A scheme knows nothing of gaps, so this says less than `Transform.permits` does.
+pub spec fn Scheme.is_in_range(self, pixel: Pixel) -> Bool {
   pixel.bands.size == @outputs.size
     and every sample in pixel.bands { @input.low <= sample <= @input.high }
 }
@@ -51,13 +52,13 @@ pub spec fn Scheme.mixed(self, pixel: Pixel) -> [Int] {
   @outputs.map(output => signed(@stage(pixel, @steps.size)[output.band], output.is_negated))
 }
 
-// Whether `to` is the right result for `from`. Either way, one is a permitted pixel and the other
+// Whether `to` is the right result for `from`. Either way, one is an in-range pixel and the other
 // is what the scheme makes of it.
 pub spec fn Scheme.turns(self, direction: Direction, from: [Int], to: [Int]) -> Bool {
   opaque
 
   (original, mixed) = if direction is :forward { (from, to) } else { (to, from) }
-  @permits(Pixel { bands: original }) and @mixed(Pixel { bands: original }) == mixed
+  @is_in_range(Pixel { bands: original }) and @mixed(Pixel { bands: original }) == mixed
 }
 
 // Whether there's a right result. If not, the pixel has to be refused.
@@ -93,10 +94,10 @@ proof fn steps_lose_nothing(scheme: Scheme, a: Pixel, b: Pixel, count: Int) {
   }
 }
 
-pub proof fn forward_accepts_what_is_permitted(scheme: Scheme, from: [Int]) {
-  claim scheme.accepts(:forward, from) == scheme.permits(Pixel { bands: from })
+pub proof fn forward_accepts_what_is_in_range(scheme: Scheme, from: [Int]) {
+  claim scheme.accepts(:forward, from) == scheme.is_in_range(Pixel { bands: from })
 
-  if scheme.permits(Pixel { bands: from }) {
+  if scheme.is_in_range(Pixel { bands: from }) {
     unfold scheme.turns(:forward, from, scheme.mixed(Pixel { bands: from }))
   }
 }

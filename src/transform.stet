@@ -1,6 +1,6 @@
 // What a plan does to any pixel, gap or not. The claims about both directions are in these terms.
 import ./block { Direction }
-import ./scheme { Pixel, Scheme, forward_accepts_what_is_permitted, turning_is_undone }
+import ./scheme { Pixel, Scheme, forward_accepts_what_is_in_range, turning_is_undone }
 
 pub spec data Transform { scheme: Scheme, no_data: i32? }
 
@@ -61,18 +61,21 @@ pub proof fn result_decides(transform: Transform, direction: Direction, from: [I
   }
 }
 
-// The pixels that `forward` takes.
-pub spec fn Transform.takes(self, pixel: [Int]) -> Bool {
-  @is_gap(pixel)
-    or (@scheme.permits(Pixel { bands: pixel })
-      and not @is_gap(@scheme.mixed(Pixel { bands: pixel })))
+// A permitted pixel is in the input range, isn't a gap, and wouldn't be mixed into one.
+pub spec fn Transform.permits(self, pixel: [Int]) -> Bool {
+  @scheme.is_in_range(Pixel { bands: pixel })
+    and not @is_gap(pixel)
+    and not @is_gap(@scheme.mixed(Pixel { bands: pixel }))
 }
+
+// The pixels that `forward` takes.
+pub spec fn Transform.takes(self, pixel: [Int]) -> Bool { @is_gap(pixel) or @permits(pixel) }
 
 pub proof fn forward_accepts_what_it_takes(transform: Transform, from: [Int]) {
   claim transform.accepts(:forward, from) == transform.takes(from)
 
   // Gaps apart, it comes down to the input range.
-  forward_accepts_what_is_permitted(transform.scheme, from)
+  forward_accepts_what_is_in_range(transform.scheme, from)
 }
 
 // The other direction accepts the result, and can only give back the pixel that it came from.

@@ -25,7 +25,7 @@ proof fn low_bits_agree(sum: Int, shift: Shift) {
 }
 
 proof fn move_is_exact(lift: Lift, course: Course, move: Size, pixel: Pixel, bands: [Int]) {
-  require move < course.moves(), lift.makes(course, move), course.bounds.scheme.permits(pixel)
+  require move < course.moves(), lift.makes(course, move), course.bounds.scheme.is_in_range(pixel)
   require bands.size == course.bands(), every band in bands { fits(band, 32) }
   claim (bands == course.held(pixel, move)) == (lift.done(bands) == course.held(pixel, move + 1))
 

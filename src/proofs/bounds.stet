@@ -27,7 +27,7 @@ spec fn is_inside(pixel: Pixel, size: Int, input: Range) -> Bool {
   pixel.bands.size == size and every sample in pixel.bands { input.low <= sample <= input.high }
 }
 
-// What a tracker knows about each permitted pixel.
+// What a tracker knows about each in-range pixel.
 spec fn follows(
   steps: [Step],
   unknowns: [Range],
@@ -368,7 +368,7 @@ proof fn outputs_are_in_range(tracker: Tracker, scheme: Scheme, output_ranges: [
   claim ranges_hold(scheme, tracker.stage_ranges, output_ranges)
 
   prove every pixel: Pixel {
-    if scheme.permits(pixel) {
+    if scheme.is_in_range(pixel) {
       are_within(scheme.mixed(pixel), output_ranges)
         and every count, ranges in tracker.stage_ranges {
           are_within(scheme.stage(pixel, count), ranges)
@@ -494,7 +494,7 @@ proof fn outputs_are_near(tracker: Tracker, scheme: Scheme, rows: [WholeRow], er
   claim errors_hold(scheme, rows, errors)
 
   prove every pixel: Pixel {
-    if scheme.permits(pixel) {
+    if scheme.is_in_range(pixel) {
       every at, row in rows {
         row.is_near(scheme.mixed(pixel)[at], pixel.bands, errors[at])
       }

@@ -55,7 +55,7 @@ proof fn other_pixel_is_judged(
   gap_is_seen(program, no_data, program.load_slots, before, pixel)
   gap_is_seen(program, no_data, program.store_slots, rows, pixel)
   if program.direction is :forward {
-    inside_is_permitted(program.scheme, program.load_slots, checked, pixel)
+    inside_is_in_range(program.scheme, program.load_slots, checked, pixel)
     if is_in_range {
       pixel_is_joined(program, before, pixel, Pixel { bands: from })
     }

@@ -135,7 +135,7 @@ proof fn input_is_seated(
   rows: [Int],
 ) {
   require are_slots(scheme, order, input_slots, output_slots),
-    scheme.permits(pixel),
+    scheme.is_in_range(pixel),
     rows.size == order.size
   claim (picked(rows, input_slots) == pixel.bands)
     == (rows == seated(pixel.bands, order, upright_bands(scheme)))
@@ -152,7 +152,7 @@ proof fn output_is_seated(
   spec end = seated(scheme.stage(pixel, scheme.steps.size), order, negated_of(scheme))
 
   require are_slots(scheme, order, input_slots, output_slots),
-    scheme.permits(pixel),
+    scheme.is_in_range(pixel),
     rows.size == order.size
 
   claim (picked(rows, output_slots) == scheme.mixed(pixel)) == (rows == end)
@@ -235,7 +235,7 @@ spec fn Program.is_in_band_order(self, course: Course, order: [Size]) -> Bool {
     and are_negated_rows(@negated_slots, @scheme, @scheme.outputs.size)
 }
 
-// Negating wraps, but no permitted pixel has an output or a band that it could wrap.
+// Negating wraps, but no in-range pixel has an output or a band that it could wrap.
 proof fn negating_is_exact(program: Program, course: Course, order: [Size], start: Start) {
   spec bands = program.scheme.stage(start.pixel, program.scheme.steps.size)
   spec end = seated(bands, order, negated_of(program.scheme))
@@ -342,13 +342,13 @@ proof fn steps_join_every_pixel(program: Program, course: Course, order: [Size])
 
 // A block
 
-proof fn inside_is_permitted(scheme: Scheme, slots: [Size], rows: [Row], pixel: Int) {
+proof fn inside_is_in_range(scheme: Scheme, slots: [Size], rows: [Row], pixel: Int) {
   require is_an_order(slots),
     slots.size == scheme.outputs.size,
     rows.size == slots.size,
     0 <= pixel < block_pixels
   claim is_inside(rows, pixel, scheme.input)
-    == scheme.permits(Pixel { bands: picked(column(rows, pixel), slots) })
+    == scheme.is_in_range(Pixel { bands: picked(column(rows, pixel), slots) })
 }
 
 proof fn pixel_is_joined(program: Program, rows: [Row], at: Int, pixel: Pixel) {
@@ -357,7 +357,7 @@ proof fn pixel_is_joined(program: Program, rows: [Row], at: Int, pixel: Pixel) {
   require program.is_exact(),
     rows.size == program.bands(),
     0 <= at < block_pixels,
-    program.scheme.permits(pixel)
+    program.scheme.is_in_range(pixel)
 
   claim start.is_possible(program.scheme) and program.joins(start)
 }
@@ -422,8 +422,8 @@ proof fn forward_is_right(
   }
 }
 
-// Checking only the result is enough. If it's permitted, the pixel was its output, and if the pixel
-// was an output, the result is permitted.
+// Checking only the result is enough. If it's in range, the pixel was its output, and if the pixel
+// was an output, the result is in range.
 proof fn inverse_judges_one_pixel(program: Program, before: [Row], rows: [Row], pixel: Int) {
   spec from = picked(column(before, pixel), program.load_slots)
   spec to = picked(column(rows, pixel), program.store_slots)
@@ -436,12 +436,12 @@ proof fn inverse_judges_one_pixel(program: Program, before: [Row], rows: [Row], 
   claim is_inside(rows, pixel, program.scheme.input) == program.scheme.turns(:inverse, from, to)
 
   scheme = program.scheme
-  inside_is_permitted(scheme, program.store_slots, rows, pixel)
+  inside_is_in_range(scheme, program.store_slots, rows, pixel)
   if is_inside(rows, pixel, scheme.input) {
     pixel_is_joined(program, before, pixel, Pixel { bands: to })
   } else {
     prove every original: Pixel { not scheme.turns(:inverse, from, original.bands) } by {
-      if scheme.permits(original) { pixel_is_joined(program, before, pixel, original) }
+      if scheme.is_in_range(original) { pixel_is_joined(program, before, pixel, original) }
     }
   }
 }
