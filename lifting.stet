@@ -536,9 +536,16 @@ pub fn Plan.inverse(self, edit samples: [i32], layout: Layout = :interleaved) fa
 // Keep this with the transformed samples. Only the same steps can restore them, and a later version
 // of this package may choose other steps for the same matrix.
 pub fn Plan.to_json(self) -> Text {
-  saved.encode(
-    @measured_matrix, @scales, @matrix, @input_range, @no_data, @steps, @coefficients, @outputs,
-  )
+  saved.encode(saved.Contents {
+    measured_matrix: @measured_matrix,
+    scales: @scales,
+    matrix: @matrix,
+    input_range: @input_range,
+    no_data: @no_data,
+    steps: @steps,
+    coefficients: @coefficients,
+    outputs: @outputs,
+  })
 }
 
 pub type DamagedPlan = unreadable(reason: Text) | inconsistent

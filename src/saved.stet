@@ -50,28 +50,31 @@ data Written {
 
 Written is Json
 
-pub fn encode(
-  measured: Matrix,
+// What's saved of a plan. It only borrows, since exact entries can run to megabytes.
+pub data Contents {
+  measured_matrix: read Matrix,
   scales: [Fraction],
-  matrix: Matrix,
+  matrix: read Matrix,
   input_range: Range,
   no_data: i32?,
   steps: [Step],
   coefficients: [List<Fraction>],
   outputs: [Output],
-) -> Text {
-  is_ordinary = scales.all(is_one)
+}
+
+pub fn encode(plan: Contents) -> Text {
+  is_ordinary = plan.scales.all(is_one)
   json.encode(Written {
-    measured_matrix: if is_ordinary { none } else { texts_of(measured.rows) },
-    matrix: texts_of(matrix.rows),
-    input_range,
-    no_data,
-    steps,
-    coefficients: texts_of(coefficients),
-    outputs,
-    checksum: checksum_of(steps, no_data),
-    range_checksum: range_checksum_of(input_range),
-    scales: if is_ordinary { none } else { copy scales },
+    measured_matrix: if is_ordinary { none } else { texts_of(plan.measured_matrix.rows) },
+    matrix: texts_of(plan.matrix.rows),
+    input_range: plan.input_range,
+    no_data: plan.no_data,
+    steps: plan.steps,
+    coefficients: texts_of(plan.coefficients),
+    outputs: plan.outputs,
+    checksum: checksum_of(plan.steps, plan.no_data),
+    range_checksum: range_checksum_of(plan.input_range),
+    scales: if is_ordinary { none } else { copy plan.scales },
   })
 }
 

@@ -9,16 +9,16 @@ fn saved_text(kind: Kind, bands: Size, seed: u64) -> Text? {
   drafts = best_drafts(scaling.matrix, Range.unsigned(8), 64, 20)
   found = try drafts.first()
   coefficients = found.checked_factors().shears.map(shear => shear.coefficients)
-  encode(
-    measured,
-    scaling.scales,
-    scaling.matrix,
-    Range.unsigned(8),
-    if seed % 2 == 0 { none } else { i32.wrap(seed >> 1) },
-    found.steps(),
+  encode(Contents {
+    measured_matrix: measured,
+    scales: scaling.scales,
+    matrix: scaling.matrix,
+    input_range: Range.unsigned(8),
+    no_data: if seed % 2 == 0 { none } else { i32.wrap(seed >> 1) },
+    steps: found.steps(),
     coefficients,
-    found.bounds.scheme.outputs,
-  )
+    outputs: found.bounds.scheme.outputs,
+  })
 }
 
 test "a plan is written and read just as the plain coder would" (
