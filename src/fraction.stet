@@ -92,8 +92,9 @@ pub fn Fraction.abs(self) -> Fraction {
   Fraction { numerator: @numerator.abs(), denominator: @denominator }
 }
 
-// Planning spends most of its time on greatest common divisors. So `add` and `mul` take them of the
-// operands' parts, which are shorter than the result's (Knuth, volume 2, section 4.5.1).
+// Greatest common divisors are the slow part of a fraction's arithmetic. So `add` and `mul` take
+// them of the operands' parts, which are shorter than the result's (Knuth, volume 2, section
+// 4.5.1).
 pub fn Fraction.add(self, other: Fraction) -> Fraction {
   claim result.is_ratio(
     @numerator.value() * other.denominator.value() + other.numerator.value() * @denominator.value(),

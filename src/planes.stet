@@ -186,6 +186,10 @@ inline fn quarters(
 }
 
 // This is `run_planar` of src/layout.stet, for planes that are apart.
+//
+// Finding a band's plane takes a match over all sixteen names, and a helper would have to be given
+// them all. So that the match is only written once, each block goes through one loop twice: first
+// to be loaded, and then to be transformed and stored.
 simd fn run_planes(
   program: Program,
   pixels: Size,
@@ -234,14 +238,14 @@ simd fn run_planes(
     count: Count = min(pixels - first, block_pixels)
     spec was = [a, b, c, d, e, f, g, h, i, j, k, l, m, n, o, p]
     spec var loaded = space.rows
-    for half, is_done in [false, true] {
+    for half, is_storing in [false, true] {
       spec now = [a, b, c, d, e, f, g, h, i, j, k, l, m, n, o, p]
 
       invariant space.rows.size == bands, half == 2 or now == was
       invariant half != 1 or have_block(was, first, count, bands, program.load_slots, space.rows)
       invariant half != 2 or is_stored(program, was, now, first, count, loaded, space.rows)
 
-      if is_done {
+      if is_storing {
         spec loaded = space.rows
         upcoming = Upcoming {
           samples: a,
@@ -259,13 +263,13 @@ simd fn run_planes(
       }
 
       spec computed = space.rows
-      spec slots = if is_done { program.store_slots } else { program.load_slots }
+      spec slots = if is_storing { program.store_slots } else { program.load_slots }
       for band in 0..bands {
         spec before = [a, b, c, d, e, f, g, h, i, j, k, l, m, n, o, p]
 
         invariant space.rows.size == bands,
           have_block(before, first, count, band, slots, space.rows)
-        invariant if is_done {
+        invariant if is_storing {
           space.rows == computed and are_kept(was, before, first, count)
         } else {
           before == was
@@ -290,14 +294,14 @@ simd fn run_planes(
           else => p
         }
 
-        if is_done {
+        if is_storing {
           copy_pixels(space.rows[program.store_slots[band]], count, edit plane[first..])
         } else {
           copy_pixels(plane[first..], count, edit space.rows[program.load_slots[band]][..])
         }
 
         spec after = [a, b, c, d, e, f, g, h, i, j, k, l, m, n, o, p]
-        proof if is_done {
+        proof if is_storing {
           plane_is_stored(was, before, after, first, count, band, slots, space.rows)
         }
       }

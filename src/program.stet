@@ -192,6 +192,11 @@ pub fn Program.new_block(self) -> Block {
 }
 
 // Transforms the first `count` pixels of the block, or returns the first of them that's refused.
+//
+// It's the original samples whose range is checked, so that comes before the arithmetic going
+// forward, and after it in the inverse. `run_around_gaps` has the same order, but goes over the
+// block four more times. This shorter way is kept so that a plan with no no-data value doesn't pay
+// for that.
 pub fn Program.run(self, edit space: Block, count: Count, upcoming: Upcoming) -> Size? {
   claim space.rows.size == (old space.rows).size
   claim if result is some(pixel) { pixel < count }
@@ -225,6 +230,9 @@ pub fn Program.run(self, edit space: Block, count: Count, upcoming: Upcoming) ->
 
 // The vectors can't skip a gap. So it's given a value that passes the check of the range, and gets
 // its own back once the arithmetic is done.
+//
+// Unlike `run`, this can't stop as soon as it finds a pixel that's out of range. An earlier one may
+// yet become a gap, and it's the first refusal that has to be named.
 fn Program.run_around_gaps(
   self,
   edit space: Block,

@@ -1,5 +1,6 @@
-// Arithmetic in floats, fractions or the like. Elimination is written once for all, and so is the
-// plain draft that the tests compare the quick estimates and the quick exact drafts with.
+// Arithmetic in floats, fractions or the like. It lets src/factor.stet and the tests' plain draft
+// work in any of those. For speed, src/minors.stet has an elimination of its own in whole numbers,
+// and src/estimate.stet has one in vectors of floats.
 import ./fraction { Fraction }
 
 pub trait Scalar: Owned + Copy {

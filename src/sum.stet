@@ -1,5 +1,5 @@
-// Adds up products of big integers in place. Exact planning does little else, and the library's own
-// arithmetic would allocate for each product and each sum.
+// Adds up products of big integers in place, for the inner loops of determinants, minors, bounds
+// and products. The library's own arithmetic would allocate for each product and each sum.
 part proofs/sum
 
 import big { Integer, Nat, limbs_value, place_value, power }
