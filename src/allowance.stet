@@ -58,10 +58,14 @@ pub fn Allowance.candidates(edit self, max_width: Width) -> List<Draft> {
 // close. Which ones it tries doesn't depend on the error limit, so asking again with their
 // `least_limit` finds the same draft.
 fn Allowance.searched_below(edit self, max_width: Width, first: [Draft]) -> List<Draft> {
+  proved require every found in first { @fits(found, max_width) }
   claim every found in result { @fits(found, max_width) }
 
   var drafts = List<Draft>(), least = @least_limit(first), next = @width_after(max_width, first)
   while next is some(width) {
+    invariant if next is some(lower) { lower <= max_width }
+    invariant every found in drafts { @fits(found, max_width) }
+
     latest = @searched(width)
     if latest.is_empty() { break }
 
@@ -80,6 +84,9 @@ const close_ratio = 2.0
 
 // Returns the width limit to try after the one that gave these drafts, or none if it would be 0.
 fn Allowance.width_after(self, max_width: Width, drafts: [Draft]) -> Width? {
+  proved require every found in drafts { @fits(found, max_width) }
+  claim if result is some(width) { width < max_width }
+
   if @scaling.matrix.size() <= most_thorough_bands { return Width.of(max_width - 1) }
   widest = drafts.map(found => found.bounds.width()).max() else panic("there's a draft")
   Width.of(widest - 1)
