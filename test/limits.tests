@@ -185,6 +185,16 @@ test "a limit never loses a plan that's within it, or offers one that isn't" (
   }
 }
 
+test "an error limit is met if a plan that's listed with just the width limit meets it" (
+  request: Request,
+  spare_bits: u8,
+) {
+  max_width = 8 + Int(spare_bits) % 16
+  listed = request.plans(none, max_width) catch :too_wide(_) { return }
+  least = listed.map(largest_error).min() else panic("there's a plan")
+  expect request.plans(least, max_width) succeeds
+}
+
 test "one bit less than the narrowest plan is refused" (request: Request, slack: u8, cut: Bool) {
   unlimited = request.plans(none) catch :too_wide(_) { return }
   max_error = largest_error(unlimited[0]) * (1.0 + F64(slack) / 8.0)
