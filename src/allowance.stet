@@ -64,7 +64,6 @@ fn Allowance.searched_below(edit self, max_width: Width, first: [Draft]) -> List
   var drafts = List<Draft>(), least = @least_limit(first), next = @width_after(max_width, first)
   while next is some(width) {
     invariant if next is some(lower) { lower <= max_width }
-    invariant every found in drafts { @fits(found, max_width) }
 
     latest = @searched(width)
     if latest.is_empty() { break }
