@@ -113,6 +113,6 @@ NOTES.md has the rules that must always hold, and the finer ones that this page 
 | `NAME.tests`, beside `NAME.stet` | These test one module. The other .tests files in src/ hold helpers and plain versions. |
 | `test/*.tests` | These test the public calls, as a user would make them. |
 | `test/NAME.sh` | Each builds and runs `programs/NAME.stet`, which checks what only built code shows. `vector_code` checks the vector code, `full_size` the largest scans, `measured` scaled plans of up to 24 bands, and `overlap` the planning times for tiny entries. The last three print their times. |
-| `slow/overlap_sweep.sh` | This runs `programs/overlap.stet` on many more matrices. It takes minutes, so run it by hand. |
+| `slow/overlap_sweep.sh` | This runs `programs/overlap.stet` on many more matrices. It can take minutes, so run it by hand. |
 | `programs/batch.stet` | This times a whole batch of scans, and prints a checksum to compare builds by. No script runs it. |
 | `demo/` | This is a longer example. Run it with `stet build demo/main.stet -o tmp/demo && tmp/demo`. |
